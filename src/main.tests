@@ -1,0 +1,42 @@
+// These tests run the real server on a simulated network, disk and clock.
+import server/scenarios { TestClient, anonymous, as_user, kill, start }
+
+with scenarios
+
+const chief_settings: List<Text> = ["CHIEF_NAME=chief", "CHIEF_PASSWORD=chief password"]
+
+fn with_server(scene: fn()) { scenarios.run(main, settings: chief_settings, scene) }
+
+fn log_in(name: Str) -> TestClient {
+  as_user(name)
+    .with_login(anonymous().post("/login", "name={name}&password={name}+password", :form))
+}
+
+const town_code = `
+  {"sections": [
+    {"number": "1", "heading": "Definitions", "text": "Words have their usual meanings."},
+    {"number": "2", "heading": "Dogs"},
+    {"number": "2.1", "heading": "Leashes", "text": "Dogs are kept on a leash."},
+    {"number": "3", "heading": "Cats", "text": "Cats wear a bell."},
+    {"number": "4", "heading": "Hens", "text": "Six hens at most."},
+    {"number": "5", "heading": "Fines", "text": "Breaking sections 2 through 4 costs $50."}
+  ]}
+  `
+
+test "the chief clerk loads a code, which outlasts a crash" {
+  with_server(() => {
+    chief = log_in("chief")
+    expect anonymous().post("/editions", town_code).status() == 401
+    expect chief.post("/editions", town_code).int_at("edition") == 1
+    kill()
+    start([])
+    expect chief.post("/editions", town_code).int_at("edition") == 2
+  })
+}
+
+test "a code whose numbers skip is refused" {
+  with_server(() => {
+    reply = log_in("chief").post("/editions", `{"sections": [{"number": "1"}, {"number": "3"}]}`)
+    expect reply.status() == 400 and reply.text_at("field") == "sections[1].number"
+  })
+}
