@@ -1,16 +1,22 @@
 // The routes for loading the code and reading its editions.
 import error
 import json { Json }
-import server/http { Created, Reply, Request, Response, Staff }
+import server/http { Created, Reply, Request, Response, SignedIn, Staff }
 import server/verbs { Verbs }
-import ./code { Body, Heading, Wording }
+import ./code { Body, Heading, Section, Wording }
 import ./outline
-import ./state { database, Edition, Entry }
+import ./state { database, Edition, Entry, State }
 
 // For a route that works through the whole code.
 pub const whole_code = http.Options { cpu: 20s, memory: 1 << 30, time_limit: 120s }
 
 pub fn add_routes(edit router: http.Router<Text>) {
+  router.with(whole_code, group => {
+    group.read("GET /code", show_current)
+    group.read("GET /editions/:number", show)
+    group.read("GET /editions/:number/text", show_text)
+  })
+
   router.with(http.Options { ..whole_code, max_body: 32 << 20 }, group => {
     group.write("POST /editions", load)
   })
@@ -35,5 +41,26 @@ fn load(chief: Staff<Text>, request: Request, loaded: LoadedCode) -> Response {
     }
 
     Created(Loaded { edition: state.add_edition(Edition { entries }) }).respond()
+  })
+}
+
+data EditionView is Json { edition: Int, sections: List<Section> }
+
+fn edition_reply(state: State, number: Int) -> Response {
+  code = state.code_of(error.found(state.editions.get(number)))
+  http.json_of(200, EditionView { edition: number, sections: code.sections() })
+}
+
+fn show_current(_: SignedIn<Text>, request: Request) -> Response {
+  database.read(request, state => edition_reply(state, state.current_edition()))
+}
+
+fn show(_: SignedIn<Text>, request: Request, number: Int) -> Response {
+  database.read(request, state => edition_reply(state, number))
+}
+
+fn show_text(_: SignedIn<Text>, request: Request, number: Int) -> Response {
+  database.read(request, state => {
+    http.text(200, state.code_of(error.found(state.editions.get(number))).plain_text())
   })
 }

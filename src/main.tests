@@ -30,6 +30,8 @@ test "the chief clerk loads a code, which outlasts a crash" {
     expect chief.post("/editions", town_code).int_at("edition") == 1
     kill()
     start([])
+    expect chief.get("/code").text_at("sections.2.number") == "2.1"
+    expect chief.get("/code").text_at("sections.2.text") == "Dogs are kept on a leash."
     expect chief.post("/editions", town_code).int_at("edition") == 2
   })
 }
@@ -38,5 +40,20 @@ test "a code whose numbers skip is refused" {
   with_server(() => {
     reply = log_in("chief").post("/editions", `{"sections": [{"number": "1"}, {"number": "3"}]}`)
     expect reply.status() == 400 and reply.text_at("field") == "sections[1].number"
+  })
+}
+
+test "each edition can be read, as JSON or as text" {
+  with_server(() => {
+    chief = log_in("chief")
+    expect chief.get("/code").status() == 404
+    _ = chief.post("/editions", town_code)
+    _ = chief.post("/editions", `{"sections": [{"number": "1", "text": "Be kind."}]}`)
+
+    expect chief.get("/code").int_at("edition") == 2
+    expect chief.get("/editions/1").int_at("sections.size") == 6
+    expect chief.get("/editions/1/text").body.contains("\n\n2 Dogs\n\n2.1 Leashes\nDogs are kept")
+    expect chief.get("/editions/2/text").body == "1\nBe kind.\n"
+    expect chief.get("/editions/3").status() == 404
   })
 }

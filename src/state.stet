@@ -1,8 +1,8 @@
 // The stored data, and the rules that every change to it has to pass.
 import server/saved_state { Tx }
 import server/store
-import ./code { Wording }
-import ./outline { Depth }
+import ./code { Code, Wording }
+import ./outline { Depth, Outline }
 
 // A clerk's role is 0.
 pub const chief_role = 1
@@ -12,6 +12,8 @@ pub const chief_role = 1
 pub data Entry { depth: Depth, wording: Int }
 
 pub data Edition { entries: List<Entry> }
+
+pub fn Edition.outline(self) -> Outline { Outline(@entries.map(entry => entry.depth)) }
 
 pub type State {
   pub editions: store.Table<Int, Edition> = store.Table(),  // numbered from 1
@@ -24,6 +26,14 @@ pub const database = saved_state.Database<State>.new()
 
 // The number of the edition that's in force, or 0 before a code has been loaded.
 pub fn State.current_edition(self) -> Int { @editions.size() }
+
+pub fn State.code_of(self, edition: Edition) -> Code {
+  wordings = edition.entries.map(entry => {
+    @wordings.get(entry.wording) else panic("an edition's wordings are never removed")
+  })
+
+  Code { outline: edition.outline(), wordings }
+}
 
 // Returns the key that an Entry finds it by.
 pub fn State.add_wording(edit self, take wording: Wording) -> Int {
