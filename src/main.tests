@@ -12,6 +12,11 @@ fn log_in(name: Str) -> TestClient {
     .with_login(anonymous().post("/login", "name={name}&password={name}+password", :form))
 }
 
+fn hire(chief: TestClient, name: Str) -> TestClient {
+  expect chief.post("/clerks", "name={name}&password={name}+password", :form).status() == 201
+  log_in(name)
+}
+
 const town_code = `
   {"sections": [
     {"number": "1", "heading": "Definitions", "text": "Words have their usual meanings."},
@@ -55,5 +60,29 @@ test "each edition can be read, as JSON or as text" {
     expect chief.get("/editions/1/text").body.contains("\n\n2 Dogs\n\n2.1 Leashes\nDogs are kept")
     expect chief.get("/editions/2/text").body == "1\nBe kind.\n"
     expect chief.get("/editions/3").status() == 404
+  })
+}
+
+test "the chief clerk adds and dismisses clerks" {
+  with_server(() => {
+    chief = log_in("chief")
+    ann = hire(chief, "ann")
+    expect ann.post("/clerks", `{"name": "bo", "password": "bo password"}`).status() == 403
+    expect ann.post("/editions", town_code).status() == 403
+
+    clerks = ann.get("/clerks")
+    expect ann.delete("/clerks/{clerks.text_at("clerks.0.id")}").status() == 403
+    expect chief.delete("/clerks/{clerks.text_at("clerks.1.id")}").status() == 204
+    expect ann.get("/clerks").status() == 401
+  })
+}
+
+test "a clerk changes their password" {
+  with_server(() => {
+    ann = hire(log_in("chief"), "ann")
+    reply = ann.post("/password", `{"password": "ann password", "new_password": "only ann knows"}`)
+    expect reply.status() == 200
+    expect anonymous().post("/login", "name=ann&password=ann+password", :form).status() == 401
+    expect anonymous().post("/login", "name=ann&password=only+ann+knows", :form).status() == 200
   })
 }
