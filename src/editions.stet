@@ -4,7 +4,7 @@ import json { Json }
 import server/http { Created, Reply, Request, Response, SignedIn, Staff }
 import server/verbs { Verbs }
 import ./code { Body, Heading, Section, Wording }
-import ./outline
+import ./outline { Number }
 import ./state { database, Edition, Entry, State }
 
 // For a route that works through the whole code.
@@ -22,7 +22,7 @@ pub fn add_routes(edit router: http.Router<Text>) {
   })
 }
 
-data LoadedSection { number: Text, heading: Heading = "", text: Body = "" }
+data LoadedSection { number: Number, heading: Heading = "", text: Body = "" }
 type LoadedSections = List<LoadedSection> where 1 <= it.size <= 50_000
 data LoadedCode is Json { sections: LoadedSections }
 data Loaded is Json { edition: Int }

@@ -4,22 +4,51 @@
 // 0 for section 4, and 1 for section 4.2.
 pub type Depth = Size
 
-pub type Outline { pub readonly numbers: List<Text>, positions: Map<Text, Size> }
+// A section's number, as it comes in a request.
+pub type Number = Text where it.size <= 200
+
+// Each list has an item for each section.
+pub type Outline {
+  pub readonly numbers: List<Text> = [],
+  pub readonly parents: List<Size?> = [],
+  pub readonly ends: List<Size> = [],  // the position that follows the section's last subsection
+  positions: Map<Text, Size> = Map(),
+}
 
 // The first depth is 0, and each of the others is at most one more than the one before it.
 pub fn Outline.new(depths: [Depth]) -> Outline {
-  var numbers = List<Text>(), positions = Map<Text, Size>(), ordinals = List<Int>()
+  var outline = Outline {}, ordinals = List<Int>(), ancestors = List<Size>()
   for position, depth in depths {
     advance(edit ordinals, depth)
     number = number_of(ordinals)
-    positions[number] = position
-    numbers.push(number)
+    outline.positions[number] = position
+    outline.numbers.push(number)
+
+    ancestors.truncate(depth)
+    outline.parents.push(ancestors.last())
+    outline.ends.push(position + 1)
+    for ancestor in ancestors { outline.ends[ancestor] = position + 1 }
+    ancestors.push(position)
   }
 
-  Outline { numbers, positions }
+  outline
 }
 
+pub fn Outline.size(self) -> Size { @numbers.size }
+
 pub fn Outline.position_of(self, number: Str) -> Size? { @positions.get(number) }
+
+// Returns the sections directly under `parent`, or the top-level sections if it's none.
+pub fn Outline.subsections_of(self, parent: Size?) -> List<Size> {
+  (start, end) = if parent is some(section) { (section + 1, @ends[section]) } else { (0, @size()) }
+  var subsections = List<Size>(), next = start
+  while next < end {
+    subsections.push(next)
+    next = @ends[next]
+  }
+
+  subsections
+}
 
 // Turns one section's number, such as [4, 2], into that of the next section, which has this depth.
 fn advance(edit ordinals: List<Int>, depth: Depth) {

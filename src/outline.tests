@@ -3,6 +3,8 @@ test "sections are numbered by where they stand" {
   expect outline.numbers == ["1", "1.1", "1.2", "1.2.1", "2", "2.1"]
   expect outline.position_of("1.2.1") == 3
   expect outline.position_of("3") is none
+  expect outline.parents == [none, 0, 0, 2, none, 4]
+  expect outline.subsections_of(none) == [0, 4] and outline.subsections_of(0) == [1, 2]
 }
 
 test "numbers have to run in sequence" {

@@ -1,0 +1,82 @@
+// An ordinance's instructions as a clerk writes them, and the steps that they become once their
+// section numbers have been looked up in the code that was in force before the meeting.
+import json { Json }
+import ./code { Body, Heading, Wording }
+import ./outline { Number, Outline }
+
+// `into` puts a section after the other's last subsection, and `end` after the code's last section.
+pub data Place = before(Number) | after(Number) | into(Number) | end
+
+pub data NewSection { heading: Heading = "", text: Body = "", subsections: List<NewSection> = [] }
+
+pub data Insert { at: Place, section: NewSection }
+pub data Repeal { section: Number }
+pub data Move { section: Number, to: Place }
+pub data Replace { section: Number, heading: Heading, text: Body }
+
+// A repeal or a move takes the section's subsections along. A replacement leaves them as they are.
+pub data Instruction = insert(Insert) | repeal(Repeal) | move(Move) | replace(Replace)
+pub Instruction is Json { tag = :member("do") }
+
+// A Place, with a position in the old outline for its number.
+pub data Spot = before(Size) | after(Size) | into(Size) | end
+
+pub data Action =
+  | insert(NewSection, Spot)
+  | repeal(Size)
+  | move(Size, Spot)
+  | replace(Size, Wording)
+
+// `id` is the ordinance's name and the instruction's number in it, as in "2027-04#1".
+pub data Step { id: Text, ordinance: Text, action: Action }
+
+pub data NoSuchSection { number: Text }
+
+fn look_up(outline: Outline, number: Str) -> Size {
+  outline.position_of(number) else fail NoSuchSection { number }
+}
+
+pub fn Place.spot_in(self, outline: Outline) -> Spot {
+  match self {
+    :before(number) => :before(look_up(outline, number))
+    :after(number) => :after(look_up(outline, number))
+    :into(number) => :into(look_up(outline, number))
+    :end => :end
+  }
+}
+
+pub fn Instruction.action_in(self, outline: Outline) -> Action {
+  match self {
+    :insert(Insert { at, section }) => :insert(section, at.spot_in(outline))
+    :repeal(Repeal { section }) => :repeal(look_up(outline, section))
+    :move(Move { section, to }) => :move(look_up(outline, section), to.spot_in(outline))
+    :replace(Replace { section, heading, text }) =>
+      :replace(look_up(outline, section), Wording { heading, text })
+  }
+}
+
+pub fn steps_of(ordinance: Str, instructions: [Instruction], outline: Outline) -> List<Step> {
+  var steps = List<Step>()
+  for index, instruction in instructions {
+    action = instruction.action_in(outline)
+    steps.push(Step { id: "{ordinance}#{index + 1}", ordinance, action })
+  }
+
+  steps
+}
+
+// The old section that the action is done to.
+pub fn Action.target(self) -> Size? {
+  match self {
+    :insert(_, _) => none
+    :repeal(section) | :move(section, _) | :replace(section, _) => section
+  }
+}
+
+// Where the action puts a section.
+pub fn Action.spot(self) -> Spot? {
+  match self {
+    :insert(_, spot) | :move(_, spot) => spot
+    :repeal(_) | :replace(_, _) => none
+  }
+}

@@ -1,0 +1,122 @@
+// Applies a meeting's steps to the outline, all at once, so that none of them sees another's
+// numbering.
+import ./code { Wording }
+import ./ordinances { NewSection, Spot, Step }
+import ./outline { Depth, Outline }
+
+pub type Renumbering {
+  pub readonly before: Outline,
+  pub readonly after: Outline,
+  pub readonly origins: List<Size?>,         // by new position, with none for an inserted section
+  pub readonly destinations: List<Size?>,    // by old position, with none for a repealed section
+  pub readonly adopted: Map<Size, Wording>,  // by new position, for inserted and replaced sections
+}
+
+pub type Fate = stays | moved | repealed
+
+// Returns what becomes of each old section. A subsection of a repealed section is repealed with it,
+// unless a step moves it out.
+pub fn fates_of(outline: Outline, steps: [Step]) -> List<Fate> {
+  var fates = List.filled(outline.size(), Fate.stays)
+  for step in steps {
+    if step.action is :move(section, _) { fates[section] = :moved }
+  }
+
+  for step in steps {
+    if step.action is :repeal(section) { fates[section] = :repealed }
+  }
+
+  for section, parent in outline.parents {
+    if fates[section] is :stays and parent is some(above) and fates[above] is :repealed {
+      fates[section] = :repealed
+    }
+  }
+
+  fates
+}
+
+// The steps mustn't clash. If they do, this panics rather than lose or double a section.
+pub fn renumber(before: Outline, steps: [Step]) -> Renumbering {
+  var plan = Plan { outline: before, fates: fates_of(before, steps) }
+  for step in steps {
+    match step.action {
+      :insert(section, spot) => plan.arrivals.get_or_insert(spot, []).push(:inserted(section))
+      :move(section, spot) => plan.arrivals.get_or_insert(spot, []).push(:moved(section))
+      :replace(section, wording) => plan.replacements[section] = wording
+      :repeal(_) => {}
+    }
+  }
+
+  var layout = Layout {}
+  layout.add_subsections(plan, none, 0)
+  Layout { depths, origins, adopted } = take layout
+  destinations = destinations_of(origins, plan.fates)
+  Renumbering { before, after: Outline(depths), origins, destinations, adopted }
+}
+
+fn destinations_of(origins: [Size?], fates: [Fate]) -> List<Size?> {
+  var destinations = List<Size?>.filled(fates.size, none)
+  for position, origin in origins {
+    section = origin else continue
+    if destinations[section] is not none { panic("a section was placed twice") }
+    destinations[section] = position
+  }
+
+  for section, fate in fates {
+    if (destinations[section] is none) != (fate is :repealed) { panic("a section went astray") }
+  }
+
+  destinations
+}
+
+type Arrival = inserted(NewSection) | moved(Size)
+
+// The steps, arranged by the part of the old outline that they concern.
+type Plan {
+  outline: read Outline,
+  fates: List<Fate>,
+  arrivals: Map<Spot, List<Arrival>> = Map(),
+  replacements: Map<Size, Wording> = Map(),
+}
+
+// The new code so far, in reading order.
+type Layout {
+  depths: List<Depth> = [],
+  origins: List<Size?> = [],
+  adopted: Map<Size, Wording> = Map(),
+}
+
+// The spots before and after a section stay where they were, even if the section doesn't.
+fn Layout.add_subsections(edit self, plan: Plan, parent: Size?, depth: Depth) {
+  for section in plan.outline.subsections_of(parent) {
+    @add_arrivals(plan, :before(section), depth)
+    if plan.fates[section] is :stays { @add_old(plan, section, depth) }
+    @add_arrivals(plan, :after(section), depth)
+  }
+
+  @add_arrivals(plan, if parent is some(section) { :into(section) } else { :end }, depth)
+}
+
+fn Layout.add_arrivals(edit self, plan: Plan, spot: Spot, depth: Depth) {
+  arrivals = plan.arrivals.get(spot) else return
+  for arrival in arrivals {
+    match arrival {
+      :inserted(section) => @add_new(section, depth)
+      :moved(section) => @add_old(plan, section, depth)
+    }
+  }
+}
+
+fn Layout.add_old(edit self, plan: Plan, section: Size, depth: Depth) {
+  if plan.replacements.get(section) is some(wording) { @adopted[@depths.size] = wording }
+  @depths.push(depth)
+  @origins.push(section)
+  @add_subsections(plan, section, depth + 1)
+}
+
+fn Layout.add_new(edit self, section: NewSection, depth: Depth) {
+  @adopted[@depths.size] = Wording { heading: section.heading, text: section.text }
+  @depths.push(depth)
+  @origins.push(none)
+  for subsection in section.subsections { @add_new(subsection, depth + 1) }
+}
