@@ -80,3 +80,20 @@ pub fn Action.spot(self) -> Spot? {
     :repeal(_) | :replace(_, _) => none
   }
 }
+
+// The old section that the spot is named by.
+pub fn Spot.landmark(self) -> Size? {
+  match self {
+    :before(section) | :after(section) | :into(section) => section
+    :end => none
+  }
+}
+
+// The old section that the spot is inside, or none at the top level.
+pub fn Spot.parent(self, outline: Outline) -> Size? {
+  match self {
+    :before(section) | :after(section) => outline.parents[section]
+    :into(section) => section
+    :end => none
+  }
+}

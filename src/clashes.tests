@@ -1,0 +1,55 @@
+import ./helpers { insert, move, outline_of, repeal, reword }
+import ./ordinances { Instruction, Place, steps_of }
+
+// Describes the clashes of two ordinances, "a" and "b".
+fn between(a: [Instruction], b: [Instruction]) -> List<Text> {
+  outline = outline_of("1 2 2.1 2.2 3 4")
+  find(outline, steps_of("a", a, outline) + steps_of("b", b, outline)).map(clash => {
+    number = if clash.section is some(section) { outline.numbers[section] } else { "end" }
+    "{clash.kind.name} {number} {clash.step_ids.join(" ")}"
+  })
+}
+
+test "two changes to one section clash" {
+  expect between([reword("3")], [reword("3")]) == ["same_section 3 a#1 b#1"]
+  expect between([move("3", :end)], [move("3", :before("1"))]) == ["same_section 3 a#1 b#1"]
+  expect between([each(reword("3"), move("3", :end))], [repeal("3")]) == ["same_section 3 b#1 a#1"]
+  expect between([repeal("3"), reword("3")], []) == ["same_section 3 a#1 a#2"]
+}
+
+test "changes that agree don't clash" {
+  expect between([repeal("2")], [each(repeal("2"), repeal("2.1"), reword("3"))]).is_empty()
+  expect between([move("2", :end)], [each(reword("2"), repeal("2.1"), insert(:into("2")))])
+    .is_empty()
+  expect between([insert(:after("3"))], [insert(:before("4"))]).is_empty()
+}
+
+test "a change inside a repealed section clashes" {
+  change =
+    each(reword("2.1"), insert(:after("2.1")), insert(:into("2.1")), move("4", :before("2.1")))
+  expect between([repeal("2")], [change]) == ["inside_repealed 2.1 a#1 b#1"]
+}
+
+test "only its own ordinance may take a subsection out of a repealed section unasked" {
+  expect between([repeal("2")], [move("2.1", :end)]) == ["out_of_repealed 2.1 a#1 b#1"]
+  expect between([repeal("2"), move("2.1", :end)], [reword("2.1")]).is_empty()
+}
+
+test "a landmark that goes away clashes" {
+  expect between([repeal("3")], [insert(:after("3"))]) == ["landmark_repealed 3 a#1 b#1"]
+  expect between([repeal("3"), insert(:after("3"))], []).is_empty()
+  expect between([move("3", :end), insert(:after("3"))], []) == ["landmark_moved 3 a#1 a#2"]
+}
+
+test "a section can't go inside itself" {
+  expect between([move("2", each(Place.into("2"), :after("2.1")))], []) == ["circular 2 a#1"]
+  expect between([move("1", :into("2.2")), move("3", :into("2.1"))], [move("2", :into("3"))])
+    == ["circular 3 a#2 b#1"]
+
+  expect between([move("2", :into("2.1")), move("2.1", :end)], []).is_empty()
+}
+
+test "different ordinances that use one place clash" {
+  expect between([insert(:end), insert(:end)], []).is_empty()
+  expect between([insert(:end), insert(:end)], [move("1", :end)]) == ["same_place end a#1 a#2 b#1"]
+}
