@@ -81,6 +81,13 @@ pub fn Action.spot(self) -> Spot? {
   }
 }
 
+pub fn Action.put_at(edit self, new_spot: Spot) {
+  match edit self {
+    :insert(_, spot) | :move(_, spot) => spot = new_spot
+    :repeal(_) | :replace(_, _) => panic("only an insertion or a move has a spot")
+  }
+}
+
 // The old section that the spot is named by.
 pub fn Spot.landmark(self) -> Size? {
   match self {
