@@ -1,0 +1,189 @@
+// Finds the citations in a passage of prose, such as "sections 4 through 9 and 12(a)".
+
+// One section or one range in a citation. Its parts, in this order, are exactly its words.
+pub data Item {
+  joiner: Text = "",  // such as ", and ", or nothing for the first item
+  first: Text,
+  link: Text = "",  // such as " through " or "(b) to section ", or nothing if this isn't a range
+  last: Text = "",
+  tail: Text = "",  // such as "(a)" or ", inclusive"
+}
+
+pub fn Item.is_range(self) -> Bool { not @last.is_empty() }
+
+// `keyword` is the opening word, such as "Sections", and `gap` is any space that follows it.
+pub data Citation { start: Size, keyword: Text, gap: Text, items: List<Item> }
+
+pub fn Citation.words(self) -> Text {
+  var words = @keyword + @gap
+  for item in @items {
+    words.add("{item.joiner}{item.first}{item.link}{item.last}{item.tail}")
+  }
+
+  words
+}
+
+pub fn Citation.end(self) -> Size { @start + @words().size }
+
+// A longer word comes before any that it starts with.
+const keywords: List<Text> = [
+  "sections", "section", "subsections", "subsection", "secs.", "sec.", "§§", "§",
+  "chapters", "chapter", "articles", "article",
+]
+
+const range_words: List<Text> = ["through", "thru", "to", "-", "–", "—"]
+
+const list_words: List<Text> = [
+  "and/or", "and", "or", "nor", "&", "except", "but not", "as well as",
+]
+
+// Returns them in order. They don't overlap.
+pub fn find(text: Str) -> List<Citation> {
+  var found = List<Citation>(), at = 0
+  while at < text.size {
+    if may_start_citation(text, at) and citation_at(text, at) is some(citation) {
+      at = citation.end()
+      found.push(citation)
+    } else {
+      at += 1
+    }
+  }
+
+  found
+}
+
+// The first byte of both "§" and a no-break space.
+const latin_lead: u8 = 0xC2
+
+fn may_start_citation(text: Str, at: Size) -> Bool {
+  if text[at] == latin_lead { return true }
+  text[at].lower_ascii() is 's' | 'c' | 'a' and not (at > 0 and text[at - 1].is_letter())
+}
+
+fn citation_at(text: Str, start: Size) -> Citation? {
+  keyword_end = try any_word_end(text, start, keywords)
+  gap_end = spaces_end(text, keyword_end)
+  var items: List<Item> = [try item_at(text, gap_end, gap_end)], at = gap_end + items[0].size()
+  while joiner_end(text, at) is some(next) and item_at(text, at, next) is some(item) {
+    at += item.size()
+    items.push(item)
+  }
+
+  Citation { start, keyword: text[start..keyword_end], gap: text[keyword_end..gap_end], items }
+}
+
+fn Item.size(self) -> Size {
+  @joiner.size + @first.size + @link.size + @last.size + @tail.size
+}
+
+// The item's joiner begins at `start`, and its first number at `at`.
+fn item_at(text: Str, start: Size, at: Size) -> Item? {
+  first_end = try number_end(text, at)
+  var item = Item { joiner: text[start..at], first: text[at..first_end] }, tail_start = first_end
+  if link_end(text, suffix_end(text, first_end)) is some(last_start)
+      and number_end(text, last_start) is some(last_end) {
+    item.link = text[first_end..last_start]
+    item.last = text[last_start..last_end]
+    tail_start = last_end
+  }
+
+  var end = suffix_end(text, tail_start)
+  if item.is_range() and word_end(text, comma_end(text, end), "inclusive") is some(after) {
+    end = after
+  }
+
+  item.tail = text[tail_start..end]
+  item
+}
+
+// Each function from here on says where something that begins at `at` ends.
+
+// A blank, as in "section ___", counts as a number that no section has.
+fn number_end(text: Str, at: Size) -> Size? {
+  if text.bytes[at..].starts_with("__") { return text.bytes.skip(at, "_") }
+  if not is_digit_at(text, at) { return none }
+
+  var end = at
+  while is_digit_at(text, end) or (text.get(end) == '.' and is_digit_at(text, end + 1)) { end += 1 }
+  end
+}
+
+pub fn is_digit_at(text: Str, at: Size) -> Bool { text.get(at) is some(byte) and byte.is_digit() }
+
+const letters = ascii_set_where(byte => byte.is_letter())
+
+// What follows a number and belongs to it, as in "4A", "4(a)(1)", "4(a) and (b)" or "4 (Permits)".
+fn suffix_end(text: Str, at: Size) -> Size {
+  var end = text.bytes.skip(at, letters)
+  loop {
+    open = joiner_end(text, end) else spaces_end(text, end)
+    end = brackets_end(text, open) else return end
+  }
+}
+
+const longest_bracket = 120
+
+// Brackets that hold both words and digits may have a citation of their own, so they don't count.
+fn brackets_end(text: Str, at: Size) -> Size? {
+  if text.get(at) != '(' { return none }
+  size = try text.bytes[at..].first_items(longest_bracket).find(')')
+  inside = text.bytes[at + 1..at + size]
+  if inside.any(byte => byte.is_digit()) and not inside.all(byte => byte.is_digit()) { return none }
+  at + size + 1
+}
+
+fn link_end(text: Str, at: Size) -> Size? {
+  end = spaces_end(text, try any_word_end(text, spaces_end(text, at), range_words))
+  spaces_end(text, any_word_end(text, end, keywords) else end)
+}
+
+pub fn joiner_end(text: Str, at: Size) -> Size? {
+  start = comma_end(text, at)
+  if any_word_end(text, start, list_words) is some(end) { return spaces_end(text, end) }
+  if text.get(at) is some(',' | ';') { start } else { none }
+}
+
+// Passes over a comma or a semicolon, if there is one, and any spaces.
+pub fn comma_end(text: Str, at: Size) -> Size {
+  spaces_end(text, if text.get(at) is some(',' | ';') { at + 1 } else { at })
+}
+
+pub fn spaces_end(text: Str, at: Size) -> Size {
+  var end = at
+  while end < text.size {
+    if text[end].is_space() {
+      end += 1
+    } else if text[end] == latin_lead and text.get(end + 1) == 0xA0 {
+      end += 2
+    } else {
+      break
+    }
+  }
+
+  end
+}
+
+pub fn any_word_end(text: Str, at: Size, words: [Text]) -> Size? {
+  for word in words {
+    if word_end(text, at, word) is some(end) { return end }
+  }
+
+  none
+}
+
+// Case is ignored, and a space in `words` stands for any spaces.
+pub fn word_end(text: Str, at: Size, words: Str) -> Size? {
+  var end = at
+  for byte in words.bytes {
+    if byte == ' ' {
+      end = spaces_end(text, end)
+    } else if text.get(end) is some(found) and found.lower_ascii() == byte {
+      end += 1
+    } else {
+      return none
+    }
+  }
+
+  runs_on = text[end - 1].is_letter() and text.get(end) is some(next) and next.is_letter()
+  if runs_on { none } else { end }
+}
