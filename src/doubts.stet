@@ -1,0 +1,144 @@
+// Tells a citation that plainly means sections of this code from one that only may. Rewriting
+// "section 4 of the Vehicle Code" would change the law's wording, and passing over a real reference
+// would break it, so a doubtful citation is never rewritten without a clerk.
+import ./citations { any_word_end, Citation, comma_end, is_digit_at, Item, spaces_end, word_end }
+
+pub type Doubt =
+  | relative        // "subsection 2", which doesn't say of what
+  | implied_range   // "section 4 et seq." or "between sections 4 and 9"
+  | other_law       // "section 4 of the Vehicle Code"
+  | unclear_number  // "raise the fee in section 4 to 10 dollars"
+
+pub data Reading { citation: Citation, doubt: Doubt? }
+
+// Returns each citation in the text, in order.
+pub fn read_all(text: Str) -> List<Reading> {
+  var readings = citations.find(text)
+    .map(citation => { Reading { citation, doubt: doubt_about(text, citation) } })
+
+  // In "section 4 and section 5 of the Act", what's said of one goes for the other.
+  for next in 1..readings.size { share_doubt(text, edit readings, next - 1, next) }
+  for next in reverse 1..readings.size { share_doubt(text, edit readings, next, next - 1) }
+  readings
+}
+
+fn share_doubt(text: Str, edit readings: List<Reading>, from: Size, to: Size) {
+  if readings[from].doubt != some(:other_law) or readings[to].doubt is not none { return }
+  joiner_end = citations.joiner_end(text, readings[min(from, to)].citation.end())
+  if joiner_end == readings[max(from, to)].citation.start { readings[to].doubt = :other_law }
+}
+
+fn doubt_about(text: Str, citation: Citation) -> Doubt? {
+  keyword = citation.keyword.lower_ascii()
+  before = word_before(text, citation.start)
+  next = comma_end(text, citation.end())
+  if keyword.starts_with("sub") and citation.items.any(item => not item.first.contains(".")) {
+    return :relative
+  }
+
+  if any_word_end(text, next, open_ends) is not none { return :implied_range }
+  if before.lower_ascii() == "between" and citation.items.size > 1 { return :implied_range }
+  if keyword.starts_with("chapter") or keyword.starts_with("article") { return :other_law }
+  if names_law(before, citation.keyword) or is_of_other_law(text, next) { return :other_law }
+  if has_unclear_number(citation) or may_end_in_amount(text, citation) { return :unclear_number }
+  none
+}
+
+const open_ends: List<Text> = ["et seq", "ff", "and following", "and after", "onward", "onwards"]
+
+const longest_word = 40
+
+fn word_before(text: Str, start: Size) -> Str {
+  nearby = text[..start].last_bytes(longest_word)
+  spaced = nearby.trim_suffix("\u{a0}").trim_end()
+  from = if spaced.bytes.find_last_where(byte => byte.is_space()) is some(space) {
+    space + 1
+  } else {
+    0
+  }
+
+  spaced[from..]
+}
+
+const law_words: List<Text> = [
+  "act", "charter", "code", "constitution", "former", "formerly", "law", "laws", "ord", "ordinance",
+  "regulation", "regulations", "resolution", "rules", "stat", "statute", "statutes", "ann",
+]
+
+// As in "Vehicle Code section 4", "42 U.S.C. § 4", "Article I, Section 8" or "Ord. 12, § 3".
+fn names_law(before: Str, keyword: Str) -> Bool {
+  starts_sentence = keyword[0] is 'A'..='Z' and before.ends_with(".") and before.count(".") == 1
+  if starts_sentence { return false }
+  if before.ends_with("-") { return true }
+
+  word = before.trim_chars(punctuation)
+  is_in_capitals = is_capitals(word) and not is_capitals(keyword)
+  is_numbered_law = keyword.starts_with("§") and word.bytes.last() is some(end) and end.is_digit()
+  law_words.has(word.lower_ascii()) or is_in_capitals or is_numbered_law
+}
+
+const punctuation = ascii_set("(),.")
+
+fn is_capitals(word: Str) -> Bool {
+  word.bytes.any(byte => byte.is_letter()) and word == word.upper_ascii()
+}
+
+const this_code: List<Text> = [
+  "of this code",
+  "of the city code",
+  "of the municipal code",
+  "of this municipal code",
+]
+
+const belonging_words: List<Text> = ["of", "thereof"]
+
+fn is_of_other_law(text: Str, next: Size) -> Bool {
+  any_word_end(text, next, belonging_words) is not none
+    and any_word_end(text, next, this_code) is none
+}
+
+pub fn is_plural(keyword: Str) -> Bool {
+  keyword == "§§" or keyword.lower_ascii().trim_suffix(".").ends_with("s")
+}
+
+fn has_unclear_number(citation: Citation) -> Bool {
+  is_singular = not is_plural(citation.keyword)
+  if is_singular and citation.items.size > 1 { return true }
+  citation.items.any(
+    item => has_odd_part(item) or (item.is_range() and is_odd_range(item, is_singular))
+  )
+}
+
+// As in "4A", "4,000" or "4 through 9, except 6".
+fn has_odd_part(item: Item) -> Bool {
+  joiner = item.joiner.lower_ascii()
+  is_lettered =
+    [item.link, item.tail].any(suffix => suffix.get(0) is some(byte) and byte.is_letter())
+  is_lettered or joiner == "," or joiner.contains("except") or joiner.contains("but")
+}
+
+// "section 4-9" may be one number in another scheme, and "sections 2.1-3" may be short for 2.1-2.3.
+fn is_odd_range(item: Item, is_singular: Bool) -> Bool {
+  link = item.link.lower_ascii()
+  if link.contains("thr") or link.contains("sec") or link.contains("§") { return false }
+  is_singular or item.first.count(".") != item.last.count(".")
+}
+
+const units: List<Text> = [
+  "%", "percent", "dollars", "cents", "minutes", "hours", "days", "weeks", "months", "years",
+  "business", "calendar", "working", "inches", "feet", "miles", "acres", "square", "or more",
+]
+
+// As in "sections 4 and 5, 30 days later", or where the last number runs on, as in "4-2-1" or
+// "4:2".
+fn may_end_in_amount(text: Str, citation: Citation) -> Bool {
+  end = citation.end()
+  if text.get(end) is some('-' | ':' | '/') and is_digit_at(text, end + 1) { return true }
+
+  last = citation.items[citation.items.size - 1]
+  if citation.items.size == 1 and not last.is_range() { return false }
+
+  next = spaces_end(text, end)
+  word_follows = text.get(next) is some(byte) and byte.is_letter()
+  any_word_end(text, next, units) is not none or (word_follows and last.joiner.trim() is "," | ";")
+}

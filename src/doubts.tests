@@ -1,0 +1,62 @@
+fn doubts_in(text: Str) -> List<Doubt?> { read_all(text).map(reading => reading.doubt) }
+
+test "a plain citation raises no doubt" {
+  text = each(
+    "Section 4 applies.",
+    "See the Vehicle Code. Section 4 applies too.",
+    "Notwithstanding section 4 of this Code, dogs may run.",
+    "AS IN SECTION 4",
+    "Sections 4 through 9 apply for 30 days.",
+    "Sections 4, 5 and 7 apply.",
+    "See §§ 4-9, 12.",
+    "See section 4 through section 9.",
+    "See subsection 4.2(a).",
+  )
+
+  expect doubts_in(text) == [none]
+}
+
+test "a citation may be to another law" {
+  text = each(
+    "section 4 of the Vehicle Code",
+    "the Act, and section 4 thereof",
+    "Government Code section 4",
+    "42 U.S.C. § 4",
+    "Rev. Stat.\u{a0}§ 4",
+    "Article I, Section 8",
+    "(Ord. 12, § 3)",
+    "former section 4",
+    "cross-section 4",
+    "chapter 4",
+  )
+
+  expect doubts_in(text) == [:other_law]
+}
+
+test "citations in one list share that doubt" {
+  expect doubts_in("section 4 and section 5 of the Act") == [:other_law, :other_law]
+  expect doubts_in("Penal Code § 4 or § 5") == [:other_law, :other_law]
+  expect doubts_in("section 4 follows section 5 of the Act") == [none, :other_law]
+}
+
+test "a number may not be a section's" {
+  text = each(
+    "raise the fee in section 4 to 10",
+    "under section 4, 30 days are allowed",
+    "under sections 4 and 5, 30 notices are sent",
+    "sections 4 and 10 days",
+    "section 4A",
+    "section 4-9",
+    "§§ 1-2-3",
+    "sections 2.1-3",
+    "sections 4,000",
+    "sections 4 through 9, except 6",
+  )
+
+  expect doubts_in(text) == [:unclear_number]
+}
+
+test "a citation may mean more than it says" {
+  expect doubts_in(each("section 4 et seq.", "between sections 4 and 9")) == [:implied_range]
+  expect doubts_in("subsection 2 of section 4") == [:relative, none]
+}
