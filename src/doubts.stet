@@ -79,7 +79,7 @@ fn names_law(before: Str, keyword: Str) -> Bool {
 
 const punctuation = ascii_set("(),.")
 
-fn is_capitals(word: Str) -> Bool {
+pub fn is_capitals(word: Str) -> Bool {
   word.bytes.any(byte => byte.is_letter()) and word == word.upper_ascii()
 }
 
