@@ -40,14 +40,17 @@ pub fn Outline.position_of(self, number: Str) -> Size? { @positions.get(number) 
 
 // Returns the sections directly under `parent`, or the top-level sections if it's none.
 pub fn Outline.subsections_of(self, parent: Size?) -> List<Size> {
-  (start, end) = if parent is some(section) { (section + 1, @ends[section]) } else { (0, @size()) }
-  var subsections = List<Size>(), next = start
-  while next < end {
+  var subsections = List<Size>(), next = if parent is some(section) { section + 1 } else { 0 }
+  while next < @end_of_subsections(parent) {
     subsections.push(next)
     next = @ends[next]
   }
 
   subsections
+}
+
+pub fn Outline.end_of_subsections(self, parent: Size?) -> Size {
+  if parent is some(section) { @ends[section] } else { @size() }
 }
 
 // Turns one section's number, such as [4, 2], into that of the next section, which has this depth.

@@ -12,6 +12,21 @@ pub type Renumbering {
   pub readonly adopted: Map<Size, Wording>,  // by new position, for inserted and replaced sections
 }
 
+// Returns none if the old section is repealed.
+pub fn Renumbering.new_number(self, section: Size) -> Str? {
+  @after.numbers[try @destinations[section]]
+}
+
+// Returns whether any old section from `start` up to `end` loses its number.
+pub fn Renumbering.renumbers_any(self, start: Size, end: Size) -> Bool {
+  for section in start..end {
+    number = @new_number(section) else return true
+    if number != @before.numbers[section] { return true }
+  }
+
+  false
+}
+
 pub type Fate = stays | moved | repealed
 
 // Returns what becomes of each old section. A subsection of a repealed section is repealed with it,

@@ -1,0 +1,131 @@
+// Decides what happens to one citation: it's left alone, it's rewritten, or it goes to a clerk.
+import json { Json }
+import ./citations { Citation, Item }
+import ./doubts { Doubt, Reading }
+import ./outline { Outline }
+import ./provisions { Span, spans_of }
+import ./renumbering { Renumbering }
+import ./restating { restate }
+
+pub table Reason  | explanation: Str {
+  repealed        | "It points to a section that this meeting repeals."
+  moved           | "A section is moved into or out of what it points to."
+  no_exact_words  | "No new wording was found that's sure to point to the same provisions."
+  no_such_section | "It doesn't match the numbering from before the meeting."
+  relative        | "It may be relative to a section whose subsections are renumbered."
+  implied_range   | "It may take in more sections than it names, and some of those are renumbered."
+  other_law       | "It may cite something other than a section of this code."
+  unclear_number  | "Not all of its numbers are sure to be section numbers."
+}
+
+pub Reason is Json
+
+// `sections` are the old sections that caused it. A suggestion is only ever shown to the clerk.
+pub data Query { reason: Reason, sections: List<Size> = [], suggestion: Text? = none }
+
+// A citation whose numbers stay the same still `follows` its provisions, with the same words.
+pub data Verdict = follows(Citation) | ask(Query) | ignore
+
+// What's known of the passage that a citation is in.
+pub data Context {
+  is_adopted: Bool = false,       // whether this meeting wrote it
+  is_near_shuffle: Bool = false,  // whether "subsection 2" may have come to mean something else
+}
+
+pub fn judge(change: Renumbering, reading: Reading, context: Context) -> Verdict {
+  Reading { citation, doubt } = reading
+  spans = spans_of(change.before, citation) else return judge_unmatched(change, reading, context)
+  verdict = follow(change, citation, spans)
+  unsure = doubt else return verdict
+
+  // A doubtful citation only troubles a clerk if it would matter, were it a reference.
+  var query = Query { reason: reason_for(unsure) }
+  if verdict is :ask(Query { sections, .. }) { query.sections = sections }
+  if verdict is :follows(restated) {
+    is_same = restated.words() == citation.words()
+    if is_same and not may_reach_change(change, reading, context) { return :ignore }
+    if unsure is not :relative { query.suggestion = restated.words() }
+  }
+
+  :ask(query)
+}
+
+table reason_for(doubt: Doubt) -> Reason {
+  :relative       => :relative
+  :implied_range  => :implied_range
+  :other_law      => :other_law
+  :unclear_number => :unclear_number
+}
+
+fn follow(change: Renumbering, citation: Citation, spans: [Span]) -> Verdict {
+  proposal = restate(change, citation, spans)
+  repealed = provisions.repealed_in(change, spans)
+  if not repealed.is_empty() {
+    suggestion = proposal.map(restated => restated.words())
+    return :ask(Query {
+      reason: :repealed,
+      sections: outermost(change.before, repealed),
+      suggestion,
+    })
+  }
+
+  restated = proposal else return :ask(Query { reason: :no_exact_words })
+  new_spans =
+    spans_of(change.after, restated) else panic("a proposal only has the new code's numbers")
+  if provisions.are_same(change, spans, new_spans) { return :follows(restated) }
+
+  strays = outermost(change.before, provisions.strays(change, spans, new_spans))
+  reason: Reason = if strays.is_empty() { :no_exact_words } else { :moved }
+  :ask(Query { reason, sections: strays, suggestion: restated.words() })
+}
+
+// Leaves out each section whose parent is there too.
+fn outermost(outline: Outline, sections: [Size]) -> List<Size> {
+  listed = Set.of(sections)
+  listed.keys()
+    .filter(section => not (outline.parents[section] is some(parent) and listed.has(parent)))
+    .sorted()
+}
+
+// The citation has a number that no section had, or a range that runs backward. In a newly adopted
+// passage that's a slip, or a blank for a clerk to fill. In an old one it's no business of this
+// meeting's, unless the meeting changes what it could be taken to mean.
+fn judge_unmatched(change: Renumbering, reading: Reading, context: Context) -> Verdict {
+  Reading { citation, doubt } = reading
+  needs_clerk = (context.is_adopted and (doubt is none or citation.words().contains("__")))
+    or citation.items.any(item => may_touch_change(change, item))
+    or may_reach_change(change, reading, context)
+
+  if not needs_clerk { return :ignore }
+  :ask(Query { reason: if doubt is some(unsure) { reason_for(unsure) } else { :no_such_section } })
+}
+
+fn may_touch_change(change: Renumbering, item: Item) -> Bool {
+  if provisions.span_of(change.before, item) is some(span) {
+    return change.renumbers_any(span.first, change.before.ends[span.last])
+  }
+
+  numbers = [item.first, item.last]
+  comes_to_exist = numbers.any(number => {
+    change.before.position_of(number) is none and change.after.position_of(number) is not none
+  })
+
+  comes_to_exist or renumbers_any_from(change, numbers)
+}
+
+// Returns whether the meeting changes something that the citation may mean but doesn't name.
+fn may_reach_change(change: Renumbering, reading: Reading, context: Context) -> Bool {
+  match reading.doubt {
+    some(:relative) => context.is_near_shuffle
+    some(:implied_range) =>
+      renumbers_any_from(change, reading.citation.items.map(item => item.first))
+    some(:other_law | :unclear_number) | none => false
+  }
+}
+
+// Looks from the earliest of these sections to the end of the section that the latest is part of.
+fn renumbers_any_from(change: Renumbering, numbers: [Text]) -> Bool {
+  sections = numbers.filter_map(number => change.before.position_of(number))
+  (earliest, latest) = (sections.min() else return false, sections.max() else return false)
+  change.renumbers_any(earliest, change.before.end_of_subsections(change.before.parents[latest]))
+}

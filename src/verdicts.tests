@@ -1,0 +1,61 @@
+import ./helpers { change_of, insert, move, repeal, reword }
+import ./ordinances { Instruction }
+
+// Describes the verdict on the text's first citation.
+fn verdict(text: Str, instructions: [Instruction], context: Context = Context {}) -> Text {
+  change = change_of(instructions)
+  match judge(change, doubts.read_all(text)[0], context) {
+    :follows(citation) => citation.words()
+    :ignore => "ignored"
+    :ask(Query { reason, sections, suggestion }) => {
+      numbers = sections.map(section => change.before.numbers[section]).join(" ")
+      "{reason.name}({numbers}) {suggestion else "-"}"
+    }
+  }
+}
+
+test "a reference follows a section that's replaced, or that gains a subsection" {
+  expect verdict("section 5", [repeal("1"), each(reword("5"), insert(:into("5")))]) == "section 4"
+}
+
+test "a reference to a repealed section goes to a clerk" {
+  expect verdict("section 5", [repeal("5")]) == "repealed(5) -"
+  expect verdict("section 5.1", [repeal("5")]) == "repealed(5.1) -"
+  expect verdict("section 5", [repeal("5.1")]) == "repealed(5.1) section 5"
+  expect verdict("sections 4 through 9", [repeal("6")]) == "repealed(6) sections 4 through 8"
+  expect verdict("section 3 of the Act", [repeal("3")]) == "other_law(3) -"
+}
+
+test "it does so even if a new section takes the same number" {
+  renewal = [repeal("6"), insert(:after("6"))]
+  expect verdict("section 6", renewal) == "repealed(6) -"
+  expect verdict("sections 4 through 9", renewal) == "repealed(6) sections 4, 5 and 7 through 9"
+}
+
+test "a move across the edge of what's cited goes to a clerk" {
+  expect verdict("section 5", [move("5.1", :end)]) == "moved(5.1) section 5"
+  expect verdict("section 1", [move("5", :into("1"))]) == "moved(5) section 1"
+  expect verdict("sections 4 through 9", [move("5.1", :into("6"))]) == "sections 4 through 9"
+}
+
+test "a doubtful citation goes to a clerk only if it would change" {
+  expect verdict("section 3 of the Act", [insert(:after("3"))]) == "ignored"
+  expect verdict("section 3 of the Act", [insert(:before("3"))]) == "other_law() section 4"
+  expect verdict("section 3 et seq.", [repeal("9")]) == "implied_range() section 3"
+  expect verdict("between sections 3 and 9", [move("6", :after("7"))]).starts_with("implied_range")
+  expect verdict("subsection 2", []) == "ignored"
+  expect verdict("subsection 2", [], Context { is_near_shuffle: true }) == "relative() -"
+}
+
+test "an old citation that matched nothing goes to a clerk only if its meaning could change" {
+  expect verdict("section 11", [repeal("1")]) == "ignored"
+  expect verdict("section 11", [insert(:end)]) == "no_such_section() -"
+  text = each("sections 4 through 99", "sections 9 through 4", "sections 6 and 99")
+  expect verdict(text, [repeal("6"), insert(:after("6"))]) == "no_such_section() -"
+}
+
+test "a new citation that matches nothing goes to a clerk, unless it's to another law" {
+  adopted = Context { is_adopted: true }
+  expect verdict(each("section 99", "section ___"), [], adopted) == "no_such_section() -"
+  expect verdict("section 99 of the Act", [], adopted) == "ignored"
+}
