@@ -1,0 +1,96 @@
+// Goes through the citations of one heading or text.
+import ./citations { Citation }
+import ./doubts { Reading }
+import ./renumbering { Renumbering }
+import ./splicing { Edit, splice }
+import ./verdicts { Context, judge, Query, Verdict }
+
+// A citation in the old text, and what's to be done with it.
+pub data Finding { citation: Citation, verdict: Verdict }
+
+pub fn Finding.edit_to(self, words: Str) -> Edit {
+  Edit { start: @citation.start, end: @citation.end(), words }
+}
+
+// What a meeting does to the code, in the form that judging its passages needs.
+pub type Reviewer {
+  change: read Renumbering,
+  shuffled: Set<Size>,  // old sections with a subsection that has left or changed its last digit
+}
+
+pub fn Reviewer.new(change: Renumbering) -> Reviewer {
+  var shuffled = Set<Size>()
+  for section, parent in change.before.parents {
+    if parent is some(above) and not keeps_its_rank(change, section, above) { shuffled.add(above) }
+  }
+
+  Reviewer { change, shuffled }
+}
+
+fn keeps_its_rank(change: Renumbering, section: Size, parent: Size) -> Bool {
+  position = change.destinations[section] else return false
+  change.destinations[parent] is some(new_parent)
+    and change.after.parents[position] == some(new_parent)
+    and change.after.numbers[position].cut_last('.').1
+      == change.before.numbers[section].cut_last('.').1
+}
+
+// `position` is where the passage's section is in the new code.
+pub fn Reviewer.review(self, text: Str, position: Size) -> List<Finding> {
+  readings = doubts.read_all(text)
+  context = Context {
+    is_adopted: @change.adopted.has(position),
+    is_near_shuffle: @is_near_shuffle(position, readings),
+  }
+
+  var findings = readings.map(reading => {
+    Finding { citation: reading.citation, verdict: judge(@change, reading, context) }
+  })
+
+  query_misreadings(text, edit findings)
+  findings
+}
+
+// "subsection 2" may be part of the passage's own section, of its parent, or of one that it cites.
+fn Reviewer.is_near_shuffle(self, position: Size, readings: [Reading]) -> Bool {
+  if not readings.any(reading => reading.doubt is some(:relative)) { return false }
+
+  before = @change.before
+  var nearby: List<Size?> = [@change.origins[position]]
+  if @change.origins[position] is some(section) { nearby.push(before.parents[section]) }
+  if @change.after.parents[position] is some(parent) { nearby.push(@change.origins[parent]) }
+  for reading in readings {
+    for item in reading.citation.items { nearby.push(before.position_of(item.first)) }
+  }
+
+  nearby.any(near => near is some(section) and @shuffled.has(section))
+}
+
+// Reads the rewritten passage as the next meeting will. A citation that wouldn't be read as it was
+// meant, as when "subsection 4.2" becomes "subsection 5", goes to a clerk instead.
+fn query_misreadings(text: Str, edit findings: List<Finding>) {
+  edits = findings.filter_map(finding => finding.rewrite())
+  if edits.is_empty() { return }
+
+  reread =
+    Map.of(doubts.read_all(splice(text, edits)), reading => (reading.citation.start, reading))
+  var growth = 0
+  for edit finding in findings {
+    Edit { start, end, words } = finding.rewrite() else continue
+    reads_back = reread.get(start + growth) is some(Reading { citation, doubt: none })
+      and finding.verdict is :follows(restated)
+      and citation.items == restated.items
+
+    growth += words.size - (end - start)
+    if not reads_back {
+      finding.verdict = :ask(Query { reason: :no_exact_words, suggestion: words })
+    }
+  }
+}
+
+// Returns the edit that needs no clerk, if there is one.
+pub fn Finding.rewrite(self) -> Edit? {
+  :follows(restated) = @verdict else return none
+  words = restated.words()
+  if words == @citation.words() { none } else { @edit_to(words) }
+}
