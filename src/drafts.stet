@@ -1,0 +1,132 @@
+// Builds the code that a meeting results in, and lists what a clerk still has to answer.
+import codec
+import json { Json }
+import sha256 { Sha256 }
+import ./code { Code, Wording }
+import ./ordinances { Step }
+import ./passages { Finding, Reviewer }
+import ./renumbering { renumber, Renumbering }
+import ./splicing { Edit, splice }
+import ./verdicts { Reason }
+
+pub data Field = heading | text
+
+// `section` is the new number of the section that the reference is in.
+pub data Rewrite is Json { section: Text, field: Field, was: Text, now: Text }
+
+// The id changes with the passage and with the new numbering, so an answer that was given for one
+// numbering is never used in another.
+pub data Question is Json {
+  id: Text,
+  section: Text,
+  field: Field,
+  words: Text,
+  excerpt: Text,
+  reason: Reason,
+  explanation: Text,
+  old_sections: List<Text>,
+  suggestion: Text?,
+  answer: Text?,
+}
+
+// A citation whose question has no answer yet keeps its old words in `code`.
+pub data Draft {
+  code: Code,
+  origins: List<Size?>,
+  rewrites: List<Rewrite>,
+  questions: List<Question>,
+}
+
+pub fn Draft.is_complete(self) -> Bool { @questions.all(question => question.answer is not none) }
+
+// The steps mustn't clash. `answers` has the clerks' words by question id.
+pub fn build(before: Code, steps: [Step], answers: Map<Text, Text>) -> Draft {
+  change = renumber(before.outline, steps)
+  var drafter = Drafter {
+    change,
+    reviewer: Reviewer(change),
+    numbering: digest_of(change),
+    answers,
+  }
+
+  var wordings = List<Wording>()
+  for position, origin in change.origins {
+    wording = change.adopted.get(position)
+      else before.wordings[origin else panic("an inserted section's wording is adopted")]
+
+    wordings.push(Wording {
+      heading: drafter.repair(wording.heading, position, :heading),
+      text: drafter.repair(wording.text, position, :text),
+    })
+  }
+
+  Drafter { rewrites, questions, .. } = take drafter
+  Draft {
+    code: Code { outline: change.after, wordings },
+    origins: change.origins,
+    rewrites,
+    questions,
+  }
+}
+
+fn digest_of(change: Renumbering) -> [u8; 32] {
+  var hash = Sha256()
+  for position, number in change.after.numbers {
+    hash.add("{number}<{change.origins[position] else -1};")
+  }
+
+  hash.digest()
+}
+
+type Drafter {
+  change: read Renumbering,
+  reviewer: Reviewer,
+  numbering: [u8; 32],
+  answers: read Map<Text, Text>,
+  rewrites: List<Rewrite> = [],
+  questions: List<Question> = [],
+}
+
+fn Drafter.repair(edit self, passage: Str, position: Size, field: Field) -> Text {
+  section = @change.after.numbers[position]
+  findings = @reviewer.review(passage, position)
+  var edits = List<Edit>(), hash = Sha256()
+  if findings.any(finding => finding.verdict is :ask(_)) {
+    hash.add(@numbering)
+    hash.add("{section} {field.name} {passage.size} {passage}")
+  }
+
+  for finding in findings {
+    words = finding.citation.words()
+    if finding.rewrite() is some(rewrite) {
+      @rewrites.push(Rewrite { section, field, was: words, now: rewrite.words })
+      edits.push(rewrite)
+    }
+
+    :ask(query) = finding.verdict else continue
+    id = codec.hex(hash.digest_with("{finding.citation.start}")[..12])
+    answer = @answers.get(id)
+    if answer is some(new_words) { edits.push(finding.edit_to(new_words)) }
+    @questions.push(Question {
+      id,
+      section,
+      field,
+      words,
+      excerpt: excerpt(passage, finding),
+      reason: query.reason,
+      explanation: query.reason.explanation,
+      old_sections: query.sections.map(old_section => @change.before.numbers[old_section]),
+      suggestion: query.suggestion,
+      answer,
+    })
+  }
+
+  splice(passage, edits)
+}
+
+const excerpt_margin = 80
+
+fn excerpt(passage: Str, finding: Finding) -> Text {
+  (before, after) = (passage[..finding.citation.start], passage[finding.citation.end()..])
+  "{before.last_bytes(excerpt_margin)}{finding.citation.words()}{after.first_bytes(excerpt_margin)}"
+}

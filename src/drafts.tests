@@ -1,0 +1,52 @@
+import ./helpers { insert, outline_of, repeal, reword }
+import ./ordinances { Instruction, steps_of }
+
+fn draft_of(instructions: [Instruction], answers: Map<Text, Text> = Map()) -> Draft {
+  wordings: List<Wording> = [
+    Wording { heading: "Dogs", text: "Leash them." },
+    Wording { heading: "Cats", text: "Bell them." },
+    Wording { heading: "Fines under section 2", text: "Breaking sections 1 through 2 costs $2." },
+  ]
+
+  before = Code { outline: outline_of("1 2 3"), wordings }
+  build(before, steps_of("a", instructions, before.outline), answers)
+}
+
+test "headings, texts and adopted wording are all repaired from the old numbering" {
+  draft =
+    draft_of([insert(:after("1"), "Hens are as in section 2."), reword("1", "See section 3.")])
+  expect draft.is_complete() and draft.rewrites.size == 4
+  expect draft.code.plain_text() == """
+    1
+    See section 4.
+
+    2
+    Hens are as in section 3.
+
+    3 Cats
+    Bell them.
+
+    4 Fines under section 3
+    Breaking sections 1 and 3 costs $2.
+
+    """
+}
+
+test "a clerk's answer replaces just the citation" {
+  asked = draft_of([repeal("1")])
+  [question] = asked.questions else panic("there's one question")
+  expect not asked.is_complete()
+  expect (question.section, question.words) == ("2", "sections 1 through 2")
+  expect question.old_sections == ["1"] and question.suggestion == "section 1"
+
+  answered = draft_of([repeal("1")], Map.of_pairs([(question.id, "section 1")]))
+  expect answered.is_complete()
+  expect answered.code.wordings[1]
+    == Wording { heading: "Fines under section 1", text: "Breaking section 1 costs $2." }
+}
+
+test "an answer lapses if the numbering changes, but not for a change of wording elsewhere" {
+  answers = Map<Text, Text>.of_pairs([(draft_of([repeal("1")]).questions[0].id, "section 1")])
+  expect draft_of([repeal("1"), reword("2")], answers).is_complete()
+  expect not draft_of([repeal("1"), insert(:before("2"))], answers).is_complete()
+}
