@@ -69,10 +69,10 @@ fn Survey.are_separate(self, first: Size, second: Size) -> Bool {
 // Returns the step that repeals this section, by itself or as part of a larger one.
 fn Survey.repeal_over(self, section: Size?) -> Size? {
   var above = section
-  while above is some(each_above) {
-    if @repeals.get(each_above) is some(repeal) { return repeal }
-    if @moves.has(each_above) { return none }
-    above = @outline.parents[each_above]
+  while above is some(ancestor) {
+    if @repeals.get(ancestor) is some(repeal) { return repeal }
+    if @moves.has(ancestor) { return none }
+    above = @outline.parents[ancestor]
   }
 
   none

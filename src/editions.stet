@@ -34,6 +34,13 @@ fn load(chief: Staff<Text>, request: Request, loaded: LoadedCode) -> Response {
   }
 
   database.write(request, chief, (state, _) => {
+    if state.meetings.size() > 0 {
+      fail error.conflict(
+        "once there's a meeting, only meetings change the code",
+        code: "has_meetings",
+      )
+    }
+
     var entries = List<Entry>()
     for position, section in loaded.sections {
       wording = state.add_wording(Wording { heading: section.heading, text: section.text })

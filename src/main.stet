@@ -11,11 +11,13 @@ import server/members
 import server/saved_state
 import ./accounts
 import ./editions
+import ./meetings
 import ./state { chief_role, database }
 
 fn add_routes(edit router: http.Router<Text>) {
   accounts.add_routes(edit router)
   editions.add_routes(edit router)
+  meetings.add_routes(edit router)
   router.health("/healthz", () => true)
 }
 

@@ -1,5 +1,5 @@
 // These tests run the real server on a simulated network, disk and clock.
-import server/scenarios { TestClient, anonymous, as_user, kill, start }
+import server/scenarios { Reply, TestClient, anonymous, as_user, kill, start }
 
 with scenarios
 
@@ -84,5 +84,78 @@ test "a clerk changes their password" {
     expect reply.status() == 200
     expect anonymous().post("/login", "name=ann&password=ann+password", :form).status() == 401
     expect anonymous().post("/login", "name=ann&password=only+ann+knows", :form).status() == 200
+  })
+}
+
+// The town's code with a meeting open on it, and the two people who work on that.
+type Office { chief: TestClient, ann: TestClient, meeting: Text }
+
+fn with_meeting(scene: fn(Office)) {
+  with_server(() => {
+    chief = log_in("chief")
+    ann = hire(chief, "ann")
+    expect chief.post("/editions", town_code).status() == 201
+    id = ann.post("/meetings", `{"title": "March"}`).text_at("id")
+    scene(Office { chief, ann, meeting: "/meetings/{id}" })
+  })
+}
+
+fn Office.upload(self, name: Str, instructions: Str) -> Reply {
+  @ann.put("{@meeting}/ordinances/{name}", `{"instructions": [` + instructions + "]}")
+}
+
+const add_bees = `{"do": "insert", "at": {"after": "3"}, "section": {"heading": "Bees"}}`
+const repeal_cats = `{"do": "repeal", "section": "3"}`
+
+test "a clerk uploads, corrects and withdraws an ordinance" {
+  with_meeting(office => {
+    expect office.upload("27-1", add_bees).int_at("revision") == 1
+    expect office.upload("27-1", repeal_cats).int_at("revision") == 2
+    kill()
+    start([])
+    record = office.ann.get(office.meeting)
+    expect record.int_at("ordinances.size") == 1
+    expect record.text_at("ordinances.0.instructions.0.do") == "repeal"
+
+    expect office.ann.delete("{office.meeting}/ordinances/27-1").status() == 204
+    expect office.ann.delete("{office.meeting}/ordinances/27-1").status() == 404
+    expect office.ann.get(office.meeting).int_at("revision") == 3
+  })
+}
+
+test "an ordinance has to cite the numbering in force, and fit in the meeting" {
+  with_meeting(office => {
+    reply = office.upload("a", add_bees + `, {"do": "move", "section": "6", "to": "end"}`)
+    expect reply.status() == 400 and reply.text_at("field") == "instructions[1]"
+    expect office.upload("a%23b", add_bees).status() == 400
+    expect office.upload("a", List.filled(2_000, repeal_cats).join(",")).status() == 200
+    expect office.upload("b", add_bees).text_at("error") == "meeting_full"
+  })
+}
+
+test "an insertion may nest 20 levels" {
+  with_meeting(office => {
+    for levels in [20, 21, 5_000] {
+      section = `{"subsections": [`.repeat(levels) + "]}".repeat(levels)
+      reply = office.upload("a", `{"do": "insert", "at": "end", "section": ` + section + "}")
+      expect reply.status() == if levels == 20 { 200 } else { 400 }
+    }
+
+    kill()
+    start([])
+    expect office.ann.get(office.meeting).body.count("subsections") == 20
+  })
+}
+
+test "one meeting is open at a time, and the code isn't reloaded under it" {
+  with_meeting(office => {
+    expect office.upload("a", add_bees).status() == 200
+    expect office.ann.post("/meetings", `{"title": "April"}`).text_at("error") == "meeting_open"
+    expect office.chief.post("/editions", town_code).text_at("error") == "has_meetings"
+    expect office.ann.delete(office.meeting).status() == 403
+    expect office.chief.delete(office.meeting).status() == 204
+    expect office.upload("a", add_bees).status() == 404
+    expect office.ann.post("/meetings", `{"title": "April"}`).status() == 201
+    expect office.ann.get("/meetings").text_at("meetings.0.title") == "April"
   })
 }

@@ -9,6 +9,11 @@ pub data Place = before(Number) | after(Number) | into(Number) | end
 
 pub data NewSection { heading: Heading = "", text: Body = "", subsections: List<NewSection> = [] }
 
+// 1 for a section with no subsections.
+pub fn NewSection.levels(self) -> Int {
+  1 + (@subsections.map(subsection => subsection.levels()).max() else 0)
+}
+
 pub data Insert { at: Place, section: NewSection }
 pub data Repeal { section: Number }
 pub data Move { section: Number, to: Place }

@@ -1,7 +1,9 @@
 // The stored data, and the rules that every change to it has to pass.
+import error
 import server/saved_state { Tx }
 import server/store
 import ./code { Code, Wording }
+import ./ordinances { Instruction }
 import ./outline { Depth, Outline }
 
 // A clerk's role is 0.
@@ -15,9 +17,18 @@ pub data Edition { entries: List<Entry> }
 
 pub fn Edition.outline(self) -> Outline { Outline(@entries.map(entry => entry.depth)) }
 
+// `edition` is the one that was in force before the meeting. `revision` goes up with each change
+// that could alter the meeting's draft.
+pub data Meeting { title: Text, edition: Int, revision: Int = 0 }
+
+pub data Ordinance { instructions: List<Instruction>, size: Size, uploaded_by: Text }
+
 pub type State {
   pub editions: store.Table<Int, Edition> = store.Table(),  // numbered from 1
   pub wordings: store.Table<Int, Wording> = store.Table(),  // numbered from 0
+  pub meetings: store.Table<Text, Meeting> = store.Table(),
+  pub ordinances: store.Table<(Text, Text), Ordinance> = store.Table(),  // by meeting and name
+  pub open_meeting: Text? = none,
 }
 
 pub State is store.Tables
@@ -49,12 +60,43 @@ pub fn State.add_edition(edit self, take edition: Edition) -> Int {
   number
 }
 
+pub fn State.edition_cited_by(self, meeting: Meeting) -> Edition {
+  @editions.get(meeting.edition) else panic("an edition is never removed")
+}
+
+fn State.is_open(self, id: Str) -> Bool { @open_meeting is some(open) and open == id }
+
+// Fails with 404 if there's no such meeting, or with 409 if it has been committed.
+pub fn State.meeting_in_progress(self, id: Str) -> Meeting {
+  meeting = error.found(@meetings.get(id))
+  if not @is_open(id) {
+    fail error.conflict("the meeting has been committed", code: "committed")
+  }
+
+  meeting
+}
+
+// Call this in each change to a meeting in progress. It returns the meeting with its new revision.
+pub fn State.revise(edit self, id: Str) -> Meeting {
+  var meeting = @meeting_in_progress(id)
+  meeting.revision += 1
+  @meetings.put(id, meeting)
+  meeting
+}
+
+// Returns whether a change took a meeting in progress to a later revision, or discarded it.
+fn is_revised(before: State, after: State, id: Str) -> Bool {
+  before.is_open(id)
+    and before.meetings.get(id) is some(earlier)
+    and (after.meetings.get(id)?.revision else Int.max_value()) > earlier.revision
+}
+
 pub State is saved_state.Stored {
   keeps_members = true
 
   fn rules(before: State, after: State, edit tx: Tx) {
     // A new table won't compile until it's listed here.
-    State { editions, wordings } = after
+    State { editions, wordings, meetings, ordinances, open_meeting } = after
 
     editions_stay = editions.all_old_rows(before.editions, _ => false)
       and wordings.all_old_rows(before.wordings, _ => false)
@@ -64,5 +106,14 @@ pub State is saved_state.Stored {
 
     chief_publishes = editions.all_changes(before.editions, (_, _, _) => tx.role >= chief_role)
     tx.guard_rule("only the chief clerk adds an edition", chief_publishes)
+
+    cites_current = open_meeting is none
+      or (open_meeting is some(id) and meetings.get(id)?.edition == after.current_edition())
+
+    tx.guard_rule("the open meeting cites the edition in force", cites_current)
+
+    is_counted =
+      ordinances.all_changes(before.ordinances, ((id, _), _, _) => is_revised(before, after, id))
+    tx.guard_rule("a meeting's papers change only in a new revision", is_counted)
   }
 }

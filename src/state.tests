@@ -29,3 +29,25 @@ test "only the chief clerk adds an edition" {
     is_allowed(with_a_code(), role, state => { _ = state.add_edition(Edition { entries: [] }) })
   expect allowed == (role == chief_role)
 }
+
+fn with_a_meeting() -> State {
+  var state = with_a_code()
+  state.meetings.insert("m", Meeting { title: "March", edition: 1 })
+  state.open_meeting = "m"
+  state
+}
+
+test "the open meeting cites the edition in force" {
+  expect not is_allowed(with_a_meeting(), chief_role, state => {
+    _ = state.add_edition(Edition { entries: [] })
+  })
+}
+
+test "a meeting's papers change only in a new revision" {
+  ordinance = Ordinance { instructions: [], size: 0, uploaded_by: "ann" }
+  expect not is_allowed(with_a_meeting(), 0, state => state.ordinances.put(("m", "a"), ordinance))
+  expect is_allowed(with_a_meeting(), 0, state => {
+    state.meetings.put("m", Meeting { title: "March", edition: 1, revision: 1 })
+    state.ordinances.put(("m", "a"), ordinance)
+  })
+}

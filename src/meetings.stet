@@ -1,0 +1,164 @@
+// The routes for opening a meeting and uploading its ordinances.
+import error
+import format
+import json { Json }
+import server/http { Created, Reply, Request, Response, SignedIn, Staff }
+import server/verbs { Verbs }
+import ./editions { whole_code }
+import ./ordinances { Instruction }
+import ./outline { Outline }
+import ./state { database, Meeting, Ordinance, State }
+
+pub fn add_routes(edit router: http.Router<Text>) {
+  router.write("POST /meetings", open)
+  router.read("GET /meetings", list)
+  router.write("DELETE /meetings/:id/ordinances/:name", withdraw)
+  router.with(http.Options { ..whole_code, max_body: 4 << 20 }, group => {
+    group.read("GET /meetings/:id", show)
+    group.write("DELETE /meetings/:id", discard)
+    group.write("PUT /meetings/:id/ordinances/:name", upload)
+  })
+}
+
+type Title = Text where 1 <= it.size <= 200
+data NewMeeting is Json { title: Title }
+
+data Summary is Json { id: Text, title: Text, cites_edition: Int, revision: Int }
+
+fn summary_of(id: Str, meeting: Meeting) -> Summary {
+  Summary { id, title: meeting.title, cites_edition: meeting.edition, revision: meeting.revision }
+}
+
+// Only one meeting is open at a time, since the next one cites the numbering that this one makes.
+fn open(clerk: SignedIn<Text>, request: Request, new: NewMeeting) -> Response {
+  database.write(request, clerk, (state, tx) => {
+    if state.current_edition() == 0 { fail error.conflict("load the code first", code: "no_code") }
+    if state.open_meeting is not none {
+      fail error.conflict("commit or discard the open meeting first", code: "meeting_open")
+    }
+
+    id = tx.new_id()
+    meeting = Meeting { title: new.title, edition: state.current_edition() }
+    state.meetings.insert(id, meeting)
+    state.open_meeting = id
+    Created(summary_of(id, meeting)).respond()
+  })
+}
+
+data MeetingList is Json { meetings: List<Summary> }
+
+fn list(_: SignedIn<Text>, request: Request) -> MeetingList {
+  database.read(request, state => {
+    meetings = state.meetings.all().to_list().map(((id, meeting)) => summary_of(id, meeting))
+    MeetingList { meetings: meetings.sorted_by(summary => summary.cites_edition) }
+  })
+}
+
+data OrdinanceView { name: Text, uploaded_by: Text, instructions: List<Instruction> }
+data Record is Json { summary: format.Flat<Summary>, ordinances: List<OrdinanceView> }
+
+fn show(_: SignedIn<Text>, request: Request, id: Str) -> Response {
+  database.read(request, state => {
+    meeting = error.found(state.meetings.get(id))
+    ordinances = state.ordinances.all().under(id).to_list().map((((_, name), ordinance)) => {
+      OrdinanceView {
+        name,
+        uploaded_by: ordinance.uploaded_by,
+        instructions: ordinance.instructions,
+      }
+    })
+
+    http.json(200, to_json(Record { summary: format.Flat(summary_of(id, meeting)), ordinances }))
+  })
+}
+
+fn to_json<T: Json>(value: T) -> Text {
+  json.encode_deep(value) catch _ { panic("an insertion's depth is limited as it's uploaded") }
+}
+
+fn discard(chief: Staff<Text>, request: Request, id: Str) -> Response {
+  database.write(request, chief, (state, _) => {
+    _ = state.meeting_in_progress(id)
+    _ = state.ordinances.remove_range(:under(id))
+    state.meetings.remove(id)
+    state.open_meeting = none
+    http.empty(204)
+  })
+}
+
+const max_instructions = 2_000
+const max_levels = 20
+const max_meeting_bytes = 16 << 20
+
+const name_bytes = ascii_set_where(byte => byte.is_letter() or byte.is_digit() or byte is '-' | '.')
+
+type Instructions = List<Instruction> where 1 <= it.size <= max_instructions
+data Upload is Json { instructions: Instructions }
+
+// Uploading under a name that's in use replaces that ordinance.
+fn upload(clerk: SignedIn<Text>, request: Request, id: Str, name: Str, sent: Upload) -> Response {
+  is_fit_name = name.size <= 60 and name.bytes.all(byte => name_bytes.has(byte))
+  error.check(is_fit_name, "an ordinance's name has up to 60 letters, digits, hyphens and dots")
+
+  // A meeting's edition never changes, so this can be checked before the write.
+  database.read(request, state => {
+    check_instructions(
+      sent.instructions,
+      state.edition_cited_by(error.found(state.meetings.get(id))).outline(),
+    )
+  })
+
+  size = to_json(sent).size
+  database.write(request, clerk, (state, tx) => {
+    meeting = state.revise(id)
+    state.ordinances.put((id, name), Ordinance {
+      instructions: sent.instructions,
+      size,
+      uploaded_by: tx.user_id,
+    })
+
+    check_room(state, id)
+    http.json_of(200, summary_of(id, meeting))
+  })
+}
+
+fn check_instructions(instructions: [Instruction], outline: Outline) {
+  for index, instruction in instructions {
+    if instruction is :insert(insert) and insert.section.levels() > max_levels {
+      refusal = error.bad_request("nests more than {max_levels} levels of sections")
+      fail error.with_field(refusal, "instructions[{index}]")
+    }
+
+    _ = instruction.action_in(outline) catch _ {
+      refusal = error.bad_request(
+        "cites a number that no section had before the meeting",
+        code: "no_such_section",
+      )
+      fail error.with_field(refusal, "instructions[{index}]")
+    }
+  }
+}
+
+fn check_room(state: State, id: Str) {
+  var count = 0, size = 0
+  for row in state.ordinances.all().under(id) {
+    count += row.value().instructions.size
+    size += row.value().size
+  }
+
+  if count > max_instructions or size > max_meeting_bytes {
+    fail error.conflict(
+      "a meeting has at most {max_instructions} instructions, in 16 MiB",
+      code: "meeting_full",
+    )
+  }
+}
+
+fn withdraw(clerk: SignedIn<Text>, request: Request, id: Str, name: Str) -> Response {
+  database.write(request, clerk, (state, _) => {
+    _ = state.revise(id)
+    if not state.ordinances.has((id, name)) { fail error.not_found() }
+    state.ordinances.remove((id, name))
+    http.empty(204)
+  })
+}
