@@ -12,12 +12,14 @@ import server/saved_state
 import ./accounts
 import ./editions
 import ./meetings
+import ./resolving
 import ./state { chief_role, database }
 
 fn add_routes(edit router: http.Router<Text>) {
   accounts.add_routes(edit router)
   editions.add_routes(edit router)
   meetings.add_routes(edit router)
+  resolving.add_routes(edit router)
   router.health("/healthz", () => true)
 }
 

@@ -159,3 +159,76 @@ test "one meeting is open at a time, and the code isn't reloaded under it" {
     expect office.ann.get("/meetings").text_at("meetings.0.title") == "April"
   })
 }
+
+fn Office.draft(self) -> Reply { @ann.get("{@meeting}/draft") }
+
+fn Office.revision(self) -> Int { @ann.get(@meeting).int_at("revision") }
+
+fn ruling(revision: Int, keep: Str) -> Text {
+  `{"clash": 1, "keep": [` + keep + "], \"revision\": {revision}}"
+}
+
+// Rules on the first clash of the current draft.
+fn Office.rule(self, keep: Str) -> Reply {
+  @chief.post("{@meeting}/rulings", ruling(@revision(), keep))
+}
+
+const amend_cats = `{"do": "replace", "section": "3", "heading": "Cats", "text": "Cats roam."}`
+
+test "the draft shows how each reference is rewritten" {
+  with_meeting(office => {
+    _ = office.upload("a", add_bees)
+    draft = office.draft()
+    expect draft.json_at("is_ready") == "true"
+    expect draft.json_at("rewrites")
+      == `[{"section":"6","field":"text","was":"sections 2 through 4","now":"sections 2, 3 and 5"}]`
+  })
+}
+
+test "the chief clerk rules on a clash, and may take the ruling back" {
+  with_meeting(office => {
+    _ = office.upload("a", amend_cats)
+    _ = office.upload("b", repeal_cats)
+    expect office.draft().json_at("is_ready") == "false"
+    expect office.draft().text_at("clashes.0.section") == "3"
+    expect office.draft().json_at("clashes.0.instructions") == `["b#1","a#1"]`
+
+    keep_a = `{"instruction": "a#1"}`
+    expect office.ann.post("{office.meeting}/rulings", ruling(2, keep_a)).status() == 403
+    expect office.chief.post("{office.meeting}/rulings", ruling(1, keep_a)).status() == 409
+    expect office.rule(keep_a + `, {"instruction": "b#1"}`).status() == 400
+
+    number = office.rule(keep_a).int_at("ruling")
+    expect office.draft().json_at("set_aside") == `["b#1"]`
+    expect office.draft().json_at("is_ready") == "true"
+    expect office.rule(keep_a).text_at("field") == "clash"
+    expect office.ann.get(office.meeting).text_at("rulings.0.kind") == "same_section"
+
+    expect office.chief.delete("{office.meeting}/rulings/{number}").status() == 204
+    expect office.draft().int_at("clashes.size") == 1
+  })
+}
+
+test "a ruling doesn't carry over to an ordinance that's uploaded again" {
+  with_meeting(office => {
+    _ = office.upload("a", amend_cats)
+    _ = office.upload("b", amend_cats)
+    expect office.rule(`{"instruction": "a#1"}`).status() == 201
+    _ = office.upload("c", add_bees)
+    expect office.draft().int_at("clashes.size") == 0
+    _ = office.upload("b", amend_cats.replace("roam", "sleep"))
+    expect office.draft().int_at("clashes.size") == 1
+  })
+}
+
+test "a ruling can put a section in another place" {
+  with_meeting(office => {
+    _ = office.upload("a", add_bees)
+    _ = office.upload("b", `{"do": "move", "section": "3", "to": {"before": "2"}}`)
+    keep = `{"instruction": "b#1"}, {"instruction": "a#1", "place": {"after": "5"}}`
+    expect office.rule(keep.replace("5", "6")).status() == 400
+    expect office.rule(keep).status() == 201
+    expect office.draft().json_at("is_ready") == "true"
+      and office.draft().json_at("rewrites") == "[]"
+  })
+}

@@ -7,7 +7,7 @@ import server/verbs { Verbs }
 import ./editions { whole_code }
 import ./ordinances { Instruction }
 import ./outline { Outline }
-import ./state { database, Meeting, Ordinance, State }
+import ./state { Choice, database, Meeting, Ordinance, State }
 
 pub fn add_routes(edit router: http.Router<Text>) {
   router.write("POST /meetings", open)
@@ -55,21 +55,39 @@ fn list(_: SignedIn<Text>, request: Request) -> MeetingList {
 }
 
 data OrdinanceView { name: Text, uploaded_by: Text, instructions: List<Instruction> }
-data Record is Json { summary: format.Flat<Summary>, ordinances: List<OrdinanceView> }
+
+data RulingView {
+  ruling: Int,
+  kind: Text,
+  instructions: List<Text>,
+  keep: List<Choice>,
+  ruled_by: Text,
+}
+
+data Record is Json {
+  summary: format.Flat<Summary>,
+  ordinances: List<OrdinanceView>,
+  rulings: List<RulingView>,
+}
 
 fn show(_: SignedIn<Text>, request: Request, id: Str) -> Response {
-  database.read(request, state => {
-    meeting = error.found(state.meetings.get(id))
-    ordinances = state.ordinances.all().under(id).to_list().map((((_, name), ordinance)) => {
-      OrdinanceView {
-        name,
-        uploaded_by: ordinance.uploaded_by,
-        instructions: ordinance.instructions,
-      }
-    })
+  database.read(request, state => http.json(200, to_json(record_of(state, id))))
+}
 
-    http.json(200, to_json(Record { summary: format.Flat(summary_of(id, meeting)), ordinances }))
-  })
+fn record_of(state: State, id: Str) -> Record {
+  Record {
+    summary: format.Flat(summary_of(id, error.found(state.meetings.get(id)))),
+    ordinances: state.ordinances.all().under(id).to_list().map((((_, name), saved)) => {
+      OrdinanceView { name, uploaded_by: saved.uploaded_by, instructions: saved.instructions }
+    }),
+    rulings: state.rulings.all().under(id).to_list().map((((_, ruling), saved)) => RulingView {
+      ruling,
+      kind: saved.clash.kind.name,
+      instructions: saved.clash.step_ids,
+      keep: saved.keep,
+      ruled_by: saved.ruled_by,
+    }),
+  }
 }
 
 fn to_json<T: Json>(value: T) -> Text {
@@ -80,6 +98,7 @@ fn discard(chief: Staff<Text>, request: Request, id: Str) -> Response {
   database.write(request, chief, (state, _) => {
     _ = state.meeting_in_progress(id)
     _ = state.ordinances.remove_range(:under(id))
+    _ = state.rulings.remove_range(:under(id))
     state.meetings.remove(id)
     state.open_meeting = none
     http.empty(204)
@@ -117,6 +136,7 @@ fn upload(clerk: SignedIn<Text>, request: Request, id: Str, name: Str, sent: Upl
       uploaded_by: tx.user_id,
     })
 
+    state.drop_rulings_on(id, name)
     check_room(state, id)
     http.json_of(200, summary_of(id, meeting))
   })
@@ -159,6 +179,7 @@ fn withdraw(clerk: SignedIn<Text>, request: Request, id: Str, name: Str) -> Resp
     _ = state.revise(id)
     if not state.ordinances.has((id, name)) { fail error.not_found() }
     state.ordinances.remove((id, name))
+    state.drop_rulings_on(id, name)
     http.empty(204)
   })
 }

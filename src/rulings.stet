@@ -58,7 +58,7 @@ fn Ruling.applied_to(self, steps: [Step]) -> List<Step> {
   remaining
 }
 
-pub table Fault | explanation: Str {
+pub table Fault | explanation: Literal {
   not_in_clash  | "may only list the clash's own instructions, once each"
   has_no_place  | "may only give a new place to an insertion or a move"
   still_clash   | "lists instructions that can't all be applied"

@@ -2,8 +2,9 @@
 import error
 import server/saved_state { Tx }
 import server/store
+import ./clashes { Clash }
 import ./code { Code, Wording }
-import ./ordinances { Instruction }
+import ./ordinances { Instruction, Place }
 import ./outline { Depth, Outline }
 
 // A clerk's role is 0.
@@ -23,11 +24,17 @@ pub data Meeting { title: Text, edition: Int, revision: Int = 0 }
 
 pub data Ordinance { instructions: List<Instruction>, size: Size, uploaded_by: Text }
 
+// An instruction that a ruling keeps, such as "2027-04#1", and any new place that it gives it.
+pub data Choice { instruction: Text, place: Place? = none }
+
+pub data SavedRuling { clash: Clash, keep: List<Choice>, ruled_by: Text }
+
 pub type State {
   pub editions: store.Table<Int, Edition> = store.Table(),  // numbered from 1
   pub wordings: store.Table<Int, Wording> = store.Table(),  // numbered from 0
   pub meetings: store.Table<Text, Meeting> = store.Table(),
   pub ordinances: store.Table<(Text, Text), Ordinance> = store.Table(),  // by meeting and name
+  pub rulings: store.Table<(Text, Int), SavedRuling> = store.Table(),    // by meeting and revision
   pub open_meeting: Text? = none,
 }
 
@@ -84,6 +91,15 @@ pub fn State.revise(edit self, id: Str) -> Meeting {
   meeting
 }
 
+// Call this when an ordinance changes, since those rulings were about its earlier instructions.
+pub fn State.drop_rulings_on(edit self, id: Str, ordinance: Str) {
+  for (key, ruling) in @rulings.all().under(id).to_list() {
+    if ruling.clash.step_ids.any(step_id => step_id.starts_with("{ordinance}#")) {
+      @rulings.remove(key)
+    }
+  }
+}
+
 // Returns whether a change took a meeting in progress to a later revision, or discarded it.
 fn is_revised(before: State, after: State, id: Str) -> Bool {
   before.is_open(id)
@@ -96,7 +112,7 @@ pub State is saved_state.Stored {
 
   fn rules(before: State, after: State, edit tx: Tx) {
     // A new table won't compile until it's listed here.
-    State { editions, wordings, meetings, ordinances, open_meeting } = after
+    State { editions, wordings, meetings, ordinances, rulings, open_meeting } = after
 
     editions_stay = editions.all_old_rows(before.editions, _ => false)
       and wordings.all_old_rows(before.wordings, _ => false)
@@ -112,8 +128,11 @@ pub State is saved_state.Stored {
 
     tx.guard_rule("the open meeting cites the edition in force", cites_current)
 
-    is_counted =
-      ordinances.all_changes(before.ordinances, ((id, _), _, _) => is_revised(before, after, id))
+    is_counted = ordinances.all_changes(
+      before.ordinances,
+      ((id, _), _, _) => is_revised(before, after, id),
+    ) and rulings.all_changes(before.rulings, ((id, _), _, _) => is_revised(before, after, id))
+
     tx.guard_rule("a meeting's papers change only in a new revision", is_counted)
   }
 }

@@ -1,0 +1,45 @@
+// Works out where a meeting stands from its stored papers. None of this is stored, so it can't fall
+// out of step with them.
+import ./code { Code }
+import ./drafts { Draft }
+import ./ordinances { Step }
+import ./outline { Outline }
+import ./rulings { Agenda, Kept, Ruling }
+import ./state { Choice, Meeting, State }
+
+pub fn agenda_of(state: State, id: Str, outline: Outline) -> Agenda {
+  var steps = List<Step>(), made = List<Ruling>()
+  {
+    for row in state.ordinances.all().under(id) {
+      steps.append(ordinances.steps_of(row.key().1, row.value().instructions, outline))
+    }
+
+    for row in state.rulings.all().under(id) {
+      made.push(Ruling { clash: row.value().clash, kept: kept_by(row.value().keep, outline) })
+    }
+  } catch _ {
+    panic("a section's number is checked before it's stored")
+  }
+
+  rulings.settle(outline, steps, made)
+}
+
+pub fn kept_by(choices: [Choice], outline: Outline) -> List<Kept> {
+  var kept = List<Kept>()
+  for Choice { instruction, place } in choices {
+    spot = if place is some(new_place) { new_place.spot_in(outline) } else { none }
+    kept.push(Kept { step_id: instruction, spot })
+  }
+
+  kept
+}
+
+// There's no draft while a clash needs a ruling, since the new numbering isn't known.
+pub data Progress { before: Code, agenda: Agenda, draft: Draft? }
+
+pub fn progress_of(state: State, id: Str, meeting: Meeting) -> Progress {
+  before = state.code_of(state.edition_cited_by(meeting))
+  agenda = agenda_of(state, id, before.outline)
+  draft = if agenda.clashes.is_empty() { drafts.build(before, agenda.steps, Map()) } else { none }
+  Progress { before, agenda, draft }
+}
