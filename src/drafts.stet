@@ -8,6 +8,8 @@ import ./passages { Finding, Reviewer }
 import ./renumbering { renumber, Renumbering }
 import ./splicing { Edit, splice }
 import ./verdicts { Reason }
+import ./doubts
+import ./provisions
 
 pub data Field = heading | text
 
@@ -38,6 +40,13 @@ pub data Draft {
 }
 
 pub fn Draft.is_complete(self) -> Bool { @questions.all(question => question.answer is not none) }
+
+// Returns whether each plain citation in a clerk's words is to sections of the new code.
+pub fn Draft.has_sections_cited_in(self, words: Str) -> Bool {
+  doubts.read_all(words).all(reading => {
+    reading.doubt is not none or provisions.spans_of(@code.outline, reading.citation) is not none
+  })
+}
 
 // The steps mustn't clash. `answers` has the clerks' words by question id.
 pub fn build(before: Code, steps: [Step], answers: Map<Text, Text>) -> Draft {

@@ -1,4 +1,5 @@
 // These tests run the real server on a simulated network, disk and clock.
+import json
 import server/scenarios { Reply, TestClient, anonymous, as_user, kill, start }
 
 with scenarios
@@ -230,5 +231,38 @@ test "a ruling can put a section in another place" {
     expect office.rule(keep).status() == 201
     expect office.draft().json_at("is_ready") == "true"
       and office.draft().json_at("rewrites") == "[]"
+  })
+}
+
+fn Office.answer(self, question: Str, words: Str) -> Reply {
+  answer = json.object().put("question", question).put("words", words).finish()
+  @ann.post("{@meeting}/answers", `{"answers": [` + answer + "]}")
+}
+
+test "a clerk answers for a reference to a repealed section" {
+  with_meeting(office => {
+    _ = office.upload("a", repeal_cats)
+    draft = office.draft()
+    expect draft.json_at("is_ready") == "false"
+    expect draft.text_at("questions.0.reason") == "repealed"
+    expect draft.text_at("questions.0.excerpt") == "Breaking sections 2 through 4 costs $50."
+    expect draft.text_at("questions.0.suggestion") == "sections 2 through 3"
+
+    question = draft.text_at("questions.0.id")
+    expect office.answer("other", "section 2").text_at("error") == "no_such_question"
+    expect office.answer(question, "sections 2 and 5").text_at("error") == "no_such_section"
+    expect office.answer(question, "section 2 or former section 5").status() == 200
+    expect office.answer(question, "section 2").status() == 200
+    expect office.draft().text_at("questions.0.answer") == "section 2"
+    expect office.draft().json_at("is_ready") == "true"
+    expect office.ann.get(office.meeting).text_at("answers.0.was") == "sections 2 through 4"
+
+    // "section 2" would now be the new section.
+    _ = office.upload(
+      "b",
+      `{"do": "insert", "at": {"before": "2"}, "section": {"heading": "Bees"}}`,
+    )
+    expect office.draft().json_at("is_ready") == "false"
+    expect office.answer(question, "section 2").text_at("error") == "no_such_question"
   })
 }

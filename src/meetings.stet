@@ -7,7 +7,7 @@ import server/verbs { Verbs }
 import ./editions { whole_code }
 import ./ordinances { Instruction }
 import ./outline { Outline }
-import ./state { Choice, database, Meeting, Ordinance, State }
+import ./state { Answer, Choice, database, Meeting, Ordinance, State }
 
 pub fn add_routes(edit router: http.Router<Text>) {
   router.write("POST /meetings", open)
@@ -68,6 +68,7 @@ data Record is Json {
   summary: format.Flat<Summary>,
   ordinances: List<OrdinanceView>,
   rulings: List<RulingView>,
+  answers: List<Answer>,
 }
 
 fn show(_: SignedIn<Text>, request: Request, id: Str) -> Response {
@@ -87,6 +88,7 @@ fn record_of(state: State, id: Str) -> Record {
       keep: saved.keep,
       ruled_by: saved.ruled_by,
     }),
+    answers: state.answers.all().under(id).values(),
   }
 }
 
@@ -99,6 +101,7 @@ fn discard(chief: Staff<Text>, request: Request, id: Str) -> Response {
     _ = state.meeting_in_progress(id)
     _ = state.ordinances.remove_range(:under(id))
     _ = state.rulings.remove_range(:under(id))
+    _ = state.answers.remove_range(:under(id))
     state.meetings.remove(id)
     state.open_meeting = none
     http.empty(204)

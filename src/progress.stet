@@ -40,6 +40,10 @@ pub data Progress { before: Code, agenda: Agenda, draft: Draft? }
 pub fn progress_of(state: State, id: Str, meeting: Meeting) -> Progress {
   before = state.code_of(state.edition_cited_by(meeting))
   agenda = agenda_of(state, id, before.outline)
-  draft = if agenda.clashes.is_empty() { drafts.build(before, agenda.steps, Map()) } else { none }
+  answers = Map.of(
+    state.answers.all().under(id).to_list(),
+    (((_, question), answer)) => (question, answer.words),
+  )
+  draft = if agenda.clashes.is_empty() { drafts.build(before, agenda.steps, answers) } else { none }
   Progress { before, agenda, draft }
 }

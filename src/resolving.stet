@@ -9,13 +9,14 @@ import ./editions { whole_code }
 import ./outline { Outline }
 import ./progress { agenda_of, progress_of }
 import ./rulings { Ruling }
-import ./state { Choice, database, SavedRuling, State }
+import ./state { Answer, Choice, database, SavedRuling, State }
 
 pub fn add_routes(edit router: http.Router<Text>) {
   router.write("DELETE /meetings/:id/rulings/:number", take_back_ruling)
   router.with(http.Options { ..whole_code, max_body: 4 << 20 }, group => {
     group.read("GET /meetings/:id/draft", show_draft)
     group.write("POST /meetings/:id/rulings", rule)
+    group.write("POST /meetings/:id/answers", answer)
   })
 }
 
@@ -134,4 +135,51 @@ fn take_back_ruling(chief: Staff<Text>, request: Request, id: Str, number: Int) 
     state.rulings.remove((id, number))
     http.empty(204)
   })
+}
+
+type Words = Text where it.size <= 10_000
+data NewAnswer { question: Text, words: Words }
+type AnswerList = List<NewAnswer> where 1 <= it.size <= 10_000
+data NewAnswers is Json { answers: AnswerList }
+data Answered is Json { revision: Int }
+
+// This takes no revision, so that clerks can answer side by side. If the numbering changes before
+// an answer is saved, no question has its id any more, and it's never used.
+fn answer(clerk: SignedIn<Text>, request: Request, id: Str, sent: NewAnswers) -> Response {
+  checked = database.read(request, state => checked_answers(state, id, sent.answers))
+  database.write(request, clerk, (state, tx) => {
+    revision = state.revise(id).revision
+    for (question, saved) in checked {
+      state.answers.put((id, question), Answer { ..saved, answered_by: tx.user_id })
+    }
+
+    http.json_of(200, Answered { revision })
+  })
+}
+
+fn checked_answers(state: State, id: Str, sent: [NewAnswer]) -> List<(Text, Answer)> {
+  draft = progress_of(state, id, state.meeting_in_progress(id)).draft else fail has_clashes()
+  questions = Map.of(draft.questions, question => (question.id, question))
+  var checked = List<(Text, Answer)>()
+  for index, NewAnswer { question, words } in sent {
+    asked = questions.get(question) else {
+      refusal = error.conflict("isn't one of the draft's questions", code: "no_such_question")
+      fail error.with_field(refusal, "answers[{index}].question")
+    }
+
+    if words != asked.words and not draft.has_sections_cited_in(words) {
+      refusal = error.bad_request("doesn't match the draft's numbering", code: "no_such_section")
+      fail error.with_field(refusal, "answers[{index}].words")
+    }
+
+    checked.push(
+      (question, Answer { section: asked.section, was: asked.words, words, answered_by: "" })
+    )
+  }
+
+  checked
+}
+
+pub fn has_clashes() -> error.Error {
+  error.conflict("the chief clerk has to rule on the clashes first", code: "has_clashes")
 }

@@ -1,5 +1,6 @@
 // The stored data, and the rules that every change to it has to pass.
 import error
+import json { Json }
 import server/saved_state { Tx }
 import server/store
 import ./clashes { Clash }
@@ -29,12 +30,17 @@ pub data Choice { instruction: Text, place: Place? = none }
 
 pub data SavedRuling { clash: Clash, keep: List<Choice>, ruled_by: Text }
 
+// A clerk's words for a citation that `was` in the section with this new number.
+pub data Answer { section: Text, was: Text, words: Text, answered_by: Text }
+pub Answer is Json  // A meeting's record shows all of it.
+
 pub type State {
   pub editions: store.Table<Int, Edition> = store.Table(),  // numbered from 1
   pub wordings: store.Table<Int, Wording> = store.Table(),  // numbered from 0
   pub meetings: store.Table<Text, Meeting> = store.Table(),
   pub ordinances: store.Table<(Text, Text), Ordinance> = store.Table(),  // by meeting and name
   pub rulings: store.Table<(Text, Int), SavedRuling> = store.Table(),    // by meeting and revision
+  pub answers: store.Table<(Text, Text), Answer> = store.Table(),        // by meeting and question
   pub open_meeting: Text? = none,
 }
 
@@ -112,7 +118,7 @@ pub State is saved_state.Stored {
 
   fn rules(before: State, after: State, edit tx: Tx) {
     // A new table won't compile until it's listed here.
-    State { editions, wordings, meetings, ordinances, rulings, open_meeting } = after
+    State { editions, wordings, meetings, ordinances, rulings, answers, open_meeting } = after
 
     editions_stay = editions.all_old_rows(before.editions, _ => false)
       and wordings.all_old_rows(before.wordings, _ => false)
@@ -131,7 +137,9 @@ pub State is saved_state.Stored {
     is_counted = ordinances.all_changes(
       before.ordinances,
       ((id, _), _, _) => is_revised(before, after, id),
-    ) and rulings.all_changes(before.rulings, ((id, _), _, _) => is_revised(before, after, id))
+    )
+      and rulings.all_changes(before.rulings, ((id, _), _, _) => is_revised(before, after, id))
+      and answers.all_changes(before.answers, ((id, _), _, _) => is_revised(before, after, id))
 
     tx.guard_rule("a meeting's papers change only in a new revision", is_counted)
   }
