@@ -10,6 +10,7 @@ import server/http
 import server/members
 import server/saved_state
 import ./accounts
+import ./committing
 import ./editions
 import ./meetings
 import ./resolving
@@ -20,6 +21,7 @@ fn add_routes(edit router: http.Router<Text>) {
   editions.add_routes(edit router)
   meetings.add_routes(edit router)
   resolving.add_routes(edit router)
+  committing.add_routes(edit router)
   router.health("/healthz", () => true)
 }
 

@@ -266,3 +266,79 @@ test "a clerk answers for a reference to a repealed section" {
     expect office.answer(question, "section 2").text_at("error") == "no_such_question"
   })
 }
+
+fn Office.commit(self, revision: Int) -> Reply {
+  @chief.post("{@meeting}/commit", json.object().put("revision", revision).finish())
+}
+
+test "a commit gives the new text and the table of numbers, and the next meeting starts there" {
+  with_meeting(office => {
+    _ = office.upload("a", add_bees)
+    _ = office.upload("b", `{"do": "repeal", "section": "1"}`)
+    preview = office.ann.get("{office.meeting}/preview")
+    expect office.ann.get("/code").int_at("edition") == 1
+
+    done = office.commit(2)
+    expect done.int_at("edition") == 2 and done.text_at("text") == preview.text_at("text")
+    expect done.text_at("text") == """
+      1 Dogs
+
+      1.1 Leashes
+      Dogs are kept on a leash.
+
+      2 Cats
+      Cats wear a bell.
+
+      3 Bees
+
+      4 Hens
+      Six hens at most.
+
+      5 Fines
+      Breaking sections 1, 2 and 4 costs $50.
+
+      """
+
+    expect done.json_at("table") == preview.json_at("table") and done.int_at("table.size") == 7
+    expect done.json_at("table.0") == `{"old":"1","new":null,"heading":"Definitions"}`
+    expect done.json_at("table.2") == `{"old":"2.1","new":"1.1","heading":"Leashes"}`
+    expect done.json_at("table.6") == `{"old":null,"new":"3","heading":"Bees"}`
+    expect office.ann.get("/editions/2/text").body == done.text_at("text")
+
+    id = office.ann.post("/meetings", `{"title": "April"}`).text_at("id")
+    april = Office { ..office, meeting: "/meetings/{id}" }
+    _ = april.upload("a", `{"do": "move", "section": "4", "to": "end"}`)
+    expect april.commit(1).contains("4 Fines\nBreaking sections 1, 2 and 5 costs $50.\n\n5 Hens")
+    expect office.ann.get("{office.meeting}/result").body == done.body
+    expect office.ann.get("/editions/1/text").contains("5 Fines\nBreaking sections 2 through 4")
+  })
+}
+
+test "only the chief clerk commits, and only a finished draft that they've seen" {
+  with_meeting(office => {
+    _ = office.upload("a", amend_cats)
+    _ = office.upload("b", repeal_cats)
+    expect office.commit(2).text_at("error") == "has_clashes"
+    _ = office.rule(`{"instruction": "b#1"}`)
+    expect office.commit(3).text_at("error") == "has_questions"
+    _ = office.answer(office.draft().text_at("questions.0.id"), "sections 2 and 3")
+    expect office.commit(3).text_at("error") == "stale_revision"
+    expect office.ann.post("{office.meeting}/commit", `{"revision": 4}`).status() == 403
+    expect office.ann.get("{office.meeting}/result").text_at("error") == "not_committed"
+    expect office.commit(4).contains("Breaking sections 2 and 3 costs $50.")
+  })
+}
+
+test "a committed meeting is closed, and its record has only what took effect" {
+  with_meeting(office => {
+    _ = office.upload("a", repeal_cats)
+    _ = office.answer(office.draft().text_at("questions.0.id"), "section 2")
+    _ = office.upload("a", amend_cats)
+    done = office.commit(3)
+    expect office.commit(3).body == done.body and office.ann.get("/code").int_at("edition") == 2
+    expect office.upload("b", add_bees).text_at("error") == "committed"
+    expect office.chief.delete(office.meeting).text_at("error") == "committed"
+    expect office.ann.get(office.meeting).json_at("answers") == "[]"
+    expect office.ann.get(office.meeting).int_at("commit.edition") == 2
+  })
+}

@@ -7,7 +7,7 @@ import server/verbs { Verbs }
 import ./editions { whole_code }
 import ./ordinances { Instruction }
 import ./outline { Outline }
-import ./state { Answer, Choice, database, Meeting, Ordinance, State }
+import ./state { Answer, Choice, Commit, database, Meeting, Ordinance, State }
 
 pub fn add_routes(edit router: http.Router<Text>) {
   router.write("POST /meetings", open)
@@ -23,10 +23,11 @@ pub fn add_routes(edit router: http.Router<Text>) {
 type Title = Text where 1 <= it.size <= 200
 data NewMeeting is Json { title: Title }
 
-data Summary is Json { id: Text, title: Text, cites_edition: Int, revision: Int }
+data Summary is Json { id: Text, title: Text, cites_edition: Int, revision: Int, commit: Commit? }
 
 fn summary_of(id: Str, meeting: Meeting) -> Summary {
-  Summary { id, title: meeting.title, cites_edition: meeting.edition, revision: meeting.revision }
+  Meeting { title, edition, revision, commit } = meeting
+  Summary { id, title, cites_edition: edition, revision, commit }
 }
 
 // Only one meeting is open at a time, since the next one cites the numbering that this one makes.

@@ -36,6 +36,8 @@ pub fn Outline.new(depths: [Depth]) -> Outline {
 
 pub fn Outline.size(self) -> Size { @numbers.size }
 
+pub fn Outline.depth_of(self, section: Size) -> Depth { @numbers[section].count(".") }
+
 pub fn Outline.position_of(self, number: Str) -> Size? { @positions.get(number) }
 
 // Returns the sections directly under `parent`, or the top-level sections if it's none.

@@ -12,8 +12,9 @@ import ./outline { Depth, Outline }
 pub const chief_role = 1
 
 // A section of an edition. Editions share the wordings that they have in common, so a meeting only
-// stores what it changes.
-pub data Entry { depth: Depth, wording: Int }
+// stores what it changes. `origin` is its position in the edition before, if a meeting carried it
+// over.
+pub data Entry { depth: Depth, wording: Int, origin: Size? = none }
 
 pub data Edition { entries: List<Entry> }
 
@@ -21,7 +22,10 @@ pub fn Edition.outline(self) -> Outline { Outline(@entries.map(entry => entry.de
 
 // `edition` is the one that was in force before the meeting. `revision` goes up with each change
 // that could alter the meeting's draft.
-pub data Meeting { title: Text, edition: Int, revision: Int = 0 }
+pub data Meeting { title: Text, edition: Int, revision: Int = 0, commit: Commit? = none }
+
+// `edition` is the one that the meeting made.
+pub data Commit { edition: Int, committed_by: Text, committed_at: Moment }
 
 pub data Ordinance { instructions: List<Instruction>, size: Size, uploaded_by: Text }
 
@@ -77,12 +81,10 @@ pub fn State.edition_cited_by(self, meeting: Meeting) -> Edition {
   @editions.get(meeting.edition) else panic("an edition is never removed")
 }
 
-fn State.is_open(self, id: Str) -> Bool { @open_meeting is some(open) and open == id }
-
 // Fails with 404 if there's no such meeting, or with 409 if it has been committed.
 pub fn State.meeting_in_progress(self, id: Str) -> Meeting {
   meeting = error.found(@meetings.get(id))
-  if not @is_open(id) {
+  if meeting.commit is not none {
     fail error.conflict("the meeting has been committed", code: "committed")
   }
 
@@ -106,11 +108,12 @@ pub fn State.drop_rulings_on(edit self, id: Str, ordinance: Str) {
   }
 }
 
-// Returns whether a change took a meeting in progress to a later revision, or discarded it.
+// Returns whether a change took a meeting in progress to a later revision, or ended it.
 fn is_revised(before: State, after: State, id: Str) -> Bool {
-  before.is_open(id)
-    and before.meetings.get(id) is some(earlier)
-    and (after.meetings.get(id)?.revision else Int.max_value()) > earlier.revision
+  earlier = before.meetings.get(id) else return false
+  if earlier.commit is not none { return false }
+  later = after.meetings.get(id) else return true
+  later.commit is not none or later.revision > earlier.revision
 }
 
 pub State is saved_state.Stored {
@@ -128,6 +131,10 @@ pub State is saved_state.Stored {
 
     chief_publishes = editions.all_changes(before.editions, (_, _, _) => tx.role >= chief_role)
     tx.guard_rule("only the chief clerk adds an edition", chief_publishes)
+
+    commits_stay = meetings.all_old_rows(before.meetings, meeting => meeting.commit is none)
+    kept_commits_stay = tx.keeps_rule("a committed meeting never changes", commits_stay)
+    proved require kept_commits_stay
 
     cites_current = open_meeting is none
       or (open_meeting is some(id) and meetings.get(id)?.edition == after.current_edition())

@@ -51,3 +51,13 @@ test "a meeting's papers change only in a new revision" {
     state.ordinances.put(("m", "a"), ordinance)
   })
 }
+
+test "a committed meeting never changes" {
+  var before = with_a_code()
+  commit = Commit { edition: 2, committed_by: "chief", committed_at: Moment.epoch() }
+  before.meetings.insert("m", Meeting { title: "March", edition: 1, commit })
+  expect not is_allowed(before, chief_role, state => state.meetings.remove("m"))
+  expect not is_allowed(before, chief_role, state => {
+    state.answers.put(("m", "q"), Answer { section: "1", was: "", words: "", answered_by: "ann" })
+  })
+}

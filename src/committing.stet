@@ -1,0 +1,142 @@
+// The routes for previewing and committing a meeting's result.
+import error
+import json { Json }
+import server/http { Request, Response, SignedIn, Staff }
+import server/saved_state { Tx }
+import server/verbs { Verbs }
+import ./code { Code, Wording }
+import ./concordance
+import ./drafts { Draft }
+import ./editions { whole_code }
+import ./outline { Depth }
+import ./progress { Progress, progress_of }
+import ./resolving { has_clashes, stale }
+import ./state { Commit, database, Edition, Entry, State }
+
+pub fn add_routes(edit router: http.Router<Text>) {
+  router.with(whole_code, group => {
+    group.read("GET /meetings/:id/preview", preview)
+    group.write("POST /meetings/:id/commit", commit)
+    group.read("GET /meetings/:id/result", show_result)
+  })
+}
+
+// A preview has no edition.
+data Outcome is Json { revision: Int, edition: Int?, text: Text, table: List<concordance.Row> }
+
+fn reply(revision: Int, edition: Int?, before: Code, after: Code, origins: [Size?]) -> Response {
+  rows = concordance.rows(before, after, origins)
+  http.json_of(200, Outcome { revision, edition, text: after.plain_text(), table: rows })
+}
+
+fn preview(_: SignedIn<Text>, request: Request, id: Str) -> Response {
+  database.read(request, state => {
+    meeting = state.meeting_in_progress(id)
+    so_far = progress_of(state, id, meeting)
+    draft = so_far.draft else fail has_clashes()
+    reply(meeting.revision, none, so_far.before, draft.code, draft.origins)
+  })
+}
+
+fn show_result(_: SignedIn<Text>, request: Request, id: Str) -> Response {
+  database.read(request, state => result_of(state, id))
+}
+
+fn result_of(state: State, id: Str) -> Response {
+  meeting = error.found(state.meetings.get(id))
+  done = meeting.commit else fail error.conflict("the meeting is still open", code: "not_committed")
+  edition = state.editions.get(done.edition) else panic("an edition is never removed")
+  before = state.code_of(state.edition_cited_by(meeting))
+  origins = edition.entries.map(entry => entry.origin)
+  reply(meeting.revision, done.edition, before, state.code_of(edition), origins)
+}
+
+data Approval is Json { revision: Int }
+
+// The new code is built before the change, so that other writers needn't wait for that. Sending the
+// same commit again changes nothing, and gets the same result.
+fn commit(chief: Staff<Text>, request: Request, id: Str, approval: Approval) -> Response {
+  prepared = database.read(request, state => {
+    if is_committed(state, id, approval) { none } else { some(prepare(state, id)) }
+  })
+
+  if prepared is some(enactment) {
+    database.change(chief, (state, tx) => {
+      if not is_committed(state, id, approval) { enact(edit state, id, enactment, tx) }
+    })
+  }
+
+  database.read(request, state => result_of(state, id))
+}
+
+// Fails unless the meeting is at the revision that the chief clerk approved.
+fn is_committed(state: State, id: Str, approval: Approval) -> Bool {
+  meeting = error.found(state.meetings.get(id))
+  if meeting.revision != approval.revision { fail stale() }
+  meeting.commit is not none
+}
+
+type Source = stored(Int) | fresh(Wording)
+data Line { depth: Depth, source: Source, origin: Size? }
+
+// What a commit saves: the new edition's sections, and which rulings and answers went into them.
+data Enactment { lines: List<Line>, rulings: Set<Int>, questions: Set<Text> }
+
+fn prepare(state: State, id: Str) -> Enactment {
+  meeting = state.meeting_in_progress(id)
+  so_far = progress_of(state, id, meeting)
+  draft = finished_draft(so_far)
+  old_entries = state.edition_cited_by(meeting).entries
+  lines = List.filled_by(draft.origins.size, position => {
+    (origin, wording) = (draft.origins[position], draft.code.wordings[position])
+    source: Source = if origin is some(section) and so_far.before.wordings[section] == wording {
+      :stored(old_entries[section].wording)
+    } else {
+      :fresh(wording)
+    }
+
+    Line { depth: draft.code.outline.depth_of(position), source, origin }
+  })
+
+  ruling_keys = state.rulings.all().under(id).keys()
+  Enactment {
+    lines,
+    rulings: Set.of(so_far.agenda.followed.map(index => ruling_keys[index].1)),
+    questions: Set.of(draft.questions.map(question => question.id)),
+  }
+}
+
+fn finished_draft(so_far: Progress) -> read Draft {
+  draft = so_far.draft else fail has_clashes()
+  if not draft.is_complete() {
+    fail error.conflict("a clerk has to answer the draft's questions first", code: "has_questions")
+  }
+
+  draft
+}
+
+fn enact(edit state: State, id: Str, enactment: Enactment, tx: Tx) {
+  var meeting = state.meeting_in_progress(id), entries = List<Entry>()
+  for Line { depth, source, origin } in enactment.lines {
+    wording = match source {
+      :stored(key) => key
+      :fresh(new_wording) => state.add_wording(new_wording)
+    }
+
+    entries.push(Entry { depth, wording, origin })
+  }
+
+  // The meeting's record keeps only what had an effect.
+  for key in state.rulings.all().under(id).keys() {
+    if not enactment.rulings.has(key.1) { state.rulings.remove(key) }
+  }
+
+  for key in state.answers.all().under(id).keys() {
+    if not enactment.questions.has(key.1) { state.answers.remove(key) }
+  }
+
+  edition = state.add_edition(Edition { entries })
+  meeting.commit = Commit { edition, committed_by: tx.user_id, committed_at: tx.now }
+  state.meetings.put(id, meeting)
+  state.open_meeting = none
+}
