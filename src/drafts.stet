@@ -3,6 +3,7 @@ import codec
 import json { Json }
 import sha256 { Sha256 }
 import ./code { Code, Wording }
+import ./exemptions { Exemptions }
 import ./ordinances { Step }
 import ./passages { Finding, Reviewer }
 import ./renumbering { renumber, Renumbering }
@@ -49,11 +50,16 @@ pub fn Draft.has_sections_cited_in(self, words: Str) -> Bool {
 }
 
 // The steps mustn't clash. `answers` has the clerks' words by question id.
-pub fn build(before: Code, steps: [Step], answers: Map<Text, Text>) -> Draft {
+pub fn build(
+  before: Code,
+  steps: [Step],
+  answers: Map<Text, Text>,
+  exemptions: Exemptions,
+) -> Draft {
   change = renumber(before.outline, steps)
   var drafter = Drafter {
     change,
-    reviewer: Reviewer(change),
+    reviewer: Reviewer(change, exemptions),
     numbering: digest_of(change),
     answers,
   }

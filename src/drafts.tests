@@ -9,7 +9,7 @@ fn draft_of(instructions: [Instruction], answers: Map<Text, Text> = Map()) -> Dr
   ]
 
   before = Code { outline: outline_of("1 2 3"), wordings }
-  build(before, steps_of("a", instructions, before.outline), answers)
+  build(before, steps_of("a", instructions, before.outline), answers, Exemptions([]))
 }
 
 test "headings, texts and adopted wording are all repaired from the old numbering" {

@@ -12,6 +12,7 @@ import server/saved_state
 import ./accounts
 import ./committing
 import ./editions
+import ./exempting
 import ./meetings
 import ./resolving
 import ./state { chief_role, database }
@@ -19,6 +20,7 @@ import ./state { chief_role, database }
 fn add_routes(edit router: http.Router<Text>) {
   accounts.add_routes(edit router)
   editions.add_routes(edit router)
+  exempting.add_routes(edit router)
   meetings.add_routes(edit router)
   resolving.add_routes(edit router)
   committing.add_routes(edit router)

@@ -342,3 +342,22 @@ test "a committed meeting is closed, and its record has only what took effect" {
     expect office.ann.get(office.meeting).int_at("commit.edition") == 2
   })
 }
+
+test "the chief clerk lists phrases that aren't references" {
+  with_meeting(office => {
+    _ = office.upload("a", add_bees.replace("Bees", "Section 4 grants"))
+    expect office.ann.get("{office.meeting}/preview").contains("Section 5 grants")
+
+    phrases = `{"phrases": ["Section 4 grants"]}`
+    expect office.ann.put("/exemptions", phrases).status() == 403
+    for unusable in ["Section 4", "Section 4.", "grants"] {
+      expect office.chief.put("/exemptions", phrases.replace("Section 4 grants", unusable)).status()
+        == 400
+    }
+
+    expect office.chief.put("/exemptions", phrases).status() == 204
+    expect office.ann.get("/exemptions").text_at("phrases.0") == "Section 4 grants"
+    expect office.commit(1).text_at("error") == "stale_revision"
+    expect office.commit(2).contains("4 Section 4 grants")
+  })
+}

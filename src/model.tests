@@ -3,6 +3,7 @@
 // heading, which is its old number.
 import ./code { Code, Wording }
 import ./drafts { Draft }
+import ./exemptions { Exemptions }
 import ./helpers { insert, move, outline_of, repeal, reword }
 import ./ordinances { Instruction, Place, Step, steps_of }
 import ./rulings { Kept, Ruling }
@@ -175,7 +176,7 @@ fn check_meeting(a: [Order], b: [Order], prefers_first: Bool) {
 
   steps = settled(before, adopted, prefers_first)
   orders = steps.map(step => (a + b)[adopted.find(step) else panic("it wasn't adopted")])
-  draft = drafts.build(before, steps, Map())
+  draft = drafts.build(before, steps, Map(), Exemptions([]))
   sections = draft.code.sections()
   expect sections.map(section => (section.number, section.heading)) == expected_sections(orders)
 

@@ -1,6 +1,7 @@
 // Goes through the citations of one heading or text.
 import ./citations { Citation }
 import ./doubts { Reading }
+import ./exemptions { Exemptions }
 import ./renumbering { Renumbering }
 import ./splicing { Edit, splice }
 import ./verdicts { Context, judge, Query, Verdict }
@@ -15,16 +16,17 @@ pub fn Finding.edit_to(self, words: Str) -> Edit {
 // What a meeting does to the code, in the form that judging its passages needs.
 pub type Reviewer {
   change: read Renumbering,
+  exemptions: read Exemptions,
   shuffled: Set<Size>,  // old sections with a subsection that has left or changed its last digit
 }
 
-pub fn Reviewer.new(change: Renumbering) -> Reviewer {
+pub fn Reviewer.new(change: Renumbering, exemptions: Exemptions) -> Reviewer {
   var shuffled = Set<Size>()
   for section, parent in change.before.parents {
     if parent is some(above) and not keeps_its_rank(change, section, above) { shuffled.add(above) }
   }
 
-  Reviewer { change, shuffled }
+  Reviewer { change, exemptions, shuffled }
 }
 
 fn keeps_its_rank(change: Renumbering, section: Size, parent: Size) -> Bool {
@@ -37,7 +39,7 @@ fn keeps_its_rank(change: Renumbering, section: Size, parent: Size) -> Bool {
 
 // `position` is where the passage's section is in the new code.
 pub fn Reviewer.review(self, text: Str, position: Size) -> List<Finding> {
-  readings = doubts.read_all(text)
+  readings = @readings_of(text)
   context = Context {
     is_adopted: @change.adopted.has(position),
     is_near_shuffle: @is_near_shuffle(position, readings),
@@ -47,8 +49,12 @@ pub fn Reviewer.review(self, text: Str, position: Size) -> List<Finding> {
     Finding { citation: reading.citation, verdict: judge(@change, reading, context) }
   })
 
-  query_misreadings(text, edit findings)
+  @query_misreadings(text, edit findings)
   findings
+}
+
+fn Reviewer.readings_of(self, text: Str) -> List<Reading> {
+  doubts.read_all(text).filter(reading => not @exemptions.covers(text, reading.citation))
 }
 
 // "subsection 2" may be part of the passage's own section, of its parent, or of one that it cites.
@@ -68,12 +74,11 @@ fn Reviewer.is_near_shuffle(self, position: Size, readings: [Reading]) -> Bool {
 
 // Reads the rewritten passage as the next meeting will. A citation that wouldn't be read as it was
 // meant, as when "subsection 4.2" becomes "subsection 5", goes to a clerk instead.
-fn query_misreadings(text: Str, edit findings: List<Finding>) {
+fn Reviewer.query_misreadings(self, text: Str, edit findings: List<Finding>) {
   edits = findings.filter_map(finding => finding.rewrite())
   if edits.is_empty() { return }
 
-  reread =
-    Map.of(doubts.read_all(splice(text, edits)), reading => (reading.citation.start, reading))
+  reread = Map.of(@readings_of(splice(text, edits)), reading => (reading.citation.start, reading))
   var growth = 0
   for edit finding in findings {
     Edit { start, end, words } = finding.rewrite() else continue

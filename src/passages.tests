@@ -6,7 +6,8 @@ fn repaired(text: Str, instructions: [Instruction], number: Str = "10") -> Text 
   change = change_of(instructions)
   section = change.before.position_of(number) else panic("there's no such section")
   position = change.destinations[section] else panic("it's repealed")
-  splice(text, Reviewer(change).review(text, position).filter_map(finding => {
+  exempt = Exemptions(["Section 8 housing"])
+  splice(text, Reviewer(change, exempt).review(text, position).filter_map(finding => {
     if finding.verdict is :ask(query) {
       finding.edit_to("<{query.reason.name}>")
     } else {
@@ -34,4 +35,11 @@ test "a relative citation goes to a clerk when subsections nearby are renumbered
   expect repaired("subsection 2", shuffle, each("5", "5.1")) == "<relative>"
   expect repaired("subsection 2 of section 5", shuffle) == "<relative> of section 5"
   expect repaired("subsection 2", shuffle, "2.1") == "subsection 2"
+}
+
+test "an exempt phrase is wording, and no reference is rewritten into one" {
+  shift = [insert(:before("1"))]
+  expect repaired("Section 8 housing is in Section 8.", shift)
+    == "Section 8 housing is in Section 9."
+  expect repaired("Section 7 housing", shift) == "<no_exact_words> housing"
 }

@@ -2,6 +2,7 @@
 // out of step with them.
 import ./code { Code }
 import ./drafts { Draft }
+import ./exemptions { Exemptions }
 import ./ordinances { Step }
 import ./outline { Outline }
 import ./rulings { Agenda, Kept, Ruling }
@@ -40,10 +41,10 @@ pub data Progress { before: Code, agenda: Agenda, draft: Draft? }
 pub fn progress_of(state: State, id: Str, meeting: Meeting) -> Progress {
   before = state.code_of(state.edition_cited_by(meeting))
   agenda = agenda_of(state, id, before.outline)
-  answers = Map.of(
-    state.answers.all().under(id).to_list(),
-    (((_, question), answer)) => (question, answer.words),
-  )
-  draft = if agenda.clashes.is_empty() { drafts.build(before, agenda.steps, answers) } else { none }
+  if not agenda.clashes.is_empty() { return Progress { before, agenda, draft: none } }
+
+  var answers = Map<Text, Text>()
+  for row in state.answers.all().under(id) { answers[row.key().1] = row.value().words }
+  draft = drafts.build(before, agenda.steps, answers, Exemptions(state.exemptions.all().keys()))
   Progress { before, agenda, draft }
 }

@@ -41,6 +41,7 @@ pub Answer is Json  // A meeting's record shows all of it.
 pub type State {
   pub editions: store.Table<Int, Edition> = store.Table(),  // numbered from 1
   pub wordings: store.Table<Int, Wording> = store.Table(),  // numbered from 0
+  pub exemptions: store.Table<Text, Text> = store.Table(),  // who listed each phrase
   pub meetings: store.Table<Text, Meeting> = store.Table(),
   pub ordinances: store.Table<(Text, Text), Ordinance> = store.Table(),  // by meeting and name
   pub rulings: store.Table<(Text, Int), SavedRuling> = store.Table(),    // by meeting and revision
@@ -121,7 +122,8 @@ pub State is saved_state.Stored {
 
   fn rules(before: State, after: State, edit tx: Tx) {
     // A new table won't compile until it's listed here.
-    State { editions, wordings, meetings, ordinances, rulings, answers, open_meeting } = after
+    State { editions, wordings, exemptions, meetings, ordinances, rulings, answers, open_meeting } =
+      after
 
     editions_stay = editions.all_old_rows(before.editions, _ => false)
       and wordings.all_old_rows(before.wordings, _ => false)
@@ -147,6 +149,9 @@ pub State is saved_state.Stored {
     )
       and rulings.all_changes(before.rulings, ((id, _), _, _) => is_revised(before, after, id))
       and answers.all_changes(before.answers, ((id, _), _, _) => is_revised(before, after, id))
+      and exemptions.all_changes(before.exemptions, (_, _, _) => {
+        if open_meeting is some(id) { is_revised(before, after, id) } else { true }
+      })
 
     tx.guard_rule("a meeting's papers change only in a new revision", is_counted)
   }

@@ -46,6 +46,11 @@ test "the open meeting cites the edition in force" {
 test "a meeting's papers change only in a new revision" {
   ordinance = Ordinance { instructions: [], size: 0, uploaded_by: "ann" }
   expect not is_allowed(with_a_meeting(), 0, state => state.ordinances.put(("m", "a"), ordinance))
+  expect not is_allowed(
+    with_a_meeting(),
+    0,
+    state => state.exemptions.put("Section 8 aid", "chief"),
+  )
   expect is_allowed(with_a_meeting(), 0, state => {
     state.meetings.put("m", Meeting { title: "March", edition: 1, revision: 1 })
     state.ordinances.put(("m", "a"), ordinance)
