@@ -1,5 +1,8 @@
 // These tests run the real server on a simulated network, disk and clock.
 import json
+import tasks
+import server/access_test { Customer }
+import server/request_search
 import server/scenarios { Reply, TestClient, anonymous, as_user, kill, start }
 
 with scenarios
@@ -360,4 +363,99 @@ test "the chief clerk lists phrases that aren't references" {
     expect office.commit(1).text_at("error") == "stale_revision"
     expect office.commit(2).contains("4 Section 4 grants")
   })
+}
+
+// `simulate` runs its steps many times. With `only: []` just the order of the server's tasks
+// changes.
+test "an upload that races with a commit is either refused or stops the commit" {
+  with_meeting(office => {
+    _ = office.upload("a", add_bees)
+    statuses = simulate(only: [], () => tasks.map_index(3, turn => {
+      if turn == 0 { office.upload("b", amend_cats).status() } else { office.commit(1).status() }
+    }))
+
+    expect statuses == [200, 409, 409] or statuses == [409, 200, 200]
+    expect office.ann.get("/code").int_at("edition") == if statuses[0] == 200 { 1 } else { 2 }
+  })
+}
+
+test "of two rulings on one draft, only one is taken" {
+  with_meeting(office => {
+    _ = office.upload("a", amend_cats)
+    _ = office.upload("b", amend_cats)
+    keeps = [`{"instruction": "a#1"}`, `{"instruction": "b#1"}`]
+    statuses = simulate(only: [], () => tasks.map_index(2, turn => {
+      office.chief.post("{office.meeting}/rulings", ruling(2, keeps[turn])).status()
+    }))
+
+    expect statuses.sorted() == [201, 409]
+    expect office.draft().text_at("set_aside.0") == if statuses[0] == 201 { "b#1" } else { "a#1" }
+  })
+}
+
+test "clerks upload side by side, and nothing is lost" {
+  with_meeting(office => {
+    _ = simulate(only: [], () => tasks.map_index(3, turn => office.upload("{turn}", repeal_cats)))
+    expect office.ann.get(office.meeting).int_at("ordinances.size") == 3 and office.revision() == 3
+  })
+}
+
+// Each run has a different fault: a crash, a power loss, a full disk or a failed sync.
+test "whatever fails, a meeting is applied whole, and only once" {
+  with_meeting(office => {
+    _ = office.upload("a", add_bees)
+    expected = office.ann.get("{office.meeting}/preview").text_at("text")
+    first_try = simulate(() => office.commit(1))
+
+    edition = office.ann.get("/code").int_at("edition")
+    if first_try.end is :status(200) { expect edition == 2 }
+    expect office.ann.get("{office.meeting}/result").status()
+      == if edition == 2 { 200 } else { 409 }
+    expect office.commit(1).text_at("text") == expected
+    expect office.ann.get("/code").int_at("edition") == 2
+  })
+}
+
+const chief_routes: List<Text> = [
+  "POST /editions",
+  "POST /clerks",
+  "DELETE /clerks/:id",
+  "PUT /exemptions",
+  "DELETE /meetings/:id",
+  "POST DELETE /meetings/:id/rulings/*",
+  "POST /meetings/:id/commit",
+]
+
+fn with_open_meeting(scene: fn()) { with_meeting(_ => scene()) }
+
+// Discards the open meeting, takes another all the way and leaves a third open, so that the tests
+// below have a working request to copy for each route.
+fn set_up_office(name: Str) -> Customer {
+  chief = log_in("chief")
+  clerk = hire(chief, name)
+  _ = chief.put("/exemptions", `{"phrases": ["Section 8 housing"]}`)
+  listed = clerk.get("/meetings")
+  _ = chief.delete("/meetings/{listed.text_at("meetings.{listed.int_at("meetings.size") - 1}.id")}")
+  for is_committed in [true, false] {
+    id = clerk.post("/meetings", json.object().put("title", name).finish()).text_at("id")
+    office = Office { chief, ann: clerk, meeting: "/meetings/{id}" }
+    _ = office.upload("a", add_bees)
+    _ = office.upload("b", repeal_cats)
+    _ = office.rule(`{"instruction": "a#1"}, {"instruction": "b#1"}`)
+    _ = office.answer(office.draft().text_at("questions.0.id"), "sections 2 through 4")
+    if is_committed { expect office.commit(4).status() == 200 }
+  }
+
+  Customer { people: [chief, clerk], refused: chief_routes.map(route => (clerk, route)) }
+}
+
+test "a clerk can't use the chief clerk's routes, and a stranger sees nothing" {
+  set_time_limit(5m)
+  access_test.run(with_open_meeting, set_up_office, [:shared("/*")])
+}
+
+// This sends thousands of generated requests, and fails if one breaks a rule in state.stet, causes
+// a panic or gets a 500.
+test "no sequence of requests breaks a rule" (seed: request_search.Seed) {
+  request_search.run(with_open_meeting, seed, set_up_office)
 }
