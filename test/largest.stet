@@ -1,0 +1,87 @@
+// Takes the largest code and the largest meeting through the built server, and kills it on the way.
+// The program's path is in PROGRAM, a free port in PORT, and its address in URL.
+import exec
+import json { Json }
+import settings
+import web
+
+data Session is Json { token: Text }
+data Section { number: Text, text: Text }
+data Code is Json { sections: List<Section> }
+data Loaded is Json { edition: Int }
+data Meeting is Json { id: Text, revision: Int }
+data Row { new: Text? }
+data Outcome is Json { text: Text, table: List<Row> }
+
+// 2,000 chapters, each with 24 subsections, make 50,000 sections.
+const chapters = 2_000
+const subsections = 24
+const largest_reply = 64 << 20
+const filler = "No person shall keep more hens than the yard will bear. "
+
+fn start() -> exec.Child {
+  program = settings.program("PROGRAM") else panic("PROGRAM isn't set")
+  options = exec.Start {
+    output: :pipe,
+    error: :inherit,
+    overrides: exec.any_environment(),
+    settings: [
+      exec.EnvVar { name: "CHIEF_NAME", value: "chief" },
+      exec.EnvVar { name: "CHIEF_PASSWORD", value: "chief password" },
+    ],
+  }
+
+  :started(server) = exec.start(program, options) else panic("the server didn't start")
+  if Exec.stream(server, :output)?.next() is none { panic("the server didn't start") }
+  server
+}
+
+fn largest_code() -> Code {
+  var sections = List<Section>()
+  for chapter in 1..=chapters {
+    text = "{filler.repeat(10)}See sections {chapter}.4 through {chapter}.9."
+    sections.push(Section { number: "{chapter}", text })
+    for part in 1..=subsections { sections.push(Section { number: "{chapter}.{part}", text }) }
+  }
+
+  Code { sections }
+}
+
+// Inserts a section in the middle of each chapter's range.
+fn largest_ordinance() -> Text {
+  instructions = List.filled_by(chapters, index => {
+    `{"do": "insert", "section": {"text": "New."}, "at": {"after": "` + "{index + 1}.6" + `"}}`
+  })
+
+  `{"instructions": [` + instructions.join(",") + "]}"
+}
+
+fn sending(method: Literal, body: Str) -> web.Request {
+  web.Request { method, body: :bytes("application/json", body), max_body: largest_reply }
+}
+
+fn main() {
+  url = settings.url("URL") else panic("URL isn't set")
+  var api = web.Client { site: web.site(url), timeout: 120s }, server = start()
+  session = api.post_json<Session>("/login", `{"name": "chief", "password": "chief password"}`)
+  api.auth = web.bearer_from_secret(copy session.token, url)
+
+  _ = api.post_json<Loaded>("/editions", json.encode(largest_code()))
+  id = api.post_json<Meeting>("/meetings", `{"title": "March"}`).id
+  ordinance = largest_ordinance()
+  _ = api.request("/meetings/{id}/ordinances/a", sending("PUT", ordinance))
+  committed = api.request("/meetings/{id}/commit", sending("POST", `{"revision": 1}`)).body
+
+  _ = exec.stop(server, :kill, 0s)
+  server = start()
+  saved = api.request("/meetings/{id}/result", web.Request { max_body: largest_reply }).body
+  if saved != committed { panic("the result changed after a restart") }
+
+  outcome = json.decode<Outcome>(saved)
+  if outcome.table.size != chapters * (subsections + 2) { panic("the table is the wrong size") }
+  if outcome.table[subsections].new != "1.25" { panic("section 1.24 has the wrong number") }
+
+  rewritten = "{filler}See sections {chapters}.4 through {chapters}.6 and {chapters}.8 through {chapters}.10.\n"
+  if outcome.text.count(rewritten) != subsections + 1 { panic("a range wasn't rewritten") }
+  if exec.stop(server, :term, 30s) is not :exited(0) { panic("the server didn't stop cleanly") }
+}
