@@ -107,6 +107,10 @@ fn prepare(state: State, id: Str) -> Enactment {
 }
 
 fn finished_draft(so_far: Progress) -> read Draft {
+  claim succeeds
+    == (so_far.draft is some(built)
+      and every question in built.questions { question.answer is not none })
+
   draft = so_far.draft else fail has_clashes()
   if not draft.is_complete() {
     fail error.conflict("a clerk has to answer the draft's questions first", code: "has_questions")

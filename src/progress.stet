@@ -39,6 +39,8 @@ pub fn kept_by(choices: [Choice], outline: Outline) -> List<Kept> {
 pub data Progress { before: Code, agenda: Agenda, draft: Draft? }
 
 pub fn progress_of(state: State, id: Str, meeting: Meeting) -> Progress {
+  claim (result.draft is none) == (result.agenda.clashes.size > 0)
+
   before = state.code_of(state.edition_cited_by(meeting))
   agenda = agenda_of(state, id, before.outline)
   if not agenda.clashes.is_empty() { return Progress { before, agenda, draft: none } }

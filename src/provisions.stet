@@ -21,12 +21,42 @@ pub fn spans_of(outline: Outline, citation: Citation) -> List<Span>? {
   spans
 }
 
-fn Span.has(self, outline: Outline, section: Size) -> Bool {
-  @first <= section < outline.ends[@last]
+spec fn end_of(outline: Outline, section: Int) -> Int { outline.ends.get(section) else 0 }
+
+spec fn covers(outline: Outline, spans: [Span], section: Int) -> Bool {
+  any span in spans { span.first <= section < end_of(outline, span.last) }
+}
+
+pub spec fn cites_repealed(change: Renumbering, spans: [Span]) -> Bool {
+  any section, destination in change.destinations {
+    destination is none and covers(change.before, spans, section)
+  }
+}
+
+// Each old section is cited afterward exactly if it was cited before, and an inserted section is
+// only cited as part of a larger one.
+pub spec fn point_to_same(change: Renumbering, old_spans: [Span], new_spans: [Span]) -> Bool {
+  (every section, destination in change.destinations {
+    covers(change.before, old_spans, section)
+      == (destination is some(position) and covers(change.after, new_spans, position))
+  })
+    and (every position, origin in change.origins {
+      if origin is none and covers(change.after, new_spans, position) {
+        any span in new_spans { holds_parent(change.after, span, position) }
+      }
+    })
+}
+
+spec fn holds_parent(outline: Outline, span: Span, section: Int) -> Bool {
+  outline.parents.get(section) is some(some(parent))
+    and span.first <= parent
+    and end_of(outline, parent) <= end_of(outline, span.last)
 }
 
 fn any_has(outline: Outline, spans: [Span], section: Size) -> Bool {
-  spans.any(span => span.has(outline, section))
+  claim result == covers(outline, spans, section)
+
+  spans.any(span => span.first <= section < outline.ends[span.last])
 }
 
 fn covered(outline: Outline, spans: [Span]) -> Set<Size> {
@@ -40,37 +70,83 @@ fn covered(outline: Outline, spans: [Span]) -> Set<Size> {
 
 // Returns the old sections that are cited and that the meeting repeals.
 pub fn repealed_in(change: Renumbering, spans: [Span]) -> List<Size> {
+  claim if cites_repealed(change, spans) { not result.is_empty() }
+
   var repealed = List<Size>()
-  for span in spans {
-    for section in span.first..change.before.ends[span.last] {
-      if change.destinations[section] is none { repealed.push(section) }
-    }
+  for done, span in spans {
+    invariant if cites_repealed(change, spans[..done]) { not repealed.is_empty() }
+
+    repealed.append(repealed_in_one(change, span))
   }
 
   repealed
 }
 
-// Returns whether the new spans cover all the old sections that the old spans did, and no others.
-// The only inserted sections that they may cover are inside a section that they cover whole.
-pub fn are_same(change: Renumbering, old_spans: [Span], new_spans: [Span]) -> Bool {
-  for span in old_spans {
-    for section in span.first..change.before.ends[span.last] {
-      position = change.destinations[section] else return false
-      if not any_has(change.after, new_spans, position) { return false }
+fn repealed_in_one(change: Renumbering, span: Span) -> List<Size> {
+  claim every section, destination in change.destinations {
+    if destination is none and span.first <= section < end_of(change.before, span.last) {
+      not result.is_empty()
     }
   }
 
-  for span in new_spans {
-    for position in span.first..change.after.ends[span.last] {
-      belongs = match change.origins[position] {
-        some(section) => any_has(change.before, old_spans, section)
-        none => change.after.parents[position] is some(parent)
-          and span.first <= parent
-          and change.after.ends[parent] <= change.after.ends[span.last]
-      }
-
-      if not belongs { return false }
+  var repealed = List<Size>()
+  for section in span.first..change.before.ends[span.last] {
+    invariant every at, destination in change.destinations {
+      if destination is none and span.first <= at < section { not repealed.is_empty() }
     }
+
+    if change.destinations[section] is none { repealed.push(section) }
+  }
+
+  repealed
+}
+
+pub fn are_same(change: Renumbering, old_spans: [Span], new_spans: [Span]) -> Bool {
+  claim if result { point_to_same(change, old_spans, new_spans) }
+
+  old_spans.all(span => loses_nothing(change, span, new_spans))
+    and new_spans.all(span => gains_nothing(change, span, old_spans))
+}
+
+fn loses_nothing(change: Renumbering, span: Span, new_spans: [Span]) -> Bool {
+  claim if result {
+    every section, destination in change.destinations {
+      if span.first <= section < end_of(change.before, span.last) {
+        destination is some(position) and covers(change.after, new_spans, position)
+      }
+    }
+  }
+
+  for section in span.first..change.before.ends[span.last] {
+    position = change.destinations[section] else return false
+    if not any_has(change.after, new_spans, position) { return false }
+  }
+
+  true
+}
+
+fn gains_nothing(change: Renumbering, span: Span, old_spans: [Span]) -> Bool {
+  claim if result {
+    every position, origin in change.origins {
+      if span.first <= position < end_of(change.after, span.last) {
+        match origin {
+          some(section) => covers(change.before, old_spans, section)
+          none => holds_parent(change.after, span, position)
+        }
+      }
+    }
+  }
+
+  end = change.after.ends[span.last]
+  for position in span.first..end {
+    belongs = match change.origins[position] {
+      some(section) => any_has(change.before, old_spans, section)
+      none => change.after.parents[position] is some(parent)
+        and span.first <= parent
+        and change.after.ends[parent] <= end
+    }
+
+    if not belongs { return false }
   }
 
   true

@@ -11,6 +11,14 @@ pub type Renumbering {
   pub readonly destinations: List<Size?>,    // by old position, with none for a repealed section
   pub readonly adopted: Map<Size, Wording>,  // by new position, for inserted and replaced sections
 }
+  // No section is doubled, and the two lists tell the same story.
+  claim are_inverse(@origins, @destinations) and are_inverse(@destinations, @origins)
+
+spec fn are_inverse(there: [Size?], back: [Size?]) -> Bool {
+  every from, to in there {
+    if to is some(at) { at < back.size and back[at] == some(from) }
+  }
+}
 
 // Returns none if the old section is repealed.
 pub fn Renumbering.new_number(self, section: Size) -> Str? {
@@ -70,8 +78,12 @@ pub fn renumber(before: Outline, steps: [Step]) -> Renumbering {
 }
 
 fn destinations_of(origins: [Size?], fates: [Fate]) -> List<Size?> {
+  claim are_inverse(origins, result) and are_inverse(result, origins)
+
   var destinations = List<Size?>.filled(fates.size, none)
   for position, origin in origins {
+    invariant are_inverse(origins[..position], destinations) and are_inverse(destinations, origins)
+
     section = origin else continue
     if destinations[section] is not none { panic("a section was placed twice") }
     destinations[section] = position
@@ -112,6 +124,8 @@ fn Layout.add_subsections(edit self, plan: Plan, parent: Size?, depth: Depth) {
   @add_arrivals(plan, if parent is some(section) { :into(section) } else { :end }, depth)
 }
 
+// allow(may-not-terminate): a section is only reached from its new parent, so the walk from the top
+// level can't enter a circle.
 fn Layout.add_arrivals(edit self, plan: Plan, spot: Spot, depth: Depth) {
   arrivals = plan.arrivals.get(spot) else return
   for arrival in arrivals {

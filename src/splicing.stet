@@ -5,8 +5,12 @@ pub data Edit { start: Size, end: Size, words: Text }
 
 // The edits have to be in order, and mustn't overlap.
 pub fn splice(text: Str, edits: [Edit]) -> Text {
+  claim result.bytes == through(text.bytes, edits) + between(text.bytes, end_of(edits), text.size)
+
   var spliced = "", at = 0
-  for Edit { start, end, words } in edits {
+  for done, Edit { start, end, words } in edits {
+    invariant at == end_of(edits[..done]) and spliced.bytes == through(text.bytes, edits[..done])
+
     spliced.add(text[at..start])
     spliced.add(words)
     at = end
@@ -14,4 +18,17 @@ pub fn splice(text: Str, edits: [Edit]) -> Text {
 
   spliced.add(text[at..])
   spliced
+}
+
+// Each edit's words, after the old text that lies between it and the edit before.
+spec fn through(text: [u8], edits: [Edit]) -> [u8] {
+  last = edits.last() else return []
+  earlier = edits[..edits.size - 1]
+  through(text, earlier) + between(text, end_of(earlier), last.start) + last.words.bytes
+}
+
+spec fn end_of(edits: [Edit]) -> Int { edits.last()?.end else 0 }
+
+spec fn between(text: [u8], start: Int, end: Int) -> [u8] {
+  if 0 <= start <= end <= text.size { text[start..end] } else { [] }
 }

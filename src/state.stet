@@ -153,6 +153,7 @@ pub State is saved_state.Stored {
         if open_meeting is some(id) { is_revised(before, after, id) } else { true }
       })
 
-    tx.guard_rule("a meeting's papers change only in a new revision", is_counted)
+    kept_is_counted = tx.keeps_rule("a meeting's papers change only in a new revision", is_counted)
+    proved require kept_is_counted
   }
 }

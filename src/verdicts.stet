@@ -33,6 +33,20 @@ pub data Context {
 }
 
 pub fn judge(change: Renumbering, reading: Reading, context: Context) -> Verdict {
+  // What's rewritten points to the same provisions as before, and wasn't in doubt.
+  claim if result is :follows(restated) {
+    reading.doubt is none
+      and spans_of(change.before, reading.citation) is some(was)
+      and spans_of(change.after, restated) is some(now)
+      and provisions.point_to_same(change, was, now)
+  }
+
+  // A reference to a repealed section goes to a clerk, and a plain reference is never passed over.
+  claim if spans_of(change.before, reading.citation) is some(was) {
+    (if provisions.cites_repealed(change, was) { result is :ask(_) })
+      and (if reading.doubt is none { result is not :ignore })
+  }
+
   Reading { citation, doubt } = reading
   spans = spans_of(change.before, citation) else return judge_unmatched(change, reading, context)
   verdict = follow(change, citation, spans)
