@@ -84,10 +84,17 @@ pub fn build(
   }
 }
 
+// Sums up which section has each new number. An inserted one is known only by its wording.
 fn digest_of(change: Renumbering) -> [u8; 32] {
   var hash = Sha256()
   for position, number in change.after.numbers {
-    hash.add("{number}<{change.origins[position] else -1};")
+    if change.origins[position] is some(section) {
+      hash.add("{number}<{section};")
+    } else {
+      Wording { heading, text } =
+        change.adopted.get(position) else panic("an inserted section's wording is adopted")
+      hash.add("{number}+{heading.size},{text.size};{heading}{text}")
+    }
   }
 
   hash.digest()

@@ -50,3 +50,11 @@ test "an answer lapses if the numbering changes, but not for a change of wording
   expect draft_of([repeal("1"), reword("2")], answers).is_complete()
   expect not draft_of([repeal("1"), insert(:before("2"))], answers).is_complete()
 }
+
+test "an answer lapses if two inserted sections trade numbers" {
+  (bees, hens) = (insert(:end, "Bees."), insert(:end, "Hens."))
+  question = draft_of([repeal("1"), bees, hens]).questions[0]
+  answers = Map<Text, Text>.of_pairs([(question.id, "section 3")])
+  expect draft_of([repeal("1"), bees, hens], answers).is_complete()
+  expect not draft_of([repeal("1"), hens, bees], answers).is_complete()
+}
