@@ -27,11 +27,20 @@ pub fn Citation.end(self) -> Size { @start + @words().size }
 
 // A longer word comes before any that it starts with.
 const keywords: List<Text> = [
-  "sections", "section", "subsections", "subsection", "secs.", "sec.", "§§", "§",
+  "sections", "section", "subsections", "subsection", "secs.", "sec.", "secs", "sec", "§§", "§",
   "chapters", "chapter", "articles", "article",
 ]
 
-const range_words: List<Text> = ["through", "thru", "to", "-", "–", "—"]
+const range_words: List<Text> = [
+  "through and including",
+  "to and including",
+  "through",
+  "thru",
+  "to",
+  "-",
+  "–",
+  "—",
+]
 
 const list_words: List<Text> = [
   "and/or", "and", "or", "nor", "&", "except", "but not", "as well as",

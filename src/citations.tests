@@ -15,6 +15,8 @@ test "a citation is found whole, and nothing around it" {
     "§4",
     "§§ 4–9; 12",
     "Sec. 4",
+    "sec 4",
+    "sections 4 to and including 9",
     "section ___",
   )
 

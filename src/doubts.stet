@@ -40,6 +40,12 @@ fn doubt_about(text: Str, citation: Citation) -> Doubt? {
   if before.lower_ascii() == "between" and citation.items.size > 1 { return :implied_range }
   if keyword.starts_with("chapter") or keyword.starts_with("article") { return :other_law }
   if names_law(before, citation.keyword) or is_of_other_law(text, next) { return :other_law }
+
+  // A plural with one number goes on in some way that wasn't understood.
+  if is_plural(keyword) and citation.items is [only] and not only.is_range() {
+    return :implied_range
+  }
+
   if has_unclear_number(citation) or may_end_in_amount(text, citation) { return :unclear_number }
   none
 }
@@ -68,7 +74,8 @@ const law_words: List<Text> = [
 // As in "Vehicle Code section 4", "42 U.S.C. § 4", "Article I, Section 8" or "Ord. 12, § 3".
 fn names_law(before: Str, keyword: Str) -> Bool {
   starts_sentence = keyword[0] is 'A'..='Z' and before.ends_with(".") and before.count(".") == 1
-  if starts_sentence { return false }
+  is_label = before.starts_with("(") and before.ends_with(")") and before.size <= 4
+  if starts_sentence or is_label or before == "A" { return false }
   if before.ends_with("-") { return true }
 
   word = before.trim_chars(punctuation)

@@ -6,6 +6,8 @@ test "a plain citation raises no doubt" {
     "See the Vehicle Code. Section 4 applies too.",
     "Notwithstanding section 4 of this Code, dogs may run.",
     "AS IN SECTION 4",
+    "(B) Section 4 applies.",
+    "A section 4 permit is needed.",
     "Sections 4 through 9 apply for 30 days.",
     "Sections 4, 5 and 7 apply.",
     "See §§ 4-9, 12.",
@@ -58,5 +60,6 @@ test "a number may not be a section's" {
 
 test "a citation may mean more than it says" {
   expect doubts_in(each("section 4 et seq.", "between sections 4 and 9")) == [:implied_range]
+  expect doubts_in("sections 4 (added in 1998) through 9") == [:implied_range]
   expect doubts_in("subsection 2 of section 4") == [:relative, none]
 }
