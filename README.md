@@ -1,3 +1,114 @@
 # Municipal code renumbering
 
-An HTTP service that applies a meeting's adopted ordinances to the city code.
+An HTTP service that applies a meeting's adopted ordinances to the city code. Clerks upload
+instructions to insert, repeal, move or replace sections, all in the numbering from before the
+meeting. The service renumbers the code and rewrites its references. The chief clerk rules on
+clashes and commits, and gets the new text and a table of old and new numbers.
+
+## Running it
+
+    stet build
+    CHIEF_NAME=chief CHIEF_PASSWORD='a long password' tmp/main
+
+It listens on `HOST`:`PORT` (127.0.0.1:8080) and keeps its data in `DATA` (data/). The two `CHIEF_`
+settings create the chief clerk's account. In another shell:
+
+    field() { python3 -c "import json, sys; print(json.load(sys.stdin)$1)"; }
+    TOKEN=$(curl -s 127.0.0.1:8080/login --json '{"name": "chief", "password": "a long password"}' | field '["token"]')
+    api() { url=127.0.0.1:8080$1; shift; curl -s -H "Authorization: Bearer $TOKEN" "$url" "$@"; }
+
+    api /editions --json '{"sections": [
+      {"number": "1", "heading": "Dogs"}, {"number": "2", "heading": "Cats"},
+      {"number": "3", "heading": "Hens"}, {"number": "4", "heading": "Goats"},
+      {"number": "5", "heading": "Fines", "text": "Breaking sections 1 through 3 costs $50, and section 4 $90."}]}'
+    M=/meetings/$(api /meetings --json '{"title": "March"}' | field '["id"]')
+    api $M/ordinances/27-1 -X PUT --json '{"instructions": [
+      {"do": "insert", "at": {"after": "1"}, "section": {"heading": "Bees"}},
+      {"do": "repeal", "section": "4"}]}'
+
+    Q=$(api $M/draft | field '["questions"][0]["id"]')  # about "section 4", which is repealed
+    api $M/answers --json '{"answers": [{"question": "'$Q'", "words": "former section 4"}]}'
+    api $M/commit --json '{"revision": 2}'
+
+The fines section then reads "Breaking sections 1, 3 and 4 costs $50, and former section 4 $90."
+
+## Routes
+
+All but `/login` and `/healthz` need the token. Those marked * are for the chief clerk.
+
+| Route | What it does |
+|-|-|
+| `POST /login`, `POST /logout`, `POST /password` | `{name, password}` gives a token. `{password, new_password}` changes a password |
+| `GET /clerks`, `POST /clerks`*, `DELETE /clerks/:id`* | Lists clerks, adds one by `{name, password}`, or dismisses one |
+| `POST /editions`* | Loads the code, in reading order and numbered 1, 1.1, 1.2, 2 and so on |
+| `GET /code`, `GET /editions/:number`, `GET /editions/:number/text` | The code in force, or any edition |
+| `GET /exemptions`, `PUT /exemptions`* | `{phrases}` that aren't references, such as "Section 8 housing" |
+| `GET /meetings`, `POST /meetings` | Lists meetings, or opens one by `{title}` |
+| `GET /meetings/:id`, `DELETE /meetings/:id`* | Its ordinances, rulings and answers, or discards it while it's open |
+| `PUT`, `DELETE /meetings/:id/ordinances/:name` | Uploads, corrects or withdraws an ordinance |
+| `GET /meetings/:id/draft` | Its `revision` and `clashes`, and once those are gone, its `questions` and `rewrites` |
+| `POST /meetings/:id/rulings`*, `DELETE /meetings/:id/rulings/:number`* | Rules on a clash, or takes a ruling back |
+| `POST /meetings/:id/answers` | Gives the words that replace each questioned reference, in the new numbering |
+| `GET /meetings/:id/preview` | The `text` and `table` as they stand |
+| `POST /meetings/:id/commit`* | Commits that `{revision}`, and returns `text` and `table`. It's safe to repeat |
+| `GET /meetings/:id/result` | The same reply, at any later time |
+
+### Instructions
+
+    {"do": "insert", "at": PLACE, "section": {"heading": "…", "text": "…", "subsections": […]}}
+    {"do": "repeal", "section": "4.2"}
+    {"do": "move", "section": "4.2", "to": PLACE}
+    {"do": "replace", "section": "4.2", "heading": "…", "text": "…"}
+
+A place is `{"before": "7"}`, `{"after": "7"}`, `{"into": "7"}` (as its last subsection) or `"end"`. A
+repeal or a move takes the subsections along, and a replacement leaves them alone. References in the
+new wording use the old numbering too. To cite a section that the meeting inserts, write
+`section ___`, and the draft asks for its number.
+
+### Rulings
+
+A clash lists its instructions, where `27-1#2` is the second in ordinance 27-1. A ruling lists the
+ones to keep, in order, and may give each a new place. The clash's others are set aside.
+
+    {"revision": 5, "clash": 1, "keep": [{"instruction": "27-2#1"}, {"instruction": "27-1#2", "place": "end"}]}
+
+### References
+
+A reference is "section", "subsection", "sec." or "§", or a plural of one, followed by numbers,
+lists and ranges, as in "sections 2.1(a), 4 through 9 and 12". Numbers in words and bare numbers
+aren't seen. One that may mean something else, such as "section 4 of the Vehicle Code", "chapter 4",
+"subsection 2" or "section 4 et seq.", goes to a clerk if the meeting could affect it. "Section 8
+housing" looks like any other reference, so list such phrases as exemptions, and read `rewrites`.
+
+### Limits
+
+A code is loaded with up to 50,000 sections, in 32 MiB. A meeting has up to 2,000 instructions, in
+16 MiB, and an ordinance may take 4 MiB. At that size, with 150,000 references, a draft or a commit
+takes about 3 seconds and 300 MB. Tens of thousands of references that each span the whole code take
+about a minute.
+
+## What's proved, and what's only tested
+
+Proved:
+- A reference that was found, and whose numbers all exist, goes to a clerk if it covers a repealed
+  section. If it isn't doubtful, it's never passed over.
+- Splicing new words into a passage keeps everything between them, byte for byte.
+- There's no draft while a clash is listed, and the step that readies a draft for a commit refuses
+  one with an unanswered question.
+- No route changes an edition or a committed meeting, or changes an open meeting's ordinances,
+  rulings, answers or exemptions without giving it a new revision or ending it.
+
+Checked on every call:
+- A rewritten reference covers just the old sections that it did before, and no new ones but their
+  subsections. Otherwise it goes to a clerk. It's proved that no rewrite escapes this check.
+- Each rewritten passage is read back, and has to yield the references that were meant.
+- Each old section is either repealed or placed once.
+- Only the chief clerk adds an edition, and the open meeting cites the edition in force.
+
+Only tested:
+- Finding references in prose, telling which are doubtful, looking up their numbers, and carrying
+  each one's outcome into the draft's text and questions.
+- Finding clashes, following rulings and placing each section. Generated meetings are compared with
+  a separate model, which also checks each reference's provisions and the words around it.
+- The table of numbers, who may call each route, and that a commit is of the approved revision and
+  happens once, through races, crashes and disk faults.
