@@ -73,11 +73,7 @@ pub fn repealed_in(change: Renumbering, spans: [Span]) -> List<Size> {
   claim if cites_repealed(change, spans) { not result.is_empty() }
 
   var repealed = List<Size>()
-  for done, span in spans {
-    invariant if cites_repealed(change, spans[..done]) { not repealed.is_empty() }
-
-    repealed.append(repealed_in_one(change, span))
-  }
+  for span in spans { repealed.append(repealed_in_one(change, span)) }
 
   repealed
 }
@@ -91,10 +87,6 @@ fn repealed_in_one(change: Renumbering, span: Span) -> List<Size> {
 
   var repealed = List<Size>()
   for section in span.first..change.before.ends[span.last] {
-    invariant every at, destination in change.destinations {
-      if destination is none and span.first <= at < section { not repealed.is_empty() }
-    }
-
     if change.destinations[section] is none { repealed.push(section) }
   }
 

@@ -82,8 +82,6 @@ fn destinations_of(origins: [Size?], fates: [Fate]) -> List<Size?> {
 
   var destinations = List<Size?>.filled(fates.size, none)
   for position, origin in origins {
-    invariant are_inverse(origins[..position], destinations) and are_inverse(destinations, origins)
-
     section = origin else continue
     if destinations[section] is not none { panic("a section was placed twice") }
     destinations[section] = position

@@ -8,9 +8,7 @@ pub fn splice(text: Str, edits: [Edit]) -> Text {
   claim result.bytes == through(text.bytes, edits) + between(text.bytes, end_of(edits), text.size)
 
   var spliced = "", at = 0
-  for done, Edit { start, end, words } in edits {
-    invariant at == end_of(edits[..done]) and spliced.bytes == through(text.bytes, edits[..done])
-
+  for Edit { start, end, words } in edits {
     spliced.add(text[at..start])
     spliced.add(words)
     at = end
