@@ -457,5 +457,6 @@ test "a clerk can't use the chief clerk's routes, and a stranger sees nothing" {
 // This sends thousands of generated requests, and fails if one breaks a rule in state.stet, causes
 // a panic or gets a 500.
 test "no sequence of requests breaks a rule" (seed: request_search.Seed) {
+  set_time_limit(120s)
   request_search.run(with_open_meeting, seed, set_up_office)
 }
