@@ -34,7 +34,7 @@
 - "After 4" comes ahead of "before 5", and the two don't clash.
 - Uploading or withdrawing an ordinance drops the rulings on its instructions.
 - All answers lapse if the new numbering or an inserted section's wording changes, and one lapses if
-  its passage does. An answer holds for one meeting, while an exemption lasts.
+  its passage or its question's words do. An answer holds for one meeting, while an exemption lasts.
 - An answer's plain references have to exist in the draft, unless it repeats the reference's own words.
 - An exempt phrase has to match exactly, including its case.
 - An insertion nests at most 20 levels, and a meeting has at most 2,000 rulings.

@@ -49,13 +49,12 @@ pub fn Draft.has_sections_cited_in(self, words: Str) -> Bool {
   })
 }
 
-// The steps mustn't clash. `answers` has the clerks' words by question id.
-pub fn build(
-  before: Code,
-  steps: [Step],
-  answers: Map<Text, Text>,
-  exemptions: Exemptions,
-) -> Draft {
+// The clerks' words, by the id and the words of the question that they were asked. An id only says
+// where a reference starts, and a saved answer may be from a version that read less of it.
+pub type Answers = Map<(Text, Text), Text>
+
+// The steps mustn't clash.
+pub fn build(before: Code, steps: [Step], answers: Answers, exemptions: Exemptions) -> Draft {
   change = renumber(before.outline, steps)
   var drafter = Drafter {
     change,
@@ -104,7 +103,7 @@ type Drafter {
   change: read Renumbering,
   reviewer: Reviewer,
   numbering: [u8; 32],
-  answers: read Map<Text, Text>,
+  answers: read Answers,
   rewrites: List<Rewrite> = [],
   questions: List<Question> = [],
 }
@@ -127,7 +126,7 @@ fn Drafter.repair(edit self, passage: Str, position: Size, field: Field) -> Text
 
     :ask(query) = finding.verdict else continue
     id = codec.hex(hash.digest_with("{finding.citation.start}")[..12])
-    answer = @answers.get(id)
+    answer = @answers.get((id, words))
     if answer is some(new_words) { edits.push(finding.edit_to(new_words)) }
     @questions.push(Question {
       id,

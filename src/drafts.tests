@@ -1,7 +1,7 @@
 import ./helpers { insert, outline_of, repeal, reword }
 import ./ordinances { Instruction, steps_of }
 
-fn draft_of(instructions: [Instruction], answers: Map<Text, Text> = Map()) -> Draft {
+fn draft_of(instructions: [Instruction], answers: Answers = Map()) -> Draft {
   wordings: List<Wording> = [
     Wording { heading: "Dogs", text: "Leash them." },
     Wording { heading: "Cats", text: "Bell them." },
@@ -10,6 +10,10 @@ fn draft_of(instructions: [Instruction], answers: Map<Text, Text> = Map()) -> Dr
 
   before = Code { outline: outline_of("1 2 3"), wordings }
   build(before, steps_of("a", instructions, before.outline), answers, Exemptions([]))
+}
+
+fn answering(question: Question, words: Text) -> Answers {
+  Map.of_pairs([((question.id, question.words), words)])
 }
 
 test "headings, texts and adopted wording are all repaired from the old numbering" {
@@ -39,14 +43,14 @@ test "a clerk's answer replaces just the citation" {
   expect (question.section, question.words) == ("2", "sections 1 through 2")
   expect question.old_sections == ["1"] and question.suggestion == "section 1"
 
-  answered = draft_of([repeal("1")], Map.of_pairs([(question.id, "section 1")]))
+  answered = draft_of([repeal("1")], answering(question, "section 1"))
   expect answered.is_complete()
   expect answered.code.wordings[1]
     == Wording { heading: "Fines under section 1", text: "Breaking section 1 costs $2." }
 }
 
 test "an answer lapses if the numbering changes, but not for a change of wording elsewhere" {
-  answers = Map<Text, Text>.of_pairs([(draft_of([repeal("1")]).questions[0].id, "section 1")])
+  answers = answering(draft_of([repeal("1")]).questions[0], "section 1")
   expect draft_of([repeal("1"), reword("2")], answers).is_complete()
   expect not draft_of([repeal("1"), insert(:before("2"))], answers).is_complete()
 }
@@ -54,7 +58,14 @@ test "an answer lapses if the numbering changes, but not for a change of wording
 test "an answer lapses if two inserted sections trade numbers" {
   (bees, hens) = (insert(:end, "Bees."), insert(:end, "Hens."))
   question = draft_of([repeal("1"), bees, hens]).questions[0]
-  answers = Map<Text, Text>.of_pairs([(question.id, "section 3")])
+  answers = answering(question, "section 3")
   expect draft_of([repeal("1"), bees, hens], answers).is_complete()
   expect not draft_of([repeal("1"), hens, bees], answers).is_complete()
+}
+
+test "an answer that was given for part of a reference doesn't replace all of it" {
+  partial = Question { ..draft_of([repeal("1")]).questions[0], words: "sections 1" }
+  draft = draft_of([repeal("1")], answering(partial, "section 1"))
+  expect not draft.is_complete()
+  expect draft.code.wordings[1].text == "Breaking sections 1 through 2 costs $2."
 }

@@ -45,8 +45,11 @@ pub fn progress_of(state: State, id: Str, meeting: Meeting) -> Progress {
   agenda = agenda_of(state, id, before.outline)
   if not agenda.clashes.is_empty() { return Progress { before, agenda, draft: none } }
 
-  var answers = Map<Text, Text>()
-  for row in state.answers.all().under(id) { answers[row.key().1] = row.value().words }
+  var answers: drafts.Answers = Map()
+  for row in state.answers.all().under(id) {
+    answers[(row.key().1, row.value().was)] = row.value().words
+  }
+
   draft = drafts.build(before, agenda.steps, answers, Exemptions(state.exemptions.all().keys()))
   Progress { before, agenda, draft }
 }
