@@ -460,3 +460,43 @@ test "no sequence of requests breaks a rule" (seed: request_search.Seed) {
   set_time_limit(120s)
   request_search.run(with_open_meeting, seed, set_up_office)
 }
+
+// Opens a meeting of one instruction on sections 1 to 13, the last of which has this text.
+fn with_passage(text: Str, instruction: Str, scene: fn(Office)) {
+  with_server(() => {
+    chief = log_in("chief")
+    sections = List.filled_by(13, at => {
+      json.object().put("number", "{at + 1}").put("text", if at == 12 { text } else { "" }).finish()
+    })
+
+    expect chief.post("/editions", `{"sections": [` + sections.join(",") + "]}").status() == 201
+    id = chief.post("/meetings", `{"title": "March"}`).text_at("id")
+    office = Office { chief, ann: hire(chief, "ann"), meeting: "/meetings/{id}" }
+    expect office.upload("a", instruction).status() == 200
+    scene(office)
+  })
+}
+
+fn insert_after(number: Str) -> Text { add_bees.replace("3", number) }
+
+fn repeal_of(number: Str) -> Text { repeal_cats.replace("3", number) }
+
+fn last_line(outcome: Reply) -> Text { outcome.text_at("text").trim_end().cut_last('\n').1 else "" }
+
+test "a list is rewritten past a span of parts" {
+  with_passage("See sections 4, 7(a)-(c) and 9.", insert_after("5"), office => {
+    expect office.draft().json_at("questions") == "[]"
+    expect last_line(office.commit(1)) == "See sections 4, 8(a)-(c) and 10."
+  })
+}
+
+test "a repealed section after a span of parts goes to a clerk" {
+  with_passage("See §§ 2, 4(a) through (c) and 9.", repeal_of("9"), office => {
+    draft = office.draft()
+    expect draft.int_at("questions.size") == 1 and draft.text_at("questions.0.reason") == "repealed"
+    expect draft.text_at("questions.0.words") == "§§ 2, 4(a) through (c) and 9"
+    expect office.commit(1).text_at("error") == "has_questions"
+    _ = office.answer(draft.text_at("questions.0.id"), "§§ 2 and 4(a) through (c)")
+    expect last_line(office.commit(2)) == "See §§ 2 and 4(a) through (c)."
+  })
+}
