@@ -1,0 +1,130 @@
+// Writes references as drafters do, so that it's known which numbers are sections of this code, and
+// checks what a meeting makes of them. Nothing here reads prose, or calls the code that does.
+import ./code { Code, Wording }
+import ./drafts { Question }
+import ./exemptions { Exemptions }
+import ./helpers { insert, move, outline_of, repeal }
+import ./ordinances { Instruction, steps_of }
+
+// The code has sections 1 to 13, and the passage is the text of section 13.
+type Number = Int where 1 <= it <= 12
+type Order = add_after(Number) | drop(Number) | to_end(Number)
+
+fn Order.instruction(self) -> Instruction {
+  match self {
+    :add_after(number) => insert(:after("{number}"))
+    :drop(number) => repeal("{number}")
+    :to_end(number) => move("{number}", :end)
+  }
+}
+
+// Returns none if the section is repealed.
+fn Order.new_number(self, section: Int) -> Int? {
+  match self {
+    :add_after(number) => if section > number { section + 1 } else { section }
+    :drop(number) if section == number => none
+    :to_end(number) if section == number => 13
+    :drop(number) | :to_end(number) => if section > number { section - 1 } else { section }
+  }
+}
+
+data Outcome { text: Text, questions: List<Question> }
+
+fn outcome_of(text: Str, order: Order) -> Outcome {
+  var wordings = List.filled(12, Wording { heading: "", text: "" })
+  wordings.push(Wording { heading: "Passage", text })
+  before = Code { outline: outline_of("1 2 3 4 5 6 7 8 9 10 11 12 13"), wordings }
+  steps = steps_of("a", [order.instruction()], before.outline)
+  draft = drafts.build(before, steps, Map(), Exemptions([]))
+  passage = draft.code.wordings.first_where(wording => wording.heading == "Passage")
+  Outcome { text: passage?.text else panic("it's gone"), questions: draft.questions }
+}
+
+fn pick(choices: [Text], draw: u8) -> Text { choices[Int(draw) % choices.size] }
+
+const keywords: List<Text> = ["sections ", "Sections ", "§§ ", "secs. "]
+
+// Each ~ stands for one of the links.
+const part_styles: List<Text> = [
+  "",
+  "(a)",
+  "(a)(1)",
+  "(a), (b) and (d)",
+  " (Dogs)",
+  "(a)~(c)",
+  "(1)~(3)",
+  "(a)(1)~(b)(2)",
+  "(a)~(c), inclusive",
+  "(a)~(c) and (e)~(g)",
+  "(a)~(c) (Dogs)",
+  "(a~c)",
+  "(a)(1~3)",
+]
+
+const links: List<Text> = [
+  "-",
+  "–",
+  "—",
+  "‑",
+  "--",
+  " - ",
+  " through ",
+  " THRU ",
+  " to ",
+  " up to ",
+  "\nthrough\u{a0}",
+  " through and including ",
+  " to and including ",
+]
+
+data Member { section: Number, parts: u8, link: u8 }
+type Members = List<Member> where 2 <= it.size <= 4
+
+// Returns none if one of the sections has no number.
+fn list_of(members: [Member], style: u8, number_of: fn(Int) -> Int?) -> Text? {
+  var words = pick(keywords, style)
+  for at, member in members {
+    if at > 0 {
+      words.add(if at < members.size - 1 { ", " } else { pick(last_joiners, style) })
+    }
+
+    words.add("{try number_of(member.section)}")
+    words.add(pick(part_styles, member.parts).replace("~", pick(links, member.link)))
+  }
+
+  words
+}
+
+const last_joiners: List<Text> = [" and ", ", and ", " or ", " and/or ", ", "]
+
+fn check_list(members: [Member], style: u8, order: Order) {
+  was = list_of(members, style, section => section) else panic("they all have numbers")
+  Outcome { text, questions } = outcome_of("See {was}.", order)
+  if list_of(members, style, section => order.new_number(section)) is some(now) {
+    expect text == "See {now}." and questions.is_empty()
+  } else {
+    expect text == "See {was}."
+    expect questions.map(question => (question.words, question.reason)) == [(was, :repealed)]
+  }
+}
+
+test "every section in a list is followed, whatever parts of it are cited" (
+  members: Members,
+  style: u8,
+  order: Order,
+) {
+  check_list(members, style, order)
+}
+
+test "a list goes on after each way of citing parts" {
+  members = [
+    Member.citing(4),
+    Member.citing(7, u8(each(0..part_styles.size)), u8(each(0..links.size))),
+    Member.citing(9),
+  ]
+  check_list(members, 4, each(Order.add_after(5), :drop(9)))
+}
+
+fn Member.citing(section: Number, parts: u8 = 0, link: u8 = 0) -> Member {
+  Member { section, parts, link }
+}
