@@ -75,7 +75,8 @@ ones to keep, in order, and may give each a new place. The clash's others are se
 ### References
 
 A reference is "section", "subsection", "sec." or "§", or a plural of one, followed by numbers,
-lists and ranges, as in "sections 2.1(a), 4 through 9 and 12". Numbers in words and bare numbers
+lists and ranges, as in "sections 2.1(a), 4 through 9 and 12". A span of parts, such as "7(a)-(c)"
+or "7(a) through (c)", belongs to its section's number. Numbers in words and bare numbers
 aren't seen. One that may mean something else, such as "section 4 of the Vehicle Code", "chapter 4",
 "subsection 2" or "section 4 et seq.", goes to a clerk if the meeting could affect it. "Section 8
 housing" looks like any other reference, so list such phrases as exemptions, and read `rewrites`.

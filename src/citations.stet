@@ -42,6 +42,10 @@ const range_words: List<Text> = [
   "—",
 ]
 
+// Between two parts of a section, as in "7(a)--(c)", these can only make a span too.
+const span_words: List<Text> =
+  ["--", "\u{2010}", "\u{2011}", "\u{2012}", "\u{2212}", "up to"] + range_words
+
 const list_words: List<Text> = [
   "and/or", "and", "or", "nor", "&", "except", "but not", "as well as",
 ]
@@ -89,19 +93,15 @@ fn Item.size(self) -> Size {
 fn item_at(text: Str, start: Size, at: Size) -> Item? {
   first_end = try number_end(text, at)
   var item = Item { joiner: text[start..at], first: text[at..first_end] }, tail_start = first_end
-  if link_end(text, suffix_end(text, first_end)) is some(last_start)
+  if link_end(text, suffix_end(text, first_end), range_words) is some(last_start)
       and number_end(text, last_start) is some(last_end) {
     item.link = text[first_end..last_start]
     item.last = text[last_start..last_end]
     tail_start = last_end
   }
 
-  var end = suffix_end(text, tail_start)
-  if item.is_range() and word_end(text, comma_end(text, end), "inclusive") is some(after) {
-    end = after
-  }
-
-  item.tail = text[tail_start..end]
+  end = suffix_end(text, tail_start)
+  item.tail = text[tail_start..if item.is_range() { inclusive_end(text, end) } else { end }]
   item
 }
 
@@ -121,13 +121,26 @@ pub fn is_digit_at(text: Str, at: Size) -> Bool { text.get(at) is some(byte) and
 
 const letters = ascii_set_where(byte => byte.is_letter())
 
-// What follows a number and belongs to it, as in "4A", "4(a)(1)", "4(a) and (b)" or "4 (Permits)".
+// What follows a number and belongs to it, as in "4A", "4(a)(1)", "4(a) and (b)", "4(a)-(c)" or
+// "4 (Permits)".
 fn suffix_end(text: Str, at: Size) -> Size {
   var end = text.bytes.skip(at, letters)
   loop {
     open = joiner_end(text, end) else spaces_end(text, end)
     end = brackets_end(text, open) else return end
+    while span_end(text, end) is some(after) { end = after }
   }
+}
+
+// The rest of a span of parts, such as " through (c)(2), inclusive".
+fn span_end(text: Str, at: Size) -> Size? {
+  var end = try brackets_end(text, try link_end(text, at, span_words))
+  while brackets_end(text, end) is some(after) { end = after }
+  inclusive_end(text, end)
+}
+
+fn inclusive_end(text: Str, at: Size) -> Size {
+  word_end(text, comma_end(text, at), "inclusive") else at
 }
 
 const longest_bracket = 120
@@ -137,12 +150,19 @@ fn brackets_end(text: Str, at: Size) -> Size? {
   if text.get(at) != '(' { return none }
   size = try text.bytes[at..].first_items(longest_bracket).find(')')
   inside = text.bytes[at + 1..at + size]
-  if inside.any(byte => byte.is_digit()) and not inside.all(byte => byte.is_digit()) { return none }
+  is_mixed = inside.any(byte => byte.is_digit()) and not inside.all(byte => byte.is_digit())
+  if is_mixed and numbered_span_end(text, at) != at + size { return none }
   at + size + 1
 }
 
-fn link_end(text: Str, at: Size) -> Size? {
-  end = spaces_end(text, try any_word_end(text, spaces_end(text, at), range_words))
+// As in "7(1-3)", up to the closing bracket. After a space, those could be sections or years.
+fn numbered_span_end(text: Str, at: Size) -> Size? {
+  if text[at - 1] is not ')' | '0'..='9' { return none }
+  number_end(text, try link_end(text, try number_end(text, at + 1), span_words))
+}
+
+fn link_end(text: Str, at: Size, links: [Text]) -> Size? {
+  end = spaces_end(text, try any_word_end(text, spaces_end(text, at), links))
   spaces_end(text, any_word_end(text, end, keywords) else end)
 }
 

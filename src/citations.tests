@@ -10,6 +10,8 @@ test "a citation is found whole, and nothing around it" {
     "section 4 through section 9",
     "subsection 4.2(a)(1)",
     "sections 4(a), (b) and 5",
+    "sections 4(a) through subsection (c), inclusive, and 5",
+    "sections 4(a)-(c) through 9(1-3)",
     "sections 4 (Permits) and 5 (Fees)",
     "sections\n4\u{a0}and 5",
     "§4",
@@ -27,6 +29,8 @@ test "a citation is found whole, and nothing around it" {
 test "other words and numbers aren't citations" {
   expect cited("At intersection 4, this section gives 30 days. Sectional 5. § and ©4").is_empty()
   expect cited("section 4 to the extent that 5 allows") == ["section 4"]
+  expect cited("section 4 to (a) pay or (b) leave") == ["section 4"]
+  expect cited("section 4 (1998-2001)") == ["section 4"]
   expect cited("section 4 (but see section 5)") == ["section 4", "section 5"]
 }
 

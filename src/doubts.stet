@@ -126,7 +126,8 @@ fn has_odd_part(item: Item) -> Bool {
 
 // "section 4-9" may be one number in another scheme, and "sections 2.1-3" may be short for 2.1-2.3.
 fn is_odd_range(item: Item, is_singular: Bool) -> Bool {
-  link = item.link.lower_ascii()
+  // A span of parts, as in "4(a) through (c) to 10", has a range word of its own.
+  link = (item.link.cut_last(')').1 else item.link).lower_ascii()
   if link.contains("thr") or link.contains("sec") or link.contains("§") { return false }
   is_singular or item.first.count(".") != item.last.count(".")
 }

@@ -11,6 +11,8 @@ test "a plain citation raises no doubt" {
     "Sections 4 through 9 apply for 30 days.",
     "Sections 4, 5 and 7 apply.",
     "See §§ 4-9, 12.",
+    "See sections 7(a)-(c) and 9.",
+    "See section 4(a)-(c) through 9.",
     "See section 4 through section 9.",
     "See subsection 4.2(a).",
   )
@@ -21,6 +23,7 @@ test "a plain citation raises no doubt" {
 test "a citation may be to another law" {
   text = each(
     "section 4 of the Vehicle Code",
+    "section 4(a)-(c) of the vehicle code",
     "the Act, and section 4 thereof",
     "Government Code section 4",
     "42 U.S.C. § 4",
@@ -47,6 +50,7 @@ test "a number may not be a section's" {
     "under section 4, 30 days are allowed",
     "under sections 4 and 5, 30 notices are sent",
     "sections 4 and 10 days",
+    "raise the fees in section 4(a) through (c) to 10",
     "section 4A",
     "section 4-9",
     "§§ 1-2-3",
