@@ -500,3 +500,49 @@ test "a repealed section after a span of parts goes to a clerk" {
     expect last_line(office.commit(2)) == "See §§ 2 and 4(a) through (c)."
   })
 }
+
+test "a list that runs on is one question, and the answer replaces all of it" {
+  text = "See sections 4 and 7, Dogs, and 9, Cats."
+  with_passage(text, insert_after("5"), office => {
+    draft = office.draft()
+    expect draft.int_at("questions.size") == 1
+    expect draft.text_at("questions.0.words") == "sections 4 and 7, Dogs, and 9"
+    expect last_line(office.ann.get("{office.meeting}/preview")) == text
+    _ = office.answer(draft.text_at("questions.0.id"), "sections 4 and 8, Dogs, and 10")
+    expect last_line(office.commit(2)) == "See sections 4 and 8, Dogs, and 10, Cats."
+  })
+}
+
+const titled_range = "See section 4, Dogs, through section 9, Cats."
+
+test "a range that runs on over a repealed section goes to a clerk" {
+  with_passage(titled_range, repeal_of("6"), office => {
+    draft = office.draft()
+    expect draft.int_at("questions.size") == 1 and draft.json_at("rewrites") == "[]"
+    expect draft.text_at("questions.0.words") == "section 4, Dogs, through section 9"
+    expect draft.json_at("questions.0.old_sections") == `["6"]`
+  })
+}
+
+test "a range that runs on is left alone by a change outside it" {
+  with_passage(titled_range, insert_after("11"), office => {
+    expect office.draft().json_at("questions") == "[]"
+    expect last_line(office.commit(1)) == titled_range
+  })
+}
+
+test "a list that runs on to a repealed section goes to a clerk" {
+  with_passage("See sections 2, 4 (Class 2 dogs) and 9 (Cats).", repeal_of("9"), office => {
+    expect office.draft().int_at("questions.size") == 1
+    expect office.draft().text_at("questions.0.words") == "sections 2, 4 (Class 2 dogs) and 9"
+  })
+}
+
+test "nothing runs on into other numbers, or into the next sentence" {
+  text = "Section 7 of this Code applies to section 9 for 10 days. Fees are 2 and 3 dollars."
+  with_passage(text, insert_after("5"), office => {
+    expect office.draft().json_at("questions") == "[]"
+    expect last_line(office.commit(1))
+      == "Section 8 of this Code applies to section 10 for 10 days. Fees are 2 and 3 dollars."
+  })
+}
