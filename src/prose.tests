@@ -128,3 +128,81 @@ test "a list goes on after each way of citing parts" {
 fn Member.citing(section: Number, parts: u8 = 0, link: u8 = 0) -> Member {
   Member { section, parts, link }
 }
+
+const titles: List<Text> = [
+  ", Dogs,",
+  " (Class 2 dogs)",
+  " on dogs",
+  " — Cafés —",
+  " (added in 1998)",
+  ", $3.50 tags,",
+  "(a), Dogs and\nCats,",
+  ", for 10 days,",
+]
+
+const last_leads: List<Text> = [
+  " and ",
+  " or ",
+  " through ",
+  " THRU ",
+  " and/or ",
+  " and\u{a0}",
+  " through section ",
+  " thru Sec. ",
+  " up to §",
+  " up to and including Section ",
+]
+
+// A section that stands in the middle of a list needs no word ahead of it.
+const leads: List<Text> = last_leads + [", ", "; "]
+
+// The title of one section, and the words that lead from it to the next.
+data Hop { title: u8, lead: u8, section: Number }
+type Hops = List<Hop> where 1 <= it.size <= 3
+
+fn titled_list_of(first: Number, hops: [Hop], style: u8) -> Text {
+  var words = "{pick(keywords + ["section ", "Sec. "], style)}{first}"
+  for at, Hop { title, lead, section } in hops {
+    words.add(pick(titles, title))
+    words.add(pick(if at < hops.size - 1 { leads } else { last_leads }, lead))
+    words.add("{section}")
+  }
+
+  words
+}
+
+fn check_titled_list(first: Number, hops: [Hop], style: u8, order: Order) {
+  was = titled_list_of(first, hops, style)
+  Outcome { text, questions } = outcome_of("See {was}, Cats. Pay 1 or 12 fees. See § 13.", order)
+
+  // None of it is rewritten, and the sentences after it are their own.
+  last_number = order.new_number(13) else panic("it's never repealed")
+  expect text == "See {was}, Cats. Pay 1 or 12 fees. See § {last_number}."
+
+  // A clerk gets all of it if any of it may now be wrong, and otherwise isn't troubled.
+  named: List<Int> = [Int(first)] + hops.map(hop => Int(hop.section))
+  is_stale = order.changes_any(named.min() else 0, named.max() else 0)
+  expect questions.map(question => question.words) == if is_stale { [was] } else { [] }
+}
+
+fn Order.changes_any(self, earliest: Int, latest: Int) -> Bool {
+  for section in earliest..=latest {
+    if @new_number(section) != section { return true }
+  }
+
+  false
+}
+
+test "a list or range with other words inside it goes to a clerk whole, or is still right" (
+  first: Number,
+  hops: Hops,
+  style: u8,
+  order: Order,
+) {
+  check_titled_list(first, hops, style, order)
+}
+
+test "a list or range goes on after each title" {
+  hop = Hop { title: u8(each(0..titles.size)), lead: u8(each(0..last_leads.size)), section: 9 }
+  check_titled_list(4, [hop], each(0, 4), each(Order.drop(6), :add_after(8), :add_after(9)))
+}
