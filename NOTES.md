@@ -1,17 +1,18 @@
 # Notes
 
 ## Open questions
-- **Does "section 4" still point to the same provisions when its subsections change?** Here a
-  subsection that's inserted or replaced amends section 4, so the reference follows section 4. If a
-  subsection is repealed, or is moved into or out of what's cited, the reference goes to a clerk.
-- **Does a replaced section stay the same provision?** Here it does, so references follow it. To have
-  them go to a clerk, repeal the section and insert another.
-- **May the code's numbering have gaps?** Here it may not, since the first meeting would close them
-  all. A gap is entered as a section headed "Reserved".
+- **Does "sections 4, Dogs, and 7 to 9" end at the 7?** The rule for running on ends there, but then a
+  repeal of 9 would reach no clerk. Here a range or list that goes straight on from the last such
+  number is part of the stretch.
+- **Is a reference that runs on always left alone when the sections that it names are?** Here it still
+  goes to a clerk if "et seq.", a relative "subsection 2" or a number that no section had would send
+  it there without running on.
 
 ## What must always hold
-1. A rewritten reference points to the same provisions as before, even if a range becomes a list.
-2. A reference to a repealed section always goes to a clerk.
+1. A reference is rewritten whole or not at all, and then points to the same provisions as before,
+   even if a range becomes a list.
+2. A reference to a repealed section always goes to a clerk, wherever in a list or range that section
+   stands.
 3. Apart from numbers, references and adopted changes, no wording changes.
 4. Every adopted instruction is applied to the section that had its number before the meeting, unless
    the chief clerk sets it aside or gives it another place, to resolve a clash.
@@ -21,6 +22,13 @@
 
 ## Other rules
 - One meeting is open at a time. The code can be loaded again only while there are no meetings.
+- The loaded numbering has no gaps. A gap is entered as a section headed "Reserved".
+- A replaced section is the same provision, so references follow it.
+- A reference follows a section whose subsection is inserted or replaced. If a subsection is repealed,
+  or is moved into or out of what's cited, the reference goes to a clerk.
+- A reference that runs on also names each section's number inside it that follows a comma, a
+  semicolon, or a list or range word. So "sections 4, Dogs, 12, Hens, and 9" names 12, while "(Class 2
+  dogs)" doesn't name 2. "1,000" isn't the number 1.
 - A range covers everything in reading order from its first section to the end of its last. A section
   that's inserted or moved between two of its sections isn't part of it.
 - A range between parts of sections, as in "4(b) through 9(a)", goes to a clerk rather than be broken up.

@@ -81,6 +81,24 @@ aren't seen. One that may mean something else, such as "section 4 of the Vehicle
 "subsection 2" or "section 4 et seq.", goes to a clerk if the meeting could affect it. "Section 8
 housing" looks like any other reference, so list such phrases as exemptions, and read `rewrites`.
 
+**A reference runs on** if, later in its sentence, either:
+- before any further reference, "and", "or", "through" or "thru" comes directly ahead of a number
+  that a section had before the meeting, as in "sections 4 and 7, Dogs, and 9, Cats"; or
+- "through", "thru", "up to" or "and including" comes directly ahead of the next reference, which
+  then joins it, as in "section 4, Dogs, through section 9".
+
+It can run on more than once. A sentence ends at a full stop that's followed by white space, or at
+the end of the passage. The whole stretch, from the opening word to the last such number, is one
+doubtful reference, and none of it is rewritten without a clerk. It's one question, `runs_on`, if the
+meeting inserts, moves, renumbers or repeals any section from the earliest that it names to the end
+of the latest. Otherwise it's left alone. An answer replaces the whole stretch.
+
+This still misses a number that has none of those words directly ahead of it ("sections 2, 4, Dogs,
+9, Cats", "section 4, Dogs, to 9" or "section 4, Dogs, and also 9"), and one after an abbreviation
+("sections 2 and 4, Misc. Dogs, and 9"). There the first numbers may be rewritten and the rest left,
+with no question. "Section 4, Dogs, to section 9" is read as two references, so what lies between
+them isn't checked. It also asks needlessly about "section 4 allows 2 or 3 dogs".
+
 ### Limits
 
 A code is loaded with up to 50,000 sections, in 32 MiB. A meeting has up to 2,000 instructions, in

@@ -31,7 +31,7 @@ const keywords: List<Text> = [
   "chapters", "chapter", "articles", "article",
 ]
 
-const range_words: List<Text> = [
+pub const range_words: List<Text> = [
   "through and including",
   "to and including",
   "through",
@@ -46,7 +46,7 @@ const range_words: List<Text> = [
 const span_words: List<Text> =
   ["--", "\u{2010}", "\u{2011}", "\u{2012}", "\u{2212}", "up to"] + range_words
 
-const list_words: List<Text> = [
+pub const list_words: List<Text> = [
   "and/or", "and", "or", "nor", "&", "except", "but not", "as well as",
 ]
 
@@ -105,10 +105,22 @@ fn item_at(text: Str, start: Size, at: Size) -> Item? {
   item
 }
 
+// Returns where the next number would start, if a range or a list went on from the one that ends at
+// `at`.
+pub fn next_number_start(text: Str, at: Size) -> Size? {
+  end = suffix_end(text, at)
+  link_end(text, end, range_words) else joiner_end(text, inclusive_end(text, end))
+}
+
+// Returns whether there's a full stop at `at`, with white space after it.
+pub fn ends_sentence(text: Str, at: Size) -> Bool {
+  text[at] == '.' and spaces_end(text, at + 1) > at + 1
+}
+
 // Each function from here on says where something that begins at `at` ends.
 
 // A blank, as in "section ___", counts as a number that no section has.
-fn number_end(text: Str, at: Size) -> Size? {
+pub fn number_end(text: Str, at: Size) -> Size? {
   if text.bytes[at..].starts_with("__") { return text.bytes.skip(at, "_") }
   if not is_digit_at(text, at) { return none }
 

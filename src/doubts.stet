@@ -36,7 +36,7 @@ fn doubt_about(text: Str, citation: Citation) -> Doubt? {
     return :relative
   }
 
-  if any_word_end(text, next, open_ends) is not none { return :implied_range }
+  if is_open_ended(text, citation.end()) { return :implied_range }
   if before.lower_ascii() == "between" and citation.items.size > 1 { return :implied_range }
   if keyword.starts_with("chapter") or keyword.starts_with("article") { return :other_law }
   if names_law(before, citation.keyword) or is_of_other_law(text, next) { return :other_law }
@@ -51,6 +51,11 @@ fn doubt_about(text: Str, citation: Citation) -> Doubt? {
 }
 
 const open_ends: List<Text> = ["et seq", "ff", "and following", "and after", "onward", "onwards"]
+
+// `end` is where a citation ends.
+pub fn is_open_ended(text: Str, end: Size) -> Bool {
+  any_word_end(text, comma_end(text, end), open_ends) is not none
+}
 
 const longest_word = 40
 

@@ -32,7 +32,7 @@ pub data Question is Json {
   answer: Text?,
 }
 
-// A citation whose question has no answer yet keeps its old words in `code`.
+// A reference whose question has no answer yet keeps its old words in `code`.
 pub data Draft {
   code: Code,
   origins: List<Size?>,
@@ -118,14 +118,14 @@ fn Drafter.repair(edit self, passage: Str, position: Size, field: Field) -> Text
   }
 
   for finding in findings {
-    words = finding.citation.words()
+    words = finding.words
     if finding.rewrite() is some(rewrite) {
       @rewrites.push(Rewrite { section, field, was: words, now: rewrite.words })
       edits.push(rewrite)
     }
 
     :ask(query) = finding.verdict else continue
-    id = codec.hex(hash.digest_with("{finding.citation.start}")[..12])
+    id = codec.hex(hash.digest_with("{finding.start}")[..12])
     answer = @answers.get((id, words))
     if answer is some(new_words) { edits.push(finding.edit_to(new_words)) }
     @questions.push(Question {
@@ -148,6 +148,6 @@ fn Drafter.repair(edit self, passage: Str, position: Size, field: Field) -> Text
 const excerpt_margin = 80
 
 fn excerpt(passage: Str, finding: Finding) -> Text {
-  (before, after) = (passage[..finding.citation.start], passage[finding.citation.end()..])
-  "{before.last_bytes(excerpt_margin)}{finding.citation.words()}{after.first_bytes(excerpt_margin)}"
+  (before, after) = (passage[..finding.start], passage[finding.end()..])
+  "{before.last_bytes(excerpt_margin)}{finding.words}{after.first_bytes(excerpt_margin)}"
 }

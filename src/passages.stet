@@ -1,17 +1,17 @@
-// Goes through the citations of one heading or text.
-import ./citations { Citation }
+// Goes through the references of one heading or text.
 import ./doubts { Reading }
 import ./exemptions { Exemptions }
 import ./renumbering { Renumbering }
 import ./splicing { Edit, splice }
-import ./verdicts { Context, judge, Query, Verdict }
+import ./stretches { Stretch }
+import ./verdicts { Context, judge, judge_run_on, Query, Verdict }
 
-// A citation in the old text, and what's to be done with it.
-pub data Finding { citation: Citation, verdict: Verdict }
+// A whole reference in the old text, and what's to be done with it.
+pub data Finding { start: Size, words: Text, verdict: Verdict }
 
-pub fn Finding.edit_to(self, words: Str) -> Edit {
-  Edit { start: @citation.start, end: @citation.end(), words }
-}
+pub fn Finding.end(self) -> Size { @start + @words.size }
+
+pub fn Finding.edit_to(self, words: Str) -> Edit { Edit { start: @start, end: @end(), words } }
 
 // What a meeting does to the code, in the form that judging its passages needs.
 pub type Reviewer {
@@ -45,12 +45,21 @@ pub fn Reviewer.review(self, text: Str, position: Size) -> List<Finding> {
     is_near_shuffle: @is_near_shuffle(position, readings),
   }
 
-  var findings = readings.map(reading => {
-    Finding { citation: reading.citation, verdict: judge(@change, reading, context) }
+  var findings = stretches.group(text, readings, @change.before).map(stretch => {
+    words = text[stretch.start..stretch.end]
+    Finding { start: stretch.start, words, verdict: verdict_on(@change, stretch, context) }
   })
 
   @query_misreadings(text, edit findings)
   findings
+}
+
+fn verdict_on(change: Renumbering, stretch: Stretch, context: Context) -> Verdict {
+  // No part of a reference that runs on is rewritten without a clerk.
+  claim if result is :follows(_) { stretch.parts.size == 1 }
+
+  if not stretch.runs_on() { return judge(change, stretch.parts[0], context) }
+  if judge_run_on(change, stretch.parts, context) is some(query) { :ask(query) } else { :ignore }
 }
 
 fn Reviewer.readings_of(self, text: Str) -> List<Reading> {
@@ -73,7 +82,8 @@ fn Reviewer.is_near_shuffle(self, position: Size, readings: [Reading]) -> Bool {
 }
 
 // Reads the rewritten passage as the next meeting will. A citation that wouldn't be read as it was
-// meant, as when "subsection 4.2" becomes "subsection 5", goes to a clerk instead.
+// meant, as when "subsection 4.2" becomes "subsection 5", goes to a clerk instead. Whether it will
+// run on is for that meeting to find, since that depends on the new numbering.
 fn Reviewer.query_misreadings(self, text: Str, edit findings: List<Finding>) {
   edits = findings.filter_map(finding => finding.rewrite())
   if edits.is_empty() { return }
@@ -97,5 +107,5 @@ fn Reviewer.query_misreadings(self, text: Str, edit findings: List<Finding>) {
 pub fn Finding.rewrite(self) -> Edit? {
   :follows(restated) = @verdict else return none
   words = restated.words()
-  if words == @citation.words() { none } else { @edit_to(words) }
+  if words == @words { none } else { @edit_to(words) }
 }

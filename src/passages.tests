@@ -1,4 +1,4 @@
-import ./helpers { change_of, insert, move, repeal }
+import ./helpers { change_of, insert, move, repeal, reword }
 import ./ordinances { Instruction }
 
 // Repairs a passage of the old section `number`, and marks each citation that goes to a clerk.
@@ -42,4 +42,59 @@ test "an exempt phrase is wording, and no reference is rewritten into one" {
   expect repaired("Section 8 housing is in Section 8.", shift)
     == "Section 8 housing is in Section 9."
   expect repaired("Section 7 housing", shift) == "<no_exact_words> housing"
+}
+
+test "a reference that runs on goes to a clerk for any change from its earliest to its latest" {
+  text = "sections 5, Dogs, and 2.2"
+  inside = each(
+    insert(:into("5")),
+    insert(:into("2")),
+    insert(:into("3")),
+    repeal("5.2"),
+    move("5.2", :end),
+    move("9", :into("4")),
+    move("4", :after("3")),
+    move("2.1", :after("2.2")),
+  )
+
+  expect repaired(text, [inside]) == "<runs_on>"
+}
+
+test "it's left alone by a change outside them, or by a replacement" {
+  text = "sections 5, Dogs, and 2.2"
+  outside =
+    each(insert(:after("5")), insert(:into("1")), insert(:into("2.1")), repeal("6"), reword("3"))
+  expect repaired(text, [outside]) == text
+}
+
+test "it names each section in its list, and not a number among its other words" {
+  expect repaired("sections 3, Dogs, 9, Hens, and 4", [repeal("9")]) == "<runs_on>"
+  expect repaired("sections 3, Dogs, and 4 to 9", [repeal("7")]) == "<runs_on>"
+  expect repaired("sections 5, Dogs, and 5.1", [repeal("5.2")]) == "<runs_on>"
+  expect repaired("sections 5.2, Dogs, and 5", [move("9", :into("5"))]) == "<runs_on>"
+
+  text = "sections 3 (Class 9 dogs) and 4"
+  expect repaired(text, [repeal("9")]) == text
+}
+
+test "running on doesn't hide another reason to ask" {
+  open_ended = each("section 4 et seq., or 3", "sections 3, Dogs, and 4 et seq.")
+  expect repaired(open_ended, [repeal("9")]).starts_with("<runs_on>")
+  expect repaired("subsection 2, Dogs, or 1", [insert(:before("5.1"))], "5") == "<runs_on>"
+  expect repaired("section 11, Dogs, and 3", [insert(:end)]) == "<runs_on>"
+  expect repaired("section {each("___", "99")}, Dogs, and 3", [reword("10")]) == "<runs_on>"
+  expect repaired("section 4 of the Act or 9", [repeal("9")]) == "<other_law>"
+}
+
+test "only a number from before the meeting makes a reference run on" {
+  expect repaired("Section 4 allows 2 or 11 dogs.", [insert(:before("1"))])
+    == "Section 5 allows 2 or 11 dogs."
+}
+
+test "an exempt phrase doesn't start, join or stop a reference that runs on" {
+  shift = [insert(:before("1"))]
+  expect repaired("Section 8 housing for 2 or 3", shift) == "Section 8 housing for 2 or 3"
+  expect repaired("section 4 aid through Section 8 housing", shift)
+    == "section 5 aid through Section 8 housing"
+  expect repaired("sections 4, Section 8 housing, and 9, Cats", shift) == "<runs_on>, Cats"
 }

@@ -21,6 +21,20 @@ pub fn spans_of(outline: Outline, citation: Citation) -> List<Span>? {
   spans
 }
 
+// Returns the shortest span that holds all of the sections, if there are any.
+pub fn span_over(outline: Outline, sections: [Size]) -> Span? {
+  var span = Span { first: try sections.first(), last: sections[0] }
+  for section in sections {
+    span.first = min(span.first, section)
+
+    // A section ends where its last subsection does, but only the section takes in a new one.
+    (end, latest_end) = (outline.ends[section], outline.ends[span.last])
+    if end > latest_end or (end == latest_end and section < span.last) { span.last = section }
+  }
+
+  span
+}
+
 spec fn end_of(outline: Outline, section: Int) -> Int { outline.ends.get(section) else 0 }
 
 spec fn covers(outline: Outline, spans: [Span], section: Int) -> Bool {

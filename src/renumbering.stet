@@ -9,6 +9,7 @@ pub type Renumbering {
   pub readonly after: Outline,
   pub readonly origins: List<Size?>,         // by new position, with none for an inserted section
   pub readonly destinations: List<Size?>,    // by old position, with none for a repealed section
+  pub readonly fates: List<Fate>,            // by old position
   pub readonly adopted: Map<Size, Wording>,  // by new position, for inserted and replaced sections
 }
   // No section is doubled, and the two lists tell the same story.
@@ -33,6 +34,17 @@ pub fn Renumbering.renumbers_any(self, start: Size, end: Size) -> Bool {
   }
 
   false
+}
+
+// Returns whether any section is inserted, moved, renumbered or repealed, from the old section
+// `first` to the end of `last`.
+pub fn Renumbering.disturbs(self, first: Size, last: Size) -> Bool {
+  end = @before.ends[last]
+  (new_first, new_last) =
+    (@destinations[first] else return true, @destinations[last] else return true)
+  @after.ends[new_last] - new_first != end - first
+    or @renumbers_any(first, end)
+    or @fates[first..end].has(:moved)
 }
 
 pub type Fate = stays | moved | repealed
@@ -74,7 +86,7 @@ pub fn renumber(before: Outline, steps: [Step]) -> Renumbering {
   layout.add_subsections(plan, none, 0)
   Layout { depths, origins, adopted } = take layout
   destinations = destinations_of(origins, plan.fates)
-  Renumbering { before, after: Outline(depths), origins, destinations, adopted }
+  Renumbering { before, after: Outline(depths), origins, destinations, fates: plan.fates, adopted }
 }
 
 fn destinations_of(origins: [Size?], fates: [Fate]) -> List<Size?> {

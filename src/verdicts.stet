@@ -1,4 +1,4 @@
-// Decides what happens to one citation: it's left alone, it's rewritten, or it goes to a clerk.
+// Decides what happens to one reference: it's left alone, it's rewritten, or it goes to a clerk.
 import json { Json }
 import ./citations { Citation, Item }
 import ./doubts { Doubt, Reading }
@@ -16,6 +16,7 @@ pub table Reason  | explanation: Str {
   implied_range   | "It may take in more sections than it names, and some of those are renumbered."
   other_law       | "It may cite something other than a section of this code."
   unclear_number  | "Not all of its numbers are sure to be section numbers."
+  runs_on         | "It seems to run on through other words, and an answer replaces all of them."
 }
 
 pub Reason is Json
@@ -62,6 +63,46 @@ pub fn judge(change: Renumbering, reading: Reading, context: Context) -> Verdict
   }
 
   :ask(query)
+}
+
+// A reference that runs on is never rewritten. Returns the question for a clerk, if there is one.
+pub fn judge_run_on(change: Renumbering, parts: [Reading], context: Context) -> Query? {
+  reason: Reason = if parts.any(part => part.doubt is some(:other_law)) {
+    :other_law
+  } else {
+    :runs_on
+  }
+
+  if provisions.span_over(
+    change.before,
+    parts.flat_map(part => sections_named(change.before, part)),
+  ) is some(span) {
+    repealed = provisions.repealed_in(change, [span])
+    if not repealed.is_empty() or change.disturbs(span.first, span.last) {
+      return Query { reason, sections: outermost(change.before, repealed) }
+    }
+  }
+
+  if parts.any(part => asks_of_more(change, part, context)) { Query { reason } } else { none }
+}
+
+fn sections_named(outline: Outline, part: Reading) -> List<Size> {
+  var sections = List<Size>()
+  for item in part.citation.items {
+    if outline.position_of(item.first) is some(section) { sections.push(section) }
+    if outline.position_of(item.last) is some(section) { sections.push(section) }
+  }
+
+  sections
+}
+
+// Returns whether a part needs a clerk for something other than the sections that it names.
+fn asks_of_more(change: Renumbering, part: Reading, context: Context) -> Bool {
+  if spans_of(change.before, part.citation) is none {
+    judge_unmatched(change, part, context) is :ask(_)
+  } else {
+    may_reach_change(change, part, context)
+  }
 }
 
 table reason_for(doubt: Doubt) -> Reason {
