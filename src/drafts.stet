@@ -43,9 +43,11 @@ pub data Draft {
 pub fn Draft.is_complete(self) -> Bool { @questions.all(question => question.answer is not none) }
 
 // Returns whether each plain citation in a clerk's words is to sections of the new code.
-pub fn Draft.has_sections_cited_in(self, words: Str) -> Bool {
+pub fn Draft.has_sections_cited_in(self, words: Str, exemptions: Exemptions) -> Bool {
   doubts.read_all(words).all(reading => {
-    reading.doubt is not none or provisions.spans_of(@code.outline, reading.citation) is not none
+    reading.doubt is not none
+      or exemptions.covers(words, reading.citation)
+      or provisions.spans_of(@code.outline, reading.citation) is not none
   })
 }
 

@@ -546,3 +546,27 @@ test "nothing runs on into other numbers, or into the next sentence" {
       == "Section 8 of this Code applies to section 10 for 10 days. Fees are 2 and 3 dollars."
   })
 }
+
+test "an answer has room for a long stretch, and no more than it needs" {
+  dogs = "Dogs, ".repeat(2_000)
+  with_passage("See section 9. See sections 4, {dogs}and 10.", repeal_of("9"), office => {
+    (short, long) =
+      (office.draft().text_at("questions.0.id"), office.draft().text_at("questions.1.id"))
+    refusal = office.answer(short, "x".repeat(10_001))
+    expect refusal.status() == 400 and refusal.text_at("field") == "answers[0].words"
+    expect office.answer(short, "x".repeat(10_000)).status() == 200
+    expect office.answer(long, dogs.repeat(3)).status() == 400
+    expect office.answer(long, "sections 4, {dogs}and 9").status() == 200
+    expect last_line(office.commit(3)).ends_with("x. See sections 4, {dogs}and 9.")
+  })
+}
+
+test "an answer can keep an exempt phrase that's inside its stretch" {
+  with_passage("See sections 4, Section 404 permits, and 9.", insert_after("5"), office => {
+    _ = office.chief.put("/exemptions", `{"phrases": ["Section 404 permits"]}`)
+    question = office.draft().text_at("questions.0.id")
+    expect office.answer(question, "sections 4, Section 405 permits, and 10").status() == 400
+    expect office.answer(question, "sections 4, Section 404 permits, and 10").status() == 200
+    expect last_line(office.commit(3)) == "See sections 4, Section 404 permits, and 10."
+  })
+}

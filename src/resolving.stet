@@ -6,6 +6,7 @@ import server/verbs { Verbs }
 import ./clashes { Clash }
 import ./drafts { Question, Rewrite }
 import ./editions { whole_code }
+import ./exemptions { Exemptions }
 import ./outline { Outline }
 import ./progress { agenda_of, progress_of }
 import ./rulings { Ruling }
@@ -137,8 +138,7 @@ fn take_back_ruling(chief: Staff<Text>, request: Request, id: Str, number: Int) 
   })
 }
 
-type Words = Text where it.size <= 10_000
-data NewAnswer { question: Text, words: Words }
+data NewAnswer { question: Text, words: Text }
 type AnswerList = List<NewAnswer> where 1 <= it.size <= 10_000
 data NewAnswers is Json { answers: AnswerList }
 data Answered is Json { revision: Int }
@@ -160,6 +160,7 @@ fn answer(clerk: SignedIn<Text>, request: Request, id: Str, sent: NewAnswers) ->
 fn checked_answers(state: State, id: Str, sent: [NewAnswer]) -> List<(Text, Answer)> {
   draft = progress_of(state, id, state.meeting_in_progress(id)).draft else fail has_clashes()
   questions = Map.of(draft.questions, question => (question.id, question))
+  exemptions = Exemptions(state.exemptions.all().keys())
   var checked = List<(Text, Answer)>()
   for index, NewAnswer { question, words } in sent {
     asked = questions.get(question) else {
@@ -167,7 +168,14 @@ fn checked_answers(state: State, id: Str, sent: [NewAnswer]) -> List<(Text, Answ
       fail error.with_field(refusal, "answers[{index}].question")
     }
 
-    if words != asked.words and not draft.has_sections_cited_in(words) {
+    // A reference can run on for a whole passage, and its answer has to hold all of that wording.
+    longest = max(10_000, 2 * asked.words.size)
+    if words.size > longest {
+      refusal = error.bad_request("must be at most {longest} bytes")
+      fail error.with_field(refusal, "answers[{index}].words")
+    }
+
+    if words != asked.words and not draft.has_sections_cited_in(words, exemptions) {
       refusal = error.bad_request("doesn't match the draft's numbering", code: "no_such_section")
       fail error.with_field(refusal, "answers[{index}].words")
     }
