@@ -570,3 +570,14 @@ test "an answer can keep an exempt phrase that's inside its stretch" {
     expect last_line(office.commit(3)) == "See sections 4, Section 404 permits, and 10."
   })
 }
+
+test "a number from another law or a land survey goes to a clerk" {
+  text = "See section 7, Government Code. It lies in Section 7, Township 4 North."
+  with_passage(text, insert_after("5"), office => {
+    draft = office.draft()
+    expect draft.int_at("questions.size") == 2 and draft.json_at("rewrites") == "[]"
+    expect draft.text_at("questions.0.reason") == "other_law"
+    expect draft.text_at("questions.1.reason") == "other_law"
+    expect last_line(office.ann.get("{office.meeting}/preview")) == text
+  })
+}
