@@ -206,3 +206,50 @@ test "a list or range goes on after each title" {
   hop = Hop { title: u8(each(0..titles.size)), lead: u8(each(0..last_leads.size)), section: 9 }
   check_titled_list(4, [hop], each(0, 4), each(Order.drop(6), :add_after(8), :add_after(9)))
 }
+
+const other_laws: List<Text> = [
+  "Act", "Code", "Charter", "Constitution", "Statutes", "Township", "CODE", "(Code)", "“Act”",
+  "Code's",
+]
+
+// Each of these is one word, and none of them names a law.
+const fillers: List<Text> = [
+  "Government", "40", "4.5", "code", "Action,", "Codes", "Anti-Dumping", "Gov't", "Café", "— City",
+  "ReAct",
+]
+
+const spaces: List<Text> = [" ", "  ", "\n", "\u{a0}"]
+
+// `words` come between a citation and a law's name.
+data Mention { words: List<u8>, space: u8, law: u8, is_new_sentence: Bool } where @words.size <= 8
+
+fn check_mention(mention: Mention, order: Order) {
+  space = pick(spaces, mention.space)
+  var rest = ",{space}"
+  for word in mention.words { rest.add("{pick(fillers, word)}{space}") }
+  if mention.is_new_sentence { rest = "{rest.trim_suffix(space)}.{space}" }
+  rest.add("{pick(other_laws, mention.law)} 4 North.")
+
+  Outcome { text, questions } = outcome_of("See section 7{rest}", order)
+  reasons = questions.map(question => question.reason)
+  if mention.words.size < 6 and not mention.is_new_sentence {
+    expect text == "See section 7{rest}"
+    expect reasons == if order.new_number(7) == 7 { [] } else { [:other_law] }
+  } else {
+    expect text == "See section {order.new_number(7) else 7}{rest}"
+    expect reasons == if order.new_number(7) is none { [:repealed] } else { [] }
+  }
+}
+
+test "a number is only changed without a clerk if no other law is named in the next six words" (
+  mention: Mention,
+  order: Order,
+) {
+  check_mention(mention, order)
+}
+
+test "each kind of word counts as one of the six" {
+  words = List.filled(each(5, 6), u8(each(0..fillers.size)))
+  law = u8(each(0..other_laws.size))
+  check_mention(Mention { words, space: law, law, is_new_sentence: false }, :add_after(5))
+}
