@@ -26,6 +26,8 @@
 - A replaced section is the same provision, so references follow it.
 - A reference follows a section whose subsection is inserted or replaced. If a subsection is repealed,
   or is moved into or out of what's cited, the reference goes to a clerk.
+- Of the six words after a reference, a number is one, and so is "Anti-Dumping", but a lone dash isn't.
+  A law's name in the reference's own brackets counts too, as in "section 7 (Government Code)".
 - A reference that runs on also names each section's number inside it that follows a comma, a
   semicolon, or a list or range word. So "sections 4, Dogs, 12, Hens, and 9" names 12, while "(Class 2
   dogs)" doesn't name 2. "1,000" isn't the number 1.

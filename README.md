@@ -81,6 +81,14 @@ aren't seen. One that may mean something else, such as "section 4 of the Vehicle
 "subsection 2" or "section 4 et seq.", goes to a clerk if the meeting could affect it. "Section 8
 housing" looks like any other reference, so list such phrases as exemptions, and read `rewrites`.
 
+**A reference may be to another law** if one of the next six words of its sentence is Act, Code,
+Charter, Constitution, Statutes or Township, with a capital first letter, as in "section 7,
+Government Code". "This Code", "the City Code", "the Municipal Code" and "this Municipal Code", in
+any case, don't count. It's doubtful, and its question's reason is `other_law`.
+
+This still misses a name that's further off, in lower case, not on that list ("section 7, Zoning
+Ordinance") or after an abbreviation ("section 7, Gov. Code"). Those are rewritten with no question.
+
 **A reference runs on** if, later in its sentence, either:
 - before any further reference, "and", "or", "through" or "thru" comes directly ahead of a number
   that a section had before the meeting, as in "sections 4 and 7, Dogs, and 9, Cats"; or

@@ -131,7 +131,7 @@ pub fn number_end(text: Str, at: Size) -> Size? {
 
 pub fn is_digit_at(text: Str, at: Size) -> Bool { text.get(at) is some(byte) and byte.is_digit() }
 
-const letters = ascii_set_where(byte => byte.is_letter())
+pub const letters = ascii_set_where(byte => byte.is_letter())
 
 // What follows a number and belongs to it, as in "4A", "4(a)(1)", "4(a) and (b)", "4(a)-(c)" or
 // "4 (Permits)".

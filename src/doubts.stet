@@ -2,6 +2,7 @@
 // "section 4 of the Vehicle Code" would change the law's wording, and passing over a real reference
 // would break it, so a doubtful citation is never rewritten without a clerk.
 import ./citations { any_word_end, Citation, comma_end, is_digit_at, Item, spaces_end, word_end }
+import ./law_names { LawNames }
 
 pub type Doubt =
   | relative        // "subsection 2", which doesn't say of what
@@ -13,8 +14,12 @@ pub data Reading { citation: Citation, doubt: Doubt? }
 
 // Returns each citation in the text, in order.
 pub fn read_all(text: Str) -> List<Reading> {
-  var readings = citations.find(text)
-    .map(citation => { Reading { citation, doubt: doubt_about(text, citation) } })
+  found = citations.find(text)
+  if found.is_empty() { return [] }
+
+  laws = LawNames(text)
+  var readings =
+    found.map(citation => Reading { citation, doubt: doubt_about(text, citation, laws) })
 
   // In "section 4 and section 5 of the Act", what's said of one goes for the other.
   for next in 1..readings.size { share_doubt(text, edit readings, next - 1, next) }
@@ -28,7 +33,7 @@ fn share_doubt(text: Str, edit readings: List<Reading>, from: Size, to: Size) {
   if joiner_end == readings[max(from, to)].citation.start { readings[to].doubt = :other_law }
 }
 
-fn doubt_about(text: Str, citation: Citation) -> Doubt? {
+fn doubt_about(text: Str, citation: Citation, laws: LawNames) -> Doubt? {
   keyword = citation.keyword.lower_ascii()
   before = word_before(text, citation.start)
   next = comma_end(text, citation.end())
@@ -46,6 +51,7 @@ fn doubt_about(text: Str, citation: Citation) -> Doubt? {
     return :implied_range
   }
 
+  if laws.has_one_after(citation) { return :other_law }
   if has_unclear_number(citation) or may_end_in_amount(text, citation) { return :unclear_number }
   none
 }
@@ -95,18 +101,13 @@ pub fn is_capitals(word: Str) -> Bool {
   word.bytes.any(byte => byte.is_letter()) and word == word.upper_ascii()
 }
 
-const this_code: List<Text> = [
-  "of this code",
-  "of the city code",
-  "of the municipal code",
-  "of this municipal code",
-]
+const of_this_code: List<Text> = law_names.this_code.map(name => "of {name}")
 
 const belonging_words: List<Text> = ["of", "thereof"]
 
 fn is_of_other_law(text: Str, next: Size) -> Bool {
   any_word_end(text, next, belonging_words) is not none
-    and any_word_end(text, next, this_code) is none
+    and any_word_end(text, next, of_this_code) is none
 }
 
 pub fn is_plural(keyword: Str) -> Bool {

@@ -5,6 +5,10 @@ test "a plain citation raises no doubt" {
     "Section 4 applies.",
     "See the Vehicle Code. Section 4 applies too.",
     "Notwithstanding section 4 of this Code, dogs may run.",
+    "Section 4, THIS CODE and the City Code apply.",
+    "Section 4 is in The\nMunicipal Code.",
+    "Section 4 (this municipal Code) applies.",
+    "The Act applies, as does section 4. Code officers enforce it.",
     "AS IN SECTION 4",
     "(B) Section 4 applies.",
     "A section 4 permit is needed.",
@@ -25,6 +29,12 @@ test "a citation may be to another law" {
     "section 4 of the Vehicle Code",
     "section 4(a)-(c) of the vehicle code",
     "the Act, and section 4 thereof",
+    "section 4 (Government Code)",
+    "section 4(a)-(c), City Charter",
+    "section 4 of this Code and the Act",
+    "section 4 in this Act",
+    "section 4 in the Springfield Municipal Code",
+    "Sec. 4—Vehicle Code",
     "Government Code section 4",
     "42 U.S.C. § 4",
     "Rev. Stat.\u{a0}§ 4",
@@ -41,7 +51,10 @@ test "a citation may be to another law" {
 test "citations in one list share that doubt" {
   expect doubts_in("section 4 and section 5 of the Act") == [:other_law, :other_law]
   expect doubts_in("Penal Code § 4 or § 5") == [:other_law, :other_law]
-  expect doubts_in("section 4 follows section 5 of the Act") == [none, :other_law]
+  expect doubts_in("section 3, section 4, section 5 or section 6, Penal Code")
+    == [:other_law, :other_law, :other_law, :other_law]
+  expect doubts_in("section 4 follows section 5 of the Act") == [:other_law, :other_law]
+  expect doubts_in("section 4 closely follows section 5 of the Act") == [none, :other_law]
 }
 
 test "a number may not be a section's" {
@@ -65,5 +78,6 @@ test "a number may not be a section's" {
 test "a citation may mean more than it says" {
   expect doubts_in(each("section 4 et seq.", "between sections 4 and 9")) == [:implied_range]
   expect doubts_in("sections 4 (added in 1998) through 9") == [:implied_range]
+  expect doubts_in("sections 4, Dogs, 9, Penal Code") == [:implied_range]
   expect doubts_in("subsection 2 of section 4") == [:relative, none]
 }

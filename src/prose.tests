@@ -225,7 +225,10 @@ data Mention { words: List<u8>, space: u8, law: u8, is_new_sentence: Bool } wher
 
 fn check_mention(mention: Mention, order: Order) {
   space = pick(spaces, mention.space)
-  var rest = ",{space}"
+
+  // "section 7, 40" would be a list, and doubtful for that.
+  may_be_list = mention.words.first() is some(first) and pick(fillers, first)[0].is_digit()
+  var rest = "{if may_be_list { "" } else { "," }}{space}"
   for word in mention.words { rest.add("{pick(fillers, word)}{space}") }
   if mention.is_new_sentence { rest = "{rest.trim_suffix(space)}.{space}" }
   rest.add("{pick(other_laws, mention.law)} 4 North.")
