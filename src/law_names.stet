@@ -20,6 +20,8 @@ pub type LawNames { mentions: List<Mention> }
 
 // White space separates words, and each has a letter or a digit.
 pub fn LawNames.new(text: Str) -> LawNames {
+  if not has_name(text) { return LawNames { mentions: [] } }
+
   var mentions = List<Mention>(), word_starts = List<Size>(), is_in_word = false
   var sentence_start = 0, this_code_end = 0, at = 0
   while at < text.size {
@@ -34,8 +36,8 @@ pub fn LawNames.new(text: Str) -> LawNames {
 
     if not is_in_word { word_starts.push(at) }
     is_in_word = true
-    this_code_end = any_word_end(text, at, this_code) else this_code_end
-    if byte is 'A'..='Z' and at >= this_code_end and any_word_end(text, at, names) is not none {
+    if byte is 't' | 'T' and any_word_end(text, at, this_code) is some(end) { this_code_end = end }
+    if at >= this_code_end and is_name_at(text, at) {
       too_far = word_starts.get(word_starts.size - 1 - words_ahead)
       reach = if too_far is some(word) { max(word + 1, sentence_start) } else { sentence_start }
       mentions.push(Mention { reach, start: at })
@@ -45,6 +47,19 @@ pub fn LawNames.new(text: Str) -> LawNames {
   }
 
   LawNames { mentions }
+}
+
+// Most passages have none, and this is much quicker than counting their words.
+fn has_name(text: Str) -> Bool {
+  for at in 0..text.size {
+    if is_name_at(text, at) { return true }
+  }
+
+  false
+}
+
+fn is_name_at(text: Str, at: Size) -> Bool {
+  text[at] is 'A'..='Z' and any_word_end(text, at, names) is not none
 }
 
 // A name in the citation's own brackets counts too, as in "section 7 (Government Code)".

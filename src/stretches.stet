@@ -1,6 +1,6 @@
 // Finds where each reference really ends. One may run on through words that aren't understood, as
 // "sections 4 and 7, Dogs, and 9" does, and then only a clerk may rewrite any of it.
-import ./citations { any_word_end, Citation, ends_sentence, is_digit_at, Item, spaces_end }
+import ./citations { Citation, ends_sentence, is_digit_at, Item }
 import ./doubts { is_open_ended, Reading }
 import ./outline { Outline }
 
@@ -38,7 +38,7 @@ fn stretch_of(text: Str, take parts: List<Reading>) -> Stretch {
 
 // A reference runs on to a section's number after one of these, or to a citation after one of
 // those.
-const to_number: List<Text> = ["and/or", "and", "or", "through", "thru"]
+const to_number: List<Text> = ["and", "or", "through", "thru"]
 const to_citation: List<Text> = ["through", "thru", "up to", "and including"]
 
 // A number after one of these stands in a list, but isn't enough to make a reference run on.
@@ -51,47 +51,68 @@ data Gap { numbers: List<Reading>, joins_next: Bool }
 fn read_gap(text: Str, start: Size, next_citation: Size?, outline: Outline) -> Gap {
   var numbers = List<Reading>(), taken = 0, next_in_list: Size? = none, at = start
   while at < (next_citation else text.size) and not ends_sentence(text, at) {
-    if after_any(text, at, to_citation) is some(next) and next == next_citation {
-      return Gap { numbers, joins_next: true }
+    if not text[at].is_digit() {
+      at += 1
+      continue
     }
 
-    if after_any(text, at, separators) is some(next)
-        and section_at(text, next, outline) is some(number) {
+    end = citations.number_end(text, at) else panic("a digit starts a number")
+    if comes_after_any(text, at, separators) and is_section(text, at, end, outline) {
+      numbers.push(bare_number(text, at, end))
+
       // In "Dogs, and 7 to 9", the 9 comes with the 7.
-      is_taken = after_any(text, at, to_number) == next or next_in_list == next
-      at = number.citation.end()
-      numbers.push(number)
-      if is_taken {
+      if comes_after_any(text, at, to_number) or next_in_list == at {
         taken = numbers.size
-        next_in_list = citations.next_number_start(text, at)
+        next_in_list = citations.next_number_start(text, end)
       }
-    } else {
-      at += 1
     }
+
+    at = end
   }
 
-  numbers.truncate(taken)
-  Gap { numbers, joins_next: false }
+  joins_next = next_citation == at and comes_after_any(text, at, to_citation)
+  if not joins_next { numbers.truncate(taken) }
+  Gap { numbers, joins_next }
 }
 
-// If one of the words starts at `at`, returns where the thing that it's directly ahead of starts.
-fn after_any(text: Str, at: Size, words: [Text]) -> Size? {
-  if text[at].is_letter() and text[at - 1].is_letter() { return none }
-  spaces_end(text, try any_word_end(text, at, words))
-}
-
-// Returns the bare number at `at`, if a section had it.
-fn section_at(text: Str, at: Size, outline: Outline) -> Reading? {
-  end = try citations.number_end(text, at)
-  if outline.position_of(text[at..end]) is none or has_thousands(text, end, outline) { return none }
-
-  citation = Citation { start: at, keyword: "", gap: "", items: [Item { first: text[at..end] }] }
+fn bare_number(text: Str, start: Size, end: Size) -> Reading {
+  citation = Citation { start, keyword: "", gap: "", items: [Item { first: text[start..end] }] }
   Reading { citation, doubt: if is_open_ended(text, end) { :implied_range } else { none } }
 }
 
 // "2,500" is one number, unless it could be a list of two sections.
-fn has_thousands(text: Str, end: Size, outline: Outline) -> Bool {
-  text.get(end) == ','
+fn is_section(text: Str, start: Size, end: Size, outline: Outline) -> Bool {
+  has_thousands = text.get(end) == ','
     and [1, 2, 3].all(offset => is_digit_at(text, end + offset))
     and outline.position_of(text[end + 1..end + 4]) is none
+
+  not has_thousands and outline.position_of(text[start..end]) is not none
+}
+
+// Returns whether one of the phrases comes directly ahead of `at`.
+fn comes_after_any(text: Str, at: Size, phrases: [Text]) -> Bool {
+  end = spaces_start(text, at)
+  phrases.any(phrase => ends_at(text, end, phrase))
+}
+
+// Case is ignored, and a space in `phrase` stands for any spaces.
+fn ends_at(text: Str, end: Size, phrase: Str) -> Bool {
+  var start = end
+  for byte in reverse phrase.bytes {
+    if byte == ' ' {
+      start = spaces_start(text, start)
+    } else if start > 0 and text[start - 1].lower_ascii() == byte {
+      start -= 1
+    } else {
+      return false
+    }
+  }
+
+  not (start > 0 and text[start - 1].is_letter() and text[start].is_letter())
+}
+
+fn spaces_start(text: Str, end: Size) -> Size {
+  var before = text.bytes[..end].trim_end()
+  while before.strip_suffix("\u{a0}") is some(rest) { before = rest.trim_end() }
+  before.size
 }
