@@ -30,7 +30,8 @@
   A law's name in the reference's own brackets counts too, as in "section 7 (Government Code)".
 - A reference that runs on also names each section's number inside it that follows a comma, a
   semicolon, or a list or range word. So "sections 4, Dogs, 12, Hens, and 9" names 12, while "(Class 2
-  dogs)" doesn't name 2. "1,000" isn't the number 1.
+  dogs)" doesn't name 2. "1,000" isn't the number 1. Its question lists only the first 20 repealed
+  sections that it spans.
 - A range covers everything in reading order from its first section to the end of its last. A section
   that's inserted or moved between two of its sections isn't part of it.
 - A range between parts of sections, as in "4(b) through 9(a)", goes to a clerk rather than be broken up.

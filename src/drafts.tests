@@ -1,5 +1,6 @@
 import ./helpers { insert, outline_of, repeal, reword }
 import ./ordinances { Instruction, steps_of }
+import ./outline
 
 fn draft_of(instructions: [Instruction], answers: Answers = Map()) -> Draft {
   wordings: List<Wording> = [
@@ -68,4 +69,13 @@ test "an answer that was given for part of a reference doesn't replace all of it
   draft = draft_of([repeal("1")], answering(partial, "section 1"))
   expect not draft.is_complete()
   expect draft.code.wordings[1].text == "Breaking sections 1 through 2 costs $2."
+}
+
+test "a question about a reference that runs on lists the first of the repeals that it spans" {
+  wording = Wording { heading: "", text: "Section 30 allows 1 or 2 dogs." }
+  before = Code { outline: outline.Outline(List.filled(30, 0)), wordings: List.filled(30, wording) }
+  steps = steps_of("a", List.filled_by(29, at => repeal("{at + 1}")), before.outline)
+  expect build(before, steps, Map(), Exemptions([])).questions
+      .map(question => question.old_sections)
+    == [List.filled_by(20, at => "{at + 2}")]
 }

@@ -9,8 +9,9 @@ pub type Renumbering {
   pub readonly after: Outline,
   pub readonly origins: List<Size?>,         // by new position, with none for an inserted section
   pub readonly destinations: List<Size?>,    // by old position, with none for a repealed section
-  pub readonly fates: List<Fate>,            // by old position
   pub readonly adopted: Map<Size, Wording>,  // by new position, for inserted and replaced sections
+  // By old position, the first section from there on that's moved, renumbered or repealed.
+  next_disturbed: List<Size>,
 }
   // No section is doubled, and the two lists tell the same story.
   claim are_inverse(@origins, @destinations) and are_inverse(@destinations, @origins)
@@ -42,9 +43,7 @@ pub fn Renumbering.disturbs(self, first: Size, last: Size) -> Bool {
   end = @before.ends[last]
   (new_first, new_last) =
     (@destinations[first] else return true, @destinations[last] else return true)
-  @after.ends[new_last] - new_first != end - first
-    or @renumbers_any(first, end)
-    or @fates[first..end].has(:moved)
+  @next_disturbed[first] < end or @after.ends[new_last] - new_first != end - first
 }
 
 pub type Fate = stays | moved | repealed
@@ -86,7 +85,26 @@ pub fn renumber(before: Outline, steps: [Step]) -> Renumbering {
   layout.add_subsections(plan, none, 0)
   Layout { depths, origins, adopted } = take layout
   destinations = destinations_of(origins, plan.fates)
-  Renumbering { before, after: Outline(depths), origins, destinations, fates: plan.fates, adopted }
+  after = Outline(depths)
+  next_disturbed = next_disturbed_of(before, after, destinations, plan.fates)
+  Renumbering { before, after, origins, destinations, adopted, next_disturbed }
+}
+
+fn next_disturbed_of(
+  before: Outline,
+  after: Outline,
+  destinations: [Size?],
+  fates: [Fate],
+) -> List<Size> {
+  var next_disturbed = List<Size>.filled(destinations.size, 0), next = destinations.size
+  for section in reverse 0..destinations.size {
+    keeps_number =
+      destinations[section] is some(position) and after.numbers[position] == before.numbers[section]
+    if not keeps_number or fates[section] is :moved { next = section }
+    next_disturbed[section] = next
+  }
+
+  next_disturbed
 }
 
 fn destinations_of(origins: [Size?], fates: [Fate]) -> List<Size?> {

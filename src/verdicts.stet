@@ -65,6 +65,9 @@ pub fn judge(change: Renumbering, reading: Reading, context: Context) -> Verdict
   :ask(query)
 }
 
+// "Section 9000 allows 1 or 2 dogs" spans most of a code, and so most of a meeting's repeals.
+const most_repeals_shown = 20
+
 // A reference that runs on is never rewritten. Returns the question for a clerk, if there is one.
 pub fn judge_run_on(change: Renumbering, parts: [Reading], context: Context) -> Query? {
   reason: Reason = if parts.any(part => part.doubt is some(:other_law)) {
@@ -73,14 +76,11 @@ pub fn judge_run_on(change: Renumbering, parts: [Reading], context: Context) -> 
     :runs_on
   }
 
-  if provisions.span_over(
-    change.before,
-    parts.flat_map(part => sections_named(change.before, part)),
-  ) is some(span) {
-    repealed = provisions.repealed_in(change, [span])
-    if not repealed.is_empty() or change.disturbs(span.first, span.last) {
-      return Query { reason, sections: outermost(change.before, repealed) }
-    }
+  named = parts.flat_map(part => sections_named(change.before, part))
+  if provisions.span_over(change.before, named) is some(span)
+      and change.disturbs(span.first, span.last) {
+    repealed = outermost(change.before, provisions.repealed_in(change, [span]))
+    return Query { reason, sections: repealed.first_items(most_repeals_shown) }
   }
 
   if parts.any(part => asks_of_more(change, part, context)) { Query { reason } } else { none }
