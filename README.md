@@ -119,6 +119,8 @@ about a minute.
 Proved:
 - A reference that was found, and whose numbers all exist, goes to a clerk if it covers a repealed
   section. If it isn't doubtful, it's never passed over.
+- A reference that was found to run on is never rewritten without a clerk. It goes to one if a
+  repealed section lies anywhere from one section that it names to the end of another.
 - Splicing new words into a passage keeps everything between them, byte for byte.
 - There's no draft while a clash is listed, and the step that readies a draft for a commit refuses
   one with an unanswered question.
@@ -133,8 +135,11 @@ Checked on every call:
 - Only the chief clerk adds an edition, and the open meeting cites the edition in force.
 
 Only tested:
-- Finding references in prose, telling which are doubtful, looking up their numbers, and carrying
-  each one's outcome into the draft's text and questions.
+- Finding references in prose, telling which are doubtful and how far they run on, looking up their
+  numbers, and carrying each one's outcome into the draft's text and questions. Generated passages
+  try spans of parts, titles inside lists and ranges, and the names of other laws.
+- That an insertion, a move or a renumbering sends a reference that runs on to a clerk, and that
+  it's otherwise left alone.
 - Finding clashes, following rulings and placing each section. Generated meetings are compared with
   a separate model, which also checks each reference's provisions and the words around it.
 - The table of numbers, who may call each route, and that a commit is of the approved revision and

@@ -23,6 +23,12 @@ pub fn spans_of(outline: Outline, citation: Citation) -> List<Span>? {
 
 // Returns the shortest span that holds all of the sections, if there are any.
 pub fn span_over(outline: Outline, sections: [Size]) -> Span? {
+  claim every section in sections {
+    result is some(span)
+      and span.first <= section
+      and end_of(outline, section) <= end_of(outline, span.last)
+  }
+
   var span = Span { first: try sections.first(), last: sections[0] }
   for section in sections {
     span.first = min(span.first, section)
@@ -35,7 +41,7 @@ pub fn span_over(outline: Outline, sections: [Size]) -> Span? {
   span
 }
 
-spec fn end_of(outline: Outline, section: Int) -> Int { outline.ends.get(section) else 0 }
+pub spec fn end_of(outline: Outline, section: Int) -> Int { outline.ends.get(section) else 0 }
 
 spec fn covers(outline: Outline, spans: [Span], section: Int) -> Bool {
   any span in spans { span.first <= section < end_of(outline, span.last) }

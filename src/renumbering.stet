@@ -15,10 +15,19 @@ pub type Renumbering {
 }
   // No section is doubled, and the two lists tell the same story.
   claim are_inverse(@origins, @destinations) and are_inverse(@destinations, @origins)
+  claim skips_no_repeal(@next_disturbed, @destinations)
 
 spec fn are_inverse(there: [Size?], back: [Size?]) -> Bool {
   every from, to in there {
     if to is some(at) { at < back.size and back[at] == some(from) }
+  }
+}
+
+spec fn skips_no_repeal(next_disturbed: [Size], destinations: [Size?]) -> Bool {
+  every from, next in next_disturbed {
+    every section, destination in destinations {
+      if from <= section and destination is none { next <= section }
+    }
   }
 }
 
@@ -40,6 +49,10 @@ pub fn Renumbering.renumbers_any(self, start: Size, end: Size) -> Bool {
 // Returns whether any section is inserted, moved, renumbered or repealed, from the old section
 // `first` to the end of `last`.
 pub fn Renumbering.disturbs(self, first: Size, last: Size) -> Bool {
+  claim every section, destination in @destinations {
+    if destination is none and first <= section < (@before.ends.get(last) else 0) { result }
+  }
+
   end = @before.ends[last]
   (new_first, new_last) =
     (@destinations[first] else return true, @destinations[last] else return true)
@@ -96,6 +109,8 @@ fn next_disturbed_of(
   destinations: [Size?],
   fates: [Fate],
 ) -> List<Size> {
+  claim skips_no_repeal(result, destinations)
+
   var next_disturbed = List<Size>.filled(destinations.size, 0), next = destinations.size
   for section in reverse 0..destinations.size {
     keeps_number =

@@ -70,13 +70,21 @@ const most_repeals_shown = 20
 
 // A reference that runs on is never rewritten. Returns the question for a clerk, if there is one.
 pub fn judge_run_on(change: Renumbering, parts: [Reading], context: Context) -> Query? {
+  // It goes to a clerk if a repealed section is anywhere from one that it names to the end of
+  // another.
+  claim every first: Size, last: Size {
+    if names(change.before, parts, first) and names(change.before, parts, last) {
+      if provisions.cites_repealed(change, [Span { first, last }]) { result is not none }
+    }
+  }
+
   reason: Reason = if parts.any(part => part.doubt is some(:other_law)) {
     :other_law
   } else {
     :runs_on
   }
 
-  named = parts.flat_map(part => sections_named(change.before, part))
+  named = sections_named(change.before, parts)
   if provisions.span_over(change.before, named) is some(span)
       and change.disturbs(span.first, span.last) {
     repealed = outermost(change.before, provisions.repealed_in(change, [span]))
@@ -86,14 +94,24 @@ pub fn judge_run_on(change: Renumbering, parts: [Reading], context: Context) -> 
   if parts.any(part => asks_of_more(change, part, context)) { Query { reason } } else { none }
 }
 
-fn sections_named(outline: Outline, part: Reading) -> List<Size> {
-  var sections = List<Size>()
-  for item in part.citation.items {
-    if outline.position_of(item.first) is some(section) { sections.push(section) }
-    if outline.position_of(item.last) is some(section) { sections.push(section) }
+spec fn names(outline: Outline, parts: [Reading], section: Size) -> Bool {
+  any part in parts {
+    any item in part.citation.items {
+      outline.position_of(item.first) == some(section)
+        or outline.position_of(item.last) == some(section)
+    }
+  }
+}
+
+fn sections_named(outline: Outline, parts: [Reading]) -> List<Size> {
+  claim every section: Size {
+    if names(outline, parts, section) { result.has(section) }
   }
 
-  sections
+  parts
+    .flat_map(part => part.citation.items)
+    .flat_map(item => [item.first, item.last])
+    .filter_map(number => outline.position_of(number))
 }
 
 // Returns whether a part needs a clerk for something other than the sections that it names.
