@@ -135,7 +135,7 @@ pub const letters = ascii_set_where(byte => byte.is_letter())
 
 // What follows a number and belongs to it, as in "4A", "4(a)(1)", "4(a) and (b)", "4(a)-(c)" or
 // "4 (Permits)".
-fn suffix_end(text: Str, at: Size) -> Size {
+pub fn suffix_end(text: Str, at: Size) -> Size {
   var end = text.bytes.skip(at, letters)
   loop {
     open = joiner_end(text, end) else spaces_end(text, end)

@@ -78,7 +78,11 @@ test "it names each section in its list, and not a number among its other words"
 }
 
 test "running on doesn't hide another reason to ask" {
-  open_ended = each("section 4 et seq., or 3", "sections 3, Dogs, and 4 et seq.")
+  open_ended = each(
+    "section 4 et seq., or 3",
+    "sections 3, Dogs, and 4 et seq.",
+    "sections 3, Dogs, and 4(b) et seq.",
+  )
   expect repaired(open_ended, [repeal("9")]).starts_with("<runs_on>")
   expect repaired("subsection 2, Dogs, or 1", [insert(:before("5.1"))], "5") == "<runs_on>"
   expect repaired("section 11, Dogs, and 3", [insert(:end)]) == "<runs_on>"

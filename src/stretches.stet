@@ -15,25 +15,23 @@ pub fn group(text: Str, readings: [Reading], outline: Outline) -> List<Stretch> 
   var stretches = List<Stretch>(), parts = List<Reading>()
   for index, reading in readings {
     gap = read_gap(text, reading.citation.end(), readings.get(index + 1)?.citation.start, outline)
-    parts.push(reading)
+    runs_on = not parts.is_empty() or not gap.numbers.is_empty() or gap.joins_next
+    parts.push(if runs_on { as_part(text, reading) } else { reading })
     parts.extend(gap.numbers)
-    if not gap.joins_next { stretches.push(stretch_of(text, replace(edit parts, []))) }
+    if gap.joins_next { continue }
+
+    (start, end) = (parts[0].citation.start, parts[parts.size - 1].citation.end())
+    stretches.push(Stretch { start, end, parts: replace(edit parts, []) })
   }
 
   stretches
 }
 
-fn stretch_of(text: Str, take parts: List<Reading>) -> Stretch {
-  // Running on explains a plural with one number, but nothing bounds "et seq.".
-  if parts.size > 1 {
-    for edit part in parts {
-      if part.doubt is some(:implied_range) and not is_open_ended(text, part.citation.end()) {
-        part.doubt = none
-      }
-    }
-  }
-
-  Stretch { start: parts[0].citation.start, end: parts[parts.size - 1].citation.end(), parts }
+// Running on explains a plural with one number, but nothing bounds "et seq.".
+fn as_part(text: Str, reading: Reading) -> Reading {
+  is_explained =
+    reading.doubt is some(:implied_range) and not is_open_ended(text, reading.citation.end())
+  if is_explained { Reading { ..reading, doubt: none } } else { reading }
 }
 
 // A reference runs on to a section's number after one of these, or to a citation after one of
@@ -77,7 +75,8 @@ fn read_gap(text: Str, start: Size, next_citation: Size?, outline: Outline) -> G
 
 fn bare_number(text: Str, start: Size, end: Size) -> Reading {
   citation = Citation { start, keyword: "", gap: "", items: [Item { first: text[start..end] }] }
-  Reading { citation, doubt: if is_open_ended(text, end) { :implied_range } else { none } }
+  goes_on = is_open_ended(text, citations.suffix_end(text, end))
+  Reading { citation, doubt: if goes_on { :implied_range } else { none } }
 }
 
 // "2,500" is one number, unless it could be a list of two sections.
