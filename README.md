@@ -97,9 +97,10 @@ Ordinance") or after an abbreviation ("section 7, Gov. Code"). Those are rewritt
 
 It can run on more than once. A sentence ends at a full stop that's followed by white space, or at
 the end of the passage. The whole stretch, from the opening word to the last such number, is one
-doubtful reference, and none of it is rewritten without a clerk. It's one question, `runs_on`, if the
-meeting inserts, moves, renumbers or repeals any section from the earliest that it names to the end
-of the latest. Otherwise it's left alone. An answer replaces the whole stretch.
+doubtful reference, and none of it is rewritten without a clerk. It's one question if the meeting
+inserts, moves, renumbers or repeals any section from the earliest that it names to the end of the
+latest. Otherwise it's left alone, with the exceptions at the top of NOTES.md. The reason is
+`runs_on`, or `other_law` where that fits too, and an answer replaces the whole stretch.
 
 This still misses a number that has none of those words directly ahead of it ("sections 2, 4, Dogs,
 9, Cats", "section 4, Dogs, to 9" or "section 4, Dogs, and also 9"), and one after an abbreviation

@@ -171,7 +171,7 @@ fn checked_answers(state: State, id: Str, sent: [NewAnswer]) -> List<(Text, Answ
     // A reference can run on for a whole passage, and its answer has to hold all of that wording.
     longest = max(10_000, 2 * asked.words.size)
     if words.size > longest {
-      refusal = error.bad_request("must be at most {longest} bytes")
+      refusal = error.bad_request("must have at most {longest} bytes")
       fail error.with_field(refusal, "answers[{index}].words")
     }
 
