@@ -95,7 +95,7 @@ fn prepare(state: State, id: Str) -> Enactment {
       :fresh(wording)
     }
 
-    Line { depth: draft.code.outline.depth_of(position), source, origin }
+    Line { depth: draft.code.outline.depths[position], source, origin }
   })
 
   ruling_keys = state.rulings.all().under(id).keys()

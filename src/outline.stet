@@ -1,5 +1,6 @@
 // The shape of a code: how its sections nest, and so what their numbers are. A section is known by
 // its position in reading order, in which each section is followed by its subsections.
+part proofs/outline
 
 // 0 for section 4, and 1 for section 4.2.
 pub type Depth = Size
@@ -9,36 +10,171 @@ pub type Number = Text where it.size <= 200
 
 // Each list has an item for each section.
 pub type Outline {
-  pub readonly numbers: List<Text> = [],
-  pub readonly parents: List<Size?> = [],
-  pub readonly ends: List<Size> = [],  // the position that follows the section's last subsection
-  positions: Map<Text, Size> = Map(),
+  pub readonly depths: List<Depth>,
+  pub readonly numbers: List<Text>,
+  pub readonly parents: List<Size?>,
+  pub readonly ends: List<Size>,  // the position that follows the section's last subsection
+  positions: Map<Text, Size>,
+}
+  claim @numbers.size == @depths.size
+    and @parents.size == @depths.size
+    and @ends.size == @depths.size
+  claim every section, end in @ends { is_end(@depths, section, end) }
+  claim every section, parent in @parents { is_parent(@depths, section, parent) }
+  claim every section, number in @numbers { number.bytes == number_at(@parents, section) }
+  // Looking up a number finds the section that has it, and no other.
+  claim every section, number in @numbers { @positions.get(number) == some(section) }
+  claim every number, section in @positions { @numbers.get(section) == some(number) }
+
+// A section goes on until the next one that's no deeper than it is.
+spec fn is_end(depths: [Depth], section: Int, end: Int) -> Bool {
+  0 <= section < end <= depths.size
+    and (every inside in section + 1..end { depths[inside] > depths[section] })
+    and (end == depths.size or depths[end] <= depths[section])
+}
+
+// A section's parent is one level up, and is the last section before it that's less deep.
+spec fn is_parent(depths: [Depth], section: Int, parent: Size?) -> Bool {
+  0 <= section < depths.size and match parent {
+    none => depths[section] == 0
+    some(above) => above < section
+      and depths[section] == depths[above] + 1
+      and every inside in above + 1..section { depths[inside] > depths[above] }
+  }
+}
+
+// The second subsection of section 4 is 4.2.
+spec fn number_at(parents: [Size?], section: Int) -> [u8] {
+  decreases section
+
+  if not (0 <= section < parents.size) { return [] }
+  last_part = signed_decimal(rank_of(parents, section))
+  if parents[section] is some(above) and above < section {
+    number_at(parents, above) + ['.'] + last_part
+  } else {
+    last_part
+  }
+}
+
+spec fn rank_of(parents: [Size?], section: Int) -> Int {
+  require 0 <= section < parents.size
+
+  parents[..section].count(parent => parent == parents[section]) + 1
 }
 
 // The first depth is 0, and each of the others is at most one more than the one before it.
 pub fn Outline.new(depths: [Depth]) -> Outline {
-  var outline = Outline {}, ordinals = List<Int>(), ancestors = List<Size>()
+  claim result.depths == depths
+
+  parents = parents_of(depths)
+  numbers = numbers_of(parents)
+  prove every one in 0..parents.size {
+    every other in 0..parents.size {
+      if numbers[one] == numbers[other] { one == other }
+    }
+  } by {
+    numbers_differ(parents, one, other)
+  }
+
+  var positions = Map<Text, Size>()
+  for position, number in numbers {
+    invariant every section in 0..position { positions.get(numbers[section]) == some(section) }
+    invariant every known, section in positions { numbers.get(section) == some(known) }
+
+    positions[number] = position
+  }
+
+  Outline { depths, numbers, parents, ends: ends_of(depths), positions }
+}
+
+fn parents_of(depths: [Depth]) -> List<Size?> {
+  claim result.size == depths.size
+  claim every section, parent in result { is_parent(depths, section, parent) }
+
+  var parents = List<Size?>(), ancestors = List<Size>()
   for position, depth in depths {
-    advance(edit ordinals, depth)
-    number = number_of(ordinals)
-    outline.positions[number] = position
-    outline.numbers.push(number)
+    invariant parents.size == position
+    invariant every section, parent in parents { is_parent(depths, section, parent) }
+    invariant are_open(depths, ancestors, position)
+
+    if depth > ancestors.size {
+      panic("a section is at most one level below the one before it")
+    }
 
     ancestors.truncate(depth)
-    outline.parents.push(ancestors.last())
-    outline.ends.push(position + 1)
-    for ancestor in ancestors { outline.ends[ancestor] = position + 1 }
+    parents.push(ancestors.last())
     ancestors.push(position)
   }
 
-  outline
+  parents
+}
+
+// There's one section of each depth, and none of them has ended before `position`.
+spec fn are_open(depths: [Depth], ancestors: [Size], position: Int) -> Bool {
+  position <= depths.size and every depth, ancestor in ancestors {
+    ancestor < position
+      and depths[ancestor] == depth
+      and every inside in ancestor + 1..position { depths[inside] > depth }
+  }
+}
+
+fn ends_of(depths: [Depth]) -> List<Size> {
+  claim result.size == depths.size
+  claim every section, end in result { is_end(depths, section, end) }
+
+  var ends = List<Size>.filled(depths.size, 0)
+  for section in reverse 0..depths.size {
+    invariant ends.size == depths.size
+    invariant every later in section..depths.size { is_end(depths, later, ends[later]) }
+
+    var end = section + 1
+    while end < depths.size and depths[end] > depths[section] {
+      invariant section < end <= depths.size
+      invariant every inside in section + 1..end { depths[inside] > depths[section] }
+
+      end = ends[end]
+    }
+
+    ends[section] = end
+  }
+
+  ends
+}
+
+fn numbers_of(parents: [Size?]) -> List<Text> {
+  claim result.size == parents.size
+  claim every section, number in result { number.bytes == number_at(parents, section) }
+
+  var numbers = List<Text>(), top_level = 0, subsections = List.filled(parents.size, 0)
+  for position, parent in parents {
+    invariant numbers.size == position and subsections.size == parents.size
+    invariant top_level == parents[..position].count(earlier => earlier == none)
+    invariant every section, count in subsections {
+      count == parents[..position].count(earlier => earlier == some(section))
+    }
+
+    invariant every section, number in numbers { number.bytes == number_at(parents, section) }
+
+    if parent is some(above) {
+      subsections[above] += 1
+      numbers.push("{numbers[above]}.{subsections[above]}")
+    } else {
+      top_level += 1
+      numbers.push("{top_level}")
+    }
+  }
+
+  numbers
 }
 
 pub fn Outline.size(self) -> Size { @numbers.size }
 
-pub fn Outline.depth_of(self, section: Size) -> Depth { @numbers[section].count(".") }
+pub fn Outline.position_of(self, number: Str) -> Size? {
+  claim every section, known in @numbers { (result == some(section)) == (known == number) }
+  claim if result is some(section) { section < @numbers.size }
 
-pub fn Outline.position_of(self, number: Str) -> Size? { @positions.get(number) }
+  @positions.get(number)
+}
 
 // Returns the sections directly under `parent`, or the top-level sections if it's none.
 pub fn Outline.subsections_of(self, parent: Size?) -> List<Size> {

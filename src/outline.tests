@@ -12,3 +12,23 @@ test "numbers have to run in sequence" {
   expect depths_of([each("2", "1.1", "01", "", "1.")]) fails OutOfSequence { position: 0 }
   expect depths_of(["1", each("1", "3", "1.2", "1.1.1", "2.1")]) fails OutOfSequence { position: 1 }
 }
+
+// Each section goes one level down, or back up to any level.
+fn depths_from(steps: [u8]) -> List<Depth> {
+  var depths: List<Depth> = [0]
+  for step in steps { depths.push(Int(step) % (depths[depths.size - 1] + 2)) }
+  depths
+}
+
+test "an outline's lists agree with its numbers, and with how a code is loaded" (steps: List<u8>) {
+  depths = depths_from(steps)
+  outline = Outline(depths)
+  expect depths_of(outline.numbers) == depths
+  for section, number in outline.numbers {
+    inside = outline.numbers.count(other => other.starts_with("{number}."))
+    expect outline.position_of(number) == section and outline.ends[section] == section + 1 + inside
+
+    (above, last) = number.cut_last('.')
+    expect outline.parents[section] == if last is none { none } else { outline.position_of(above) }
+  }
+}
