@@ -36,7 +36,8 @@
   that's inserted or moved between two of its sections isn't part of it.
 - A range between parts of sections, as in "4(b) through 9(a)", goes to a clerk rather than be broken up.
 - A reference to a number that no section had goes to a clerk if it's in newly adopted wording, or if
-  the meeting could change what it means. Otherwise it's left alone.
+  the meeting could change what it means. Otherwise it's left alone. A range that starts or ends at
+  such a number, as "sections 2.2 through 5.99" may, takes in every section whose number falls inside.
 - These clash: two changes to one section (but not two repeals, or a move and a replacement), a change
   inside a repealed section, a move of a section into itself, and a place beside a section that moves.
 - These clash only between ordinances: sharing a place, a place beside a repealed section, and a move

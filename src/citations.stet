@@ -11,6 +11,10 @@ pub data Item {
 
 pub fn Item.is_range(self) -> Bool { not @last.is_empty() }
 
+pub fn Item.last_number(self) -> Str {
+  if @is_range() { @last } else { @first }
+}
+
 // `keyword` is the opening word, such as "Sections", and `gap` is any space that follows it.
 pub data Citation { start: Size, keyword: Text, gap: Text, items: List<Item> }
 

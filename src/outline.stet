@@ -176,6 +176,22 @@ pub fn Outline.position_of(self, number: Str) -> Size? {
   @positions.get(number)
 }
 
+// Returns the start and the end of the sections whose numbers fall within a range, whether or not
+// any section has the range's own numbers. It's empty if the range runs backward or has a blank.
+pub fn Outline.falling_within(self, first: Str, last: Str) -> (Size, Size) {
+  if first.starts_with("_") or last.starts_with("_") { return (0, 0) }
+
+  (from, to) = (ordinals_in(first), ordinals_in(last))
+  start = @numbers.partition_point(number => ordinals_in(number) < from)
+  end = @numbers.partition_point(number => ordinals_in(number).first_items(to.size) <= to[..])
+  (start, max(start, end))
+}
+
+// A part that's too long to read is past every section.
+fn ordinals_in(number: Str) -> List<Int> {
+  number.split('.').map(part => part.to_int() else Int.max_value())
+}
+
 // Returns the sections directly under `parent`, or the top-level sections if it's none.
 pub fn Outline.subsections_of(self, parent: Size?) -> List<Size> {
   var subsections = List<Size>(), next = if parent is some(section) { section + 1 } else { 0 }

@@ -32,3 +32,12 @@ test "an outline's lists agree with its numbers, and with how a code is loaded" 
     expect outline.parents[section] == if last is none { none } else { outline.position_of(above) }
   }
 }
+
+test "a range takes in the numbers that fall inside it, whether or not its ends are sections" {
+  outline = Outline([0, 1, 1, 0, 0, 1])  // 1, 1.1, 1.2, 2, 3 and 3.1
+  expect outline.falling_within("1.2", "3") == (2, 6)
+  expect outline.falling_within("1.10", "2.99") == (3, 4)
+  expect outline.falling_within("0", "01.1") == (0, 2)
+  (start, end) = outline.falling_within(each("3", "4", "___"), each("2", "___"))
+  expect start == end
+}

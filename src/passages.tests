@@ -90,6 +90,12 @@ test "running on doesn't hide another reason to ask" {
   expect repaired("section 4 of the Act or 9", [repeal("9")]) == "<other_law>"
 }
 
+test "a range that runs on to a number that no section had takes in the sections on the way" {
+  text = each("section 2.2, Dogs, through section 5.9", "section 2.9, Dogs, through section 6")
+  expect repaired(text, [repeal("5.1")]) == "<runs_on>"
+  expect repaired(text, [insert(:into("1"))]) == text
+}
+
 test "only a number from before the meeting makes a reference run on" {
   expect repaired("Section 4 allows 2 or 11 dogs.", [insert(:before("1"))])
     == "Section 5 allows 2 or 11 dogs."

@@ -59,6 +59,14 @@ pub fn Renumbering.disturbs(self, first: Size, last: Size) -> Bool {
   @next_disturbed[first] < end or @after.ends[new_last] - new_first != end - first
 }
 
+// Returns whether any section is inserted, moved, renumbered or repealed between two numbers, which
+// needn't be any section's.
+pub fn Renumbering.disturbs_within(self, first: Str, last: Str) -> Bool {
+  (start, end) = @before.falling_within(first, last)
+  (new_start, new_end) = @after.falling_within(first, last)
+  new_end - new_start != end - start or (start < end and @next_disturbed[start] < end)
+}
+
 pub type Fate = stays | moved | repealed
 
 // Returns what becomes of each old section. A subsection of a repealed section is repealed with it,

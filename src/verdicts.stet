@@ -91,7 +91,23 @@ pub fn judge_run_on(change: Renumbering, parts: [Reading], context: Context) -> 
     return Query { reason, sections: repealed.first_items(most_repeals_shown) }
   }
 
-  if parts.any(part => asks_of_more(change, part, context)) { Query { reason } } else { none }
+  needs_clerk =
+    parts.any(part => asks_of_more(change, part, context)) or disturbs_joins(change, parts)
+  if needs_clerk { Query { reason } } else { none }
+}
+
+// Only a range word joins a citation to the part before it, as in "section 4, Dogs, through section
+// 99". That takes in the sections on the way, even if there's no section 99.
+fn disturbs_joins(change: Renumbering, parts: [Reading]) -> Bool {
+  for next in 1..parts.size {
+    (earlier, later) = (parts[next - 1].citation, parts[next].citation)
+    if later.keyword.is_empty() { continue }
+
+    from = earlier.items[earlier.items.size - 1].last_number()
+    if change.disturbs_within(from, later.items[0].first) { return true }
+  }
+
+  false
 }
 
 spec fn names(outline: Outline, parts: [Reading], section: Size) -> Bool {
@@ -176,6 +192,8 @@ fn judge_unmatched(change: Renumbering, reading: Reading, context: Context) -> V
 fn may_touch_change(change: Renumbering, item: Item) -> Bool {
   if provisions.span_of(change.before, item) is some(span) {
     return change.renumbers_any(span.first, change.before.ends[span.last])
+      or not (provisions.span_of(change.after, item) is some(now)
+        and provisions.are_same(change, [span], [now]))
   }
 
   numbers = [item.first, item.last]
@@ -183,7 +201,9 @@ fn may_touch_change(change: Renumbering, item: Item) -> Bool {
     change.before.position_of(number) is none and change.after.position_of(number) is not none
   })
 
-  comes_to_exist or renumbers_any_from(change, numbers)
+  comes_to_exist
+    or renumbers_any_from(change, numbers)
+    or (item.is_range() and change.disturbs_within(item.first, item.last))
 }
 
 // Returns whether the meeting changes something that the citation may mean but doesn't name.

@@ -54,6 +54,29 @@ test "an old citation that matched nothing goes to a clerk only if its meaning c
   expect verdict(text, [repeal("6"), insert(:after("6"))]) == "no_such_section() -"
 }
 
+test "a range with an end that no section had still takes in the sections that fall inside it" {
+  text = each(
+    "sections 2.2 through 5.9",
+    "sections 2.9 through 6",
+    "sections 2.0 through 5.99",
+    "sections 2.2 through 99999999999999999999",
+  )
+
+  inside = each(repeal("5.1"), move("5.2", :before("5.1")), insert(:after("5.2")))
+  expect verdict(text, [inside]) == "no_such_section() -"
+  expect verdict(text, [each(insert(:into("1")), reword("4"))]) == "ignored"
+}
+
+test "it doesn't take in the sections outside it" {
+  text = each("sections 2.2 through 4.9", "sections 2.9 through 4.9", "sections 50 through 99")
+  expect verdict(text, [each(repeal("5.1"), insert(:after("4")), insert(:end))]) == "ignored"
+}
+
+test "a number that no section had doesn't hide a move into one that's listed with it" {
+  expect verdict("sections 5 and 99", [move("9", :into("5"))]) == "no_such_section() -"
+  expect verdict("sections 5 and 99", [insert(:into("5"))]) == "ignored"
+}
+
 test "a new citation that matches nothing goes to a clerk, unless it's to another law" {
   adopted = Context { is_adopted: true }
   expect verdict(each("section 99", "section ___"), [], adopted) == "no_such_section() -"
