@@ -10,12 +10,24 @@ pub data Span { first: Size, last: Size }
 
 // Returns none if a number isn't a section's, or if the range runs backward.
 pub fn span_of(outline: Outline, item: Item) -> Span? {
+  claim every first: Size, last: Size {
+    (result is some(span) and span.first == first and span.last == last)
+      == (first <= last
+        and outline.numbers.get(first) == item.first
+        and outline.numbers.get(last) == if item.last == "" { item.first } else { item.last })
+  }
+
   first = try outline.position_of(item.first)
   last = if item.is_range() { try outline.position_of(item.last) } else { first }
   if first <= last { Span { first, last } } else { none }
 }
 
 pub fn spans_of(outline: Outline, citation: Citation) -> List<Span>? {
+  claim if result is some(spans) {
+    spans.size == citation.items.size
+      and every index, item in citation.items { span_of(outline, item) == some(spans[index]) }
+  }
+
   var spans = List<Span>()
   for item in citation.items { spans.push(try span_of(outline, item)) }
   spans
@@ -51,6 +63,53 @@ pub spec fn cites_repealed(change: Renumbering, spans: [Span]) -> Bool {
   any section, destination in change.destinations {
     destination is none and covers(change.before, spans, section)
   }
+}
+
+// Whether the section has one of the item's numbers, or is covered by the item.
+spec fn takes_in(outline: Outline, item: Item, section: Size) -> Bool {
+  is_named_by(outline, item, section)
+    or (span_of(outline, item) is some(span) and span.first <= section < end_of(outline, span.last))
+}
+
+pub spec fn is_named_by(outline: Outline, item: Item, section: Size) -> Bool {
+  outline.position_of(item.first) == some(section)
+    or (item.is_range() and outline.position_of(item.last) == some(section))
+}
+
+// Unlike `cites_repealed`, this holds even if some of the citation's numbers aren't sections.
+pub spec fn reaches_repeal(change: Renumbering, item: Item) -> Bool {
+  any section, destination in change.destinations {
+    destination is none and takes_in(change.before, item, section)
+  }
+}
+
+// Whether each section that the item names still has its number.
+pub spec fn keeps_numbers(change: Renumbering, item: Item) -> Bool {
+  every section in 0..change.destinations.size {
+    if is_named_by(change.before, item, section) { change.keeps_number(section) }
+  }
+}
+
+// An item comes to no harm if it lies in a span whose sections all keep their numbers.
+pub proof fn is_kept_within(change: Renumbering, item: Item, span: Span) {
+  require every section in span.first..end_of(change.before, span.last) {
+    change.keeps_number(section)
+  }
+
+  require every section: Size {
+    if is_named_by(change.before, item, section) {
+      span.first <= section and end_of(change.before, section) <= end_of(change.before, span.last)
+    }
+  }
+
+  claim keeps_numbers(change, item) and not reaches_repeal(change, item)
+}
+
+// Whether `now` in the new code points to the provisions that `was` did in the old one.
+pub spec fn mean_the_same(change: Renumbering, was: Citation, now: Citation) -> Bool {
+  spans_of(change.before, was) is some(old_spans)
+    and spans_of(change.after, now) is some(new_spans)
+    and point_to_same(change, old_spans, new_spans)
 }
 
 // Each old section is cited afterward exactly if it was cited before, and an inserted section is

@@ -15,7 +15,8 @@ pub type Renumbering {
 }
   // No section is doubled, and the two lists tell the same story.
   claim are_inverse(@origins, @destinations) and are_inverse(@destinations, @origins)
-  claim skips_no_repeal(@next_disturbed, @destinations)
+  claim @destinations.size == @before.size() and @origins.size == @after.size()
+  claim skips_no_change(@next_disturbed, @before, @after, @destinations)
 
 spec fn are_inverse(there: [Size?], back: [Size?]) -> Bool {
   every from, to in there {
@@ -23,12 +24,29 @@ spec fn are_inverse(there: [Size?], back: [Size?]) -> Bool {
   }
 }
 
-spec fn skips_no_repeal(next_disturbed: [Size], destinations: [Size?]) -> Bool {
+spec fn skips_no_change(
+  next_disturbed: [Size],
+  before: Outline,
+  after: Outline,
+  destinations: [Size?],
+) -> Bool {
   every from, next in next_disturbed {
     every section, destination in destinations {
-      if from <= section and destination is none { next <= section }
+      if from <= section < next { has_same_number(before, section, after, destination) }
     }
   }
+}
+
+spec fn has_same_number(before: Outline, section: Int, after: Outline, position: Size?) -> Bool {
+  position is some(at)
+    and at < after.size()
+    and 0 <= section < before.size()
+    and after.numbers[at] == before.numbers[section]
+}
+
+pub spec fn Renumbering.keeps_number(self, section: Int) -> Bool {
+  @destinations.get(section) is some(destination)
+    and has_same_number(@before, section, @after, destination)
 }
 
 // Returns none if the old section is repealed.
@@ -38,6 +56,8 @@ pub fn Renumbering.new_number(self, section: Size) -> Str? {
 
 // Returns whether any old section from `start` up to `end` loses its number.
 pub fn Renumbering.renumbers_any(self, start: Size, end: Size) -> Bool {
+  claim result or every section in start..end { @keeps_number(section) }
+
   for section in start..end {
     number = @new_number(section) else return true
     if number != @before.numbers[section] { return true }
@@ -49,9 +69,7 @@ pub fn Renumbering.renumbers_any(self, start: Size, end: Size) -> Bool {
 // Returns whether any section is inserted, moved, renumbered or repealed, from the old section
 // `first` to the end of `last`.
 pub fn Renumbering.disturbs(self, first: Size, last: Size) -> Bool {
-  claim every section, destination in @destinations {
-    if destination is none and first <= section < (@before.ends.get(last) else 0) { result }
-  }
+  claim result or every section in first..(@before.ends.get(last) else 0) { @keeps_number(section) }
 
   end = @before.ends[last]
   (new_first, new_last) =
@@ -117,7 +135,7 @@ fn next_disturbed_of(
   destinations: [Size?],
   fates: [Fate],
 ) -> List<Size> {
-  claim skips_no_repeal(result, destinations)
+  claim skips_no_change(result, before, after, destinations)
 
   var next_disturbed = List<Size>.filled(destinations.size, 0), next = destinations.size
   for section in reverse 0..destinations.size {
@@ -163,6 +181,7 @@ type Layout {
   origins: List<Size?> = [],
   adopted: Map<Size, Wording> = Map(),
 }
+  claim @depths.size == @origins.size
 
 // The spots before and after a section stay where they were, even if the section doesn't.
 fn Layout.add_subsections(edit self, plan: Plan, parent: Size?, depth: Depth) {

@@ -33,16 +33,29 @@ pub data Context {
   is_near_shuffle: Bool = false,  // whether "subsection 2" may have come to mean something else
 }
 
+// Whether the citation can stay as it is, with no clerk to see it. It takes in nothing that's
+// repealed, and it has the same provisions as before, or at least each section that it names keeps
+// its number.
+pub spec fn is_unharmed(change: Renumbering, citation: Citation) -> Bool {
+  (every item in citation.items { not provisions.reaches_repeal(change, item) })
+    and (provisions.mean_the_same(change, citation, citation)
+      or every item in citation.items { provisions.keeps_numbers(change, item) })
+}
+
 pub fn judge(change: Renumbering, reading: Reading, context: Context) -> Verdict {
   // What's rewritten points to the same provisions as before, and wasn't in doubt.
   claim if result is :follows(restated) {
-    reading.doubt is none
-      and spans_of(change.before, reading.citation) is some(was)
-      and spans_of(change.after, restated) is some(now)
-      and provisions.point_to_same(change, was, now)
+    reading.doubt is none and provisions.mean_the_same(change, reading.citation, restated)
   }
 
+  // What's passed over hasn't been harmed.
+  claim if result is :ignore { is_unharmed(change, reading.citation) }
+
   // A reference to a repealed section goes to a clerk, and a plain reference is never passed over.
+  claim every item in reading.citation.items {
+    if provisions.reaches_repeal(change, item) { result is :ask(_) }
+  }
+
   claim if spans_of(change.before, reading.citation) is some(was) {
     (if provisions.cites_repealed(change, was) { result is :ask(_) })
       and (if reading.doubt is none { result is not :ignore })
@@ -57,8 +70,7 @@ pub fn judge(change: Renumbering, reading: Reading, context: Context) -> Verdict
   var query = Query { reason: reason_for(unsure) }
   if verdict is :ask(Query { sections, .. }) { query.sections = sections }
   if verdict is :follows(restated) {
-    is_same = restated.words() == citation.words()
-    if is_same and not may_reach_change(change, reading, context) { return :ignore }
+    if restated == citation and not may_reach_change(change, reading, context) { return :ignore }
     if unsure is not :relative { query.suggestion = restated.words() }
   }
 
@@ -78,6 +90,8 @@ pub fn judge_run_on(change: Renumbering, parts: [Reading], context: Context) -> 
     }
   }
 
+  claim result is not none or every part in parts { is_unharmed(change, part.citation) }
+
   reason: Reason = if parts.any(part => part.doubt is some(:other_law)) {
     :other_law
   } else {
@@ -89,6 +103,24 @@ pub fn judge_run_on(change: Renumbering, parts: [Reading], context: Context) -> 
       and change.disturbs(span.first, span.last) {
     repealed = outermost(change.before, provisions.repealed_in(change, [span]))
     return Query { reason, sections: repealed.first_items(most_repeals_shown) }
+  }
+
+  prove every section: Size {
+    if names(change.before, parts, section) {
+      provisions.span_over(change.before, named) is some(span)
+        and span.first <= section
+        and provisions.end_of(change.before, section) <= provisions.end_of(change.before, span.last)
+    }
+  }
+
+  prove every part in parts { is_unharmed(change, part.citation) } by {
+    if provisions.span_over(change.before, named) is some(span) {
+      prove every item in part.citation.items {
+        provisions.keeps_numbers(change, item) and not provisions.reaches_repeal(change, item)
+      } by {
+        provisions.is_kept_within(change, item, span)
+      }
+    }
   }
 
   needs_clerk =
@@ -180,6 +212,8 @@ fn outermost(outline: Outline, sections: [Size]) -> List<Size> {
 // passage that's a slip, or a blank for a clerk to fill. In an old one it's no business of this
 // meeting's, unless the meeting changes what it could be taken to mean.
 fn judge_unmatched(change: Renumbering, reading: Reading, context: Context) -> Verdict {
+  claim result is :ask(_) or (result is :ignore and is_unharmed(change, reading.citation))
+
   Reading { citation, doubt } = reading
   needs_clerk = (context.is_adopted and (doubt is none or citation.words().contains("__")))
     or citation.items.any(item => may_touch_change(change, item))
@@ -190,6 +224,9 @@ fn judge_unmatched(change: Renumbering, reading: Reading, context: Context) -> V
 }
 
 fn may_touch_change(change: Renumbering, item: Item) -> Bool {
+  claim result
+    or (provisions.keeps_numbers(change, item) and not provisions.reaches_repeal(change, item))
+
   if provisions.span_of(change.before, item) is some(span) {
     return change.renumbers_any(span.first, change.before.ends[span.last])
       or not (provisions.span_of(change.after, item) is some(now)
@@ -218,6 +255,10 @@ fn may_reach_change(change: Renumbering, reading: Reading, context: Context) -> 
 
 // Looks from the earliest of these sections to the end of the section that the latest is part of.
 fn renumbers_any_from(change: Renumbering, numbers: [Text]) -> Bool {
+  claim result or every number in numbers {
+    if change.before.position_of(number) is some(section) { change.keeps_number(section) }
+  }
+
   sections = numbers.filter_map(number => change.before.position_of(number))
   (earliest, latest) = (sections.min() else return false, sections.max() else return false)
   change.renumbers_any(earliest, change.before.end_of_subsections(change.before.parents[latest]))
