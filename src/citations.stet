@@ -18,7 +18,24 @@ pub fn Item.last_number(self) -> Str {
 // `keyword` is the opening word, such as "Sections", and `gap` is any space that follows it.
 pub data Citation { start: Size, keyword: Text, gap: Text, items: List<Item> }
 
+spec fn Item.spelling(self) -> [u8] {
+  @joiner.bytes + @first.bytes + @link.bytes + @last.bytes + @tail.bytes
+}
+
+pub spec fn Citation.spelling(self) -> [u8] {
+  @keyword.bytes + @gap.bytes + @items.flat_map(item => item.spelling())
+}
+
+pub spec fn Citation.stop(self) -> Int { @start + @spelling().size }
+
+// Whether the citation's words are the text's own, at its place.
+pub spec fn Citation.is_in(self, text: [u8]) -> Bool {
+  @stop() <= text.size and text[@start..@stop()] == @spelling()
+}
+
 pub fn Citation.words(self) -> Text {
+  claim result.bytes == @spelling()
+
   var words = @keyword + @gap
   for item in @items {
     words.add("{item.joiner}{item.first}{item.link}{item.last}{item.tail}")
@@ -27,7 +44,11 @@ pub fn Citation.words(self) -> Text {
   words
 }
 
-pub fn Citation.end(self) -> Size { @start + @words().size }
+pub fn Citation.end(self) -> Size {
+  claim result == @stop()
+
+  @start + @words().size
+}
 
 // A longer word comes before any that it starts with.
 const keywords: List<Text> = [
@@ -54,8 +75,14 @@ pub const list_words: List<Text> = [
   "and/or", "and", "or", "nor", "&", "except", "but not", "as well as",
 ]
 
-// Returns them in order. They don't overlap.
 pub fn find(text: Str) -> List<Citation> {
+  claim every citation in result { citation.is_in(text.bytes) }
+
+  // They're in order, and don't overlap.
+  claim every later in 0..result.size {
+    every earlier in 0..later { result[earlier].stop() <= result[later].start }
+  }
+
   var found = List<Citation>(), at = 0
   while at < text.size {
     if may_start_citation(text, at) and citation_at(text, at) is some(citation) {
@@ -78,10 +105,15 @@ fn may_start_citation(text: Str, at: Size) -> Bool {
 }
 
 fn citation_at(text: Str, start: Size) -> Citation? {
+  claim if result is some(citation) { citation.start == start and citation.is_in(text.bytes) }
+
   keyword_end = try any_word_end(text, start, keywords)
   gap_end = spaces_end(text, keyword_end)
   var items: List<Item> = [try item_at(text, gap_end, gap_end)], at = gap_end + items[0].size()
   while joiner_end(text, at) is some(next) and item_at(text, at, next) is some(item) {
+    invariant gap_end <= at <= text.size
+    invariant text.bytes[gap_end..at] == items.flat_map(earlier => earlier.spelling())
+
     at += item.size()
     items.push(item)
   }
@@ -95,6 +127,11 @@ fn Item.size(self) -> Size {
 
 // The item's joiner begins at `start`, and its first number at `at`.
 fn item_at(text: Str, start: Size, at: Size) -> Item? {
+  claim if result is some(item) {
+    start + item.spelling().size <= text.size
+      and text.bytes[start..start + item.spelling().size] == item.spelling()
+  }
+
   first_end = try number_end(text, at)
   var item = Item { joiner: text[start..at], first: text[at..first_end] }, tail_start = first_end
   if link_end(text, suffix_end(text, first_end), range_words) is some(last_start)
@@ -125,6 +162,8 @@ pub fn ends_sentence(text: Str, at: Size) -> Bool {
 
 // A blank, as in "section ___", counts as a number that no section has.
 pub fn number_end(text: Str, at: Size) -> Size? {
+  claim if result is some(end) { at <= end }
+
   if text.bytes[at..].starts_with("__") { return text.bytes.skip(at, "_") }
   if not is_digit_at(text, at) { return none }
 

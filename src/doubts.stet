@@ -12,8 +12,20 @@ pub type Doubt =
 
 pub data Reading { citation: Citation, doubt: Doubt? }
 
+// Whether the citations are the text's own, in order, with none overlapping the next.
+pub spec fn are_read_from(text: [u8], readings: [Reading]) -> Bool {
+  (every reading in readings { reading.citation.is_in(text) }) and every later in 0..readings.size {
+    every earlier in 0..later {
+      readings[earlier].citation.stop() <= readings[later].citation.start
+    }
+  }
+}
+
 // Returns each citation in the text, in order.
 pub fn read_all(text: Str) -> List<Reading> {
+  claim result.map(reading => reading.citation) == citations.find(text)
+  claim are_read_from(text.bytes, result)
+
   found = citations.find(text)
   if found.is_empty() { return [] }
 
@@ -28,6 +40,9 @@ pub fn read_all(text: Str) -> List<Reading> {
 }
 
 fn share_doubt(text: Str, edit readings: List<Reading>, from: Size, to: Size) {
+  claim readings.size == old readings.size
+  claim every index, reading in readings { reading.citation == (old readings)[index].citation }
+
   if readings[from].doubt != some(:other_law) or readings[to].doubt is not none { return }
   joiner_end = citations.joiner_end(text, readings[min(from, to)].citation.end())
   if joiner_end == readings[max(from, to)].citation.start { readings[to].doubt = :other_law }

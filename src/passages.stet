@@ -5,6 +5,7 @@ import ./renumbering { Renumbering }
 import ./splicing { Edit, splice }
 import ./stretches { Stretch }
 import ./verdicts { Context, judge, judge_run_on, Query, Verdict }
+import ./citations
 
 // A whole reference in the old text, and what's to be done with it.
 pub data Finding { start: Size, words: Text, verdict: Verdict }
@@ -63,6 +64,15 @@ fn verdict_on(change: Renumbering, stretch: Stretch, context: Context) -> Verdic
 }
 
 fn Reviewer.readings_of(self, text: Str) -> List<Reading> {
+  claim doubts.are_read_from(text.bytes, result)
+
+  // Only an exempt phrase hides a citation.
+  claim every citation in citations.find(text) {
+    stretches.has_citation(result, citation) == not @exemptions.covers(text, citation)
+  }
+
+  claim every reading in result { doubts.read_all(text).has(reading) }
+
   doubts.read_all(text).filter(reading => not @exemptions.covers(text, reading.citation))
 }
 

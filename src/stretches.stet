@@ -9,11 +9,54 @@ pub data Stretch { start: Size, end: Size, parts: List<Reading> }
 
 pub fn Stretch.runs_on(self) -> Bool { @parts.size > 1 }
 
-// `readings` are the text's citations, in order, and `outline` is the code before the meeting. Each
-// citation is in one stretch, and the stretches don't overlap.
+pub spec fn has_citation(parts: [Reading], citation: Citation) -> Bool {
+  any part in parts { part.citation == citation }
+}
+
+// Whether the stretch starts at one of the readings, and goes just to the end of its last part. If
+// it doesn't run on, it's that reading, with the same doubt.
+pub spec fn is_made_of(readings: [Reading], start: Int, end: Int, parts: [Reading]) -> Bool {
+  parts.size > 0
+    and has_citation(readings, parts[0].citation)
+    and (parts.size > 1 or readings.has(parts[0]))
+    and start == parts[0].citation.start
+    and end == parts[parts.size - 1].citation.stop()
+    and lie_within(parts, start, end)
+}
+
+spec fn lie_within(parts: [Reading], start: Int, end: Int) -> Bool {
+  every part in parts { start <= part.citation.start and part.citation.stop() <= end }
+}
+
+// `readings` are the text's citations, in order, and `outline` is the code before the meeting. The
+// stretches don't overlap.
 pub fn group(text: Str, readings: [Reading], outline: Outline) -> List<Stretch> {
+  proved require doubts.are_read_from(text.bytes, readings)
+  claim every stretch in result {
+    is_made_of(readings, stretch.start, stretch.end, stretch.parts)
+  }
+
+  // No citation is lost.
+  claim every reading in readings {
+    any stretch in result { has_citation(stretch.parts, reading.citation) }
+  }
+
   var stretches = List<Stretch>(), parts = List<Reading>()
   for index, reading in readings {
+    invariant every stretch in stretches {
+      is_made_of(readings, stretch.start, stretch.end, stretch.parts)
+    }
+
+    invariant every done in 0..index {
+      has_citation(parts, readings[done].citation)
+        or any stretch in stretches { has_citation(stretch.parts, readings[done].citation) }
+    }
+
+    invariant parts.is_empty()
+      or (index < readings.size
+        and has_citation(readings, parts[0].citation)
+        and lie_within(parts, parts[0].citation.start, readings[index].citation.start))
+
     gap = read_gap(text, reading.citation.end(), readings.get(index + 1)?.citation.start, outline)
     runs_on = not parts.is_empty() or not gap.numbers.is_empty() or gap.joins_next
     parts.push(if runs_on { as_part(text, reading) } else { reading })
@@ -29,6 +72,8 @@ pub fn group(text: Str, readings: [Reading], outline: Outline) -> List<Stretch> 
 
 // Running on explains a plural with one number, but nothing bounds "et seq.".
 fn as_part(text: Str, reading: Reading) -> Reading {
+  claim result.citation == reading.citation
+
   is_explained =
     reading.doubt is some(:implied_range) and not is_open_ended(text, reading.citation.end())
   if is_explained { Reading { ..reading, doubt: none } } else { reading }
@@ -47,8 +92,23 @@ data Gap { numbers: List<Reading>, joins_next: Bool }
 
 // Reads from `start` to the end of the sentence, or to the next citation if that comes first.
 fn read_gap(text: Str, start: Size, next_citation: Size?, outline: Outline) -> Gap {
+  claim if result.numbers.last() is some(last) {
+    lie_within(result.numbers, start, last.citation.stop())
+  }
+
+  claim if result.joins_next {
+    next_citation is some(next) and lie_within(result.numbers, start, next)
+  }
+
   var numbers = List<Reading>(), taken = 0, next_in_list: Size? = none, at = start
   while at < (next_citation else text.size) and not ends_sentence(text, at) {
+    invariant start <= at and lie_within(numbers, start, at)
+    invariant every later in 0..numbers.size {
+      every earlier in 0..later {
+        numbers[earlier].citation.stop() <= numbers[later].citation.stop()
+      }
+    }
+
     if not text[at].is_digit() {
       at += 1
       continue
@@ -74,6 +134,8 @@ fn read_gap(text: Str, start: Size, next_citation: Size?, outline: Outline) -> G
 }
 
 fn bare_number(text: Str, start: Size, end: Size) -> Reading {
+  claim result.citation.start == start and result.citation.stop() == end
+
   citation = Citation { start, keyword: "", gap: "", items: [Item { first: text[start..end] }] }
   goes_on = is_open_ended(text, citations.suffix_end(text, end))
   Reading { citation, doubt: if goes_on { :implied_range } else { none } }
