@@ -6,9 +6,10 @@ import ./splicing { Edit, splice }
 import ./stretches { Stretch }
 import ./verdicts { Context, judge, judge_run_on, Query, Verdict }
 import ./citations
+import ./provisions
 
 // A whole reference in the old text, and what's to be done with it.
-pub data Finding { start: Size, words: Text, verdict: Verdict }
+pub data Finding { start: Size, words: Text, verdict: Verdict, parts: ProofOnly<List<Reading>> }
 
 pub fn Finding.end(self) -> Size { @start + @words.size }
 
@@ -16,7 +17,7 @@ pub fn Finding.edit_to(self, words: Str) -> Edit { Edit { start: @start, end: @e
 
 // What a meeting does to the code, in the form that judging its passages needs.
 pub type Reviewer {
-  change: read Renumbering,
+  pub readonly change: read Renumbering,
   exemptions: read Exemptions,
   shuffled: Set<Size>,  // old sections with a subsection that has left or changed its last digit
 }
@@ -38,26 +39,69 @@ fn keeps_its_rank(change: Renumbering, section: Size, parent: Size) -> Bool {
       == change.before.numbers[section].cut_last('.').1
 }
 
+// Whether the findings hold each of the text's citations, are nothing but references, and each have
+// a verdict that does no harm.
+pub spec fn Reviewer.accepts(self, text: Str, findings: [Finding]) -> Bool {
+  readings = @readings_of(text)
+  @readings_of(text) returns _
+    and (every reading in readings {
+      any finding in findings { stretches.has_citation(finding.parts, reading.citation) }
+    })
+    and every finding in findings {
+      is_reference(text.bytes, readings, finding)
+        and is_safe(@change, finding.parts, finding.verdict)
+    }
+}
+
+spec fn is_reference(text: [u8], readings: [Reading], finding: Finding) -> Bool {
+  end = finding.start + finding.words.size
+  stretches.is_made_of(readings, finding.start, end, finding.parts)
+    and end <= text.size
+    and text[finding.start..end] == finding.words.bytes
+}
+
+// A reference goes to a clerk, or all of it is unharmed, or it's a single plain citation and its
+// new words point to the same provisions. So no part of one that runs on is rewritten without a
+// clerk.
+pub spec fn is_safe(change: Renumbering, parts: [Reading], verdict: Verdict) -> Bool {
+  match verdict {
+    :ask(_) => true
+    :ignore => every part in parts { verdicts.is_unharmed(change, part.citation) }
+    :follows(restated) => parts.size == 1
+      and parts[0].doubt is none
+      and provisions.mean_the_same(change, parts[0].citation, restated)
+      and every item in parts[0].citation.items { not provisions.reaches_repeal(change, item) }
+  }
+}
+
 // `position` is where the passage's section is in the new code.
 pub fn Reviewer.review(self, text: Str, position: Size) -> List<Finding> {
+  claim @accepts(text, result)
+
   readings = @readings_of(text)
   context = Context {
     is_adopted: @change.adopted.has(position),
     is_near_shuffle: @is_near_shuffle(position, readings),
   }
 
-  var findings = stretches.group(text, readings, @change.before).map(stretch => {
-    words = text[stretch.start..stretch.end]
-    Finding { start: stretch.start, words, verdict: verdict_on(@change, stretch, context) }
-  })
-
+  grouped = stretches.group(text, readings, @change.before)
+  var findings = grouped.map(stretch => finding_for(@change, text, stretch, context))
   @query_misreadings(text, edit findings)
+  prove every index, stretch in grouped { findings[index].parts == stretch.parts }
   findings
 }
 
+fn finding_for(change: Renumbering, text: Str, stretch: Stretch, context: Context) -> Finding {
+  Finding {
+    start: stretch.start,
+    words: text[stretch.start..stretch.end],
+    verdict: verdict_on(change, stretch, context),
+    parts: proof_only(stretch.parts),
+  }
+}
+
 fn verdict_on(change: Renumbering, stretch: Stretch, context: Context) -> Verdict {
-  // No part of a reference that runs on is rewritten without a clerk.
-  claim if result is :follows(_) { stretch.parts.size == 1 }
+  claim is_safe(change, stretch.parts, result)
 
   if not stretch.runs_on() { return judge(change, stretch.parts[0], context) }
   if judge_run_on(change, stretch.parts, context) is some(query) { :ask(query) } else { :ignore }
@@ -95,6 +139,15 @@ fn Reviewer.is_near_shuffle(self, position: Size, readings: [Reading]) -> Bool {
 // meant, as when "subsection 4.2" becomes "subsection 5", goes to a clerk instead. Whether it will
 // run on is for that meeting to find, since that depends on the new numbering.
 fn Reviewer.query_misreadings(self, text: Str, edit findings: List<Finding>) {
+  // It only turns verdicts into questions.
+  claim findings.size == old findings.size
+  claim every index, finding in findings {
+    was = (old findings)[index]
+    (finding.start, finding.words) == (was.start, was.words)
+      and finding.parts == was.parts
+      and (finding.verdict == was.verdict or finding.verdict is :ask(_))
+  }
+
   edits = findings.filter_map(finding => finding.rewrite())
   if edits.is_empty() { return }
 
