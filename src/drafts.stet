@@ -1,7 +1,10 @@
 // Builds the code that a meeting results in, and lists what a clerk still has to answer.
+part draft_rules, proofs/drafts
+
 import codec
 import json { Json }
 import sha256 { Sha256 }
+import ./citations { Citation }
 import ./code { Code, Wording }
 import ./exemptions { Exemptions }
 import ./ordinances { Step }
@@ -57,23 +60,33 @@ pub type Answers = Map<(Text, Text), Text>
 
 // The steps mustn't clash.
 pub fn build(before: Code, steps: [Step], answers: Answers, exemptions: Exemptions) -> Draft {
+  claim is_draft_of(before, Reviewer(renumber(before.outline, steps), exemptions), answers, result)
+
   change = renumber(before.outline, steps)
   var drafter = Drafter {
-    change,
     reviewer: Reviewer(change, exemptions),
     numbering: digest_of(change),
     answers,
   }
 
   var wordings = List<Wording>()
-  for position, origin in change.origins {
-    wording = change.adopted.get(position)
-      else before.wordings[origin else panic("an inserted section's wording is adopted")]
+  for position in 0..change.origins.size {
+    invariant wordings.size == position
+    invariant identical(drafter.reviewer, Reviewer(change, exemptions))
+    invariant identical(drafter.answers, answers)
+    invariant every done, wording in wordings {
+      is_section_of(before, drafter.reviewer, answers, done, wording, drafter.questions)
+    }
 
-    wordings.push(Wording {
-      heading: drafter.repair(wording.heading, position, :heading),
-      text: drafter.repair(wording.text, position, :text),
-    })
+    spec asked = drafter.questions
+    wording = drafter.repair_section(before, position)
+    prove every done, earlier in wordings {
+      is_section_of(before, drafter.reviewer, answers, done, earlier, drafter.questions)
+    } by {
+      stays_section_of(before, drafter.reviewer, answers, done, earlier, asked, drafter.questions)
+    }
+
+    wordings.push(wording)
   }
 
   Drafter { rewrites, questions, .. } = take drafter
@@ -102,7 +115,6 @@ fn digest_of(change: Renumbering) -> [u8; 32] {
 }
 
 type Drafter {
-  change: read Renumbering,
   reviewer: Reviewer,
   numbering: [u8; 32],
   answers: read Answers,
@@ -110,8 +122,43 @@ type Drafter {
   questions: List<Question> = [],
 }
 
+fn Drafter.repair_section(edit self, before: Code, position: Size) -> Wording {
+  claim is_section_of(before, @reviewer, @answers, position, result, @questions)
+  claim (old @questions).is_prefix_of(@questions)
+
+  change = @reviewer.change
+  was = change.adopted.get(position)
+    else before.wordings[
+      change.origins[position] else panic("an inserted section's wording is adopted")
+    ]
+
+  heading = @repair(was.heading, position, :heading)
+  spec asked = @questions
+  text = @repair(was.text, position, :text)
+  proof stays_repaired(
+    @reviewer,
+    @answers,
+    (change.after.numbers[position], :heading),
+    was.heading,
+    heading,
+    asked,
+    @questions,
+  )
+  Wording { heading, text }
+}
+
 fn Drafter.repair(edit self, passage: Str, position: Size, field: Field) -> Text {
-  section = @change.after.numbers[position]
+  claim is_repaired(
+    @reviewer,
+    @answers,
+    (@reviewer.change.after.numbers[position], field),
+    passage,
+    result,
+    @questions,
+  )
+  claim (old @questions).is_prefix_of(@questions)
+
+  section = @reviewer.change.after.numbers[position]
   findings = @reviewer.review(passage, position)
   var edits = List<Edit>(), hash = Sha256()
   if findings.any(finding => finding.verdict is :ask(_)) {
@@ -119,17 +166,25 @@ fn Drafter.repair(edit self, passage: Str, position: Size, field: Field) -> Text
     hash.add("{section} {field.name} {passage.size} {passage}")
   }
 
-  for finding in findings {
+  for index, finding in findings {
+    invariant are_carried_out(@answers, (section, field), findings[..index], edits, @questions)
+    invariant (old @questions).is_prefix_of(@questions)
+
     words = finding.words
     if finding.rewrite() is some(rewrite) {
       @rewrites.push(Rewrite { section, field, was: words, now: rewrite.words })
       edits.push(rewrite)
+      continue
     }
 
-    :ask(query) = finding.verdict else continue
+    :ask(query) = finding.verdict else {
+      edits.push(finding.edit_to(words))
+      continue
+    }
+
     id = codec.hex(hash.digest_with("{finding.start}")[..12])
     answer = @answers.get((id, words))
-    if answer is some(new_words) { edits.push(finding.edit_to(new_words)) }
+    edits.push(finding.edit_to(answer else words))
     @questions.push(Question {
       id,
       section,
@@ -138,7 +193,7 @@ fn Drafter.repair(edit self, passage: Str, position: Size, field: Field) -> Text
       excerpt: excerpt(passage, finding),
       reason: query.reason,
       explanation: query.reason.explanation,
-      old_sections: query.sections.map(old_section => @change.before.numbers[old_section]),
+      old_sections: query.sections.map(old_section => @reviewer.change.before.numbers[old_section]),
       suggestion: query.suggestion,
       answer,
     })

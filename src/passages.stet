@@ -18,11 +18,13 @@ pub fn Finding.edit_to(self, words: Str) -> Edit { Edit { start: @start, end: @e
 // What a meeting does to the code, in the form that judging its passages needs.
 pub type Reviewer {
   pub readonly change: read Renumbering,
-  exemptions: read Exemptions,
+  pub readonly exemptions: read Exemptions,
   shuffled: Set<Size>,  // old sections with a subsection that has left or changed its last digit
 }
 
 pub fn Reviewer.new(change: Renumbering, exemptions: Exemptions) -> Reviewer {
+  claim identical(result.change, change) and identical(result.exemptions, exemptions)
+
   var shuffled = Set<Size>()
   for section, parent in change.before.parents {
     if parent is some(above) and not keeps_its_rank(change, section, above) { shuffled.add(above) }
@@ -42,6 +44,7 @@ fn keeps_its_rank(change: Renumbering, section: Size, parent: Size) -> Bool {
 // Whether the findings hold each of the text's citations, are nothing but references, and each have
 // a verdict that does no harm.
 pub spec fn Reviewer.accepts(self, text: Str, findings: [Finding]) -> Bool {
+  opaque
   readings = @readings_of(text)
   @readings_of(text) returns _
     and (every reading in readings {
@@ -107,7 +110,8 @@ fn verdict_on(change: Renumbering, stretch: Stretch, context: Context) -> Verdic
   if judge_run_on(change, stretch.parts, context) is some(query) { :ask(query) } else { :ignore }
 }
 
-fn Reviewer.readings_of(self, text: Str) -> List<Reading> {
+// Returns the text's citations, apart from those in an exempt phrase.
+pub fn Reviewer.readings_of(self, text: Str) -> List<Reading> {
   claim doubts.are_read_from(text.bytes, result)
 
   // Only an exempt phrase hides a citation.

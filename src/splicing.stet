@@ -5,7 +5,7 @@ pub data Edit { start: Size, end: Size, words: Text }
 
 // The edits have to be in order, and mustn't overlap.
 pub fn splice(text: Str, edits: [Edit]) -> Text {
-  claim result.bytes == through(text.bytes, edits) + between(text.bytes, end_of(edits), text.size)
+  claim is_spliced(text.bytes, edits, result.bytes)
 
   var spliced = "", at = 0
   for Edit { start, end, words } in edits {
@@ -16,6 +16,12 @@ pub fn splice(text: Str, edits: [Edit]) -> Text {
 
   spliced.add(text[at..])
   spliced
+}
+
+// Whether `spliced` has each edit's words in place of its bytes, and all of the text's other bytes.
+pub spec fn is_spliced(text: [u8], edits: [Edit], spliced: [u8]) -> Bool {
+  spliced == through(text, edits) + between(text, end_of(edits), text.size)
+    and every index, edit_made in edits { end_of(edits[..index]) <= edit_made.start }
 }
 
 // Each edit's words, after the old text that lies between it and the edit before.

@@ -1,0 +1,43 @@
+// Why a passage that has been repaired stays so, as later passages add their questions.
+part of drafts
+
+proof fn stays_repaired(
+  reviewer: Reviewer,
+  answers: Answers,
+  place: (Text, Field),
+  was: Text,
+  now: Text,
+  earlier: [Question],
+  later: [Question],
+) {
+  require earlier.is_prefix_of(later)
+  claim if is_repaired(reviewer, answers, place, was, now, earlier) {
+    is_repaired(reviewer, answers, place, was, now, later)
+  }
+}
+
+proof fn stays_section_of(
+  before: Code,
+  reviewer: Reviewer,
+  answers: Answers,
+  position: Int,
+  now: Wording,
+  earlier: [Question],
+  later: [Question],
+) {
+  require earlier.is_prefix_of(later)
+  require is_section_of(before, reviewer, answers, position, now, earlier)
+  claim is_section_of(before, reviewer, answers, position, now, later)
+
+  if reviewer.change.after.numbers.get(position) is some(section)
+      and wording_for(before, reviewer.change, position) is some(was) {
+    stays_repaired(reviewer, answers, (section, :heading), was.heading, now.heading, earlier, later)
+    stays_repaired(reviewer, answers, (section, :text), was.text, now.text, earlier, later)
+  }
+}
+
+proof fn is_quoted_at(passage: [u8], words: [u8], citation: Citation, start: Size) {
+  require start <= citation.start, citation.stop() <= start + words.size <= passage.size
+  require passage[start..start + words.size] == words
+  claim quotes(passage, words, citation)
+}
