@@ -87,19 +87,71 @@ pub fn Renumbering.disturbs_within(self, first: Str, last: Str) -> Bool {
 
 pub type Fate = stays | moved | repealed
 
+spec fn is_repealed_by(steps: [Step], section: Int) -> Bool {
+  any step in steps { step.action is :repeal(target) and target == section }
+}
+
+spec fn is_moved_by(steps: [Step], section: Int) -> Bool {
+  any step in steps { step.action is :move(target, _) and target == section }
+}
+
+// Whether a step gives the section this wording, or if it's none, whether no step replaces it.
+spec fn is_worded_by(steps: [Step], section: Int, wording: Wording?) -> Bool {
+  if wording is some(adopted) {
+    any step in steps {
+      step.action is :replace(target, words) and target == section and words == adopted
+    }
+  } else {
+    every step in steps {
+      not (step.action is :replace(target, _) and target == section)
+    }
+  }
+}
+
 // Returns what becomes of each old section. A subsection of a repealed section is repealed with it,
 // unless a step moves it out.
 pub fn fates_of(outline: Outline, steps: [Step]) -> List<Fate> {
+  claim result.size == outline.size()
+  claim every section, parent in outline.parents {
+    (result[section] is :repealed)
+      == (is_repealed_by(steps, section)
+        or (not is_moved_by(steps, section)
+          and parent is some(above)
+          and result[above] is :repealed))
+  }
+
   var fates = List.filled(outline.size(), Fate.stays)
-  for step in steps {
+  for done, step in steps {
+    invariant fates.size == outline.size()
+    invariant every section, fate in fates {
+      fate == if is_moved_by(steps[..done], section) { :moved } else { :stays }
+    }
+
     if step.action is :move(section, _) { fates[section] = :moved }
   }
 
-  for step in steps {
+  for done, step in steps {
+    invariant fates.size == outline.size()
+    invariant every section, fate in fates {
+      (fate is :repealed) == is_repealed_by(steps[..done], section)
+        and (fate is :repealed or (fate is :moved) == is_moved_by(steps, section))
+    }
+
     if step.action is :repeal(section) { fates[section] = :repealed }
   }
 
+  spec ordered = fates
   for section, parent in outline.parents {
+    invariant fates.size == outline.size()
+    invariant every later in section..fates.size { fates[later] == ordered[later] }
+    invariant every done in 0..section {
+      (fates[done] is :repealed)
+        == (ordered[done] is :repealed
+          or (ordered[done] is :stays
+            and outline.parents[done] is some(above)
+            and fates[above] is :repealed))
+    }
+
     if fates[section] is :stays and parent is some(above) and fates[above] is :repealed {
       fates[section] = :repealed
     }
@@ -110,19 +162,26 @@ pub fn fates_of(outline: Outline, steps: [Step]) -> List<Fate> {
 
 // The steps mustn't clash. If they do, this panics rather than lose or double a section.
 pub fn renumber(before: Outline, steps: [Step]) -> Renumbering {
-  var plan = Plan { outline: before, fates: fates_of(before, steps) }
-  for step in steps {
-    match step.action {
-      :insert(section, spot) => plan.arrivals.get_or_insert(spot, []).push(:inserted(section))
-      :move(section, spot) => plan.arrivals.get_or_insert(spot, []).push(:moved(section))
-      :replace(section, wording) => plan.replacements[section] = wording
-      :repeal(_) => {}
-    }
+  claim identical(result.before, before)
+
+  // A section is gone exactly if a step repeals it, or it's left inside one that's gone.
+  claim every section, parent in before.parents {
+    (result.destinations[section] is none)
+      == (is_repealed_by(steps, section)
+        or (not is_moved_by(steps, section)
+          and parent is some(above)
+          and result.destinations[above] is none))
   }
 
-  var layout = Layout {}
-  layout.add_subsections(plan, none, 0)
-  Layout { depths, origins, adopted } = take layout
+  // An old section gets new wording exactly if a step replaces it.
+  claim every position, origin in result.origins {
+    if origin is some(section) { is_worded_by(steps, section, result.adopted.get(position)) }
+  }
+
+  plan = Plan(before, steps)
+  var layout = Layout { plan }
+  layout.add_subsections(none, 0)
+  Layout { depths, origins, adopted, .. } = take layout
   destinations = destinations_of(origins, plan.fates)
   after = Outline(depths)
   next_disturbed = next_disturbed_of(before, after, destinations, plan.fates)
@@ -150,6 +209,8 @@ fn next_disturbed_of(
 
 fn destinations_of(origins: [Size?], fates: [Fate]) -> List<Size?> {
   claim are_inverse(origins, result) and are_inverse(result, origins)
+  claim result.size == fates.size
+  claim every section, fate in fates { (result[section] is none) == (fate is :repealed) }
 
   var destinations = List<Size?>.filled(fates.size, none)
   for position, origin in origins {
@@ -175,42 +236,70 @@ type Plan {
   replacements: Map<Size, Wording> = Map(),
 }
 
+fn Plan.new(outline: Outline, steps: [Step]) -> Plan {
+  claim result.fates == fates_of(outline, steps)
+  claim every section: Size {
+    is_worded_by(steps, section, result.replacements.get(section))
+  }
+
+  var plan = Plan { outline, fates: fates_of(outline, steps) }
+  for done, step in steps {
+    invariant every section: Size {
+      is_worded_by(steps[..done], section, plan.replacements.get(section))
+    }
+
+    match step.action {
+      :insert(section, spot) => plan.arrivals.get_or_insert(spot, []).push(:inserted(section))
+      :move(section, spot) => plan.arrivals.get_or_insert(spot, []).push(:moved(section))
+      :replace(section, wording) => plan.replacements[section] = wording
+      :repeal(_) => {}
+    }
+  }
+
+  plan
+}
+
 // The new code so far, in reading order.
 type Layout {
+  plan: read Plan,
   depths: List<Depth> = [],
   origins: List<Size?> = [],
   adopted: Map<Size, Wording> = Map(),
 }
   claim @depths.size == @origins.size
-
-// The spots before and after a section stay where they were, even if the section doesn't.
-fn Layout.add_subsections(edit self, plan: Plan, parent: Size?, depth: Depth) {
-  for section in plan.outline.subsections_of(parent) {
-    @add_arrivals(plan, :before(section), depth)
-    if plan.fates[section] is :stays { @add_old(plan, section, depth) }
-    @add_arrivals(plan, :after(section), depth)
+  claim every position, _ in @adopted { position < @origins.size }
+  claim every position, origin in @origins {
+    if origin is some(section) { @adopted.get(position) == @plan.replacements.get(section) }
   }
 
-  @add_arrivals(plan, if parent is some(section) { :into(section) } else { :end }, depth)
+// The spots before and after a section stay where they were, even if the section doesn't.
+fn Layout.add_subsections(edit self, parent: Size?, depth: Depth) {
+  for section in @plan.outline.subsections_of(parent) {
+    @add_arrivals(:before(section), depth)
+    if @plan.fates[section] is :stays { @add_old(section, depth) }
+    @add_arrivals(:after(section), depth)
+  }
+
+  @add_arrivals(if parent is some(section) { :into(section) } else { :end }, depth)
 }
 
 // allow(may-not-terminate): a section is only reached from its new parent, so the walk from the top
 // level can't enter a circle.
-fn Layout.add_arrivals(edit self, plan: Plan, spot: Spot, depth: Depth) {
-  arrivals = plan.arrivals.get(spot) else return
+fn Layout.add_arrivals(edit self, spot: Spot, depth: Depth) {
+  arrivals = @plan.arrivals.get(spot) else return
   for arrival in arrivals {
     match arrival {
       :inserted(section) => @add_new(section, depth)
-      :moved(section) => @add_old(plan, section, depth)
+      :moved(section) => @add_old(section, depth)
     }
   }
 }
 
-fn Layout.add_old(edit self, plan: Plan, section: Size, depth: Depth) {
-  if plan.replacements.get(section) is some(wording) { @adopted[@depths.size] = wording }
+fn Layout.add_old(edit self, section: Size, depth: Depth) {
+  if @plan.replacements.get(section) is some(wording) { @adopted[@depths.size] = wording }
   @depths.push(depth)
   @origins.push(section)
-  @add_subsections(plan, section, depth + 1)
+  @add_subsections(section, depth + 1)
 }
 
 fn Layout.add_new(edit self, section: NewSection, depth: Depth) {
