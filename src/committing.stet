@@ -56,6 +56,10 @@ data Approval is Json { revision: Int }
 // The new code is built before the change, so that other writers needn't wait for that. Sending the
 // same commit again changes nothing, and gets the same result.
 fn commit(chief: Staff<Text>, request: Request, id: Str, approval: Approval) -> Response {
+  claim before enact(state, meeting_id, _, _) {
+    meeting_id == id and state.meetings.row(id)?.revision == approval.revision
+  }
+
   prepared = database.read(request, state => {
     if is_committed(state, id, approval) { none } else { some(prepare(state, id)) }
   })
@@ -80,9 +84,19 @@ type Source = stored(Int) | fresh(Wording)
 data Line { depth: Depth, source: Source, origin: Size? }
 
 // What a commit saves: the new edition's sections, and which rulings and answers went into them.
-data Enactment { lines: List<Line>, rulings: Set<Int>, questions: Set<Text> }
+data Enactment {
+  meeting: Text,
+  revision: Int,
+  lines: List<Line>,
+  rulings: Set<Int>,
+  questions: Set<Text>,
+}
 
 fn prepare(state: State, id: Str) -> Enactment {
+  claim if succeeds {
+    result.meeting == id and state.meetings.row(id)?.revision == result.revision
+  }
+
   meeting = state.meeting_in_progress(id)
   so_far = progress_of(state, id, meeting)
   draft = finished_draft(so_far)
@@ -100,6 +114,8 @@ fn prepare(state: State, id: Str) -> Enactment {
 
   ruling_keys = state.rulings.all().under(id).keys()
   Enactment {
+    meeting: id,
+    revision: meeting.revision,
     lines,
     rulings: Set.of(so_far.agenda.followed.map(index => ruling_keys[index].1)),
     questions: Set.of(draft.questions.map(question => question.id)),
@@ -120,7 +136,14 @@ fn finished_draft(so_far: Progress) -> read Draft {
 }
 
 fn enact(edit state: State, id: Str, enactment: Enactment, tx: Tx) {
+  // It was prepared from this meeting as it stands.
+  claim if succeeds {
+    enactment.meeting == id and (old state).meetings.row(id)?.revision == enactment.revision
+  }
+
   var meeting = state.meeting_in_progress(id), entries = List<Entry>()
+  if enactment.meeting != id or enactment.revision != meeting.revision { fail stale() }
+
   for Line { depth, source, origin } in enactment.lines {
     wording = match source {
       :stored(key) => key

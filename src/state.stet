@@ -117,6 +117,26 @@ fn is_revised(before: State, after: State, id: Str) -> Bool {
   later.commit is not none or later.revision > earlier.revision
 }
 
+// Returns whether the change committed this meeting at the revision that it had, and whether that
+// made the one new edition, from the one that was in force.
+fn is_enacted(before: State, after: State, id: Str) -> Bool {
+  (earlier, later) =
+    (before.meetings.get(id) else return false, after.meetings.get(id) else return false)
+  earlier.commit is none
+    and later.revision == earlier.revision
+    and later.commit?.edition == after.current_edition()
+    and after.current_edition() - 1 == before.current_edition()
+}
+
+// The rule on exemptions only looks at the open meeting, so there mustn't be another in progress.
+spec fn State.has_one_meeting_in_progress(self) -> Bool {
+  every id: Text {
+    if @meetings.row(id) is some(meeting) and meeting.commit is none { @open_meeting == some(id) }
+  }
+}
+
+pub proof fn starts_with_no_meeting() { claim State {}.has_one_meeting_in_progress() }
+
 pub State is saved_state.Stored {
   keeps_members = true
 
@@ -138,6 +158,39 @@ pub State is saved_state.Stored {
     kept_commits_stay = tx.keeps_rule("a committed meeting never changes", commits_stay)
     proved require kept_commits_stay
 
+    // Otherwise one revision could stand for two drafts.
+    moves_on = meetings.all_changes(before.meetings, (_, earlier, later) => match (earlier, later) {
+      (some(was), some(now)) => now.edition == was.edition and now.revision >= was.revision
+      else => true
+    })
+
+    kept_moves_on =
+      tx.keeps_rule("a meeting keeps its edition, and its revision never goes back", moves_on)
+    proved require kept_moves_on
+
+    commits_enact = meetings.all_changes(before.meetings, (id, _, later) => {
+      later?.commit is none or is_enacted(before, after, id)
+    })
+
+    kept_commits_enact =
+      tx.keeps_rule("a commit adds one edition, and keeps its revision", commits_enact)
+    proved require kept_commits_enact
+
+    editions_enacted = editions.all_changes(before.editions, (_, _, _) => {
+      before.meetings.size() == 0
+        or (before.open_meeting is some(id) and is_enacted(before, after, id))
+    })
+
+    // This is proved too, at the end, since it rests on there being one meeting in progress.
+    tx.guard_rule("once there's a meeting, only a commit adds an edition", editions_enacted)
+
+    chief_rules = rulings.all_changes(
+      before.rulings,
+      (_, _, ruling) => ruling is none or tx.role >= chief_role,
+    ) and exemptions.all_changes(before.exemptions, (_, _, _) => tx.role >= chief_role)
+
+    tx.guard_rule("only the chief clerk makes a ruling or an exemption", chief_rules)
+
     cites_current = open_meeting is none
       or (open_meeting is some(id) and meetings.get(id)?.edition == after.current_edition())
 
@@ -155,5 +208,11 @@ pub State is saved_state.Stored {
 
     kept_is_counted = tx.keeps_rule("a meeting's papers change only in a new revision", is_counted)
     proved require kept_is_counted
+
+    if not tx.skips_proof {
+      proved require if before.has_one_meeting_in_progress() {
+        after.has_one_meeting_in_progress() and editions_enacted
+      }
+    }
   }
 }
