@@ -92,9 +92,44 @@ data Enactment {
   questions: Set<Text>,
 }
 
+spec fn Source.wording_in(self, state: State) -> Wording? {
+  match self {
+    :stored(key) => state.wordings.row(key)
+    :fresh(wording) => wording
+  }
+}
+
+// Whether the lines have the draft's sections, word for word.
+spec fn spell_out(state: State, lines: [Line], draft: Draft) -> Bool {
+  lines.size == draft.origins.size and every position, line in lines {
+    line.origin == draft.origins[position]
+      and some(line.depth) == draft.code.outline.depths.get(position)
+      and line.source.wording_in(state) == draft.code.wordings.get(position)
+  }
+}
+
+// Whether the entries are the lines, with each fresh wording stored.
+spec fn are_saved(state: State, lines: [Line], entries: [Entry]) -> Bool {
+  entries.size == lines.size and every position, entry in entries {
+    Line { depth, source, origin } = lines[position]
+    entry.depth == depth and entry.origin == origin and match source {
+      :stored(key) => entry.wording == key
+      :fresh(wording) => state.wordings.row(entry.wording) == some(wording)
+    }
+  }
+}
+
 fn prepare(state: State, id: Str) -> Enactment {
   claim if succeeds {
     result.meeting == id and state.meetings.row(id)?.revision == result.revision
+  }
+
+  // It's the meeting's draft, with nothing left to resolve.
+  claim if succeeds {
+    state.meetings.row(id) is some(meeting)
+      and progress_of(state, id, meeting).draft is some(draft)
+      and (every question in draft.questions { question.answer is not none })
+      and spell_out(state, result.lines, draft)
   }
 
   meeting = state.meeting_in_progress(id)
@@ -141,10 +176,19 @@ fn enact(edit state: State, id: Str, enactment: Enactment, tx: Tx) {
     enactment.meeting == id and (old state).meetings.row(id)?.revision == enactment.revision
   }
 
+  // The meeting's edition is then the one that was prepared.
+  claim if succeeds {
+    state.meetings.row(id)?.commit is some(done)
+      and state.editions.row(done.edition) is some(edition)
+      and are_saved(state, enactment.lines, edition.entries)
+  }
+
   var meeting = state.meeting_in_progress(id), entries = List<Entry>()
   if enactment.meeting != id or enactment.revision != meeting.revision { fail stale() }
 
-  for Line { depth, source, origin } in enactment.lines {
+  for done, Line { depth, source, origin } in enactment.lines {
+    invariant are_saved(state, enactment.lines[..done], entries)
+
     wording = match source {
       :stored(key) => key
       :fresh(new_wording) => state.add_wording(new_wording)

@@ -40,6 +40,8 @@ pub data Progress { before: Code, agenda: Agenda, draft: Draft? }
 
 pub fn progress_of(state: State, id: Str, meeting: Meeting) -> Progress {
   claim (result.draft is none) == (result.agenda.clashes.size > 0)
+  claim state.editions.row(meeting.edition) is some(edition)
+    and identical(result.before, state.code_of(edition))
 
   before = state.code_of(state.edition_cited_by(meeting))
   agenda = agenda_of(state, id, before.outline)

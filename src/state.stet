@@ -57,6 +57,13 @@ pub const database = saved_state.Database<State>.new()
 pub fn State.current_edition(self) -> Int { @editions.size() }
 
 pub fn State.code_of(self, edition: Edition) -> Code {
+  claim result.wordings.size == edition.entries.size
+    and result.outline.size() == edition.entries.size
+  claim every position, entry in edition.entries {
+    result.outline.depths[position] == entry.depth
+      and some(result.wordings[position]) == @wordings.row(entry.wording)
+  }
+
   wordings = edition.entries.map(entry => {
     @wordings.get(entry.wording) else panic("an edition's wordings are never removed")
   })
