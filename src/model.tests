@@ -1,156 +1,340 @@
 // Runs generated meetings through the real code, and compares the draft with a slow model that's
 // written from the spec. The model calls none of the real code. It follows each section by its
-// heading, which is its old number.
-import ./code { Code, Wording }
+// heading, which no other section has.
+import ./code { Code, Section, Wording }
 import ./drafts { Draft }
 import ./exemptions { Exemptions }
-import ./helpers { insert, move, outline_of, repeal, reword }
-import ./ordinances { Instruction, Place, Step, steps_of }
+import ./helpers { move, outline_of, repeal }
+import ./ordinances { Insert, Instruction, NewSection, Place, Replace, Step, steps_of }
 import ./rulings { Kept, Ruling }
 
-const old_numbers: List<Text> = ["1", "2", "2.1", "2.2", "2.2.1", "2.3", "3", "4", "4.1", "5", "6"]
-
-type Pick = Int where 0 <= it < 11
+// A section's position in the old code.
+type Pick = Int where 0 <= it < 40
 type Where = before(Pick) | after(Pick) | into(Pick) | end
-type Order = add(Where) | drop(Pick) | shift(Pick, Where) | amend(Pick)
+
+// `add_pair` inserts a section with a subsection.
+type Order = add(Where) | add_pair(Where) | drop(Pick) | shift(Pick, Where) | amend(Pick)
 type Orders = List<Order> where it.size <= 4
 
-fn place_of(at: Where) -> Place {
-  match at {
-    :before(pick) => :before(old_numbers[pick])
-    :after(pick) => :after(old_numbers[pick])
-    :into(pick) => :into(old_numbers[pick])
+// A drawn pick may be past the end of the code, so these wrap it around.
+fn Where.within(self, size: Size) -> Where {
+  match self {
+    :before(pick) => :before(pick % size)
+    :after(pick) => :after(pick % size)
+    :into(pick) => :into(pick % size)
     :end => :end
   }
 }
 
-fn instruction_of(order: Order) -> Instruction {
-  match order {
-    :add(at) => insert(place_of(at))
-    :drop(pick) => repeal(old_numbers[pick])
-    :shift(pick, at) => move(old_numbers[pick], place_of(at))
-    :amend(pick) => :replace(ordinances.Replace {
-      section: old_numbers[pick],
-      heading: old_numbers[pick],
-      text: "Amended.",
+fn Order.within(self, size: Size) -> Order {
+  match self {
+    :add(at) => :add(at.within(size))
+    :add_pair(at) => :add_pair(at.within(size))
+    :drop(pick) => :drop(pick % size)
+    :shift(pick, at) => :shift(pick % size, at.within(size))
+    :amend(pick) => :amend(pick % size)
+  }
+}
+
+// One section, a part of one, or a range, in a reference.
+type Member = whole(Pick) | part(Pick) | range(Pick, Pick)
+data Reference { style: u8, members: List<Member> } where 1 <= @members.size <= 3
+type References = List<Reference> where it.size <= 3
+
+table Style | one: Str   | several: Str | link: Str   | last_joiner: Str {
+  plain     | "section " | "sections "  | " through " | " and "
+  serial    | "Section " | "Sections "  | " to "      | ", and "
+  capitals  | "SECTION " | "SECTIONS "  | " THRU "    | " OR "
+  signs     | "§"        | "§§"         | "–"         | ", "
+  short     | "Sec. "    | "Secs. "     | " through " | " or "
+}
+
+// Each passage has its own `offset`, so that they cite different sections.
+fn passage_of(references: [Reference], numbers: [Text], offset: Size) -> Text {
+  references.map(reference => line_of(reference, numbers, offset)).join("\n")
+}
+
+fn line_of(reference: Reference, numbers: [Text], offset: Size) -> Text {
+  style = Style.all[Int(reference.style) % Style.all.size]
+  var words = ""
+  for index, member in reference.members {
+    if index > 0 {
+      words.add(if index < reference.members.size - 1 { ", " } else { style.last_joiner })
+    }
+
+    words.add(match member {
+      :whole(pick) => numbers[(pick + offset) % numbers.size]
+      :part(pick) => "{numbers[(pick + offset) % numbers.size]}(a)"
+      :range(one, other) => {
+        ends = [(one + offset) % numbers.size, (other + offset) % numbers.size].sorted()
+        "{numbers[ends[0]]}{style.link}{numbers[ends[1]]}"
+      }
     })
   }
+
+  is_one = reference.members is [:whole(_) | :part(_)]
+  "Pay $3 under {if is_one { style.one } else { style.several }}{words}!"
 }
 
-// Each section cites every section and range that starts at it, one to a line.
-fn old_text(first: Int) -> Text {
-  var lines: List<Text> = ["Pay $3 under section {old_numbers[first]}!"]
-  for last in first + 1..old_numbers.size {
-    lines.push("Pay $3 under sections {old_numbers[first]} through {old_numbers[last]}!")
+// Each step goes one level down, or back up to any level.
+type Shape = List<u8> where it.size <= 11
+
+fn town_of(shape: Shape, references: [Reference]) -> List<Section> {
+  var ordinals: List<Int> = [1], numbers: List<Text> = ["1"]
+  for step in shape {
+    depth = Int(step) % (ordinals.size + 1)
+    ordinals = ordinals[..depth] + [(ordinals.get(depth) else 0) + 1]
+    numbers.push(dotted(ordinals))
   }
 
-  lines.join("\n")
+  List.filled_by(numbers.size, at => Section {
+    number: numbers[at],
+    heading: numbers[at],
+    text: passage_of(references, numbers, at),
+  })
 }
 
-fn parent_of(pick: Int) -> Int? {
-  (parent, rest) = old_numbers[pick].cut_last('.')
-  if rest is none { none } else { old_numbers.find(parent) }
+fn dotted(ordinals: [Int]) -> Text { ordinals.map(ordinal => "{ordinal}").join(".") }
+
+// Each section cites every section and range that starts at it, one to a line.
+fn town_with_every_range() -> List<Section> {
+  numbers: List<Text> = ["1", "2", "2.1", "2.2", "2.2.1", "2.3", "3", "4", "4.1", "5", "6"]
+  List.filled_by(numbers.size, first => {
+    var lines: List<Text> = ["Pay $3 under section {numbers[first]}!"]
+    for last in first + 1..numbers.size {
+      lines.push("Pay $3 under sections {numbers[first]} through {numbers[last]}!")
+    }
+
+    Section { number: numbers[first], heading: numbers[first], text: lines.join("\n") }
+  })
+}
+
+// Two ordinances, and the references in the wording that they adopt.
+data Meeting { a: Orders, b: Orders, references: References = [], prefers_first: Bool = true }
+
+// An instruction of the meeting. `wording` is for the section that it inserts or replaces.
+data Act { id: Text, ordinance: Text, order: Order, wording: Wording }
+
+// The code before a meeting, and the instructions that stand.
+type Model { sections: List<Section>, numbers: List<Text>, acts: List<Act> = [] }
+
+fn Model.new(sections: [Section], meeting: Meeting, title: Str) -> Model {
+  var model = Model { sections, numbers: sections.map(section => section.number) }
+  for (ordinance, orders) in [("a", meeting.a), ("b", meeting.b)] {
+    for index, drawn in orders {
+      (id, order) = ("{ordinance}#{index + 1}", drawn.within(sections.size))
+      heading: Text = if order is :amend(pick) { sections[pick].heading } else { "{title} {id}" }
+      text = "By {id}.\n{passage_of(meeting.references, model.numbers, model.acts.size)}"
+      model.acts.push(Act { id, ordinance, order, wording: Wording { heading, text } })
+    }
+  }
+
+  model
+}
+
+fn Model.place_of(self, at: Where) -> Place {
+  match at {
+    :before(pick) => :before(@numbers[pick])
+    :after(pick) => :after(@numbers[pick])
+    :into(pick) => :into(@numbers[pick])
+    :end => :end
+  }
+}
+
+fn Model.instruction_of(self, act: Act) -> Instruction {
+  Wording { heading, text } = act.wording
+  match act.order {
+    :add(at) => :insert(Insert { at: @place_of(at), section: NewSection { heading, text } })
+    :add_pair(at) => :insert(Insert {
+      at: @place_of(at),
+      section: NewSection {
+        heading,
+        subsections: [NewSection { heading: "Under {heading}", text }],
+      },
+    })
+    :drop(pick) => repeal(@numbers[pick])
+    :shift(pick, at) => move(@numbers[pick], @place_of(at))
+    :amend(pick) => :replace(Replace { section: @numbers[pick], heading, text })
+  }
+}
+
+fn Model.parent_of(self, pick: Int) -> Int? {
+  (parent, rest) = @numbers[pick].cut_last('.')
+  if rest is none { none } else { @numbers.find(parent) }
 }
 
 // The model gives each section a path of sort keys, and a repealed section none.
 type Key = List<(Int, Int, Int)>
 
-fn key_of(orders: [Order], pick: Int) -> Key? {
-  if orders.any(order => order is :drop(dropped) and dropped == pick) { return none }
-  for turn, order in orders {
-    if order is :shift(shifted, at) and shifted == pick { return key_at(orders, at, turn) }
+fn Model.key_of(self, pick: Int) -> Key? {
+  if @acts.any(act => act.order is :drop(dropped) and dropped == pick) { return none }
+  for turn, act in @acts {
+    if act.order is :shift(shifted, at) and shifted == pick { return @key_at(at, turn) }
   }
 
-  key_under(orders, parent_of(pick), (pick, 1, 0))
+  @key_under(@parent_of(pick), (pick, 1, 0))
 }
 
-fn key_at(orders: [Order], at: Where, turn: Int) -> Key? {
+fn Model.key_at(self, at: Where, turn: Int) -> Key? {
   match at {
-    :before(pick) => key_under(orders, parent_of(pick), (pick, 0, turn))
-    :after(pick) => key_under(orders, parent_of(pick), (pick, 2, turn))
-    :into(pick) => key_under(orders, pick, (99, 0, turn))
-    :end => key_under(orders, none, (99, 0, turn))
+    :before(pick) => @key_under(@parent_of(pick), (pick, 0, turn))
+    :after(pick) => @key_under(@parent_of(pick), (pick, 2, turn))
+    :into(pick) => @key_under(pick, (99, 0, turn))
+    :end => @key_under(none, (99, 0, turn))
   }
 }
 
-fn key_under(orders: [Order], parent: Int?, part: (Int, Int, Int)) -> Key? {
-  var key: Key = if parent is some(pick) { try key_of(orders, pick) } else { [] }
+fn Model.key_under(self, parent: Int?, part: (Int, Int, Int)) -> Key? {
+  var key: Key = if parent is some(pick) { try @key_of(pick) } else { [] }
   key.push(part)
   key
 }
 
-// Returns each new section's number and heading, in order.
-fn expected_sections(orders: [Order]) -> List<(Text, Text)> {
-  var keyed = List<(Key, Text)>()
-  for pick, number in old_numbers {
-    if key_of(orders, pick) is some(key) { keyed.push((key, number)) }
-  }
-
-  for turn, order in orders {
-    if order is :add(at) {
-      keyed.push((key_at(orders, at, turn) else panic("it's lost"), ""))
+// Returns the new sections in order, with their references still in the old numbering.
+fn Model.expected_sections(self) -> List<Section> {
+  var keyed = List<(Key, Wording)>()
+  for pick, Section { heading, text, .. } in @sections {
+    amendment = @acts.first_where(act => act.order == :amend(pick))
+    if @key_of(pick) is some(key) {
+      keyed.push((key, amendment?.wording else Wording { heading, text }))
     }
   }
 
-  keyed.sort()
-  keyed.map(((key, heading)) => {
+  for turn, Act { order, wording, .. } in @acts {
+    if order is :amend(pick) | :shift(pick, _) { expect @key_of(pick) is not none }
+    if order is :add(at) {
+      keyed.push((@key_at(at, turn) else panic("it's lost"), wording))
+    }
+
+    if order is :add_pair(at) {
+      key = @key_at(at, turn) else panic("it's lost")
+      keyed.push((key, Wording { ..wording, text: "" }))
+      keyed.push((key + [(0, 0, 0)], Wording { ..wording, heading: "Under {wording.heading}" }))
+    }
+  }
+
+  keyed.sort_by(((key, _)) => key)
+  keyed.map(((key, Wording { heading, text })) => {
     ordinals = List.filled_by(key.size, level => keyed.count(((other, _)) => {
       other.size == level + 1 and other[..level] == key[..level] and other[level] <= key[level]
     }))
 
-    (ordinals.map(ordinal => "{ordinal}").join("."), heading)
+    Section { number: dotted(ordinals), heading, text }
   })
 }
 
-// Reads a line as a person would, and returns the numbers of all the sections that it takes in.
-fn cited_by(line: Str, numbers: [Text]) -> List<Text> {
-  expect line.starts_with("Pay $3 under section") and line.ends_with("!")
-  var cited = List<Text>()
-  for item in line[..line.size - 1].replace(" and ", ",").split(',') {
-    ends = item.words().filter(word => word[0].is_digit())
-    from = numbers.find(ends[0]) else panic("{line} cites no section")
-    last = ends[ends.size - 1]
-    to = numbers.find_last_where(number => number == last or number.starts_with("{last}."))
-    cited.extend(numbers[from..(to else panic("{line} cites no section")) + 1])
-  }
+// A member of a reference, as a person reads it. One section is a range from itself to itself.
+data Cited { first: Text, last: Text, is_part: Bool }
 
-  cited
+const reference_words: List<Text> = [
+  "section", "sections", "sec.", "secs.", "through", "to", "thru",
+]
+
+fn words_of(line: Str) -> Str {
+  line.strip_prefix("Pay $3 under ")?.strip_suffix("!") else panic("{line} has other words")
 }
 
-fn check_references(draft: Draft, orders: [Order], first: Int, position: Int) {
-  (numbers, wordings) = (draft.code.outline.numbers, draft.code.wordings)
-  (old_lines, new_lines) =
-    (old_text(first).lines().map(line => copy line), wordings[position].text.lines())
-  expect old_lines.size == new_lines.size
-  for index, old_line in old_lines {
-    was = cited_by(old_line, old_numbers)
-    if draft.questions.any(question => old_line.ends_with(" {question.words}!")) {
-      expect new_lines[index] == old_line
+fn members_of(line: Str) -> List<Cited> {
+  spaced = words_of(line).lower_ascii().replace("§", "").replace("–", " ").replace(", and ", ",")
+  spaced.replace(" and ", ",").replace(" or ", ",").split(',').map(member => {
+    ends = member.words().filter(word => not reference_words.has(word))
+    (first, last) = (ends[0].trim_suffix("(a)"), ends[ends.size - 1].trim_suffix("(a)"))
+    expect ends.size <= 2
+    Cited { first, last, is_part: ends[0] != first }
+  })
+}
 
-      // No clerk is needed while nothing is repealed or changes level, in a range of one level.
-      is_simple = not orders.any(order => order is :drop(_) or changes_parent(order))
-      expect not (is_simple and parent_of(first) == parent_of(first + index))
-      continue
-    }
+fn is_within(number: Str, outer: Str) -> Bool { number == outer or number.starts_with("{outer}.") }
 
-    now = cited_by(new_lines[index], numbers)
-    headings = now.map(number => wordings[numbers.find(number) else panic("it's gone")].heading)
-    expect Set.of(headings.filter(heading => heading != "")) == Set.of(was)
-    for at, number in now {
-      if headings[at] == "" {
-        expect now.has(number.cut_last('.').0) and number.contains(".")
+// Returns all the sections that the members take in.
+fn cited_by(members: [Cited], sections: [Section]) -> List<Section> {
+  members.flat_map(member => {
+    from = position_in(sections, member.first)
+    expect from <= position_in(sections, member.last)
+    to = sections.find_last_where(section => is_within(section.number, member.last))
+    copy sections[from..(to else panic("it has a position")) + 1]
+  })
+}
+
+fn position_in(sections: [Section], number: Str) -> Size {
+  sections.find_where(section => section.number == number) else panic("there's no {number}")
+}
+
+fn headings_of(sections: [Section]) -> Set<Text> {
+  Set.of(sections.map(section => section.heading))
+}
+
+fn parent_number(number: Str) -> Str {
+  (parent, rest) = number.cut_last('.')
+  if rest is none { "" } else { parent }
+}
+
+// Returns the heading of each section of which just a part is cited.
+fn parts_in(members: [Cited], sections: [Section]) -> List<Text> {
+  members
+    .filter(member => member.is_part)
+    .map(member => sections[position_in(sections, member.first)].heading)
+}
+
+fn Model.is_old(self, section: Section) -> Bool {
+  @sections.any(earlier => earlier.heading == section.heading)
+}
+
+fn Model.check_same_provisions(self, old_line: Str, new_line: Str, after: [Section]) {
+  (was, now) = (members_of(old_line), members_of(new_line))
+  cited = cited_by(now, after)
+  expect headings_of(cited.filter(section => @is_old(section)))
+    == headings_of(cited_by(was, @sections))
+  expect parts_in(now, after) == parts_in(was, @sections)
+  for section in cited {
+    expect @is_old(section) or cited.any(other => other.number == parent_number(section.number))
+  }
+}
+
+// No clerk is needed if each range keeps to one level, and the sections on that level still hold
+// just the old sections that they did.
+fn Model.is_simple(self, line: Str, after: [Section]) -> Bool {
+  var outermost = List<Section>()
+  for member in members_of(line) {
+    level = parent_number(member.first)
+    if parent_number(member.last) != level { return false }
+    outermost.append(cited_by([member], @sections).filter(it => parent_number(it.number) == level))
+  }
+
+  moved = after.filter(section => headings_of(outermost).has(section.heading))
+  held = after.filter(section => moved.any(outer => is_within(section.number, outer.number)))
+  headings_of(held.filter(section => @is_old(section)))
+    == headings_of(cited_by(members_of(line), @sections))
+}
+
+// Each reference is asked about and keeps its words, or else points to the same provisions.
+fn Model.check_draft(self, draft: Draft) {
+  (expected, after) = (@expected_sections(), draft.code.sections())
+  expect after.map(section => (section.number, section.heading))
+    == expected.map(section => (section.number, section.heading))
+
+  var asked = List<(Text, Text)>(), rewritten = List<(Text, Text, Text)>()
+  for position, Section { number, text, .. } in expected {
+    new_lines = after[position].text.split('\n').list()
+    expect text.split('\n').count() == new_lines.size
+    for index, old_line in text.split('\n').list() {
+      new_line = new_lines[index]
+      if not old_line.starts_with("Pay") {
+        expect new_line == old_line
+      } else if draft.questions.any(question => question.words == words_of(old_line)) {
+        expect new_line == old_line and not @is_simple(old_line, after)
+        asked.push((number, words_of(old_line)))
+      } else {
+        @check_same_provisions(old_line, new_line, after)
+        if new_line != old_line {
+          rewritten.push((number, words_of(old_line), words_of(new_line)))
+        }
       }
     }
   }
-}
 
-fn changes_parent(order: Order) -> Bool {
-  :shift(pick, at) = order else return false
-  match at {
-    :before(other) | :after(other) => parent_of(other) != parent_of(pick)
-    :into(other) => parent_of(pick) != other
-    :end => parent_of(pick) is not none
-  }
+  expect draft.questions.map(question => (question.section, question.words)) == asked
+  expect draft.rewrites.map(rewrite => (rewrite.section, rewrite.was, rewrite.now)) == rewritten
 }
 
 // Rules on each clash, by keeping all of its steps where that's allowed and otherwise just one.
@@ -167,43 +351,46 @@ fn settled(before: Code, adopted: [Step], prefers_first: Bool) -> List<Step> {
   }
 }
 
-fn check_meeting(a: [Order], b: [Order], prefers_first: Bool) {
-  wordings =
-    List.filled_by(old_numbers.size, at => Wording { heading: old_numbers[at], text: old_text(at) })
-  before = Code { outline: outline_of(old_numbers.join(" ")), wordings }
-  adopted = steps_of("a", a.map(order => instruction_of(order)), before.outline)
-    + steps_of("b", b.map(order => instruction_of(order)), before.outline)
-
-  steps = settled(before, adopted, prefers_first)
-  orders = steps.map(step => (a + b)[adopted.find(step) else panic("it wasn't adopted")])
-  draft = drafts.build(before, steps, Map(), Exemptions([]))
-  sections = draft.code.sections()
-  expect sections.map(section => (section.number, section.heading)) == expected_sections(orders)
-
-  for order in orders {
-    if order is :amend(pick) | :shift(pick, _) { expect key_of(orders, pick) is not none }
-  }
-
-  for position, section in sections {
-    if old_numbers.find(section.heading) is some(pick) {
-      if orders.any(order => order is :amend(amended) and amended == pick) {
-        expect section.text == "Amended."
-      } else {
-        check_references(draft, orders, pick, position)
-      }
-    } else {
-      expect section.text == "New."
-    }
+fn code_of(sections: [Section]) -> Code {
+  Code {
+    outline: outline_of(sections.map(section => section.number).join(" ")),
+    wordings: sections.map(section => Wording { heading: section.heading, text: section.text }),
   }
 }
 
-test "a meeting's draft agrees with the model" (a: Orders, b: Orders, prefers_first: Bool) {
-  check_meeting(a, b, prefers_first)
+fn Model.steps_in(self, before: Code) -> List<Step> {
+  ["a", "b"].flat_map(ordinance => {
+    acts = @acts.filter(act => act.ordinance == ordinance)
+    steps_of(ordinance, acts.map(act => @instruction_of(act)), before.outline)
+  })
+}
+
+fn check_meeting(sections: [Section], meeting: Meeting) {
+  var model = Model(sections, meeting, "New")
+  before = code_of(sections)
+  steps = settled(before, model.steps_in(before), meeting.prefers_first)
+  model.acts = steps.map(step => {
+    model.acts.first_where(act => act.id == step.id) else panic("it wasn't adopted")
+  })
+
+  model.check_draft(drafts.build(before, steps, Map(), Exemptions([])))
+}
+
+test "a meeting's draft agrees with the model" (meeting: Meeting) {
+  check_meeting(town_with_every_range(), meeting)
+}
+
+test "it does so for any outline, and any form of reference" (
+  shape: Shape,
+  references: References,
+  meeting: Meeting,
+) {
+  check_meeting(town_of(shape, references), meeting)
 }
 
 test "every single move or insertion agrees with the model" {
   (pick, other) = (each(0..11), each(0..11))
   at: Where = each(Where.before(other), :after(other), :into(other))
-  check_meeting([:shift(pick, at)], [], true)
-  check_meeting([:add(at)], [:drop(pick)], true)
+  check_meeting(town_with_every_range(), Meeting { a: [:shift(pick, at)], b: [] })
+  check_meeting(town_with_every_range(), Meeting { a: [:add(at)], b: [:drop(pick)] })
 }
