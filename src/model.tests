@@ -2,7 +2,7 @@
 // written from the spec. The model calls none of the real code. It follows each section by its
 // heading, which no other section has.
 import ./code { Code, Section, Wording }
-import ./drafts { Draft }
+import ./drafts { Answers, Draft }
 import ./exemptions { Exemptions }
 import ./helpers { move, outline_of, repeal }
 import ./ordinances { Insert, Instruction, NewSection, Place, Replace, Step, steps_of }
@@ -109,8 +109,15 @@ fn town_with_every_range() -> List<Section> {
   })
 }
 
-// Two ordinances, and the references in the wording that they adopt.
-data Meeting { a: Orders, b: Orders, references: References = [], prefers_first: Bool = true }
+// Two ordinances, and the references in the wording that they adopt. Each of `answered` picks a
+// question to answer ahead of the rest.
+data Meeting {
+  a: Orders,
+  b: Orders,
+  references: References = [],
+  prefers_first: Bool = true,
+  answered: List<u8> = [],
+}
 
 // An instruction of the meeting. `wording` is for the section that it inserts or replaces.
 data Act { id: Text, ordinance: Text, order: Order, wording: Wording }
@@ -307,13 +314,16 @@ fn Model.is_simple(self, line: Str, after: [Section]) -> Bool {
     == headings_of(cited_by(members_of(line), @sections))
 }
 
+// Where a question's reference is in the new code.
+data Asked { position: Size, line: Size }
+
 // Each reference is asked about and keeps its words, or else points to the same provisions.
-fn Model.check_draft(self, draft: Draft) {
+fn Model.check_draft(self, draft: Draft) -> List<Asked> {
   (expected, after) = (@expected_sections(), draft.code.sections())
   expect after.map(section => (section.number, section.heading))
     == expected.map(section => (section.number, section.heading))
 
-  var asked = List<(Text, Text)>(), rewritten = List<(Text, Text, Text)>()
+  var asked = List<Asked>(), rewritten = List<(Text, Text, Text)>()
   for position, Section { number, text, .. } in expected {
     new_lines = after[position].text.split('\n').list()
     expect text.split('\n').count() == new_lines.size
@@ -323,7 +333,9 @@ fn Model.check_draft(self, draft: Draft) {
         expect new_line == old_line
       } else if draft.questions.any(question => question.words == words_of(old_line)) {
         expect new_line == old_line and not @is_simple(old_line, after)
-        asked.push((number, words_of(old_line)))
+        question = draft.questions[asked.size]
+        expect question.section == number and question.words == words_of(old_line)
+        asked.push(Asked { position, line: index })
       } else {
         @check_same_provisions(old_line, new_line, after)
         if new_line != old_line {
@@ -333,8 +345,9 @@ fn Model.check_draft(self, draft: Draft) {
     }
   }
 
-  expect draft.questions.map(question => (question.section, question.words)) == asked
+  expect draft.questions.size == asked.size
   expect draft.rewrites.map(rewrite => (rewrite.section, rewrite.was, rewrite.now)) == rewritten
+  asked
 }
 
 // Rules on each clash, by keeping all of its steps where that's allowed and otherwise just one.
@@ -365,32 +378,65 @@ fn Model.steps_in(self, before: Code) -> List<Step> {
   })
 }
 
-fn check_meeting(sections: [Section], meeting: Meeting) {
-  var model = Model(sections, meeting, "New")
+// Answers the questions with these indexes, each by citing some section of the new code. Returns
+// the answers, and the code that they should make.
+fn answering(draft: Draft, asked: [Asked], chosen: Set<Int>) -> (Answers, List<Section>) {
+  var answers: Answers = Map(), sections = draft.code.sections()
+  for index in chosen {
+    (question, Asked { position, line }) = (draft.questions[index], asked[index])
+    words = "section {sections[index % sections.size].number}"
+    answers[(question.id, question.words)] = words
+
+    var lines = sections[position].text.split('\n').map(earlier => copy earlier)
+    lines[line] = "Pay $3 under {words}!"
+    sections[position].text = lines.join("\n")
+  }
+
+  (answers, sections)
+}
+
+// Returns the code that the meeting makes, once every question has an answer.
+fn check_meeting(sections: [Section], meeting: Meeting, title: Str = "March") -> List<Section> {
+  var model = Model(sections, meeting, title)
   before = code_of(sections)
   steps = settled(before, model.steps_in(before), meeting.prefers_first)
   model.acts = steps.map(step => {
     model.acts.first_where(act => act.id == step.id) else panic("it wasn't adopted")
   })
 
-  model.check_draft(drafts.build(before, steps, Map(), Exemptions([])))
+  draft = drafts.build(before, steps, Map(), Exemptions([]))
+  asked = model.check_draft(draft)
+  if asked.is_empty() { return draft.code.sections() }
+
+  var after = List<Section>()
+  first_few = Set.of(meeting.answered.map(pick => Int(pick) % asked.size))
+  for chosen in [first_few, Set.of(List.filled_by(asked.size, index => Int(index)))] {
+    (answers, expected) = answering(draft, asked, chosen)
+    answered = drafts.build(before, steps, answers, Exemptions([]))
+    after = answered.code.sections()
+    expect after == expected and answered.is_complete() == (chosen.size == asked.size)
+  }
+
+  after
 }
 
 test "a meeting's draft agrees with the model" (meeting: Meeting) {
-  check_meeting(town_with_every_range(), meeting)
+  _ = check_meeting(town_with_every_range(), meeting)
 }
 
-test "it does so for any outline, and any form of reference" (
+test "it does so for any outline and form of reference, and in the meeting after" (
   shape: Shape,
   references: References,
-  meeting: Meeting,
+  march: Meeting,
+  april: Meeting,
 ) {
-  check_meeting(town_of(shape, references), meeting)
+  sections = check_meeting(town_of(shape, references), march)
+  if not sections.is_empty() { _ = check_meeting(sections, april, "April") }
 }
 
 test "every single move or insertion agrees with the model" {
   (pick, other) = (each(0..11), each(0..11))
   at: Where = each(Where.before(other), :after(other), :into(other))
-  check_meeting(town_with_every_range(), Meeting { a: [:shift(pick, at)], b: [] })
-  check_meeting(town_with_every_range(), Meeting { a: [:add(at)], b: [:drop(pick)] })
+  _ = check_meeting(town_with_every_range(), Meeting { a: [:shift(pick, at)], b: [] })
+  _ = check_meeting(town_with_every_range(), Meeting { a: [:add(at)], b: [:drop(pick)] })
 }
