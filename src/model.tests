@@ -1,6 +1,7 @@
 // Runs generated meetings through the real code, and compares the draft with a slow model that's
 // written from the spec. The model calls none of the real code. It follows each section by its
 // heading, which no other section has.
+import ./clashes { Clash }
 import ./code { Code, Section, Wording }
 import ./drafts { Answers, Draft }
 import ./exemptions { Exemptions }
@@ -109,12 +110,16 @@ fn town_with_every_range() -> List<Section> {
   })
 }
 
+// Which of a clash's instructions the chief clerk keeps, in order, and any new place for each.
+type Decision = List<(u8, Where?)> where it.size <= 4
+
 // Two ordinances, and the references in the wording that they adopt. Each of `answered` picks a
 // question to answer ahead of the rest.
 data Meeting {
   a: Orders,
   b: Orders,
   references: References = [],
+  decisions: List<Decision> = [],
   prefers_first: Bool = true,
   answered: List<u8> = [],
 }
@@ -350,17 +355,169 @@ fn Model.check_draft(self, draft: Draft) -> List<Asked> {
   asked
 }
 
-// Rules on each clash, by keeping all of its steps where that's allowed and otherwise just one.
-fn settled(before: Code, adopted: [Step], prefers_first: Bool) -> List<Step> {
-  var made = List<Ruling>()
+fn Order.place(self) -> Where? {
+  if self is :add(at) | :add_pair(at) | :shift(_, at) { at } else { none }
+}
+
+fn Order.is_beside(self, section: Int) -> Bool {
+  @place() is some(:before(pick) | :after(pick)) and pick == section
+}
+
+fn Model.parent_at(self, at: Where?) -> Int? {
+  match at {
+    some(:before(pick) | :after(pick)) => @parent_of(pick)
+    some(:into(pick)) => pick
+    some(:end) | none => none
+  }
+}
+
+fn Model.move_of(self, pick: Int) -> Where? {
+  @acts.first_where(act => act.order is :shift(shifted, _) and shifted == pick)?.order.place()
+}
+
+// Whether a repeal of `repealed` takes the section with it.
+fn Model.goes_with(self, section: Int?, repealed: Int) -> Bool {
+  pick = section else return false
+  pick == repealed or (@move_of(pick) is none and @goes_with(@parent_of(pick), repealed))
+}
+
+// These two can't both be applied.
+fn Model.conflict(self, one: Order, other: Order) -> Bool {
+  match (one, other) {
+    (:shift(pick, _), :shift(rival, _)) | (:amend(pick), :amend(rival)) => pick == rival
+    (:drop(pick), :amend(inside)) => @goes_with(inside, pick)
+    (:drop(pick), :shift(moved, _)) if moved == pick => true
+    (:drop(pick), _) => @goes_with(@parent_at(other.place()), pick)
+    else => false
+  }
+}
+
+// These two can both be applied, but only if the chief clerk lets them.
+fn Model.needs_leave(self, one: Act, other: Act) -> Bool {
+  if one.order is :shift(pick, _) and other.order.is_beside(pick) { return true }
+  one.ordinance != other.ordinance
+    and ((one.order.place() is not none and one.order.place() == other.order.place())
+      or @is_upset_by(other.order, one.order))
+}
+
+fn Model.is_upset_by(self, order: Order, repeal_order: Order) -> Bool {
+  :drop(pick) = repeal_order else return false
+  order.is_beside(pick) or (order is :shift(moved, _) and @goes_with(@parent_of(moved), pick))
+}
+
+// Each move of a circle puts its section somewhere in the next one's.
+fn Model.is_circle(self, moves: [Act]) -> Bool {
+  moves.all(act => moves.any(next => {
+    next.order is :shift(pick, _) and @goes_with(@parent_at(act.order.place()), pick)
+  }))
+}
+
+fn Model.act_named(self, id: Str) -> Act {
+  @acts.first_where(act => act.id == id) else panic("{id} doesn't stand")
+}
+
+fn Model.check_clash(self, clash: Clash) {
+  acts = clash.step_ids.map(id => @act_named(id))
+  if clash.kind is :circular {
+    expect @is_circle(acts)
+  } else if clash.kind.allows_all {
+    expect acts[1..].any(other => @needs_leave(acts[0], other))
+  } else {
+    expect acts is [one, other] and @conflict(one.order, other.order)
+  }
+}
+
+// `allowed` has the instructions that each ruling let stand together.
+fn Model.check_no_clash_is_left(self, allowed: [List<Text>]) {
+  for one in @acts {
+    for other in @acts.filter(act => act.id != one.id) {
+      expect not @conflict(one.order, other.order)
+
+      // An ordinance knows of its own repeal, and a ruling on one repeal does for a second.
+      is_own_doing = one.order is :drop(_)
+        and @acts.any(
+          act => act.ordinance == other.ordinance and @is_upset_by(other.order, act.order)
+        )
+      is_allowed =
+        allowed.any(ids => ids.has(other.id) and (ids.has(one.id) or one.order is :drop(_)))
+      expect is_own_doing or is_allowed or not @needs_leave(one, other)
+    }
+  }
+}
+
+// The instructions that a ruling keeps, each with the order that it's then to carry out.
+fn Model.kept_by(self, clash: Clash, decision: Decision) -> List<Act> {
+  var kept = List<Act>()
+  for (draw, new_place) in decision {
+    var act = @act_named(clash.step_ids[Int(draw) % clash.step_ids.size])
+    if kept.any(earlier => earlier.id == act.id) { continue }
+    if new_place is some(drawn) and edit act.order is :add(at) | :add_pair(at) | :shift(_, at) {
+      at = drawn.within(@numbers.size)
+    }
+
+    kept.push(act)
+  }
+
+  kept
+}
+
+fn Model.ruling_for(self, clash: Clash, kept: [Act], before: Code) -> Ruling {
+  Ruling {
+    clash,
+    kept: kept.map(act => {
+      is_moved = act.order != @act_named(act.id).order
+      place = if is_moved { act.order.place() } else { none }
+      Kept { step_id: act.id, spot: place.map(at => @place_of(at).spot_in(before.outline)) }
+    }),
+  }
+}
+
+fn Model.follow(edit self, clash: Clash, kept: [Act]) {
+  @acts = @acts.filter_map(act => {
+    if clash.step_ids.has(act.id) { kept.first_where(it => it.id == act.id) } else { act }
+  })
+
+  // Those that it leaves sharing a place take its order, after any others there.
+  if clash.kind is :same_place {
+    ordered = kept.filter(act => kept.count(other => other.order.place() == act.order.place()) > 1)
+    @acts = @acts.filter(act => not ordered.has(act)) + ordered
+  }
+}
+
+// Rules on each clash by the next decision. If there's none, or it wouldn't end the clash, this
+// keeps all of the clash's steps where that's allowed, and otherwise all but one.
+fn Model.settle(edit self, before: Code, meeting: Meeting) -> List<Step> {
+  adopted = @steps_in(before)
+  var made = List<Ruling>(), allowed = List<List<Text>>()
   loop {
     agenda = rulings.settle(before.outline, adopted, made)
-    clash = agenda.clashes.first() else return agenda.steps
-    ids = if prefers_first { clash.step_ids } else { clash.step_ids.reversed() }
-    count = if clash.kind.allows_all { ids.size } else { ids.size - 1 }
-    ruling = Ruling { clash, kept: ids[..count].map(step_id => Kept { step_id }) }
-    expect agenda.fault_in(before.outline, ruling) is none and made.size < 100
+    for clash in agenda.clashes { @check_clash(clash) }
+    clash = agenda.clashes.first() else {
+      @check_no_clash_is_left(allowed)
+      expect agenda.set_aside
+        == adopted.map(step => step.id).filter(id => not @acts.any(act => act.id == id))
+      return agenda.steps
+    }
+
+    ids = if meeting.prefers_first { clash.step_ids } else { clash.step_ids.reversed() }
+    var kept =
+      ids[..if clash.kind.allows_all { ids.size } else { ids.size - 1 }].map(id => @act_named(id))
+    if meeting.decisions.get(made.size) is some(decision) {
+      chosen = @kept_by(clash, decision)
+      fault = agenda.fault_in(before.outline, @ruling_for(clash, chosen, before))
+      if fault is none {
+        kept = chosen
+      } else {
+        expect fault == :still_clash and chosen.size == ids.size
+      }
+    }
+
+    ruling = @ruling_for(clash, kept, before)
+    expect agenda.fault_in(before.outline, ruling) is none
+      and made.size < meeting.decisions.size + 100
     made.push(ruling)
+    if clash.kind.allows_all { allowed.push(kept.map(act => act.id)) }
+    @follow(clash, kept)
   }
 }
 
@@ -399,11 +556,7 @@ fn answering(draft: Draft, asked: [Asked], chosen: Set<Int>) -> (Answers, List<S
 fn check_meeting(sections: [Section], meeting: Meeting, title: Str = "March") -> List<Section> {
   var model = Model(sections, meeting, title)
   before = code_of(sections)
-  steps = settled(before, model.steps_in(before), meeting.prefers_first)
-  model.acts = steps.map(step => {
-    model.acts.first_where(act => act.id == step.id) else panic("it wasn't adopted")
-  })
-
+  steps = model.settle(before, meeting)
   draft = drafts.build(before, steps, Map(), Exemptions([]))
   asked = model.check_draft(draft)
   if asked.is_empty() { return draft.code.sections() }

@@ -53,9 +53,21 @@ fn Ruling.applied_to(self, steps: [Step]) -> List<Step> {
     }
   }
 
-  // Order only matters among steps that share a place, so these can go after all the others.
-  if @clash.kind is :same_place { remaining.sort_by_int(step => ranks.get(step.id) else -1) }
+  if @clash.kind is :same_place { put_in_order(edit remaining, ranks) }
   remaining
+}
+
+// Order only matters among steps that share a place, so those go after all the others. One that's
+// ranked against no other in its place keeps its turn in its own ordinance.
+fn put_in_order(edit steps: List<Step>, ranks: Map<Text, Size>) {
+  var ranked_at = Map<Spot?, Int>()
+  for step in steps {
+    if ranks.has(step.id) { ranked_at.increment(step.action.spot()) }
+  }
+
+  steps.sort_by_int(step => {
+    if ranks.get(step.id) is some(rank) and ranked_at[step.action.spot()] > 1 { rank } else { -1 }
+  })
 }
 
 pub table Fault | explanation: Literal {

@@ -46,6 +46,12 @@ test "a ruling can give a step another place" {
   expect case.agenda().steps[1].action.spot() == :end and case.agenda().clashes.is_empty()
 }
 
+test "a step that's sent from a shared place keeps its turn in its own ordinance" {
+  var case = Case([insert(:after("1")), insert(:end)], [insert(:after("1"))])
+  expect case.rule([Kept { step_id: "b#1" }, Kept { step_id: "a#1", spot: :end }]) is none
+  expect case.step_ids() == ["a#1", "a#2", "b#1"] and case.agenda().clashes.is_empty()
+}
+
 test "a ruling has to end its clash, and can't reach outside it" {
   var case = Case([repeal("2"), move("1", :end)], [reword("2.1")])
   expect case.rule(keep("a#1 b#1")) == :still_clash
