@@ -379,6 +379,53 @@ test "an upload that races with a commit is either refused or stops the commit" 
   })
 }
 
+test "whatever races with a commit, only the draft that the chief clerk saw is committed" {
+  rival = each(0..5)
+  with_meeting(office => {
+    _ = office.upload("a", repeal_cats + "," + add_bees.replace("Bees", "Section 4 grants"))
+    _ = office.upload("b", amend_cats)
+    ruled = office.rule(`{"instruction": "a#1"}`).int_at("ruling")
+    _ = office.upload("c", insert_after("5"))
+    question = office.draft().text_at("questions.0.id")
+    _ = office.answer(question, "section 2")
+    seen = office.ann.get("{office.meeting}/preview").text_at("text")
+
+    statuses = simulate(only: [], () => tasks.map_index(2, turn => {
+      if turn == 0 { return office.commit(5).status() }
+      match rival {
+        0 => office.answer(question, "section 1").status()
+        1 => office.ann.delete("{office.meeting}/ordinances/c").status()
+        2 => office.chief.delete("{office.meeting}/rulings/{ruled}").status()
+        3 => office.chief.delete(office.meeting).status()
+        else => office.chief.put("/exemptions", `{"phrases": ["Section 4 grants"]}`).status()
+      }
+    }))
+
+    if statuses[0] == 200 {
+      // Exemptions outlast a meeting, so they can still change after its commit.
+      expect statuses[1] == if rival == 4 { 204 } else { 409 }
+      expect office.ann.get("/editions/2/text").body == seen
+    } else {
+      expect statuses == [if rival == 3 { 404 } else { 409 }, if rival == 0 { 200 } else { 204 }]
+      expect office.ann.get("/code").int_at("edition") == 1
+    }
+  })
+}
+
+test "an answer that races with a renumbering is never used in the new numbering" {
+  with_meeting(office => {
+    _ = office.upload("a", repeal_cats)
+    question = office.draft().text_at("questions.0.id")
+    statuses = simulate(only: [], () => tasks.map_index(2, turn => {
+      if turn == 0 { return office.upload("b", insert_after("1")).status() }
+      office.answer(question, "section 2").status()
+    }))
+
+    expect statuses == [200, 200] or statuses == [200, 409]
+    expect office.commit(office.revision()).text_at("error") == "has_questions"
+  })
+}
+
 test "of two rulings on one draft, only one is taken" {
   with_meeting(office => {
     _ = office.upload("a", amend_cats)
@@ -413,6 +460,124 @@ test "whatever fails, a meeting is applied whole, and only once" {
       == if edition == 2 { 200 } else { 409 }
     expect office.commit(1).text_at("text") == expected
     expect office.ann.get("/code").int_at("edition") == 2
+  })
+}
+
+// The first two clash, the third is rewritten unless it's exempt, and the last leaves a blank.
+const stock_instructions: List<Text> = [
+  repeal_cats,
+  amend_cats,
+  `{"do": "insert", "at": {"before": "1"}, "section": {"heading": "Section 2 grants"}}`,
+  `{"do": "move", "section": "1", "to": "end"}`,
+  `{"do": "insert", "at": "end", "section": {"text": "See section ___."}}`,
+]
+
+type Paper = a | b | c
+
+// One commit in four approves the revision before the current one.
+type Action =
+  | upload(Paper, u8)
+  | withdraw(Paper)
+  | rule(is_for_first: Bool)
+  | take_back
+  | answer(is_for_first: Bool)
+  | exempt(Bool)
+  | commit(u8)
+  | discard
+  | crash
+
+type Actions = List<Action> where it.size <= 14
+
+// What has been seen of the open meeting at each revision, and of each edition.
+type Witness { office: Office, previews: Map<Int, Text> = Map(), editions: List<Text> = [] }
+
+fn Witness.look(edit self) {
+  (revision, preview) = (@office.revision(), @office.ann.get("{@office.meeting}/preview"))
+  shown = if preview.status() == 200 { outcome_in(preview) } else { preview.text_at("error") }
+  expect @previews.get_or_insert(revision, shown) == shown
+  expect @previews.all((earlier, _) => earlier <= revision)
+
+  expect @office.ann.get("/code").int_at("edition") == @editions.size
+  for index, text in @editions {
+    expect @office.ann.get("/editions/{index + 1}/text").body == text
+  }
+}
+
+fn outcome_in(reply: Reply) -> Text { reply.text_at("text") + reply.json_at("table") }
+
+fn Witness.open_next(edit self) {
+  @office.meeting = "/meetings/{@office.ann.post("/meetings", `{"title": "Next"}`).text_at("id")}"
+  @previews.clear()
+}
+
+fn Witness.commit(edit self, age: Int) {
+  draft = @office.draft()
+  approved = draft.int_at("revision") - age
+  reply = @office.commit(approved)
+  if age > 0 {
+    expect reply.text_at("error") == "stale_revision"
+  } else if draft.int_at("clashes.size") > 0 {
+    expect reply.text_at("error") == "has_clashes"
+  } else if draft.json_at("questions").count(`"answer":`) < draft.int_at("questions.size") {
+    expect reply.text_at("error") == "has_questions"
+  } else {
+    expect outcome_in(reply) == @previews[approved]
+    @editions.push(reply.text_at("text"))
+    @open_next()
+  }
+}
+
+fn Witness.act(edit self, action: Action) {
+  Office { chief, ann, meeting } = copy @office
+  match action {
+    :upload(paper, draw) => {
+      instruction = stock_instructions[Int(draw) % stock_instructions.size]
+      number = if instruction.contains(`"3"`) { "3" } else { "1" }
+      is_in_force = ann.get("/code").body.contains(`"number":"` + number + `"`)
+      expect @office.upload(paper.name, instruction).status() == if is_in_force { 200 } else { 400 }
+    }
+    :withdraw(paper) => _ = ann.delete("{meeting}/ordinances/{paper.name}")
+    :rule(is_for_first) => if @office.draft().int_at("clashes.size") > 0 {
+      id = @office.draft().text_at("clashes.0.instructions.{if is_for_first { 0 } else { 1 }}")
+      expect @office.rule(json.object().put("instruction", id).finish()).status() == 201
+    }
+    :take_back => if ann.get(meeting).int_at("rulings.size") > 0 {
+      number = ann.get(meeting).int_at("rulings.0.ruling")
+      expect chief.delete("{meeting}/rulings/{number}").status() == 204
+    }
+    :answer(is_for_first) => if @office.draft().int_at("questions.size") > 0 {
+      index = if is_for_first { 0 } else { @office.draft().int_at("questions.size") - 1 }
+      question = @office.draft().text_at("questions.{index}.id")
+      expect @office.answer(question, "rule {@office.revision()}").status() == 200
+    }
+    :exempt(is_listed) => {
+      phrases: List<Text> = if is_listed { ["Section 2 grants"] } else { [] }
+      expect chief.put("/exemptions", json.object().put("phrases", phrases).finish()).status()
+        == 204
+    }
+    :commit(draw) => @commit(if draw % 4 == 3 { 1 } else { 0 })
+    :discard => {
+      expect chief.delete(meeting).status() == 204
+      @open_next()
+    }
+    :crash => {
+      kill()
+      start([])
+    }
+  }
+}
+
+test "a revision has one draft, a commit is of that draft, and no edition changes" (
+  actions: Actions,
+) {
+  set_time_limit(120s)
+  with_meeting(office => {
+    var witness = Witness { office, editions: [office.ann.get("/editions/1/text").body] }
+    witness.look()
+    for action in actions + [:commit(0)] {
+      witness.act(action)
+      witness.look()
+    }
   })
 }
 
