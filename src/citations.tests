@@ -70,3 +70,16 @@ test "in any text, citations are in order and their words are the text's" (picks
     at = citation.end()
   }
 }
+
+// Nothing but a letter directly ahead of it makes "section 7" anything else.
+test "in any text, a keyword and a number are part of a citation" (
+  ahead: List<u8>,
+  behind: List<u8>,
+) {
+  before = ahead.map(pick => tokens[Int(pick) % tokens.size]).join("")
+  text = "{before} section 7{behind.map(pick => tokens[Int(pick) % tokens.size]).join("")}"
+  expect find(text).any(citation => {
+    citation.start <= before.size + 1
+      and citation.items.any(item => item.first.starts_with("7") or item.last.starts_with("7"))
+  })
+}

@@ -1,5 +1,5 @@
 import ./helpers { insert, outline_of, repeal, reword }
-import ./ordinances { Instruction, steps_of }
+import ./ordinances { Insert, Instruction, NewSection, steps_of }
 import ./outline
 
 fn draft_of(instructions: [Instruction], answers: Answers = Map()) -> Draft {
@@ -54,6 +54,38 @@ test "an answer lapses if the numbering changes, but not for a change of wording
   answers = answering(draft_of([repeal("1")]).questions[0], "section 1")
   expect draft_of([repeal("1"), reword("2")], answers).is_complete()
   expect not draft_of([repeal("1"), insert(:before("2"))], answers).is_complete()
+}
+
+test "an answer lapses if its passage changes, even by one letter" {
+  answers =
+    answering(draft_of([reword("2", "Pay $5 under section ___.")]).questions[0], "section 1")
+  expect draft_of([reword("2", "Pay $5 under section ___.")], answers).is_complete()
+  expect not draft_of([reword("2", "Pay $6 under section ___.")], answers).is_complete()
+}
+
+test "an answer is for one reference, though others have the same words" {
+  words = "See section ___ or see section ___."
+  twins: Instruction =
+    :insert(Insert { at: :end, section: NewSection { heading: words, text: words } })
+  questions = draft_of([twins, twins]).questions
+  expect questions.size == 8
+
+  chosen = questions[each(0..8)]
+  answered = draft_of([twins, twins], answering(chosen, "section 1"))
+  expect answered.questions.count(question => question.answer is not none) == 1
+  expect answered.code.plain_text().count("___") == 7
+}
+
+test "a relative citation in a new subsection goes to a clerk if its neighbors are renumbered" {
+  before = Code {
+    outline: outline_of("1 1.1"),
+    wordings: List.filled(2, Wording { heading: "", text: "" }),
+  }
+
+  is_first = each(true, false)
+  added = insert(if is_first { :before("1.1") } else { :after("1.1") }, "See subsection 1.")
+  draft = build(before, steps_of("a", [added], before.outline), Map(), Exemptions([]))
+  expect draft.is_complete() == not is_first
 }
 
 test "an answer lapses if two inserted sections trade numbers" {

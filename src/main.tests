@@ -225,6 +225,20 @@ test "a ruling doesn't carry over to an ordinance that's uploaded again" {
   })
 }
 
+test "withdrawing an ordinance drops the rulings on it, and none on one with a longer name" {
+  with_meeting(office => {
+    _ = office.upload("27-10", amend_cats)
+    _ = office.upload("27-11", amend_cats)
+    _ = office.rule(`{"instruction": "27-10#1"}`)
+    _ = office.upload("27-1", add_bees)
+    _ = office.ann.delete("{office.meeting}/ordinances/27-1")
+    expect office.draft().json_at("set_aside") == `["27-11#1"]`
+
+    _ = office.ann.delete("{office.meeting}/ordinances/27-11")
+    expect office.ann.get(office.meeting).json_at("rulings") == "[]"
+  })
+}
+
 test "a ruling can put a section in another place" {
   with_meeting(office => {
     _ = office.upload("a", add_bees)
@@ -346,6 +360,34 @@ test "a committed meeting is closed, and its record has only what took effect" {
   })
 }
 
+test "its record keeps the rulings and answers that did take effect" {
+  with_meeting(office => {
+    _ = office.upload("a", amend_cats)
+    _ = office.upload("b", repeal_cats)
+    _ = office.upload("c", amend_cats)
+    first = office.rule(`{"instruction": "a#1"}`).int_at("ruling")
+    _ = office.rule(`{"instruction": "c#1"}`)
+
+    // The second ruling's clash only arose from the first.
+    _ = office.chief.delete("{office.meeting}/rulings/{first}")
+    kept = [0, 1].map(_ => office.rule(`{"instruction": "b#1"}`).int_at("ruling"))
+    _ = office.answer(office.draft().text_at("questions.0.id"), "section 2")
+    expect office.ann.get(office.meeting).int_at("rulings.size") == 3
+    expect office.commit(office.revision()).status() == 200
+
+    record = office.ann.get(office.meeting)
+    expect record.int_at("rulings.size") == 2 and record.text_at("answers.0.words") == "section 2"
+    expect [0, 1].map(index => record.int_at("rulings.{index}.ruling")) == kept
+  })
+}
+
+test "the table gives a replaced section its new heading" {
+  with_meeting(office => {
+    _ = office.upload("a", amend_cats.replace(`"Cats"`, `"Pets"`))
+    expect office.commit(1).json_at("table.3") == `{"old":"3","new":"3","heading":"Pets"}`
+  })
+}
+
 test "the chief clerk lists phrases that aren't references" {
   with_meeting(office => {
     _ = office.upload("a", add_bees.replace("Bees", "Section 4 grants"))
@@ -362,6 +404,14 @@ test "the chief clerk lists phrases that aren't references" {
     expect office.ann.get("/exemptions").text_at("phrases.0") == "Section 4 grants"
     expect office.commit(1).text_at("error") == "stale_revision"
     expect office.commit(2).contains("4 Section 4 grants")
+  })
+}
+
+test "a new list of phrases replaces the old one" {
+  with_meeting(office => {
+    _ = office.chief.put("/exemptions", `{"phrases": ["Section 4 grants"]}`)
+    _ = office.chief.put("/exemptions", `{"phrases": ["Section 8 aid"]}`)
+    expect office.ann.get("/exemptions").json_at("phrases") == `["Section 8 aid"]`
   })
 }
 
@@ -647,6 +697,17 @@ fn insert_after(number: Str) -> Text { add_bees.replace("3", number) }
 fn repeal_of(number: Str) -> Text { repeal_cats.replace("3", number) }
 
 fn last_line(outcome: Reply) -> Text { outcome.text_at("text").trim_end().cut_last('\n').1 else "" }
+
+test "wording outlasts loading, a commit and a crash, byte for byte" {
+  (ahead, behind) = (" \t\"Café\" e\u{301}\\ <b>\r\n\n§\u{a0}", "\u{0}\u{1f415}  \n")
+  with_passage("{ahead}9{behind}", insert_after("5"), office => {
+    expect office.commit(1).status() == 200
+    kill()
+    start([])
+    expect office.ann.get("/editions/1").text_at("sections.12.text") == "{ahead}9{behind}"
+    expect office.ann.get("/code").text_at("sections.13.text") == "{ahead}10{behind}"
+  })
+}
 
 test "a list is rewritten past a span of parts" {
   with_passage("See sections 4, 7(a)-(c) and 9.", insert_after("5"), office => {

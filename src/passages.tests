@@ -6,7 +6,7 @@ fn repaired(text: Str, instructions: [Instruction], number: Str = "10") -> Text 
   change = change_of(instructions)
   section = change.before.position_of(number) else panic("there's no such section")
   position = change.destinations[section] else panic("it's repealed")
-  exempt = Exemptions(["Section 8 housing"])
+  exempt = Exemptions(["Section 8 housing", "the old section 3"])
   splice(text, Reviewer(change, exempt).review(text, position).filter_map(finding => {
     if finding.verdict is :ask(query) {
       finding.edit_to("<{query.reason.name}>")
@@ -28,6 +28,10 @@ test "each citation is rewritten once, and the words around them stay" {
 test "a rewrite that would be misread later goes to a clerk" {
   expect repaired("section 9, subsection 2.1.", [move("2.1", :before("1"))])
     == "section 10, <no_exact_words>."
+
+  // "sections 6 and 8 to 9" would end in a range.
+  expect repaired("Add sections 6 through 7 to 9.", [insert(:after("6"))])
+    == "Add <no_exact_words> to 9."
 }
 
 test "a relative citation goes to a clerk when subsections nearby are renumbered" {
@@ -42,6 +46,8 @@ test "an exempt phrase is wording, and no reference is rewritten into one" {
   expect repaired("Section 8 housing is in Section 8.", shift)
     == "Section 8 housing is in Section 9."
   expect repaired("Section 7 housing", shift) == "<no_exact_words> housing"
+  expect repaired("the old section 3, the new section 3", shift)
+    == "the old section 3, the new section 4"
 }
 
 test "a reference that runs on goes to a clerk for any change from its earliest to its latest" {

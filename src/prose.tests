@@ -256,3 +256,50 @@ test "each kind of word counts as one of the six" {
   law = u8(each(0..other_laws.size))
   check_mention(Mention { words, space: law, law, is_new_sentence: false }, :add_after(5))
 }
+
+// These lists are written out again here, so that a word can't drop out of the code's unnoticed.
+test "a repeal reaches a clerk after every opening word, and through every list or range word" {
+  keyword = each(
+    "section ",
+    "sections ",
+    "subsection ",
+    "subsections ",
+    "sec. ",
+    "secs. ",
+    "sec ",
+    "secs ",
+    "§",
+    "§§ ",
+    "chapter ",
+    "chapters ",
+    "article ",
+    "articles ",
+  )
+
+  rest = each(
+    "9",
+    "4, 9",
+    "4; 9",
+    "4 and 9",
+    "4 or 9",
+    "4 and/or 9",
+    "4 nor 9",
+    "4 & 9",
+    "4 as well as 9",
+    "2 through 4, except 9",
+    "2 through 4 but not 9",
+    "4 through 10",
+    "4 thru 10",
+    "4 to 10",
+    "4-10",
+    "4–10",
+    "4—10",
+    "4 through and including 10",
+    "4 to and including 10",
+  )
+
+  words = if each(false, true) { "{keyword}{rest}".upper_ascii() } else { "{keyword}{rest}" }
+  Outcome { text, questions } = outcome_of("See {words}.", :drop(9))
+  expect text == "See {words}." and questions.size == 1
+  expect questions[0].words == words and questions[0].old_sections == ["9"]
+}

@@ -33,6 +33,7 @@ test "a range becomes a list when a section comes into it or leaves it" {
 test "a list keeps the citation's style" {
   split = [insert(:after("6"))]
   expect restated("SECTIONS 4 THRU 9", split) == "SECTIONS 4 THRU 6 AND 8 THRU 10"
+  expect restated("§ 6 through § 7", split) == "§§ 6 and 8"
   expect restated("§§ 4-9", split) == "§§ 4-6 and 8-10"
   expect restated("Sec. 4 through Sec. 7", split) == "Secs. 4 through 6 and 8"
   expect restated("sections 1 or 6 to 7", split) == "sections 1, 6 or 8"
@@ -53,5 +54,6 @@ test "repealed sections are left out" {
 }
 
 test "a range between parts of sections isn't broken up" {
-  expect restated("sections 4(b) through 9(a)", [insert(:after("6"))]) is none
+  words = each("sections 4(b) through 9(a)", "sections 4(b) through 9", "sections 4 through 9(a)")
+  expect restated(words, [insert(:after("6"))]) is none
 }

@@ -52,6 +52,17 @@ test "a step that's sent from a shared place keeps its turn in its own ordinance
   expect case.step_ids() == ["a#1", "a#2", "b#1"] and case.agenda().clashes.is_empty()
 }
 
+test "a ruling doesn't settle another clash that it makes between the same steps" {
+  var shared = Case([insert(:after("1"))], [insert(:after("1"))])
+  expect shared.rule([Kept { step_id: "a#1", spot: :end }, Kept { step_id: "b#1", spot: :end }])
+    is none
+  expect shared.agenda().clashes.map(clash => (clash.kind, clash.section)) == [(:same_place, none)]
+
+  var beside = Case([move("1", :end)], [insert(:after("1"))])
+  expect beside.rule([Kept { step_id: "a#1", spot: :after(0) }, Kept { step_id: "b#1" }]) is none
+  expect beside.agenda().clashes.map(clash => (clash.kind, clash.section)) == [(:same_place, 0)]
+}
+
 test "a ruling has to end its clash, and can't reach outside it" {
   var case = Case([repeal("2"), move("1", :end)], [reword("2.1")])
   expect case.rule(keep("a#1 b#1")) == :still_clash

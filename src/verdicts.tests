@@ -80,5 +80,6 @@ test "a number that no section had doesn't hide a move into one that's listed wi
 test "a new citation that matches nothing goes to a clerk, unless it's to another law" {
   adopted = Context { is_adopted: true }
   expect verdict(each("section 99", "section ___"), [], adopted) == "no_such_section() -"
+  expect verdict("section ___ of the Act", [], adopted) == "other_law() -"
   expect verdict("section 99 of the Act", [], adopted) == "ignored"
 }
