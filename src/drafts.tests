@@ -83,7 +83,7 @@ test "a relative citation in a new subsection goes to a clerk if its neighbors a
   }
 
   is_first = each(true, false)
-  added = insert(if is_first { :before("1.1") } else { :after("1.1") }, "See subsection 1.")
+  added = insert(if is_first { :before("1.1") } else { :after("1.1") }, "See subsection 2.")
   draft = build(before, steps_of("a", [added], before.outline), Map(), Exemptions([]))
   expect draft.is_complete() == not is_first
 }
