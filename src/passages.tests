@@ -97,7 +97,12 @@ test "running on doesn't hide another reason to ask" {
 }
 
 test "a range that runs on to a number that no section had takes in the sections on the way" {
-  text = each("section 2.2, Dogs, through section 5.9", "section 2.9, Dogs, through section 6")
+  text = each(
+    "section 2.2, Dogs, through section 5.9",
+    "section 2.9, Dogs, through section 6",
+    "sections 2.1 through 2.2, Dogs, through section 5.9",
+  )
+
   expect repaired(text, [repeal("5.1")]) == "<runs_on>"
   expect repaired(text, [insert(:into("1"))]) == text
 }

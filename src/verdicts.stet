@@ -135,8 +135,9 @@ fn disturbs_joins(change: Renumbering, parts: [Reading]) -> Bool {
     (earlier, later) = (parts[next - 1].citation, parts[next].citation)
     if later.keyword.is_empty() { continue }
 
-    from = earlier.items[earlier.items.size - 1].last_number()
-    if change.disturbs_within(from, later.items[0].first) { return true }
+    (from, to) = (earlier.items[earlier.items.size - 1].last_number(), later.items[0].first)
+    has_both = [from, to].all(number => change.before.position_of(number) is not none)
+    if not has_both and change.disturbs_within(from, to) { return true }
   }
 
   false
