@@ -26,8 +26,6 @@ pub fn rows(before: Code, after: Code, origins: [Size?]) -> List<Row> {
   })
 
   for position, origin in origins {
-    invariant listed.size
-      == before.wordings.size + origins[..position].count(earlier => earlier is none)
     invariant every section in 0..before.wordings.size {
       is_row_for(section, before, after, origins[..position], listed[section])
     }

@@ -115,7 +115,6 @@ pub proof fn a_repeal_reaches_a_clerk(
     }
   } by {
     prove stretches.has_citation(reviewer.readings_of(was), citation)
-    prove any finding in findings { stretches.has_citation(finding.parts, citation) }
     prove every finding in findings {
       if stretches.has_citation(finding.parts, citation) {
         finding.verdict is :ask(_) and quotes(was.bytes, finding.words.bytes, citation)
@@ -123,9 +122,7 @@ pub proof fn a_repeal_reaches_a_clerk(
     } by {
       prove finding.start <= citation.start
         and citation.stop() <= finding.start + finding.words.size
-      prove was.bytes[finding.start..finding.start + finding.words.size] == finding.words.bytes
       prove passages.is_safe(reviewer.change, finding.parts, finding.verdict)
-      is_quoted_at(was.bytes, finding.words.bytes, citation, finding.start)
     }
   }
 }

@@ -72,8 +72,8 @@ pub fn build(before: Code, steps: [Step], answers: Answers, exemptions: Exemptio
   var wordings = List<Wording>()
   for position in 0..change.origins.size {
     invariant wordings.size == position
-    invariant identical(drafter.reviewer, Reviewer(change, exemptions))
-    invariant identical(drafter.answers, answers)
+
+    // The sections so far are right, and stay so as more questions are added.
     invariant every done, wording in wordings {
       is_section_of(before, drafter.reviewer, answers, done, wording, drafter.questions)
     }

@@ -77,12 +77,7 @@ pub fn Outline.new(depths: [Depth]) -> Outline {
   }
 
   var positions = Map<Text, Size>()
-  for position, number in numbers {
-    invariant every section in 0..position { positions.get(numbers[section]) == some(section) }
-    invariant every known, section in positions { numbers.get(section) == some(known) }
-
-    positions[number] = position
-  }
+  for position, number in numbers { positions[number] = position }
 
   Outline { depths, numbers, parents, ends: ends_of(depths), positions }
 }
@@ -93,8 +88,6 @@ fn parents_of(depths: [Depth]) -> List<Size?> {
 
   var parents = List<Size?>(), ancestors = List<Size>()
   for position, depth in depths {
-    invariant parents.size == position
-    invariant every section, parent in parents { is_parent(depths, section, parent) }
     invariant are_open(depths, ancestors, position)
 
     if depth > ancestors.size {
@@ -124,7 +117,6 @@ fn ends_of(depths: [Depth]) -> List<Size> {
 
   var ends = List<Size>.filled(depths.size, 0)
   for section in reverse 0..depths.size {
-    invariant ends.size == depths.size
     invariant every later in section..depths.size { is_end(depths, later, ends[later]) }
 
     var end = section + 1
@@ -147,13 +139,10 @@ fn numbers_of(parents: [Size?]) -> List<Text> {
 
   var numbers = List<Text>(), top_level = 0, subsections = List.filled(parents.size, 0)
   for position, parent in parents {
-    invariant numbers.size == position and subsections.size == parents.size
     invariant top_level == parents[..position].count(earlier => earlier == none)
     invariant every section, count in subsections {
       count == parents[..position].count(earlier => earlier == some(section))
     }
-
-    invariant every section, number in numbers { number.bytes == number_at(parents, section) }
 
     if parent is some(above) {
       subsections[above] += 1

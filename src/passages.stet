@@ -90,7 +90,6 @@ pub fn Reviewer.review(self, text: Str, position: Size) -> List<Finding> {
   grouped = stretches.group(text, readings, @change.before)
   var findings = grouped.map(stretch => finding_for(@change, text, stretch, context))
   @query_misreadings(text, edit findings)
-  prove every index, stretch in grouped { findings[index].parts == stretch.parts }
   findings
 }
 

@@ -122,7 +122,6 @@ pub fn fates_of(outline: Outline, steps: [Step]) -> List<Fate> {
 
   var fates = List.filled(outline.size(), Fate.stays)
   for done, step in steps {
-    invariant fates.size == outline.size()
     invariant every section, fate in fates {
       fate == if is_moved_by(steps[..done], section) { :moved } else { :stays }
     }
@@ -131,7 +130,6 @@ pub fn fates_of(outline: Outline, steps: [Step]) -> List<Fate> {
   }
 
   for done, step in steps {
-    invariant fates.size == outline.size()
     invariant every section, fate in fates {
       (fate is :repealed) == is_repealed_by(steps[..done], section)
         and (fate is :repealed or (fate is :moved) == is_moved_by(steps, section))
@@ -142,7 +140,6 @@ pub fn fates_of(outline: Outline, steps: [Step]) -> List<Fate> {
 
   spec ordered = fates
   for section, parent in outline.parents {
-    invariant fates.size == outline.size()
     invariant every later in section..fates.size { fates[later] == ordered[later] }
     invariant every done in 0..section {
       (fates[done] is :repealed)

@@ -43,10 +43,6 @@ pub fn group(text: Str, readings: [Reading], outline: Outline) -> List<Stretch> 
 
   var stretches = List<Stretch>(), parts = List<Reading>()
   for index, reading in readings {
-    invariant every stretch in stretches {
-      is_made_of(readings, stretch.start, stretch.end, stretch.parts)
-    }
-
     invariant every done in 0..index {
       has_citation(parts, readings[done].citation)
         or any stretch in stretches { has_citation(stretch.parts, readings[done].citation) }

@@ -35,9 +35,3 @@ proof fn stays_section_of(
     stays_repaired(reviewer, answers, (section, :text), was.text, now.text, earlier, later)
   }
 }
-
-proof fn is_quoted_at(passage: [u8], words: [u8], citation: Citation, start: Size) {
-  require start <= citation.start, citation.stop() <= start + words.size <= passage.size
-  require passage[start..start + words.size] == words
-  claim quotes(passage, words, citation)
-}
