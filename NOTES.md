@@ -6,7 +6,8 @@
   number is part of the stretch.
 - **Is a reference that runs on always left alone when the sections that it names are?** Here it still
   goes to a clerk if "et seq.", a relative "subsection 2" or a number that no section had would send
-  it there without running on.
+  it there without running on. So does "section 4, Dogs, through section 99", for a change to any
+  section on the way, though there's no section 99.
 
 ## What must always hold
 1. A reference is rewritten whole or not at all, and then points to the same provisions as before,

@@ -103,10 +103,11 @@ latest. Otherwise it's left alone, with the exceptions at the top of NOTES.md. T
 `runs_on`, or `other_law` where that fits too, and an answer replaces the whole stretch.
 
 This still misses a number that has none of those words directly ahead of it ("sections 2, 4, Dogs,
-9, Cats", "section 4, Dogs, to 9" or "section 4, Dogs, and also 9"), and one after an abbreviation
-("sections 2 and 4, Misc. Dogs, and 9"). There the first numbers may be rewritten and the rest left,
-with no question. "Section 4, Dogs, to section 9" is read as two references, so what lies between
-them isn't checked. It also asks needlessly about "section 4 allows 2 or 3 dogs".
+9, Cats", "section 4, Dogs, to 9" or "section 4, Dogs, and also 9"), one after an abbreviation
+("sections 2 and 4, Misc. Dogs, and 9"), and a bare one that no section had ("section 4, Dogs,
+through 99"). There the first numbers may be rewritten and the rest left, with no question. "Section
+4, Dogs, to section 9" is read as two references, so what lies between them isn't checked. It also
+asks needlessly about "section 4 allows 2 or 3 dogs".
 
 ### Limits
 
@@ -117,31 +118,60 @@ about a minute.
 
 ## What's proved, and what's only tested
 
-Proved:
-- A reference that was found, and whose numbers all exist, goes to a clerk if it covers a repealed
-  section. If it isn't doubtful, it's never passed over.
-- A reference that was found to run on is never rewritten without a clerk. It goes to one if a
-  repealed section lies anywhere from one section that it names to the end of another.
-- Splicing new words into a passage keeps everything between them, byte for byte.
-- There's no draft while a clash is listed, and the step that readies a draft for a commit refuses
-  one with an unanswered question.
-- No route changes an edition or a committed meeting, or changes an open meeting's ordinances,
-  rulings, answers or exemptions without giving it a new revision or ending it.
+The proofs start from the references that were found, outside exempt phrases. Finding them is only
+tested. src/draft_rules.stet states what a draft has to be.
+
+Proved of every draft:
+- Each heading and text is what it was, or what was adopted for it, byte for byte, apart from its
+  references. An old section gets new wording only if an instruction replaces it, and then it does.
+- Without a clerk, the only words that change are those of one plain reference. One that was found to
+  be doubtful or to run on keeps its words until a clerk answers, and then gets just that answer.
+- A reference that names or covers a repealed section is quoted in a question, even if it also has a
+  number that no section had.
+- A reference that gets no question and no rewrite points to the same provisions as before, or at
+  least each section that it names keeps its number.
+- Sections nest and are numbered as their levels say, no two have one number, and looking up a number
+  finds the section that has it.
+
+Proved of the steps around it:
+- A reference that was found to run on gets a question as its verdict if a repealed section lies
+  anywhere from one section that it names to the end of another.
+- There's no draft while a clash is listed, and a commit is only prepared from a draft whose questions
+  all have answers.
+- The commit route only saves an edition that was prepared from that meeting, at the revision that
+  the chief clerk approved, while the meeting is still at it. The edition has that draft's sections,
+  word for word.
+- No route changes an open meeting's ordinances, rulings, answers or exemptions without giving it a
+  new revision or ending it, and a revision never goes back. A new version of this program may still
+  make another draft of the same papers, so read the draft again after an upgrade.
+- No route changes an edition or a committed meeting. A commit adds exactly one edition. One meeting
+  is in progress at a time, and once there's a meeting, only a commit adds an edition.
+- The table gives each old section its old number, and the number of the section that it became.
+
+These assume that the store keeps rows as its authors say. They don't say that a request succeeds, or
+that a clerk is only asked when there's a need.
 
 Checked on every call:
 - A rewritten reference covers just the old sections that it did before, and no new ones but their
   subsections. Otherwise it goes to a clerk. It's proved that no rewrite escapes this check.
 - Each rewritten passage is read back, and has to yield the references that were meant.
-- Each old section is either repealed or placed once.
-- Only the chief clerk adds an edition, and the open meeting cites the edition in force.
+- Each old section is placed once, unless it's repealed or left inside one that is. It's proved that no
+  draft escapes this check.
+- Only the chief clerk adds an edition, a ruling or an exemption, and the open meeting cites the
+  edition in force.
 
 Only tested:
-- Finding references in prose, telling which are doubtful and how far they run on, looking up their
-  numbers, and carrying each one's outcome into the draft's text and questions. Generated passages
-  try spans of parts, titles inside lists and ranges, and the names of other laws.
-- That an insertion, a move or a renumbering sends a reference that runs on to a clerk, and that
-  it's otherwise left alone.
-- Finding clashes, following rulings and placing each section. Generated meetings are compared with
-  a separate model, which also checks each reference's provisions and the words around it.
-- The table of numbers, who may call each route, and that a commit is of the approved revision and
-  happens once, through races, crashes and disk faults.
+- Finding references in prose, and telling which are exempt, which are doubtful and how far they run
+  on. Generated passages try spans of parts, titles inside lists and ranges, and the names of other
+  laws.
+- A rewritten reference's other words, such as "and" or "(a)".
+- What lies inside a range whose end no section had, and that an insertion or a move sends a reference
+  that runs on to a clerk.
+- Finding clashes, following rulings, placing each section, an inserted section's wording, and that
+  no clerk is asked needlessly about a plain reference. Generated meetings are compared with a
+  separate model. They vary the outline, the forms of reference, the adopted wording, the rulings'
+  new places and the answers, and a second meeting follows the first.
+- When a ruling or an answer lapses, and that an answer is for just one reference.
+- That a meeting's stored papers are what its draft is built from, and that the preview, the commit's
+  reply and the editions show the same text. Generated sequences of requests try this, with crashes.
+- Who may call each route, and that a commit goes through once, despite races, crashes and disk faults.
