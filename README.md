@@ -127,15 +127,14 @@ Proved of every draft:
 - Without a clerk, the only words that change are those of one plain reference. One that was found to
   be doubtful or to run on keeps its words until a clerk answers, and then gets just that answer.
 - A reference that names or covers a repealed section is quoted in a question, even if it also has a
-  number that no section had.
+  number that no section had. So is one that was found to run on, if a repealed section lies anywhere
+  from one section that it names to the end of another.
 - A reference that gets no question and no rewrite points to the same provisions as before, or at
   least each section that it names keeps its number.
 - Sections nest and are numbered as their levels say, no two have one number, and looking up a number
   finds the section that has it.
 
 Proved of the steps around it:
-- A reference that was found to run on gets a question as its verdict if a repealed section lies
-  anywhere from one section that it names to the end of another.
 - There's no draft while a clash is listed, and a commit is only prepared from a draft whose questions
   all have answers.
 - The commit route only saves an edition that was prepared from that meeting, at the revision that

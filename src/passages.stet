@@ -41,12 +41,15 @@ fn keeps_its_rank(change: Renumbering, section: Size, parent: Size) -> Bool {
       == change.before.numbers[section].cut_last('.').1
 }
 
-// Whether the findings hold each of the text's citations, are nothing but references, and each have
-// a verdict that does no harm.
+// Whether there's a finding for each whole reference, so that they hold all of the text's citations
+// and no other words, and whether each has a verdict that does no harm.
 pub spec fn Reviewer.accepts(self, text: Str, findings: [Finding]) -> Bool {
   opaque
   readings = @readings_of(text)
+  grouped = stretches.group(text, readings, @change.before)
   @readings_of(text) returns _
+    and findings.size == grouped.size
+    and (every index, stretch in grouped { findings[index].parts == stretch.parts })
     and (every reading in readings {
       any finding in findings { stretches.has_citation(finding.parts, reading.citation) }
     })
@@ -69,7 +72,8 @@ spec fn is_reference(text: [u8], readings: [Reading], finding: Finding) -> Bool 
 pub spec fn is_safe(change: Renumbering, parts: [Reading], verdict: Verdict) -> Bool {
   match verdict {
     :ask(_) => true
-    :ignore => every part in parts { verdicts.is_unharmed(change, part.citation) }
+    :ignore => (every part in parts { verdicts.is_unharmed(change, part.citation) })
+      and (parts.size == 1 or not verdicts.spans_a_repeal(change, parts))
     :follows(restated) => parts.size == 1
       and parts[0].doubt is none
       and provisions.mean_the_same(change, parts[0].citation, restated)

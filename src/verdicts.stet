@@ -82,14 +82,7 @@ const most_repeals_shown = 20
 
 // A reference that runs on is never rewritten. Returns the question for a clerk, if there is one.
 pub fn judge_run_on(change: Renumbering, parts: [Reading], context: Context) -> Query? {
-  // It goes to a clerk if a repealed section is anywhere from one that it names to the end of
-  // another.
-  claim every first: Size, last: Size {
-    if names(change.before, parts, first) and names(change.before, parts, last) {
-      if provisions.cites_repealed(change, [Span { first, last }]) { result is not none }
-    }
-  }
-
+  claim if spans_a_repeal(change, parts) { result is not none }
   claim result is not none or every part in parts { is_unharmed(change, part.citation) }
 
   reason: Reason = if parts.any(part => part.doubt is some(:other_law)) {
@@ -141,6 +134,15 @@ fn disturbs_joins(change: Renumbering, parts: [Reading]) -> Bool {
   }
 
   false
+}
+
+// Whether a repealed section is anywhere from one that the parts name to the end of another.
+pub spec fn spans_a_repeal(change: Renumbering, parts: [Reading]) -> Bool {
+  any first: Size, last: Size {
+    names(change.before, parts, first)
+      and names(change.before, parts, last)
+      and provisions.cites_repealed(change, [Span { first, last }])
+  }
 }
 
 spec fn names(outline: Outline, parts: [Reading], section: Size) -> Bool {
