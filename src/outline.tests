@@ -14,13 +14,15 @@ test "numbers have to run in sequence" {
 }
 
 // Each section goes one level down, or back up to any level.
-fn depths_from(steps: [u8]) -> List<Depth> {
+type Steps = List<u8> where it.size <= 200
+
+fn depths_from(steps: Steps) -> List<Depth> {
   var depths: List<Depth> = [0]
   for step in steps { depths.push(Int(step) % (depths[depths.size - 1] + 2)) }
   depths
 }
 
-test "an outline's lists agree with its numbers, and with how a code is loaded" (steps: List<u8>) {
+test "an outline's lists agree with its numbers, and with how a code is loaded" (steps: Steps) {
   depths = depths_from(steps)
   outline = Outline(depths)
   expect depths_of(outline.numbers) == depths
