@@ -35,6 +35,16 @@ test "only its own ordinance may take a subsection out of a repealed section una
   expect between([repeal("2"), move("2.1", :end)], [reword("2.1")]).is_empty()
 }
 
+test "an ordinance's own repeal doesn't hide another's" {
+  rescue = [repeal("2"), move("2.1", :end)]
+  expect between(rescue, [repeal("2")]) == ["out_of_repealed 2.1 b#1 a#2"]
+  expect between([repeal("2")], rescue) == ["out_of_repealed 2.1 a#1 b#2"]
+
+  renewal = [repeal("3"), insert(:after("3"))]
+  expect between(renewal, [repeal("3")]) == ["landmark_repealed 3 b#1 a#2"]
+  expect between([repeal("3")], renewal) == ["landmark_repealed 3 a#1 b#2"]
+}
+
 test "a landmark that goes away clashes" {
   expect between([repeal("3")], [insert(:after("3"))]) == ["landmark_repealed 3 a#1 b#1"]
   expect between([repeal("3"), insert(:after("3"))], []).is_empty()
