@@ -433,14 +433,10 @@ fn Model.check_no_clash_is_left(self, allowed: [List<Text>]) {
     for other in @acts.filter(act => act.id != one.id) {
       expect not @conflict(one.order, other.order)
 
-      // An ordinance knows of its own repeal, and a ruling on one repeal does for a second.
-      is_own_doing = one.order is :drop(_)
-        and @acts.any(
-          act => act.ordinance == other.ordinance and @is_upset_by(other.order, act.order)
-        )
+      // A ruling on one repeal does for a second.
       is_allowed =
         allowed.any(ids => ids.has(other.id) and (ids.has(one.id) or one.order is :drop(_)))
-      expect is_own_doing or is_allowed or not @needs_leave(one, other)
+      expect is_allowed or not @needs_leave(one, other)
     }
   }
 }
@@ -592,4 +588,12 @@ test "every single move or insertion agrees with the model" {
   at: Where = each(Where.before(other), :after(other), :into(other))
   _ = check_meeting(town_with_every_range(), Meeting { a: [:shift(pick, at)], b: [] })
   _ = check_meeting(town_with_every_range(), Meeting { a: [:add(at)], b: [:drop(pick)] })
+}
+
+test "so does each one beside any two repeals, whichever ordinance comes first" {
+  // These are sections 1, 1.1, 1.1.1, 1.2 and 2.
+  (town, pick) = (town_of([1, 2, 1, 0], []), each(0..5))
+  order: Order = each(Order.shift(pick, :end), :add(:after(pick)))
+  (own, other): (Orders, Orders) = ([:drop(each(0..5)), order], [:drop(each(0..5))])
+  _ = check_meeting(town, each(Meeting { a: own, b: other }, Meeting { a: other, b: own }))
 }
