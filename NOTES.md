@@ -42,7 +42,8 @@
 - These clash: two changes to one section (but not two repeals, or a move and a replacement), a change
   inside a repealed section, a move of a section into itself, and a place beside a section that moves.
 - These clash only between ordinances: sharing a place, a place beside a repealed section, and a move
-  out of a repealed section. Within an ordinance, sections that share a place keep their listed order.
+  out of a repealed section. They do so even if both ordinances make the repeal. Within an ordinance,
+  sections that share a place keep their listed order.
 - Sections that a ruling puts in order in one place come after any others there.
 - A place beside a section that's moved or repealed means where that section used to be.
 - "After 4" comes ahead of "before 5", and the two don't clash.

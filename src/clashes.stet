@@ -32,13 +32,13 @@ pub fn find(outline: Outline, steps: [Step]) -> List<Clash> {
   clashes + shared_places(steps)
 }
 
-// The maps give the index of the first step that repeals, moves or replaces each section. Comparing
-// the others with just that one keeps the list of clashes short. Any that it hides appear once that
-// step is set aside.
+// The maps give the indexes of the steps that repeal each section, and of the first that moves or
+// replaces it. Comparing a step with just its first rival keeps the list of clashes short. Any that
+// this hides appear once that rival is set aside.
 type Survey {
   outline: read Outline,
   steps: [Step],
-  repeals: Map<Size, Size> = Map(),
+  repeals: Map<Size, List<Size>> = Map(),
   moves: Map<Size, Size> = Map(),
   replacements: Map<Size, Size> = Map(),
 }
@@ -47,7 +47,7 @@ fn Survey.new(outline: Outline, steps: [Step]) -> Survey {
   var survey = Survey { outline, steps }
   for index, step in reverse steps {
     match step.action {
-      :repeal(section) => survey.repeals[section] = index
+      :repeal(section) => survey.repeals.get_or_insert(section, []).insert(0, index)
       :move(section, _) => survey.moves[section] = index
       :replace(section, _) => survey.replacements[section] = index
       :insert(_, _) => {}
@@ -62,15 +62,16 @@ fn Survey.pair(self, kind: Kind, section: Size, first: Size, second: Size) -> Cl
 }
 
 // An ordinance's authors have seen its other instructions, so what they do together is intended.
-fn Survey.are_separate(self, first: Size, second: Size) -> Bool {
-  @steps[first].ordinance != @steps[second].ordinance
+// `outside` names an ordinance whose own repeals are passed over for that reason.
+fn Survey.repeal_of(self, section: Size, outside: Str? = none) -> Size? {
+  (try @repeals.get(section)).first_where(repeal => outside != @steps[repeal].ordinance)
 }
 
-// Returns the step that repeals this section, by itself or as part of a larger one.
-fn Survey.repeal_over(self, section: Size?) -> Size? {
+// Returns a step that repeals this section, by itself or as part of a larger one.
+fn Survey.repeal_over(self, section: Size?, outside: Str? = none) -> Size? {
   var above = section
   while above is some(ancestor) {
-    if @repeals.get(ancestor) is some(repeal) { return repeal }
+    if @repeal_of(ancestor, outside) is some(repeal) { return repeal }
     if @moves.has(ancestor) { return none }
     above = @outline.parents[ancestor]
   }
@@ -79,9 +80,9 @@ fn Survey.repeal_over(self, section: Size?) -> Size? {
 }
 
 fn Survey.on_target(self, index: Size, section: Size) -> List<Clash> {
-  action = @steps[index].action
+  Step { ordinance, action, .. } = @steps[index]
   if action is :repeal(_) { return [] }  // Two repeals of one section agree.
-  if @repeals.get(section) is some(repeal) { return [@pair(:same_section, section, repeal, index)] }
+  if @repeal_of(section) is some(repeal) { return [@pair(:same_section, section, repeal, index)] }
 
   var clashes = List<Clash>()
   is_move = action is :move(_, _)
@@ -94,9 +95,7 @@ fn Survey.on_target(self, index: Size, section: Size) -> List<Clash> {
     clashes.push(@pair(:inside_repealed, section, repeal, index))
   }
 
-  if is_move
-      and @repeal_over(@outline.parents[section]) is some(repeal)
-      and @are_separate(repeal, index) {
+  if is_move and @repeal_over(@outline.parents[section], outside: ordinance) is some(repeal) {
     clashes.push(@pair(:out_of_repealed, section, repeal, index))
   }
 
@@ -110,7 +109,7 @@ fn Survey.on_spot(self, index: Size, spot: Spot) -> Clash? {
   }
 
   if spot is :into(_) { return none }
-  if @repeals.get(landmark) is some(repeal) and @are_separate(repeal, index) {
+  if @repeal_of(landmark, outside: @steps[index].ordinance) is some(repeal) {
     return @pair(:landmark_repealed, landmark, repeal, index)
   }
 
