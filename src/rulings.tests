@@ -63,6 +63,15 @@ test "a ruling doesn't settle another clash that it makes between the same steps
   expect beside.agenda().clashes.map(clash => (clash.kind, clash.section)) == [(:same_place, 0)]
 }
 
+test "a step that comes back to a shared place needs a ruling on its order there" {
+  var case = Case([insert(:after("1"))], [insert(:after("1"))], [insert(:end)])
+  expect case.rule([Kept { step_id: "b#1", spot: :end }, Kept { step_id: "a#1" }]) is none
+  expect case.rule([Kept { step_id: "b#1", spot: :after(0) }, Kept { step_id: "c#1" }]) is none
+  expect case.agenda().clashes.map(clash => clash.step_ids) == [["a#1", "b#1"]]
+  expect case.rule(keep("b#1 a#1")) is none
+  expect case.step_ids() == ["c#1", "b#1", "a#1"] and case.agenda().clashes.is_empty()
+}
+
 test "a ruling has to end its clash, and can't reach outside it" {
   var case = Case([repeal("2"), move("1", :end)], [reword("2.1")])
   expect case.rule(keep("a#1 b#1")) == :still_clash
