@@ -441,6 +441,16 @@ fn Model.check_no_clash_is_left(self, allowed: [List<Text>]) {
   }
 }
 
+// `ordered` has the instructions that each ruling on a shared place kept, as it left them.
+fn Model.check_each_order_was_chosen(self, ordered: [List<Act>]) {
+  for one in @acts.filter(act => act.order.place() is not none) {
+    for other in @acts.filter(act => act.ordinance != one.ordinance) {
+      expect one.order.place() != other.order.place()
+        or ordered.any(kept => kept.has(one) and kept.has(other))
+    }
+  }
+}
+
 // The instructions that a ruling keeps, each with the order that it's then to carry out.
 fn Model.kept_by(self, clash: Clash, decision: Decision) -> List<Act> {
   var kept = List<Act>()
@@ -484,12 +494,13 @@ fn Model.follow(edit self, clash: Clash, kept: [Act]) {
 // keeps all of the clash's steps where that's allowed, and otherwise all but one.
 fn Model.settle(edit self, before: Code, meeting: Meeting) -> List<Step> {
   adopted = @steps_in(before)
-  var made = List<Ruling>(), allowed = List<List<Text>>()
+  var made = List<Ruling>(), allowed = List<List<Text>>(), ordered = List<List<Act>>()
   loop {
     agenda = rulings.settle(before.outline, adopted, made)
     for clash in agenda.clashes { @check_clash(clash) }
     clash = agenda.clashes.first() else {
       @check_no_clash_is_left(allowed)
+      @check_each_order_was_chosen(ordered)
       expect agenda.set_aside
         == adopted.map(step => step.id).filter(id => not @acts.any(act => act.id == id))
       return agenda.steps
@@ -513,6 +524,7 @@ fn Model.settle(edit self, before: Code, meeting: Meeting) -> List<Step> {
       and made.size < meeting.decisions.size + 100
     made.push(ruling)
     if clash.kind.allows_all { allowed.push(kept.map(act => act.id)) }
+    if clash.kind is :same_place { ordered.push(kept) }
     @follow(clash, kept)
   }
 }
@@ -596,4 +608,12 @@ test "so does each one beside any two repeals, whichever ordinance comes first" 
   order: Order = each(Order.shift(pick, :end), :add(:after(pick)))
   (own, other): (Orders, Orders) = ([:drop(each(0..5)), order], [:drop(each(0..5))])
   _ = check_meeting(town, each(Meeting { a: own, b: other }, Meeting { a: other, b: own }))
+}
+
+test "so does each pair of rulings that sends a section on from a shared place" {
+  places: List<Where> = [:before(0), :after(0), :end]
+  (a, b): (Orders, Orders) = ([:add(:after(0)), :add(each(places))], [:add(:after(0))])
+  first: Decision = [(u8(each(0..3)), each(places)), (u8(each(0..3)), none)]
+  second: Decision = [(u8(each(0..2)), each(places)), (0, none), (1, none)]
+  _ = check_meeting(town_of([], []), Meeting { a, b, decisions: [first, second] })
 }
