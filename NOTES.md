@@ -44,7 +44,8 @@
 - These clash only between ordinances: sharing a place, a place beside a repealed section, and a move
   out of a repealed section. They do so even if both ordinances make the repeal. Within an ordinance,
   sections that share a place keep their listed order.
-- Sections that a ruling puts in order in one place come after any others there.
+- Sections that a ruling puts in order in one place come after any others there. One that's sent to
+  another place needs a new ruling if it shares that, even if it has been there before.
 - A place beside a section that's moved or repealed means where that section used to be.
 - "After 4" comes ahead of "before 5", and the two don't clash.
 - Uploading or withdrawing an ordinance drops the rulings on its instructions.

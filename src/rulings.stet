@@ -20,8 +20,18 @@ pub data Agenda {
 // an ordinance has been withdrawn since, has no effect.
 pub fn settle(outline: Outline, adopted: [Step], rulings: [Ruling]) -> Agenda {
   var steps = copy adopted, found = clashes.find(outline, adopted), followed = List<Size>()
+  var allowed = List<Clash>()  // those whose steps a ruling has let stand
   for index, ruling in rulings {
     if not found.has(ruling.clash) { continue }
+    if ruling.clash.kind.allows_all { allowed.push(ruling.clash) }
+
+    // A ruling on a shared place only orders the steps that stay there.
+    for id in ruling.sent_away(steps) {
+      for edit clash in allowed {
+        if clash.kind is :same_place { clash.step_ids.retain(other => other != id) }
+      }
+    }
+
     steps = ruling.applied_to(steps)
     found = clashes.find(outline, steps)
     followed.push(index)
@@ -29,16 +39,23 @@ pub fn settle(outline: Outline, adopted: [Step], rulings: [Ruling]) -> Agenda {
 
   remaining = Set.of(steps.map(step => step.id))
   set_aside = adopted.map(step => step.id).filter(id => not remaining.has(id))
-  found.retain(clash => not followed.any(index => rulings[index].allows(clash)))
+  found.retain(clash => not allowed.any(ruled_on => is_part_of(clash, ruled_on)))
   Agenda { steps, set_aside, clashes: found, followed }
 }
 
 // A ruling that lets several steps stand goes on holding if some of them are set aside later.
-fn Ruling.allows(self, clash: Clash) -> Bool {
-  clash.kind.allows_all
-    and clash.kind == @clash.kind
-    and clash.section == @clash.section
-    and clash.step_ids.all(id => @clash.step_ids.has(id))
+fn is_part_of(clash: Clash, ruled_on: Clash) -> Bool {
+  clash.kind == ruled_on.kind
+    and clash.section == ruled_on.section
+    and clash.step_ids.all(id => ruled_on.step_ids.has(id))
+}
+
+// Returns the ids of the steps that it puts somewhere other than where they are.
+fn Ruling.sent_away(self, steps: [Step]) -> List<Text> {
+  @kept
+    .filter(kept => kept.spot is not none)
+    .filter(kept => steps.any(step => step.id == kept.step_id and step.action.spot() != kept.spot))
+    .map(kept => kept.step_id)
 }
 
 fn Ruling.applied_to(self, steps: [Step]) -> List<Step> {
