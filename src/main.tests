@@ -807,3 +807,11 @@ test "a number from another law or a land survey goes to a clerk" {
     expect last_line(office.ann.get("{office.meeting}/preview")) == text
   })
 }
+
+test "a reference with a thin space in it is followed, or goes to a clerk" {
+  with_passage("See §\u{2009}9 and §\u{202f}10.", repeal_of("9"), office => {
+    draft = office.draft()
+    expect draft.int_at("questions.size") == 1 and draft.text_at("questions.0.reason") == "repealed"
+    expect draft.text_at("rewrites.0.now") == "§\u{202f}9"
+  })
+}
