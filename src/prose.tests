@@ -303,3 +303,29 @@ test "a repeal reaches a clerk after every opening word, and through every list 
   expect text == "See {words}." and questions.size == 1
   expect questions[0].words == words and questions[0].old_sections == ["9"]
 }
+
+// Between them, these have a space in each place where the reading depends on one.
+const spaced_passages: List<Text> = [
+  "See § 9, and sections 2 , 4(a) through (c) and 10 (Cats) .",
+  "See sections 6 through and including 9, inclusive, of this Code.",
+  "See sections 2 and 4, Dogs, and 9. Pay 1 or 12 fees.",
+  "See section 4, Dogs, up to section 10.",
+  "See section 4 et seq. and what's between sections 2 and 3.",
+  "See the Vehicle Code  section 9, and section 10 of the vehicle code.",
+  "See section 10 in a b c d Act. See section 10 in a b c d e Act.",
+  "Under sections 4 through 6, 10 notices are sent.",
+]
+
+test "every kind of white space is read as a plain space is" {
+  // These are all of Unicode's.
+  space = each(
+    "\t\n\u{b}\u{c}\r\u{85}\u{a0}\u{1680}\u{2000}\u{2001}\u{2002}\u{2003}\u{2004}\u{2005}".char_list()
+      + "\u{2006}\u{2007}\u{2008}\u{2009}\u{200a}\u{2028}\u{2029}\u{202f}\u{205f}\u{3000}".char_list()
+  )
+
+  (text, order) = (each(spaced_passages), each(Order.add_after(1), :drop(9)))
+  (plain, spaced) = (outcome_of(text, order), outcome_of(text.replace(" ", "{space}"), order))
+  expect spaced.text.replace("{space}", " ") == plain.text
+  expect spaced.questions.map(asked => (asked.words.replace("{space}", " "), asked.reason))
+    == plain.questions.map(asked => (asked.words, asked.reason))
+}
