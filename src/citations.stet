@@ -96,7 +96,7 @@ pub fn find(text: Str) -> List<Citation> {
   found
 }
 
-// The first byte of both "§" and a no-break space.
+// The first byte of "§".
 const latin_lead: u8 = 0xC2
 
 fn may_start_citation(text: Str, at: Size) -> Bool {
@@ -234,16 +234,7 @@ pub fn comma_end(text: Str, at: Size) -> Size {
 
 pub fn spaces_end(text: Str, at: Size) -> Size {
   var end = at
-  while end < text.size {
-    if text[end].is_space() {
-      end += 1
-    } else if text[end] == latin_lead and text.get(end + 1) == 0xA0 {
-      end += 2
-    } else {
-      break
-    }
-  }
-
+  while text.bytes.decode_char(end) is some((char, size)) and char.is_space() { end += size }
   end
 }
 

@@ -1,6 +1,7 @@
 // Tells a citation that plainly means sections of this code from one that only may. Rewriting
 // "section 4 of the Vehicle Code" would change the law's wording, and passing over a real reference
 // would break it, so a doubtful citation is never rewritten without a clerk.
+import unicode
 import ./citations { any_word_end, Citation, comma_end, is_digit_at, Item, spaces_end, word_end }
 import ./law_names { LawNames }
 
@@ -81,15 +82,8 @@ pub fn is_open_ended(text: Str, end: Size) -> Bool {
 const longest_word = 40
 
 fn word_before(text: Str, start: Size) -> Str {
-  nearby = text[..start].last_bytes(longest_word)
-  spaced = nearby.trim_suffix("\u{a0}").trim_end()
-  from = if spaced.bytes.find_last_where(byte => byte.is_space()) is some(space) {
-    space + 1
-  } else {
-    0
-  }
-
-  spaced[from..]
+  nearby = unicode.trim(text[..start].last_bytes(longest_word))
+  unicode.split_suffix_where(nearby, char => not char.is_space()).1
 }
 
 const law_words: List<Text> = [
@@ -169,5 +163,6 @@ fn may_end_in_amount(text: Str, citation: Citation) -> Bool {
 
   next = spaces_end(text, end)
   word_follows = text.get(next) is some(byte) and byte.is_letter()
-  any_word_end(text, next, units) is not none or (word_follows and last.joiner.trim() is "," | ";")
+  any_word_end(text, next, units) is not none
+    or (word_follows and unicode.trim(last.joiner) is "," | ";")
 }

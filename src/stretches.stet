@@ -1,5 +1,6 @@
 // Finds where each reference really ends. One may run on through words that aren't understood, as
 // "sections 4 and 7, Dogs, and 9" does, and then only a clerk may rewrite any of it.
+import unicode
 import ./citations { Citation, ends_sentence, is_digit_at, Item }
 import ./doubts { is_open_ended, Reading }
 import ./outline { Outline }
@@ -169,7 +170,5 @@ fn ends_at(text: Str, end: Size, phrase: Str) -> Bool {
 }
 
 fn spaces_start(text: Str, end: Size) -> Size {
-  var before = text.bytes[..end].trim_end()
-  while before.strip_suffix("\u{a0}") is some(rest) { before = rest.trim_end() }
-  before.size
+  unicode.split_suffix_where(text[..end], char => char.is_space()).0.size
 }
