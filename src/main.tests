@@ -815,3 +815,11 @@ test "a reference with a thin space in it is followed, or goes to a clerk" {
     expect draft.text_at("rewrites.0.now") == "§\u{202f}9"
   })
 }
+
+test "a range that's written with a double hyphen isn't half rewritten" {
+  with_passage("See sections 2 and 4--9.", repeal_of("3") + "," + repeal_of("9"), office => {
+    draft = office.draft()
+    expect draft.json_at("rewrites") == "[]" and draft.int_at("questions.size") == 1
+    expect draft.text_at("questions.0.words") == "sections 2 and 4--9"
+  })
+}
