@@ -72,6 +72,10 @@ const links: List<Text> = [
   " THRU ",
   " to ",
   " up to ",
+  " up to and including ",
+  "\u{2010}",
+  "\u{2012}",
+  " \u{2212} ",
   "\nthrough\u{a0}",
   " through and including ",
   " to and including ",
@@ -127,6 +131,21 @@ test "a list goes on after each way of citing parts" {
 
 fn Member.citing(section: Number, parts: u8 = 0, link: u8 = 0) -> Member {
   Member { section, parts, link }
+}
+
+test "whatever links a range's ends, it goes to a clerk whole, or is rewritten whole" {
+  (ahead, link) = (each("section ", "sections ", "§§ 2 and ", "§§ 1, Dogs, and "), each(links))
+  (again, order) = (each("", "§"), each(Order.add_after(3), :drop(6), :drop(9), :add_after(10)))
+  was = "{ahead}4{link}{again}9"
+  Outcome { text, questions } = outcome_of("See {was}.", order)
+  if questions.is_empty() {
+    expect order is not :drop(_)
+    expect text
+      == if order is :add_after(3) { "See {ahead}5{link}{again}10." } else { "See {was}." }
+  } else {
+    expect order is not :add_after(10)
+    expect text == "See {was}." and questions.map(question => question.words) == [was]
+  }
 }
 
 const titles: List<Text> = [
