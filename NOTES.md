@@ -3,7 +3,7 @@
 ## Open questions
 - **Does "sections 4, Dogs, and 7 to 9" end at the 7?** The rule for running on ends there, but then a
   repeal of 9 would reach no clerk. Here a range or list that goes straight on from the last such
-  number is part of the stretch.
+  number is part of the stretch. So is the 9 of "sections 2 and 4--9" or "section 4 up to 9".
 - **Is a reference that runs on always left alone when the sections that it names are?** Here it still
   goes to a clerk if "et seq.", a relative "subsection 2" or a number that no section had would send
   it there without running on. So does "section 4, Dogs, through section 99", for a change to any

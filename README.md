@@ -95,6 +95,10 @@ Ordinance") or after an abbreviation ("section 7, Gov. Code"). Those are rewritt
 - "through", "thru", "up to" or "and including" comes directly ahead of the next reference, which
   then joins it, as in "section 4, Dogs, through section 9".
 
+It also runs on if "up to", "up to and including" or an unusual dash (`--`, U+2010 to U+2012 or a
+minus sign) is all that stands between it and a section's number or the next reference, as in
+"sections 2 and 4--9".
+
 It can run on more than once. A sentence ends at a full stop that's followed by white space, or at
 the end of the passage. The whole stretch, from the opening word to the last such number, is one
 doubtful reference, and none of it is rewritten without a clerk. It's one question if the meeting

@@ -67,9 +67,19 @@ pub const range_words: List<Text> = [
   "—",
 ]
 
-// Between two parts of a section, as in "7(a)--(c)", these can only make a span too.
-const span_words: List<Text> =
-  ["--", "\u{2010}", "\u{2011}", "\u{2012}", "\u{2212}", "up to"] + range_words
+// Between two numbers, as in "4--9" or "4 up to 9", these only may make a range.
+pub const loose_range_words: List<Text> = [
+  "--",
+  "\u{2010}",
+  "\u{2011}",
+  "\u{2012}",
+  "\u{2212}",
+  "up to and including",
+  "up to",
+]
+
+// Between two parts of a section, as in "7(a)--(c)", they can only make a span.
+pub const span_words: List<Text> = loose_range_words + range_words
 
 pub const list_words: List<Text> = [
   "and/or", "and", "or", "nor", "&", "except", "but not", "as well as",
@@ -150,7 +160,7 @@ fn item_at(text: Str, start: Size, at: Size) -> Item? {
 // `at`.
 pub fn next_number_start(text: Str, at: Size) -> Size? {
   end = suffix_end(text, at)
-  link_end(text, end, range_words) else joiner_end(text, inclusive_end(text, end))
+  link_end(text, end, span_words) else joiner_end(text, inclusive_end(text, end))
 }
 
 // Returns whether there's a full stop at `at`, with white space after it.
@@ -216,9 +226,15 @@ fn numbered_span_end(text: Str, at: Size) -> Size? {
   number_end(text, try link_end(text, try number_end(text, at + 1), span_words))
 }
 
+// A link may repeat the opening word, as in " through section ".
 fn link_end(text: Str, at: Size, links: [Text]) -> Size? {
-  end = spaces_end(text, try any_word_end(text, spaces_end(text, at), links))
+  end = try spaced_word_end(text, at, links)
   spaces_end(text, any_word_end(text, end, keywords) else end)
+}
+
+// One of the words, with any spaces on either side of it.
+pub fn spaced_word_end(text: Str, at: Size, words: [Text]) -> Size? {
+  spaces_end(text, try any_word_end(text, spaces_end(text, at), words))
 }
 
 pub fn joiner_end(text: Str, at: Size) -> Size? {

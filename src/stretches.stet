@@ -1,7 +1,7 @@
 // Finds where each reference really ends. One may run on through words that aren't understood, as
 // "sections 4 and 7, Dogs, and 9" does, and then only a clerk may rewrite any of it.
 import unicode
-import ./citations { Citation, ends_sentence, is_digit_at, Item }
+import ./citations { Citation, ends_sentence, is_digit_at, Item, spaced_word_end }
 import ./doubts { is_open_ended, Reading }
 import ./outline { Outline }
 
@@ -97,7 +97,9 @@ fn read_gap(text: Str, start: Size, next_citation: Size?, outline: Outline) -> G
     next_citation is some(next) and lie_within(result.numbers, start, next)
   }
 
-  var numbers = List<Reading>(), taken = 0, next_in_list: Size? = none, at = start
+  // Where the far end would be, if a range went straight on from the last number, as in "4--9".
+  var far_end = spaced_word_end(text, start, citations.loose_range_words)
+  var numbers = List<Reading>(), taken = 0, next_in_list = far_end, at = start
   while at < (next_citation else text.size) and not ends_sentence(text, at) {
     invariant start <= at and lie_within(numbers, start, at)
     invariant every later in 0..numbers.size {
@@ -112,20 +114,22 @@ fn read_gap(text: Str, start: Size, next_citation: Size?, outline: Outline) -> G
     }
 
     end = citations.number_end(text, at) else panic("a digit starts a number")
-    if comes_after_any(text, at, separators) and is_section(text, at, end, outline) {
+    is_listed = next_in_list == at or comes_after_any(text, at, separators)
+    if is_listed and is_section(text, at, end, outline) {
       numbers.push(bare_number(text, at, end))
 
       // In "Dogs, and 7 to 9", the 9 comes with the 7.
       if comes_after_any(text, at, to_number) or next_in_list == at {
         taken = numbers.size
         next_in_list = citations.next_number_start(text, end)
+        far_end = spaced_word_end(text, citations.suffix_end(text, end), citations.span_words)
       }
     }
 
     at = end
   }
 
-  joins_next = next_citation == at and comes_after_any(text, at, to_citation)
+  joins_next = next_citation == at and (far_end == at or comes_after_any(text, at, to_citation))
   if not joins_next { numbers.truncate(taken) }
   Gap { numbers, joins_next }
 }
