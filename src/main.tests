@@ -823,3 +823,13 @@ test "a range that's written with a double hyphen isn't half rewritten" {
     expect draft.text_at("questions.0.words") == "sections 2 and 4--9"
   })
 }
+
+test "an answer can keep a number that isn't a section's" {
+  with_passage("Under sections 7 through 9, 30 days are allowed.", insert_after("5"), office => {
+    question = office.draft().text_at("questions.0.id")
+    expect office.draft().text_at("questions.0.words") == "sections 7 through 9, 30"
+    expect office.answer(question, "sections 8 through 10, 31").status() == 400
+    expect office.answer(question, "sections 8 through 10, 30").status() == 200
+    expect last_line(office.commit(2)) == "Under sections 8 through 10, 30 days are allowed."
+  })
+}
