@@ -833,3 +833,37 @@ test "an answer can keep a number that isn't a section's" {
     expect last_line(office.commit(2)) == "Under sections 8 through 10, 30 days are allowed."
   })
 }
+
+// Each has a # for section 9, and a number that's to stay as it is.
+const mixed_references: List<(Text, Text)> = [
+  ("sections # and 30", " days"),
+  ("sections # and 13", " days"),
+  ("sections 2 and # to 1", " percent"),
+  ("sections # and 99", " apply"),
+  ("sections # through 99", " apply"),
+  ("sections 2.7 through #", " apply"),
+  ("sections # and 99, Dogs, and 2", ", Cats"),
+  ("section 99, Dogs, through section #", ", Cats"),
+]
+
+test "an answer that corrects just the sections' numbers is taken, and a new stray number isn't" {
+  (words, rest) = each(mixed_references)
+  with_passage("See {words.replace("#", "9")}{rest}.", repeal_of("5"), office => {
+    question = office.draft().text_at("questions.0.id")
+    expect office.answer(question, words.replace("#", "14")).text_at("error") == "no_such_section"
+    expect office.answer(question, words.replace("#", "8")).status() == 200
+    expect last_line(office.commit(2)) == "See {words.replace("#", "8")}{rest}."
+  })
+}
+
+test "an answer can't keep a blank, or the number of a section that's gone, among new ones" {
+  (was, now) = each(("sections 9 and ___", "sections 8 and ___"), ("§§ 9 and 13", "§§ 8 and 13"))
+  with_passage(
+    "",
+    [repeal_of("5"), repeal_of("13"), amend_cats.replace("Cats roam", was)].join(","),
+    office => {
+      refusal = office.answer(office.draft().text_at("questions.0.id"), now)
+      expect refusal.text_at("error") == "no_such_section"
+    },
+  )
+}
