@@ -52,7 +52,8 @@
 - All answers lapse if the new numbering or an inserted section's wording changes, and one lapses if
   its passage or its question's words do. An answer holds for one meeting, while an exemption lasts.
 - An answer's plain references have to exist in the draft, unless it repeats the reference's own words.
-  An exempt phrase is mere wording there too.
+  It may keep any number of a doubtful or mismatched reference, such as the 30 of "sections 4 and 30
+  days". An exempt phrase is mere wording there too.
 - An answer may take 10,000 bytes, or twice the words that it replaces if that's more.
 - An exempt phrase has to match exactly, including its case.
 - An insertion nests at most 20 levels, and a meeting has at most 2,000 rulings.

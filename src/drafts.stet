@@ -4,15 +4,16 @@ part draft_rules, proofs/drafts
 import codec
 import json { Json }
 import sha256 { Sha256 }
-import ./citations { Citation }
+import ./citations { Citation, Item }
 import ./code { Code, Wording }
+import ./doubts { Reading }
 import ./exemptions { Exemptions }
 import ./ordinances { Step }
+import ./outline { Outline }
 import ./passages { Finding, Reviewer }
 import ./renumbering { renumber, Renumbering }
 import ./splicing { Edit, splice }
 import ./verdicts { Reason }
-import ./doubts
 import ./provisions
 
 pub data Field = heading | text
@@ -45,13 +46,30 @@ pub data Draft {
 
 pub fn Draft.is_complete(self) -> Bool { @questions.all(question => question.answer is not none) }
 
-// Returns whether each plain citation in a clerk's words is to sections of the new code.
-pub fn Draft.has_sections_cited_in(self, words: Str, exemptions: Exemptions) -> Bool {
-  doubts.read_all(words).all(reading => {
-    reading.doubt is not none
-      or exemptions.covers(words, reading.citation)
-      or provisions.spans_of(@code.outline, reading.citation) is not none
+// Returns whether each plain citation in a clerk's words is to sections of the new code, apart from
+// any stray numbers that it keeps from the question.
+pub fn Draft.can_take(self, asked: Question, words: Str, exemptions: Exemptions) -> Bool {
+  strays = asked.stray_numbers()
+  doubts.read_all(words).all(Reading { citation, doubt } => {
+    doubt is not none
+      or exemptions.covers(words, citation)
+      or citation.items.all(item => is_in_code(@code.outline, item, strays))
   })
+}
+
+fn is_in_code(outline: Outline, item: Item, strays: Set<Text>) -> Bool {
+  ends = [item.first[..], item.last_number()]
+  if not ends.any(end => strays.has(end)) { return provisions.span_of(outline, item) is not none }
+  ends.all(end => strays.has(end) or outline.position_of(end) is not none)
+}
+
+// Returns the reference's numbers that needn't be any section's, such as the 30 of "sections 4 and
+// 30 days". A blank isn't one, since it's there to be filled.
+fn Question.stray_numbers(self) -> Set<Text> {
+  if @reason is :repealed | :moved | :no_exact_words { return Set() }
+
+  items = citations.find(@words).flat_map(citation => citation.items)
+  Set.of(items.flat_map(item => [item.first, item.last]).filter(number => not number.has('_')))
 }
 
 // The clerks' words, by the id and the words of the question that they were asked. An id only says

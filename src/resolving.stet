@@ -175,7 +175,7 @@ fn checked_answers(state: State, id: Str, sent: [NewAnswer]) -> List<(Text, Answ
       fail error.with_field(refusal, "answers[{index}].words")
     }
 
-    if words != asked.words and not draft.has_sections_cited_in(words, exemptions) {
+    if words != asked.words and not draft.can_take(asked, words, exemptions) {
       refusal = error.bad_request("doesn't match the draft's numbering", code: "no_such_section")
       fail error.with_field(refusal, "answers[{index}].words")
     }
