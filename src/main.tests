@@ -867,3 +867,11 @@ test "an answer can't keep a blank, or the number of a section that's gone, amon
     },
   )
 }
+
+test "a paragraph's label or a count that follows a list isn't renumbered" {
+  text = "1. Breaking sections 3 through 5;\n2. Keeping, under sections 4 and 5, 2 or 3 dogs."
+  with_passage(text, insert_after("1"), office => {
+    expect office.draft().json_at("rewrites") == "[]"
+    expect office.draft().int_at("questions.size") == 2
+  })
+}
