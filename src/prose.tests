@@ -148,6 +148,45 @@ test "whatever links a range's ends, it goes to a clerk whole, or is rewritten w
   }
 }
 
+// What may follow any list. Each # stands for a number that isn't a section's.
+const sequels: List<Text> = [
+  ", # notices are sent",
+  ", # to 12 dogs are kept",
+  " and # days have passed",
+  ", #-day notices are sent",
+  " and #\u{2011}day notices",
+  ";\n#. Littering",
+  "; and\r\n  #. Littering",
+  ", or\n#) littering",
+  " and\n#. Littering",
+  "; and\n# Littering",
+]
+
+// These could be more of the list, unless "and" or "or" has closed it.
+const sequels_if_closed: List<Text> = [
+  ", # or 3 dogs are kept",
+  ", # “dogs” are kept",
+  ", and # copies are filed",
+  "; #. Littering",
+]
+
+test "a number that only follows a list is never changed" (
+  members: Members,
+  style: u8,
+  sequel: u8,
+  number: Number,
+  order: Order,
+) {
+  was = list_of(members, style, section => section) else panic("they all have numbers")
+  is_closed = pick(last_joiners, style) != ", "
+  rest = pick(if is_closed { sequels + sequels_if_closed } else { sequels }, sequel)
+    .replace("#", "{number}")
+
+  Outcome { text, questions } = outcome_of("Under {was}{rest}.", order)
+  now = if questions.is_empty() { list_of(members, style, at => order.new_number(at)) } else { was }
+  expect text == "Under {now else panic("a repeal goes to a clerk")}{rest}."
+}
+
 const titles: List<Text> = [
   ", Dogs,",
   " (Class 2 dogs)",
