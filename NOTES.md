@@ -33,6 +33,9 @@
   semicolon, or a list or range word. So "sections 4, Dogs, 12, Hens, and 9" names 12, while "(Class 2
   dogs)" doesn't name 2. "1,000" isn't the number 1. Its question lists only the first 20 repealed
   sections that it spans.
+- A list is doubtful if it may have taken in a number that only follows it: one with a unit ("and 30
+  days"), a hyphenated word ("and 10-day"), or a comma ahead of it and a word behind, a paragraph's
+  label at the start of a line, or any number after a comma once "and" or "or" has closed the list.
 - A range covers everything in reading order from its first section to the end of its last. A section
   that's inserted or moved between two of its sections isn't part of it.
 - A range between parts of sections, as in "4(b) through 9(a)", goes to a clerk rather than be broken up.

@@ -68,7 +68,11 @@ fn doubt_about(text: Str, citation: Citation, laws: LawNames) -> Doubt? {
   }
 
   if laws.has_one_after(citation) { return :other_law }
-  if has_unclear_number(citation) or may_end_in_amount(text, citation) { return :unclear_number }
+  if has_unclear_number(citation) or goes_on_when_closed(citation) { return :unclear_number }
+  if may_end_in_amount(text, citation) or may_end_in_label(text, citation) {
+    return :unclear_number
+  }
+
   none
 }
 
@@ -147,13 +151,21 @@ fn is_odd_range(item: Item, is_singular: Bool) -> Bool {
   is_singular or item.first.count(".") != item.last.count(".")
 }
 
+// As in "sections 4 and 5, 2 or 3 dogs", where the list seems to be over at the 5.
+fn goes_on_when_closed(citation: Citation) -> Bool {
+  closing = citation.items.find_where(item => item.joiner.bytes.any(byte => byte.is_letter()))
+  citation.items[(closing else return false) + 1..].any(item => item.joiner[0] is ',' | ';')
+}
+
 const units: List<Text> = [
   "%", "percent", "dollars", "cents", "minutes", "hours", "days", "weeks", "months", "years",
   "business", "calendar", "working", "inches", "feet", "miles", "acres", "square", "or more",
 ]
 
-// As in "sections 4 and 5, 30 days later", or where the last number runs on, as in "4-2-1" or
-// "4:2".
+const hyphens: List<Text> = ["-", "\u{2010}", "\u{2011}"]
+
+// As in "sections 4 and 5, 30 days later" or "sections 4 and 10-day notices", or where the last
+// number runs on, as in "4-2-1" or "4:2".
 fn may_end_in_amount(text: Str, citation: Citation) -> Bool {
   end = citation.end()
   if text.get(end) is some('-' | ':' | '/') and is_digit_at(text, end + 1) { return true }
@@ -161,8 +173,17 @@ fn may_end_in_amount(text: Str, citation: Citation) -> Bool {
   last = citation.items[citation.items.size - 1]
   if citation.items.size == 1 and not last.is_range() { return false }
 
+  if any_word_end(text, end, hyphens) is some(rest) and is_letter_at(text, rest) { return true }
+
   next = spaces_end(text, end)
-  word_follows = text.get(next) is some(byte) and byte.is_letter()
   any_word_end(text, next, units) is not none
-    or (word_follows and unicode.trim(last.joiner) is "," | ";")
+    or (is_letter_at(text, next) and unicode.trim(last.joiner) is "," | ";")
+}
+
+fn is_letter_at(text: Str, at: Size) -> Bool { text.get(at) is some(byte) and byte.is_letter() }
+
+// The last number starts a line, and may be the next paragraph's, as in "2. Littering".
+fn may_end_in_label(text: Str, citation: Citation) -> Bool {
+  joiner = citation.items[citation.items.size - 1].joiner
+  joiner.has('\n') and (joiner.has(';') or text.get(citation.end()) is some('.' | ')'))
 }
