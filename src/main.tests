@@ -875,3 +875,11 @@ test "a paragraph's label or a count that follows a list isn't renumbered" {
     expect office.draft().int_at("questions.size") == 2
   })
 }
+
+test "two references with \"to\" between them aren't made into a list" {
+  text = "A reference in section 4 to section 9 includes its notes."
+  with_passage(text, insert_after("6"), office => {
+    expect last_line(office.ann.get("{office.meeting}/preview")) == text
+    expect office.draft().text_at("questions.0.words") == "section 4 to section 9"
+  })
+}
