@@ -64,6 +64,8 @@ test "a number may not be a section's" {
     "under sections 4 and 5, 30 notices are sent",
     "sections 4 and 10 days",
     "raise the fees in section 4(a) through (c) to 10",
+    "apply sections 4 and 5 to chapter 9",
+    "apply sections 4 and 5 to Article 9",
     "section 4A",
     "section 4-9",
     "§§ 1-2-3",

@@ -148,6 +148,27 @@ test "whatever links a range's ends, it goes to a clerk whole, or is rewritten w
   }
 }
 
+// The words may be a range, or two references, as in "an appeal from section 4 to section 9".
+test "around \"to section\", only what's right for both readings is written without a clerk" (
+  one: Number,
+  other: Number,
+  style: u8,
+  order: Order,
+) {
+  (first, last) = (min(one, other), max(one, other))
+  keyword = pick(["section ", "SECTION ", "Sec. ", "§"], style)
+  link = if keyword == "SECTION " { " TO " } else { " to " }
+  was = "{keyword}{first}{link}{keyword}{last}"
+  Outcome { text, questions } = outcome_of(was, order)
+
+  now = List.filled_by(last - first + 1, at => order.new_number(first + at))
+  if now[0] is some(start) and now == List.filled_by(now.size, at => some(start + at)) {
+    expect text == "{keyword}{start}{link}{keyword}{start + now.size - 1}" and questions.is_empty()
+  } else {
+    expect text == was and questions.map(question => question.words) == [was]
+  }
+}
+
 // What may follow any list. Each # stands for a number that isn't a section's.
 const sequels: List<Text> = [
   ", # notices are sent",
