@@ -39,6 +39,7 @@
 - A range covers everything in reading order from its first section to the end of its last. A section
   that's inserted or moved between two of its sections isn't part of it.
 - A range between parts of sections, as in "4(b) through 9(a)", goes to a clerk rather than be broken up.
+  So does "section 4 to section 9", which may be two references, unless it says "inclusive".
 - A reference to a number that no section had goes to a clerk if it's in newly adopted wording, or if
   the meeting could change what it means. Otherwise it's left alone. A range that starts or ends at
   such a number, as "sections 2.2 through 5.99" may, takes in every section whose number falls inside.

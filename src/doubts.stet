@@ -147,6 +147,7 @@ fn has_odd_part(item: Item) -> Bool {
 fn is_odd_range(item: Item, is_singular: Bool) -> Bool {
   // A span of parts, as in "4(a) through (c) to 10", has a range word of its own.
   link = (item.link.cut_last(')').1 else item.link).lower_ascii()
+  if link.contains("chapter") or link.contains("article") { return true }
   if link.contains("thr") or link.contains("sec") or link.contains("§") { return false }
   is_singular or item.first.count(".") != item.last.count(".")
 }

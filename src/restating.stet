@@ -7,7 +7,8 @@ import ./provisions { Span }
 import ./renumbering { Renumbering }
 
 // `spans` has what each item meant before the meeting. Repealed sections are left out. Returns none
-// if nothing is left, or if a range such as "4(b) through 9(a)" would have to be broken up.
+// if nothing is left, or if a range such as "4(b) through 9(a)" or "4 to section 9" would have to
+// be broken up.
 pub fn restate(change: Renumbering, citation: Citation, spans: [Span]) -> Citation? {
   var items = List<Item>(), is_relisted = false
   for index, item in citation.items {
@@ -93,11 +94,16 @@ fn with_numbers(item: Item, outline: Outline, span: Span) -> Item {
 fn relist(item: Item, outline: Outline, pieces: [Span]) -> List<Item>? {
   if pieces.is_empty() { return some([]) }
   if item.link.contains("(") or item.tail.contains("(") { return none }
+
+  // "A reference in section 4 to section 9" is no range at all.
+  lowered = (item.link + item.tail).lower_ascii()
+  repeats_keyword = lowered.contains("§") or lowered.contains("sec")
+  if repeats_keyword and lowered.contains("to") and not lowered.contains("inclu") { return none }
+
   if pieces is [only] and only.first != only.last {
     return some([with_numbers(item, outline, only)])
   }
 
-  repeats_keyword = item.link.contains("§") or item.link.lower_ascii().contains("sec")
   link = if repeats_keyword { in_case_of(item.link, " through ") } else { item.link }
   var items = List<Item>()
   for piece in pieces {

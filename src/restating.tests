@@ -36,6 +36,8 @@ test "a list keeps the citation's style" {
   expect restated("§ 6 through § 7", split) == "§§ 6 and 8"
   expect restated("§§ 4-9", split) == "§§ 4-6 and 8-10"
   expect restated("Sec. 4 through Sec. 7", split) == "Secs. 4 through 6 and 8"
+  expect restated("§ 6 to § 7, inclusive", split) == "§§ 6 and 8"
+  expect restated("§ 6 to and including § 7", split) == "§§ 6 and 8"
   expect restated("sections 1 or 6 to 7", split) == "sections 1, 6 or 8"
   expect restated("sections 1, 6 to 7, and 9", split) == "sections 1, 6, 8, and 10"
   expect restated("sections 3 through 4", [move("4", :into("3"))]) == "section 3"
