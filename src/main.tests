@@ -883,3 +883,10 @@ test "two references with \"to\" between them aren't made into a list" {
     expect office.draft().text_at("questions.0.words") == "section 4 to section 9"
   })
 }
+
+test "an exempt phrase doesn't hide a reference whose next word only starts the same" {
+  with_passage("Section 8 aids the poor.", repeal_of("8"), office => {
+    expect office.chief.put("/exemptions", `{"phrases": ["Section 8 aid"]}`).status() == 204
+    expect office.draft().int_at("questions.size") == 1
+  })
+}
