@@ -119,3 +119,15 @@ test "an exempt phrase doesn't start, join or stop a reference that runs on" {
     == "section 5 aid through Section 8 housing"
   expect repaired("sections 4, Section 8 housing, and 9, Cats", shift) == "<runs_on>, Cats"
 }
+
+// "Section 8 housings" may be the phrase or a reference, so it's neither passed over nor rewritten.
+test "a phrase is exempt between any marks, and goes to a clerk if it's part of a longer word" {
+  change = each(insert(:before("1")), repeal("8"))
+  mark = each("", " ", ".", "-", "'", "”", "—", "\u{a0}", "§")
+  exempt = "{mark}the old section 3{mark}; {mark}Section 8 housing{mark}"
+  expect repaired(exempt, [change]) == exempt
+
+  letter = each("s", "S", "2", "é")
+  expect repaired("Section 8 housing{letter}", [change]) == "<other_law> housing{letter}"
+  expect repaired("{letter}the old section 3", [repeal("3")]) == "{letter}the old <other_law>"
+}
