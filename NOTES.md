@@ -59,5 +59,6 @@
   It may keep any number of a doubtful or mismatched reference, such as the 30 of "sections 4 and 30
   days". An exempt phrase is mere wording there too.
 - An answer may take 10,000 bytes, or twice the words that it replaces if that's more.
-- An exempt phrase has to match exactly, including its case.
+- An exempt phrase has to match exactly, including its case. Where it matches only part of a word, as
+  "Section 8 aid" does in "Section 8 aids", the reference is doubtful.
 - An insertion nests at most 20 levels, and a meeting has at most 2,000 rulings.

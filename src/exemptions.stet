@@ -1,5 +1,6 @@
 // Phrases that look like references and aren't, such as "Section 8 housing". The chief clerk lists
 // them, and a citation inside one is then just wording.
+import unicode
 import ./citations { Citation }
 
 pub type Phrase = Text where it.size <= 200
@@ -28,9 +29,30 @@ pub fn Exemptions.new(phrases: [Text]) -> Exemptions {
   Exemptions { by_citation }
 }
 
-// The phrase has to match exactly, including its case.
+// The phrase has to match exactly, including its case, and in whole words.
 pub fn Exemptions.covers(self, text: Str, citation: Citation) -> Bool {
-  candidates = @by_citation.get(citation.words()) else return false
+  @phrases_around(text, citation)
+    .any(((start, end)) => not is_inside_word(text, start) and not is_inside_word(text, end))
+}
+
+// This also holds if a phrase stops inside a word, as "Section 8 aid" does in "Section 8 aids".
+pub fn Exemptions.may_cover(self, text: Str, citation: Citation) -> Bool {
+  not @phrases_around(text, citation).is_empty()
+}
+
+// Returns the start and the end of each phrase that the citation is in.
+fn Exemptions.phrases_around(self, text: Str, citation: Citation) -> List<(Int, Int)> {
+  candidates = @by_citation.get(citation.words()) else return []
   (before, after) = (text[..citation.start], text[citation.end()..])
-  candidates.any(around => before.ends_with(around.before) and after.starts_with(around.after))
+  candidates.filter_map(around => {
+    if not before.ends_with(around.before) or not after.starts_with(around.after) { return none }
+    (before.size - around.before.size, text.size - after.size + around.after.size)
+  })
+}
+
+fn is_inside_word(text: Str, at: Int) -> Bool {
+  // No character takes more than 4 bytes.
+  [text[..at].last_bytes(4).char_list().last(), text[at..].first_bytes(4).char_list().first()].all(
+    side => side is some(char) and (unicode.is_letter(char) or char.is_digit())
+  )
 }

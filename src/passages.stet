@@ -122,9 +122,27 @@ pub fn Reviewer.readings_of(self, text: Str) -> List<Reading> {
     stretches.has_citation(result, citation) == not @exemptions.covers(text, citation)
   }
 
-  claim every reading in result { doubts.read_all(text).has(reading) }
+  // No doubt is lost.
+  claim every reading in result {
+    any found in doubts.read_all(text) {
+      found.citation == reading.citation and (found.doubt is none or found.doubt == reading.doubt)
+    }
+  }
 
-  doubts.read_all(text).filter(reading => not @exemptions.covers(text, reading.citation))
+  doubts.read_all(text)
+    .filter(reading => not @exemptions.covers(text, reading.citation))
+    .map(reading => @doubted_if_nearly_exempt(text, reading))
+}
+
+fn Reviewer.doubted_if_nearly_exempt(self, text: Str, reading: Reading) -> Reading {
+  claim result.citation == reading.citation
+    and (reading.doubt is none or reading.doubt == result.doubt)
+
+  if reading.doubt is not none or not @exemptions.may_cover(text, reading.citation) {
+    return reading
+  }
+
+  Reading { ..reading, doubt: :other_law }
 }
 
 // "subsection 2" may be part of the passage's own section, of its parent, or of one that it cites.
