@@ -111,3 +111,17 @@ test "a question about a reference that runs on lists the first of the repeals t
       .map(question => question.old_sections)
     == [List.filled_by(20, at => "{at + 2}")]
 }
+
+test "a relative citation to a repealed section goes to a clerk, however deep either one is" {
+  (text, at, repealed) = each(
+    ("See subsection 2 of this section.", 2, "1.2"),
+    ("See subsection 2.", 1, "1.2.1"),
+    ("See sub-section 2.", 1, "1.2"),
+  )
+
+  var wordings = List.filled(5, Wording { heading: "", text: "" })
+  wordings[at].text = text
+  before = Code { outline: outline_of("1 1.1 1.1.1 1.2 1.2.1"), wordings }
+  draft = build(before, steps_of("a", [repeal(repealed)], before.outline), Map(), Exemptions([]))
+  expect draft.questions.map(question => question.reason) == [:relative]
+}
