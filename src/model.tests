@@ -617,3 +617,40 @@ test "so does each pair of rulings that sends a section on from a shared place" 
   second: Decision = [(u8(each(0..2)), each(places)), (0, none), (1, none)]
   _ = check_meeting(town_of([], []), Meeting { a, b, decisions: [first, second] })
 }
+
+// Returns the headings of the old sections in these subsections of `base`, if it has them.
+fn Model.cited_under(self, base: Section, cited: Cited, sections: [Section]) -> Set<Text>? {
+  (first, last) = ("{base.number}.{cited.first}", "{base.number}.{cited.last}")
+  if not [first, last].all(end => sections.any(section => section.number == end)) { return none }
+  headings_of(cited_by([Cited { ..cited, first, last }], sections).filter(it => @is_old(it)))
+}
+
+// A relative reference may be to the subsections of its own section, or of any that it's inside.
+fn check_relative(words: Str, cited: Cited, meeting: Meeting) {
+  // These are sections 1, 2, 3, 3.1, 3.1.1, 3.1.2, 3.1.2.1, 3.2, 3.2.1, 3.3, 3.3.1 and 4.
+  sections = town_of([0, 0, 1, 2, 2, 3, 1, 2, 1, 2, 0], []).map(it => Section { ..it, text: words })
+  var model = Model(sections, meeting, "March")
+  before = code_of(sections)
+  draft = drafts.build(before, model.settle(before, meeting), Map(), Exemptions([]))
+  after = draft.code.sections()
+  for was in sections {
+    now = after.first_where(section => section.heading == was.heading) else continue
+    if now.text != words or draft.questions.any(it => it.section == now.number) { continue }
+
+    for base in sections.filter(section => is_within(was.number, section.number)) {
+      meant = model.cited_under(base, cited, sections) else continue
+      expect after.any(section => {
+        section.heading == base.heading
+          and is_within(now.number, section.number)
+          and model.cited_under(section, cited, after) == some(meant)
+      })
+    }
+  }
+}
+
+test "a relative reference goes to a clerk, or means what it did at every level" (
+  meeting: Meeting,
+) {
+  check_relative("subsection 2", Cited { first: "2", last: "2", is_part: false }, meeting)
+  check_relative("sub-sections 1 to 2", Cited { first: "1", last: "2", is_part: false }, meeting)
+}
