@@ -36,6 +36,8 @@
 - A list is doubtful if it may have taken in a number that only follows it: one with a unit ("and 30
   days"), a hyphenated word ("and 10-day"), or a comma ahead of it and a word behind, a paragraph's
   label at the start of a line, or any number after a comma once "and" or "or" has closed the list.
+- "Subsection 2" may mean section 2, or the second subsection of its own section, of any that it's
+  inside, or of one that its passage cites. It goes to a clerk if the meeting changes any of those.
 - A range covers everything in reading order from its first section to the end of its last. A section
   that's inserted or moved between two of its sections isn't part of it.
 - A range between parts of sections, as in "4(b) through 9(a)", goes to a clerk rather than be broken up.

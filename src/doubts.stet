@@ -53,9 +53,8 @@ fn doubt_about(text: Str, citation: Citation, laws: LawNames) -> Doubt? {
   keyword = citation.keyword.lower_ascii()
   before = word_before(text, citation.start)
   next = comma_end(text, citation.end())
-  if keyword.starts_with("sub") and citation.items.any(item => not item.first.contains(".")) {
-    return :relative
-  }
+  is_subsection = keyword.starts_with("sub") or before.lower_ascii().ends_with("sub-")
+  if is_subsection and citation.items.any(item => not item.first.contains(".")) { return :relative }
 
   if is_open_ended(text, citation.end()) { return :implied_range }
   if before.lower_ascii() == "between" and citation.items.size > 1 { return :implied_range }

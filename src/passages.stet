@@ -7,6 +7,7 @@ import ./stretches { Stretch }
 import ./verdicts { Context, judge, judge_run_on, Query, Verdict }
 import ./citations
 import ./provisions
+import ./relatives
 
 // A whole reference in the old text, and what's to be done with it.
 pub data Finding { start: Size, words: Text, verdict: Verdict, parts: ProofOnly<List<Reading>> }
@@ -145,7 +146,8 @@ fn Reviewer.doubted_if_nearly_exempt(self, text: Str, reading: Reading) -> Readi
   Reading { ..reading, doubt: :other_law }
 }
 
-// "subsection 2" may be part of the passage's own section, of its parent, or of one that it cites.
+// "subsection 2" may be part of the passage's own section, of its parent, or of one that it cites,
+// so any renumbering of their subsections counts. Further off, only what it names does.
 fn Reviewer.is_near_shuffle(self, position: Size, readings: [Reading]) -> Bool {
   if not readings.any(reading => reading.doubt is some(:relative)) { return false }
 
@@ -158,6 +160,7 @@ fn Reviewer.is_near_shuffle(self, position: Size, readings: [Reading]) -> Bool {
   }
 
   nearby.any(near => near is some(section) and @shuffled.has(section))
+    or relatives.change_meaning(@change, position, readings)
 }
 
 // Reads the rewritten passage as the next meeting will. A citation that wouldn't be read as it was

@@ -41,6 +41,13 @@ test "a relative citation goes to a clerk when subsections nearby are renumbered
   expect repaired("subsection 2", shuffle, "2.1") == "subsection 2"
 }
 
+test "further off, it goes to a clerk only if what it names changes" {
+  text = "subsection 2 of section 5"
+  expect repaired(text, [move("9", :into("5.2"))]).starts_with("<relative>")
+  expect repaired(text, [insert(:into("5.2"))]) == text
+  expect repaired("subsection 2", [move("9", :into("5.1"))], "5.1") == "subsection 2"
+}
+
 test "an exempt phrase is wording, and no reference is rewritten into one" {
   shift = [insert(:before("1"))]
   expect repaired("Section 8 housing is in Section 8.", shift)
