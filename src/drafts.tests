@@ -125,3 +125,8 @@ test "a relative citation to a repealed section goes to a clerk, however deep ei
   draft = build(before, steps_of("a", [repeal(repealed)], before.outline), Map(), Exemptions([]))
   expect draft.questions.map(question => question.reason) == [:relative]
 }
+
+test "a blank in a reference's brackets goes to a clerk" {
+  draft = draft_of([insert(:end, "See section 1 (as limited by section ___).")])
+  expect draft.questions.map(question => question.words) == ["section ___"]
+}
