@@ -71,15 +71,21 @@ test "in any text, citations are in order and their words are the text's" (picks
   }
 }
 
-// Nothing but a letter directly ahead of it makes "section 7" anything else.
-test "in any text, a keyword and a number are part of a citation" (
+// Nothing but a letter directly ahead of it makes "section 7" or "section ___" anything else.
+test "in any text, a keyword and a number or a blank are part of a citation" (
   ahead: List<u8>,
   behind: List<u8>,
+  is_blank: Bool,
+  is_bracketed: Bool,
 ) {
-  before = ahead.map(pick => tokens[Int(pick) % tokens.size]).join("")
-  text = "{before} section 7{behind.map(pick => tokens[Int(pick) % tokens.size]).join("")}"
-  expect find(text).any(citation => {
-    citation.start <= before.size + 1
-      and citation.items.any(item => item.first.starts_with("7") or item.last.starts_with("7"))
+  (open, close) = if is_bracketed { ("section 4 (", ")") } else { ("", "") }
+  number = if is_blank { "___" } else { "7" }
+  before = ahead.map(pick => tokens[Int(pick) % tokens.size]).join("") + open
+  after = close + behind.map(pick => tokens[Int(pick) % tokens.size]).join("")
+  expect find("{before} section {number}{after}").any(citation => {
+    citation.start <= before.size + 1 < citation.end()
+      and citation.items.any(
+        item => item.first.starts_with(number) or item.last.starts_with(number)
+      )
   })
 }
