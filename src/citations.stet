@@ -210,11 +210,14 @@ fn inclusive_end(text: Str, at: Size) -> Size {
 
 const longest_bracket = 120
 
-// Brackets that hold both words and digits may have a citation of their own, so they don't count.
+// Brackets that hold a blank, or both words and digits, may have a citation of their own, so they
+// don't count.
 fn brackets_end(text: Str, at: Size) -> Size? {
   if text.get(at) != '(' { return none }
   size = try text.bytes[at..].first_items(longest_bracket).find(')')
   inside = text.bytes[at + 1..at + size]
+  if inside.contains("__") { return none }
+
   is_mixed = inside.any(byte => byte.is_digit()) and not inside.all(byte => byte.is_digit())
   if is_mixed and numbered_span_end(text, at) != at + size { return none }
   at + size + 1
