@@ -890,3 +890,11 @@ test "an exempt phrase doesn't hide a reference whose next word only starts the 
     expect office.draft().int_at("questions.size") == 1
   })
 }
+
+test "a note of the ordinance that made a section isn't rewritten" {
+  text = "Six hens at most. (Ord. No. 12, Sec. 7)"
+  with_passage(text, insert_after("5"), office => {
+    expect last_line(office.ann.get("{office.meeting}/preview")) == text
+    expect office.draft().text_at("questions.0.reason") == "other_law"
+  })
+}
