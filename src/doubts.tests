@@ -48,6 +48,29 @@ test "a citation may be to another law" {
   expect doubts_in(text) == [:other_law]
 }
 
+const openings: List<Text> = ["§ ", "section ", "Section ", "Sec. ", "SEC. ", "subsection "]
+
+test "a law that's named ahead of a citation is seen, whatever the opening word" {
+  law = each(
+    "the Vehicle Code",
+    "42 U.S.C.",
+    "Rev. Stat.",
+    "Code Ann.",
+    "(Ord. 12,",
+    "(Ord. No. 1998-4,",
+    "Ordinance 27-1,",
+    "RESOLUTION NO. 5",
+    "Public Law 93-383,",
+  )
+
+  expect doubts_in("{law} {each(openings)}4.2") == [:other_law]
+}
+
+test "a number ahead of a citation isn't a law's unless one is named in that sentence" {
+  text = each("After 1998, section 4", "See Ordinance 12. Section 4", "In lot No. 5, Sec. 4")
+  expect doubts_in(text) == [none]
+}
+
 test "citations in one list share that doubt" {
   expect doubts_in("section 4 and section 5 of the Act") == [:other_law, :other_law]
   expect doubts_in("Penal Code § 4 or § 5") == [:other_law, :other_law]
