@@ -60,6 +60,7 @@ fn doubt_about(text: Str, citation: Citation, laws: LawNames) -> Doubt? {
   if before.lower_ascii() == "between" and citation.items.size > 1 { return :implied_range }
   if keyword.starts_with("chapter") or keyword.starts_with("article") { return :other_law }
   if names_law(before, citation.keyword) or is_of_other_law(text, next) { return :other_law }
+  if follows_numbered_law(text, citation.start) { return :other_law }
 
   // A plural with one number goes on in some way that wasn't understood.
   if is_plural(keyword) and citation.items is [only] and not only.is_range() {
@@ -96,15 +97,29 @@ const law_words: List<Text> = [
 
 // As in "Vehicle Code section 4", "42 U.S.C. § 4", "Article I, Section 8" or "Ord. 12, § 3".
 fn names_law(before: Str, keyword: Str) -> Bool {
-  starts_sentence = keyword[0] is 'A'..='Z' and before.ends_with(".") and before.count(".") == 1
+  is_abbreviation = before.count(".") > 1 or before.lower_ascii() is "ord." | "stat." | "ann."
+  starts_sentence = keyword[0] is 'A'..='Z' and before.ends_with(".") and not is_abbreviation
   is_label = before.starts_with("(") and before.ends_with(")") and before.size <= 4
   if starts_sentence or is_label or before == "A" { return false }
   if before.ends_with("-") { return true }
 
   word = before.trim_chars(punctuation)
-  is_in_capitals = is_capitals(word) and not is_capitals(keyword)
+  is_in_capitals = is_capitals(word) and (is_abbreviation or not is_capitals(keyword))
   is_numbered_law = keyword.starts_with("§") and word.bytes.last() is some(end) and end.is_digit()
   law_words.has(word.lower_ascii()) or is_in_capitals or is_numbered_law
+}
+
+// As in "Ord. 12, Sec. 3" or "Resolution No. 27-1, section 3".
+fn follows_numbered_law(text: Str, start: Size) -> Bool {
+  number = word_before(text, start).trim_suffix(",")
+  if not is_digit_at(number, max(number.size - 1, 0)) { return false }
+
+  words = unicode
+    .split_where(text[..start].last_bytes(2 * longest_word), char => char.is_space())
+    .map(word => word.trim_chars(punctuation).lower_ascii())
+    .filter(word => word is not "" | "no")
+
+  words is [.., law, _] and law_words.has(law)
 }
 
 const punctuation = ascii_set("(),.")
