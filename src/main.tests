@@ -898,3 +898,11 @@ test "a note of the ordinance that made a section isn't rewritten" {
     expect office.draft().text_at("questions.0.reason") == "other_law"
   })
 }
+
+test "a repeal under \"et seq.\" goes to a clerk, however that's punctuated" {
+  with_passage(
+    each("See section 4 (et seq.).", "See section 4 et. seq."),
+    repeal_of("9"),
+    office => { expect office.draft().int_at("questions.size") == 1 },
+  )
+}

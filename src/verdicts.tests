@@ -47,6 +47,11 @@ test "a doubtful citation goes to a clerk only if it would change" {
   expect verdict("subsection 2", [], Context { is_near_shuffle: true }) == "relative() -"
 }
 
+test "an implied range goes to a clerk for a section that's moved into it" {
+  expect verdict("section 5.1 et seq.", [move("10", :into("5"))]).starts_with("implied_range")
+  expect verdict("between sections 3 and 9", [move("2.3", :into("6"))]).starts_with("implied_range")
+}
+
 test "an old citation that matched nothing goes to a clerk only if its meaning could change" {
   expect verdict("section 11", [repeal("1")]) == "ignored"
   expect verdict("section 11", [insert(:end)]) == "no_such_section() -"
