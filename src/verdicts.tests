@@ -52,6 +52,27 @@ test "an implied range goes to a clerk for a section that's moved into it" {
   expect verdict("between sections 3 and 9", [move("2.3", :into("6"))]).starts_with("implied_range")
 }
 
+test "an implied range goes to a clerk whenever the same range would if it were written out" {
+  (implied, written) = each(
+    ("section 3 et seq.", "sections 3 through 10"),
+    ("section 3, et. seq.", "sections 3 through 10"),
+    ("section 3(a) (et seq.)", "sections 3 through 10"),
+    ("section 3 (and following)", "sections 3 through 10"),
+    ("§ 2.2 ff.", "sections 2.2 through 2.3"),
+    ("between sections 3 and 9", "sections 3 through 9"),
+  )
+
+  numbers = change_of([]).before.numbers
+  (section, place) = (each(numbers), each(numbers))
+  if "{place}.".starts_with("{section}.") { return }  // A section can't go inside itself.
+
+  for instruction in [repeal(section), move(section, :into(place))] {
+    if verdict(written, [instruction]).contains("(") {
+      expect verdict(implied, [instruction]).starts_with("implied_range")
+    }
+  }
+}
+
 test "an old citation that matched nothing goes to a clerk only if its meaning could change" {
   expect verdict("section 11", [repeal("1")]) == "ignored"
   expect verdict("section 11", [insert(:end)]) == "no_such_section() -"
