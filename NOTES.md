@@ -38,13 +38,15 @@
   label at the start of a line, or any number after a comma once "and" or "or" has closed the list.
 - "Subsection 2" may mean section 2, or the second subsection of its own section, of any that it's
   inside, or of one that its passage cites. It goes to a clerk if the meeting changes any of those.
+- "Section 4.2 et seq." reaches to the end of section 4, and takes in a section that's added there.
 - A range covers everything in reading order from its first section to the end of its last. A section
   that's inserted or moved between two of its sections isn't part of it.
 - A range between parts of sections, as in "4(b) through 9(a)", goes to a clerk rather than be broken up.
   So does "section 4 to section 9", which may be two references, unless it says "inclusive".
-- A reference to a number that no section had goes to a clerk if it's in newly adopted wording, or if
-  the meeting could change what it means. Otherwise it's left alone. A range that starts or ends at
-  such a number, as "sections 2.2 through 5.99" may, takes in every section whose number falls inside.
+- A reference to a number that no section had goes to a clerk if the meeting could change what it
+  means, or if it's in newly adopted wording and is plain or has a blank. Otherwise it's left alone. A
+  range that starts or ends at such a number, as "sections 2.2 through 5.99" may, takes in every
+  section whose number falls inside.
 - These clash: two changes to one section (but not two repeals, or a move and a replacement), a change
   inside a repealed section, a move of a section into itself, and a place beside a section that moves.
 - These clash only between ordinances: sharing a place, a place beside a repealed section, and a move

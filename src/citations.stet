@@ -85,6 +85,12 @@ pub const list_words: List<Text> = [
   "and/or", "and", "or", "nor", "&", "except", "but not", "as well as",
 ]
 
+// After a citation, these take in the sections that follow it.
+pub const open_ends: List<Text> = [
+  "et seq", "et. seq", "ff", "and following", "and after", "onward", "onwards", "(et seq",
+  "(et. seq", "(and following",
+]
+
 pub fn find(text: Str) -> List<Citation> {
   claim every citation in result { citation.is_in(text.bytes) }
 
@@ -211,12 +217,12 @@ fn inclusive_end(text: Str, at: Size) -> Size {
 const longest_bracket = 120
 
 // Brackets that hold a blank, or both words and digits, may have a citation of their own, so they
-// don't count.
+// don't count. Nor does "(et seq.)".
 fn brackets_end(text: Str, at: Size) -> Size? {
   if text.get(at) != '(' { return none }
   size = try text.bytes[at..].first_items(longest_bracket).find(')')
   inside = text.bytes[at + 1..at + size]
-  if inside.contains("__") { return none }
+  if inside.contains("__") or any_word_end(text, at, open_ends) is not none { return none }
 
   is_mixed = inside.any(byte => byte.is_digit()) and not inside.all(byte => byte.is_digit())
   if is_mixed and numbered_span_end(text, at) != at + size { return none }

@@ -76,11 +76,9 @@ fn doubt_about(text: Str, citation: Citation, laws: LawNames) -> Doubt? {
   none
 }
 
-const open_ends: List<Text> = ["et seq", "ff", "and following", "and after", "onward", "onwards"]
-
 // `end` is where a citation ends.
 pub fn is_open_ended(text: Str, end: Size) -> Bool {
-  any_word_end(text, comma_end(text, end), open_ends) is not none
+  any_word_end(text, comma_end(text, end), citations.open_ends) is not none
 }
 
 const longest_word = 40

@@ -242,7 +242,7 @@ fn may_touch_change(change: Renumbering, item: Item) -> Bool {
   })
 
   comes_to_exist
-    or renumbers_any_from(change, numbers)
+    or changes_any_from(change, numbers)
     or (item.is_range() and change.disturbs_within(item.first, item.last))
 }
 
@@ -250,19 +250,26 @@ fn may_touch_change(change: Renumbering, item: Item) -> Bool {
 fn may_reach_change(change: Renumbering, reading: Reading, context: Context) -> Bool {
   match reading.doubt {
     some(:relative) => context.is_near_shuffle
-    some(:implied_range) =>
-      renumbers_any_from(change, reading.citation.items.map(item => item.first))
+    some(:implied_range) => changes_any_from(change, reading.citation.items.map(item => item.first))
     some(:other_law | :unclear_number) | none => false
   }
 }
 
 // Looks from the earliest of these sections to the end of the section that the latest is part of.
-fn renumbers_any_from(change: Renumbering, numbers: [Text]) -> Bool {
+fn changes_any_from(change: Renumbering, numbers: [Text]) -> Bool {
   claim result or every number in numbers {
     if change.before.position_of(number) is some(section) { change.keeps_number(section) }
   }
 
   sections = numbers.filter_map(number => change.before.position_of(number))
   (earliest, latest) = (sections.min() else return false, sections.max() else return false)
-  change.renumbers_any(earliest, change.before.end_of_subsections(change.before.parents[latest]))
+  end = change.before.end_of_subsections(change.before.parents[latest])
+  if change.renumbers_any(earliest, end) { return true }
+
+  // A section that's moved in behind the others, or into one of them, renumbers none.
+  start = change.destinations[earliest] else panic("it kept its number")
+  last = change.destinations[latest] else panic("it kept its number")
+  change.origins[start..change.after.end_of_subsections(change.after.parents[last])].any(
+    origin => origin is some(section) and not (earliest <= section < end)
+  )
 }

@@ -50,6 +50,8 @@ test "a doubtful citation goes to a clerk only if it would change" {
 test "an implied range goes to a clerk for a section that's moved into it" {
   expect verdict("section 5.1 et seq.", [move("10", :into("5"))]).starts_with("implied_range")
   expect verdict("between sections 3 and 9", [move("2.3", :into("6"))]).starts_with("implied_range")
+  expect verdict("section 5.1 et seq.", [each(insert(:into("5")), move("10", :into("6")))])
+    == "ignored"
 }
 
 test "an implied range goes to a clerk whenever the same range would if it were written out" {
