@@ -75,11 +75,21 @@ pub spec fn is_safe(change: Renumbering, parts: [Reading], verdict: Verdict) -> 
     :ask(_) => true
     :ignore => (every part in parts { verdicts.is_unharmed(change, part.citation) })
       and (parts.size == 1 or not verdicts.spans_a_repeal(change, parts))
+      and not is_plain(change, parts)
     :follows(restated) => parts.size == 1
       and parts[0].doubt is none
       and provisions.mean_the_same(change, parts[0].citation, restated)
       and every item in parts[0].citation.items { not provisions.reaches_repeal(change, item) }
   }
+}
+
+// Whether it's a single citation that's in no doubt, and all of its numbers were sections'. That
+// the sections keep their numbers isn't enough for one of these, since another may have moved into
+// it.
+spec fn is_plain(change: Renumbering, parts: [Reading]) -> Bool {
+  parts.size == 1
+    and parts[0].doubt is none
+    and provisions.spans_of(change.before, parts[0].citation) is not none
 }
 
 // `position` is where the passage's section is in the new code.
