@@ -60,6 +60,9 @@ fn commit(chief: Staff<Text>, request: Request, id: Str, approval: Approval) -> 
     meeting_id == id and state.meetings.row(id)?.revision == approval.revision
   }
 
+  // What it saves is just what `prepare` gave it.
+  claim before enact(_, _, saved, _) { prepare returned saved }
+
   prepared = database.read(request, state => {
     if is_committed(state, id, approval) { none } else { some(prepare(state, id)) }
   })
