@@ -160,8 +160,8 @@ Checked on every call:
 - Each rewritten passage is read back, and has to yield the references that were meant.
 - Each old section is placed once, unless it's repealed or left inside one that is. It's proved that no
   draft escapes this check.
-- Only the chief clerk adds an edition, a ruling or an exemption, and the open meeting cites the
-  edition in force.
+- Only the chief clerk adds an edition, a ruling or an exemption, the open meeting cites the edition
+  in force, and a discarded meeting leaves no papers.
 
 Only tested:
 - Finding references in prose, and telling which are exempt, which are doubtful and how far they run

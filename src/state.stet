@@ -203,6 +203,13 @@ pub State is saved_state.Stored {
 
     tx.guard_rule("the open meeting cites the edition in force", cites_current)
 
+    papers_go = meetings.all_changes(before.meetings, (id, _, later) => {
+      later is not none
+        or ordinances.count_under(id) + rulings.count_under(id) + answers.count_under(id) == 0
+    })
+
+    tx.guard_rule("a discarded meeting leaves no papers", papers_go)
+
     is_counted = ordinances.all_changes(
       before.ordinances,
       ((id, _), _, _) => is_revised(before, after, id),

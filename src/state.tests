@@ -119,3 +119,19 @@ test "a committed meeting never changes" {
     state.answers.put(("m", "q"), Answer { section: "1", was: "", words: "", answered_by: "ann" })
   })
 }
+
+test "a discarded meeting leaves no papers" {
+  var before = with_a_meeting()
+  clash = Clash { kind: :same_place, section: none, step_ids: [] }
+  match each(0..3) {
+    0 => before.ordinances.put(("m", "a"), Ordinance { instructions: [], size: 0, uploaded_by: "" })
+    1 => before.rulings.put(("m", 1), SavedRuling { clash, keep: [], ruled_by: "" })
+    else =>
+      before.answers.put(("m", "q"), Answer { section: "1", was: "", words: "", answered_by: "" })
+  }
+
+  expect broken_by(before, chief_role, state => {
+    state.meetings.remove("m")
+    state.open_meeting = none
+  }) == "a discarded meeting leaves no papers"
+}
