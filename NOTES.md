@@ -1,6 +1,18 @@
 # Notes
 
 ## Open questions
+- **Should every section's number later in a reference's sentence send it to a clerk?** The rule for
+  running on misses the forms that README.md lists, against rules 1 and 2 below. With section 9
+  repealed, "sections 2, 4, Dogs, 9, Cats" and "section 4, Dogs, to 9" get no question. A wider rule
+  would catch most of them, and would also ask about "section 9 for 10 days".
+- **Should "Ordinance" be one of the names of other laws, and "Gov." not end a sentence?** Here "section
+  7, Zoning Ordinance" and "section 7, Gov. Code" are rewritten with no question, against rule 3.
+- **Is "section 9.2" a reference to section 9, if 9 has no such subsection?** Here it isn't, and nor is
+  "section 9.0" or "section 09", so they stay as they are when 9 is renumbered or repealed. And "section
+  5(2)" and "chapter 5, section 2" aren't read as 5.2. Each could go to a clerk instead.
+- **Should an upgrade give an open meeting a new revision?** Here it doesn't, so a commit may differ
+  from a preview that the old version gave, against rule 5. The alternative is for a commit to name a
+  digest of the preview.
 - **Does "sections 4, Dogs, and 7 to 9" end at the 7?** The rule for running on ends there, but then a
   repeal of 9 would reach no clerk. Here a range or list that goes straight on from the last such
   number is part of the stretch. So is the 9 of "sections 2 and 4--9" or "section 4 up to 9".
@@ -37,8 +49,9 @@
   days"), a hyphenated word ("and 10-day"), or a comma ahead of it and a word behind, a paragraph's
   label at the start of a line, or any number after a comma once "and" or "or" has closed the list.
 - "Subsection 2" may mean section 2, or the second subsection of its own section, of any that it's
-  inside, or of one that its passage cites. It goes to a clerk if the meeting changes any of those.
-- "Section 4.2 et seq." reaches to the end of section 4, and takes in a section that's added there.
+  inside, or of one that its passage cites. It goes to a clerk if it would point to other provisions
+  under any of those readings.
+- "Section 4.2 et seq." reaches to the end of section 4, and takes in a section that's inserted there.
 - A range covers everything in reading order from its first section to the end of its last. A section
   that's inserted or moved between two of its sections isn't part of it.
 - A range between parts of sections, as in "4(b) through 9(a)", goes to a clerk rather than be broken up.

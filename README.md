@@ -76,10 +76,14 @@ ones to keep, in order, and may give each a new place. The clash's others are se
 
 A reference is "section", "subsection", "sec." or "§", or a plural of one, followed by numbers,
 lists and ranges, as in "sections 2.1(a), 4 through 9 and 12". A span of parts, such as "7(a)-(c)"
-or "7(a) through (c)", belongs to its section's number. Numbers in words and bare numbers
-aren't seen. One that may mean something else, such as "section 4 of the Vehicle Code", "chapter 4",
-"subsection 2" or "section 4 et seq.", goes to a clerk if the meeting could affect it. "Section 8
-housing" looks like any other reference, so list such phrases as exemptions, and read `rewrites`.
+or "7(a) through (c)", belongs to its section's number. One that may mean something else, such as
+"section 4 of the Vehicle Code", "Ord. 12, Sec. 4", "chapter 4", "subsection 2" or "section 4 et
+seq.", goes to a clerk if the meeting could affect it. "Section 8 housing" looks like any other
+reference, so list such phrases as exemptions, and read `rewrites`.
+
+Numbers in words, bare numbers and other opening words ("subsec. 4.2" or "Section No. 4") aren't seen.
+An amount that looks just like more of a list, as in "apply sections 4 and 5 to 10 parks", is
+rewritten with it. So are the numbers in "Title 5, section 3" and "section 4-A".
 
 **A reference may be to another law** if one of the next six words of its sentence is Act, Code,
 Charter, Constitution, Statutes or Township, with a capital first letter, as in "section 7,
@@ -118,7 +122,7 @@ asks needlessly about "section 4 allows 2 or 3 dogs".
 A code is loaded with up to 50,000 sections, in 32 MiB. A meeting has up to 2,000 instructions, in
 16 MiB, and an ordinance may take 4 MiB. At that size, with 150,000 references, a draft or a commit
 takes about 3 seconds and 300 MB. Tens of thousands of references that each span the whole code take
-about a minute.
+up to a minute, and so does one that lists 300,000 numbers. A draft is given up after 2 minutes.
 
 ## What's proved, and what's only tested
 
@@ -133,8 +137,8 @@ Proved of every draft:
 - A reference that names or covers a repealed section is quoted in a question, even if it also has a
   number that no section had. So is one that was found to run on, if a repealed section lies anywhere
   from one section that it names to the end of another.
-- A reference that gets no question and no rewrite points to the same provisions as before, or at
-  least each section that it names keeps its number.
+- A plain reference that gets no question points to the same provisions as before, if all its numbers
+  were sections'. In any other that gets none, at least each section that it names keeps its number.
 - Sections nest and are numbered as their levels say, no two have one number, and looking up a number
   finds the section that has it.
 
@@ -165,8 +169,9 @@ Checked on every call:
 
 Only tested:
 - Finding references in prose, and telling which are exempt, which are doubtful and how far they run
-  on. Generated passages try spans of parts, titles inside lists and ranges, and the names of other
-  laws.
+  on. Generated passages try spans of parts, titles inside lists and ranges, the names of other laws,
+  the labels and amounts that follow a list, and each kind of dash and white space.
+- What "subsection 2" or "section 4 et seq." may take in. The proofs read them as sections 2 and 4.
 - A rewritten reference's other words, such as "and" or "(a)".
 - What lies inside a range whose end no section had, and that an insertion or a move sends a reference
   that runs on to a clerk.
@@ -174,7 +179,7 @@ Only tested:
   no clerk is asked needlessly about a plain reference. Generated meetings are compared with a
   separate model. They vary the outline, the forms of reference, the adopted wording, the rulings'
   new places and the answers, and a second meeting follows the first.
-- When a ruling or an answer lapses, and that an answer is for just one reference.
+- When a ruling or an answer lapses, which answers are taken, and that each is for just one reference.
 - That a meeting's stored papers are what its draft is built from, and that the preview, the commit's
   reply and the editions show the same text. Generated sequences of requests try this, with crashes.
 - Who may call each route, and that a commit goes through once, despite races, crashes and disk faults.
