@@ -678,10 +678,22 @@ test "no sequence of requests breaks a rule" (seed: request_search.Seed) {
 
 // Opens a meeting of one instruction on sections 1 to 13, the last of which has this text.
 fn with_passage(text: Str, instruction: Str, scene: fn(Office)) {
+  with_sections("1 2 3 4 5 6 7 8 9 10 11 12 13", text, instruction, scene)
+}
+
+// The same, but section 5 has three subsections.
+fn with_subsections(text: Str, instruction: Str, scene: fn(Office)) {
+  with_sections("1 2 3 4 5 5.1 5.2 5.3 6 7 8 9 10 11 12 13", text, instruction, scene)
+}
+
+fn with_sections(numbers: Str, text: Str, instruction: Str, scene: fn(Office)) {
   with_server(() => {
     chief = log_in("chief")
-    sections = List.filled_by(13, at => {
-      json.object().put("number", "{at + 1}").put("text", if at == 12 { text } else { "" }).finish()
+    sections = numbers.words().map(number => {
+      json.object()
+        .put("number", number)
+        .put("text", if number == "13" { text } else { "" })
+        .finish()
     })
 
     expect chief.post("/editions", `{"sections": [` + sections.join(",") + "]}").status() == 201
@@ -905,4 +917,55 @@ test "a repeal under \"et seq.\" goes to a clerk, however that's punctuated" {
     repeal_of("9"),
     office => { expect office.draft().int_at("questions.size") == 1 },
   )
+}
+
+// Returns each question's words, reason and old sections.
+fn Office.questions(self) -> List<(Text, Text, Text)> {
+  draft = @draft()
+  List.filled_by(
+    draft.int_at("questions.size"),
+    index => (
+      draft.text_at("questions.{index}.words"),
+      draft.text_at("questions.{index}.reason"),
+      draft.json_at("questions.{index}.old_sections"),
+    ),
+  )
+}
+
+test "a number under a repealed section goes to a clerk" {
+  with_subsections("See section 9.2.", repeal_of("9"), office => {
+    expect office.questions() == [("section 9.2", "no_such_section", `["9"]`)]
+    expect office.commit(1).text_at("error") == "has_questions"
+    _ = office.answer(office.draft().text_at("questions.0.id"), "former section 9.2")
+    expect last_line(office.commit(2)) == "See former section 9.2."
+  })
+}
+
+test "so does one under a renumbered section, and its answer may be a number under a new one" {
+  with_subsections("See sections 2 and 9.2.", insert_after("7"), office => {
+    expect office.questions() == [("sections 2 and 9.2", "no_such_section", `["9"]`)]
+    expect office.draft().json_at("rewrites") == "[]"
+
+    question = office.draft().text_at("questions.0.id")
+    expect office.answer(question, "sections 2 and 99.2").status() == 400
+    expect office.answer(question, "sections 2 and 10.2").status() == 200
+    expect last_line(office.commit(2)) == "See sections 2 and 10.2."
+  })
+}
+
+test "a number lies under the section that matches the most of its leading parts" {
+  (instruction, words, sections) =
+    each((repeal_of("5.2"), "section 5.2.4", `["5.2"]`), (insert_after("7"), "section 09", `["9"]`))
+
+  with_subsections("See section 5.2.4. See section 09.", instruction, office => {
+    expect office.questions() == [(words, "no_such_section", sections)]
+  })
+}
+
+test "it's left alone if that section keeps its number, or if there's none" {
+  text = "See section 9.2. See section 5.9. See section 99.1."
+  instructions = [amend_cats.replace("3", "9"), repeal_of("5.2"), insert_after("11")].join(",")
+  with_subsections(text, instructions, office => {
+    expect office.questions().is_empty() and last_line(office.commit(1)) == text
+  })
 }
