@@ -93,7 +93,8 @@ spec fn is_outcome(
   }
 }
 
-// The harm that must never happen: a citation takes in a repealed section, and no clerk is asked.
+// The harm that must never happen: a citation takes in a repealed section, or a number under one,
+// and no clerk is asked.
 pub proof fn a_repeal_reaches_a_clerk(
   reviewer: Reviewer,
   answers: Answers,

@@ -3,11 +3,12 @@
 // heading, which no other section has.
 import ./clashes { Clash }
 import ./code { Code, Section, Wording }
-import ./drafts { Answers, Draft }
+import ./drafts { Answers, Draft, Question }
 import ./exemptions { Exemptions }
 import ./helpers { move, outline_of, repeal }
 import ./ordinances { Insert, Instruction, NewSection, Place, Replace, Step, steps_of }
 import ./rulings { Kept, Ruling }
+import ./verdicts { Reason }
 
 // A section's position in the old code.
 type Pick = Int where 0 <= it < 40
@@ -653,4 +654,59 @@ test "a relative reference goes to a clerk, or means what it did at every level"
 ) {
   check_relative("subsection 2", Cited { first: "2", last: "2", is_part: false }, meeting)
   check_relative("sub-sections 1 to 2", Cited { first: "1", last: "2", is_part: false }, meeting)
+}
+
+// What a meeting makes of one reference, in a section of its own that no instruction touches.
+data Tried { after: List<Section>, text: Text, questions: List<Question> }
+
+fn try_reference(town: [Section], meeting: Meeting, words: Str) -> Tried {
+  var model = Model(town, Meeting { ..meeting, references: [] }, "March")
+  number = "{town.count(section => not section.number.has('.')) + 1}"
+  before = code_of(town + [Section { number, heading: "Passage", text: words }])
+  draft = drafts.build(before, model.settle(before, meeting), Map(), Exemptions([]))
+  after = draft.code.sections()
+  passage = after.first_where(section => section.heading == "Passage") else panic("it's gone")
+  Tried { after, text: passage.text, questions: draft.questions }
+}
+
+// Returns none if the old section is repealed.
+fn Tried.number_of(self, was: Section) -> Text? {
+  @after.first_where(section => section.heading == was.heading)?.number
+}
+
+// With a section's number for #, each is a number that lies under it, and that no section can get.
+const numbers_under: List<Text> = ["#.0", "#.99", "#.99.1", "#.0.1", "0#", "00#.099"]
+
+table Setting | words: Str                     | ahead: Str | reason: Reason {
+  alone       | "section #"                    | ""         | :no_such_section
+  with_part   | "§#(a)"                        | ""         | :no_such_section
+  in_list     | "sections 1, # and 99"         | ""         | :no_such_section
+  range_start | "sections # through 99"        | ""         | :no_such_section
+  range_end   | "sections 1 through #"         | ""         | :no_such_section
+  other_law   | "section #"                    | "Ord. 4, " | :other_law
+  implied     | "sections 1 and #"             | "between " | :implied_range
+  runs_from   | "section #, Dogs, and 1"       | ""         | :runs_on
+  runs_to     | "section 1, Dogs, through § #" | ""         | :runs_on
+}
+
+test "a number under a section goes to a clerk if that section loses its number" (
+  shape: Shape,
+  meeting: Meeting,
+  pick: Pick,
+  form: u8,
+) {
+  town = town_of(shape, [])
+  over = town[pick % town.size]
+  number = numbers_under[Int(form) % numbers_under.size].replace("#", over.number)
+  for setting in Setting.all {
+    words = setting.words.replace("#", number)
+    tried = try_reference(town, meeting, "{setting.ahead}{words}")
+    expect tried.text == "{setting.ahead}{words}"
+    if tried.number_of(over) != some(over.number) {
+      expect tried.questions.map(asked => (asked.words, asked.reason)) == [(words, setting.reason)]
+      expect tried.questions[0].old_sections.has(over.number)
+    } else if setting is :alone | :with_part | :other_law {
+      expect tried.questions.is_empty()
+    }
+  }
 }

@@ -165,6 +165,23 @@ pub fn Outline.position_of(self, number: Str) -> Size? {
   @positions.get(number)
 }
 
+// Returns the section that a number lies under, if no section has the number itself. It's the one
+// that matches the most of its leading parts, as whole numbers, so 9.2, 9.0 and 09 may lie under 9.
+pub fn Outline.section_over(self, number: Str) -> Size? {
+  claim if result is some(section) { section < @numbers.size and @position_of(number) is none }
+
+  if @position_of(number) is not none { return none }
+
+  var over: Size? = none, leading = ""
+  for part in number.split('.') {
+    leading.add(part[part.bytes.skip(0, "0")..])
+    over = @position_of(leading) else break
+    leading.add(".")
+  }
+
+  over
+}
+
 // Returns the start and the end of the sections whose numbers fall within a range, whether or not
 // any section has the range's own numbers. It's empty if the range runs backward or has a blank.
 pub fn Outline.falling_within(self, first: Str, last: Str) -> (Size, Size) {

@@ -43,3 +43,27 @@ test "a range takes in the numbers that fall inside it, whether or not its ends 
   (start, end) = outline.falling_within(each("3", "4", "___"), each("2", "___"))
   expect start == end
 }
+
+test "a number that no section has lies under the one that matches most of its leading parts" {
+  outline = Outline([0, 1, 1, 0, 0, 0, 0, 0, 0, 0, 0, 0])  // 1, 1.1, 1.2 and 2 to 10
+  (number, expected): (Text, Text?) = each(
+    ("9.2", some("9")),
+    ("9.0", "9"),
+    ("09", "9"),
+    ("010.1", "10"),
+    ("1.2.4", "1.2"),
+    ("01.002", "1.2"),
+    ("1.20", "1"),
+    ("1.0.2", "1"),
+    ("1.99999999999999999999", "1"),
+    ("000000000000000000001.2.3", "1.2"),
+    ("1.2", none),
+    ("99.1", none),
+    ("100", none),
+    ("0.1", none),
+    ("___", none),
+    ("", none),
+  )
+
+  expect outline.section_over(number).map(section => outline.numbers[section]) == expected
+}

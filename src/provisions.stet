@@ -65,15 +65,22 @@ pub spec fn cites_repealed(change: Renumbering, spans: [Span]) -> Bool {
   }
 }
 
-// Whether the section has one of the item's numbers, or is covered by the item.
+// Whether the section has one of the item's numbers, is over one, or is covered by the item.
 spec fn takes_in(outline: Outline, item: Item, section: Size) -> Bool {
   is_named_by(outline, item, section)
+    or is_over(outline, item, section)
     or (span_of(outline, item) is some(span) and span.first <= section < end_of(outline, span.last))
 }
 
 pub spec fn is_named_by(outline: Outline, item: Item, section: Size) -> Bool {
   outline.position_of(item.first) == some(section)
     or (item.is_range() and outline.position_of(item.last) == some(section))
+}
+
+// Whether one of the item's numbers lies under the section, as 9.2 may under 9.
+pub spec fn is_over(outline: Outline, item: Item, section: Size) -> Bool {
+  outline.section_over(item.first) == some(section)
+    or (item.is_range() and outline.section_over(item.last) == some(section))
 }
 
 // Unlike `cites_repealed`, this holds even if some of the citation's numbers aren't sections.
@@ -83,10 +90,12 @@ pub spec fn reaches_repeal(change: Renumbering, item: Item) -> Bool {
   }
 }
 
-// Whether each section that the item names still has its number.
+// Whether each section that the item names, or has a number under, still has its number.
 pub spec fn keeps_numbers(change: Renumbering, item: Item) -> Bool {
   every section in 0..change.destinations.size {
-    if is_named_by(change.before, item, section) { change.keeps_number(section) }
+    if is_named_by(change.before, item, section) or is_over(change.before, item, section) {
+      change.keeps_number(section)
+    }
   }
 }
 
@@ -100,6 +109,10 @@ pub proof fn is_kept_within(change: Renumbering, item: Item, span: Span) {
     if is_named_by(change.before, item, section) {
       span.first <= section and end_of(change.before, section) <= end_of(change.before, span.last)
     }
+  }
+
+  require every section: Size {
+    if is_over(change.before, item, section) { change.keeps_number(section) }
   }
 
   claim keeps_numbers(change, item) and not reaches_repeal(change, item)

@@ -34,8 +34,8 @@ pub data Context {
 }
 
 // Whether the citation can stay as it is, with no clerk to see it. It takes in nothing that's
-// repealed, and it has the same provisions as before, or at least each section that it names keeps
-// its number.
+// repealed, and it has the same provisions as before, or at least each section that it names or has
+// a number under keeps its number.
 pub spec fn is_unharmed(change: Renumbering, citation: Citation) -> Bool {
   (every item in citation.items { not provisions.reaches_repeal(change, item) })
     and (provisions.mean_the_same(change, citation, citation)
