@@ -7,9 +7,6 @@
   would catch most of them, and would also ask about "section 9 for 10 days".
 - **Should "Ordinance" be one of the names of other laws, and "Gov." not end a sentence?** Here "section
   7, Zoning Ordinance" and "section 7, Gov. Code" are rewritten with no question, against rule 3.
-- **Is "section 9.2" a reference to section 9, if 9 has no such subsection?** Here it isn't, and nor is
-  "section 9.0" or "section 09", so they stay as they are when 9 is renumbered or repealed. And "section
-  5(2)" and "chapter 5, section 2" aren't read as 5.2. Each could go to a clerk instead.
 - **Should an upgrade give an open meeting a new revision?** Here it doesn't, so a commit may differ
   from a preview that the old version gave, against rule 5. The alternative is for a commit to name a
   digest of the preview.
@@ -24,8 +21,8 @@
 ## What must always hold
 1. A reference is rewritten whole or not at all, and then points to the same provisions as before,
    even if a range becomes a list.
-2. A reference to a repealed section always goes to a clerk, wherever in a list or range that section
-   stands.
+2. A reference to a repealed section, or to a number under one, always goes to a clerk, wherever in a
+   list or range that stands.
 3. Apart from numbers, references and adopted changes, no wording changes.
 4. Every adopted instruction is applied to the section that had its number before the meeting, unless
    the chief clerk sets it aside or gives it another place, to resolve a clash.
@@ -44,7 +41,7 @@
 - A reference that runs on also names each section's number inside it that follows a comma, a
   semicolon, or a list or range word. So "sections 4, Dogs, 12, Hens, and 9" names 12, while "(Class 2
   dogs)" doesn't name 2. "1,000" isn't the number 1. Its question lists only the first 20 repealed
-  sections that it spans.
+  sections that it spans, and each repealed or renumbered one that it has a number under.
 - A list is doubtful if it may have taken in a number that only follows it: one with a unit ("and 30
   days"), a hyphenated word ("and 10-day"), or a comma ahead of it and a word behind, a paragraph's
   label at the start of a line, or any number after a comma once "and" or "or" has closed the list.
@@ -75,6 +72,8 @@
 - An answer's plain references have to exist in the draft, unless it repeats the reference's own words.
   It may keep any number of a doubtful or mismatched reference, such as the 30 of "sections 4 and 30
   days". An exempt phrase is mere wording there too.
+- An answer may have numbers under the draft's sections whenever its reference had one under an old
+  section, whatever the question's reason. A range between such numbers can't run backward.
 - An answer may take 10,000 bytes, or twice the words that it replaces if that's more.
 - An exempt phrase has to match exactly, including its case. Where it matches only part of a word, as
   "Section 8 aid" does in "Section 8 aids", the reference is doubtful.

@@ -85,6 +85,13 @@ Numbers in words, bare numbers and other opening words ("subsec. 4.2" or "Sectio
 An amount that looks just like more of a list, as in "apply sections 4 and 5 to 10 parks", is
 rewritten with it. So are the numbers in "Title 5, section 3" and "section 4-A".
 
+**A number that no section had lies under a section** if that matches its leading parts, as whole
+numbers, and no other matches more of them. So 9.2, 9.0 and 09 lie under 9, 5.2.4 lies under 5.2, and
+99.1 lies under none. A reference with such a number is never rewritten without a clerk. It goes to
+one if the meeting repeals or renumbers that section, which is then in the question's `old_sections`.
+The reason is `no_such_section`, unless the reference is doubtful. Its answer may give a number that
+lies under a section of the draft, such as "section 10.2". "Chapter 5, section 2" isn't read as 5.2.
+
 **A reference may be to another law** if one of the next six words of its sentence is Act, Code,
 Charter, Constitution, Statutes or Township, with a capital first letter, as in "section 7,
 Government Code". "This Code", "the City Code", "the Municipal Code" and "this Municipal Code", in
@@ -134,11 +141,12 @@ Proved of every draft:
   references. An old section gets new wording only if an instruction replaces it, and then it does.
 - Without a clerk, the only words that change are those of one plain reference. One that was found to
   be doubtful or to run on keeps its words until a clerk answers, and then gets just that answer.
-- A reference that names or covers a repealed section is quoted in a question, even if it also has a
-  number that no section had. So is one that was found to run on, if a repealed section lies anywhere
-  from one section that it names to the end of another.
+- A reference that names or covers a repealed section, or has a number under one, is quoted in a
+  question, even if it also has a number that no section had. So is one that was found to run on, if a
+  repealed section lies anywhere from one section that it names to the end of another.
 - A plain reference that gets no question points to the same provisions as before, if all its numbers
-  were sections'. In any other that gets none, at least each section that it names keeps its number.
+  were sections'. In any other that gets none, at least each section that it names, or has a number
+  under, keeps its number.
 - Sections nest and are numbered as their levels say, no two have one number, and looking up a number
   finds the section that has it.
 
@@ -171,6 +179,7 @@ Only tested:
 - Finding references in prose, and telling which are exempt, which are doubtful and how far they run
   on. Generated passages try spans of parts, titles inside lists and ranges, the names of other laws,
   the labels and amounts that follow a list, and each kind of dash and white space.
+- Which section a number lies under, and a question's reason and `old_sections`.
 - What "subsection 2" or "section 4 et seq." may take in. The proofs read them as sections 2 and 4.
 - A rewritten reference's other words, such as "and" or "(a)".
 - What lies inside a range whose end no section had, and that an insertion or a move sends a reference

@@ -1,6 +1,7 @@
 // What a draft has to be, given the code before the meeting. `build` is proved to keep these rules.
 part of drafts
 
+import ./provisions
 import ./stretches
 
 // Whether each section of the draft has the wording that it had or that was adopted for it, with

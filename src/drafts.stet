@@ -9,12 +9,11 @@ import ./code { Code, Wording }
 import ./doubts { Reading }
 import ./exemptions { Exemptions }
 import ./ordinances { Step }
-import ./outline { Outline }
-import ./passages { Finding, Reviewer }
+import ./outline { Outline, runs_backward }
+import ./passages { Finding, Fit, Reviewer }
 import ./renumbering { renumber, Renumbering }
 import ./splicing { Edit, splice }
 import ./verdicts { Reason }
-import ./provisions
 
 pub data Field = heading | text
 
@@ -23,7 +22,7 @@ pub data Rewrite is Json { section: Text, field: Field, was: Text, now: Text }
 
 // The id changes with the passage and with the new numbering, so an answer that was given for one
 // numbering is never used in another.
-pub data Question is Json {
+pub data Question {
   id: Text,
   section: Text,
   field: Field,
@@ -34,7 +33,10 @@ pub data Question is Json {
   old_sections: List<Text>,
   suggestion: Text?,
   answer: Text?,
+  fit: Fit = :exact,
 }
+
+pub Question is Json { skip fit }
 
 // A reference whose question has no answer yet keeps its old words in `code`.
 pub data Draft {
@@ -47,26 +49,32 @@ pub data Draft {
 pub fn Draft.is_complete(self) -> Bool { @questions.all(question => question.answer is not none) }
 
 // Returns whether each plain citation in a clerk's words is to sections of the new code, apart from
-// any stray numbers that it keeps from the question.
+// any stray numbers that it keeps from the question. If the question has a number under a section,
+// so may the answer.
 pub fn Draft.can_take(self, asked: Question, words: Str, exemptions: Exemptions) -> Bool {
   strays = asked.stray_numbers()
   doubts.read_all(words).all(Reading { citation, doubt } => {
     doubt is not none
       or exemptions.covers(words, citation)
-      or citation.items.all(item => is_in_code(@code.outline, item, strays))
+      or citation.items.all(item => is_in_code(@code.outline, item, strays, asked.fit))
   })
 }
 
-fn is_in_code(outline: Outline, item: Item, strays: Set<Text>) -> Bool {
+fn is_in_code(outline: Outline, item: Item, strays: Set<Text>, fit: Fit) -> Bool {
   ends = [item.first[..], item.last_number()]
-  if not ends.any(end => strays.has(end)) { return provisions.span_of(outline, item) is not none }
-  ends.all(end => strays.has(end) or outline.position_of(end) is not none)
+  are_known = ends.all(end => {
+    strays.has(end)
+      or outline.position_of(end) is not none
+      or (fit is :under and outline.section_over(end) is not none)
+  })
+
+  are_known and (ends.any(end => strays.has(end)) or not runs_backward(ends[0], ends[1]))
 }
 
 // Returns the reference's numbers that needn't be any section's, such as the 30 of "sections 4 and
 // 30 days". A blank isn't one, since it's there to be filled.
 fn Question.stray_numbers(self) -> Set<Text> {
-  if @reason is :repealed | :moved | :no_exact_words { return Set() }
+  if @fit is :exact { return Set() }
 
   items = citations.find(@words).flat_map(citation => citation.items)
   Set.of(items.flat_map(item => [item.first, item.last]).filter(number => not number.has('_')))
@@ -214,6 +222,7 @@ fn Drafter.repair(edit self, passage: Str, position: Size, field: Field) -> Text
       old_sections: query.sections.map(old_section => @reviewer.change.before.numbers[old_section]),
       suggestion: query.suggestion,
       answer,
+      fit: finding.fit,
     })
   }
 

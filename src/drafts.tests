@@ -112,6 +112,14 @@ test "a question about a reference that runs on lists the first of the repeals t
     == [List.filled_by(20, at => "{at + 2}")]
 }
 
+test "it also lists a section that one of its numbers lies under, however late that comes" {
+  wording = Wording { heading: "", text: "Sections 30 and 29.1 allow 1 or 2 dogs." }
+  before = Code { outline: outline.Outline(List.filled(30, 0)), wordings: List.filled(30, wording) }
+  steps = steps_of("a", List.filled_by(29, at => repeal("{at + 1}")), before.outline)
+  expect build(before, steps, Map(), Exemptions([])).questions[0].old_sections
+    == List.filled_by(20, at => "{at + 2}") + ["29"]
+}
+
 test "a relative citation to a repealed section goes to a clerk, however deep either one is" {
   (text, at, repealed) = each(
     ("See subsection 2 of this section.", 2, "1.2"),

@@ -969,3 +969,39 @@ test "it's left alone if that section keeps its number, or if there's none" {
     expect office.questions().is_empty() and last_line(office.commit(1)) == text
   })
 }
+
+test "such an answer may have any number under a section, but no range that runs backward" {
+  text = each("See section 9.2.", "See section 9.2 of the Act.", "See section 9.2, Dogs, and 4.")
+  with_subsections(text, insert_after("7"), office => {
+    question = office.draft().text_at("questions.0.id")
+    for numbers in ["010", "5.2.4", "5.2 through 5.9", "4 through 10.2", "9.2 and 14.1"] {
+      expect office.answer(question, "sections {numbers}, 1").status() == 200
+    }
+
+    for numbers in ["15.1", "___", "5.9 through 5.2", "10.2 through 10.1", "10.2 through 15"] {
+      expect office.answer(question, "sections {numbers}, 1").status() == 400
+    }
+  })
+}
+
+test "no other answer may have a number under a section" {
+  text = each(
+    "See section 9.",
+    "See section 9 of the Act.",
+    "See sections 9 and 99.1.",
+    "See sections 4, Section 8.1 aid, and 9.",
+  )
+
+  with_subsections(text, repeal_of("9"), office => {
+    _ = office.chief.put("/exemptions", `{"phrases": ["Section 8.1 aid"]}`)
+    refusal = office.answer(office.draft().text_at("questions.0.id"), "section 10.2")
+    expect refusal.text_at("error") == "no_such_section"
+  })
+}
+
+test "an exempt phrase with a number under a section is mere wording" {
+  with_subsections("See Section 9.2 aid.", repeal_of("9"), office => {
+    _ = office.chief.put("/exemptions", `{"phrases": ["Section 9.2 aid"]}`)
+    expect last_line(office.commit(2)) == "See Section 9.2 aid."
+  })
+}

@@ -1,6 +1,7 @@
 // Goes through the references of one heading or text.
 import ./doubts { Reading }
 import ./exemptions { Exemptions }
+import ./outline { Outline }
 import ./renumbering { Renumbering }
 import ./splicing { Edit, splice }
 import ./stretches { Stretch }
@@ -9,8 +10,20 @@ import ./citations
 import ./provisions
 import ./relatives
 
+// How a reference fits the numbering from before the meeting. An answer is checked to suit.
+pub type Fit =
+  | exact  // one plain citation, all of whose numbers were sections'
+  | under  // it has a number that lies under a section, as 9.2 may under 9
+  | loose  // any other that's doubtful or mismatched
+
 // A whole reference in the old text, and what's to be done with it.
-pub data Finding { start: Size, words: Text, verdict: Verdict, parts: ProofOnly<List<Reading>> }
+pub data Finding {
+  start: Size,
+  words: Text,
+  fit: Fit,
+  verdict: Verdict,
+  parts: ProofOnly<List<Reading>>,
+}
 
 pub fn Finding.end(self) -> Size { @start + @words.size }
 
@@ -112,9 +125,23 @@ fn finding_for(change: Renumbering, text: Str, stretch: Stretch, context: Contex
   Finding {
     start: stretch.start,
     words: text[stretch.start..stretch.end],
+    fit: fit_of(change.before, stretch.parts),
     verdict: verdict_on(change, stretch, context),
     parts: proof_only(stretch.parts),
   }
+}
+
+fn fit_of(outline: Outline, parts: [Reading]) -> Fit {
+  if parts is [Reading { citation, doubt: none }]
+      and provisions.spans_of(outline, citation) is not none {
+    return :exact
+  }
+
+  has_number_under = parts.any(part => {
+    part.citation.items.any(item => not provisions.sections_over(outline, item).is_empty())
+  })
+
+  if has_number_under { :under } else { :loose }
 }
 
 fn verdict_on(change: Renumbering, stretch: Stretch, context: Context) -> Verdict {

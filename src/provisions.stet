@@ -79,8 +79,18 @@ pub spec fn is_named_by(outline: Outline, item: Item, section: Size) -> Bool {
 
 // Whether one of the item's numbers lies under the section, as 9.2 may under 9.
 pub spec fn is_over(outline: Outline, item: Item, section: Size) -> Bool {
+  opaque
   outline.section_over(item.first) == some(section)
     or (item.is_range() and outline.section_over(item.last) == some(section))
+}
+
+pub fn sections_over(outline: Outline, item: Item) -> List<Size> {
+  claim every section: Size { result.has(section) == is_over(outline, item, section) }
+
+  var sections = List<Size>()
+  if outline.section_over(item.first) is some(section) { sections.push(section) }
+  if item.is_range() and outline.section_over(item.last) is some(section) { sections.push(section) }
+  sections
 }
 
 // Unlike `cites_repealed`, this holds even if some of the citation's numbers aren't sections.
@@ -99,7 +109,14 @@ pub spec fn keeps_numbers(change: Renumbering, item: Item) -> Bool {
   }
 }
 
-// An item comes to no harm if it lies in a span whose sections all keep their numbers.
+// Whether each section that the item has a number under still has its own.
+pub spec fn keeps_sections_over(change: Renumbering, item: Item) -> Bool {
+  every section: Size {
+    if is_over(change.before, item, section) { change.keeps_number(section) }
+  }
+}
+
+// Such an item comes to no harm if it lies in a span whose sections all keep their numbers.
 pub proof fn is_kept_within(change: Renumbering, item: Item, span: Span) {
   require every section in span.first..end_of(change.before, span.last) {
     change.keeps_number(section)
@@ -111,10 +128,7 @@ pub proof fn is_kept_within(change: Renumbering, item: Item, span: Span) {
     }
   }
 
-  require every section: Size {
-    if is_over(change.before, item, section) { change.keeps_number(section) }
-  }
-
+  require keeps_sections_over(change, item)
   claim keeps_numbers(change, item) and not reaches_repeal(change, item)
 }
 

@@ -91,12 +91,15 @@ pub fn judge_run_on(change: Renumbering, parts: [Reading], context: Context) -> 
     :runs_on
   }
 
+  over = renumbered_over(change, parts)
   named = sections_named(change.before, parts)
   if provisions.span_over(change.before, named) is some(span)
       and change.disturbs(span.first, span.last) {
     repealed = outermost(change.before, provisions.repealed_in(change, [span]))
-    return Query { reason, sections: repealed.first_items(most_repeals_shown) }
+    return Query { reason, sections: in_order(repealed.first_items(most_repeals_shown) + over) }
   }
+
+  if not over.is_empty() { return Query { reason, sections: in_order(over) } }
 
   prove every section: Size {
     if names(change.before, parts, section) {
@@ -211,6 +214,22 @@ fn outermost(outline: Outline, sections: [Size]) -> List<Size> {
     .sorted()
 }
 
+fn in_order(sections: [Size]) -> List<Size> { Set.of(sections).keys().sorted() }
+
+// Returns each section that's repealed or renumbered, and that one of the numbers lies under.
+fn renumbered_over(change: Renumbering, readings: [Reading]) -> List<Size> {
+  claim if result.is_empty() {
+    every reading in readings {
+      every item in reading.citation.items { provisions.keeps_sections_over(change, item) }
+    }
+  }
+
+  readings
+    .flat_map(reading => reading.citation.items)
+    .flat_map(item => provisions.sections_over(change.before, item))
+    .filter(section => change.renumbers_any(section, section + 1))
+}
+
 // The citation has a number that no section had, or a range that runs backward. In a newly adopted
 // passage that's a slip, or a blank for a clerk to fill. In an old one it's no business of this
 // meeting's, unless the meeting changes what it could be taken to mean.
@@ -218,17 +237,21 @@ fn judge_unmatched(change: Renumbering, reading: Reading, context: Context) -> V
   claim result is :ask(_) or (result is :ignore and is_unharmed(change, reading.citation))
 
   Reading { citation, doubt } = reading
-  needs_clerk = (context.is_adopted and (doubt is none or citation.words().contains("__")))
+  over = renumbered_over(change, [reading])
+  needs_clerk = not over.is_empty()
+    or (context.is_adopted and (doubt is none or citation.words().contains("__")))
     or citation.items.any(item => may_touch_change(change, item))
     or may_reach_change(change, reading, context)
 
   if not needs_clerk { return :ignore }
-  :ask(Query { reason: if doubt is some(unsure) { reason_for(unsure) } else { :no_such_section } })
+  reason: Reason = if doubt is some(unsure) { reason_for(unsure) } else { :no_such_section }
+  :ask(Query { reason, sections: in_order(over) })
 }
 
 fn may_touch_change(change: Renumbering, item: Item) -> Bool {
-  claim result
-    or (provisions.keeps_numbers(change, item) and not provisions.reaches_repeal(change, item))
+  claim if not result and provisions.keeps_sections_over(change, item) {
+    provisions.keeps_numbers(change, item) and not provisions.reaches_repeal(change, item)
+  }
 
   if provisions.span_of(change.before, item) is some(span) {
     return change.renumbers_any(span.first, change.before.ends[span.last])

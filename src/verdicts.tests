@@ -111,3 +111,8 @@ test "a new citation that matches nothing goes to a clerk, unless it's to anothe
   expect verdict("section ___ of the Act", [], adopted) == "other_law() -"
   expect verdict("section 99 of the Act", [], adopted) == "ignored"
 }
+
+test "a question lists once each section that's lost from over its numbers" {
+  text = "sections 9.2, 5.2.4, 1.1, 5.9 and 9.3"
+  expect verdict(text, [repeal("5")]) == "no_such_section(5 5.2 9) -"
+}
