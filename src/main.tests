@@ -1005,3 +1005,24 @@ test "an exempt phrase with a number under a section is mere wording" {
     expect last_line(office.commit(2)) == "See Section 9.2 aid."
   })
 }
+
+fn move_before(section: Str, next: Str) -> Text {
+  `{"do": "move", "section": "#", "to": {"before": "@"}}`.replace("#", section).replace("@", next)
+}
+
+test "a number in brackets goes to a clerk if its section's subsections change their order" {
+  instruction = each(insert_after("5.1").replace("after", "before"), move_before("5.3", "5.1"))
+  with_subsections("See section 5(2). See section 5(b).", instruction, office => {
+    expect office.questions() == [("section 5(2)", "relative", "[]")]
+    expect office.answer(office.draft().text_at("questions.0.id"), "section 5(3)").status() == 200
+    expect last_line(office.commit(2)) == "See section 5(3). See section 5(b)."
+  })
+}
+
+test "it's still rewritten if they keep their order" {
+  instructions = insert_after("2") + "," + insert_after("5").replace("after", "into")
+  with_subsections("See section 5(2). See section 9(2).", instructions, office => {
+    expect office.questions().is_empty()
+    expect last_line(office.commit(1)) == "See section 6(2). See section 10(2)."
+  })
+}
