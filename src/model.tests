@@ -710,3 +710,60 @@ test "a number under a section goes to a clerk if that section loses its number"
     }
   }
 }
+
+fn last_part(number: Str) -> Str { number.cut_last('.').1 else number }
+
+// In each, # is a section's number and ~ is one of its parts.
+const part_settings: List<Text> = [
+  "section #~",
+  "§§ 1 and #~(a)",
+  "sections 1 through #~, inclusive",
+  "sections #~ through #",
+  "subsection #~",
+  "section #~ of the Act",
+  "sections #~ and 99",
+  "section #~, Dogs, and 1",
+  "section 1, Dogs, and #~",
+]
+
+// A lettered part is only ever a paragraph, so it shows what else the meeting does to the
+// reference.
+fn check_numbered_part(town: [Section], meeting: Meeting, cited: Section, setting: Str) {
+  words = setting.replace("#", cited.number)
+  numbered = try_reference(town, meeting, words.replace("~", "(2)"))
+  lettered = try_reference(town, meeting, words.replace("~", "(b)"))
+  is_reordered = town.any(inside => {
+    inside.number.starts_with("{cited.number}.")
+      and numbered.number_of(inside) is some(now)
+      and last_part(now) != last_part(inside.number)
+  })
+
+  reasons = numbered.questions.map(asked => asked.reason)
+  if is_reordered and lettered.questions.is_empty() {
+    expect reasons == [:relative] and numbered.text == words.replace("~", "(2)")
+  } else {
+    expect reasons == lettered.questions.map(asked => asked.reason)
+    expect numbered.text == lettered.text.replace("(b)", "(2)")
+  }
+}
+
+test "a numbered part goes to a clerk just if a section inside gets another last part" (
+  shape: Shape,
+  meeting: Meeting,
+  pick: Pick,
+) {
+  town = town_of(shape, [])
+  for setting in part_settings {
+    check_numbered_part(town, meeting, town[pick % town.size], setting)
+  }
+}
+
+test "so does a numbered part for every single move or insertion" {
+  // These are sections 1, 2, 2.1, 2.1.1, 2.1.2, 2.2 and 3.
+  town = town_of([0, 1, 2, 2, 1, 0], [])
+  at: Where = each(Where.before(each(0..7)), :into(each(0..7)))
+  meeting = Meeting { a: [each(Order.add(at), :shift(each(0..7), at))], b: [] }
+  for setting in part_settings {
+    for cited in town[1..3] { check_numbered_part(town, meeting, cited, setting) }
+  }
+}
