@@ -92,6 +92,15 @@ one if the meeting repeals or renumbers that section, which is then in the quest
 The reason is `no_such_section`, unless the reference is doubtful. Its answer may give a number that
 lies under a section of the draft, such as "section 10.2". "Chapter 5, section 2" isn't read as 5.2.
 
+**A whole number in brackets**, directly after a section's number as in "section 5(2)", may be
+subsection 5.2 or a paragraph of 5's own text. The reference goes to a clerk if the meeting changes the
+last part of the number of any section inside that one, at any depth. The reason is `relative`, unless
+it gets a question anyway. Otherwise it's like any other, so it's rewritten when 5 just becomes 6. A
+lettered part, as in "5(b)", is always a paragraph of the section's own text.
+
+This still misses "section 5 (2)", with a space, and "section 5(1-3)". It also misses a subsection that
+keeps its last part as it moves within what's cited, as when 5.3 becomes 6.3 in "sections 5(3) and 6".
+
 **A reference may be to another law** if one of the next six words of its sentence is Act, Code,
 Charter, Constitution, Statutes or Township, with a capital first letter, as in "section 7,
 Government Code". "This Code", "the City Code", "the Municipal Code" and "this Municipal Code", in
@@ -180,7 +189,8 @@ Only tested:
   on. Generated passages try spans of parts, titles inside lists and ranges, the names of other laws,
   the labels and amounts that follow a list, and each kind of dash and white space.
 - Which section a number lies under, and a question's reason and `old_sections`.
-- What "subsection 2" or "section 4 et seq." may take in. The proofs read them as sections 2 and 4.
+- What "subsection 2", "section 4 et seq." or "section 5(2)" may take in. The proofs read them as
+  sections 2, 4 and 5.
 - A rewritten reference's other words, such as "and" or "(a)".
 - What lies inside a range whose end no section had, and that an insertion or a move sends a reference
   that runs on to a clerk.

@@ -15,6 +15,19 @@ pub fn Item.last_number(self) -> Str {
   if @is_range() { @last } else { @first }
 }
 
+// Returns each of its numbers that's directly followed by a whole number in brackets, as in "5(2)".
+pub fn Item.with_numbered_parts(self) -> List<Text> {
+  var numbers = List<Text>()
+  if starts_with_numbered_part(@link) { numbers.push(@first) }
+  if starts_with_numbered_part(@tail) { numbers.push(@last_number()) }
+  numbers
+}
+
+fn starts_with_numbered_part(suffix: Str) -> Bool {
+  part = suffix.strip_prefix("(")?.cut(')').0 else return false
+  not part.is_empty() and part.bytes.all(byte => byte.is_digit())
+}
+
 // `keyword` is the opening word, such as "Sections", and `gap` is any space that follows it.
 pub data Citation { start: Size, keyword: Text, gap: Text, items: List<Item> }
 

@@ -1026,3 +1026,13 @@ test "it's still rewritten if they keep their order" {
     expect last_line(office.commit(1)) == "See section 6(2). See section 10(2)."
   })
 }
+
+test "an answer about a number in brackets has to match the draft, as for any plain reference" {
+  instructions = move_before("5.3", "5.1") + "," + repeal_of("1")
+  with_subsections("See sections 5(2) and 13.", instructions, office => {
+    expect office.questions() == [("sections 5(2) and 13", "relative", "[]")]
+    question = office.draft().text_at("questions.0.id")
+    expect office.answer(question, "sections 4(3) and {each("13", "12.1")}").status() == 400
+    expect office.answer(question, "sections 4(3) and 12").status() == 200
+  })
+}

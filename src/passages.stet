@@ -34,6 +34,7 @@ pub type Reviewer {
   pub readonly change: read Renumbering,
   pub readonly exemptions: read Exemptions,
   shuffled: Set<Size>,  // old sections with a subsection that has left or changed its last digit
+  has_new_last_part: List<Bool>,  // by old position
 }
 
 pub fn Reviewer.new(change: Renumbering, exemptions: Exemptions) -> Reviewer {
@@ -44,15 +45,21 @@ pub fn Reviewer.new(change: Renumbering, exemptions: Exemptions) -> Reviewer {
     if parent is some(above) and not keeps_its_rank(change, section, above) { shuffled.add(above) }
   }
 
-  Reviewer { change, exemptions, shuffled }
+  has_new_last_part = List.filled_by(change.before.size(), section => {
+    change.new_number(section) is some(number)
+      and last_part(number) != last_part(change.before.numbers[section])
+  })
+
+  Reviewer { change, exemptions, shuffled, has_new_last_part }
 }
+
+fn last_part(number: Str) -> Str { number.cut_last('.').1 else number }
 
 fn keeps_its_rank(change: Renumbering, section: Size, parent: Size) -> Bool {
   position = change.destinations[section] else return false
   change.destinations[parent] is some(new_parent)
     and change.after.parents[position] == some(new_parent)
-    and change.after.numbers[position].cut_last('.').1
-      == change.before.numbers[section].cut_last('.').1
+    and last_part(change.after.numbers[position]) == last_part(change.before.numbers[section])
 }
 
 // Whether there's a finding for each whole reference, so that they hold all of the text's citations
@@ -118,7 +125,25 @@ pub fn Reviewer.review(self, text: Str, position: Size) -> List<Finding> {
   grouped = stretches.group(text, readings, @change.before)
   var findings = grouped.map(stretch => finding_for(@change, text, stretch, context))
   @query_misreadings(text, edit findings)
+
+  // This comes last, so that any other reason to ask stands.
+  for index, stretch in grouped {
+    if findings[index].verdict is not :ask(_) and @cites_reordered_part(stretch.parts) {
+      findings[index].verdict = :ask(Query { reason: :relative })
+    }
+  }
+
   findings
+}
+
+// "Section 5(2)" may be subsection 5.2 or a paragraph of 5's own text, so it's in doubt if any
+// section inside 5 gets another last part to its number.
+fn Reviewer.cites_reordered_part(self, parts: [Reading]) -> Bool {
+  before = @change.before
+  parts.any(part => part.citation.items.any(item => item.with_numbered_parts().any(number => {
+    before.position_of(number) is some(section)
+      and @has_new_last_part[section + 1..before.ends[section]].has(true)
+  })))
 }
 
 fn finding_for(change: Renumbering, text: Str, stretch: Stretch, context: Context) -> Finding {

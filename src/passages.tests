@@ -138,3 +138,29 @@ test "a phrase is exempt between any marks, and goes to a clerk if it's part of 
   expect repaired("Section 8 housing{letter}", [change]) == "<other_law> housing{letter}"
   expect repaired("{letter}the old section 3", [repeal("3")]) == "{letter}the old <other_law>"
 }
+
+test "only a whole number in brackets, directly after a section's, is a numbered part" {
+  shuffle = [insert(:before("5.1"))]
+  expect repaired("section 5{each("(2)", "(10)", "(0)", "(1)(a)", "(1)-(3)")}", shuffle)
+    == "<relative>"
+
+  text = "section 5{each("(b)", "(ii)", "(b)(2)", " (1998)", "(1-3)", "()")}"
+  expect repaired(text, shuffle) == text
+}
+
+test "a numbered part goes with the end of the range that it follows" {
+  shuffle = [insert(:before("5.1"))]
+  expect repaired(each("sections 5(2) to 7", "sections 3 to 5(2)"), shuffle) == "<relative>"
+
+  text = each("sections 5 to 7(2)", "sections 3(2) to 5", "sections 3(2) to 7(2)")
+  expect repaired(text, shuffle) == text
+}
+
+test "a numbered part doesn't take the place of another reason to ask" {
+  shuffle = [insert(:before("5.1"))]
+  expect repaired("section 5(2)", [repeal("5.1")]) == "<repealed>"
+  expect repaired("section 5(2)", [move("5.1", :end)]) == "<moved>"
+  expect repaired("Act section 5(2)", shuffle + [repeal("1")]) == "Act <other_law>"
+  expect repaired("Add sections 5(2) and 6 through 7 to 9.", shuffle + [insert(:after("6"))])
+    == "Add <no_exact_words> to 9."
+}
