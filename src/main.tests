@@ -1036,3 +1036,35 @@ test "an answer about a number in brackets has to match the draft, as for any pl
     expect office.answer(question, "sections 4(3) and 12").status() == 200
   })
 }
+
+fn Office.preview(self) -> Reply { @ann.get("{@meeting}/preview") }
+
+fn Office.commit_seen(self, revision: Int, digest: Str) -> Reply {
+  approval = json.object().put("revision", revision).put("digest", digest).finish()
+  @chief.post("{@meeting}/commit", approval)
+}
+
+test "a commit that names a digest saves just what was previewed with it" {
+  with_subsections("See section 9.", repeal_of("9"), office => {
+    question = office.draft().text_at("questions.0.id")
+    _ = office.answer(question, "former section 9")
+    first = office.preview().text_at("digest")
+    _ = office.answer(question, "old section 9")
+    second = office.preview().text_at("digest")
+    kill()
+    start([])
+    expect second != first and office.preview().text_at("digest") == second
+
+    refusal = office.commit_seen(3, first)
+    expect refusal.status() == 409 and refusal.text_at("error") == "stale_revision"
+    expect office.ann.get("{office.meeting}/result").text_at("error") == "not_committed"
+
+    done = office.commit_seen(3, second)
+    expect done.status() == 200 and done.text_at("digest") == second
+    expect office.ann.get("{office.meeting}/result").text_at("digest") == second
+    expect office.commit_seen(3, second).body == done.body
+
+    late = office.commit_seen(3, first)
+    expect late.status() == 409 and late.text_at("error") == "stale_revision"
+  })
+}
