@@ -524,7 +524,8 @@ const stock_instructions: List<Text> = [
 
 type Paper = a | b | c
 
-// One commit in four approves the revision before the current one.
+// One commit in four approves the revision before the current one. `commit_seen` names the current
+// revision with the digest of any preview so far, as a commit may after an upgrade.
 type Action =
   | upload(Paper, u8)
   | withdraw(Paper)
@@ -533,19 +534,30 @@ type Action =
   | answer(is_for_first: Bool)
   | exempt(Bool)
   | commit(u8)
+  | commit_seen(u8)
   | discard
   | crash
 
 type Actions = List<Action> where it.size <= 14
 
-// What has been seen of the open meeting at each revision, and of each edition.
-type Witness { office: Office, previews: Map<Int, Text> = Map(), editions: List<Text> = [] }
+// What has been seen of the open meeting at each revision, with each digest, and of each edition.
+type Witness {
+  office: Office,
+  previews: Map<Int, Text> = Map(),
+  by_digest: Map<Text, Text> = Map(),
+  editions: List<Text> = [],
+}
 
 fn Witness.look(edit self) {
   (revision, preview) = (@office.revision(), @office.ann.get("{@office.meeting}/preview"))
   shown = if preview.status() == 200 { outcome_in(preview) } else { preview.text_at("error") }
   expect @previews.get_or_insert(revision, shown) == shown
   expect @previews.all((earlier, _) => earlier <= revision)
+  if preview.status() == 200 {
+    digest = preview.text_at("digest")
+    expect @by_digest.all((other, outcome) => (other == digest) == (outcome == shown))
+    @by_digest[digest] = shown
+  }
 
   expect @office.ann.get("/code").int_at("edition") == @editions.size
   for index, text in @editions {
@@ -560,11 +572,16 @@ fn Witness.open_next(edit self) {
   @previews.clear()
 }
 
-fn Witness.commit(edit self, age: Int) {
+fn Witness.commit(edit self, age: Int, digest: Text? = none) {
   draft = @office.draft()
   approved = draft.int_at("revision") - age
-  reply = @office.commit(approved)
-  if age > 0 {
+  reply = if digest is some(seen) {
+    @office.commit_seen(approved, seen)
+  } else {
+    @office.commit(approved)
+  }
+
+  if age > 0 or (digest is some(seen) and @by_digest[seen] != @previews[approved]) {
     expect reply.text_at("error") == "stale_revision"
   } else if draft.int_at("clashes.size") > 0 {
     expect reply.text_at("error") == "has_clashes"
@@ -572,6 +589,7 @@ fn Witness.commit(edit self, age: Int) {
     expect reply.text_at("error") == "has_questions"
   } else {
     expect outcome_in(reply) == @previews[approved]
+    expect @by_digest[reply.text_at("digest")] == outcome_in(reply)
     @editions.push(reply.text_at("text"))
     @open_next()
   }
@@ -606,6 +624,7 @@ fn Witness.act(edit self, action: Action) {
         == 204
     }
     :commit(draw) => @commit(if draw % 4 == 3 { 1 } else { 0 })
+    :commit_seen(draw) => @commit(0, @by_digest.keys().reversed()[Int(draw) % @by_digest.size])
     :discard => {
       expect chief.delete(meeting).status() == 204
       @open_next()
@@ -1066,5 +1085,62 @@ test "a commit that names a digest saves just what was previewed with it" {
 
     late = office.commit_seen(3, first)
     expect late.status() == 409 and late.text_at("error") == "stale_revision"
+  })
+}
+
+test "a digest depends on all of the text and the table, and on nothing else" {
+  // The sections have no wording, so several of these differ only in their tables.
+  blank = `{"do": "insert", "at": {"after": "3"}, "section": {}}`
+  instructions: List<Text> = [
+    move_before("2", "1"),
+    move_before("1", "3"),
+    move_before("12", "11"),
+    blank,
+    blank.replace("3", "4"),
+    blank + "," + repeal_cats,
+    blank.replace("3", "4") + "," + repeal_of("4"),
+    amend_cats,
+    amend_cats.replace("roam", "Roam"),
+    amend_cats.replace("3", "13"),
+    amend_cats.replace("3", "13").replace("roam.", "roam!"),
+  ]
+
+  with_passage("", blank, office => {
+    var seen = List<(Text, Text)>()
+    for instruction in instructions {
+      expect office.upload("a", instruction).status() == 200
+      preview = office.preview()
+      (digest, shown) = (preview.text_at("digest"), outcome_in(preview))
+      expect seen.all(((other, outcome)) => (other == digest) == (outcome == shown))
+      seen.push((digest, shown))
+    }
+
+    expect Set.of(seen).size == instructions.size - 1  // The first two come to the same.
+  })
+}
+
+test "a wrong digest is stale whatever is left to resolve, and a right one resolves nothing" {
+  with_meeting(office => {
+    _ = office.upload("a", repeal_cats)
+    digest = office.preview().text_at("digest")
+    expect office.commit_seen(1, digest).text_at("error") == "has_questions"
+    expect office.commit_seen(1, each("", digest[1..])).text_at("error") == "stale_revision"
+
+    _ = office.upload("b", amend_cats)
+    expect office.commit_seen(2, digest).text_at("error") == "stale_revision"
+  })
+}
+
+test "of commits that race, only those with the right digest and revision succeed" {
+  with_meeting(office => {
+    earlier = office.preview().text_at("digest")
+    _ = office.upload("a", add_bees)
+    digest = office.preview().text_at("digest")
+    approvals = [(1, earlier), (1, digest), (0, digest), (1, digest)]
+    statuses = simulate(only: [], () => tasks.map_index(approvals.size, turn => {
+      office.commit_seen(approvals[turn].0, approvals[turn].1).status()
+    }))
+
+    expect statuses == [409, 200, 409, 200] and office.ann.get("/code").int_at("edition") == 2
   })
 }
