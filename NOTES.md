@@ -7,9 +7,6 @@
   would catch most of them, and would also ask about "section 9 for 10 days".
 - **Should "Ordinance" be one of the names of other laws, and "Gov." not end a sentence?** Here "section
   7, Zoning Ordinance" and "section 7, Gov. Code" are rewritten with no question, against rule 3.
-- **Should an upgrade give an open meeting a new revision?** Here it doesn't, so a commit may differ
-  from a preview that the old version gave, against rule 5. The alternative is for a commit to name a
-  digest of the preview.
 - **Does "sections 4, Dogs, and 7 to 9" end at the 7?** The rule for running on ends there, but then a
   repeal of 9 would reach no clerk. Here a range or list that goes straight on from the last such
   number is part of the stretch. So is the 9 of "sections 2 and 4--9" or "section 4 up to 9".
@@ -28,6 +25,7 @@
    the chief clerk sets it aside or gives it another place, to resolve a clash.
    No other section is lost, doubled or moved.
 5. Only the chief clerk commits, only when nothing is left to resolve, and only the draft that they saw.
+   A commit that names a digest saves just the text and table that were previewed with it, or nothing.
 6. A meeting is applied once, and a committed edition never changes.
 
 ## Other rules
@@ -75,6 +73,8 @@
 - An answer may have numbers under the draft's sections whenever its reference had one under an old
   section, whatever the question's reason. A range between such numbers can't run backward.
 - An answer may take 10,000 bytes, or twice the words that it replaces if that's more.
+- A commit with a wrong digest gets `stale_revision` even if clashes or questions are left. While there's
+  a clash there's no preview, so any digest is wrong.
 - An exempt phrase has to match exactly, including its case. Where it matches only part of a word, as
   "Section 8 aid" does in "Section 8 aids", the reference is doubtful.
 - An insertion nests at most 20 levels, and a meeting has at most 2,000 rulings.

@@ -28,7 +28,10 @@ settings create the chief clerk's account. In another shell:
 
     Q=$(api $M/draft | field '["questions"][0]["id"]')  # about "section 4", which is repealed
     api $M/answers --json '{"answers": [{"question": "'$Q'", "words": "former section 4"}]}'
-    api $M/commit --json '{"revision": 2}'
+
+    PREVIEW=$(api $M/preview)
+    field '["text"]' <<< "$PREVIEW"  # for the chief clerk to read
+    api $M/commit --json '{"revision": 2, "digest": "'$(field '["digest"]' <<< "$PREVIEW")'"}'
 
 The fines section then reads "Breaking sections 1, 3 and 4 costs $50, and former section 4 $90."
 
@@ -49,8 +52,8 @@ All but `/login` and `/healthz` need the token. Those marked * are for the chief
 | `GET /meetings/:id/draft` | Its `revision` and `clashes`, and once those are gone, its `questions` and `rewrites` |
 | `POST /meetings/:id/rulings`*, `DELETE /meetings/:id/rulings/:number`* | Rules on a clash, or takes a ruling back |
 | `POST /meetings/:id/answers` | Gives the words that replace each questioned reference, in the new numbering |
-| `GET /meetings/:id/preview` | The `text` and `table` as they stand |
-| `POST /meetings/:id/commit`* | Commits that `{revision}`, and returns `text` and `table`. It's safe to repeat |
+| `GET /meetings/:id/preview` | The `text` and `table` as they stand, with their `digest` and the `revision` |
+| `POST /meetings/:id/commit`* | Commits that `{revision, digest}`, and returns `text`, `table` and `digest`. It's safe to repeat |
 | `GET /meetings/:id/result` | The same reply, at any later time |
 
 ### Instructions
@@ -71,6 +74,13 @@ A clash lists its instructions, where `27-1#2` is the second in ordinance 27-1. 
 ones to keep, in order, and may give each a new place. The clash's others are set aside.
 
     {"revision": 5, "clash": 1, "keep": [{"instruction": "27-2#1"}, {"instruction": "27-1#2", "place": "end"}]}
+
+### Commits
+
+A `digest` depends on all of `text` and `table`, and on nothing else. If a commit names one that isn't
+the digest of what would be saved, or was saved, the reply is 409 `stale_revision`, and nothing
+changes. A commit may leave it out, and then goes by its revision alone. After an upgrade, that can
+save text that no preview showed, since a new version may make another draft at the same revision.
 
 ### References
 
@@ -164,10 +174,9 @@ Proved of the steps around it:
   all have answers.
 - The commit route only saves an edition that was prepared from that meeting, at the revision that
   the chief clerk approved, while the meeting is still at it. The edition has that draft's sections,
-  word for word.
+  word for word. If the commit names a digest, it's the digest of that draft's preview.
 - No route changes an open meeting's ordinances, rulings, answers or exemptions without giving it a
-  new revision or ending it, and a revision never goes back. A new version of this program may still
-  make another draft of the same papers, so read the draft again after an upgrade.
+  new revision or ending it, and a revision never goes back.
 - No route changes an edition or a committed meeting. A commit adds exactly one edition. One meeting
   is in progress at a time, and once there's a meeting, only a commit adds an edition.
 - The table gives each old section its old number, and the number of the section that it became.
@@ -201,4 +210,6 @@ Only tested:
 - When a ruling or an answer lapses, which answers are taken, and that each is for just one reference.
 - That a meeting's stored papers are what its draft is built from, and that the preview, the commit's
   reply and the editions show the same text. Generated sequences of requests try this, with crashes.
+- That two previews share a digest just if they have the same text and table, which also rests on
+  SHA-256, and that a repeated commit is held to its digest.
 - Who may call each route, and that a commit goes through once, despite races, crashes and disk faults.

@@ -1,6 +1,8 @@
 // The routes for previewing and committing a meeting's result.
+import codec
 import error
 import json { Json }
+import sha256 { Sha256 }
 import server/http { Request, Response, SignedIn, Staff }
 import server/saved_state { Tx }
 import server/verbs { Verbs }
@@ -11,7 +13,7 @@ import ./editions { whole_code }
 import ./outline { Depth }
 import ./progress { Progress, progress_of }
 import ./resolving { has_clashes, stale }
-import ./state { Commit, database, Edition, Entry, State }
+import ./state { Commit, database, Edition, Entry, Meeting, State }
 
 pub fn add_routes(edit router: http.Router<Text>) {
   router.with(whole_code, group => {
@@ -22,36 +24,66 @@ pub fn add_routes(edit router: http.Router<Text>) {
 }
 
 // A preview has no edition.
-data Outcome is Json { revision: Int, edition: Int?, text: Text, table: List<concordance.Row> }
+data Outcome is Json {
+  revision: Int,
+  edition: Int?,
+  digest: Text,
+  text: Text,
+  table: List<concordance.Row>,
+}
 
-fn reply(revision: Int, edition: Int?, before: Code, after: Code, origins: [Size?]) -> Response {
-  rows = concordance.rows(before, after, origins)
-  http.json_of(200, Outcome { revision, edition, text: after.plain_text(), table: rows })
+fn outcome_of(
+  revision: Int,
+  edition: Int?,
+  before: Code,
+  after: Code,
+  origins: [Size?],
+) -> Outcome {
+  (text, rows) = (after.plain_text(), concordance.rows(before, after, origins))
+  Outcome { revision, edition, digest: digest_of(text, rows), text, table: rows }
+}
+
+// The table goes first, since its JSON shows where it ends.
+fn digest_of(text: Str, rows: List<concordance.Row>) -> Text {
+  var hash = Sha256()
+  hash.add(json.encode(rows))
+  codec.hex(hash.digest_with(text))
+}
+
+// There's none while a clash needs a ruling.
+fn preview_of(meeting: Meeting, so_far: Progress) -> Outcome? {
+  draft = try so_far.draft
+  outcome_of(meeting.revision, none, so_far.before, draft.code, draft.origins)
 }
 
 fn preview(_: SignedIn<Text>, request: Request, id: Str) -> Response {
   database.read(request, state => {
     meeting = state.meeting_in_progress(id)
-    so_far = progress_of(state, id, meeting)
-    draft = so_far.draft else fail has_clashes()
-    reply(meeting.revision, none, so_far.before, draft.code, draft.origins)
+    outcome = preview_of(meeting, progress_of(state, id, meeting)) else fail has_clashes()
+    http.json_of(200, outcome)
   })
 }
 
 fn show_result(_: SignedIn<Text>, request: Request, id: Str) -> Response {
-  database.read(request, state => result_of(state, id))
+  database.read(request, state => http.json_of(200, result_of(state, id)))
 }
 
-fn result_of(state: State, id: Str) -> Response {
+fn result_of(state: State, id: Str) -> Outcome {
   meeting = error.found(state.meetings.get(id))
   done = meeting.commit else fail error.conflict("the meeting is still open", code: "not_committed")
   edition = state.editions.get(done.edition) else panic("an edition is never removed")
   before = state.code_of(state.edition_cited_by(meeting))
   origins = edition.entries.map(entry => entry.origin)
-  reply(meeting.revision, done.edition, before, state.code_of(edition), origins)
+  outcome_of(meeting.revision, done.edition, before, state.code_of(edition), origins)
 }
 
-data Approval is Json { revision: Int }
+// A new version of this program may make another draft at the same revision, so only a digest is
+// sure to stand for what the chief clerk saw.
+data Approval is Json { revision: Int, digest: Text? }
+
+fn other_digest() -> error.Error {
+  error.conflict("that isn't the digest of the meeting's text and table", code: "stale_revision")
+}
 
 // The new code is built before the change, so that other writers needn't wait for that. Sending the
 // same commit again changes nothing, and gets the same result.
@@ -60,11 +92,11 @@ fn commit(chief: Staff<Text>, request: Request, id: Str, approval: Approval) -> 
     meeting_id == id and state.meetings.row(id)?.revision == approval.revision
   }
 
-  // What it saves is just what `prepare` gave it.
-  claim before enact(_, _, saved, _) { prepare returned saved }
+  // What it saves is just what `prepare` gave it for that digest.
+  claim before enact(_, _, saved, _) { prepare(digest: approval.digest) returned saved }
 
   prepared = database.read(request, state => {
-    if is_committed(state, id, approval) { none } else { some(prepare(state, id)) }
+    if is_committed(state, id, approval) { none } else { some(prepare(state, id, approval.digest)) }
   })
 
   if prepared is some(enactment) {
@@ -73,7 +105,12 @@ fn commit(chief: Staff<Text>, request: Request, id: Str, approval: Approval) -> 
     })
   }
 
-  database.read(request, state => result_of(state, id))
+  database.read(request, state => {
+    // An earlier request may have made the commit, and named no digest or another one.
+    saved = result_of(state, id)
+    if approval.digest is some(seen) and seen != saved.digest { fail other_digest() }
+    http.json_of(200, saved)
+  })
 }
 
 // Fails unless the meeting is at the revision that the chief clerk approved.
@@ -122,7 +159,7 @@ spec fn are_saved(state: State, lines: [Line], entries: [Entry]) -> Bool {
   }
 }
 
-fn prepare(state: State, id: Str) -> Enactment {
+fn prepare(state: State, id: Str, digest: Text?) -> Enactment {
   claim if succeeds {
     result.meeting == id and state.meetings.row(id)?.revision == result.revision
   }
@@ -135,8 +172,17 @@ fn prepare(state: State, id: Str) -> Enactment {
       and spell_out(state, result.lines, draft)
   }
 
+  // If there's a digest, it's that of the draft's preview.
+  claim if succeeds and digest is some(seen) {
+    state.meetings.row(id) is some(meeting)
+      and preview_of(meeting, progress_of(state, id, meeting)) is some(shown)
+      and shown.digest == seen
+  }
+
   meeting = state.meeting_in_progress(id)
   so_far = progress_of(state, id, meeting)
+  if digest is not none and digest != preview_of(meeting, so_far)?.digest { fail other_digest() }
+
   draft = finished_draft(so_far)
   old_entries = state.edition_cited_by(meeting).entries
   lines = List.filled_by(draft.origins.size, position => {

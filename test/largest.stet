@@ -11,7 +11,7 @@ data Code is Json { sections: List<Section> }
 data Loaded is Json { edition: Int }
 data Meeting is Json { id: Text, revision: Int }
 data Row { new: Text? }
-data Outcome is Json { text: Text, table: List<Row> }
+data Outcome is Json { digest: Text, text: Text, table: List<Row> }
 
 // 2,000 chapters, each with 24 subsections, make 50,000 sections.
 const chapters = 2_000
@@ -70,7 +70,10 @@ fn main() {
   id = api.post_json<Meeting>("/meetings", `{"title": "March"}`).id
   ordinance = largest_ordinance()
   _ = api.request("/meetings/{id}/ordinances/a", sending("PUT", ordinance))
-  committed = api.request("/meetings/{id}/commit", sending("POST", `{"revision": 1}`)).body
+  preview = api.request("/meetings/{id}/preview", web.Request { max_body: largest_reply }).body
+  digest = json.decode<Outcome>(preview).digest
+  approval = json.object().put("revision", 1).put("digest", digest).finish()
+  committed = api.request("/meetings/{id}/commit", sending("POST", approval)).body
 
   _ = exec.stop(server, :kill, 0s)
   server = start()
@@ -78,6 +81,7 @@ fn main() {
   if saved != committed { panic("the result changed after a restart") }
 
   outcome = json.decode<Outcome>(saved)
+  if outcome.digest != digest { panic("the result isn't what was previewed") }
   if outcome.table.size != chapters * (subsections + 2) { panic("the table is the wrong size") }
   if outcome.table[subsections].new != "1.25" { panic("section 1.24 has the wrong number") }
 
