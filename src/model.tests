@@ -677,16 +677,17 @@ fn Tried.number_of(self, was: Section) -> Text? {
 // With a section's number for #, each is a number that lies under it, and that no section can get.
 const numbers_under: List<Text> = ["#.0", "#.99", "#.99.1", "#.0.1", "0#", "00#.099"]
 
-table Setting | words: Str                     | ahead: Str | reason: Reason {
-  alone       | "section #"                    | ""         | :no_such_section
-  with_part   | "§#(a)"                        | ""         | :no_such_section
-  in_list     | "sections 1, # and 99"         | ""         | :no_such_section
-  range_start | "sections # through 99"        | ""         | :no_such_section
-  range_end   | "sections 1 through #"         | ""         | :no_such_section
-  other_law   | "section #"                    | "Ord. 4, " | :other_law
-  implied     | "sections 1 and #"             | "between " | :implied_range
-  runs_from   | "section #, Dogs, and 1"       | ""         | :runs_on
-  runs_to     | "section 1, Dogs, through § #" | ""         | :runs_on
+table Setting | words: Str                         | ahead: Str | reason: Reason {
+  alone       | "section #"                        | ""         | :no_such_section
+  with_part   | "§#(a)"                            | ""         | :no_such_section
+  in_list     | "sections 1, # and 99"             | ""         | :no_such_section
+  range_start | "sections # through 99"            | ""         | :no_such_section
+  range_end   | "sections 1 through #"             | ""         | :no_such_section
+  other_law   | "section #"                        | "Ord. 4, " | :other_law
+  implied     | "sections 1 and #"                 | "between " | :implied_range
+  runs_from   | "section #, Dogs, and 1"           | ""         | :runs_on
+  runs_past   | "sections 1, Dogs, #, Hens, and 1" | ""         | :runs_on
+  runs_to     | "section 1, Dogs, through § #"     | ""         | :runs_on
 }
 
 test "a number under a section goes to a clerk if that section loses its number" (

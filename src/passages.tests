@@ -90,6 +90,17 @@ test "it names each section in its list, and not a number among its other words"
   expect repaired(text, [repeal("9")]) == text
 }
 
+test "a number under a section counts in its list too, but doesn't make it run on" {
+  expect repaired("sections 3, Dogs, 9.2, Hens, and 4", [repeal("9")]) == "<runs_on>"
+  expect repaired("section 1, Dogs, 9.2, through section 4.9", [insert(:into("3"))]) == "<runs_on>"
+
+  text = "sections 3, Dogs, 9.2, Hens, and 4"
+  expect repaired(text, [reword("10")]) == text
+  for other in ["section 3 covers 2.5 or 9.2 acres", "sections 3 (Class 9.2 dogs) and 4"] {
+    expect repaired(other, [repeal("9")]) == other
+  }
+}
+
 test "running on doesn't hide another reason to ask" {
   open_ended = each(
     "section 4 et seq., or 3",
