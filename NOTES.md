@@ -38,7 +38,8 @@
   A law's name in the reference's own brackets counts too, as in "section 7 (Government Code)".
 - A reference that runs on also names each section's number inside it that follows a comma, a
   semicolon, or a list or range word. So "sections 4, Dogs, 12, Hens, and 9" names 12, while "(Class 2
-  dogs)" doesn't name 2. "1,000" isn't the number 1. Its question lists only the first 20 repealed
+  dogs)" doesn't name 2. A number that lies under a section counts in such a place too, but never makes
+  a reference run on. "1,000" isn't the number 1. Its question lists only the first 20 repealed
   sections that it spans, and each repealed or renumbered one that it has a number under.
 - A list is doubtful if it may have taken in a number that only follows it: one with a unit ("and 30
   days"), a hyphenated word ("and 10-day"), or a comma ahead of it and a word behind, a paragraph's

@@ -124,6 +124,9 @@ fn read_gap(text: Str, start: Size, next_citation: Size?, outline: Outline) -> G
         next_in_list = citations.next_number_start(text, end)
         far_end = spaced_word_end(text, citations.suffix_end(text, end), citations.span_words)
       }
+    } else if is_listed and outline.section_over(text[at..end]) is not none {
+      // This may be an amount, so it only counts if the reference runs on past it.
+      numbers.push(Reading { ..bare_number(text, at, end), doubt: :unclear_number })
     }
 
     at = end

@@ -127,8 +127,13 @@ pub fn judge_run_on(change: Renumbering, parts: [Reading], context: Context) -> 
 // Only a range word joins a citation to the part before it, as in "section 4, Dogs, through section
 // 99". That takes in the sections on the way, even if there's no section 99.
 fn disturbs_joins(change: Renumbering, parts: [Reading]) -> Bool {
-  for next in 1..parts.size {
-    (earlier, later) = (parts[next - 1].citation, parts[next].citation)
+  // A bare number that no section had may be an amount, so the range starts ahead of it.
+  cited = parts.map(part => part.citation).filter(citation => {
+    not citation.keyword.is_empty() or spans_of(change.before, citation) is not none
+  })
+
+  for next in 1..cited.size {
+    (earlier, later) = (cited[next - 1], cited[next])
     if later.keyword.is_empty() { continue }
 
     (from, to) = (earlier.items[earlier.items.size - 1].last_number(), later.items[0].first)
