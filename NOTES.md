@@ -1,19 +1,12 @@
 # Notes
 
 ## Open questions
-- **Should every section's number later in a reference's sentence send it to a clerk?** The rule for
-  running on misses the forms that README.md lists, against rules 1 and 2 below. With section 9
-  repealed, "sections 2, 4, Dogs, 9, Cats" and "section 4, Dogs, to 9" get no question. A wider rule
-  would catch most of them, and would also ask about "section 9 for 10 days".
-- **Should "Ordinance" be one of the names of other laws, and "Gov." not end a sentence?** Here "section
-  7, Zoning Ordinance" and "section 7, Gov. Code" are rewritten with no question, against rule 3.
-- **Does "sections 4, Dogs, and 7 to 9" end at the 7?** The rule for running on ends there, but then a
-  repeal of 9 would reach no clerk. Here a range or list that goes straight on from the last such
-  number is part of the stretch. So is the 9 of "sections 2 and 4--9" or "section 4 up to 9".
-- **Is a reference that runs on always left alone when the sections that it names are?** Here it still
-  goes to a clerk if "et seq.", a relative "subsection 2" or a number that no section had would send
-  it there without running on. So does "section 4, Dogs, through section 99", for a change to any
-  section on the way, though there's no section 99.
+- **Should a number under a section make a reference run on?** Here it doesn't, since that rule isn't
+  to be widened. So with section 9 repealed, "section 4, Dogs, and 9.2" and "sections 4, Dogs, and 7 to
+  9.2" get no question, against rule 2 below. Counting them would also ask about "section 4 covers 2.5
+  or 9.2 acres".
+- **Is the "(2)" of "section 5 (2)" directly after the 5?** Here it isn't, since a space may set off a
+  year, as in "section 5 (1998)". So that reference misses a change in the order of 5's subsections.
 
 ## What must always hold
 1. A reference is rewritten whole or not at all, and then points to the same provisions as before,
@@ -38,9 +31,11 @@
   A law's name in the reference's own brackets counts too, as in "section 7 (Government Code)".
 - A reference that runs on also names each section's number inside it that follows a comma, a
   semicolon, or a list or range word. So "sections 4, Dogs, 12, Hens, and 9" names 12, while "(Class 2
-  dogs)" doesn't name 2. A number that lies under a section counts in such a place too, but never makes
-  a reference run on. "1,000" isn't the number 1. Its question lists only the first 20 repealed
-  sections that it spans, and each repealed or renumbered one that it has a number under.
+  dogs)" doesn't name 2. A number that lies under a section counts in such a place too. "1,000" isn't
+  the number 1. Its question lists only the first 20 repealed sections that it spans, and each repealed
+  or renumbered one that it has a number under.
+- "Section 4, Dogs, through section 99" goes to a clerk for a change to any section on the way, though
+  there's no section 99.
 - A list is doubtful if it may have taken in a number that only follows it: one with a unit ("and 30
   days"), a hyphenated word ("and 10-day"), or a comma ahead of it and a word behind, a paragraph's
   label at the start of a line, or any number after a comma once "and" or "or" has closed the list.

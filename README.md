@@ -127,21 +127,24 @@ Ordinance") or after an abbreviation ("section 7, Gov. Code"). Those are rewritt
 
 It also runs on if "up to", "up to and including" or an unusual dash (`--`, U+2010 to U+2012 or a
 minus sign) is all that stands between it and a section's number or the next reference, as in
-"sections 2 and 4--9".
+"sections 2 and 4--9". A range or list that goes straight on from its last number is part of it, as the
+9 is in "sections 4, Dogs, and 7 to 9".
 
 It can run on more than once. A sentence ends at a full stop that's followed by white space, or at
 the end of the passage. The whole stretch, from the opening word to the last such number, is one
 doubtful reference, and none of it is rewritten without a clerk. It's one question if the meeting
 inserts, moves, renumbers or repeals any section from the earliest that it names to the end of the
-latest. Otherwise it's left alone, with the exceptions at the top of NOTES.md. The reason is
-`runs_on`, or `other_law` where that fits too, and an answer replaces the whole stretch.
+latest, or if "et seq.", a relative "subsection 2" or a number that no section had would send it to a
+clerk without running on. Otherwise it's left alone. The reason is `runs_on`, or `other_law` where
+that fits too, and an answer replaces the whole stretch.
 
 This still misses a number that has none of those words directly ahead of it ("sections 2, 4, Dogs,
 9, Cats", "section 4, Dogs, to 9" or "section 4, Dogs, and also 9"), one after an abbreviation
 ("sections 2 and 4, Misc. Dogs, and 9"), and a bare one that no section had ("section 4, Dogs,
-through 99"). There the first numbers may be rewritten and the rest left, with no question. "Section
-4, Dogs, to section 9" is read as two references, so what lies between them isn't checked. It also
-asks needlessly about "section 4 allows 2 or 3 dogs".
+through 99"), even if it lies under one ("section 4, Dogs, and 9.2"). There the first numbers may be
+rewritten and the rest left, with no question. "Section 4, Dogs, to section 9" is read as two
+references, so what lies between them isn't checked. It also asks needlessly about "section 4 allows 2
+or 3 dogs".
 
 ### Limits
 
