@@ -100,7 +100,8 @@ numbers, and no other matches more of them. So 9.2, 9.0 and 09 lie under 9, 5.2.
 99.1 lies under none. A reference with such a number is never rewritten without a clerk. It goes to
 one if the meeting repeals or renumbers that section, which is then in the question's `old_sections`.
 The reason is `no_such_section`, unless the reference is doubtful. Its answer may give a number that
-lies under a section of the draft, such as "section 10.2". "Chapter 5, section 2" isn't read as 5.2.
+lies under a section of the draft, such as "section 10.2". A number is never put together from two
+citations, so "chapter 5, section 2" isn't read as 5.2.
 
 **A whole number in brackets**, directly after a section's number as in "section 5(2)", may be
 subsection 5.2 or a paragraph of 5's own text. The reference goes to a clerk if the meeting changes the

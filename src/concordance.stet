@@ -26,6 +26,7 @@ pub fn rows(before: Code, after: Code, origins: [Size?]) -> List<Row> {
   })
 
   for position, origin in origins {
+    // Each old section's row is right for the new sections so far.
     invariant every section in 0..before.wordings.size {
       is_row_for(section, before, after, origins[..position], listed[section])
     }

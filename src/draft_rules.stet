@@ -122,6 +122,7 @@ pub proof fn a_repeal_reaches_a_clerk(
         finding.verdict is :ask(_) and quotes(was.bytes, finding.words.bytes, citation)
       }
     } by {
+      // The finding's words hold the whole citation, and its only safe verdict is to ask.
       prove finding.start <= citation.start
         and citation.stop() <= finding.start + finding.words.size
       prove passages.is_safe(reviewer.change, finding.parts, finding.verdict)

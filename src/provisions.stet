@@ -116,7 +116,8 @@ pub spec fn keeps_sections_over(change: Renumbering, item: Item) -> Bool {
   }
 }
 
-// Such an item comes to no harm if it lies in a span whose sections all keep their numbers.
+// An item comes to no harm if it lies in a span whose sections all keep their numbers, and so does
+// any section that it has a number under.
 pub proof fn is_kept_within(change: Renumbering, item: Item, span: Span) {
   require every section in span.first..end_of(change.before, span.last) {
     change.keeps_number(section)
