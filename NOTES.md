@@ -1,18 +1,18 @@
 # Notes
 
 ## Open questions
-- **Should a number under a section make a reference run on?** Here it doesn't, since that rule isn't
-  to be widened. So with section 9 repealed, "section 4, Dogs, and 9.2" and "sections 4, Dogs, and 7 to
-  9.2" get no question, against rule 2 below. Counting them would also ask about "section 4 covers 2.5
-  or 9.2 acres".
-- **Is the "(2)" of "section 5 (2)" directly after the 5?** Here it isn't, since a space may set off a
-  year, as in "section 5 (1998)". So that reference misses a change in the order of 5's subsections.
+- **Which `same_number` clash is "that same clash"?** Here it's the one with the same parent, last part
+  and instructions. So a ruling that keeps two of three instructions at one number is taken, and leaves
+  a clash between those two. So is one that sends them all to one other number.
+- **Is "section 6.04.020 et seq." a range that takes in no newcomer?** Here it isn't, since the older
+  rule below has it take in an inserted section. So inserting 6.04.025 raises no question, though in a
+  sequential code the renumbering would.
 
 ## What must always hold
 1. A reference is rewritten whole or not at all, and then points to the same provisions as before,
    even if a range becomes a list.
 2. A reference to a repealed section, or to a number under one, always goes to a clerk, wherever in a
-   list or range that stands.
+   list or range that stands, and even if another section takes its number.
 3. Apart from numbers, references and adopted changes, no wording changes.
 4. Every adopted instruction is applied to the section that had its number before the meeting, unless
    the chief clerk sets it aside or gives it another place, to resolve a clash.
@@ -20,10 +20,16 @@
 5. Only the chief clerk commits, only when nothing is left to resolve, and only the draft that they saw.
    A commit that names a digest saves just the text and table that were previewed with it, or nothing.
 6. A meeting is applied once, and a committed edition never changes.
+7. In a fixed code, a section's number changes only if an instruction moves it, or moves a section that
+   it's inside. No meeting changes a code's numbering from fixed to sequential, or back.
+8. In every edition, siblings' last parts rise, so no two sections share a number.
 
 ## Other rules
 - One meeting is open at a time. The code can be loaded again only while there are no meetings.
-- The loaded numbering has no gaps. A gap is entered as a section headed "Reserved".
+- A sequential code has no gaps. A gap is entered as a section headed "Reserved".
+- A number in a request has at most 200 bytes, in either numbering.
+- An inserted section takes its number from `as`, and can't give a `number` of its own. If a ruling gives
+  it another place, its subsections keep their last parts.
 - A replaced section is the same provision, so references follow it.
 - A reference follows a section whose subsection is inserted or replaced. If a subsection is repealed,
   or is moved into or out of what's cited, the reference goes to a clerk.
@@ -39,10 +45,16 @@
 - A list is doubtful if it may have taken in a number that only follows it: one with a unit ("and 30
   days"), a hyphenated word ("and 10-day"), or a comma ahead of it and a word behind, a paragraph's
   label at the start of a line, or any number after a comma once "and" or "or" has closed the list.
-- "Subsection 2" may mean section 2, or the second subsection of its own section, of any that it's
-  inside, or of one that its passage cites. It goes to a clerk if it would point to other provisions
-  under any of those readings.
+- "Subsection 2" may mean section 2, or the subsection whose last part is 2 (in a fixed code, 02 or 002
+  as well) of its own section, of any that it's inside, or of one that its passage cites. It goes to a
+  clerk if it would point to other provisions under any of those readings, or if any subsection of its
+  own section, of its parent or of a cited one is repealed, leaves or gets another last part.
 - "Section 4.2 et seq." reaches to the end of section 4, and takes in a section that's inserted there.
+- In a fixed code, "between sections 6.04.010 and 6.04.040" goes to a clerk if any section is inserted,
+  moved or repealed from one number to the other, even if they're in gaps. A plural with one number, or
+  "et seq." from a number in a gap, does so for any from there to the end of its parent. Read
+  relatively, so does "between", a plural with one number, a range with an end in a gap, and a
+  reference that runs on.
 - A range covers everything in reading order from its first section to the end of its last. A section
   that's inserted or moved between two of its sections isn't part of it.
 - A range between parts of sections, as in "4(b) through 9(a)", goes to a clerk rather than be broken up.
@@ -50,12 +62,15 @@
 - A reference to a number that no section had goes to a clerk if the meeting could change what it
   means, or if it's in newly adopted wording and is plain or has a blank. Otherwise it's left alone. A
   range that starts or ends at such a number, as "sections 2.2 through 5.99" may, takes in every
-  section whose number falls inside.
+  section whose number falls inside. In a fixed code, "section 6.4.25" goes to a clerk when a section
+  becomes 6.04.025.
 - These clash: two changes to one section (but not two repeals, or a move and a replacement), a change
   inside a repealed section, a move of a section into itself, and a place beside a section that moves.
 - These clash only between ordinances: sharing a place, a place beside a repealed section, and a move
   out of a repealed section. They do so even if both ordinances make the repeal. Within an ordinance,
   sections that share a place keep their listed order.
+- A `same_number` clash's `section` is the parent, and there's none at the top level. Two moves of one
+  section to one number are only a `same_section` clash.
 - Sections that a ruling puts in order in one place come after any others there. One that's sent to
   another place needs a new ruling if it shares that, even if it has been there before.
 - A place beside a section that's moved or repealed means where that section used to be.
