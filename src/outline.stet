@@ -1,4 +1,4 @@
-// The shape of a code: how its sections nest, and so what their numbers are. A section is known by
+// The shape of a code: how its sections nest, and what their numbers are. A section is known by
 // its position in reading order, in which each section is followed by its subsections.
 part proofs/outline
 
@@ -8,20 +8,36 @@ pub type Depth = Size
 // A section's number, as it comes in a request.
 pub type Number = Text where it.size <= 200
 
-// Each list has an item for each section.
+// One part of a fixed number as it's written, such as the 020 of 6.04.020.
+pub type Part = Text where 1 <= it.size <= 9 and it.bytes.all(byte => byte.is_digit())
+
+// Returns the part as a whole number, so 020 and 20 have the same ordinal.
+pub fn ordinal_of(part: Str) -> Int { part.bytes.parse_digits(10) else panic("a part is a number") }
+
+pub fn last_part(number: Str) -> Str { number.cut_last('.').1 else number }
+
+// Each list has an item for each section. A fixed code gives the last part of each number, and a
+// sequential one counts them from 1.
 pub type Outline {
   pub readonly depths: List<Depth>,
+  pub readonly fixed_parts: List<Part>?,
   pub readonly numbers: List<Text>,
   pub readonly parents: List<Size?>,
   pub readonly ends: List<Size>,  // the position that follows the section's last subsection
   positions: Map<Text, Size>,
+  by_ordinal: Map<(Size?, Int), Size>,  // by parent, and the ordinal of the last part
 }
   claim @numbers.size == @depths.size
     and @parents.size == @depths.size
     and @ends.size == @depths.size
+  claim if @fixed_parts is some(parts) { parts.size == @depths.size }
   claim every section, end in @ends { is_end(@depths, section, end) }
   claim every section, parent in @parents { is_parent(@depths, section, parent) }
-  claim every section, number in @numbers { number.bytes == number_at(@parents, section) }
+  claim every section, number in @numbers {
+    number.bytes == number_at(@parents, @fixed_parts, section)
+  }
+  claim last_parts_rise(@parents, @fixed_parts)
+  claim every _, section in @by_ordinal { section < @numbers.size }
   // Looking up a number finds the section that has it, and no other.
   claim every section, number in @numbers { @positions.get(number) == some(section) }
   claim every number, section in @positions { @numbers.get(section) == some(number) }
@@ -43,16 +59,37 @@ spec fn is_parent(depths: [Depth], section: Int, parent: Size?) -> Bool {
   }
 }
 
-// The second subsection of section 4 is 4.2.
-spec fn number_at(parents: [Size?], section: Int) -> [u8] {
+// The second subsection of section 4 is 4.2, unless the code gives it a last part.
+spec fn number_at(parents: [Size?], fixed_parts: List<Part>?, section: Int) -> [u8] {
   decreases section
 
   if not (0 <= section < parents.size) { return [] }
-  last_part = signed_decimal(rank_of(parents, section))
   if parents[section] is some(above) and above < section {
-    number_at(parents, above) + ['.'] + last_part
+    number_at(parents, fixed_parts, above) + ['.'] + last_part_at(parents, fixed_parts, section)
   } else {
-    last_part
+    last_part_at(parents, fixed_parts, section)
+  }
+}
+
+spec fn last_part_at(parents: [Size?], fixed_parts: List<Part>?, section: Int) -> [u8] {
+  require 0 <= section < parents.size
+
+  if fixed_parts is some(parts) and section < parts.size {
+    parts[section].bytes
+  } else {
+    signed_decimal(rank_of(parents, section))
+  }
+}
+
+// Siblings' last parts rise, as whole numbers.
+spec fn last_parts_rise(parents: [Size?], fixed_parts: List<Part>?) -> Bool {
+  every later in 0..parents.size {
+    every earlier in 0..later {
+      if parents[earlier] == parents[later] {
+        value_of_digits(last_part_at(parents, fixed_parts, earlier), 10)
+          < value_of_digits(last_part_at(parents, fixed_parts, later), 10)
+      }
+    }
   }
 }
 
@@ -63,23 +100,57 @@ spec fn rank_of(parents: [Size?], section: Int) -> Int {
 }
 
 // The first depth is 0, and each of the others is at most one more than the one before it.
-pub fn Outline.new(depths: [Depth]) -> Outline {
-  claim result.depths == depths
+// Any fixed parts have to rise among siblings.
+pub fn Outline.new(depths: [Depth], take fixed_parts: List<Part>? = none) -> Outline {
+  claim result.depths == depths and result.fixed_parts == fixed_parts
 
   parents = parents_of(depths)
-  numbers = numbers_of(parents)
+  if fixed_parts is some(parts) { check_rising(parents, parts) }
+  proof counted_parts_rise(parents)
+  numbers = numbers_of(parents, fixed_parts)
   prove every one in 0..parents.size {
     every other in 0..parents.size {
       if numbers[one] == numbers[other] { one == other }
     }
   } by {
-    numbers_differ(parents, one, other)
+    numbers_differ(parents, fixed_parts, one, other)
   }
 
-  var positions = Map<Text, Size>()
-  for position, number in numbers { positions[number] = position }
+  var positions = Map<Text, Size>(), by_ordinal = Map<(Size?, Int), Size>()
+  for position, number in numbers {
+    positions[number] = position
+    by_ordinal[(parents[position], ordinal_of(last_part(number)))] = position
+  }
 
-  Outline { depths, numbers, parents, ends: ends_of(depths), positions }
+  Outline { depths, fixed_parts, numbers, parents, ends: ends_of(depths), positions, by_ordinal }
+}
+
+fn check_rising(parents: [Size?], parts: List<Part>) {
+  claim parts.size == parents.size and last_parts_rise(parents, parts)
+
+  if parts.size != parents.size { panic("each section of a fixed code has a last part") }
+
+  var highest = Map<Size?, Int>()
+  for position, parent in parents {
+    invariant every done in 0..position {
+      highest.get(parents[done]) is some(most) and value_of_digits(parts[done].bytes, 10) <= most
+    }
+
+    invariant every later in 0..position {
+      every earlier in 0..later {
+        if parents[earlier] == parents[later] {
+          value_of_digits(parts[earlier].bytes, 10) < value_of_digits(parts[later].bytes, 10)
+        }
+      }
+    }
+
+    ordinal = ordinal_of(parts[position])
+    if highest.get(parent) is some(earlier) and earlier >= ordinal {
+      panic("siblings' last parts don't rise")
+    }
+
+    highest[parent] = ordinal
+  }
 }
 
 fn parents_of(depths: [Depth]) -> List<Size?> {
@@ -133,9 +204,9 @@ fn ends_of(depths: [Depth]) -> List<Size> {
   ends
 }
 
-fn numbers_of(parents: [Size?]) -> List<Text> {
+fn numbers_of(parents: [Size?], fixed_parts: List<Part>?) -> List<Text> {
   claim result.size == parents.size
-  claim every section, number in result { number.bytes == number_at(parents, section) }
+  claim every section, number in result { number.bytes == number_at(parents, fixed_parts, section) }
 
   var numbers = List<Text>(), top_level = 0, subsections = List.filled(parents.size, 0)
   for position, parent in parents {
@@ -144,13 +215,10 @@ fn numbers_of(parents: [Size?]) -> List<Text> {
       count == parents[..position].count(earlier => earlier == some(section))
     }
 
-    if parent is some(above) {
-      subsections[above] += 1
-      numbers.push("{numbers[above]}.{subsections[above]}")
-    } else {
-      top_level += 1
-      numbers.push("{top_level}")
-    }
+    edit rank = if parent is some(above) { subsections[above] } else { top_level }
+    rank += 1
+    last: Text = if fixed_parts is some(parts) { parts[position] } else { "{rank}" }
+    numbers.push(if parent is some(above) { "{numbers[above]}.{last}" } else { last })
   }
 
   numbers
@@ -158,11 +226,20 @@ fn numbers_of(parents: [Size?]) -> List<Text> {
 
 pub fn Outline.size(self) -> Size { @numbers.size }
 
+pub fn Outline.is_fixed(self) -> Bool { @fixed_parts is not none }
+
 pub fn Outline.position_of(self, number: Str) -> Size? {
   claim every section, known in @numbers { (result == some(section)) == (known == number) }
   claim if result is some(section) { section < @numbers.size }
 
   @positions.get(number)
+}
+
+// Returns the section directly under `parent` whose last part is this whole number.
+pub fn Outline.subsection_numbered(self, parent: Size?, ordinal: Int) -> Size? {
+  claim if result is some(section) { section < @numbers.size }
+
+  @by_ordinal.get((parent, ordinal))
 }
 
 // Returns the section that a number lies under, if no section has the number itself. It's the one
@@ -172,11 +249,9 @@ pub fn Outline.section_over(self, number: Str) -> Size? {
 
   if @position_of(number) is not none { return none }
 
-  var over: Size? = none, leading = ""
+  var over: Size? = none
   for part in number.split('.') {
-    leading.add(part[part.bytes.skip(0, "0")..])
-    over = @position_of(leading) else break
-    leading.add(".")
+    over = @subsection_numbered(over, part.to_int() else break) else break
   }
 
   over
@@ -240,4 +315,37 @@ pub fn depths_of(numbers: [Text]) -> List<Depth> {
   }
 
   depths
+}
+
+// Returns a fixed number's last part, and its parent's number if it has one. Returns none if one of
+// its parts isn't a Part.
+pub fn split_fixed(number: Str) -> (Str?, Part)? {
+  if number.split('.').any(part => Part.of(part) is none) { return none }
+  (ahead, last) = number.cut_last('.')
+  (if last is none { none } else { ahead }, try Part.of(last else number))
+}
+
+// Returns the last part of a fixed number, if it's inside `parent` and rises from the last part of
+// any sibling before it.
+pub fn next_part(number: Str, parent: Str?, previous: Part?) -> Part? {
+  (above, last) = try split_fixed(number)
+  rises = if previous is some(earlier) { ordinal_of(earlier) < ordinal_of(last) } else { true }
+  if above == parent and rises { last } else { none }
+}
+
+// Returns the depth and the last part of each section of a fixed code, or fails at the first number
+// that's malformed or out of place.
+pub fn read_fixed(numbers: [Text]) -> (List<Depth>, List<Part>) {
+  var depths = List<Depth>(), parts = List<Part>(), ancestors = List<Size>()
+  for position, number in numbers {
+    depth = number.count(".")
+    parent = ancestors.get(depth - 1).map(above => numbers[above][..])
+    previous = ancestors.get(depth).map(sibling => parts[sibling])
+    parts.push(next_part(number, parent, previous) else fail OutOfSequence { position })
+    depths.push(depth)
+    ancestors.truncate(depth)
+    ancestors.push(position)
+  }
+
+  (depths, parts)
 }

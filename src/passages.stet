@@ -1,7 +1,7 @@
 // Goes through the references of one heading or text.
 import ./doubts { Reading }
 import ./exemptions { Exemptions }
-import ./outline { Outline }
+import ./outline { last_part, Outline }
 import ./renumbering { Renumbering }
 import ./splicing { Edit, splice }
 import ./stretches { Stretch }
@@ -52,8 +52,6 @@ pub fn Reviewer.new(change: Renumbering, exemptions: Exemptions) -> Reviewer {
 
   Reviewer { change, exemptions, shuffled, has_new_last_part }
 }
-
-fn last_part(number: Str) -> Str { number.cut_last('.').1 else number }
 
 fn keeps_its_rank(change: Renumbering, section: Size, parent: Size) -> Bool {
   position = change.destinations[section] else return false

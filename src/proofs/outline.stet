@@ -1,20 +1,38 @@
-// Why no two sections have the same number: their parents' numbers differ, or else their ranks do.
+// Why no two sections have the same number: their parents' numbers differ, or else their last
+// parts do.
 part of outline
 
-proof fn numbers_differ(parents: [Size?], one: Int, other: Int) {
+proof fn numbers_differ(parents: [Size?], fixed_parts: List<Part>?, one: Int, other: Int) {
   require 0 <= one < parents.size, 0 <= other < parents.size
   require every section, parent in parents {
     if parent is some(above) { above < section }
   }
 
-  claim if number_at(parents, one) == number_at(parents, other) { one == other }
+  require last_parts_rise(parents, fixed_parts)
+  claim if number_at(parents, fixed_parts, one) == number_at(parents, fixed_parts, other) {
+    one == other
+  }
+
   decreases one
 
-  if one < other { ranks_rise(parents, one, other) }
-  if other < one { ranks_rise(parents, other, one) }
-
   if parents[one] is some(above) and parents[other] is some(other_above) {
-    numbers_differ(parents, above, other_above)
+    numbers_differ(parents, fixed_parts, above, other_above)
+  }
+}
+
+proof fn counted_parts_rise(parents: [Size?]) {
+  claim last_parts_rise(parents, none)
+
+  prove every later in 0..parents.size {
+    every earlier in 0..later {
+      if parents[earlier] == parents[later] { rank_of(parents, earlier) < rank_of(parents, later) }
+    }
+  } by {
+    ranks_rise(parents, earlier, later)
+  }
+
+  prove every section in 0..parents.size {
+    value_of_digits(last_part_at(parents, none, section), 10) == rank_of(parents, section)
   }
 }
 
