@@ -8,6 +8,23 @@ pub fn outline_of(numbers: Str) -> Outline {
   Outline(outline.depths_of(numbers.words().map(number => copy number)))
 }
 
+pub fn fixed_outline_of(numbers: Str) -> Outline {
+  (depths, parts) = outline.read_fixed(numbers.words().map(number => copy number))
+  Outline(depths, parts)
+}
+
+pub const fixed_numbers = "6 6.04 6.04.010 6.04.020 6.04.030 6.04.040 6.08 6.08.010 9"
+
+// Applies the instructions to a fixed code with those numbers.
+pub fn fixed_change_of(instructions: [Instruction]) -> Renumbering {
+  before = fixed_outline_of(fixed_numbers)
+  renumber(before, steps_of("a", instructions, before))
+}
+
+pub fn insert_as(number: Str) -> Instruction { insert(:numbered(number)) }
+
+pub fn move_as(section: Str, number: Str) -> Instruction { move(section, :numbered(number)) }
+
 // Applies the instructions to ten sections, of which 2 and 5 have subsections.
 pub fn change_of(instructions: [Instruction]) -> Renumbering {
   before = outline_of("1 2 2.1 2.2 2.3 3 4 5 5.1 5.2 6 7 8 9 10")

@@ -5,7 +5,7 @@ import json { Json }
 import server/http { Created, Reply, Request, Response, SignedIn, Staff }
 import server/verbs { Verbs }
 import ./editions { whole_code }
-import ./ordinances { Instruction }
+import ./ordinances { Instruction, Misfit, NoSuchSection }
 import ./outline { Outline }
 import ./state { Answer, Choice, Commit, database, Meeting, Ordinance, State }
 
@@ -153,14 +153,22 @@ fn check_instructions(instructions: [Instruction], outline: Outline) {
       fail error.with_field(refusal, "instructions[{index}]")
     }
 
-    _ = instruction.action_in(outline) catch _ {
-      refusal = error.bad_request(
-        "cites a number that no section had before the meeting",
-        code: "no_such_section",
-      )
+    _ = instruction.action_in(outline) catch e {
+      refusal = match e {
+        NoSuchSection(_) => no_such_section()
+        Misfit(misfit) => error.bad_request("{misfit.explanation}")
+      }
+
       fail error.with_field(refusal, "instructions[{index}]")
     }
   }
+}
+
+pub fn no_such_section() -> error.Error {
+  error.bad_request(
+    "cites a number that no section had before the meeting",
+    code: "no_such_section",
+  )
 }
 
 fn check_room(state: State, id: Str) {

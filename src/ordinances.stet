@@ -2,12 +2,20 @@
 // section numbers have been looked up in the code that was in force before the meeting.
 import json { Json }
 import ./code { Body, Heading, Wording }
-import ./outline { Number, Outline }
+import ./outline { next_part, Number, Outline, Part, split_fixed }
 
 // `into` puts a section after the other's last subsection, and `end` after the code's last section.
-pub data Place = before(Number) | after(Number) | into(Number) | end
+// `numbered` gives the number itself, and is the only kind of place in a fixed code.
+pub data Place = before(Number) | after(Number) | into(Number) | end | numbered(Number)
+pub Place is Json { numbered as "as" }
 
-pub data NewSection { heading: Heading = "", text: Body = "", subsections: List<NewSection> = [] }
+// Only a subsection has a `number`, and only in a fixed code.
+pub data NewSection {
+  heading: Heading = "",
+  text: Body = "",
+  subsections: List<NewSection> = [],
+  number: Number? = none,
+}
 
 // 1 for a section with no subsections.
 pub fn NewSection.levels(self) -> Int {
@@ -23,8 +31,9 @@ pub data Replace { section: Number, heading: Heading, text: Body }
 pub data Instruction = insert(Insert) | repeal(Repeal) | move(Move) | replace(Replace)
 pub Instruction is Json { tag = :member("do") }
 
-// A Place, with a position in the old outline for its number.
-pub data Spot = before(Size) | after(Size) | into(Size) | end
+// A Place, with a position in the old outline for its number. `numbered` has the parent, if there
+// is one, and the last part.
+pub data Spot = before(Size) | after(Size) | into(Size) | end | numbered(Size?, Part)
 
 pub data Action =
   | insert(NewSection, Spot)
@@ -37,22 +46,59 @@ pub data Step { id: Text, ordinance: Text, action: Action }
 
 pub data NoSuchSection { number: Text }
 
+// How an instruction or a place doesn't suit the code's numbering.
+pub table Misfit  | explanation: Literal {
+  needs_as        | "has to give its place by `as`, since the code's numbers are fixed"
+  not_fixed       | "can't give a number to a section, since the code's numbering is sequential"
+  malformed       | "has an `as` number that isn't parts of one to nine digits, joined by dots"
+  own_number      | "can only give a `number` to the inserted section's subsections"
+  out_of_sequence | "has to give each subsection a `number` that's inside its parent's, in rising order"
+}
+
 fn look_up(outline: Outline, number: Str) -> Size {
   outline.position_of(number) else fail NoSuchSection { number }
 }
 
 pub fn Place.spot_in(self, outline: Outline) -> Spot {
+  if outline.is_fixed() and self is not :numbered(_) { fail Misfit.needs_as }
+
   match self {
     :before(number) => :before(look_up(outline, number))
     :after(number) => :after(look_up(outline, number))
     :into(number) => :into(look_up(outline, number))
     :end => :end
+    :numbered(number) => {
+      if not outline.is_fixed() { fail Misfit.not_fixed }
+      (above, last) = split_fixed(number) else fail Misfit.malformed
+      :numbered(if above is some(parent) { look_up(outline, parent) } else { none }, last)
+    }
+  }
+}
+
+// `number` is the section's own, or none in a sequential code.
+fn NewSection.check_subsections(self, number: Str?) {
+  var previous: Part? = none
+  for subsection in @subsections {
+    given = subsection.number.map(its_own => its_own[..])
+    if number is not none {
+      previous = next_part(given else fail Misfit.out_of_sequence, number, previous)
+        else fail Misfit.out_of_sequence
+    } else if given is not none {
+      fail Misfit.not_fixed
+    }
+
+    subsection.check_subsections(given)
   }
 }
 
 pub fn Instruction.action_in(self, outline: Outline) -> Action {
   match self {
-    :insert(Insert { at, section }) => :insert(section, at.spot_in(outline))
+    :insert(Insert { at, section }) => {
+      spot = at.spot_in(outline)
+      if section.number is not none { fail Misfit.own_number }
+      section.check_subsections(if at is :numbered(number) { number[..] } else { none })
+      :insert(section, spot)
+    }
     :repeal(Repeal { section }) => :repeal(look_up(outline, section))
     :move(Move { section, to }) => :move(look_up(outline, section), to.spot_in(outline))
     :replace(Replace { section, heading, text }) =>
@@ -98,6 +144,7 @@ pub fn Spot.landmark(self) -> Size? {
   match self {
     :before(section) | :after(section) | :into(section) => section
     :end => none
+    :numbered(parent, _) => parent
   }
 }
 
@@ -107,5 +154,6 @@ pub fn Spot.parent(self, outline: Outline) -> Size? {
     :before(section) | :after(section) => outline.parents[section]
     :into(section) => section
     :end => none
+    :numbered(parent, _) => parent
   }
 }

@@ -2,7 +2,7 @@
 // numbering.
 import ./code { Wording }
 import ./ordinances { NewSection, Spot, Step }
-import ./outline { Depth, Outline }
+import ./outline { Depth, last_part, ordinal_of, Outline, Part }
 
 pub type Renumbering {
   pub readonly before: Outline,
@@ -112,6 +112,10 @@ spec fn is_worded_by(steps: [Step], section: Int, wording: Wording?) -> Bool {
 // unless a step moves it out.
 pub fn fates_of(outline: Outline, steps: [Step]) -> List<Fate> {
   claim result.size == outline.size()
+  claim every section, fate in result {
+    if fate is :moved { is_moved_by(steps, section) }
+  }
+
   claim every section, parent in outline.parents {
     (result[section] is :repealed)
       == (is_repealed_by(steps, section)
@@ -175,14 +179,45 @@ pub fn renumber(before: Outline, steps: [Step]) -> Renumbering {
     if origin is some(section) { is_worded_by(steps, section, result.adopted.get(position)) }
   }
 
+  // A fixed code stays so, and a section only gets another number by a move of its own, or of one
+  // that it's inside.
+  claim result.after.is_fixed() == before.is_fixed()
+  claim if before.is_fixed() {
+    every section, destination in result.destinations {
+      destination is none or result.keeps_number(section) or is_in_move(before, steps, section)
+    }
+  }
+
   plan = Plan(before, steps)
   var layout = Layout { plan }
   layout.add_subsections(none, 0)
-  Layout { depths, origins, adopted, .. } = take layout
+  Layout { depths, parts, origins, adopted, .. } = take layout
   destinations = destinations_of(origins, plan.fates)
-  after = Outline(depths)
+  after = Outline(depths, if before.is_fixed() { parts } else { none })
+  if before.is_fixed() { check_numbers_stay(before, after, destinations, plan.fates) }
   next_disturbed = next_disturbed_of(before, after, destinations, plan.fates)
   Renumbering { before, after, origins, destinations, adopted, next_disturbed }
+}
+
+spec fn is_in_move(outline: Outline, steps: [Step], section: Int) -> Bool {
+  any moved, end in outline.ends { moved <= section < end and is_moved_by(steps, moved) }
+}
+
+fn check_numbers_stay(before: Outline, after: Outline, destinations: [Size?], fates: [Fate]) {
+  claim every section, destination in destinations {
+    destination is none
+      or has_same_number(before, section, after, destination)
+      or any moved, end in before.ends { moved <= section < end and fates.get(moved) == :moved }
+  }
+
+  var moved_end = 0
+  for section, destination in destinations {
+    if fates[section] is :moved { moved_end = max(moved_end, before.ends[section]) }
+    position = destination else continue
+    if section >= moved_end and after.numbers[position] != before.numbers[section] {
+      panic("a fixed number changed without a move")
+    }
+  }
 }
 
 fn next_disturbed_of(
@@ -223,13 +258,14 @@ fn destinations_of(origins: [Size?], fates: [Fate]) -> List<Size?> {
   destinations
 }
 
-type Arrival = inserted(NewSection) | moved(Size)
+type Arrival = inserted(NewSection) | existing(Size)
 
 // The steps, arranged by the part of the old outline that they concern.
 type Plan {
   outline: read Outline,
   fates: List<Fate>,
   arrivals: Map<Spot, List<Arrival>> = Map(),
+  numbered: Map<Size?, List<(Part, Arrival)>> = Map(),  // in a fixed code, by parent
   replacements: Map<Size, Wording> = Map(),
 }
 
@@ -246,8 +282,8 @@ fn Plan.new(outline: Outline, steps: [Step]) -> Plan {
     }
 
     match step.action {
-      :insert(section, spot) => plan.arrivals.get_or_insert(spot, []).push(:inserted(section))
-      :move(section, spot) => plan.arrivals.get_or_insert(spot, []).push(:moved(section))
+      :insert(section, spot) => plan.send_to(spot, :inserted(section))
+      :move(section, spot) => plan.send_to(spot, :existing(section))
       :replace(section, wording) => plan.replacements[section] = wording
       :repeal(_) => {}
     }
@@ -256,10 +292,31 @@ fn Plan.new(outline: Outline, steps: [Step]) -> Plan {
   plan
 }
 
-// The new code so far, in reading order.
+fn Plan.send_to(edit self, spot: Spot, take arrival: Arrival) {
+  if spot is :numbered(parent, part) {
+    @numbered.get_or_insert(parent, []).push((part, arrival))
+  } else {
+    @arrivals.get_or_insert(spot, []).push(arrival)
+  }
+}
+
+// Returns all that's directly under a section of a fixed code after the meeting, in order.
+fn Plan.numbered_under(self, parent: Size?, old_parts: [Part]) -> List<(Part, Arrival)> {
+  var subsections = List<(Part, Arrival)>()
+  for section in @outline.subsections_of(parent) {
+    if @fates[section] is :stays { subsections.push((old_parts[section], :existing(section))) }
+  }
+
+  subsections.extend(@numbered.get(parent) else return subsections)
+  subsections.sort_by_int(((part, _)) => ordinal_of(part))
+  subsections
+}
+
+// The new code so far, in reading order. A sequential one has no `parts`.
 type Layout {
   plan: read Plan,
   depths: List<Depth> = [],
+  parts: List<Part> = [],
   origins: List<Size?> = [],
   adopted: Map<Size, Wording> = Map(),
 }
@@ -271,6 +328,15 @@ type Layout {
 
 // The spots before and after a section stay where they were, even if the section doesn't.
 fn Layout.add_subsections(edit self, parent: Size?, depth: Depth) {
+  if @plan.outline.fixed_parts is some(old_parts) {
+    for (part, arrival) in @plan.numbered_under(parent, old_parts) {
+      @parts.push(part)
+      @add(arrival, depth)
+    }
+
+    return
+  }
+
   for section in @plan.outline.subsections_of(parent) {
     @add_arrivals(:before(section), depth)
     if @plan.fates[section] is :stays { @add_old(section, depth) }
@@ -280,15 +346,17 @@ fn Layout.add_subsections(edit self, parent: Size?, depth: Depth) {
   @add_arrivals(if parent is some(section) { :into(section) } else { :end }, depth)
 }
 
-// allow(may-not-terminate): a section is only reached from its new parent, so the walk from the top
-// level can't enter a circle.
 fn Layout.add_arrivals(edit self, spot: Spot, depth: Depth) {
   arrivals = @plan.arrivals.get(spot) else return
-  for arrival in arrivals {
-    match arrival {
-      :inserted(section) => @add_new(section, depth)
-      :moved(section) => @add_old(section, depth)
-    }
+  for arrival in arrivals { @add(arrival, depth) }
+}
+
+// allow(may-not-terminate): a section is only reached from its new parent, so the walk from the top
+// level can't enter a circle.
+fn Layout.add(edit self, arrival: Arrival, depth: Depth) {
+  match arrival {
+    :inserted(section) => @add_new(section, depth)
+    :existing(section) => @add_old(section, depth)
   }
 }
 
@@ -303,5 +371,11 @@ fn Layout.add_new(edit self, section: NewSection, depth: Depth) {
   @adopted[@depths.size] = Wording { heading: section.heading, text: section.text }
   @depths.push(depth)
   @origins.push(none)
-  for subsection in section.subsections { @add_new(subsection, depth + 1) }
+  for subsection in section.subsections {
+    if subsection.number is some(number) {
+      @parts.push(Part.of(last_part(number)) else panic("a step's numbers have been checked"))
+    }
+
+    @add_new(subsection, depth + 1)
+  }
 }

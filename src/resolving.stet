@@ -7,6 +7,8 @@ import ./clashes { Clash }
 import ./drafts { Question, Rewrite }
 import ./editions { whole_code }
 import ./exemptions { Exemptions }
+import ./meetings
+import ./ordinances { Misfit, NoSuchSection }
 import ./outline { Outline }
 import ./progress { agenda_of, progress_of }
 import ./rulings { Ruling }
@@ -115,11 +117,14 @@ fn clash_ruled_on(state: State, id: Str, sent: NewRuling) -> Clash {
   }
 
   clash = agenda.clashes[sent.clash - 1]
-  kept = progress.kept_by(sent.keep, outline) catch _ {
-    fail error.with_field(
-      error.bad_request("cites a number that no section had before the meeting"),
-      "keep",
-    )
+  kept = progress.kept_by(sent.keep, outline) catch e {
+    refusal = match e {
+      NoSuchSection(_) if outline.is_fixed() => meetings.no_such_section()
+      NoSuchSection(_) => error.bad_request("cites a number that no section had before the meeting")
+      Misfit(misfit) => error.bad_request("{misfit.explanation}")
+    }
+
+    fail error.with_field(refusal, "keep")
   }
 
   if agenda.fault_in(outline, Ruling { clash, kept }) is some(fault) {
