@@ -1,7 +1,7 @@
 // Finds the steps of a meeting that can't all be applied, or that could be applied in more than one
 // way.
 import ./ordinances { Spot, Step }
-import ./outline { Outline }
+import ./outline { ordinal_of, Outline }
 
 // Where `allows_all` is true, the chief clerk may let all of the steps stand as they are.
 pub table Kind      | allows_all: Bool | explanation: Str {
@@ -12,10 +12,12 @@ pub table Kind      | allows_all: Bool | explanation: Str {
   out_of_repealed   | true             | "The second moves a subsection out of a section that the first repeals."
   landmark_repealed | true             | "The second puts a section beside one that the first repeals."
   landmark_moved    | true             | "The second puts a section beside one that the first moves away."
+  same_number       | false            | "Two or more sections would end up with one number."
 }
 
-// `section` is a position in the old outline, or none for the end of the code.
-pub data Clash { kind: Kind, section: Size?, step_ids: List<Text> }
+// `section` is a position in the old outline, or none for the end of the code. For `same_number`
+// it's the parent, if there is one, and `ordinal` is the last part that's contested.
+pub data Clash { kind: Kind, section: Size?, step_ids: List<Text>, ordinal: Int? = none }
 
 pub fn find(outline: Outline, steps: [Step]) -> List<Clash> {
   survey = Survey(outline, steps)
@@ -29,7 +31,7 @@ pub fn find(outline: Outline, steps: [Step]) -> List<Clash> {
     if survey.circle_from(index) is some(clash) { clashes.push(clash) }
   }
 
-  clashes + shared_places(steps)
+  clashes + if outline.is_fixed() { survey.shared_numbers() } else { shared_places(steps) }
 }
 
 // The maps give the indexes of the steps that repeal each section, and of the first that moves or
@@ -108,7 +110,7 @@ fn Survey.on_spot(self, index: Size, spot: Spot) -> Clash? {
     return @pair(:inside_repealed, landmark, repeal, index)
   }
 
-  if spot is :into(_) { return none }
+  if spot is :into(_) | :numbered(_, _) { return none }
   if @repeal_of(landmark, outside: @steps[index].ordinance) is some(repeal) {
     return @pair(:landmark_repealed, landmark, repeal, index)
   }
@@ -156,4 +158,32 @@ fn shared_places(steps: [Step]) -> List<Clash> {
   }
 
   clashes
+}
+
+fn Survey.shared_numbers(self) -> List<Clash> {
+  var arrivals = Map<(Size?, Int), List<Size>>()
+  for index, step in @steps {
+    if step.action.spot() is some(:numbered(parent, part)) {
+      arrivals.get_or_insert((parent, ordinal_of(part)), []).push(index)
+    }
+  }
+
+  var clashes = List<Clash>()
+  for (parent, ordinal), indexes in arrivals {
+    // Several moves of one section only bring that one.
+    moved = @steps[indexes[0]].action.target()
+    is_one_section = indexes.size == 1
+      or (moved is not none and indexes.all(index => @steps[index].action.target() == moved))
+
+    is_held = @outline.subsection_numbered(parent, ordinal) is some(holder) and @stays_put(holder)
+    if is_one_section and not is_held { continue }
+    step_ids = indexes.map(index => @steps[index].id)
+    clashes.push(Clash { kind: :same_number, section: parent, step_ids, ordinal })
+  }
+
+  clashes
+}
+
+fn Survey.stays_put(self, section: Size) -> Bool {
+  not @moves.has(section) and @repeal_over(section) is none
 }

@@ -1,9 +1,18 @@
-import ./helpers { insert, move, outline_of, repeal, reword }
+import ./helpers {
+  fixed_numbers, fixed_outline_of, insert, insert_as, move, move_as, outline_of, repeal, reword,
+}
 import ./ordinances { Instruction, Place, steps_of }
 
 // Describes the clashes of two ordinances, "a" and "b".
 fn between(a: [Instruction], b: [Instruction]) -> List<Text> {
-  outline = outline_of("1 2 2.1 2.2 3 4")
+  clashes_in(outline_of("1 2 2.1 2.2 3 4"), a, b)
+}
+
+fn in_fixed(a: [Instruction], b: [Instruction]) -> List<Text> {
+  clashes_in(fixed_outline_of(fixed_numbers), a, b)
+}
+
+fn clashes_in(outline: Outline, a: [Instruction], b: [Instruction]) -> List<Text> {
   find(outline, steps_of("a", a, outline) + steps_of("b", b, outline)).map(clash => {
     number = if clash.section is some(section) { outline.numbers[section] } else { "end" }
     "{clash.kind.name} {number} {clash.step_ids.join(" ")}"
@@ -62,4 +71,38 @@ test "a section can't go inside itself" {
 test "different ordinances that use one place clash" {
   expect between([insert(:end), insert(:end)], []).is_empty()
   expect between([insert(:end), insert(:end)], [move("1", :end)]) == ["same_place end a#1 a#2 b#1"]
+}
+
+test "sections that would share a number clash, however it's written and whoever sends them" {
+  (padded, bare) = (insert_as("6.04.025"), insert_as("6.04.25"))
+  expect in_fixed([padded], [bare]) == ["same_number 6.04 a#1 b#1"]
+  expect in_fixed([padded, bare], [move_as("9", "6.04.025")]) == ["same_number 6.04 a#1 a#2 b#1"]
+  expect in_fixed([padded], [insert_as("6.04.026"), insert_as("6.08.025")]).is_empty()
+}
+
+test "a section that stays put holds its number, even in a parent that moves" {
+  expect in_fixed([insert_as("09")], [reword("9")]) == ["same_number end a#1"]
+  expect in_fixed([move_as("6.04", "7")], [move_as("9", "6.04.20")]) == ["same_number 6.04 b#1"]
+}
+
+test "a number that's repealed or moved away is free" {
+  freeing = each(repeal("6.04"), move_as("6.04", "6.12"))
+  expect in_fixed([freeing], [each(insert_as("6.04"), move_as("9", "6.4"))]).is_empty()
+  expect in_fixed([move_as("6", "9")], [move_as("9", "6")]).is_empty()
+  expect in_fixed([move_as("6.04", each("6.04", "6.4"))], []).is_empty()
+}
+
+test "one section that's moved twice doesn't share a number with itself" {
+  expect in_fixed([move_as("9", "7")], [move_as("9", "7")]) == ["same_section 9 a#1 b#1"]
+}
+
+test "a numbered place clashes as one in its parent does" {
+  expect in_fixed([repeal("6")], [insert_as(each("6.04.025", "6.04.020"))])
+    == ["inside_repealed 6.04 a#1 b#1"]
+
+  expect in_fixed([repeal("6.04")], [move_as("6.04.010", "7")])
+    == ["out_of_repealed 6.04.010 a#1 b#1"]
+
+  expect in_fixed([move_as("6.04", each("6.04.050", "6.04.010.1"))], []) == ["circular 6.04 a#1"]
+  expect in_fixed([move_as("6", "9.1")], [move_as("9", "6.08.020")]) == ["circular 6 a#1 b#1"]
 }

@@ -1,4 +1,4 @@
-import ./helpers { insert, move, outline_of, repeal, reword }
+import ./helpers { fixed_outline_of, insert, insert_as, move, outline_of, repeal, reword }
 import ./ordinances { Instruction, steps_of }
 
 // A meeting of ordinances "a", "b" and "c", with the rulings so far.
@@ -91,4 +91,37 @@ test "a newcomer to a shared place needs a new ruling" {
   expect case.rule(keep("b#1 a#1")) is none
   case.steps.append(steps_of("c", [insert(:end)], case.outline))
   expect case.agenda().clashes.size == 1
+}
+
+fn fixed_case(a: [Instruction], b: [Instruction]) -> Case {
+  outline = fixed_outline_of("10 20")
+  Case { outline, steps: steps_of("a", a, outline) + steps_of("b", b, outline) }
+}
+
+fn Case.clashing(self) -> List<Text> {
+  @agenda().clashes.map(clash => "{clash.kind.name} {clash.step_ids.join(" ")}")
+}
+
+test "a ruling can't leave the same clash over a number, but may bring about another" {
+  var case = fixed_case([insert_as("5")], [insert_as("05")])
+  expect case.rule(keep(each("a#1 b#1", "b#1 a#1"))) == :still_clash
+  expect case.rule(keep("a#1") + [Kept { step_id: "b#1", spot: :numbered(none, "005") }])
+    == :still_clash
+
+  expect case.rule(keep("a#1") + [Kept { step_id: "b#1", spot: :numbered(none, "10") }]) is none
+  expect case.clashing() == ["same_number b#1"] and case.rule(keep("b#1")) == :still_clash
+  expect case.rule([Kept { step_id: "b#1", spot: :numbered(none, "20") }]) is none
+  expect case.clashing() == ["same_number b#1"]
+  expect case.rule([]) is none and case.clashing().is_empty() and case.step_ids() == ["a#1"]
+}
+
+test "a number is taken again once the repeal that freed it is set aside" {
+  var case = fixed_case([repeal("10"), insert_as("10")], [reword("10")])
+  expect case.clashing() == ["same_section a#1 b#1"]
+  expect case.rule(keep("b#1")) is none and case.clashing() == ["same_number a#2"]
+}
+
+test "a ruling that leaves fewer sections at a number leaves a clash between those" {
+  var case = fixed_case([insert_as("5"), insert_as("5")], [insert_as("5")])
+  expect case.rule(keep("a#2 b#1")) is none and case.clashing() == ["same_number a#2 b#1"]
 }
