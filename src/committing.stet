@@ -10,7 +10,7 @@ import ./code { Code, Wording }
 import ./concordance
 import ./drafts { Draft }
 import ./editions { whole_code }
-import ./outline { Depth }
+import ./outline { Depth, Part }
 import ./progress { Progress, progress_of }
 import ./resolving { has_clashes, stale }
 import ./state { Commit, database, Edition, Entry, Meeting, State }
@@ -128,6 +128,7 @@ data Enactment {
   meeting: Text,
   revision: Int,
   lines: List<Line>,
+  fixed_parts: List<Part>?,
   rulings: Set<Int>,
   questions: Set<Text>,
 }
@@ -170,6 +171,7 @@ fn prepare(state: State, id: Str, digest: Text?) -> Enactment {
       and progress_of(state, id, meeting).draft is some(draft)
       and (every question in draft.questions { question.answer is not none })
       and spell_out(state, result.lines, draft)
+      and result.fixed_parts == draft.code.outline.fixed_parts
   }
 
   // If there's a digest, it's that of the draft's preview.
@@ -201,6 +203,7 @@ fn prepare(state: State, id: Str, digest: Text?) -> Enactment {
     meeting: id,
     revision: meeting.revision,
     lines,
+    fixed_parts: draft.code.outline.fixed_parts,
     rulings: Set.of(so_far.agenda.followed.map(index => ruling_keys[index].1)),
     questions: Set.of(draft.questions.map(question => question.id)),
   }
@@ -230,6 +233,7 @@ fn enact(edit state: State, id: Str, enactment: Enactment, tx: Tx) {
     state.meetings.row(id)?.commit is some(done)
       and state.editions.row(done.edition) is some(edition)
       and are_saved(state, enactment.lines, edition.entries)
+      and edition.fixed_parts == enactment.fixed_parts
   }
 
   var meeting = state.meeting_in_progress(id), entries = List<Entry>()
@@ -255,7 +259,7 @@ fn enact(edit state: State, id: Str, enactment: Enactment, tx: Tx) {
     if not enactment.questions.has(key.1) { state.answers.remove(key) }
   }
 
-  edition = state.add_edition(Edition { entries })
+  edition = state.add_edition(Edition { entries, fixed_parts: enactment.fixed_parts })
   meeting.commit = Commit { edition, committed_by: tx.user_id, committed_at: tx.now }
   state.meetings.put(id, meeting)
   state.open_meeting = none

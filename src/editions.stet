@@ -4,7 +4,7 @@ import json { Json }
 import server/http { Created, Reply, Request, Response, SignedIn, Staff }
 import server/verbs { Verbs }
 import ./code { Body, Heading, Section, Wording }
-import ./outline { Number }
+import ./outline { Depth, Number, Part }
 import ./state { database, Edition, Entry, State }
 
 // For a route that works through the whole code.
@@ -22,14 +22,26 @@ pub fn add_routes(edit router: http.Router<Text>) {
   })
 }
 
+table Numbering | rule: Literal {
+  sequential    | "sections run 1, 1.1, 1.2, 2 and so on"
+  fixed         | "each is its parent's number and a last part of one to nine digits, higher than its earlier siblings'"
+}
+
 data LoadedSection { number: Number, heading: Heading = "", text: Body = "" }
 type LoadedSections = List<LoadedSection> where 1 <= it.size <= 50_000
-data LoadedCode is Json { sections: LoadedSections }
+data LoadedCode is Json { sections: LoadedSections, numbering: Numbering = :sequential }
 data Loaded is Json { edition: Int }
 
+fn LoadedCode.shape(self) -> (List<Depth>, List<Part>?) {
+  numbers = @sections.map(section => section.number)
+  if @numbering is :sequential { return (outline.depths_of(numbers), none) }
+  (depths, parts) = outline.read_fixed(numbers)
+  (depths, parts)
+}
+
 fn load(chief: Staff<Text>, request: Request, loaded: LoadedCode) -> Response {
-  depths = outline.depths_of(loaded.sections.map(section => section.number)) catch e {
-    refusal = error.bad_request("is out of sequence: sections run 1, 1.1, 1.2, 2 and so on")
+  (depths, fixed_parts) = loaded.shape() catch e {
+    refusal = error.bad_request("is out of sequence: {loaded.numbering.rule}")
     fail error.with_field(refusal, "sections[{e.position}].number")
   }
 
@@ -47,15 +59,16 @@ fn load(chief: Staff<Text>, request: Request, loaded: LoadedCode) -> Response {
       entries.push(Entry { depth: depths[position], wording })
     }
 
-    Created(Loaded { edition: state.add_edition(Edition { entries }) }).respond()
+    Created(Loaded { edition: state.add_edition(Edition { entries, fixed_parts }) }).respond()
   })
 }
 
-data EditionView is Json { edition: Int, sections: List<Section> }
+data EditionView is Json { edition: Int, numbering: Numbering, sections: List<Section> }
 
 fn edition_reply(state: State, number: Int) -> Response {
   code = state.code_of(error.found(state.editions.get(number)))
-  http.json_of(200, EditionView { edition: number, sections: code.sections() })
+  numbering: Numbering = if code.outline.is_fixed() { :fixed } else { :sequential }
+  http.json_of(200, EditionView { edition: number, numbering, sections: code.sections() })
 }
 
 fn show_current(_: SignedIn<Text>, request: Request) -> Response {

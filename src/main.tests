@@ -4,6 +4,7 @@ import tasks
 import server/access_test { Customer }
 import server/request_search
 import server/scenarios { Reply, TestClient, anonymous, as_user, kill, start }
+import ./helpers { fixed_numbers }
 
 with scenarios
 
@@ -1142,5 +1143,247 @@ test "of commits that race, only those with the right digest and revision succee
     }))
 
     expect statuses == [409, 200, 409, 200] and office.ann.get("/code").int_at("edition") == 2
+  })
+}
+
+// Writes a code whose section 9 has this text.
+fn code_json(numbers: Str, numbering: Str, text: Str = "") -> Text {
+  sections = numbers.words().map(number => {
+    json.object().put("number", number).put("text", if number == "9" { text } else { "" }).finish()
+  })
+
+  `{"numbering": ` + json.quote(numbering) + `, "sections": [` + sections.join(",") + "]}"
+}
+
+fn with_fixed_code(text: Str, scene: fn(Office)) {
+  with_server(() => {
+    chief = log_in("chief")
+    expect chief.post("/editions", code_json(fixed_numbers, "fixed", text)).status() == 201
+    id = chief.post("/meetings", `{"title": "March"}`).text_at("id")
+    scene(Office { chief, ann: hire(chief, "ann"), meeting: "/meetings/{id}" })
+  })
+}
+
+fn numbers_in(edition: Reply) -> Text {
+  List
+    .filled_by(edition.int_at("sections.size"), at => edition.text_at("sections.{at}.number"))
+    .join(" ")
+}
+
+// Lists the table's rows, apart from those of sections that keep their numbers.
+fn changes_in(outcome: Reply) -> List<Text> {
+  List
+    .filled_by(outcome.int_at("table.size"), at => {
+      (outcome.json_at("table.{at}.old"), outcome.json_at("table.{at}.new"))
+    })
+    .filter(((was, now)) => was != now)
+    .map(((was, now)) => "{was}>{now}".replace(`"`, ""))
+}
+
+fn insert_as(number: Str, section: Str = `{"heading": "New"}`) -> Text {
+  `{"do": "insert", "at": {"as": "` + number + `"}, "section": ` + section + "}"
+}
+
+fn move_as(section: Str, number: Str) -> Text {
+  move_before(section, number).replace("before", "as")
+}
+
+fn keep_as(instruction: Str, number: Str) -> Text {
+  `{"instruction": "` + instruction + `", "place": {"as": "` + number + `"}}`
+}
+
+// Returns each clash's kind and instructions.
+fn Office.clashes(self) -> List<Text> {
+  draft = @draft()
+  List.filled_by(draft.int_at("clashes.size"), at => {
+    draft.text_at("clashes.{at}.kind") + " " + draft.json_at("clashes.{at}.instructions")
+  })
+}
+
+test "a fixed code is loaded with its own numbers, and each edition gives its numbering" {
+  with_server(() => {
+    chief = log_in("chief")
+    expect chief.post("/editions", town_code).status() == 201
+    expect chief.post("/editions", code_json("1 1.1", "sequential")).status() == 201
+    expect chief.post("/editions", code_json(fixed_numbers, "fixed")).status() == 201
+    kill()
+    start([])
+    expect numbers_in(chief.get("/code")) == fixed_numbers
+    expect ["/editions/1", "/editions/2", "/code"].map(path => chief.get(path).text_at("numbering"))
+      == ["sequential", "sequential", "fixed"]
+  })
+}
+
+test "a fixed code is refused at its first bad number" {
+  with_server(() => {
+    chief = log_in("chief")
+    unmarked = code_json(fixed_numbers, "fixed").replace(`"numbering": "fixed", `, "")
+    expect chief.post("/editions", unmarked).status() == 400
+    expect chief.post("/editions", code_json("1", "loose")).status() == 400
+    for (good, bad, position) in [
+      ("6.04 ", "", 1),
+      ("6.04.020", "6.04.10", 3),
+      ("6.04.020", "6.04.005", 3),
+      ("6.04.020", "6.4.020", 3),
+      ("9", "12-3", 8),
+    ] {
+      reply = chief.post("/editions", code_json(fixed_numbers.replace(good, bad), "fixed"))
+      expect reply.status() == 400 and reply.text_at("field") == "sections[{position}].number"
+    }
+  })
+}
+
+test "an insertion in a gap renumbers nothing, and isn't taken into a range" {
+  with_fixed_code("See sections 6.04.010 through 6.04.040. See section 6.04.030.", office => {
+    _ = office.upload("a", insert_as("6.04.025"))
+    expect office.ann.get(office.meeting).text_at("ordinances.0.instructions.0.at.as") == "6.04.025"
+    expect office.questions().is_empty()
+
+    done = office.commit(1)
+    expect last_line(done)
+      == "See sections 6.04.010, 6.04.020, 6.04.030 and 6.04.040. See section 6.04.030."
+    expect done.int_at("table.size") == 10 and changes_in(done) == ["null>6.04.025"]
+  })
+}
+
+test "references follow their sections, whoever takes over the numbers" {
+  with_fixed_code("See section 6.04.030. See sections 6.04.020 through 6.04.040.", office => {
+    moves = [move_as("6.04.030", "6.04.040"), move_as("6.04.040", "6.04.050")].join(",")
+    _ = office.upload("a", moves + "," + insert_as("6.04.030"))
+    expect office.clashes().is_empty() and office.questions().is_empty()
+    expect last_line(office.commit(1))
+      == "See section 6.04.040. See sections 6.04.020, 6.04.040 and 6.04.050."
+  })
+}
+
+test "a reference to a repealed section goes to a clerk, though another takes its number" {
+  text = "See section 6.04.020. See section 6.04.030."
+  with_fixed_code(text, office => {
+    _ = office.upload("a", repeal_of("6.04.020"))
+    _ = office.upload("b", insert_as("6.04.020"))
+    expect office.clashes().is_empty()
+    expect office.questions() == [("section 6.04.020", "repealed", `["6.04.020"]`)]
+    _ = office.answer(office.draft().text_at("questions.0.id"), "section 6.04.020")
+
+    done = office.commit(3)
+    expect last_line(done) == text and changes_in(done) == ["6.04.020>null", "null>6.04.020"]
+  })
+}
+
+test "an insertion goes along with its parent's move, and clashes with its repeal" {
+  with_fixed_code("See section 6.04.030.", office => {
+    _ = office.upload("a", repeal_of("6.04"))
+    _ = office.upload("b", insert_as("6.04.025"))
+    expect office.clashes() == [`inside_repealed ["a#1","b#1"]`]
+
+    _ = office.upload("a", move_as("6.04", "6.12"))
+    expect office.clashes().is_empty() and last_line(office.commit(3)) == "See section 6.12.030."
+    expect numbers_in(office.ann.get("/code"))
+      == "6 6.08 6.08.010 6.12 6.12.010 6.12.020 6.12.025 6.12.030 6.12.040 9"
+  })
+}
+
+test "the chief clerk rules on sections that would share a number" {
+  with_fixed_code("", office => {
+    _ = office.upload("a", insert_as("6.04.025", `{"heading": "Bees"}`))
+    _ = office.upload("b", insert_as("6.04.25", `{"heading": "Hens"}`))
+    expect office.clashes() == [`same_number ["a#1","b#1"]`]
+
+    keep_a = `{"instruction": "a#1"}, `
+    expect office.rule(keep_a + `{"instruction": "b#1"}`).status() == 400
+    expect office.rule(keep_a + keep_as("b#1", "6.04.030")).status() == 201
+    kill()
+    start([])
+    expect office.clashes() == [`same_number ["b#1"]`]
+    expect office.rule(keep_as("b#1", "6.04.027")).status() == 201
+    expect office.commit(4).contains("6.04.020\n\n6.04.025 Bees\n\n6.04.027 Hens\n\n6.04.030\n")
+  })
+}
+
+test "a ruling's place has to suit a fixed code, and takes an insertion's subsections along" {
+  with_fixed_code("", office => {
+    _ = office.upload("a", insert_as("6.08", `{"subsections": [{"number": "6.08.05"}]}`))
+    expect office.rule(`{"instruction": "a#1", "place": "end"}`).status() == 400
+    expect office.rule(keep_as("a#1", "9.x")).status() == 400
+
+    refusal = office.rule(keep_as("a#1", "7.1"))
+    expect refusal.status() == 400 and refusal.text_at("error") == "no_such_section"
+    expect office.rule(keep_as("a#1", "9.1")).status() == 201
+    expect changes_in(office.commit(2)) == ["null>9.1", "null>9.1.05"]
+  })
+}
+
+test "a sequential code takes no place or subsection by number" {
+  with_meeting(office => {
+    numbered = add_bees.replace(`"heading": "Bees"`, `"subsections": [{"number": "4.1"}]`)
+    for instruction in [insert_as("6"), move_as("3", "2.2"), numbered] {
+      expect office.upload("a", instruction).status() == 400
+    }
+
+    _ = office.upload("a", add_bees)
+    _ = office.upload("b", add_bees)
+    expect office.rule(keep_as("a#1", "6")).status() == 400
+  })
+}
+
+test "a number in a gap is one that no section had, even in newly adopted wording" {
+  with_fixed_code("See section 6.04.025. See section 6.4.30.", office => {
+    _ = office.upload("a", insert_as("6.04.025"))
+    expect office.questions() == [("section 6.04.025", "no_such_section", "[]")]
+    _ = office.upload("a", insert_as("6.04.026", `{"text": "See section 6.04.026."}`))
+    expect office.questions() == [("section 6.04.026", "no_such_section", "[]")]
+  })
+}
+
+test "a number that's spelled another way lies under its section, and its answer can lapse" {
+  with_fixed_code("See section 6.04.025. See section 6.4.30.", office => {
+    _ = office.upload("a", move_as("6.04.030", "6.08.020"))
+    expect office.questions() == [("section 6.4.30", "no_such_section", `["6.04.030"]`)]
+    _ = office.answer(office.draft().text_at("questions.0.id"), "section 6.08.020")
+    expect office.draft().json_at("is_ready") == "true"
+
+    _ = office.upload("a", move_as("6.04.030", "6.08.030"))
+    expect office.commit(3).text_at("error") == "has_questions"
+  })
+}
+
+test "an insertion numbers its subsections, and the next meeting leaves every number alone" {
+  with_fixed_code("", office => {
+    with_one = `{"subsections": [{"number": "6.07.010"}]}`
+    for instruction in [
+      insert_after("6.04"),
+      insert_as("6.06", with_one),
+      insert_as("6.06", `{"subsections": [{}]}`),
+    ] {
+      expect office.upload("a", instruction).status() == 400
+    }
+
+    refusal = office.upload("a", insert_as("7.04.010"))
+    expect refusal.status() == 400 and refusal.text_at("error") == "no_such_section"
+
+    with_two = `{"subsections": [{"number": "6.06.010"}, {"number": "6.06.020"}]}`
+    expect office.upload("a", insert_as("6.06", with_two)).status() == 200
+    expect office.commit(1).status() == 200
+    kill()
+    start([])
+
+    id = office.ann.post("/meetings", `{"title": "April"}`).text_at("id")
+    april = Office { ..office, meeting: "/meetings/{id}" }
+    _ = april.upload("a", repeal_of("6.06.010"))
+    expect changes_in(april.commit(1)) == ["6.06.010>null"]
+
+    code = office.ann.get("/code")
+    expect numbers_in(code) == fixed_numbers.replace("6.08 ", "6.06 6.06.020 6.08 ")
+    expect code.text_at("numbering") == "fixed"
+  })
+}
+
+test "clerks who ask for one number at the same time get a clash" {
+  with_fixed_code("", office => {
+    _ = simulate(
+      only: [],
+      () => tasks.map_index(2, turn => office.upload("{turn}", insert_as("7"))),
+    )
+    expect office.clashes() == [`same_number ["0#1","1#1"]`]
   })
 }

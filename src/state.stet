@@ -6,7 +6,7 @@ import server/store
 import ./clashes { Clash }
 import ./code { Code, Wording }
 import ./ordinances { Instruction, Place }
-import ./outline { Depth, Outline }
+import ./outline { Depth, Outline, Part }
 
 // A clerk's role is 0.
 pub const chief_role = 1
@@ -16,9 +16,12 @@ pub const chief_role = 1
 // over.
 pub data Entry { depth: Depth, wording: Int, origin: Size? = none }
 
-pub data Edition { entries: List<Entry> }
+// A fixed code has the last part of each entry's number.
+pub data Edition { entries: List<Entry>, fixed_parts: List<Part>? = none }
 
-pub fn Edition.outline(self) -> Outline { Outline(@entries.map(entry => entry.depth)) }
+pub fn Edition.outline(self) -> Outline {
+  Outline(@entries.map(entry => entry.depth), @fixed_parts)
+}
 
 // `edition` is the one that was in force before the meeting. `revision` goes up with each change
 // that could alter the meeting's draft.
@@ -59,6 +62,7 @@ pub fn State.current_edition(self) -> Int { @editions.size() }
 pub fn State.code_of(self, edition: Edition) -> Code {
   claim result.wordings.size == edition.entries.size
     and result.outline.size() == edition.entries.size
+    and result.outline.fixed_parts == edition.fixed_parts
   claim every position, entry in edition.entries {
     result.outline.depths[position] == entry.depth
       and some(result.wordings[position]) == @wordings.row(entry.wording)
