@@ -242,6 +242,13 @@ pub fn Outline.subsection_numbered(self, parent: Size?, ordinal: Int) -> Size? {
   @by_ordinal.get((parent, ordinal))
 }
 
+// Returns the section that a number leads to from inside `base`, with its parts as whole numbers.
+pub fn Outline.matching(self, base: Size?, number: Str) -> Size? {
+  var found = base
+  for part in number.split('.') { found = try @subsection_numbered(found, try part.to_int()) }
+  found
+}
+
 // Returns the section that a number lies under, if no section has the number itself. It's the one
 // that matches the most of its leading parts, as whole numbers, so 9.2, 9.0 and 09 may lie under 9.
 pub fn Outline.section_over(self, number: Str) -> Size? {

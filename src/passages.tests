@@ -1,9 +1,16 @@
-import ./helpers { change_of, insert, move, repeal, reword }
+import ./helpers { change_of, fixed_change_of, insert, insert_as, move, move_as, repeal, reword }
 import ./ordinances { Instruction }
 
 // Repairs a passage of the old section `number`, and marks each citation that goes to a clerk.
 fn repaired(text: Str, instructions: [Instruction], number: Str = "10") -> Text {
-  change = change_of(instructions)
+  repaired_by(change_of(instructions), text, number)
+}
+
+fn in_fixed(text: Str, instructions: [Instruction], number: Str = "9") -> Text {
+  repaired_by(fixed_change_of(instructions), text, number)
+}
+
+fn repaired_by(change: Renumbering, text: Str, number: Str) -> Text {
   section = change.before.position_of(number) else panic("there's no such section")
   position = change.destinations[section] else panic("it's repealed")
   exempt = Exemptions(["Section 8 housing", "the old section 3"])
@@ -174,4 +181,32 @@ test "a numbered part doesn't take the place of another reason to ask" {
   expect repaired("Act section 5(2)", shuffle + [repeal("1")]) == "Act <other_law>"
   expect repaired("Add sections 5(2) and 6 through 7 to 9.", shuffle + [insert(:after("6"))])
     == "Add <no_exact_words> to 9."
+}
+
+test "in a fixed code, a relative citation is to the subsection with that last part" {
+  // From inside 6.08.010, each of these may be 6.04.
+  text = each("subsection 4", "subsection 04", "subsection 004")
+  expect in_fixed(text, [repeal("6.04.030")], "6.08.010") == "<relative>"
+  expect in_fixed(text, [each(insert_as("6.02"), insert_as("6.04.025"))], "6.08.010") == text
+  expect in_fixed("subsection 1", [repeal("6.04.030")], "6.08.010") == "subsection 1"
+}
+
+test "a relative range takes in no newcomer" {
+  text = "subsections 10 through 30"
+  expect in_fixed(text, [insert_as("6.04.025")], "6.04") == "<relative>"
+  expect in_fixed(text, [each(insert_as("6.04.005"), insert_as("6.04.035"))], "6.04") == text
+}
+
+test "a number in a gap goes to a clerk when a section gets it, however either is spelled" {
+  text = each("section 6.04.025", "section 6.4.25", "sections 9 and 06.04.0025")
+  arrival = each(insert_as("6.04.025"), insert_as("6.04.25"), move_as("6.08.010", "6.04.025"))
+  expect in_fixed(text, [arrival]) == "<no_such_section>"
+  expect in_fixed(text, [each(insert_as("6.04.026"), repeal("6.04.020"))]) == text
+}
+
+test "a rewrite spells a number as its section does, even if only the zeros change" {
+  text = "section 6.04.030, section 6.04(a), section 6.04(30)"
+  expect in_fixed(text, [move_as("6.04", "6.4")]) == text.replace("6.04", "6.4")
+  expect in_fixed(text, [move_as("6.04.030", "6.04.035")])
+    == "section 6.04.035, section 6.04(a), <relative>"
 }

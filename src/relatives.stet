@@ -44,6 +44,12 @@ fn stays_under(change: Renumbering, base: Size, item: Item) -> Bool {
 }
 
 fn span_under(outline: Outline, base: Size, item: Item) -> Span? {
+  if outline.is_fixed() {
+    first = try outline.matching(base, item.first)
+    last = try outline.matching(base, item.last_number())
+    return if first <= last { Span { first, last } } else { none }
+  }
+
   number = outline.numbers[base]
   provisions.span_of(outline, Item {
     first: "{number}.{item.first}",

@@ -265,13 +265,19 @@ fn may_touch_change(change: Renumbering, item: Item) -> Bool {
   }
 
   numbers = [item.first, item.last]
-  comes_to_exist = numbers.any(number => {
-    change.before.position_of(number) is none and change.after.position_of(number) is not none
-  })
-
-  comes_to_exist
+  numbers.any(number => comes_to_exist(change, number))
     or changes_any_from(change, numbers)
     or (item.is_range() and change.disturbs_within(item.first, item.last))
+}
+
+// In a fixed code, 6.4.25 may be meant for a new 6.04.025.
+fn comes_to_exist(change: Renumbering, number: Str) -> Bool {
+  Renumbering { before, after, .. } = change
+  if before.is_fixed() {
+    before.matching(none, number) is none and after.matching(none, number) is not none
+  } else {
+    before.position_of(number) is none and after.position_of(number) is not none
+  }
 }
 
 // Returns whether the meeting changes something that the citation may mean but doesn't name.
