@@ -46,6 +46,10 @@ pub spec fn Citation.is_in(self, text: [u8]) -> Bool {
   @stop() <= text.size and text[@start..@stop()] == @spelling()
 }
 
+pub fn Citation.numbers(self) -> List<Text> {
+  @items.flat_map(item => [item.first, item.last]).filter(number => not number.is_empty())
+}
+
 pub fn Citation.words(self) -> Text {
   claim result.bytes == @spelling()
 

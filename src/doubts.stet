@@ -7,7 +7,8 @@ import ./law_names { LawNames }
 
 pub type Doubt =
   | relative        // "subsection 2", which doesn't say of what
-  | implied_range   // "section 4 et seq." or "between sections 4 and 9"
+  | open_ended      // "section 4 et seq."
+  | implied_range   // "between sections 4 and 9"
   | other_law       // "section 4 of the Vehicle Code"
   | unclear_number  // "raise the fee in section 4 to 10 dollars"
 
@@ -56,17 +57,13 @@ fn doubt_about(text: Str, citation: Citation, laws: LawNames) -> Doubt? {
   is_subsection = keyword.starts_with("sub") or before.lower_ascii().ends_with("sub-")
   if is_subsection and citation.items.any(item => not item.first.contains(".")) { return :relative }
 
-  if is_open_ended(text, citation.end()) { return :implied_range }
-  if before.lower_ascii() == "between" and citation.items.size > 1 { return :implied_range }
+  if is_open_ended(text, citation.end()) { return :open_ended }
+  if is_between(before, citation) { return :implied_range }
   if keyword.starts_with("chapter") or keyword.starts_with("article") { return :other_law }
   if names_law(before, citation.keyword) or is_of_other_law(text, next) { return :other_law }
   if follows_numbered_law(text, citation.start) { return :other_law }
 
-  // A plural with one number goes on in some way that wasn't understood.
-  if is_plural(keyword) and citation.items is [only] and not only.is_range() {
-    return :implied_range
-  }
-
+  if is_lone_plural(citation) { return :implied_range }
   if laws.has_one_after(citation) { return :other_law }
   if has_unclear_number(citation) or goes_on_when_closed(citation) { return :unclear_number }
   if may_end_in_amount(text, citation) or may_end_in_label(text, citation) {
@@ -74,6 +71,20 @@ fn doubt_about(text: Str, citation: Citation, laws: LawNames) -> Doubt? {
   }
 
   none
+}
+
+// Returns whether it implies a range, whatever other doubt there is about it.
+pub fn implies_range(text: Str, citation: Citation) -> Bool {
+  is_between(word_before(text, citation.start), citation) or is_lone_plural(citation)
+}
+
+fn is_between(before: Str, citation: Citation) -> Bool {
+  before.lower_ascii() == "between" and citation.items.size > 1
+}
+
+// A plural with one number goes on in some way that wasn't understood.
+fn is_lone_plural(citation: Citation) -> Bool {
+  is_plural(citation.keyword) and citation.items is [only] and not only.is_range()
 }
 
 // `end` is where a citation ends.

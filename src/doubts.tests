@@ -101,7 +101,8 @@ test "a number may not be a section's" {
 }
 
 test "a citation may mean more than it says" {
-  expect doubts_in(each("section 4 et seq.", "between sections 4 and 9")) == [:implied_range]
+  expect doubts_in("section 4 et seq.") == [:open_ended]
+  expect doubts_in("between sections 4 and 9") == [:implied_range]
   expect doubts_in("sections 4 (added in 1998) through 9") == [:implied_range]
   expect doubts_in("sections 4, Dogs, 9, Penal Code") == [:implied_range]
   expect doubts_in("subsection 2 of section 4") == [:relative, none]

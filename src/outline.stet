@@ -279,7 +279,7 @@ pub fn Outline.falling_within(self, first: Str, last: Str) -> (Size, Size) {
 pub fn runs_backward(first: Str, last: Str) -> Bool { ordinals_in(last) < ordinals_in(first) }
 
 // A part that's too long to read is past every section.
-fn ordinals_in(number: Str) -> List<Int> {
+pub fn ordinals_in(number: Str) -> List<Int> {
   number.split('.').map(part => part.to_int() else Int.max_value())
 }
 

@@ -115,12 +115,12 @@ pub fn Reviewer.review(self, text: Str, position: Size) -> List<Finding> {
   claim @accepts(text, result)
 
   readings = @readings_of(text)
+  grouped = stretches.group(text, readings, @change.before)
   context = Context {
     is_adopted: @change.adopted.has(position),
-    is_near_shuffle: @is_near_shuffle(position, readings),
+    is_near_shuffle: @is_near_shuffle(position, text, readings, grouped),
   }
 
-  grouped = stretches.group(text, readings, @change.before)
   var findings = grouped.map(stretch => finding_for(@change, text, stretch, context))
   @query_misreadings(text, edit findings)
 
@@ -208,7 +208,13 @@ fn Reviewer.doubted_if_nearly_exempt(self, text: Str, reading: Reading) -> Readi
 
 // "subsection 2" may be part of the passage's own section, of its parent, or of one that it cites,
 // so any renumbering of their subsections counts. Further off, only what it names does.
-fn Reviewer.is_near_shuffle(self, position: Size, readings: [Reading]) -> Bool {
+fn Reviewer.is_near_shuffle(
+  self,
+  position: Size,
+  text: Str,
+  readings: [Reading],
+  grouped: [Stretch],
+) -> Bool {
   if not readings.any(reading => reading.doubt is some(:relative)) { return false }
 
   before = @change.before
@@ -221,6 +227,7 @@ fn Reviewer.is_near_shuffle(self, position: Size, readings: [Reading]) -> Bool {
 
   nearby.any(near => near is some(section) and @shuffled.has(section))
     or relatives.change_meaning(@change, position, readings)
+    or (before.is_fixed() and relatives.disturb_gaps(@change, position, text, readings, grouped))
 }
 
 // Reads the rewritten passage as the next meeting will. A citation that wouldn't be read as it was

@@ -210,3 +210,59 @@ test "a rewrite spells a number as its section does, even if only the zeros chan
   expect in_fixed(text, [move_as("6.04.030", "6.04.035")])
     == "section 6.04.035, section 6.04(a), <relative>"
 }
+
+// Each is a way to take in 6.04.020 to 6.04.030 without naming them, and the reason for its
+// question.
+const fixed_ranges: List<(Text, Text)> = [
+  ("between sections 6.04.010 and 6.04.040", "implied_range"),
+  ("between sections 6.04.040 and 6.04.010", "implied_range"),
+  ("between sections 6.04.015 and 6.04.035", "implied_range"),
+  ("sections 6.04.010, Dogs, to 6.04.040", "implied_range"),
+  ("sections 6.04.015 on", "implied_range"),
+  ("section 6.04.015 et seq.", "implied_range"),
+  ("section 6.4.10 et seq.", "implied_range"),
+  ("sections 6.04.015 through 6.04.035", "no_such_section"),
+  ("sections 6.4.10 through 6.4.40", "no_such_section"),
+  ("sections 6.04.010 through 6.04.040 of the Act", "other_law"),
+  ("section 6.04.010, Dogs, through section 6.04.040", "runs_on"),
+  ("section 6.04.015, Dogs, through section 6.04.035", "runs_on"),
+  ("subsections 15 through 35 of section 6.04", "relative"),
+  ("between subsections 10 and 40 of section 6.04", "relative"),
+  ("subsections 10, Dogs, to 40 of section 6.04", "relative"),
+  ("subsection 10, Dogs, through subsection 40 of section 6.04", "runs_on"),
+]
+
+test "in a fixed code, no kind of range gains or loses a section without a clerk" {
+  (text, reason) = each(fixed_ranges)
+  changes: List<List<Instruction>> = [
+    [insert_as("6.04.025")],
+    [move_as("6.08.010", "6.04.025")],
+    [repeal("6.04.020")],
+    [repeal("6.04.020"), insert_as("6.04.020")],
+    [move_as("6.04.030", "6.08.030"), insert_as("6.04.030")],
+  ]
+
+  for inside in changes { expect in_fixed(text, inside).contains("<{reason}>") }
+
+  for outside in [insert_as("6.04.005"), insert_as("6.06"), repeal("6.08"), reword("6.04.020")] {
+    expect in_fixed(text, [outside]) == text
+  }
+}
+
+test "a list has no inside, and \"between\" stops at its last number" {
+  for text in ["sections 6.04.010 and 6.04.040", "subsections 10 and 40 of section 6.04"] {
+    expect in_fixed(text, [insert_as("6.04.025")]) == text
+  }
+
+  between = "between sections 6.04.010 and 6.04.030"
+  expect in_fixed(between, [insert_as("6.04.035")]) == between
+}
+
+test "\"et seq.\" still takes in what's inserted, and reaches to the end of a fixed code" {
+  text = "section 6.04.010 et seq."
+  expect in_fixed(text, [insert_as(each("6.04.025", "6.04.050"))]) == text
+  expect in_fixed(text, [each(repeal("6.04.040"), move_as("6.08", "6.04.025"))])
+    == "<implied_range> et seq."
+
+  expect in_fixed("section 7 et seq.", [repeal("9")], "6") == "<implied_range> et seq."
+}

@@ -2,7 +2,7 @@
 // numbering.
 import ./code { Wording }
 import ./ordinances { NewSection, Spot, Step }
-import ./outline { Depth, last_part, ordinal_of, Outline, Part }
+import ./outline { Depth, last_part, ordinal_of, ordinals_in, Outline, Part }
 
 pub type Renumbering {
   pub readonly before: Outline,
@@ -83,6 +83,18 @@ pub fn Renumbering.disturbs_within(self, first: Str, last: Str) -> Bool {
   (start, end) = @before.falling_within(first, last)
   (new_start, new_end) = @after.falling_within(first, last)
   new_end - new_start != end - start or (start < end and @next_disturbed[start] < end)
+}
+
+// The same from the earliest of some numbers to the latest, or if there's just one, to the end of
+// the section that it's part of.
+pub fn Renumbering.disturbs_among(self, numbers: [Text]) -> Bool {
+  in_order = numbers.sorted_by(number => ordinals_in(number))
+  if in_order.size > 1 {
+    return @disturbs_within(in_order[0], in_order[in_order.size - 1])
+  }
+
+  (parent, rest) = in_order[0].cut_last('.')
+  @disturbs_within(in_order[0], if rest is none { "{Int.max_value()}" } else { copy parent })
 }
 
 pub type Fate = stays | moved | repealed

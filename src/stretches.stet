@@ -56,7 +56,7 @@ pub fn group(text: Str, readings: [Reading], outline: Outline) -> List<Stretch> 
 
     gap = read_gap(text, reading.citation.end(), readings.get(index + 1)?.citation.start, outline)
     runs_on = not parts.is_empty() or not gap.numbers.is_empty() or gap.joins_next
-    parts.push(if runs_on { as_part(text, reading) } else { reading })
+    parts.push(if runs_on { as_part(reading) } else { reading })
     parts.extend(gap.numbers)
     if gap.joins_next { continue }
 
@@ -68,12 +68,10 @@ pub fn group(text: Str, readings: [Reading], outline: Outline) -> List<Stretch> 
 }
 
 // Running on explains a plural with one number, but nothing bounds "et seq.".
-fn as_part(text: Str, reading: Reading) -> Reading {
+fn as_part(reading: Reading) -> Reading {
   claim result.citation == reading.citation
 
-  is_explained =
-    reading.doubt is some(:implied_range) and not is_open_ended(text, reading.citation.end())
-  if is_explained { Reading { ..reading, doubt: none } } else { reading }
+  if reading.doubt is some(:implied_range) { Reading { ..reading, doubt: none } } else { reading }
 }
 
 // A reference runs on to a section's number after one of these, or to a citation after one of
@@ -142,7 +140,7 @@ fn bare_number(text: Str, start: Size, end: Size) -> Reading {
 
   citation = Citation { start, keyword: "", gap: "", items: [Item { first: text[start..end] }] }
   goes_on = is_open_ended(text, citations.suffix_end(text, end))
-  Reading { citation, doubt: if goes_on { :implied_range } else { none } }
+  Reading { citation, doubt: if goes_on { :open_ended } else { none } }
 }
 
 // "2,500" is one number, unless it could be a list of two sections.

@@ -184,6 +184,7 @@ fn asks_of_more(change: Renumbering, part: Reading, context: Context) -> Bool {
 
 table reason_for(doubt: Doubt) -> Reason {
   :relative       => :relative
+  :open_ended     => :implied_range
   :implied_range  => :implied_range
   :other_law      => :other_law
   :unclear_number => :unclear_number
@@ -284,9 +285,22 @@ fn comes_to_exist(change: Renumbering, number: Str) -> Bool {
 fn may_reach_change(change: Renumbering, reading: Reading, context: Context) -> Bool {
   match reading.doubt {
     some(:relative) => context.is_near_shuffle
-    some(:implied_range) => changes_any_from(change, reading.citation.items.map(item => item.first))
+    some(:open_ended | :implied_range) => changes_any_from(
+      change,
+      reading.citation.items.map(item => item.first),
+    ) or (change.before.is_fixed() and disturbs_gaps(change, reading))
     some(:other_law | :unclear_number) | none => false
   }
+}
+
+// In a fixed code a newcomer renumbers nothing, and an implied range may start or end in a gap.
+// "Et seq." is meant to take in what's inserted, so from a section's own number it needs no more.
+fn disturbs_gaps(change: Renumbering, reading: Reading) -> Bool {
+  numbers = reading.citation.numbers()
+  if reading.doubt is some(:implied_range) { return change.disturbs_among(numbers) }
+  numbers.any(
+    number => change.before.position_of(number) is none and change.disturbs_among([number])
+  )
 }
 
 // Looks from the earliest of these sections to the end of the section that the latest is part of.
