@@ -5,7 +5,7 @@ import ./clashes { Clash }
 import ./code { Code, Section, Wording }
 import ./drafts { Answers, Draft, Question }
 import ./exemptions { Exemptions }
-import ./helpers { move, outline_of, repeal }
+import ./helpers { fixed_outline_of, move, outline_of, repeal }
 import ./ordinances { Insert, Instruction, NewSection, Place, Replace, Step, steps_of }
 import ./rulings { Kept, Ruling }
 import ./verdicts { Reason }
@@ -81,12 +81,12 @@ fn line_of(reference: Reference, numbers: [Text], offset: Size) -> Text {
 // Each step goes one level down, or back up to any level.
 type Shape = List<u8> where it.size <= 11
 
-fn town_of(shape: Shape, references: [Reference]) -> List<Section> {
+fn town_of(shape: Shape, references: [Reference], is_fixed: Bool = false) -> List<Section> {
   var ordinals: List<Int> = [1], numbers: List<Text> = ["1"]
   for step in shape {
     depth = Int(step) % (ordinals.size + 1)
     ordinals = ordinals[..depth] + [(ordinals.get(depth) else 0) + 1]
-    numbers.push(dotted(ordinals))
+    numbers.push(if is_fixed { with_gaps(dotted(ordinals)) } else { dotted(ordinals) })
   }
 
   List.filled_by(numbers.size, at => Section {
@@ -96,11 +96,20 @@ fn town_of(shape: Shape, references: [Reference]) -> List<Section> {
   })
 }
 
+// Siblings then run 1, 3, 4, 6, 7 and so on, with one more digit at each level.
+fn with_gaps(number: Str) -> Text {
+  ranks = number.split('.').map(part => whole(part))
+  List.filled_by(ranks.size, level => (ranks[level] * 3 / 2).zero_pad(level % 9 + 1)).join(".")
+}
+
+fn whole(part: Str) -> Int { part.to_int() else panic("{part} isn't a number") }
+
 fn dotted(ordinals: [Int]) -> Text { ordinals.map(ordinal => "{ordinal}").join(".") }
 
 // Each section cites every section and range that starts at it, one to a line.
-fn town_with_every_range() -> List<Section> {
-  numbers: List<Text> = ["1", "2", "2.1", "2.2", "2.2.1", "2.3", "3", "4", "4.1", "5", "6"]
+fn town_with_every_range(is_fixed: Bool = false) -> List<Section> {
+  counted: List<Text> = ["1", "2", "2.1", "2.2", "2.2.1", "2.3", "3", "4", "4.1", "5", "6"]
+  numbers = if is_fixed { counted.map(number => with_gaps(number)) } else { counted }
   List.filled_by(numbers.size, first => {
     var lines: List<Text> = ["Pay $3 under section {numbers[first]}!"]
     for last in first + 1..numbers.size {
@@ -123,16 +132,25 @@ data Meeting {
   decisions: List<Decision> = [],
   prefers_first: Bool = true,
   answered: List<u8> = [],
+  is_fixed: Bool = false,
 }
+
+// A test tries each drawn meeting in both numberings.
+fn Meeting.in_each_numbering(self) -> Meeting { Meeting { ..self, is_fixed: each(false, true) } }
 
 // An instruction of the meeting. `wording` is for the section that it inserts or replaces.
 data Act { id: Text, ordinance: Text, order: Order, wording: Wording }
 
 // The code before a meeting, and the instructions that stand.
-type Model { sections: List<Section>, numbers: List<Text>, acts: List<Act> = [] }
+type Model { sections: List<Section>, numbers: List<Text>, is_fixed: Bool, acts: List<Act> = [] }
 
 fn Model.new(sections: [Section], meeting: Meeting, title: Str) -> Model {
-  var model = Model { sections, numbers: sections.map(section => section.number) }
+  var model = Model {
+    sections,
+    numbers: sections.map(section => section.number),
+    is_fixed: meeting.is_fixed,
+  }
+
   for (ordinance, orders) in [("a", meeting.a), ("b", meeting.b)] {
     for index, drawn in orders {
       (id, order) = ("{ordinance}#{index + 1}", drawn.within(sections.size))
@@ -145,7 +163,24 @@ fn Model.new(sections: [Section], meeting: Meeting, title: Str) -> Model {
   model
 }
 
+// In a fixed code, a place stands for a last part inside the same parent. That's the landmark's own
+// for `before`, and the next for `after`, which may be free or taken. Each has its own zeros.
+fn Model.part_at(self, at: Where) -> Text {
+  match at {
+    :before(pick) => "{whole(last_part(@numbers[pick]))}"
+    :after(pick) => (whole(last_part(@numbers[pick])) + 1).zero_pad(3)
+    :into(_) => "02"
+    :end => "5"
+  }
+}
+
+fn Model.number_at(self, at: Where) -> Text {
+  if @parent_at(at) is some(pick) { "{@numbers[pick]}.{@part_at(at)}" } else { @part_at(at) }
+}
+
 fn Model.place_of(self, at: Where) -> Place {
+  if @is_fixed { return :numbered(@number_at(at)) }
+
   match at {
     :before(pick) => :before(@numbers[pick])
     :after(pick) => :after(@numbers[pick])
@@ -162,7 +197,13 @@ fn Model.instruction_of(self, act: Act) -> Instruction {
       at: @place_of(at),
       section: NewSection {
         heading,
-        subsections: [NewSection { heading: "Under {heading}", text }],
+        subsections: [
+          NewSection {
+            heading: "Under {heading}",
+            text,
+            number: if @is_fixed { "{@number_at(at)}.07" } else { none },
+          },
+        ],
       },
     })
     :drop(pick) => repeal(@numbers[pick])
@@ -176,8 +217,11 @@ fn Model.parent_of(self, pick: Int) -> Int? {
   if rest is none { none } else { @numbers.find(parent) }
 }
 
-// The model gives each section a path of sort keys, and a repealed section none.
+// The model gives each section a path of sort keys, and a repealed section none. In a fixed code,
+// each has a part's value and its number of digits.
 type Key = List<(Int, Int, Int)>
+
+fn key_for(part: Str) -> (Int, Int, Int) { (whole(part), part.size, 0) }
 
 fn Model.key_of(self, pick: Int) -> Key? {
   if @acts.any(act => act.order is :drop(dropped) and dropped == pick) { return none }
@@ -185,10 +229,15 @@ fn Model.key_of(self, pick: Int) -> Key? {
     if act.order is :shift(shifted, at) and shifted == pick { return @key_at(at, turn) }
   }
 
-  @key_under(@parent_of(pick), (pick, 1, 0))
+  @key_under(
+    @parent_of(pick),
+    if @is_fixed { key_for(last_part(@numbers[pick])) } else { (pick, 1, 0) },
+  )
 }
 
 fn Model.key_at(self, at: Where, turn: Int) -> Key? {
+  if @is_fixed { return @key_under(@parent_at(at), key_for(@part_at(at))) }
+
   match at {
     :before(pick) => @key_under(@parent_of(pick), (pick, 0, turn))
     :after(pick) => @key_under(@parent_of(pick), (pick, 2, turn))
@@ -222,12 +271,17 @@ fn Model.expected_sections(self) -> List<Section> {
     if order is :add_pair(at) {
       key = @key_at(at, turn) else panic("it's lost")
       keyed.push((key, Wording { ..wording, text: "" }))
-      keyed.push((key + [(0, 0, 0)], Wording { ..wording, heading: "Under {wording.heading}" }))
+      keyed.push((key + [key_for("07")], Wording { ..wording, heading: "Under {wording.heading}" }))
     }
   }
 
   keyed.sort_by(((key, _)) => key)
   keyed.map(((key, Wording { heading, text })) => {
+    if @is_fixed {
+      number = key.map(((value, digits, _)) => value.zero_pad(digits)).join(".")
+      return Section { number, heading, text }
+    }
+
     ordinals = List.filled_by(key.size, level => keyed.count(((other, _)) => {
       other.size == level + 1 and other[..level] == key[..level] and other[level] <= key[level]
     }))
@@ -395,6 +449,11 @@ fn Model.conflict(self, one: Order, other: Order) -> Bool {
 
 // These two can both be applied, but only if the chief clerk lets them.
 fn Model.needs_leave(self, one: Act, other: Act) -> Bool {
+  // In a fixed code nothing is beside anything, and sharing a parent is no clash.
+  if @is_fixed {
+    return one.ordinance != other.ordinance and @is_moved_out(other.order, one.order)
+  }
+
   if one.order is :shift(pick, _) and other.order.is_beside(pick) { return true }
   one.ordinance != other.ordinance
     and ((one.order.place() is not none and one.order.place() == other.order.place())
@@ -402,8 +461,36 @@ fn Model.needs_leave(self, one: Act, other: Act) -> Bool {
 }
 
 fn Model.is_upset_by(self, order: Order, repeal_order: Order) -> Bool {
-  :drop(pick) = repeal_order else return false
-  order.is_beside(pick) or (order is :shift(moved, _) and @goes_with(@parent_of(moved), pick))
+  (repeal_order is :drop(pick) and order.is_beside(pick)) or @is_moved_out(order, repeal_order)
+}
+
+fn Model.is_moved_out(self, order: Order, repeal_order: Order) -> Bool {
+  repeal_order is :drop(pick) and order is :shift(moved, _) and @goes_with(@parent_of(moved), pick)
+}
+
+// Returns the instructions that put a section at each number that several sections would have.
+fn Model.shared_numbers(self) -> Set<List<Text>> {
+  var shared = Set<List<Text>>()
+  for at in @acts.filter_map(act => act.order.place()) {
+    slot = (@parent_at(at), whole(@part_at(at)))
+    arriving = @acts.filter(act => {
+      act.order.place() is some(other) and (@parent_at(other), whole(@part_at(other))) == slot
+    })
+
+    var there = Set.of(arriving.map(act => {
+      if act.order is :shift(pick, _) { copy @numbers[pick] } else { copy act.id }
+    }))
+
+    for pick, number in @numbers {
+      is_gone = @move_of(pick) is not none
+        or @acts.any(act => act.order is :drop(dropped) and @goes_with(pick, dropped))
+      if not is_gone and (@parent_of(pick), whole(last_part(number))) == slot { there.add(number) }
+    }
+
+    if there.size > 1 { shared.add(arriving.map(act => act.id)) }
+  }
+
+  shared
 }
 
 // Each move of a circle puts its section somewhere in the next one's.
@@ -421,6 +508,8 @@ fn Model.check_clash(self, clash: Clash) {
   acts = clash.step_ids.map(id => @act_named(id))
   if clash.kind is :circular {
     expect @is_circle(acts)
+  } else if clash.kind is :same_number {
+    expect @is_fixed and clash.section == @parent_at(acts[0].order.place())
   } else if clash.kind.allows_all {
     expect acts[1..].any(other => @needs_leave(acts[0], other))
   } else {
@@ -499,9 +588,14 @@ fn Model.settle(edit self, before: Code, meeting: Meeting) -> List<Step> {
   loop {
     agenda = rulings.settle(before.outline, adopted, made)
     for clash in agenda.clashes { @check_clash(clash) }
+    if @is_fixed {
+      over_numbers = agenda.clashes.filter(clash => clash.kind is :same_number)
+      expect over_numbers.map(clash => clash.step_ids).sorted() == @shared_numbers().keys().sorted()
+    }
+
     clash = agenda.clashes.first() else {
       @check_no_clash_is_left(allowed)
-      @check_each_order_was_chosen(ordered)
+      if not @is_fixed { @check_each_order_was_chosen(ordered) }
       expect agenda.set_aside
         == adopted.map(step => step.id).filter(id => not @acts.any(act => act.id == id))
       return agenda.steps
@@ -530,9 +624,10 @@ fn Model.settle(edit self, before: Code, meeting: Meeting) -> List<Step> {
   }
 }
 
-fn code_of(sections: [Section]) -> Code {
+fn code_of(sections: [Section], is_fixed: Bool) -> Code {
+  numbers = sections.map(section => section.number).join(" ")
   Code {
-    outline: outline_of(sections.map(section => section.number).join(" ")),
+    outline: if is_fixed { fixed_outline_of(numbers) } else { outline_of(numbers) },
     wordings: sections.map(section => Wording { heading: section.heading, text: section.text }),
   }
 }
@@ -564,7 +659,7 @@ fn answering(draft: Draft, asked: [Asked], chosen: Set<Int>) -> (Answers, List<S
 // Returns the code that the meeting makes, once every question has an answer.
 fn check_meeting(sections: [Section], meeting: Meeting, title: Str = "March") -> List<Section> {
   var model = Model(sections, meeting, title)
-  before = code_of(sections)
+  before = code_of(sections, meeting.is_fixed)
   steps = model.settle(before, meeting)
   draft = drafts.build(before, steps, Map(), Exemptions([]))
   asked = model.check_draft(draft)
@@ -582,8 +677,9 @@ fn check_meeting(sections: [Section], meeting: Meeting, title: Str = "March") ->
   after
 }
 
-test "a meeting's draft agrees with the model" (meeting: Meeting) {
-  _ = check_meeting(town_with_every_range(), meeting)
+test "a meeting's draft agrees with the model" (drawn: Meeting) {
+  meeting = drawn.in_each_numbering()
+  _ = check_meeting(town_with_every_range(meeting.is_fixed), meeting)
 }
 
 test "it does so for any outline and form of reference, and in the meeting after" (
@@ -592,15 +688,20 @@ test "it does so for any outline and form of reference, and in the meeting after
   march: Meeting,
   april: Meeting,
 ) {
-  sections = check_meeting(town_of(shape, references), march)
-  if not sections.is_empty() { _ = check_meeting(sections, april, "April") }
+  is_fixed = each(false, true)
+  sections = check_meeting(town_of(shape, references, is_fixed), Meeting { ..march, is_fixed })
+  if not sections.is_empty() {
+    _ = check_meeting(sections, Meeting { ..april, is_fixed }, "April")
+  }
 }
 
 test "every single move or insertion agrees with the model" {
   (pick, other) = (each(0..11), each(0..11))
   at: Where = each(Where.before(other), :after(other), :into(other))
-  _ = check_meeting(town_with_every_range(), Meeting { a: [:shift(pick, at)], b: [] })
-  _ = check_meeting(town_with_every_range(), Meeting { a: [:add(at)], b: [:drop(pick)] })
+  is_fixed = each(false, true)
+  town = town_with_every_range(is_fixed)
+  _ = check_meeting(town, Meeting { a: [:shift(pick, at)], b: [], is_fixed })
+  _ = check_meeting(town, Meeting { a: [:add(at)], b: [:drop(pick)], is_fixed })
 }
 
 test "so does each one beside any two repeals, whichever ordinance comes first" {
@@ -621,17 +722,24 @@ test "so does each pair of rulings that sends a section on from a shared place" 
 
 // Returns the headings of the old sections in these subsections of `base`, if it has them.
 fn Model.cited_under(self, base: Section, cited: Cited, sections: [Section]) -> Set<Text>? {
-  (first, last) = ("{base.number}.{cited.first}", "{base.number}.{cited.last}")
-  if not [first, last].all(end => sections.any(section => section.number == end)) { return none }
+  [first, last] = [cited.first, cited.last].filter_map(end => {
+    sections.first_where(section => {
+      parent_number(section.number) == base.number
+        and whole(last_part(section.number)) == whole(end)
+    })?.number
+  }) else return none
+
   headings_of(cited_by([Cited { ..cited, first, last }], sections).filter(it => @is_old(it)))
 }
 
 // A relative reference may be to the subsections of its own section, or of any that it's inside.
 fn check_relative(words: Str, cited: Cited, meeting: Meeting) {
-  // These are sections 1, 2, 3, 3.1, 3.1.1, 3.1.2, 3.1.2.1, 3.2, 3.2.1, 3.3, 3.3.1 and 4.
-  sections = town_of([0, 0, 1, 2, 2, 3, 1, 2, 1, 2, 0], []).map(it => Section { ..it, text: words })
+  // These are sections 1, 2, 3, 3.1, 3.1.1, 3.1.2, 3.1.2.1, 3.2, 3.2.1, 3.3, 3.3.1 and 4, if
+  // they're sequential.
+  sections = town_of([0, 0, 1, 2, 2, 3, 1, 2, 1, 2, 0], [], meeting.is_fixed)
+    .map(it => Section { ..it, text: words })
   var model = Model(sections, meeting, "March")
-  before = code_of(sections)
+  before = code_of(sections, meeting.is_fixed)
   draft = drafts.build(before, model.settle(before, meeting), Map(), Exemptions([]))
   after = draft.code.sections()
   for was in sections {
@@ -649,11 +757,19 @@ fn check_relative(words: Str, cited: Cited, meeting: Meeting) {
   }
 }
 
-test "a relative reference goes to a clerk, or means what it did at every level" (
-  meeting: Meeting,
-) {
-  check_relative("subsection 2", Cited { first: "2", last: "2", is_part: false }, meeting)
-  check_relative("sub-sections 1 to 2", Cited { first: "1", last: "2", is_part: false }, meeting)
+test "a relative reference goes to a clerk, or means what it did at every level" (drawn: Meeting) {
+  meeting = drawn.in_each_numbering()
+  second: Text = if meeting.is_fixed { "3" } else { "2" }
+  check_relative(
+    "subsection {second}",
+    Cited { first: second, last: second, is_part: false },
+    meeting,
+  )
+  check_relative(
+    "sub-sections 1 to {second}",
+    Cited { first: "1", last: second, is_part: false },
+    meeting,
+  )
 }
 
 // What a meeting makes of one reference, in a section of its own that no instruction touches.
@@ -661,8 +777,8 @@ data Tried { after: List<Section>, text: Text, questions: List<Question> }
 
 fn try_reference(town: [Section], meeting: Meeting, words: Str) -> Tried {
   var model = Model(town, Meeting { ..meeting, references: [] }, "March")
-  number = "{town.count(section => not section.number.has('.')) + 1}"
-  before = code_of(town + [Section { number, heading: "Passage", text: words }])
+  number = "{if meeting.is_fixed { 50 } else { town.count(it => not it.number.has('.')) + 1 }}"
+  before = code_of(town + [Section { number, heading: "Passage", text: words }], meeting.is_fixed)
   draft = drafts.build(before, model.settle(before, meeting), Map(), Exemptions([]))
   after = draft.code.sections()
   passage = after.first_where(section => section.heading == "Passage") else panic("it's gone")
@@ -692,11 +808,12 @@ table Setting | words: Str                         | ahead: Str | reason: Reason
 
 test "a number under a section goes to a clerk if that section loses its number" (
   shape: Shape,
-  meeting: Meeting,
+  drawn: Meeting,
   pick: Pick,
   form: u8,
 ) {
-  town = town_of(shape, [])
+  meeting = drawn.in_each_numbering()
+  town = town_of(shape, [], meeting.is_fixed)
   over = town[pick % town.size]
   number = numbers_under[Int(form) % numbers_under.size].replace("#", over.number)
   for setting in Setting.all {
@@ -750,10 +867,11 @@ fn check_numbered_part(town: [Section], meeting: Meeting, cited: Section, settin
 
 test "a numbered part goes to a clerk just if a section inside gets another last part" (
   shape: Shape,
-  meeting: Meeting,
+  drawn: Meeting,
   pick: Pick,
 ) {
-  town = town_of(shape, [])
+  meeting = drawn.in_each_numbering()
+  town = town_of(shape, [], meeting.is_fixed)
   for setting in part_settings {
     check_numbered_part(town, meeting, town[pick % town.size], setting)
   }
