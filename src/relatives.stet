@@ -43,7 +43,8 @@ pub fn disturb_gaps(
   }
 
   before = change.before
-  holders_of(change, position).union(cited_by(before, readings)).any(base => {
+  bases = holders_of(change, position).union(cited_by(before, readings))
+  bases.filter(base => change.disturbs(base, base)).any(base => {
     implied.any(numbers => disturbs_under(change, base, numbers)) or written.any(ends => {
       ends.any(end => before.matching(base, end) is none) and disturbs_under(change, base, ends)
     })

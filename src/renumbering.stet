@@ -31,7 +31,7 @@ spec fn skips_no_change(
   destinations: [Size?],
 ) -> Bool {
   every from, next in next_disturbed {
-    every section, destination in destinations {
+    next <= destinations.size and every section, destination in destinations {
       if from <= section < next { has_same_number(before, section, after, destination) }
     }
   }
@@ -58,7 +58,8 @@ pub fn Renumbering.new_number(self, section: Size) -> Str? {
 pub fn Renumbering.renumbers_any(self, start: Size, end: Size) -> Bool {
   claim result or every section in start..end { @keeps_number(section) }
 
-  for section in start..end {
+  // In a fixed code most sections keep their numbers, so this goes straight to one that may not.
+  for section in (@next_disturbed.get(start) else start)..end {
     number = @new_number(section) else return true
     if number != @before.numbers[section] { return true }
   }
@@ -224,6 +225,10 @@ fn check_numbers_stay(before: Outline, after: Outline, destinations: [Size?], fa
 
   var moved_end = 0
   for section, destination in destinations {
+    invariant moved_end == 0 or any moved, end in before.ends {
+      moved < section and end == moved_end and fates.get(moved) == :moved
+    }
+
     if fates[section] is :moved { moved_end = max(moved_end, before.ends[section]) }
     position = destination else continue
     if section >= moved_end and after.numbers[position] != before.numbers[section] {
@@ -242,6 +247,13 @@ fn next_disturbed_of(
 
   var next_disturbed = List<Size>.filled(destinations.size, 0), next = destinations.size
   for section in reverse 0..destinations.size {
+    invariant next <= destinations.size and next_disturbed.size == destinations.size
+    invariant every kept in section..next {
+      has_same_number(before, kept, after, destinations[kept])
+    }
+
+    invariant skips_no_change(next_disturbed, before, after, destinations)
+
     keeps_number =
       destinations[section] is some(position) and after.numbers[position] == before.numbers[section]
     if not keeps_number or fates[section] is :moved { next = section }
