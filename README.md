@@ -3,7 +3,8 @@
 An HTTP service that applies a meeting's adopted ordinances to the city code. Clerks upload
 instructions to insert, repeal, move or replace sections, all in the numbering from before the
 meeting. The service renumbers the code and rewrites its references. The chief clerk rules on
-clashes and commits, and gets the new text and a table of old and new numbers.
+clashes and commits, and gets the new text and a table of old and new numbers. A city that keeps its
+own numbers, gaps and all, loads a [fixed code](#fixed-codes).
 
 ## Running it
 
@@ -43,8 +44,8 @@ All but `/login` and `/healthz` need the token. Those marked * are for the chief
 |-|-|
 | `POST /login`, `POST /logout`, `POST /password` | `{name, password}` gives a token. `{password, new_password}` changes a password |
 | `GET /clerks`, `POST /clerks`*, `DELETE /clerks/:id`* | Lists clerks, adds one by `{name, password}`, or dismisses one |
-| `POST /editions`* | Loads the code, in reading order and numbered 1, 1.1, 1.2, 2 and so on |
-| `GET /code`, `GET /editions/:number`, `GET /editions/:number/text` | The code in force, or any edition |
+| `POST /editions`* | Loads the code's `sections`, in reading order. They run 1, 1.1, 1.2, 2 and so on, unless `numbering` is `"fixed"` |
+| `GET /code`, `GET /editions/:number`, `GET /editions/:number/text` | The code in force, or any edition, as `numbering` and `sections` or as text |
 | `GET /exemptions`, `PUT /exemptions`* | `{phrases}` that aren't references, such as "Section 8 housing" |
 | `GET /meetings`, `POST /meetings` | Lists meetings, or opens one by `{title}` |
 | `GET /meetings/:id`, `DELETE /meetings/:id`* | Its ordinances, rulings and answers, or discards it while it's open |
@@ -63,10 +64,47 @@ All but `/login` and `/healthz` need the token. Those marked * are for the chief
     {"do": "move", "section": "4.2", "to": PLACE}
     {"do": "replace", "section": "4.2", "heading": "…", "text": "…"}
 
-A place is `{"before": "7"}`, `{"after": "7"}`, `{"into": "7"}` (as its last subsection) or `"end"`. A
-repeal or a move takes the subsections along, and a replacement leaves them alone. References in the
-new wording use the old numbering too. To cite a section that the meeting inserts, write
-`section ___`, and the draft asks for its number.
+In a sequential code, a place is `{"before": "7"}`, `{"after": "7"}`, `{"into": "7"}` (as its last
+subsection) or `"end"`. A repeal or a move takes the subsections along, and a replacement leaves them
+alone. References in the new wording use the old numbering too. To cite a section that the meeting
+inserts, write `section ___`, and the draft asks for its number.
+
+### Fixed codes
+
+A code's `numbering` is `"sequential"` unless it's loaded as `"fixed"`, and no meeting changes that. On
+a server with no meetings yet:
+
+    api /editions --json '{"numbering": "fixed", "sections": [
+      {"number": "6", "heading": "Animals"}, {"number": "6.04", "heading": "Pets"},
+      {"number": "6.04.010", "heading": "Dogs"}, {"number": "6.04.020", "heading": "Cats"},
+      {"number": "6.04.030", "heading": "Hens"},
+      {"number": "9", "heading": "Fines", "text": "See sections 6.04.010 through 6.04.030."}]}'
+    M=/meetings/$(api /meetings --json '{"title": "March"}' | field '["id"]')
+    api $M/ordinances/27-1 -X PUT --json '{"instructions": [
+      {"do": "insert", "at": {"as": "6.04.025"}, "section": {"heading": "Bees",
+        "subsections": [{"number": "6.04.025.1", "heading": "Hives"}]}}]}'
+    api $M/commit --json '{"revision": 1}' | field '["text"]'
+
+Every section keeps its number, and section 9 reads "See sections 6.04.010, 6.04.020 and 6.04.030."
+
+**A fixed number** is parts of one to nine digits, joined by dots. It's kept and cited as written, zeros
+included. Each section comes inside the one whose number is its own without the last part, and
+siblings' last parts rise, as whole numbers. Numbers with letters or hyphens, such as 6.04.010A or
+12-3, can't be loaded.
+
+**A place** is always `{"as": "6.04.025"}`, for an insertion, a move or a ruling. That's inside the
+section that was 6.04 before the meeting, with the last part 025, so if 6.04 becomes 6.12 it's
+6.12.025. `{"as": "7"}` is at the top level. Each subsection of an inserted section gives a `number`
+that carries on from the `as` number, and those of a moved section keep their last parts. A repeal or a
+move leaves a gap, and any ordinance of the meeting may reuse that number.
+
+**Clashes** are as for a place `into` the parent, but sharing a parent is no clash. `same_number` lists
+each instruction that puts a section at a number that two or more would have, where 025 and 25 are the
+same. A ruling has to set some aside or give them new places.
+
+**References** follow their sections, whoever takes over the numbers, and a range takes in no newcomer.
+A number in a gap is one that no section had, so new wording that cites an inserted section by its
+number gets a question too. Read relatively, "subsection 20" is the one whose last part is 20 or 020.
 
 ### Rulings
 
@@ -151,8 +189,13 @@ or 3 dogs".
 
 A code is loaded with up to 50,000 sections, in 32 MiB. A meeting has up to 2,000 instructions, in
 16 MiB, and an ordinance may take 4 MiB. At that size, with 150,000 references, a draft or a commit
-takes about 3 seconds and 300 MB. Tens of thousands of references that each span the whole code take
-up to a minute, and so does one that lists 300,000 numbers. A draft is given up after 2 minutes.
+takes about 3 seconds and 300 MB, in either numbering. Tens of thousands of references that each span
+the whole code take up to a minute, and so does one that lists 300,000 numbers. A draft is given up
+after 2 minutes.
+
+A number under a section doesn't make a reference run on, so with 9 repealed, "section 4, Dogs, and
+9.2" and "sections 4, Dogs, and 7 to 9.2" get no question. Nor is the "(2)" of "section 5 (2)", after a
+space, read as a subsection.
 
 ## What's proved, and what's only tested
 
@@ -165,20 +208,24 @@ Proved of every draft:
 - Without a clerk, the only words that change are those of one plain reference. One that was found to
   be doubtful or to run on keeps its words until a clerk answers, and then gets just that answer.
 - A reference that names or covers a repealed section, or has a number under one, is quoted in a
-  question, even if it also has a number that no section had. So is one that was found to run on, if a
-  repealed section lies anywhere from one section that it names to the end of another.
+  question, even if it also has a number that no section had, or another section takes the number. So
+  is one that was found to run on, if a repealed section lies anywhere from one section that it names
+  to the end of another.
 - A plain reference that gets no question points to the same provisions as before, if all its numbers
   were sections'. In any other that gets none, at least each section that it names, or has a number
   under, keeps its number.
-- Sections nest and are numbered as their levels say, no two have one number, and looking up a number
-  finds the section that has it.
+- Sections nest as their levels say, each number is its parent's and a last part, no two have one
+  number, and looking up a number finds the section that has it. In a sequential code, siblings' last
+  parts count up from 1.
+- A fixed code stays fixed, and a sequential one stays sequential.
 
 Proved of the steps around it:
 - There's no draft while a clash is listed, and a commit is only prepared from a draft whose questions
   all have answers.
 - The commit route only saves an edition that was prepared from that meeting, at the revision that
   the chief clerk approved, while the meeting is still at it. The edition has that draft's sections,
-  word for word. If the commit names a digest, it's the digest of that draft's preview.
+  word for word, and any fixed last parts. If the commit names a digest, it's the digest of that
+  draft's preview.
 - No route changes an open meeting's ordinances, rulings, answers or exemptions without giving it a
   new revision or ending it, and a revision never goes back.
 - No route changes an edition or a committed meeting. A commit adds exactly one edition. One meeting
@@ -194,6 +241,9 @@ Checked on every call:
 - Each rewritten passage is read back, and has to yield the references that were meant.
 - Each old section is placed once, unless it's repealed or left inside one that is. It's proved that no
   draft escapes this check.
+- In a fixed code, siblings' last parts rise, which is why no two sections share a number there. And a
+  section's number only changes if an instruction moves it, or one that it's inside. It's proved that
+  no draft escapes these checks.
 - Only the chief clerk adds an edition, a ruling or an exemption, the open meeting cites the edition
   in force, and a discarded meeting leaves no papers.
 
@@ -202,15 +252,16 @@ Only tested:
   on. Generated passages try spans of parts, titles inside lists and ranges, the names of other laws,
   the labels and amounts that follow a list, and each kind of dash and white space.
 - Which section a number lies under, and a question's reason and `old_sections`.
-- What "subsection 2", "section 4 et seq." or "section 5(2)" may take in. The proofs read them as
-  sections 2, 4 and 5.
+- Which numbers are taken when a code is loaded, or in a place or an inserted subsection.
+- What "subsection 2", "section 4 et seq.", "between sections 4 and 9" or "section 5(2)" may take in.
+  The proofs read them as just the sections with those numbers.
 - A rewritten reference's other words, such as "and" or "(a)".
 - What lies inside a range whose end no section had, and that an insertion or a move sends a reference
   that runs on to a clerk.
 - Finding clashes, following rulings, placing each section, an inserted section's wording, and that
   no clerk is asked needlessly about a plain reference. Generated meetings are compared with a
-  separate model. They vary the outline, the forms of reference, the adopted wording, the rulings'
-  new places and the answers, and a second meeting follows the first.
+  separate model. They vary the numbering, the outline, the forms of reference, the adopted wording,
+  the rulings' new places and the answers, and a second meeting follows the first.
 - When a ruling or an answer lapses, which answers are taken, and that each is for just one reference.
 - That a meeting's stored papers are what its draft is built from, and that the preview, the commit's
   reply and the editions show the same text. Generated sequences of requests try this, with crashes.
