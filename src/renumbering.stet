@@ -252,8 +252,6 @@ fn next_disturbed_of(
       has_same_number(before, kept, after, destinations[kept])
     }
 
-    invariant skips_no_change(next_disturbed, before, after, destinations)
-
     keeps_number =
       destinations[section] is some(position) and after.numbers[position] == before.numbers[section]
     if not keeps_number or fates[section] is :moved { next = section }

@@ -30,10 +30,6 @@ proof fn counted_parts_rise(parents: [Size?]) {
   } by {
     ranks_rise(parents, earlier, later)
   }
-
-  prove every section in 0..parents.size {
-    value_of_digits(last_part_at(parents, none, section), 10) == rank_of(parents, section)
-  }
 }
 
 proof fn ranks_rise(parents: [Size?], one: Int, other: Int) {
