@@ -41,7 +41,7 @@
   the number 1. Its question lists only the first 20 repealed sections that it spans, and each repealed
   or renumbered one that it has a number under.
 - "Section 4, Dogs, through section 99" goes to a clerk for a change to any section on the way, though
-  there's no section 99.
+  there's no section 99. In a fixed code, so does one that runs on from a gap to a bare number.
 - A list is doubtful if it may have taken in a number that only follows it: one with a unit ("and 30
   days"), a hyphenated word ("and 10-day"), or a comma ahead of it and a word behind, a paragraph's
   label at the start of a line, or any number after a comma once "and" or "or" has closed the list.

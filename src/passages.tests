@@ -226,6 +226,8 @@ const fixed_ranges: List<(Text, Text)> = [
   ("sections 6.04.010 through 6.04.040 of the Act", "other_law"),
   ("section 6.04.010, Dogs, through section 6.04.040", "runs_on"),
   ("section 6.04.015, Dogs, through section 6.04.035", "runs_on"),
+  ("sections 6.04.015, Dogs, through 6.04.040", "runs_on"),
+  ("sections 6.4.10--6.04.040", "runs_on"),
   ("subsections 15 through 35 of section 6.04", "relative"),
   ("between subsections 10 and 40 of section 6.04", "relative"),
   ("subsections 10, Dogs, to 40 of section 6.04", "relative"),

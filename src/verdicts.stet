@@ -134,7 +134,9 @@ fn disturbs_joins(change: Renumbering, parts: [Reading]) -> Bool {
 
   for next in 1..cited.size {
     (earlier, later) = (cited[next - 1], cited[next])
-    if later.keyword.is_empty() { continue }
+
+    // In a fixed code, a change on the way to a bare number doesn't renumber that section.
+    if later.keyword.is_empty() and not change.before.is_fixed() { continue }
 
     (from, to) = (earlier.items[earlier.items.size - 1].last_number(), later.items[0].first)
     has_both = [from, to].all(number => change.before.position_of(number) is not none)
