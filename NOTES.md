@@ -1,16 +1,17 @@
 # Notes
 
 ## Open questions
-- **Which `same_number` clash is "that same clash"?** Here it's the one with the same parent, last part
-  and instructions. So a ruling that keeps two of three instructions at one number is taken, and leaves
-  a clash between those two. So is one that sends them all to one other number.
-- **Is "section 6.04.020 et seq." a range that takes in no newcomer?** Here it isn't, since the older
-  rule below has it take in an inserted section. So inserting 6.04.025 raises no question, though in a
-  sequential code the renumbering would.
+- **May an own number settle a reference if it was a repealed section's?** Here it doesn't, since rule 2
+  outranks that. So an ordinance that repeals chapter 6.04 and inserts a new 6.04 still gets a question
+  for each reference to its new sections. So does an own number or range that, in the old numbering,
+  covers a repealed section.
+- **Does an own number win over an old section that had it, and that isn't repealed?** Here it does, with
+  no question. So an ordinance that moves 6.04.030 away and inserts a new 6.04.030 can't cite the old
+  one by that number.
 
 ## What must always hold
 1. A reference is rewritten whole or not at all, and then points to the same provisions as before,
-   even if a range becomes a list.
+   even if a range becomes a list. An ordinance's own number stands for the section that it inserts.
 2. A reference to a repealed section, or to a number under one, always goes to a clerk, wherever in a
    list or range that stands, and even if another section takes its number.
 3. Apart from numbers, references and adopted changes, no wording changes.
@@ -23,6 +24,9 @@
 7. In a fixed code, a section's number changes only if an instruction moves it, or moves a section that
    it's inside. No meeting changes a code's numbering from fixed to sequential, or back.
 8. In every edition, siblings' last parts rise, so no two sections share a number.
+9. A reference that's taken to mean an added section points to that section in the new edition, whatever
+   number it ends up with.
+10. One ordinance's own numbers never settle a reference in another's wording, or in old wording.
 
 ## Other rules
 - One meeting is open at a time. The code can be loaded again only while there are no meetings.
@@ -30,6 +34,10 @@
 - A number in a request has at most 200 bytes, in either numbering.
 - An inserted section takes its number from `as`, and can't give a `number` of its own. If a ruling gives
   it another place, its subsections keep their last parts.
+- An ordinance gives a number twice if two of its insertions or moves give it, as whole numbers, even if
+  a ruling then sets one aside or gives it another place.
+- If a list with an own number needs a clerk for an old section's sake, the question has the reason that
+  the old sections alone would give it, such as `repealed`.
 - A replaced section is the same provision, so references follow it.
 - A reference follows a section whose subsection is inserted or replaced. If a subsection is repealed,
   or is moved into or out of what's cited, the reference goes to a clerk.
@@ -59,11 +67,11 @@
   that's inserted or moved between two of its sections isn't part of it.
 - A range between parts of sections, as in "4(b) through 9(a)", goes to a clerk rather than be broken up.
   So does "section 4 to section 9", which may be two references, unless it says "inclusive".
-- A reference to a number that no section had goes to a clerk if the meeting could change what it
-  means, or if it's in newly adopted wording and is plain or has a blank. Otherwise it's left alone. A
-  range that starts or ends at such a number, as "sections 2.2 through 5.99" may, takes in every
-  section whose number falls inside. In a fixed code, "section 6.4.25" goes to a clerk when a section
-  becomes 6.04.025.
+- Unless own numbers settle it, a reference to a number that no section had goes to a clerk if the
+  meeting could change what it means, or if it's in newly adopted wording and is plain or has a blank.
+  Otherwise it's left alone. A range that starts or ends at such a number, as "sections 2.2 through
+  5.99" may, takes in every section whose number falls inside. In a fixed code, "section 6.4.25" goes
+  to a clerk when a section becomes 6.04.025.
 - These clash: two changes to one section (but not two repeals, or a move and a replacement), a change
   inside a repealed section, a move of a section into itself, and a place beside a section that moves.
 - These clash only between ordinances: sharing a place, a place beside a repealed section, and a move
@@ -71,6 +79,9 @@
   sections that share a place keep their listed order.
 - A `same_number` clash's `section` is the parent, and there's none at the top level. Two moves of one
   section to one number are only a `same_section` clash.
+- A ruling on a `same_number` clash is refused only if it leaves one with the same parent, last part and
+  instructions. So one that keeps two of three at that number is taken, and leaves a clash between
+  those two. So is one that sends them all to one other number.
 - Sections that a ruling puts in order in one place come after any others there. One that's sent to
   another place needs a new ruling if it shares that, even if it has been there before.
 - A place beside a section that's moved or repealed means where that section used to be.
