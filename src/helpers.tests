@@ -23,6 +23,12 @@ pub fn fixed_change_of(instructions: [Instruction]) -> Renumbering {
 
 pub fn insert_as(number: Str) -> Instruction { insert(:numbered(number)) }
 
+// Inserts a section with these subsections, all with the same text.
+pub fn insert_with(number: Str, subsections: [Text], text: Str = "New.") -> Instruction {
+  inside = subsections.map(given => NewSection { text, number: given })
+  :insert(Insert { at: :numbered(number), section: NewSection { text, subsections: inside } })
+}
+
 pub fn move_as(section: Str, number: Str) -> Instruction { move(section, :numbered(number)) }
 
 // Applies the instructions to ten sections, of which 2 and 5 have subsections.

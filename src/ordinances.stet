@@ -2,7 +2,7 @@
 // section numbers have been looked up in the code that was in force before the meeting.
 import json { Json }
 import ./code { Body, Heading, Wording }
-import ./outline { next_part, Number, Outline, Part, split_fixed }
+import ./outline { next_part, Number, ordinals_in, Outline, Part, split_fixed }
 
 // `into` puts a section after the other's last subsection, and `end` after the code's last section.
 // `numbered` gives the number itself, and is the only kind of place in a fixed code.
@@ -42,7 +42,9 @@ pub data Action =
   | replace(Size, Wording)
 
 // `id` is the ordinance's name and the instruction's number in it, as in "2027-04#1".
-pub data Step { id: Text, ordinance: Text, action: Action }
+// `own_numbers` has the number that the ordinance gave each section that the step inserts, in
+// reading order, whatever a ruling does later. One that the ordinance gives twice is none.
+pub data Step { id: Text, ordinance: Text, action: Action, own_numbers: List<Text?> }
 
 pub data NoSuchSection { number: Text }
 
@@ -106,11 +108,41 @@ pub fn Instruction.action_in(self, outline: Outline) -> Action {
   }
 }
 
+// Returns the numbers that it gives to sections, in reading order.
+fn Instruction.numbers_given(self) -> List<Text> {
+  match self {
+    :insert(Insert { at: :numbered(number), section }) => [copy number] + section.numbers_inside()
+    :move(Move { to: :numbered(number), .. }) => [number]
+    else => []
+  }
+}
+
+fn NewSection.numbers_inside(self) -> List<Text> {
+  var numbers = List<Text>()
+  for subsection in @subsections {
+    if subsection.number is some(number) { numbers.push(number) }
+    numbers.append(subsection.numbers_inside())
+  }
+
+  numbers
+}
+
+// `instructions` has to be the whole ordinance.
 pub fn steps_of(ordinance: Str, instructions: [Instruction], outline: Outline) -> List<Step> {
+  var times_given = Map<List<Int>, Int>()
+  for number in instructions.flat_map(instruction => instruction.numbers_given()) {
+    times_given.increment(ordinals_in(number))
+  }
+
   var steps = List<Step>()
   for index, instruction in instructions {
     action = instruction.action_in(outline)
-    steps.push(Step { id: "{ordinance}#{index + 1}", ordinance, action })
+    inserted: List<Text> = if action is :insert(_, _) { instruction.numbers_given() } else { [] }
+    own_numbers = inserted.map(number => {
+      if times_given[ordinals_in(number)] == 1 { some(copy number) } else { none }
+    })
+
+    steps.push(Step { id: "{ordinance}#{index + 1}", ordinance, action, own_numbers })
   }
 
   steps
