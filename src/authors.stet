@@ -1,7 +1,9 @@
 // Which ordinance wrote each new passage of a fixed code, and which sections its own numbers mean
 // there.
+import ./citations { Citation, Item }
 import ./ordinances { Spot, Step }
 import ./outline { ordinal_of }
+import ./provisions { Span }
 import ./renumbering { Renumbering }
 
 // New positions: that of an inserted section, and that of the outermost one that its instruction
@@ -12,6 +14,56 @@ pub data Added { position: Size, outermost: Size }
 pub data OwnNumbers { sections: Map<Text, Added> = Map() }
 
 pub const no_own_numbers = OwnNumbers {}
+
+pub fn OwnNumbers.has(self, number: Str) -> Bool { @sections.has(number) }
+
+// Returns whether either of the item's ends is an own number.
+pub fn OwnNumbers.are_in(self, item: Item) -> Bool { @has(item.first) or @has(item.last_number()) }
+
+pub fn OwnNumbers.are_cited_by(self, citation: Citation) -> Bool {
+  citation.items.any(item => @are_in(item))
+}
+
+// Returns the citation without its items that have an own number.
+pub fn OwnNumbers.left_out_of(self, citation: Citation) -> Citation {
+  Citation { ..citation, items: citation.items.filter(item => not @are_in(item)) }
+}
+
+// Returns what an item means in the new code, if it's an own number, or a range that runs forward
+// within one insertion.
+pub fn OwnNumbers.span_of(self, item: Item) -> Span? {
+  (first, last) = (try @sections.get(item.first), try @sections.get(item.last_number()))
+  if first.outermost != last.outermost or first.position > last.position { return none }
+  Span { first: first.position, last: last.position }
+}
+
+// Returns the span of each item that has an own number, or none if one of those has no span.
+pub fn OwnNumbers.spans_of(self, citation: Citation) -> List<Span>? {
+  var spans = List<Span>()
+  for item in citation.items {
+    if @are_in(item) { spans.push(try @span_of(item)) }
+  }
+
+  spans
+}
+
+// Whether `now` in the new code cites just the added sections that the own numbers of `was` mean,
+// in the same order, and its other items point to the provisions that the rest of `was` did.
+pub spec fn OwnNumbers.mean_the_same(
+  self,
+  change: Renumbering,
+  was: Citation,
+  now: Citation,
+) -> Bool {
+  provisions.spans_of(change.before, @left_out_of(was)) is some(old_spans)
+    and provisions.spans_of(change.after, now) is some(new_spans)
+    and @spans_of(was) == some(new_spans.filter(span => provisions.is_added(change, span)))
+    and provisions.point_to_same(
+      change,
+      old_spans,
+      new_spans.filter(span => not provisions.is_added(change, span)),
+    )
+}
 
 pub type Authors {
   ordinances: Map<Size, Text> = Map(),  // by new position, for inserted and replaced sections

@@ -31,10 +31,19 @@ spec fn is_section_of(
   now: Wording,
   questions: [Question],
 ) -> Bool {
+  own = reviewer.authors.own_numbers_at(position)
   reviewer.change.after.numbers.get(position) is some(section)
     and wording_for(before, reviewer.change, position) is some(was)
-    and is_repaired(reviewer, answers, (section, :heading), was.heading, now.heading, questions)
-    and is_repaired(reviewer, answers, (section, :text), was.text, now.text, questions)
+    and is_repaired(
+      reviewer,
+      own,
+      answers,
+      (section, :heading),
+      was.heading,
+      now.heading,
+      questions,
+    )
+    and is_repaired(reviewer, own, answers, (section, :text), was.text, now.text, questions)
 }
 
 spec fn wording_for(before: Code, change: Renumbering, position: Int) -> Wording? {
@@ -45,6 +54,7 @@ spec fn wording_for(before: Code, change: Renumbering, position: Int) -> Wording
 // Whether `now` is `was` with each reference's verdict carried out, and no other change.
 spec fn is_repaired(
   reviewer: Reviewer,
+  own: OwnNumbers,
   answers: Answers,
   place: (Text, Field),
   was: Text,
@@ -53,7 +63,7 @@ spec fn is_repaired(
 ) -> Bool {
   opaque
   any findings: List<Finding>, edits: List<Edit> {
-    reviewer.accepts(was, findings)
+    reviewer.accepts(was, own, findings)
       and splicing.is_spliced(was.bytes, edits, now.bytes)
       and are_carried_out(answers, place, findings, edits, questions)
   }
@@ -98,6 +108,7 @@ spec fn is_outcome(
 // and no clerk is asked.
 pub proof fn a_repeal_reaches_a_clerk(
   reviewer: Reviewer,
+  own: OwnNumbers,
   answers: Answers,
   place: (Text, Field),
   was: Text,
@@ -105,13 +116,13 @@ pub proof fn a_repeal_reaches_a_clerk(
   questions: [Question],
   citation: Citation,
 ) {
-  require is_repaired(reviewer, answers, place, was, now, questions)
+  require is_repaired(reviewer, own, answers, place, was, now, questions)
   require citations.find(was).has(citation) and not reviewer.exemptions.covers(was, citation)
   require any item in citation.items { provisions.reaches_repeal(reviewer.change, item) }
   claim is_asked_about(was, place, citation, questions)
 
   prove every findings: List<Finding>, edits: List<Edit> {
-    if reviewer.accepts(was, findings)
+    if reviewer.accepts(was, own, findings)
         and are_carried_out(answers, place, findings, edits, questions) {
       is_asked_about(was, place, citation, questions)
     }
@@ -125,7 +136,7 @@ pub proof fn a_repeal_reaches_a_clerk(
       // The finding's words hold the whole citation, and its only safe verdict is to ask.
       prove finding.start <= citation.start
         and citation.stop() <= finding.start + finding.words.size
-      prove passages.is_safe(reviewer.change, finding.parts, finding.verdict)
+      prove passages.is_safe(reviewer.change, own, finding.parts, finding.verdict)
     }
   }
 }

@@ -4,6 +4,7 @@ part draft_rules, proofs/drafts
 import codec
 import json { Json }
 import sha256 { Sha256 }
+import ./authors { OwnNumbers }
 import ./citations { Citation, Item }
 import ./code { Code, Wording }
 import ./doubts { Reading }
@@ -86,11 +87,16 @@ pub type Answers = Map<(Text, Text), Text>
 
 // The steps mustn't clash.
 pub fn build(before: Code, steps: [Step], answers: Answers, exemptions: Exemptions) -> Draft {
-  claim is_draft_of(before, Reviewer(renumber(before.outline, steps), exemptions), answers, result)
+  claim is_draft_of(
+    before,
+    Reviewer(renumber(before.outline, steps), steps, exemptions),
+    answers,
+    result,
+  )
 
   change = renumber(before.outline, steps)
   var drafter = Drafter {
-    reviewer: Reviewer(change, exemptions),
+    reviewer: Reviewer(change, steps, exemptions),
     numbering: digest_of(change),
     answers,
   }
@@ -163,6 +169,7 @@ fn Drafter.repair_section(edit self, before: Code, position: Size) -> Wording {
   text = @repair(was.text, position, :text)
   proof stays_repaired(
     @reviewer,
+    @reviewer.authors.own_numbers_at(position),
     @answers,
     (change.after.numbers[position], :heading),
     was.heading,
@@ -176,6 +183,7 @@ fn Drafter.repair_section(edit self, before: Code, position: Size) -> Wording {
 fn Drafter.repair(edit self, passage: Str, position: Size, field: Field) -> Text {
   claim is_repaired(
     @reviewer,
+    @reviewer.authors.own_numbers_at(position),
     @answers,
     (@reviewer.change.after.numbers[position], field),
     passage,

@@ -1326,11 +1326,12 @@ test "a sequential code takes no place or subsection by number" {
   })
 }
 
-test "a number in a gap is one that no section had, even in newly adopted wording" {
+test "a number in a gap is one that no section had, even in another ordinance's wording" {
   with_fixed_code("See section 6.04.025. See section 6.4.30.", office => {
     _ = office.upload("a", insert_as("6.04.025"))
     expect office.questions() == [("section 6.04.025", "no_such_section", "[]")]
-    _ = office.upload("a", insert_as("6.04.026", `{"text": "See section 6.04.026."}`))
+    _ = office.upload("a", insert_as("6.04.026"))
+    _ = office.upload("b", insert_as("7", `{"text": "See section 6.04.026."}`))
     expect office.questions() == [("section 6.04.026", "no_such_section", "[]")]
   })
 }
@@ -1385,5 +1386,101 @@ test "clerks who ask for one number at the same time get a clash" {
       () => tasks.map_index(2, turn => office.upload("{turn}", insert_as("7"))),
     )
     expect office.clashes() == [`same_number ["0#1","1#1"]`]
+  })
+}
+
+fn reword_9(text: Str) -> Text {
+  `{"do": "replace", "section": "9", "heading": "", "text": ` + json.quote(text) + "}"
+}
+
+test "a new chapter cites its own sections with no question" {
+  with_fixed_code("", office => {
+    text = "See section 6.06.010. See sections 6.06.010 through 6.06.030."
+    last = json.object().put("number", "6.06.030").put("text", text).finish()
+    chapter = `{"subsections": [{"number": "6.06.010"}, {"number": "6.06.020"}, ` + last + "]}"
+    _ = office.upload("a", insert_as("6.06", chapter))
+    expect office.questions().is_empty() and office.draft().int_at("rewrites.size") == 0
+    expect office.commit(1).text_at("text").contains("\n6.06.030\n{text}\n")
+  })
+}
+
+test "a list mixes an own number with an old section's" {
+  with_fixed_code("", office => {
+    instructions = [
+      insert_as("6.04.025"),
+      move_as("6.04.030", "6.08.020"),
+      reword_9("See sections 6.04.025(a) and 6.04.030."),
+    ]
+
+    _ = office.upload("a", instructions.join(","))
+    expect office.questions().is_empty()
+    expect last_line(office.commit(1)) == "See sections 6.04.025(a) and 6.08.020."
+  })
+}
+
+test "an own number is rewritten when another ordinance moves its parent" {
+  with_fixed_code("", office => {
+    _ = office.upload("a", insert_as("6.04.025") + "," + reword_9("See section 6.04.025."))
+    _ = office.upload("b", move_as("6.04", "6.12"))
+    expect office.questions().is_empty() and office.draft().int_at("rewrites.size") == 1
+    expect last_line(office.commit(2)) == "See section 6.12.025."
+  })
+}
+
+test "two ordinances that give one number each mean their own section" {
+  with_fixed_code("", office => {
+    for name in ["a", "b"] {
+      _ = office.upload(name, insert_as("6.04.025", `{"text": "See section 6.04.025."}`))
+    }
+
+    expect office.rule(`{"instruction": "a#1"}, ` + keep_as("b#1", "6.04.027")).status() == 201
+    expect office.questions().is_empty()
+    expect office.commit(3)
+      .text_at("text")
+      .contains("\n6.04.025\nSee section 6.04.025.\n\n6.04.027\nSee section 6.04.027.\n")
+  })
+}
+
+test "a number whose insertion is set aside gets a question" {
+  with_fixed_code("", office => {
+    _ = office.upload("a", insert_as("6.04.025"))
+    _ = office.upload("b", insert_as("6.04.025") + "," + reword_9("See section 6.04.025."))
+    expect office.rule(`{"instruction": "a#1"}`).status() == 201
+    expect office.questions() == [("section 6.04.025", "no_such_section", "[]")]
+  })
+}
+
+test "so does a number that its ordinance gives twice, though a ruling keeps just one" {
+  with_fixed_code("", office => {
+    added = insert_as("6.04.025")
+    _ = office.upload("a", "{added},{added},{reword_9("See section 6.04.025.")}")
+    expect office.rule(`{"instruction": "a#1"}`).status() == 201
+    expect office.questions() == [("section 6.04.025", "no_such_section", "[]")]
+  })
+}
+
+test "so does an own number in old wording, in another's, respelled or in a range from an old one" {
+  (writer, words) = each(
+    ("nobody", "section 6.04.025"),
+    ("b", "section 6.04.025"),
+    ("a", "section 6.04.25"),
+    ("a", "sections 6.04.010 through 6.04.025"),
+  )
+
+  (text, added) = ("See {words}.", insert_as("6.04.025"))
+  with_fixed_code(if writer == "nobody" { text[..] } else { "" }, office => {
+    _ = office.upload("a", if writer == "a" { "{added},{reword_9(text)}" } else { added })
+    if writer == "b" { _ = office.upload("b", reword_9(text)) }
+    expect office.questions() == [(words, "no_such_section", "[]")]
+  })
+}
+
+test "so does a number that's given only by a move" {
+  with_fixed_code("", office => {
+    _ = office.upload(
+      "a",
+      move_as("6.04.030", "6.04.035") + "," + reword_9("See section 6.04.035."),
+    )
+    expect office.questions() == [("section 6.04.035", "no_such_section", "[]")]
   })
 }

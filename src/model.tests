@@ -104,6 +104,8 @@ fn with_gaps(number: Str) -> Text {
 
 fn whole(part: Str) -> Int { part.to_int() else panic("{part} isn't a number") }
 
+fn wholes(number: Str) -> List<Int> { number.split('.').map(part => whole(part)) }
+
 fn dotted(ordinals: [Int]) -> Text { ordinals.map(ordinal => "{ordinal}").join(".") }
 
 // Each section cites every section and range that starts at it, one to a line.
@@ -141,8 +143,17 @@ fn Meeting.in_each_numbering(self) -> Meeting { Meeting { ..self, is_fixed: each
 // An instruction of the meeting. `wording` is for the section that it inserts or replaces.
 data Act { id: Text, ordinance: Text, order: Order, wording: Wording }
 
+// A number that an instruction gave as it was uploaded. `heading` is none if that was by a move.
+data Given { number: Text, id: Text, ordinance: Text, heading: Text? }
+
 // The code before a meeting, and the instructions that stand.
-type Model { sections: List<Section>, numbers: List<Text>, is_fixed: Bool, acts: List<Act> = [] }
+type Model {
+  sections: List<Section>,
+  numbers: List<Text>,
+  is_fixed: Bool,
+  acts: List<Act> = [],
+  given: List<Given> = [],
+}
 
 fn Model.new(sections: [Section], meeting: Meeting, title: Str) -> Model {
   var model = Model {
@@ -160,7 +171,41 @@ fn Model.new(sections: [Section], meeting: Meeting, title: Str) -> Model {
     }
   }
 
+  if model.is_fixed {
+    model.given = model.acts.flat_map(act => model.given_by(act))
+  }
+
   model
+}
+
+fn Model.given_by(self, act: Act) -> List<Given> {
+  number = @number_at(act.order.place() else return [])
+  outer = Given { number, id: act.id, ordinance: act.ordinance, heading: act.wording.heading }
+  match act.order {
+    :add(_) => [outer]
+    :add_pair(_) => [
+      outer,
+      Given { ..outer, number: "{number}.07", heading: "Under {act.wording.heading}" },
+    ]
+    else => [Given { ..outer, heading: none }]
+  }
+}
+
+// Returns the own numbers of the ordinance that wrote the section with this heading, if one did.
+fn Model.own_numbers_in(self, heading: Str) -> Map<Text, Given> {
+  author = @acts.first_where(act => {
+    heading == act.wording.heading
+      or (act.order is :add_pair(_) and heading == "Under {act.wording.heading}")
+  })
+
+  given = @given.filter(it => it.ordinance == author?.ordinance)
+  own = given.filter(it => {
+    it.heading is not none
+      and @acts.any(act => act.id == it.id)
+      and given.count(other => wholes(other.number) == wholes(it.number)) == 1
+  })
+
+  Map.of(own, it => (it.number, it))
 }
 
 // In a fixed code, a place stands for a last part inside the same parent. That's the landmark's own
@@ -347,8 +392,7 @@ fn Model.is_old(self, section: Section) -> Bool {
   @sections.any(earlier => earlier.heading == section.heading)
 }
 
-fn Model.check_same_provisions(self, old_line: Str, new_line: Str, after: [Section]) {
-  (was, now) = (members_of(old_line), members_of(new_line))
+fn Model.check_same_provisions(self, was: [Cited], now: [Cited], after: [Section]) {
   cited = cited_by(now, after)
   expect headings_of(cited.filter(section => @is_old(section)))
     == headings_of(cited_by(was, @sections))
@@ -360,9 +404,9 @@ fn Model.check_same_provisions(self, old_line: Str, new_line: Str, after: [Secti
 
 // No clerk is needed if each range keeps to one level, and the sections on that level still hold
 // just the old sections that they did.
-fn Model.is_simple(self, line: Str, after: [Section]) -> Bool {
+fn Model.is_simple(self, members: [Cited], after: [Section]) -> Bool {
   var outermost = List<Section>()
-  for member in members_of(line) {
+  for member in members {
     level = parent_number(member.first)
     if parent_number(member.last) != level { return false }
     outermost.append(cited_by([member], @sections).filter(it => parent_number(it.number) == level))
@@ -370,34 +414,96 @@ fn Model.is_simple(self, line: Str, after: [Section]) -> Bool {
 
   moved = after.filter(section => headings_of(outermost).has(section.heading))
   held = after.filter(section => moved.any(outer => is_within(section.number, outer.number)))
-  headings_of(held.filter(section => @is_old(section)))
-    == headings_of(cited_by(members_of(line), @sections))
+  headings_of(held.filter(section => @is_old(section))) == headings_of(cited_by(members, @sections))
+}
+
+// "To" or a dash between two levels may not make a range.
+fn is_doubtful(line: Str) -> Bool {
+  (line.contains(" to ") or line.contains("–"))
+    and members_of(line).any(member => member.first.count(".") != member.last.count("."))
+}
+
+fn Model.is_in_old_code(self, member: Cited) -> Bool {
+  @numbers.find(member.first) is some(first)
+    and @numbers.find(member.last) is some(last)
+    and first <= last
+}
+
+// Whether it takes in a repealed section, or has a number under one, in the old numbering.
+fn Model.touches_repeal(self, member: Cited, after: [Section]) -> Bool {
+  var touched = [member.first, member.last].filter_map(end => {
+    @sections.last_where(section => wholes(end).starts_with(wholes(section.number)))
+  })
+
+  if @is_in_old_code(member) { touched.append(cited_by([member], @sections)) }
+  not headings_of(after).has_all(headings_of(touched))
+}
+
+// A reference's members: those with own numbers, as they should end up, and the others.
+data Meant { added: List<Cited> = [], others: List<Cited> = [] }
+
+// Returns none if only a clerk can say what's meant.
+fn Model.meant_by(self, line: Str, own: Map<Text, Given>, after: [Section]) -> Meant? {
+  var meant = Meant {}
+  for member in members_of(line) {
+    if is_doubtful(line) or not (own.has(member.first) or own.has(member.last)) {
+      if not @is_in_old_code(member) { return none }
+      meant.others.push(member)
+      continue
+    }
+
+    (from, to) = (try own.get(member.first), try own.get(member.last))
+    if from.id != to.id or wholes(to.number) < wholes(from.number) { return none }
+    if @touches_repeal(member, after) { return none }
+
+    [first, last] = [from, to].filter_map(end => {
+      after.first_where(section => section.heading == end.heading)?.number
+    }) else panic("an added section is lost")
+
+    meant.added.push(Cited { ..member, first, last })
+  }
+
+  meant
+}
+
+fn Model.check_meaning(self, meant: Meant, new_line: Str, after: [Section]) {
+  now = members_of(new_line)
+  carried = now.filter(member => @is_old(after[position_in(after, member.first)]))
+  expect now.filter(member => not carried.has(member)) == meant.added
+  @check_same_provisions(meant.others, carried, after)
 }
 
 // Where a question's reference is in the new code.
 data Asked { position: Size, line: Size }
 
-// Each reference is asked about and keeps its words, or else points to the same provisions.
+// Each reference is asked about and keeps its words, or else points to the same provisions, or
+// to the added sections that its own numbers mean.
 fn Model.check_draft(self, draft: Draft) -> List<Asked> {
   (expected, after) = (@expected_sections(), draft.code.sections())
   expect after.map(section => (section.number, section.heading))
     == expected.map(section => (section.number, section.heading))
 
   var asked = List<Asked>(), rewritten = List<(Text, Text, Text)>()
-  for position, Section { number, text, .. } in expected {
+  for position, Section { number, heading, text } in expected {
+    own = @own_numbers_in(heading)
     new_lines = after[position].text.split('\n').list()
     expect text.split('\n').count() == new_lines.size
     for index, old_line in text.split('\n').list() {
       new_line = new_lines[index]
       if not old_line.starts_with("Pay") {
         expect new_line == old_line
-      } else if draft.questions.any(question => question.words == words_of(old_line)) {
-        expect new_line == old_line and not @is_simple(old_line, after)
+        continue
+      }
+
+      meant = @meant_by(old_line, own, after)
+      if draft.questions.any(it => it.section == number and it.words == words_of(old_line)) {
+        expect new_line == old_line
+        expect not (meant is some(clear) and @is_simple(clear.others, after))
         question = draft.questions[asked.size]
         expect question.section == number and question.words == words_of(old_line)
         asked.push(Asked { position, line: index })
       } else {
-        @check_same_provisions(old_line, new_line, after)
+        @check_meaning(meant else panic("no clerk was asked about {old_line}"), new_line, after)
         if new_line != old_line {
           rewritten.push((number, words_of(old_line), words_of(new_line)))
         }

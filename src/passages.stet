@@ -1,11 +1,13 @@
 // Goes through the references of one heading or text.
+import ./authors { Authors, no_own_numbers, OwnNumbers }
 import ./doubts { Reading }
 import ./exemptions { Exemptions }
+import ./ordinances { Step }
 import ./outline { last_part, Outline }
 import ./renumbering { Renumbering }
 import ./splicing { Edit, splice }
 import ./stretches { Stretch }
-import ./verdicts { Context, judge, judge_run_on, Query, Verdict }
+import ./verdicts { Context, judge, judge_own, judge_run_on, Query, Verdict }
 import ./citations
 import ./provisions
 import ./relatives
@@ -33,12 +35,15 @@ pub fn Finding.edit_to(self, words: Str) -> Edit { Edit { start: @start, end: @e
 pub type Reviewer {
   pub readonly change: read Renumbering,
   pub readonly exemptions: read Exemptions,
+  pub readonly authors: Authors,
   shuffled: Set<Size>,  // old sections with a subsection that has left or changed its last digit
   has_new_last_part: List<Bool>,  // by old position
 }
 
-pub fn Reviewer.new(change: Renumbering, exemptions: Exemptions) -> Reviewer {
+// `steps` are the ones that made the change.
+pub fn Reviewer.new(change: Renumbering, steps: [Step], exemptions: Exemptions) -> Reviewer {
   claim identical(result.change, change) and identical(result.exemptions, exemptions)
+  claim identical(result.authors, Authors(change, steps))
 
   var shuffled = Set<Size>()
   for section, parent in change.before.parents {
@@ -50,7 +55,7 @@ pub fn Reviewer.new(change: Renumbering, exemptions: Exemptions) -> Reviewer {
       and last_part(number) != last_part(change.before.numbers[section])
   })
 
-  Reviewer { change, exemptions, shuffled, has_new_last_part }
+  Reviewer { change, exemptions, authors: Authors(change, steps), shuffled, has_new_last_part }
 }
 
 fn keeps_its_rank(change: Renumbering, section: Size, parent: Size) -> Bool {
@@ -62,7 +67,7 @@ fn keeps_its_rank(change: Renumbering, section: Size, parent: Size) -> Bool {
 
 // Whether there's a finding for each whole reference, so that they hold all of the text's citations
 // and no other words, and whether each has a verdict that does no harm.
-pub spec fn Reviewer.accepts(self, text: Str, findings: [Finding]) -> Bool {
+pub spec fn Reviewer.accepts(self, text: Str, own: OwnNumbers, findings: [Finding]) -> Bool {
   opaque
   readings = @readings_of(text)
   grouped = stretches.group(text, readings, @change.before)
@@ -74,7 +79,7 @@ pub spec fn Reviewer.accepts(self, text: Str, findings: [Finding]) -> Bool {
     })
     and every finding in findings {
       is_reference(text.bytes, readings, finding)
-        and is_safe(@change, finding.parts, finding.verdict)
+        and is_safe(@change, own, finding.parts, finding.verdict)
     }
 }
 
@@ -86,17 +91,27 @@ spec fn is_reference(text: [u8], readings: [Reading], finding: Finding) -> Bool 
 }
 
 // A reference goes to a clerk, or all of it is unharmed, or it's a single plain citation and its
-// new words point to the same provisions. So no part of one that runs on is rewritten without a
-// clerk.
-pub spec fn is_safe(change: Renumbering, parts: [Reading], verdict: Verdict) -> Bool {
+// new words point to the same provisions, which for an own number is the added section. So no part
+// of one that runs on is rewritten without a clerk.
+pub spec fn is_safe(
+  change: Renumbering,
+  own: OwnNumbers,
+  parts: [Reading],
+  verdict: Verdict,
+) -> Bool {
   match verdict {
     :ask(_) => true
     :ignore => (every part in parts { verdicts.is_unharmed(change, part.citation) })
       and (parts.size == 1 or not verdicts.spans_a_repeal(change, parts))
       and not is_plain(change, parts)
+      and not (parts.size == 1 and parts[0].doubt is none and own.are_cited_by(parts[0].citation))
     :follows(restated) => parts.size == 1
       and parts[0].doubt is none
-      and provisions.mean_the_same(change, parts[0].citation, restated)
+      and (if own.are_cited_by(parts[0].citation) {
+        own.mean_the_same(change, parts[0].citation, restated)
+      } else {
+        provisions.mean_the_same(change, parts[0].citation, restated)
+      })
       and every item in parts[0].citation.items { not provisions.reaches_repeal(change, item) }
   }
 }
@@ -112,8 +127,9 @@ spec fn is_plain(change: Renumbering, parts: [Reading]) -> Bool {
 
 // `position` is where the passage's section is in the new code.
 pub fn Reviewer.review(self, text: Str, position: Size) -> List<Finding> {
-  claim @accepts(text, result)
+  claim @accepts(text, @authors.own_numbers_at(position), result)
 
+  own = @authors.own_numbers_at(position)
   readings = @readings_of(text)
   grouped = stretches.group(text, readings, @change.before)
   context = Context {
@@ -121,12 +137,13 @@ pub fn Reviewer.review(self, text: Str, position: Size) -> List<Finding> {
     is_near_shuffle: @is_near_shuffle(position, text, readings, grouped),
   }
 
-  var findings = grouped.map(stretch => finding_for(@change, text, stretch, context))
+  var findings = grouped.map(stretch => finding_for(@change, text, stretch, context, own))
   @query_misreadings(text, edit findings)
 
   // This comes last, so that any other reason to ask stands.
   for index, stretch in grouped {
-    if findings[index].verdict is not :ask(_) and @cites_reordered_part(stretch.parts) {
+    settled = if findings[index].verdict is :follows(_) { own } else { no_own_numbers }
+    if findings[index].verdict is not :ask(_) and @cites_reordered_part(stretch.parts, settled) {
       findings[index].verdict = :ask(Query { reason: :relative })
     }
   }
@@ -135,21 +152,29 @@ pub fn Reviewer.review(self, text: Str, position: Size) -> List<Finding> {
 }
 
 // "Section 5(2)" may be subsection 5.2 or a paragraph of 5's own text, so it's in doubt if any
-// section inside 5 gets another last part to its number.
-fn Reviewer.cites_reordered_part(self, parts: [Reading]) -> Bool {
+// section inside 5 gets another last part to its number. None does inside an added section, which
+// is what a `settled` number means.
+fn Reviewer.cites_reordered_part(self, parts: [Reading], settled: OwnNumbers) -> Bool {
   before = @change.before
   parts.any(part => part.citation.items.any(item => item.with_numbered_parts().any(number => {
-    before.position_of(number) is some(section)
+    not settled.has(number)
+      and before.position_of(number) is some(section)
       and @has_new_last_part[section + 1..before.ends[section]].has(true)
   })))
 }
 
-fn finding_for(change: Renumbering, text: Str, stretch: Stretch, context: Context) -> Finding {
+fn finding_for(
+  change: Renumbering,
+  text: Str,
+  stretch: Stretch,
+  context: Context,
+  own: OwnNumbers,
+) -> Finding {
   Finding {
     start: stretch.start,
     words: text[stretch.start..stretch.end],
     fit: fit_of(change.before, stretch.parts),
-    verdict: verdict_on(change, stretch, context),
+    verdict: verdict_on(change, stretch, context, own),
     parts: proof_only(stretch.parts),
   }
 }
@@ -167,10 +192,18 @@ fn fit_of(outline: Outline, parts: [Reading]) -> Fit {
   if has_number_under { :under } else { :loose }
 }
 
-fn verdict_on(change: Renumbering, stretch: Stretch, context: Context) -> Verdict {
-  claim is_safe(change, stretch.parts, result)
+fn verdict_on(change: Renumbering, stretch: Stretch, context: Context, own: OwnNumbers) -> Verdict {
+  claim is_safe(change, own, stretch.parts, result)
 
-  if not stretch.runs_on() { return judge(change, stretch.parts[0], context) }
+  if not stretch.runs_on() {
+    Reading { citation, doubt } = stretch.parts[0]
+    if doubt is none and own.are_cited_by(citation) {
+      return judge_own(change, citation, context, own)
+    }
+
+    return judge(change, stretch.parts[0], context)
+  }
+
   if judge_run_on(change, stretch.parts, context) is some(query) { :ask(query) } else { :ignore }
 }
 

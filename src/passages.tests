@@ -1,20 +1,30 @@
-import ./helpers { change_of, fixed_change_of, insert, insert_as, move, move_as, repeal, reword }
-import ./ordinances { Instruction }
+import ./helpers {
+  change_of, fixed_change_of, insert, insert_as, insert_with, move, move_as, repeal, reword,
+}
+import ./ordinances { Instruction, steps_of }
+import ./renumbering
 
 // Repairs a passage of the old section `number`, and marks each citation that goes to a clerk.
 fn repaired(text: Str, instructions: [Instruction], number: Str = "10") -> Text {
-  repaired_by(change_of(instructions), text, number)
+  repaired_by(change_of(instructions), [], text, number)
 }
 
 fn in_fixed(text: Str, instructions: [Instruction], number: Str = "9") -> Text {
-  repaired_by(fixed_change_of(instructions), text, number)
+  repaired_by(fixed_change_of(instructions), [], text, number)
 }
 
-fn repaired_by(change: Renumbering, text: Str, number: Str) -> Text {
+// The same for wording that ordinance a gives section 9, along with its other instructions.
+fn adopted(text: Str, a: [Instruction], b: [Instruction] = []) -> Text {
+  before = helpers.fixed_outline_of(helpers.fixed_numbers)
+  steps = steps_of("a", a + [reword("9", text)], before) + steps_of("b", b, before)
+  repaired_by(renumbering.renumber(before, steps), steps, text, "9")
+}
+
+fn repaired_by(change: Renumbering, steps: [Step], text: Str, number: Str) -> Text {
   section = change.before.position_of(number) else panic("there's no such section")
   position = change.destinations[section] else panic("it's repealed")
   exempt = Exemptions(["Section 8 housing", "the old section 3"])
-  splice(text, Reviewer(change, exempt).review(text, position).filter_map(finding => {
+  splice(text, Reviewer(change, steps, exempt).review(text, position).filter_map(finding => {
     if finding.verdict is :ask(query) {
       finding.edit_to("<{query.reason.name}>")
     } else {
@@ -267,4 +277,85 @@ test "\"et seq.\" still takes in what's inserted, and reaches to the end of a fi
     == "<implied_range> et seq."
 
   expect in_fixed("section 7 et seq.", [repeal("9")], "6") == "<implied_range> et seq."
+}
+
+fn new_chapter() -> Instruction { insert_with("6.06", ["6.06.010", "6.06.020", "6.06.030"]) }
+
+test "an own number or a range of them follows its sections, in any plain form" {
+  form = each(
+    "section #.06",
+    "§ #.06.010(a)-(c)",
+    "subsection #.06.020(2)",
+    "Sections #.06.030, #.04.010 or #.06.010",
+    "sections #.06.010(b) through section #.06.030(a), inclusive",
+    "§§ #.06.020–#.06.020",
+    "sections #.06 through #.06.020",
+  )
+
+  text = form.replace("#", "6")
+  expect adopted(text, [new_chapter()]) == text
+  expect adopted(text, [new_chapter()], [move_as("6", "7")]) == form.replace("#", "7")
+}
+
+test "any other range with an own number at an end goes to a clerk" {
+  ends = each(
+    "6.06.030 through 6.06.010",
+    "6.06.010 through 6.06",
+    "6.06.010 through 6.07",
+    "6.04.010 through 6.06.010",
+    "6.06.010 through 6.08",
+    "6.06.010 through 6.06.099",
+    "6.06.010 and 6.06.020 through ___",
+  )
+
+  expect adopted("sections {ends}", [new_chapter(), insert_as("6.07")]) == "<no_such_section>"
+}
+
+test "an own number settles no doubtful reference, and no other number in its list" {
+  for (text, expected) in [
+    ("chapter 6.06", "<other_law>"),
+    ("section 6.06.010 of the Act", "<other_law> of the Act"),
+    ("section 6.06.010 et seq.", "<implied_range> et seq."),
+    ("between sections 6.06.010 and 6.06.030", "between <implied_range>"),
+    ("section 6.06.010, Dogs, and 6.08", "<runs_on>"),
+    ("sections 6.06.010 and ___", "<no_such_section>"),
+    ("sections 6.06.010 and 6.06.20", "<no_such_section>"),
+    ("section 6.06.010.1", "<no_such_section>"),
+  ] {
+    expect adopted(text, [new_chapter()]) == expected
+  }
+}
+
+test "the old sections in a list are judged as they would be alone" {
+  (text, added) = ("sections 6.04.025 and 6.04.020 through 6.04.040", insert_as("6.04.025"))
+  expect adopted(text, [added]) == "sections 6.04.025, 6.04.020, 6.04.030 and 6.04.040"
+  expect adopted(text, [added], [repeal("6.04.030")]) == "<repealed>"
+  expect adopted("sections 6.04 and 6.04.025", [added]) == "sections 6.04 and 6.04.025"
+  expect adopted("sections 6.08 and 6.04.025", [added, move_as("6.08.010", "7")]) == "<moved>"
+}
+
+test "an own number means the added section, though a section that's moved away had it" {
+  reuse = [move_as("6.04.030", "6.04.035"), insert_as("6.04.030")]
+  expect adopted("section 6.04.030", reuse) == "section 6.04.030"
+  expect adopted("section 6.04.030", reuse[..1], reuse[1..]) == "section 6.04.035"
+  expect adopted("sections 6.04.010 through 6.04.030", reuse) == "<no_such_section>"
+
+  shuffled = [move_as("6.04", "6.12"), move_as("6.04.010", "6.04.015"), insert_as("6.04")]
+  expect adopted("section 6.04(2)", shuffled) == "section 6.04(2)"
+}
+
+test "it goes to a clerk if a repealed section had it, or it lies under one" {
+  renewal = insert_with("6.04", ["6.04.010", "6.04.015"])
+  for (text, expected) in [
+    ("section 6.04", "<repealed>"),
+    ("section 6.04.010", "<repealed>"),
+    ("section 6.04.015", "<no_such_section>"),
+    ("sections 6.04.010 through 6.04.015", "<no_such_section>"),
+  ] {
+    expect adopted(text, [renewal, repeal("6.04")]) == expected
+    expect adopted(text, [renewal], [repeal("6.04")]) == expected
+  }
+
+  expect adopted("section 6.04", [renewal, move_as("6.04", "7"), repeal("6.04.020")])
+    == "<repealed>"
 }

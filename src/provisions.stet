@@ -100,6 +100,15 @@ pub spec fn reaches_repeal(change: Renumbering, item: Item) -> Bool {
   }
 }
 
+pub fn takes_in_repealed(change: Renumbering, item: Item) -> Bool {
+  claim if reaches_repeal(change, item) { result }
+
+  before = change.before
+  named = [item.first, item.last].filter_map(number => before.position_of(number))
+  (named + sections_over(before, item)).any(section => change.destinations[section] is none)
+    or (span_of(before, item) is some(span) and not repealed_in_one(change, span).is_empty())
+}
+
 // Whether each section that the item names, or has a number under, still has its number.
 pub spec fn keeps_numbers(change: Renumbering, item: Item) -> Bool {
   every section in 0..change.destinations.size {
@@ -153,6 +162,9 @@ pub spec fn point_to_same(change: Renumbering, old_spans: [Span], new_spans: [Sp
       }
     })
 }
+
+// Returns whether a span of the new code starts at an inserted section.
+pub fn is_added(change: Renumbering, span: Span) -> Bool { change.origins[span.first] is none }
 
 spec fn holds_parent(outline: Outline, span: Span, section: Int) -> Bool {
   outline.parents.get(section) is some(some(parent))

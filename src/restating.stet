@@ -1,21 +1,34 @@
 // Proposes the words for a citation in the new numbering. It changes only the numbers where it can,
 // and otherwise makes a range into a list. Its callers check what the proposal points to.
+import ./authors { no_own_numbers, OwnNumbers }
 import ./citations { Citation, Item }
 import ./doubts { is_plural }
 import ./outline { Outline }
 import ./provisions { Span }
 import ./renumbering { Renumbering }
 
-// `spans` has what each item meant before the meeting. Repealed sections are left out. Returns none
-// if nothing is left, or if a range such as "4(b) through 9(a)" or "4 to section 9" would have to
-// be broken up.
-pub fn restate(change: Renumbering, citation: Citation, spans: [Span]) -> Citation? {
-  var items = List<Item>(), is_relisted = false
-  for index, item in citation.items {
-    if carried_whole(change, spans[index]) is some(span) {
+// `spans` has what each item without an own number meant before the meeting. Repealed sections are
+// left out. Returns none if nothing is left, or if a range such as "4(b) through 9(a)" or "4 to
+// section 9" would have to be broken up.
+pub fn restate(
+  change: Renumbering,
+  citation: Citation,
+  spans: [Span],
+  own: OwnNumbers = no_own_numbers,
+) -> Citation? {
+  var items = List<Item>(), is_relisted = false, next = 0
+  for item in citation.items {
+    if own.are_in(item) {
+      items.push(with_numbers(item, change.after, try own.span_of(item)))
+      continue
+    }
+
+    was = spans[next]
+    next += 1
+    if carried_whole(change, was) is some(span) {
       items.push(with_numbers(item, change.after, span))
     } else {
-      parts = try relist(item, change.after, pieces_of(change, spans[index]))
+      parts = try relist(item, change.after, pieces_of(change, was))
       if parts.size != 1 or not parts[0].is_range() { is_relisted = true }
       items.append(parts)
     }

@@ -1,5 +1,6 @@
 // Decides what happens to one reference: it's left alone, it's rewritten, or it goes to a clerk.
 import json { Json }
+import ./authors { no_own_numbers, OwnNumbers }
 import ./citations { Citation, Item }
 import ./doubts { Doubt, Reading }
 import ./outline { Outline }
@@ -63,7 +64,7 @@ pub fn judge(change: Renumbering, reading: Reading, context: Context) -> Verdict
 
   Reading { citation, doubt } = reading
   spans = spans_of(change.before, citation) else return judge_unmatched(change, reading, context)
-  verdict = follow(change, citation, spans)
+  verdict = follow(change, citation, spans, no_own_numbers)
   unsure = doubt else return verdict
 
   // A doubtful citation only troubles a clerk if it would matter, were it a reference.
@@ -75,6 +76,34 @@ pub fn judge(change: Renumbering, reading: Reading, context: Context) -> Verdict
   }
 
   :ask(query)
+}
+
+// Judges a citation that's in no doubt, and that has an own number of the ordinance that wrote it.
+pub fn judge_own(
+  change: Renumbering,
+  citation: Citation,
+  context: Context,
+  own: OwnNumbers,
+) -> Verdict {
+  claim result is not :ignore
+  claim if result is :follows(restated) {
+    own.mean_the_same(change, citation, restated)
+      and every item in citation.items { not provisions.reaches_repeal(change, item) }
+  }
+
+  // A repealed section's number goes to a clerk, even if the ordinance gives it to a new section.
+  is_clear = own.spans_of(citation) is not none
+    and not citation.items.any(
+      item => own.are_in(item) and provisions.takes_in_repealed(change, item)
+    )
+
+  if is_clear and spans_of(change.before, own.left_out_of(citation)) is some(spans) {
+    return follow(change, citation, spans, own)
+  }
+
+  // Its own numbers may have been old sections' too, and it mustn't follow those.
+  as_old = judge(change, Reading { citation, doubt: none }, context)
+  if as_old is :ask(_) { as_old } else { :ask(Query { reason: :no_such_section }) }
 }
 
 // "Section 9000 allows 1 or 2 dogs" spans most of a code, and so most of a meeting's repeals.
@@ -192,8 +221,9 @@ table reason_for(doubt: Doubt) -> Reason {
   :unclear_number => :unclear_number
 }
 
-fn follow(change: Renumbering, citation: Citation, spans: [Span]) -> Verdict {
-  proposal = restate(change, citation, spans)
+// `spans` has what each item without an own number meant before the meeting.
+fn follow(change: Renumbering, citation: Citation, spans: [Span], own: OwnNumbers) -> Verdict {
+  proposal = restate(change, citation, spans, own)
   repealed = provisions.repealed_in(change, spans)
   if not repealed.is_empty() {
     suggestion = proposal.map(restated => restated.words())
@@ -207,9 +237,13 @@ fn follow(change: Renumbering, citation: Citation, spans: [Span]) -> Verdict {
   restated = proposal else return :ask(Query { reason: :no_exact_words })
   new_spans =
     spans_of(change.after, restated) else panic("a proposal only has the new code's numbers")
-  if provisions.are_same(change, spans, new_spans) { return :follows(restated) }
+  added = new_spans.filter(span => provisions.is_added(change, span))
+  carried = new_spans.filter(span => not provisions.is_added(change, span))
+  if own.spans_of(citation) == some(added) and provisions.are_same(change, spans, carried) {
+    return :follows(restated)
+  }
 
-  strays = outermost(change.before, provisions.strays(change, spans, new_spans))
+  strays = outermost(change.before, provisions.strays(change, spans, carried))
   reason: Reason = if strays.is_empty() { :no_exact_words } else { :moved }
   :ask(Query { reason, sections: strays, suggestion: restated.words() })
 }
