@@ -70,7 +70,7 @@ fn keeps_its_rank(change: Renumbering, section: Size, parent: Size) -> Bool {
 pub spec fn Reviewer.accepts(self, text: Str, own: OwnNumbers, findings: [Finding]) -> Bool {
   opaque
   readings = @readings_of(text)
-  grouped = stretches.group(text, readings, @change.before)
+  grouped = stretches.group(text, readings, @change.before, own)
   @readings_of(text) returns _
     and findings.size == grouped.size
     and (every index, stretch in grouped { findings[index].parts == stretch.parts })
@@ -131,7 +131,7 @@ pub fn Reviewer.review(self, text: Str, position: Size) -> List<Finding> {
 
   own = @authors.own_numbers_at(position)
   readings = @readings_of(text)
-  grouped = stretches.group(text, readings, @change.before)
+  grouped = stretches.group(text, readings, @change.before, own)
   context = Context {
     is_adopted: @change.adopted.has(position),
     is_near_shuffle: @is_near_shuffle(position, text, readings, grouped),

@@ -359,3 +359,24 @@ test "it goes to a clerk if a repealed section had it, or it lies under one" {
   expect adopted("section 6.04", [renewal, move_as("6.04", "7"), repeal("6.04.020")])
     == "<repealed>"
 }
+
+test "a plain reference that runs on to an own number goes to a clerk whole" {
+  text = each(
+    "section 6.06.010, Dogs, and 6.06.020",
+    "section 6.04.010, Dogs, or 6.06.020",
+    "section 6.06.010, Dogs, through 6.07",
+    "sections 6.06.010 and 6.06.020--6.06.030",
+  )
+
+  added = [new_chapter(), insert_as("6.07")]
+  expect adopted(text, added) == "<runs_on>"
+  expect adopted(text, added, [move_as("6", "7")]) == "<runs_on>"
+}
+
+test "a doubtful one doesn't run on to one, and none runs on to another ordinance's" {
+  expect adopted("chapter 6.06, Dogs, and 6.06.020", [new_chapter()])
+    == "<other_law>, Dogs, and 6.06.020"
+
+  text = "section 6.04.010, Dogs, or 6.06.020"
+  expect adopted(text, [], [new_chapter()]) == text
+}

@@ -1,6 +1,7 @@
 // Finds where each reference really ends. One may run on through words that aren't understood, as
 // "sections 4 and 7, Dogs, and 9" does, and then only a clerk may rewrite any of it.
 import unicode
+import ./authors { no_own_numbers, OwnNumbers }
 import ./citations { Citation, ends_sentence, is_digit_at, Item, spaced_word_end }
 import ./doubts { is_open_ended, Reading }
 import ./outline { Outline }
@@ -31,7 +32,12 @@ spec fn lie_within(parts: [Reading], start: Int, end: Int) -> Bool {
 
 // `readings` are the text's citations, in order, and `outline` is the code before the meeting. The
 // stretches don't overlap.
-pub fn group(text: Str, readings: [Reading], outline: Outline) -> List<Stretch> {
+pub fn group(
+  text: Str,
+  readings: [Reading],
+  outline: Outline,
+  own: OwnNumbers = no_own_numbers,
+) -> List<Stretch> {
   proved require doubts.are_read_from(text.bytes, readings)
   claim every stretch in result {
     is_made_of(readings, stretch.start, stretch.end, stretch.parts)
@@ -54,7 +60,10 @@ pub fn group(text: Str, readings: [Reading], outline: Outline) -> List<Stretch> 
         and has_citation(readings, parts[0].citation)
         and lie_within(parts, parts[0].citation.start, readings[index].citation.start))
 
-    gap = read_gap(text, reading.citation.end(), readings.get(index + 1)?.citation.start, outline)
+    // A plain citation runs on to own numbers too, or it could be rewritten without them.
+    added = if reading.doubt is none { own } else { no_own_numbers }
+    next_citation = readings.get(index + 1)?.citation.start
+    gap = read_gap(text, reading.citation.end(), next_citation, outline, added)
     runs_on = not parts.is_empty() or not gap.numbers.is_empty() or gap.joins_next
     parts.push(if runs_on { as_part(reading) } else { reading })
     parts.extend(gap.numbers)
@@ -86,7 +95,13 @@ const separators: List<Text> = [",", ";"] + citations.list_words + citations.ran
 data Gap { numbers: List<Reading>, joins_next: Bool }
 
 // Reads from `start` to the end of the sentence, or to the next citation if that comes first.
-fn read_gap(text: Str, start: Size, next_citation: Size?, outline: Outline) -> Gap {
+fn read_gap(
+  text: Str,
+  start: Size,
+  next_citation: Size?,
+  outline: Outline,
+  own: OwnNumbers,
+) -> Gap {
   claim if result.numbers.last() is some(last) {
     lie_within(result.numbers, start, last.citation.stop())
   }
@@ -113,7 +128,7 @@ fn read_gap(text: Str, start: Size, next_citation: Size?, outline: Outline) -> G
 
     end = citations.number_end(text, at) else panic("a digit starts a number")
     is_listed = next_in_list == at or comes_after_any(text, at, separators)
-    if is_listed and is_section(text, at, end, outline) {
+    if is_listed and is_section(text, at, end, outline, own) {
       numbers.push(bare_number(text, at, end))
 
       // In "Dogs, and 7 to 9", the 9 comes with the 7.
@@ -144,12 +159,13 @@ fn bare_number(text: Str, start: Size, end: Size) -> Reading {
 }
 
 // "2,500" is one number, unless it could be a list of two sections.
-fn is_section(text: Str, start: Size, end: Size, outline: Outline) -> Bool {
+fn is_section(text: Str, start: Size, end: Size, outline: Outline, own: OwnNumbers) -> Bool {
   has_thousands = text.get(end) == ','
     and [1, 2, 3].all(offset => is_digit_at(text, end + offset))
     and outline.position_of(text[end + 1..end + 4]) is none
 
-  not has_thousands and outline.position_of(text[start..end]) is not none
+  number = text[start..end]
+  not has_thousands and (outline.position_of(number) is not none or own.has(number))
 }
 
 // Returns whether one of the phrases comes directly ahead of `at`.
