@@ -125,12 +125,14 @@ fn town_with_every_range(is_fixed: Bool = false) -> List<Section> {
 // Which of a clash's instructions the chief clerk keeps, in order, and any new place for each.
 type Decision = List<(u8, Where?)> where it.size <= 4
 
-// Two ordinances, and the references in the wording that they adopt. Each of `answered` picks a
-// question to answer ahead of the rest.
+// Two ordinances, and the references in the wording that they adopt. In a fixed code that also has
+// `to_given`, whose picks are among the numbers that the meeting gives and two old ones. Each of
+// `answered` picks a question to answer ahead of the rest.
 data Meeting {
   a: Orders,
   b: Orders,
   references: References = [],
+  to_given: References = [],
   decisions: List<Decision> = [],
   prefers_first: Bool = true,
   answered: List<u8> = [],
@@ -171,8 +173,12 @@ fn Model.new(sections: [Section], meeting: Meeting, title: Str) -> Model {
     }
   }
 
-  if model.is_fixed {
-    model.given = model.acts.flat_map(act => model.given_by(act))
+  if not model.is_fixed { return model }
+
+  model.given = model.acts.flat_map(act => model.given_by(act))
+  numbers = model.given.map(given => given.number) + model.numbers.last_items(2)
+  for turn, edit act in model.acts {
+    act.wording.text.add("\n{passage_of(meeting.to_given, numbers, turn)}")
   }
 
   model
@@ -502,6 +508,8 @@ fn Model.check_draft(self, draft: Draft) -> List<Asked> {
         question = draft.questions[asked.size]
         expect question.section == number and question.words == words_of(old_line)
         asked.push(Asked { position, line: index })
+      } else if meant is none and is_doubtful(old_line) {
+        expect new_line == old_line
       } else {
         @check_meaning(meant else panic("no clerk was asked about {old_line}"), new_line, after)
         if new_line != old_line {
@@ -826,6 +834,23 @@ test "so does each pair of rulings that sends a section on from a shared place" 
   _ = check_meeting(town_of([], []), Meeting { a, b, decisions: [first, second] })
 }
 
+test "so does each citation of a given number, wherever a section is inserted" {
+  // These are sections 1, 1.01, 1.03 and 3.
+  town = town_of([1, 1, 0], [], is_fixed: true)
+  at: Where = each(Where.before(each(0..4)), :after(1), :into(3))
+  other: Order = each(Order.add(at), :shift(each(0..4), :end), :shift(2, at), :drop(each(0..4)))
+  (added, others): (Orders, Orders) = ([:add_pair(at), :amend(3)], [:add(:into(2))])
+  to_given: References = [
+    Reference { style: 0, members: [:part(each(0..4))] },
+    Reference { style: 0, members: [:range(0, 1)] },
+    Reference { style: 0, members: [:whole(0), :whole(5)] },
+  ]
+
+  (a, b): (Orders, Orders) = each((added + [other], others), (added, others + [other]))
+  decision: Decision = each(Decision([(0, none)]), [(0, some(:into(1))), (1, none)])
+  _ = check_meeting(town, Meeting { a, b, to_given, decisions: [decision], is_fixed: true })
+}
+
 // Returns the headings of the old sections in these subsections of `base`, if it has them.
 fn Model.cited_under(self, base: Section, cited: Cited, sections: [Section]) -> Set<Text>? {
   [first, last] = [cited.first, cited.last].filter_map(end => {
@@ -882,7 +907,7 @@ test "a relative reference goes to a clerk, or means what it did at every level"
 data Tried { after: List<Section>, text: Text, questions: List<Question> }
 
 fn try_reference(town: [Section], meeting: Meeting, words: Str) -> Tried {
-  var model = Model(town, Meeting { ..meeting, references: [] }, "March")
+  var model = Model(town, Meeting { ..meeting, references: [], to_given: [] }, "March")
   number = "{if meeting.is_fixed { 50 } else { town.count(it => not it.number.has('.')) + 1 }}"
   before = code_of(town + [Section { number, heading: "Passage", text: words }], meeting.is_fixed)
   draft = drafts.build(before, model.settle(before, meeting), Map(), Exemptions([]))
