@@ -1,8 +1,8 @@
 // Which ordinance wrote each new passage of a fixed code, and which sections its own numbers mean
 // there.
 import ./citations { Citation, Item }
-import ./ordinances { Spot, Step }
-import ./outline { ordinal_of }
+import ./ordinances { Step }
+import ./outline { ordinal_of, Part }
 import ./provisions { Span }
 import ./renumbering { Renumbering }
 
@@ -32,6 +32,11 @@ pub fn OwnNumbers.left_out_of(self, citation: Citation) -> Citation {
 // Returns what an item means in the new code, if it's an own number, or a range that runs forward
 // within one insertion.
 pub fn OwnNumbers.span_of(self, item: Item) -> Span? {
+  claim if result is some(span) {
+    @sections.get(item.first)?.position == span.first
+      and @sections.get(item.last_number())?.position == span.last
+  }
+
   (first, last) = (try @sections.get(item.first), try @sections.get(item.last_number()))
   if first.outermost != last.outermost or first.position > last.position { return none }
   Span { first: first.position, last: last.position }
@@ -39,6 +44,14 @@ pub fn OwnNumbers.span_of(self, item: Item) -> Span? {
 
 // Returns the span of each item that has an own number, or none if one of those has no span.
 pub fn OwnNumbers.spans_of(self, citation: Citation) -> List<Span>? {
+  claim if result is some(spans) {
+    every item in citation.items {
+      if @are_in(item) { @span_of(item) is some(span) and spans.has(span) }
+    }
+  }
+
+  claim @are_cited_by(citation) or result == some([])
+
   var spans = List<Span>()
   for item in citation.items {
     if @are_in(item) { spans.push(try @span_of(item)) }
@@ -65,6 +78,23 @@ pub spec fn OwnNumbers.mean_the_same(
     )
 }
 
+// The harm that must never happen: an own number is written as the number of some other section.
+pub proof fn an_own_number_becomes_its_sections(
+  change: Renumbering,
+  own: OwnNumbers,
+  was: Citation,
+  now: Citation,
+  item: Item,
+) {
+  require own.mean_the_same(change, was, now) and was.items.has(item) and own.are_in(item)
+  claim own.sections.get(item.first) is some(first)
+    and own.sections.get(item.last_number()) is some(last)
+    and any written in now.items {
+      change.after.numbers.get(first.position) == written.first
+        and change.after.numbers.get(last.position) == written.last_number()
+    }
+}
+
 pub type Authors {
   ordinances: Map<Size, Text> = Map(),  // by new position, for inserted and replaced sections
   own_numbers: Map<Text, OwnNumbers> = Map(),  // by ordinance
@@ -72,11 +102,30 @@ pub type Authors {
 
 // `steps` are the ones that made the change.
 pub fn Authors.new(change: Renumbering, steps: [Step]) -> Authors {
+  // A number only means an added section in wording by the ordinance that gave it to that section.
+  claim every position: Size {
+    every number, added in result.own_numbers_at(position).sections {
+      any step in steps {
+        writes(change, step, position) and is_given(change, steps, step.ordinance, number, added)
+      }
+    }
+  }
+
   var authors = Authors {}
   for step in steps {
+    invariant authors.are_from(change, steps)
+
     (start, end) = written_by(change, step) else continue
-    for position in start..end { authors.ordinances[position] = step.ordinance }
+    for position in start..end {
+      invariant authors.are_from(change, steps)
+
+      authors.ordinances[position] = step.ordinance
+    }
+
+    if step.action is not :insert(_, _) { continue }
     for offset, given in step.own_numbers {
+      invariant authors.are_from(change, steps)
+
       number = given else continue
       edit own = authors.own_numbers.get_or_insert(step.ordinance, OwnNumbers {})
       own.sections[number] = Added { position: start + offset, outermost: start }
@@ -84,6 +133,54 @@ pub fn Authors.new(change: Renumbering, steps: [Step]) -> Authors {
   }
 
   authors
+}
+
+spec fn Authors.are_from(self, change: Renumbering, steps: [Step]) -> Bool {
+  (every position, ordinance in @ordinances {
+    any step in steps {
+      step.ordinance == ordinance and writes(change, step, position)
+    }
+  })
+    and every ordinance, own in @own_numbers {
+      every number, added in own.sections { is_given(change, steps, ordinance, number, added) }
+    }
+}
+
+// Whether the step replaces or inserts the section at this new position.
+spec fn writes(change: Renumbering, step: Step, position: Size) -> Bool {
+  (step.action is :replace(section, _) and change.destinations.get(section) == some(some(position)))
+    or any start: Size {
+      inserts_at(change, step, start) and start <= position < start + step.own_numbers.size
+    }
+}
+
+spec fn is_given(
+  change: Renumbering,
+  steps: [Step],
+  ordinance: Text,
+  number: Text,
+  added: Added,
+) -> Bool {
+  any step in steps {
+    step.ordinance == ordinance
+      and inserts_at(change, step, added.outermost)
+      and step.own_numbers.get(added.position - added.outermost) == some(some(number))
+  }
+}
+
+// Whether the new section has the step's place, and it and its subsections are as many inserted
+// sections as the step has.
+spec fn inserts_at(change: Renumbering, step: Step, start: Size) -> Bool {
+  end = start + step.own_numbers.size
+  step.action is :insert(_, :numbered(parent, part))
+    and change.after.ends.get(start) == some(end)
+    and (every position in start..end { change.origins.get(position) is some(none) })
+    and change.after.fixed_parts?.get(start) == some(part)
+    and match parent {
+      none => change.after.parents[start] is none
+      some(section) => change.after.parents[start] is some(above)
+        and change.origins.get(above) == some(some(section))
+    }
 }
 
 // Returns the numbers that mean added sections in the heading and the text at this new position.
@@ -95,26 +192,34 @@ pub fn Authors.own_numbers_at(self, position: Size) -> read OwnNumbers {
 // Returns the start and the end of the new sections whose wording the step gives. A sequential
 // code's insertions are left out, since no ordinance has own numbers there.
 fn written_by(change: Renumbering, step: Step) -> (Size, Size)? {
+  claim if result is some((start, end)) {
+    (every position in start..end { writes(change, step, position) })
+      and (step.action is :replace(_, _) or inserts_at(change, step, start))
+  }
+
   match step.action {
     :replace(section, _) => {
       position = try change.destinations[section]
       (position, position + 1)
     }
-    :insert(_, spot) => {
-      start = try position_at(change, spot)
-      end = change.after.ends[start]
-      is_whole = end - start == step.own_numbers.size
-        and change.origins[start..end].all(origin => origin is none)
-
-      if not is_whole { panic("an insertion isn't at its place") }
-      (start, end)
+    :insert(_, :numbered(parent, part)) => {
+      start = position_of_insertion(change, parent, part, step.own_numbers.size)
+        else panic("an insertion isn't at its place")
+      (start, start + step.own_numbers.size)
     }
-    :repeal(_) | :move(_, _) => none
+    else => none
   }
 }
 
-fn position_at(change: Renumbering, spot: Spot) -> Size? {
-  :numbered(parent, part) = spot else return none
+// Returns none unless `count` inserted sections are at that place, and no others.
+fn position_of_insertion(change: Renumbering, parent: Size?, part: Part, count: Size) -> Size? {
+  after = change.after
   new_parent = if parent is some(section) { try change.destinations[section] } else { none }
-  change.after.subsection_numbered(new_parent, ordinal_of(part))
+  start = try after.subsection_numbered(new_parent, ordinal_of(part))
+  is_there = after.parents[start] == new_parent
+    and after.fixed_parts?.get(start) == part
+    and after.ends[start] == start + count
+    and change.origins[start..start + count].all(origin => origin is none)
+
+  if is_there { start } else { none }
 }

@@ -98,6 +98,15 @@ pub fn judge_own(
     )
 
   if is_clear and spans_of(change.before, own.left_out_of(citation)) is some(spans) {
+    prove every item in citation.items {
+      if provisions.reaches_repeal(change, item) { provisions.cites_repealed(change, spans) }
+    } by {
+      if not own.are_in(item) {
+        prove own.left_out_of(citation).items.has(item)
+        prove provisions.span_of(change.before, item) is some(span) and spans.has(span)
+      }
+    }
+
     return follow(change, citation, spans, own)
   }
 
@@ -223,6 +232,19 @@ table reason_for(doubt: Doubt) -> Reason {
 
 // `spans` has what each item without an own number meant before the meeting.
 fn follow(change: Renumbering, citation: Citation, spans: [Span], own: OwnNumbers) -> Verdict {
+  claim result is not :ignore
+  claim if provisions.cites_repealed(change, spans) { result is :ask(_) }
+  claim if result is :follows(restated) {
+    spans_of(change.after, restated) is some(now)
+      and own.spans_of(citation) == some(now.filter(span => provisions.is_added(change, span)))
+      and provisions.point_to_same(
+        change,
+        spans,
+        now.filter(span => not provisions.is_added(change, span)),
+      )
+      and (own.are_cited_by(citation) or provisions.point_to_same(change, spans, now))
+  }
+
   proposal = restate(change, citation, spans, own)
   repealed = provisions.repealed_in(change, spans)
   if not repealed.is_empty() {
@@ -240,6 +262,7 @@ fn follow(change: Renumbering, citation: Citation, spans: [Span], own: OwnNumber
   added = new_spans.filter(span => provisions.is_added(change, span))
   carried = new_spans.filter(span => not provisions.is_added(change, span))
   if own.spans_of(citation) == some(added) and provisions.are_same(change, spans, carried) {
+    prove own.are_cited_by(citation) or carried == new_spans
     return :follows(restated)
   }
 
