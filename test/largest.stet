@@ -61,12 +61,14 @@ fn largest_code(numbering: Str) -> Code {
   Code { numbering, sections }
 }
 
-// Inserts a section in the middle of each chapter's range.
+// Inserts a section in the middle of each chapter's range. In a fixed code, each cites itself.
 fn largest_ordinance(numbering: Str) -> Text {
   (kind, part) = if numbering == "fixed" { ("as", "065") } else { ("after", "6") }
   instructions = List.filled_by(chapters, index => {
-    place = json.object().put(kind, "{index + 1}.{part}").finish()
-    `{"do": "insert", "section": {"text": "New."}, "at": ` + place + "}"
+    number = "{index + 1}.{part}"
+    text: Text = if numbering == "fixed" { "See section {number}. ".repeat(80) } else { "New." }
+    place = json.object().put(kind, number).finish()
+    `{"do": "insert", "section": {"text": ` + json.quote(text) + `}, "at": ` + place + "}"
   })
 
   `{"instructions": [` + instructions.join(",") + "]}"
@@ -113,5 +115,9 @@ fn check_largest(numbering: Literal, shift: Int) {
     (range_of(numbering, chapters, 4, 6), range_of(numbering, chapters, 7 + shift, 9 + shift))
   rewritten = "{filler}See sections {ahead} and {behind}.\n"
   if outcome.text.count(rewritten) != subsections + 1 { panic("a range wasn't rewritten") }
+  if numbering == "fixed" and outcome.text.count("See section {chapters}.065.") != 80 {
+    panic("an own number wasn't kept")
+  }
+
   if exec.stop(server, :term, 30s) is not :exited(0) { panic("the server didn't stop cleanly") }
 }
