@@ -67,7 +67,8 @@ All but `/login` and `/healthz` need the token. Those marked * are for the chief
 In a sequential code, a place is `{"before": "7"}`, `{"after": "7"}`, `{"into": "7"}` (as its last
 subsection) or `"end"`. A repeal or a move takes the subsections along, and a replacement leaves them
 alone. References in the new wording use the old numbering too. To cite a section that the meeting
-inserts, write `section ___`, and the draft asks for its number.
+inserts, write `section ___`, and the draft asks for its number. In a fixed code, an ordinance may
+instead cite the sections that it inserts by the numbers that it gives them.
 
 ### Fixed codes
 
@@ -103,8 +104,25 @@ each instruction that puts a section at a number that two or more would have, wh
 same. A ruling has to set some aside or give them new places.
 
 **References** follow their sections, whoever takes over the numbers, and a range takes in no newcomer.
-A number in a gap is one that no section had, so new wording that cites an inserted section by its
-number gets a question too. Read relatively, "subsection 20" is the one whose last part is 20 or 020.
+But "section 6.04.020 et seq." takes in an inserted section with no question. A number in a gap is one
+that no section had. Read relatively, "subsection 20" is the one whose last part is 20 or 020.
+
+**An ordinance's own numbers** are those that it gives to the sections that it inserts, by `as` or by a
+subsection's `number`. In the headings and texts that it inserts or replaces, an own number, spelled
+just as it was given, means that inserted section. It does so even if an old section had that number.
+- A plain reference to own numbers gets no question. It may have parts, as in "6.06.010(a)", and a list
+  may mix own numbers with old sections' numbers. It's written with the numbers that its sections end
+  up with, as when the parent moves or a ruling gives a new place. It's in `rewrites` if its words change.
+- A range between own numbers is taken in the same way, if it runs forward and one instruction inserts
+  both ends. Any other range with an own number at an end gets a question.
+- An own number still gets a question if, in the old numbering, it names, covers or lies under a
+  repealed section. So does a plain reference that runs on to one that no section had, as in "section
+  6.06.010, Dogs, and 6.06.020".
+
+Own numbers settle nothing in a doubtful reference, in `section ___`, in old wording or in a sequential
+code. Nor is a number an ordinance's own if it's given only by a move or by another ordinance, if the
+ordinance gives it twice, or if its insertion is set aside. All of those are read in the old numbering,
+so a plain reference to an inserted section by a number in a gap gets a `no_such_section` question.
 
 ### Rulings
 
@@ -135,11 +153,11 @@ rewritten with it. So are the numbers in "Title 5, section 3" and "section 4-A".
 
 **A number that no section had lies under a section** if that matches its leading parts, as whole
 numbers, and no other matches more of them. So 9.2, 9.0 and 09 lie under 9, 5.2.4 lies under 5.2, and
-99.1 lies under none. A reference with such a number is never rewritten without a clerk. It goes to
-one if the meeting repeals or renumbers that section, which is then in the question's `old_sections`.
-The reason is `no_such_section`, unless the reference is doubtful. Its answer may give a number that
-lies under a section of the draft, such as "section 10.2". A number is never put together from two
-citations, so "chapter 5, section 2" isn't read as 5.2.
+99.1 lies under none. Unless [own numbers](#fixed-codes) settle it, a reference with such a number is
+never rewritten without a clerk. It goes to one if the meeting repeals or renumbers that section, which
+is then in the question's `old_sections`. The reason is `no_such_section`, unless the reference is
+doubtful. Its answer may give a number that lies under a section of the draft, such as "section 10.2". A
+number is never put together from two citations, so "chapter 5, section 2" isn't read as 5.2.
 
 **A whole number in brackets**, directly after a section's number as in "section 5(2)", may be
 subsection 5.2 or a paragraph of 5's own text. The reference goes to a clerk if the meeting changes the
@@ -160,7 +178,8 @@ Ordinance") or after an abbreviation ("section 7, Gov. Code"). Those are rewritt
 
 **A reference runs on** if, later in its sentence, either:
 - before any further reference, "and", "or", "through" or "thru" comes directly ahead of a number
-  that a section had before the meeting, as in "sections 4 and 7, Dogs, and 9, Cats"; or
+  that a section had before the meeting, as in "sections 4 and 7, Dogs, and 9, Cats" (after a plain
+  reference, an own number counts too); or
 - "through", "thru", "up to" or "and including" comes directly ahead of the next reference, which
   then joins it, as in "section 4, Dogs, through section 9".
 
@@ -212,8 +231,13 @@ Proved of every draft:
   is one that was found to run on, if a repealed section lies anywhere from one section that it names
   to the end of another.
 - A plain reference that gets no question points to the same provisions as before, if all its numbers
-  were sections'. In any other that gets none, at least each section that it names, or has a number
+  were sections' and none is an own number. If it has own numbers, each is written as the number of the
+  added section that was found for it, and the rest of its list points to the same provisions as
+  before. In any other reference that gets none, at least each section that it names, or has a number
   under, keeps its number.
+- A number only counts as an own number in a section that an ordinance inserts or replaces, and only if
+  an insertion of that same ordinance has it. The section that's found for it is an inserted one, at or
+  under that insertion's final place.
 - Sections nest as their levels say, each number is its parent's and a last part, no two have one
   number, and looking up a number finds the section that has it. In a sequential code, siblings' last
   parts count up from 1.
@@ -237,7 +261,10 @@ that a clerk is only asked when there's a need.
 
 Checked on every call:
 - A rewritten reference covers just the old sections that it did before, and no new ones but their
-  subsections. Otherwise it goes to a clerk. It's proved that no rewrite escapes this check.
+  subsections and those that its own numbers mean. Otherwise it goes to a clerk. It's proved that no
+  rewrite escapes this check.
+- In a fixed code, each insertion's place holds as many new sections as it gave numbers to, and no old
+  one. It's proved that no own number escapes this check.
 - Each rewritten passage is read back, and has to yield the references that were meant.
 - Each old section is placed once, unless it's repealed or left inside one that is. It's proved that no
   draft escapes this check.
@@ -252,6 +279,8 @@ Only tested:
   on. Generated passages try spans of parts, titles inside lists and ranges, the names of other laws,
   the labels and amounts that follow a list, and each kind of dash and white space.
 - Which section a number lies under, and a question's reason and `old_sections`.
+- Which numbers an ordinance gives just once, which subsection of an insertion has each, and which
+  ranges between own numbers get a question.
 - Which numbers are taken when a code is loaded, or in a place or an inserted subsection.
 - What "subsection 2", "section 4 et seq.", "between sections 4 and 9" or "section 5(2)" may take in.
   The proofs read them as just the sections with those numbers.
@@ -261,7 +290,8 @@ Only tested:
 - Finding clashes, following rulings, placing each section, an inserted section's wording, and that
   no clerk is asked needlessly about a plain reference. Generated meetings are compared with a
   separate model. They vary the numbering, the outline, the forms of reference, the adopted wording,
-  the rulings' new places and the answers, and a second meeting follows the first.
+  the given numbers that it cites, the rulings' new places and the answers, and a second meeting
+  follows the first.
 - When a ruling or an answer lapses, which answers are taken, and that each is for just one reference.
 - That a meeting's stored papers are what its draft is built from, and that the preview, the commit's
   reply and the editions show the same text. Generated sequences of requests try this, with crashes.
