@@ -116,16 +116,10 @@ pub fn Authors.new(change: Renumbering, steps: [Step]) -> Authors {
     invariant authors.are_from(change, steps)
 
     (start, end) = written_by(change, step) else continue
-    for position in start..end {
-      invariant authors.are_from(change, steps)
-
-      authors.ordinances[position] = step.ordinance
-    }
+    for position in start..end { authors.ordinances[position] = step.ordinance }
 
     if step.action is not :insert(_, _) { continue }
     for offset, given in step.own_numbers {
-      invariant authors.are_from(change, steps)
-
       number = given else continue
       edit own = authors.own_numbers.get_or_insert(step.ordinance, OwnNumbers {})
       own.sections[number] = Added { position: start + offset, outermost: start }
