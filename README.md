@@ -218,43 +218,47 @@ space, read as a subsection.
 
 ## What's proved, and what's only tested
 
-The proofs start from the references that were found, outside exempt phrases. Finding them is only
-tested. src/draft_rules.stet states what a draft has to be.
+The proofs start from the references and own numbers that the program finds. Finding them is only
+tested, and so is telling which references are exempt, doubtful or run on. So no proof stops a missed
+reference from going stale, or other words that are mistaken for a reference from being renumbered.
+src/draft_rules.stet states what a draft has to be.
 
 Proved of every draft:
-- Each heading and text is what it was, or what was adopted for it, byte for byte, apart from its
-  references. An old section gets new wording only if an instruction replaces it, and then it does.
-- Without a clerk, the only words that change are those of one plain reference. One that was found to
-  be doubtful or to run on keeps its words until a clerk answers, and then gets just that answer.
-- A reference that names or covers a repealed section, or has a number under one, is quoted in a
-  question, even if it also has a number that no section had, or another section takes the number. So
-  is one that was found to run on, if a repealed section lies anywhere from one section that it names
-  to the end of another.
-- A plain reference that gets no question points to the same provisions as before, if all its numbers
-  were sections' and none is an own number. If it has own numbers, each is written as the number of the
-  added section that was found for it, and the rest of its list points to the same provisions as
-  before. In any other reference that gets none, at least each section that it names, or has a number
-  under, keeps its number.
-- A number only counts as an own number in a section that an ordinance inserts or replaces, and only if
-  an insertion of that same ordinance has it. The section that's found for it is an inserted one, at or
-  under that insertion's final place.
-- Sections nest as their levels say, each number is its parent's and a last part, no two have one
-  number, and looking up a number finds the section that has it. In a sequential code, siblings' last
-  parts count up from 1.
+- Apart from its references, an old section's heading and text stay the same, byte for byte. If an
+  instruction replaces the section, it gets the adopted wording instead. That an inserted section gets
+  its adopted wording is only tested.
+- Only plain references change without a clerk. One that's doubtful or runs on keeps its words until a
+  clerk answers, and then gets just that answer.
+- A reference gets a question if it names or covers a repealed section, or has a number under one, even
+  if another section takes the number. One that runs on gets a question for a repeal anywhere from one
+  section that it names to the end of another. Catching a repeal inside a range whose end no section
+  had, as in "sections 2 through 99", is only tested.
+- A plain reference to old sections that gets no question covers the same provisions as before. That's
+  proved of the reference as a whole. The order of its numbers is only tested, and so are its other
+  words, such as "and", or which number has the "(a)".
+- In a plain reference that gets no question, each own number is written as the number of an added
+  section, and the rest of its list covers the same provisions as before. That section is one that
+  the same ordinance inserts, at or under the insertion's final place. That it's the right subsection
+  of the insertion is only tested.
+- Any other reference that gets no question is left as it is. Either it still covers the same
+  provisions, or each section that it names, or has a number under, keeps its number.
+- An ordinance's own numbers count only in the sections that it inserts or replaces.
+- No two sections share a number, and each number is its parent's with one more part. In a sequential
+  code, siblings' last parts count up from 1. That each section is in the right place is only tested.
 - A fixed code stays fixed, and a sequential one stays sequential.
 
 Proved of the steps around it:
 - There's no draft while a clash is listed, and a commit is only prepared from a draft whose questions
   all have answers.
-- The commit route only saves an edition that was prepared from that meeting, at the revision that
-  the chief clerk approved, while the meeting is still at it. The edition has that draft's sections,
-  word for word, and any fixed last parts. If the commit names a digest, it's the digest of that
-  draft's preview.
+- A commit saves the meeting's draft, word for word and with the same numbers, and only while the
+  meeting is at the revision that the chief clerk approved. If the commit names a digest, it's the
+  digest of that draft's preview.
 - No route changes an open meeting's ordinances, rulings, answers or exemptions without giving it a
   new revision or ending it, and a revision never goes back.
 - No route changes an edition or a committed meeting. A commit adds exactly one edition. One meeting
   is in progress at a time, and once there's a meeting, only a commit adds an edition.
-- The table gives each old section its old number, and the number of the section that it became.
+- The table gives each old section its old number, and the number of the section that it became. Its
+  headings, and its rows for inserted sections, are only tested.
 
 These assume that the store keeps rows as its authors say. They don't say that a request succeeds, or
 that a clerk is only asked when there's a need.
@@ -275,16 +279,14 @@ Checked on every call:
   in force, and a discarded meeting leaves no papers.
 
 Only tested:
-- Finding references in prose, and telling which are exempt, which are doubtful and how far they run
-  on. Generated passages try spans of parts, titles inside lists and ranges, the names of other laws,
-  the labels and amounts that follow a list, and each kind of dash and white space.
+- Reading prose. Generated passages try spans of parts, titles inside lists and ranges, the names of
+  other laws, the labels and amounts that follow a list, and each kind of dash and white space.
 - Which section a number lies under, and a question's reason and `old_sections`.
-- Which numbers an ordinance gives just once, which subsection of an insertion has each, and which
-  ranges between own numbers get a question.
+- That `rewrites` lists every change that's made without a clerk.
+- Which numbers an ordinance gives just once, and which ranges between own numbers get a question.
 - Which numbers are taken when a code is loaded, or in a place or an inserted subsection.
 - What "subsection 2", "section 4 et seq.", "between sections 4 and 9" or "section 5(2)" may take in.
   The proofs read them as just the sections with those numbers.
-- A rewritten reference's other words, such as "and" or "(a)".
 - What lies inside a range whose end no section had, and that an insertion or a move sends a reference
   that runs on to a clerk.
 - Finding clashes, following rulings, placing each section, an inserted section's wording, and that
