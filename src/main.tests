@@ -706,13 +706,13 @@ fn with_subsections(text: Str, instruction: Str, scene: fn(Office)) {
   with_sections("1 2 3 4 5 5.1 5.2 5.3 6 7 8 9 10 11 12 13", text, instruction, scene)
 }
 
-fn with_sections(numbers: Str, text: Str, instruction: Str, scene: fn(Office)) {
+fn with_sections(numbers: Str, text: Str, instruction: Str, scene: fn(Office), holder: Str = "13") {
   with_server(() => {
     chief = log_in("chief")
     sections = numbers.words().map(number => {
       json.object()
         .put("number", number)
-        .put("text", if number == "13" { text } else { "" })
+        .put("text", if number == holder { text } else { "" })
         .finish()
     })
 
@@ -1483,4 +1483,54 @@ test "so does a number that's given only by a move" {
     )
     expect office.questions() == [("section 6.04.035", "no_such_section", "[]")]
   })
+}
+
+// The code has sections 1 to 12, and the passage is the text of section 1.
+fn with_first_passage(text: Str, instruction: Str, scene: fn(Office)) {
+  with_sections("1 2 3 4 5 6 7 8 9 10 11 12", text, instruction, scene, holder: "1")
+}
+
+// Commits the meeting, and returns the text of the section at this position.
+fn Office.committed_text(self, position: Int = 0) -> Text {
+  expect @commit(@revision()).status() == 200
+  @ann.get("/code").text_at("sections.{position}.text")
+}
+
+fn Office.answer_first(self, words: Str) {
+  expect @answer(@draft().text_at("questions.0.id"), words).status() == 200
+}
+
+test "a choice goes to a clerk if one of its ranges would be broken up" {
+  words = "sections 2 through 3 or 5 through 7"
+  with_first_passage("A kennel must meet either {words}.", insert_after("5"), office => {
+    expect office.questions() == [(words, "no_exact_words", "[]")]
+    office.answer_first("sections 2 through 3 or 5, 7 and 8")
+    expect office.committed_text()
+      == "A kennel must meet either sections 2 through 3 or 5, 7 and 8."
+  })
+}
+
+test "so does a choice by any of its words, and no regrouping is suggested" {
+  words = "sections 4 through 6{each(" or", ", nor", " AND/OR")} 9"
+  with_first_passage("Meet all of {words}.", insert_after("5"), office => {
+    expect office.questions() == [(words, "no_exact_words", "[]")]
+    expect office.draft().json_at("questions.0.suggestion") == "null"
+  })
+}
+
+test "a choice goes to a clerk if a section moves from one of its groups to another" {
+  words = "sections 2 through 3 or 5 through 7"
+  with_first_passage("Meet {words}.", move_before("7", "3").replace("before", "into"), office => {
+    expect office.questions() == [(words, "moved", `["7"]`)]
+  })
+}
+
+test "a choice whose ranges stay whole is rewritten, and so is a list that's no choice" {
+  (was, now) = each(
+    ("See sections 2 through 3 or 7 through 9.", "See sections 2 through 3 or 8 through 10."),
+    ("See sections 4, 7 or 9.", "See sections 4, 8 or 10."),
+    ("See sections 2 and 5 through 7.", "See sections 2, 5, 7 and 8."),
+  )
+
+  with_first_passage(was, insert_after("5"), office => { expect office.committed_text() == now })
 }
