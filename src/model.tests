@@ -423,6 +423,24 @@ fn Model.is_simple(self, members: [Cited], after: [Section]) -> Bool {
   headings_of(held.filter(section => @is_old(section))) == headings_of(cited_by(members, @sections))
 }
 
+fn is_choice(line: Str) -> Bool { line.lower_ascii().contains(" or ") }
+
+// A choice needs no clerk if that goes for each member by itself, and its sections are still side
+// by side.
+fn Model.is_simple_choice(self, members: [Cited], after: [Section]) -> Bool {
+  members.all(member => {
+    cited = headings_of(cited_by([member], @sections))
+    now = after.filter(section => cited.has(section.heading))
+    outermost = now.filter(it => not now.any(other => other.number == parent_number(it.number)))
+    level = parent_number(outermost.first()?.number else return false)
+    @is_simple([member], after)
+      and after
+        .filter(it => parent_number(it.number) == level)
+        .chunks_by(it => outermost.has(it))
+        .any(run => run == outermost[..])
+  })
+}
+
 // "To" or a dash between two levels may not make a range.
 fn is_doubtful(line: Str) -> Bool {
   (line.contains(" to ") or line.contains("–"))
@@ -479,6 +497,16 @@ fn Model.check_meaning(self, meant: Meant, new_line: Str, after: [Section]) {
   @check_same_provisions(meant.others, carried, after)
 }
 
+// An "or" still stands before the last member, and each member is the same group of sections.
+fn Model.check_choice(self, old_line: Str, new_line: Str, own: Map<Text, Given>, after: [Section]) {
+  (was, now) = (members_of(old_line), members_of(new_line))
+  expect now.size == was.size
+  expect is_choice(new_line) and new_line.count(",") == old_line.count(",")
+  for index, member in was {
+    if not own.has(member.first) { @check_same_provisions([member], [now[index]], after) }
+  }
+}
+
 // Where a question's reference is in the new code.
 data Asked { position: Size, line: Size }
 
@@ -504,7 +532,12 @@ fn Model.check_draft(self, draft: Draft) -> List<Asked> {
       meant = @meant_by(old_line, own, after)
       if draft.questions.any(it => it.section == number and it.words == words_of(old_line)) {
         expect new_line == old_line
-        expect not (meant is some(clear) and @is_simple(clear.others, after))
+        if meant is some(clear) and is_choice(old_line) {
+          expect not @is_simple_choice(clear.others, after)
+        } else if meant is some(clear) {
+          expect not @is_simple(clear.others, after)
+        }
+
         question = draft.questions[asked.size]
         expect question.section == number and question.words == words_of(old_line)
         asked.push(Asked { position, line: index })
@@ -512,6 +545,7 @@ fn Model.check_draft(self, draft: Draft) -> List<Asked> {
         expect new_line == old_line
       } else {
         @check_meaning(meant else panic("no clerk was asked about {old_line}"), new_line, after)
+        if is_choice(old_line) { @check_choice(old_line, new_line, own, after) }
         if new_line != old_line {
           rewritten.push((number, words_of(old_line), words_of(new_line)))
         }
@@ -816,6 +850,18 @@ test "every single move or insertion agrees with the model" {
   town = town_with_every_range(is_fixed)
   _ = check_meeting(town, Meeting { a: [:shift(pick, at)], b: [], is_fixed })
   _ = check_meeting(town, Meeting { a: [:add(at)], b: [:drop(pick)], is_fixed })
+}
+
+test "so does each one for a choice between ranges" {
+  // These are sections 1, 2, 2.1, 2.2, 3, 4 and 5, if they're sequential.
+  choices: References = [
+    Reference { style: 4, members: [:range(0, 1), :range(4, 6)] },
+    Reference { style: 2, members: [:whole(1), :range(4, 5), :part(6)] },
+  ]
+
+  at: Where = each(Where.before(each(0..7)), :into(each(0..7)))
+  meeting = Meeting { a: [each(Order.add(at), :shift(each(0..7), at))], b: [] }.in_each_numbering()
+  _ = check_meeting(town_of([0, 1, 1, 0, 0, 0], choices, meeting.is_fixed), meeting)
 }
 
 test "so does each one beside any two repeals, whichever ordinance comes first" {

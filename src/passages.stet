@@ -8,6 +8,7 @@ import ./renumbering { Renumbering }
 import ./splicing { Edit, splice }
 import ./stretches { Stretch }
 import ./verdicts { Context, judge, judge_own, judge_run_on, Query, Verdict }
+import ./choices
 import ./citations
 import ./provisions
 import ./relatives
@@ -91,8 +92,8 @@ spec fn is_reference(text: [u8], readings: [Reading], finding: Finding) -> Bool 
 }
 
 // A reference goes to a clerk, or all of it is unharmed, or it's a single plain citation and its
-// new words point to the same provisions, which for an own number is the added section. So no part
-// of one that runs on is rewritten without a clerk.
+// new words point to the same provisions, which for an own number is the added section, and offer
+// the same choice. So no part of one that runs on is rewritten without a clerk.
 pub spec fn is_safe(
   change: Renumbering,
   own: OwnNumbers,
@@ -112,6 +113,7 @@ pub spec fn is_safe(
       } else {
         provisions.mean_the_same(change, parts[0].citation, restated)
       })
+      and choices.keeps_groups(change, own, parts[0].citation, restated)
       and every item in parts[0].citation.items { not provisions.reaches_repeal(change, item) }
   }
 }

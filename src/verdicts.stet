@@ -7,6 +7,7 @@ import ./outline { Outline }
 import ./provisions { Span, spans_of }
 import ./renumbering { Renumbering }
 import ./restating { restate }
+import ./choices
 
 pub table Reason  | explanation: Str {
   repealed        | "It points to a section that this meeting repeals."
@@ -46,7 +47,9 @@ pub spec fn is_unharmed(change: Renumbering, citation: Citation) -> Bool {
 pub fn judge(change: Renumbering, reading: Reading, context: Context) -> Verdict {
   // What's rewritten points to the same provisions as before, and wasn't in doubt.
   claim if result is :follows(restated) {
-    reading.doubt is none and provisions.mean_the_same(change, reading.citation, restated)
+    reading.doubt is none
+      and provisions.mean_the_same(change, reading.citation, restated)
+      and choices.keeps_groups(change, no_own_numbers, reading.citation, restated)
   }
 
   // What's passed over hasn't been harmed.
@@ -88,6 +91,7 @@ pub fn judge_own(
   claim result is not :ignore
   claim if result is :follows(restated) {
     own.mean_the_same(change, citation, restated)
+      and choices.keeps_groups(change, own, citation, restated)
       and every item in citation.items { not provisions.reaches_repeal(change, item) }
   }
 
@@ -243,6 +247,7 @@ fn follow(change: Renumbering, citation: Citation, spans: [Span], own: OwnNumber
         now.filter(span => not provisions.is_added(change, span)),
       )
       and (own.are_cited_by(citation) or provisions.point_to_same(change, spans, now))
+      and choices.keeps_groups(change, own, citation, restated)
   }
 
   proposal = restate(change, citation, spans, own)
