@@ -1,13 +1,9 @@
 # Notes
 
 ## Open questions
-- **May an own number settle a reference if it was a repealed section's?** Here it doesn't, since rule 2
-  outranks that. So an ordinance that repeals chapter 6.04 and inserts a new 6.04 still gets a question
-  for each reference to its new sections. So does an own number or range that, in the old numbering,
-  covers a repealed section.
-- **Does an own number win over an old section that had it, and that isn't repealed?** Here it does, with
-  no question. So an ordinance that moves 6.04.030 away and inserts a new 6.04.030 can't cite the old
-  one by that number.
+- **Should a choice go to a clerk if its ranges stay whole, but a section moves from one group into
+  another?** Here it does, since rule 11 outranks rewriting it. So "sections 4 or 5" gets a `moved`
+  question when 5.1 moves into 4, though "sections 4 and 5" gets none.
 
 ## What must always hold
 1. A reference is rewritten whole or not at all, and then points to the same provisions as before,
@@ -27,6 +23,7 @@
 9. A reference that's taken to mean an added section points to that section in the new edition, whatever
    number it ends up with.
 10. One ordinance's own numbers never settle a reference in another's wording, or in old wording.
+11. Without a clerk, no rewrite changes which groups of sections an "or" chooses between.
 
 ## Other rules
 - One meeting is open at a time. The code can be loaded again only while there are no meetings.
@@ -38,6 +35,7 @@
   a ruling then sets one aside or gives it another place.
 - If a list with an own number needs a clerk for an old section's sake, the question has the reason that
   the old sections alone would give it, such as `repealed`.
+- A choice that takes in a repealed section has the reason `repealed`, even if a range would be broken up.
 - A replaced section is the same provision, so references follow it.
 - A reference follows a section whose subsection is inserted or replaced. If a subsection is repealed,
   or is moved into or out of what's cited, the reference goes to a clerk.

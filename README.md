@@ -151,6 +151,15 @@ Numbers in words, bare numbers and other opening words ("subsec. 4.2" or "Sectio
 An amount that looks just like more of a list, as in "apply sections 4 and 5 to 10 parks", is
 rewritten with it. So are the numbers in "Title 5, section 3" and "section 4-A".
 
+**A list with "or", "nor" or "and/or" is a choice** between groups of sections. It goes to a clerk, with
+the reason `no_exact_words`, if a range in it would have to be broken up, as in "sections 2 through 3 or
+5 through 7" when a section is inserted after 5. If a section moves from one group into another, the
+reason is `moved`. Otherwise it's rewritten like any other list.
+
+This doesn't see an "or" outside the list, so "section 2 or sections 5 through 7" is two references, and
+the second becomes "sections 5, 7 and 8". It asks needlessly where any one section would do, as in "any
+of sections 2 or 5 through 7".
+
 **A number that no section had lies under a section** if that matches its leading parts, as whole
 numbers, and no other matches more of them. So 9.2, 9.0 and 09 lie under 9, 5.2.4 lies under 5.2, and
 99.1 lies under none. Unless [own numbers](#fixed-codes) settle it, a reference with such a number is

@@ -1514,14 +1514,21 @@ test "so does a choice by any of its words, and no regrouping is suggested" {
   words = "sections 4 through 6{each(" or", ", nor", " AND/OR")} 9"
   with_first_passage("Meet all of {words}.", insert_after("5"), office => {
     expect office.questions() == [(words, "no_exact_words", "[]")]
-    expect office.draft().json_at("questions.0.suggestion") == "null"
+    expect not office.draft().contains("suggestion")
   })
 }
 
 test "a choice goes to a clerk if a section moves from one of its groups to another" {
   words = "sections 2 through 3 or 5 through 7"
   with_first_passage("Meet {words}.", move_before("7", "3").replace("before", "into"), office => {
-    expect office.questions() == [(words, "moved", `["7"]`)]
+    expect office.questions() == [(words, "no_exact_words", "[]")]
+  })
+}
+
+test "it does so even if the ranges stay whole" {
+  words = "sections 2 through 3 or 5 through 7"
+  with_subsections("Meet {words}.", move_before("5.1", "3").replace("before", "into"), office => {
+    expect office.questions() == [(words, "moved", `["5.1"]`)]
   })
 }
 

@@ -330,6 +330,7 @@ test "the old sections in a list are judged as they would be alone" {
   (text, added) = ("sections 6.04.025 and 6.04.020 through 6.04.040", insert_as("6.04.025"))
   expect adopted(text, [added]) == "sections 6.04.025, 6.04.020, 6.04.030 and 6.04.040"
   expect adopted(text, [added], [repeal("6.04.030")]) == "<repealed>"
+  expect adopted(text.replace("and", "or"), [added]) == "<no_exact_words>"
   expect adopted("sections 6.04 and 6.04.025", [added]) == "sections 6.04 and 6.04.025"
   expect adopted("sections 6.08 and 6.04.025", [added, move_as("6.08.010", "7")]) == "<moved>"
 }

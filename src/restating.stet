@@ -6,16 +6,18 @@ import ./doubts { is_plural }
 import ./outline { Outline }
 import ./provisions { Span }
 import ./renumbering { Renumbering }
+import ./choices
 
 // `spans` has what each item without an own number meant before the meeting. Repealed sections are
 // left out. Returns none if nothing is left, or if a range such as "4(b) through 9(a)" or "4 to
-// section 9" would have to be broken up.
+// section 9", or one in a choice, would have to be broken up.
 pub fn restate(
   change: Renumbering,
   citation: Citation,
   spans: [Span],
   own: OwnNumbers = no_own_numbers,
 ) -> Citation? {
+  is_choice = choices.is_choice(citation)
   var items = List<Item>(), is_relisted = false, next = 0
   for item in citation.items {
     if own.are_in(item) {
@@ -29,6 +31,7 @@ pub fn restate(
       items.push(with_numbers(item, change.after, span))
     } else {
       parts = try relist(item, change.after, pieces_of(change, was))
+      if parts.size > 1 and is_choice { return none }
       if parts.size != 1 or not parts[0].is_range() { is_relisted = true }
       items.append(parts)
     }
@@ -130,9 +133,8 @@ fn relist(item: Item, outline: Outline, pieces: [Span]) -> List<Item>? {
     }
   }
 
-  // "2 or 4 through 6" becomes "2, 4, 6 or 7".
-  joiner = item.joiner.lower_ascii()
-  ends_list = joiner.contains("and") or joiner.contains("or")
+  // "2 and 4 through 6" becomes "2, 4, 6 and 7".
+  ends_list = item.joiner.lower_ascii().contains("and")
   items[if ends_list { items.size - 1 } else { 0 }].joiner = item.joiner
   items
 }

@@ -38,7 +38,7 @@ test "a list keeps the citation's style" {
   expect restated("Sec. 4 through Sec. 7", split) == "Secs. 4 through 6 and 8"
   expect restated("§ 6 to § 7, inclusive", split) == "§§ 6 and 8"
   expect restated("§ 6 to and including § 7", split) == "§§ 6 and 8"
-  expect restated("sections 1 or 6 to 7", split) == "sections 1, 6 or 8"
+  expect restated("sections 1 and 6 to 7", split) == "sections 1, 6 and 8"
   expect restated("sections 1, 6 to 7, and 9", split) == "sections 1, 6, 8, and 10"
   expect restated("sections 3 through 4", [move("4", :into("3"))]) == "section 3"
 }
@@ -58,4 +58,13 @@ test "repealed sections are left out" {
 test "a range between parts of sections isn't broken up" {
   words = each("sections 4(b) through 9(a)", "sections 4(b) through 9", "sections 4 through 9(a)")
   expect restated(words, [insert(:after("6"))]) is none
+}
+
+test "nor is a range in a choice, though it may shrink" {
+  expect restated(each("sections 1 or 6 to 7", "sections 6 to 7, 1 or 9"), [insert(:after("6"))])
+    is none
+  expect restated("sections 1 or 4 through 7", [move("4", :end)]) is none
+  expect restated("sections 1 or 4 through 7", [move("4", :into("5"))])
+    == "sections 1 or 4 through 6"
+  expect restated("sections 1 or 3 through 4", [move("4", :into("3"))]) == "sections 1 or 3"
 }

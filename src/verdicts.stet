@@ -266,12 +266,14 @@ fn follow(change: Renumbering, citation: Citation, spans: [Span], own: OwnNumber
     spans_of(change.after, restated) else panic("a proposal only has the new code's numbers")
   added = new_spans.filter(span => provisions.is_added(change, span))
   carried = new_spans.filter(span => not provisions.is_added(change, span))
-  if own.spans_of(citation) == some(added) and provisions.are_same(change, spans, carried) {
+  if own.spans_of(citation) == some(added)
+      and provisions.are_same(change, spans, carried)
+      and choices.has_same_groups(change, own, citation, restated) {
     prove own.are_cited_by(citation) or carried == new_spans
     return :follows(restated)
   }
 
-  strays = outermost(change.before, provisions.strays(change, spans, carried))
+  strays = outermost(change.before, choices.strays(change, citation, spans, carried))
   reason: Reason = if strays.is_empty() { :no_exact_words } else { :moved }
   :ask(Query { reason, sections: strays, suggestion: restated.words() })
 }

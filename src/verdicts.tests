@@ -38,6 +38,12 @@ test "a move across the edge of what's cited goes to a clerk" {
   expect verdict("sections 4 through 9", [move("5.1", :into("6"))]) == "sections 4 through 9"
 }
 
+test "so does a move from one group of a choice to another, or one that leaves no words for a group" {
+  expect verdict("sections 4 and 5", [move("5.1", :into("4"))]) == "sections 4 and 5"
+  expect verdict("sections 4 or 5", [move("5.1", :into("4"))]) == "moved(5.1) sections 4 or 5"
+  expect verdict("sections 5 through 5.1 or 7", [move("5.1", :before("5"))]) == "moved(5) section 8"
+}
+
 test "a doubtful citation goes to a clerk only if it would change" {
   expect verdict("section 3 of the Act", [insert(:after("3"))]) == "ignored"
   expect verdict("section 3 of the Act", [insert(:before("3"))]) == "other_law() section 4"
