@@ -1541,3 +1541,36 @@ test "a choice whose ranges stay whole is rewritten, and so is a list that's no 
 
   with_first_passage(was, insert_after("5"), office => { expect office.committed_text() == now })
 }
+
+test "a deadline after the word \"section\" goes to a clerk, who can leave it as it is" {
+  text = "Give the notice required by this section 10 days before the hearing."
+  with_first_passage(text, insert_after("5"), office => {
+    expect office.questions() == [("section 10", "unclear_number", "[]")]
+    office.answer_first("section 10")
+    expect office.committed_text() == text
+  })
+}
+
+test "so does a size, a hyphenated word, a paragraph's label or a web address" {
+  (text, words) = each(
+    ("No fence may have a section 8 feet high.", "section 8"),
+    ("Give this section 10-day notice.", "section 10"),
+    ("See example.org/section7.html for the form.", "section7"),
+    ("As used in this section\n7. Dog means dog.", "section\n7"),
+  )
+
+  with_first_passage(text, insert_after("5"), office => {
+    expect office.questions() == [(words, "unclear_number", "[]")]
+  })
+}
+
+test "a deadline that the meeting leaves alone needs no clerk, and nor does a plain reference" {
+  early = "Give the notice required by this section 3 days before the hearing."
+  (was, now) = each(
+    (early, early),
+    ("See §7 and Sec.8.", "See §8 and Sec.9."),
+    ("See section 7. Days run from the notice.", "See section 8. Days run from the notice."),
+  )
+
+  with_first_passage(was, insert_after("5"), office => { expect office.committed_text() == now })
+}
