@@ -208,6 +208,68 @@ test "a number that only follows a list is never changed" (
   expect text == "Under {now else panic("a repeal goes to a clerk")}{rest}."
 }
 
+const units: List<Text> = [
+  "%", "percent", "dollars", "cents", "minutes", "hours", "days", "Weeks", "months", "YEARS",
+  "business days", "calendar days", "working days", "inches", "feet", "miles", "acres",
+  "square feet", "or more times",
+]
+
+// Each is the white space ahead of a number that's no section's, and the words that show it.
+const non_references: List<(Text, Text)> = units.map(unit => (" ", " {unit}")) + [
+  (" ", "%"),
+  ("\u{a0}", "\ndays"),
+  (" ", " (ten) days"),
+  (" ", "-day notice"),
+  (" ", "\u{2010}foot fences"),
+  (" ", "\u{2011}day notice"),
+  ("\n", ". Dog means dog"),
+  ("\r\n  ", ") dogs"),
+  ("\n\n", "(a). Dogs"),
+]
+
+// The number is never changed, and a clerk is asked just if a section's number would be.
+fn check_non_reference(text: Str, number: Number, order: Order) {
+  outcome = outcome_of(text, order)
+  expect outcome.text == text
+  expect outcome.questions.map(question => question.reason)
+    == if order.new_number(number) == Int(number) { [] } else { [:unclear_number] }
+}
+
+test "an amount or a label is never changed, whether it's a reference's first number or a later one" (
+  number: Number,
+  order: Order,
+) {
+  for (space, rest) in non_references {
+    for ahead in ["this section", "THIS SECTION", "this Sec.", "this §", "sections # and"] {
+      check_non_reference("Under {ahead}{space}#{rest}.".replace("#", "{number}"), number, order)
+    }
+  }
+}
+
+test "nor is a number that's joined to the word \"section\"" (number: Number, order: Order) {
+  for name in ["example.org/section#.html", "the file Section#", "SECTION#_form", "?section#=1"] {
+    check_non_reference("See {name.replace("#", "{number}")} now.", number, order)
+  }
+}
+
+test "a first number with none of those signs is followed" {
+  words = each(
+    "§#",
+    "Sec.#",
+    "section #. Days run",
+    "section #, days aside",
+    "section # daysailers",
+    "section # - Dogs",
+    "section\n# on dogs",
+    "sections\n# through 12",
+    "sections\n# and 12",
+  )
+
+  outcome = outcome_of("See {words.replace("#", "7")}.", :add_after(5))
+  expect outcome.text == "See {words.replace("#", "8").replace("12", "13")}."
+  expect outcome.questions.is_empty()
+}
+
 const titles: List<Text> = [
   ", Dogs,",
   " (Class 2 dogs)",
