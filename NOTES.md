@@ -48,9 +48,10 @@
   or renumbered one that it has a number under.
 - "Section 4, Dogs, through section 99" goes to a clerk for a change to any section on the way, though
   there's no section 99. In a fixed code, so does one that runs on from a gap to a bare number.
-- A list is doubtful if it may have taken in a number that only follows it: one with a unit ("and 30
-  days"), a hyphenated word ("and 10-day"), or a comma ahead of it and a word behind, a paragraph's
-  label at the start of a line, or any number after a comma once "and" or "or" has closed the list.
+- A list is also doubtful if its last number has a comma ahead of it and a word behind, or starts a line
+  after a semicolon, or if any number follows a comma once "and" or "or" has closed the list.
+- Any other doubt about a reference comes before `unclear_number`, so "these sections 10 days", which is
+  a plural with one number, has the reason `implied_range`.
 - "Subsection 2" may mean section 2, or the subsection whose last part is 2 (in a fixed code, 02 or 002
   as well) of its own section, of any that it's inside, or of one that its passage cites. It goes to a
   clerk if it would point to other provisions under any of those readings, or if any subsection of its

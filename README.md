@@ -149,7 +149,19 @@ reference, so list such phrases as exemptions, and read `rewrites`.
 
 Numbers in words, bare numbers and other opening words ("subsec. 4.2" or "Section No. 4") aren't seen.
 An amount that looks just like more of a list, as in "apply sections 4 and 5 to 10 parks", is
-rewritten with it. So are the numbers in "Title 5, section 3" and "section 4-A".
+rewritten with it. So is the 3 of "Title 5, section 3".
+
+**A number may not be a section's,** whether it's a reference's first or ends a list, if it has a unit
+("this section 10 days before") or a hyphenated word ("section 10-day notice"), or is a paragraph's
+label, which starts a line and has "." or ")" behind it. So may one that's joined to the word "section",
+as in "example.org/section7.html", though "§7" and "Sec.7" are plain. The reference is doubtful, and the
+reason is `unclear_number`. The units are %, percent, dollars, cents, minutes, hours, days, weeks,
+months, years, business, calendar, working, inches, feet, miles, acres, square and "or more".
+
+This still misses any other unit ("this section 1 year after" or "a section 8 meters long"), a count
+("under this section 3 copies are filed"), a label with no mark behind it, and "sec7.html". Those
+are rewritten with no question. It asks needlessly about "section 7
+business licenses", "section 7-related", and a "section 7." whose line happens to break ahead of the 7.
 
 **A list with "or", "nor" or "and/or" is a choice** between groups of sections. It goes to a clerk, with
 the reason `no_exact_words`, if a range in it would have to be broken up, as in "sections 2 through 3 or

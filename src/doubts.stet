@@ -66,6 +66,7 @@ fn doubt_about(text: Str, citation: Citation, laws: LawNames) -> Doubt? {
   if is_lone_plural(citation) { return :implied_range }
   if laws.has_one_after(citation) { return :other_law }
   if has_unclear_number(citation) or goes_on_when_closed(citation) { return :unclear_number }
+  if is_joined_to_word(citation) { return :unclear_number }
   if may_end_in_amount(text, citation) or may_end_in_label(text, citation) {
     return :unclear_number
   }
@@ -181,6 +182,11 @@ fn goes_on_when_closed(citation: Citation) -> Bool {
   citation.items[(closing else return false) + 1..].any(item => item.joiner[0] is ',' | ';')
 }
 
+// As in "example.org/section7.html". "§7" and "Sec.7" are usual ways to cite a section.
+fn is_joined_to_word(citation: Citation) -> Bool {
+  citation.gap.is_empty() and citation.keyword.lower_ascii().contains("section")
+}
+
 const units: List<Text> = [
   "%", "percent", "dollars", "cents", "minutes", "hours", "days", "weeks", "months", "years",
   "business", "calendar", "working", "inches", "feet", "miles", "acres", "square", "or more",
@@ -188,18 +194,14 @@ const units: List<Text> = [
 
 const hyphens: List<Text> = ["-", "\u{2010}", "\u{2011}"]
 
-// As in "sections 4 and 5, 30 days later" or "sections 4 and 10-day notices", or where the last
-// number runs on, as in "4-2-1" or "4:2".
+// As in "this section 10 days before", "sections 4 and 5, 30 notices" or "sections 4 and 10-day
+// notices", or where the last number runs on, as in "4-2-1" or "4:2".
 fn may_end_in_amount(text: Str, citation: Citation) -> Bool {
   end = citation.end()
   if text.get(end) is some('-' | ':' | '/') and is_digit_at(text, end + 1) { return true }
-
-  last = citation.items[citation.items.size - 1]
-  if citation.items.size == 1 and not last.is_range() { return false }
-
   if any_word_end(text, end, hyphens) is some(rest) and is_letter_at(text, rest) { return true }
 
-  next = spaces_end(text, end)
+  (last, next) = (citation.items[citation.items.size - 1], spaces_end(text, end))
   any_word_end(text, next, units) is not none
     or (is_letter_at(text, next) and unicode.trim(last.joiner) is "," | ";")
 }
@@ -208,6 +210,7 @@ fn is_letter_at(text: Str, at: Size) -> Bool { text.get(at) is some(byte) and by
 
 // The last number starts a line, and may be the next paragraph's, as in "2. Littering".
 fn may_end_in_label(text: Str, citation: Citation) -> Bool {
-  joiner = citation.items[citation.items.size - 1].joiner
-  joiner.has('\n') and (joiner.has(';') or text.get(citation.end()) is some('.' | ')'))
+  last = citation.items[citation.items.size - 1]
+  ahead = if citation.items.size == 1 and not last.is_range() { citation.gap } else { last.joiner }
+  ahead.has('\n') and (ahead.has(';') or text.get(citation.end()) is some('.' | ')'))
 }
