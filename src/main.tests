@@ -1574,3 +1574,27 @@ test "a deadline that the meeting leaves alone needs no clerk, and nor does a pl
 
   with_first_passage(was, insert_after("5"), office => { expect office.committed_text() == now })
 }
+
+fn with_housing_exempt(text: Str, scene: fn(Office)) {
+  with_first_passage(text, insert_after("5"), office => {
+    phrases = `{"phrases": ["federal Section 8", "Section 8 housing"]}`
+    expect office.chief.put("/exemptions", phrases).status() == 204
+    scene(office)
+  })
+}
+
+test "an exempt phrase stays as it is, whatever brackets follow it" {
+  income = "Rent under federal Section 8 (housing vouchers) is income."
+  listed = "(a) rent under federal Section 8; and\n(b) wages."
+  (was, now) =
+    each(("{income} See section 8 (Cats).", "{income} See section 9 (Cats)."), (listed, listed))
+  with_housing_exempt(was, office => { expect office.committed_text() == now })
+}
+
+test "a reference that's partly in an exempt phrase goes to a clerk" {
+  with_housing_exempt("The city shall apply section 7 to Section 8 housing.", office => {
+    expect office.questions() == [("section 7 to Section 8", "unclear_number", "[]")]
+    office.answer_first("section 8 to Section 8")
+    expect office.committed_text() == "The city shall apply section 8 to Section 8 housing."
+  })
+}
