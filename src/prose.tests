@@ -30,12 +30,12 @@ fn Order.new_number(self, section: Int) -> Int? {
 
 data Outcome { text: Text, questions: List<Question> }
 
-fn outcome_of(text: Str, order: Order) -> Outcome {
+fn outcome_of(text: Str, order: Order, exempt: [Text] = []) -> Outcome {
   var wordings = List.filled(12, Wording { heading: "", text: "" })
   wordings.push(Wording { heading: "Passage", text })
   before = Code { outline: outline_of("1 2 3 4 5 6 7 8 9 10 11 12 13"), wordings }
   steps = steps_of("a", [order.instruction()], before.outline)
-  draft = drafts.build(before, steps, Map(), Exemptions([]))
+  draft = drafts.build(before, steps, Map(), Exemptions(exempt))
   passage = draft.code.wordings.first_where(wording => wording.heading == "Passage")
   Outcome { text: passage?.text else panic("it's gone"), questions: draft.questions }
 }
@@ -469,4 +469,78 @@ test "every kind of white space is read as a plain space is" {
   expect spaced.text.replace("{space}", " ") == plain.text
   expect spaced.questions.map(asked => (asked.words.replace("{space}", " "), asked.reason))
     == plain.questions.map(asked => (asked.words, asked.reason))
+}
+
+// Each # stands for a section's number. The last few start or end with words that another
+// reference may take in.
+const phrases: List<Text> = [
+  "federal Section #",
+  "Section # housing",
+  "the § #(b) program",
+  "HUD's sections # and 12",
+  "Sec. # through Sec. 12 grants",
+  "# in Section 12 flats",
+  "inclusive Section # housing",
+  "Section # housing section",
+]
+
+// Any of these may come ahead of a phrase, or behind it.
+const neighbors: List<Text> = [
+  " section 3",
+  " sections 2 through 7",
+  " 4 through section 9",
+  " 10",
+  " section",
+  " to",
+  " through",
+  " and",
+  " or",
+  ",",
+  ";",
+  ".",
+  " (housing vouchers)",
+  " (b)",
+  "\n(2)",
+  " between",
+  " dogs",
+]
+
+type Neighbors = List<u8> where it.size <= 3
+
+fn check_phrase(ahead: Str, phrase: Text, behind: Str, order: Order) {
+  expect outcome_of("See{ahead} {phrase}{behind} now.", order, [phrase]).text.contains(" {phrase}")
+}
+
+test "the words of an exempt phrase never change, whatever is around them" (
+  ahead: Neighbors,
+  behind: Neighbors,
+  number: Number,
+  order: Order,
+) {
+  [before, after] = [ahead, behind].map(draws => draws.map(draw => pick(neighbors, draw)).join(""))
+    else panic("there are two sides")
+  for phrase in phrases {
+    check_phrase(before, phrase.replace("#", "{number}"), after, order)
+  }
+}
+
+test "nor do they beside any one reference, with any word between" {
+  (phrase, word) = (each(phrases).replace("#", "8"), each(neighbors + [""]))
+  for reference in neighbors[..3] {
+    check_phrase("{reference}{word}", phrase, "", :add_after(5))
+    check_phrase("", phrase, "{word}{reference}", :add_after(5))
+  }
+}
+
+test "a phrase that holds a reference's numbers needs no clerk, whatever parts follow them" {
+  text = "See federal Section 8{each(part_styles).replace("~", each(links))} now."
+  outcome = outcome_of(text, each(Order.add_after(5), :drop(8)), ["federal Section 8"])
+  expect outcome.text == text and outcome.questions.is_empty()
+}
+
+test "a phrase protects no other words or numbers" {
+  words = each("Federal Section #", "federal section #", "federal  Section #", "federal Section #0")
+  outcome = outcome_of(words.replace("#", "1"), :to_end(1), ["federal Section 1"])
+  expect outcome.text == words.replace("#0", "9").replace("#", "13")
+  expect outcome.questions.is_empty()
 }
