@@ -24,6 +24,7 @@
    number it ends up with.
 10. One ordinance's own numbers never settle a reference in another's wording, or in old wording.
 11. Without a clerk, no rewrite changes which groups of sections an "or" chooses between.
+12. The words of an exempt phrase never change without a clerk.
 
 ## Other rules
 - One meeting is open at a time. The code can be loaded again only while there are no meetings.
@@ -96,6 +97,6 @@
 - An answer may take 10,000 bytes, or twice the words that it replaces if that's more.
 - A commit with a wrong digest gets `stale_revision` even if clashes or questions are left. While there's
   a clash there's no preview, so any digest is wrong.
-- An exempt phrase has to match exactly, including its case. Where it matches only part of a word, as
-  "Section 8 aid" does in "Section 8 aids", the reference is doubtful.
+- Where an exempt phrase matches only part of a word, as "Section 8 aid" does in "Section 8 aids", the
+  reference is doubtful, with the reason `other_law`.
 - An insertion nests at most 20 levels, and a meeting has at most 2,000 rulings.

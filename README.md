@@ -163,6 +163,14 @@ This still misses any other unit ("this section 1 year after" or "a section 8 me
 are rewritten with no question. It asks needlessly about "section 7
 business licenses", "section 7-related", and a "section 7." whose line happens to break ahead of the 7.
 
+**A reference is exempt** if its opening word and all of its section numbers lie in an exempt phrase,
+whatever brackets follow, as in "federal Section 8 (housing vouchers)". One that's only partly in a
+phrase, as in "apply section 7 to Section 8 housing", is doubtful, with the reason `unclear_number`.
+
+A phrase has to match exactly, so this still misses "Section 8 Housing", or "Section 8 housing" with a
+line break in it, and those are rewritten. So is "federal Section 8.1", which has another number. It asks
+needlessly about "section 7 to Section 8 housing", where the 7 alone could have been rewritten.
+
 **A list with "or", "nor" or "and/or" is a choice** between groups of sections. It goes to a clerk, with
 the reason `no_exact_words`, if a range in it would have to be broken up, as in "sections 2 through 3 or
 5 through 7" when a section is inserted after 5. If a section moves from one group into another, the

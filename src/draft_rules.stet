@@ -117,7 +117,8 @@ pub proof fn a_repeal_reaches_a_clerk(
   citation: Citation,
 ) {
   require is_repaired(reviewer, own, answers, place, was, now, questions)
-  require citations.find(was).has(citation) and not reviewer.exemptions.covers(was, citation)
+  require citations.find(was).has(citation)
+    and not reviewer.exemptions.matches_in(was).cover(citation)
   require any item in citation.items { provisions.reaches_repeal(reviewer.change, item) }
   claim is_asked_about(was, place, citation, questions)
 

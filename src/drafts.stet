@@ -53,10 +53,10 @@ pub fn Draft.is_complete(self) -> Bool { @questions.all(question => question.ans
 // any stray numbers that it keeps from the question. If the question has a number under a section,
 // so may the answer.
 pub fn Draft.can_take(self, asked: Question, words: Str, exemptions: Exemptions) -> Bool {
-  strays = asked.stray_numbers()
+  (strays, matches) = (asked.stray_numbers(), exemptions.matches_in(words))
   doubts.read_all(words).all(Reading { citation, doubt } => {
     doubt is not none
-      or exemptions.covers(words, citation)
+      or matches.cover(citation)
       or citation.items.all(item => is_in_code(@code.outline, item, strays, asked.fit))
   })
 }

@@ -3,7 +3,9 @@
 import unicode
 import ./citations { Citation }
 
-pub type Phrase = Text where it.size <= 200
+const longest_phrase = 200
+
+pub type Phrase = Text where it.size <= longest_phrase
 
 // A bare "section 8" won't do, since it would hide every real reference to that section.
 pub fn is_usable(phrase: Str) -> Bool {
@@ -13,41 +15,82 @@ pub fn is_usable(phrase: Str) -> Bool {
   around.bytes.any(byte => byte.is_letter())
 }
 
+// A phrase's words on either side of the first number that it cites.
 data Surroundings { before: Text, after: Text }
 
-pub type Exemptions { by_citation: Map<Text, List<Surroundings>> }
+pub type Exemptions { by_number: Map<Text, List<Surroundings>> }
 
 pub fn Exemptions.new(phrases: [Text]) -> Exemptions {
-  var by_citation = Map<Text, List<Surroundings>>()
+  var by_number = Map<Text, List<Surroundings>>()
   for phrase in phrases {
-    for citation in citations.find(phrase) {
-      around = Surroundings { before: phrase[..citation.start], after: phrase[citation.end()..] }
-      by_citation.get_or_insert(citation.words(), []).push(around)
-    }
+    Citation { start, keyword, gap, items } = citations.find(phrase).first() else continue
+    (at, number) = (start + keyword.size + gap.size, items[0].first)
+    around = Surroundings { before: phrase[..at], after: phrase[at + number.size..] }
+    by_number.get_or_insert(number, []).push(around)
   }
 
-  Exemptions { by_citation }
+  Exemptions { by_number }
 }
 
-// The phrase has to match exactly, including its case, and in whole words.
-pub fn Exemptions.covers(self, text: Str, citation: Citation) -> Bool {
-  @phrases_around(text, citation)
-    .any(((start, end)) => not is_inside_word(text, start) and not is_inside_word(text, end))
+// Where a phrase is in a passage. "Section 8 aid" is in "Section 8 aids" too, but not in whole
+// words.
+data Match { start: Size, end: Size, is_whole: Bool }
+
+// A passage's matches, in order of their starts.
+pub type Matches { found: List<Match> }
+
+// A phrase has to match exactly, including its case. "Section 8" doesn't match in "Section 8.1".
+pub fn Exemptions.matches_in(self, text: Str) -> Matches {
+  var found = List<Match>(), at = 0
+  while at < text.size and not @by_number.is_empty() {
+    end = citations.number_end(text, at) else {
+      at += 1
+      continue
+    }
+
+    if @by_number.get(text[at..end]) is some(candidates) {
+      found.append(candidates.filter_map(around => match_around(text, at, end, around)))
+    }
+
+    at = end
+  }
+
+  found.sort_by(it => it.start)
+  Matches { found }
 }
 
-// This also holds if a phrase stops inside a word, as "Section 8 aid" does in "Section 8 aids".
-pub fn Exemptions.may_cover(self, text: Str, citation: Citation) -> Bool {
-  not @phrases_around(text, citation).is_empty()
+fn match_around(text: Str, number_start: Size, number_end: Size, around: Surroundings) -> Match? {
+  start = try text[..number_start].strip_suffix(around.before)?.size
+  end = text.size - try text[number_end..].strip_prefix(around.after)?.size
+  Match { start, end, is_whole: not is_inside_word(text, start) and not is_inside_word(text, end) }
 }
 
-// Returns the start and the end of each phrase that the citation is in.
-fn Exemptions.phrases_around(self, text: Str, citation: Citation) -> List<(Int, Int)> {
-  candidates = @by_citation.get(citation.words()) else return []
-  (before, after) = (text[..citation.start], text[citation.end()..])
-  candidates.filter_map(around => {
-    if not before.ends_with(around.before) or not after.starts_with(around.after) { return none }
-    (before.size - around.before.size, text.size - after.size + around.after.size)
-  })
+// Returns whether the citation is exempt, since its opening word and all of its numbers lie in one
+// phrase. Its last brackets needn't.
+pub fn Matches.cover(self, citation: Citation) -> Bool {
+  @overlapping(citation).any(it => it.is_whole and it.holds(citation))
+}
+
+// The same, even if the phrase starts or stops inside a word.
+pub fn Matches.may_cover(self, citation: Citation) -> Bool {
+  @overlapping(citation).any(it => it.holds(citation))
+}
+
+// Returns whether any of the citation's words are a phrase's.
+pub fn Matches.touch(self, citation: Citation) -> Bool { not @overlapping(citation).is_empty() }
+
+fn Matches.overlapping(self, citation: Citation) -> List<Match> {
+  if @found.is_empty() { return [] }
+
+  end = citation.end()
+  from = @found.partition_point(it => it.start + longest_phrase <= citation.start)
+  to = @found.partition_point(it => it.start < end)
+  @found[from..to].filter(it => it.end > citation.start)
+}
+
+fn Match.holds(self, citation: Citation) -> Bool {
+  @start <= citation.start
+    and citation.end() - citation.items[citation.items.size - 1].tail.size <= @end
 }
 
 fn is_inside_word(text: Str, at: Int) -> Bool {

@@ -1,7 +1,7 @@
 // Goes through the references of one heading or text.
 import ./authors { Authors, no_own_numbers, OwnNumbers }
 import ./doubts { Reading }
-import ./exemptions { Exemptions }
+import ./exemptions { Exemptions, Matches }
 import ./ordinances { Step }
 import ./outline { last_part, Outline }
 import ./renumbering { Renumbering }
@@ -215,7 +215,12 @@ pub fn Reviewer.readings_of(self, text: Str) -> List<Reading> {
 
   // Only an exempt phrase hides a citation.
   claim every citation in citations.find(text) {
-    stretches.has_citation(result, citation) == not @exemptions.covers(text, citation)
+    stretches.has_citation(result, citation) == not @exemptions.matches_in(text).cover(citation)
+  }
+
+  // No plain citation has any of an exempt phrase's words, so those are never rewritten.
+  claim every reading in result {
+    reading.doubt is not none or not @exemptions.matches_in(text).touch(reading.citation)
   }
 
   // No doubt is lost.
@@ -225,20 +230,22 @@ pub fn Reviewer.readings_of(self, text: Str) -> List<Reading> {
     }
   }
 
+  matches = @exemptions.matches_in(text)
   doubts.read_all(text)
-    .filter(reading => not @exemptions.covers(text, reading.citation))
-    .map(reading => @doubted_if_nearly_exempt(text, reading))
+    .filter(reading => not matches.cover(reading.citation))
+    .map(reading => doubted_if_partly_exempt(matches, reading))
 }
 
-fn Reviewer.doubted_if_nearly_exempt(self, text: Str, reading: Reading) -> Reading {
+fn doubted_if_partly_exempt(matches: Matches, reading: Reading) -> Reading {
   claim result.citation == reading.citation
     and (reading.doubt is none or reading.doubt == result.doubt)
+  claim result.doubt is not none or not matches.touch(reading.citation)
 
-  if reading.doubt is not none or not @exemptions.may_cover(text, reading.citation) {
-    return reading
+  if reading.doubt is not none or not matches.touch(reading.citation) { return reading }
+  Reading {
+    ..reading,
+    doubt: if matches.may_cover(reading.citation) { :other_law } else { :unclear_number },
   }
-
-  Reading { ..reading, doubt: :other_law }
 }
 
 // "subsection 2" may be part of the passage's own section, of its parent, or of one that it cites,
