@@ -1598,3 +1598,37 @@ test "a reference that's partly in an exempt phrase goes to a clerk" {
     expect office.committed_text() == "The city shall apply section 8 to Section 8 housing."
   })
 }
+
+test "a repeal under \"between\" goes to a clerk, with a second \"section\" or a mark ahead" {
+  (text, words) = each(
+    ("The rules between section 4 and section 9 apply.", "section 4 and section 9"),
+    ("The rules (between sections 4 and 9) apply.", "sections 4 and 9"),
+    ("The rules—between sections 4 and 9—apply.", "sections 4 and 9"),
+  )
+
+  with_first_passage(text, repeal_of("6"), office => {
+    expect office.questions() == [(words, "implied_range", "[]")]
+    office.answer_first(words.replace("9", "8"))
+    expect office.committed_text() == text.replace("9", "8")
+  })
+}
+
+test "with no \"between\", those are two plain references" {
+  with_first_passage("See section 4 and section 9.", repeal_of("6"), office => {
+    expect office.committed_text() == "See section 4 and section 8."
+  })
+}
+
+test "in a fixed code, a repeal or an insertion between two references goes to a clerk" {
+  words = "section 6.04.010 and section 6.04.040"
+  with_fixed_code("The rules between {words} apply.", office => {
+    _ = office.upload("a", each(repeal_of("6.04.020"), insert_as("6.04.025")))
+    expect office.questions() == [(words, "implied_range", "[]")]
+  })
+}
+
+test "a square bracket doesn't hide the ordinance that made a section" {
+  with_first_passage("Six hens at most. [Ord. 12, Sec. 7]", insert_after("5"), office => {
+    expect office.questions() == [("Sec. 7", "other_law", "[]")]
+  })
+}
