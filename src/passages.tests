@@ -227,6 +227,9 @@ const fixed_ranges: List<(Text, Text)> = [
   ("between sections 6.04.010 and 6.04.040", "implied_range"),
   ("between sections 6.04.040 and 6.04.010", "implied_range"),
   ("between sections 6.04.015 and 6.04.035", "implied_range"),
+  ("between section 6.04.010 and section 6.04.040", "implied_range"),
+  ("(between § 6.04.015 and § 6.04.035)", "implied_range"),
+  ("between subsection 6.04.010 and section 6.04.040", "implied_range"),
   ("sections 6.04.010, Dogs, to 6.04.040", "implied_range"),
   ("sections 6.04.015 on", "implied_range"),
   ("section 6.04.015 et seq.", "implied_range"),
@@ -240,6 +243,7 @@ const fixed_ranges: List<(Text, Text)> = [
   ("sections 6.4.10--6.04.040", "runs_on"),
   ("subsections 15 through 35 of section 6.04", "relative"),
   ("between subsections 10 and 40 of section 6.04", "relative"),
+  ("between subsection 10 and subsection 40 of section 6.04", "relative"),
   ("subsections 10, Dogs, to 40 of section 6.04", "relative"),
   ("subsection 10, Dogs, through subsection 40 of section 6.04", "runs_on"),
 ]
@@ -380,4 +384,11 @@ test "a doubtful one doesn't run on to one, and none runs on to another ordinanc
 
   text = "section 6.04.010, Dogs, or 6.06.020"
   expect adopted(text, [], [new_chapter()]) == text
+}
+
+test "each end of \"between\" is relative, or not, by its own opening word" {
+  expect repaired("between section 1 and subsection 2", [insert(:before("5.1"))], "5")
+    .contains("<relative>")
+  expect in_fixed("between subsection 6.04.010 and section 9", [repeal("6.08")])
+    == "between <implied_range>"
 }

@@ -5,6 +5,7 @@ import ./drafts { Question }
 import ./exemptions { Exemptions }
 import ./helpers { insert, move, outline_of, repeal }
 import ./ordinances { Instruction, steps_of }
+import ./verdicts { Reason }
 
 // The code has sections 1 to 13, and the passage is the text of section 13.
 type Number = Int where 1 <= it <= 12
@@ -543,4 +544,89 @@ test "a phrase protects no other words or numbers" {
   outcome = outcome_of(words.replace("#", "1"), :to_end(1), ["federal Section 1"])
   expect outcome.text == words.replace("#0", "9").replace("#", "13")
   expect outcome.questions.is_empty()
+}
+
+fn Outcome.reasons(self) -> List<Reason> { @questions.map(question => question.reason) }
+
+test "\"between\" gets the same question, or none, if its opening word is repeated" (
+  first: Member,
+  last: Member,
+  style: u8,
+  order: Order,
+) {
+  [from, to] = [first, last].map(member => {
+    "{member.section}{pick(part_styles, member.parts).replace("~", pick(links, member.link))}"
+  }) else panic("there are two ends")
+
+  keyword = pick(["section ", "SECTION ", "Sec. ", "§", "section\u{a0}"], style)
+  joiner = pick([" and ", " AND ", ", and\n", " & "], style / 5)
+  words = "{keyword}{from}{joiner}{keyword}{to}"
+  once = outcome_of("See between sections {from}{joiner}{to} now.", order)
+  twice = outcome_of("See between {words} now.", order)
+  expect twice.text == "See between {words} now." and twice.reasons() == once.reasons()
+  expect twice.questions.map(asked => (asked.words, asked.old_sections))
+    == once.questions.map(asked => (words, asked.old_sections))
+
+  if order.changes_any(min(first.section, last.section), max(first.section, last.section)) {
+    expect twice.reasons() == [:implied_range]
+  }
+}
+
+test "it takes in just one more reference, and only after \"and\"" {
+  was = each(
+    "between section 2 and section 3, section # applies",
+    "between sections 2 and 3 and section #",
+    "between section 2, section # says",
+    "gobetween section 2 and section #",
+  )
+
+  expect outcome_of(was.replace("#", "7"), :add_after(5)).text == was.replace("#", "8")
+}
+
+// Each ~ is directly ahead of a word that puts the reference in doubt.
+const marked_passages: List<Text> = [
+  "~between sections 4 and 9",
+  "~Between section 4 and section 9",
+  "~former section 9",
+  "Vehicle ~Code section 9",
+  "~CEQA section 9",
+  "42 ~U.S.C. Section 9",
+  "~Ord. Sec. 9",
+  "~Ord. 12, Sec. 9",
+  "~Ordinance No. 27-1, section 9",
+  "Ordinance ~No. 12, section 9",
+  "~sub-section 9",
+  "section 4 ~et seq.",
+  "section 9, ~of the zoning ordinance",
+  "section 9 in the ~Act",
+]
+
+const marks: List<Text> = [
+  "(",
+  "[",
+  "\{",
+  "([",
+  "\"",
+  "'",
+  "“",
+  "‘",
+  "«",
+  "„",
+  "-",
+  "--",
+  "–",
+  "—",
+  "\u{2011}",
+  "\u{2212}",
+  "—“",
+]
+
+test "a bracket, a quotation mark or a dash just ahead of a word doesn't hide it" {
+  (text, mark) = (each(marked_passages), each(marks))
+  ahead = if text.starts_with("~") { each("", "The rules", "The rules ") } else { "" }
+  marked = ahead + text.replace("~", mark)
+  (plain, outcome) = (outcome_of(text.replace("~", ""), :drop(6)), outcome_of(marked, :drop(6)))
+  expect outcome.text == marked and outcome.questions.size == 1
+  expect outcome.questions[0].words == plain.questions[0].words
+  expect outcome.reasons() == plain.reasons()
 }
