@@ -180,6 +180,16 @@ This doesn't see an "or" outside the list, so "section 2 or sections 5 through 7
 the second becomes "sections 5, 7 and 8". It asks needlessly where any one section would do, as in "any
 of sections 2 or 5 through 7".
 
+**"Between section 4 and section 9" is one reference,** just as "between sections 4 and 9" is. Either
+goes to a clerk, with the reason `implied_range`, if the meeting could affect a section from one number
+to the other. A bracket, quotation mark or dash just ahead of a word doesn't hide it, so the same goes
+for "(between sections 4 and 9)". "[Ord. 12, Sec. 7]" and "section 4 [et seq.]" are doubtful too.
+
+This still misses a range with other words or marks in the way ("between section 4, Dogs, and section
+9", "between old sections 4 and 9" or "between (sections 4 and 9)"), and "(of the zoning ordinance)" in a
+reference's own round brackets. Those are rewritten with no question. It asks needlessly about "a
+conflict between section 4 and section 9", and "section 4—of course—applies".
+
 **A number that no section had lies under a section** if that matches its leading parts, as whole
 numbers, and no other matches more of them. So 9.2, 9.0 and 09 lie under 9, 5.2.4 lies under 5.2, and
 99.1 lies under none. Unless [own numbers](#fixed-codes) settle it, a reference with such a number is

@@ -1,8 +1,9 @@
 // Finds the citations in a passage of prose, such as "sections 4 through 9 and 12(a)".
+import unicode
 
 // One section or one range in a citation. Its parts, in this order, are exactly its words.
 pub data Item {
-  joiner: Text = "",  // such as ", and ", or nothing for the first item
+  joiner: Text = "",  // such as ", and " or " and section ", or nothing for the first item
   first: Text,
   link: Text = "",  // such as " through " or "(b) to section ", or nothing if this isn't a range
   last: Text = "",
@@ -13,6 +14,12 @@ pub fn Item.is_range(self) -> Bool { not @last.is_empty() }
 
 pub fn Item.last_number(self) -> Str {
   if @is_range() { @last } else { @first }
+}
+
+// Returns the opening word that its joiner ends with, as " and section " does, if there is one.
+pub fn Item.own_keyword(self) -> Str? {
+  start = try joiner_end(@joiner, 0)
+  @joiner[start..try any_word_end(@joiner, start, keywords)]
 }
 
 // Returns each of its numbers that's directly followed by a whole number in brackets, as in "5(2)".
@@ -104,8 +111,7 @@ pub const list_words: List<Text> = [
 
 // After a citation, these take in the sections that follow it.
 pub const open_ends: List<Text> = [
-  "et seq", "et. seq", "ff", "and following", "and after", "onward", "onwards", "(et seq",
-  "(et. seq", "(and following",
+  "et seq", "et. seq", "ff", "and following", "and after", "onward", "onwards",
 ]
 
 pub fn find(text: Str) -> List<Citation> {
@@ -143,7 +149,8 @@ fn citation_at(text: Str, start: Size) -> Citation? {
   keyword_end = try any_word_end(text, start, keywords)
   gap_end = spaces_end(text, keyword_end)
   var items: List<Item> = [try item_at(text, gap_end, gap_end)], at = gap_end + items[0].size()
-  while joiner_end(text, at) is some(next) and item_at(text, at, next) is some(item) {
+  while listed_number_start(text, start, at, items.size) is some(next)
+      and item_at(text, at, next) is some(item) {
     invariant gap_end <= at <= text.size
     invariant text.bytes[gap_end..at] == items.flat_map(earlier => earlier.spelling())
 
@@ -152,6 +159,44 @@ fn citation_at(text: Str, start: Size) -> Citation? {
   }
 
   Citation { start, keyword: text[start..keyword_end], gap: text[keyword_end..gap_end], items }
+}
+
+// The citation begins at `start`, and has `count` items up to `at`. "Between section 4 and section
+// 9" is one citation, so there the second number may have an opening word of its own.
+fn listed_number_start(text: Str, start: Size, at: Size, count: Size) -> Size? {
+  next = try joiner_end(text, at)
+  keyword_end = any_word_end(text, next, keywords) else return next
+  is_far_end = count == 1
+    and any_word_end(text, comma_end(text, at), and_words) is not none
+    and follows_between(text, start)
+
+  if is_far_end { spaces_end(text, keyword_end) } else { next }
+}
+
+const and_words: List<Text> = ["and", "&"]
+
+pub fn follows_between(text: Str, start: Size) -> Bool {
+  after_marks(word_before(text, start)).equals_no_case_ascii("between")
+}
+
+pub const longest_word = 40
+
+// Returns all that's between white space and `start`, apart from any white space at its end.
+pub fn word_before(text: Str, start: Size) -> Str {
+  nearby = unicode.trim(text[..start].last_bytes(longest_word))
+  unicode.split_suffix_where(nearby, char => not char.is_space()).1
+}
+
+// Returns what follows the last mark, such as the "between" of "(between" or "rules—between".
+pub fn after_marks(word: Str) -> Str {
+  unicode.split_suffix_where(word, char => not is_mark(char)).1
+}
+
+// A bracket, a quotation mark or a dash.
+fn is_mark(char: Char) -> Bool {
+  char is '"' | '\'' | '`' | '<' | '>' | '\u{2212}'
+    or unicode.category(char) is :open_punctuation | :close_punctuation | :initial_punctuation
+      | :final_punctuation | :dash_punctuation
 }
 
 fn Item.size(self) -> Size {
@@ -232,6 +277,7 @@ fn inclusive_end(text: Str, at: Size) -> Size {
 }
 
 const longest_bracket = 120
+const bracketed_open_ends: List<Text> = ["(et seq", "(et. seq", "(and following"]
 
 // Brackets that hold a blank, or both words and digits, may have a citation of their own, so they
 // don't count. Nor does "(et seq.)".
@@ -239,7 +285,9 @@ fn brackets_end(text: Str, at: Size) -> Size? {
   if text.get(at) != '(' { return none }
   size = try text.bytes[at..].first_items(longest_bracket).find(')')
   inside = text.bytes[at + 1..at + size]
-  if inside.contains("__") or any_word_end(text, at, open_ends) is not none { return none }
+  if inside.contains("__") or any_word_end(text, at, bracketed_open_ends) is not none {
+    return none
+  }
 
   is_mixed = inside.any(byte => byte.is_digit()) and not inside.all(byte => byte.is_digit())
   if is_mixed and numbered_span_end(text, at) != at + size { return none }
@@ -272,6 +320,12 @@ pub fn joiner_end(text: Str, at: Size) -> Size? {
 // Passes over a comma or a semicolon, if there is one, and any spaces.
 pub fn comma_end(text: Str, at: Size) -> Size {
   spaces_end(text, if text.get(at) is some(',' | ';') { at + 1 } else { at })
+}
+
+// The same, and then any marks that are just ahead of the next word.
+pub fn punctuation_end(text: Str, at: Size) -> Size {
+  start = comma_end(text, at)
+  start + unicode.split_prefix_where(text[start..], char => is_mark(char)).0.size
 }
 
 pub fn spaces_end(text: Str, at: Size) -> Size {

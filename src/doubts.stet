@@ -2,7 +2,10 @@
 // "section 4 of the Vehicle Code" would change the law's wording, and passing over a real reference
 // would break it, so a doubtful citation is never rewritten without a clerk.
 import unicode
-import ./citations { any_word_end, Citation, comma_end, is_digit_at, Item, spaces_end, word_end }
+import ./citations {
+  after_marks, any_word_end, Citation, is_digit_at, Item, longest_word, punctuation_end, spaces_end,
+  word_before,
+}
 import ./law_names { LawNames }
 
 pub type Doubt =
@@ -53,15 +56,16 @@ fn share_doubt(text: Str, edit readings: List<Reading>, from: Size, to: Size) {
 fn doubt_about(text: Str, citation: Citation, laws: LawNames) -> Doubt? {
   keyword = citation.keyword.lower_ascii()
   before = word_before(text, citation.start)
-  next = comma_end(text, citation.end())
-  is_subsection = keyword.starts_with("sub") or before.lower_ascii().ends_with("sub-")
-  if is_subsection and citation.items.any(item => not item.first.contains(".")) { return :relative }
-
+  next = punctuation_end(text, citation.end())
+  if is_relative(before, citation) { return :relative }
   if is_open_ended(text, citation.end()) { return :open_ended }
-  if is_between(before, citation) { return :implied_range }
+  if is_between(text, citation) { return :implied_range }
   if keyword.starts_with("chapter") or keyword.starts_with("article") { return :other_law }
-  if names_law(before, citation.keyword) or is_of_other_law(text, next) { return :other_law }
-  if follows_numbered_law(text, citation.start) { return :other_law }
+  if names_law(before, citation.keyword) or names_law(after_marks(before), citation.keyword) {
+    return :other_law
+  }
+
+  if is_of_other_law(text, next) or follows_numbered_law(text, citation.start) { return :other_law }
 
   if is_lone_plural(citation) { return :implied_range }
   if laws.has_one_after(citation) { return :other_law }
@@ -74,13 +78,26 @@ fn doubt_about(text: Str, citation: Citation, laws: LawNames) -> Doubt? {
   none
 }
 
-// Returns whether it implies a range, whatever other doubt there is about it.
-pub fn implies_range(text: Str, citation: Citation) -> Bool {
-  is_between(word_before(text, citation.start), citation) or is_lone_plural(citation)
+// Returns whether a number with one part has "subsection" as its latest opening word.
+fn is_relative(before: Str, citation: Citation) -> Bool {
+  var is_subsection = is_sub(citation.keyword) or before.lower_ascii().ends_with("sub-")
+  for item in citation.items {
+    if item.own_keyword() is some(keyword) { is_subsection = is_sub(keyword) }
+    if is_subsection and not item.first.contains(".") { return true }
+  }
+
+  false
 }
 
-fn is_between(before: Str, citation: Citation) -> Bool {
-  before.lower_ascii() == "between" and citation.items.size > 1
+fn is_sub(keyword: Str) -> Bool { keyword.lower_ascii().starts_with("sub") }
+
+// Returns whether it implies a range, whatever other doubt there is about it.
+pub fn implies_range(text: Str, citation: Citation) -> Bool {
+  is_between(text, citation) or is_lone_plural(citation)
+}
+
+fn is_between(text: Str, citation: Citation) -> Bool {
+  citation.items.size > 1 and citations.follows_between(text, citation.start)
 }
 
 // A plural with one number goes on in some way that wasn't understood.
@@ -90,14 +107,7 @@ fn is_lone_plural(citation: Citation) -> Bool {
 
 // `end` is where a citation ends.
 pub fn is_open_ended(text: Str, end: Size) -> Bool {
-  any_word_end(text, comma_end(text, end), citations.open_ends) is not none
-}
-
-const longest_word = 40
-
-fn word_before(text: Str, start: Size) -> Str {
-  nearby = unicode.trim(text[..start].last_bytes(longest_word))
-  unicode.split_suffix_where(nearby, char => not char.is_space()).1
+  any_word_end(text, punctuation_end(text, end), citations.open_ends) is not none
 }
 
 const law_words: List<Text> = [
@@ -127,9 +137,9 @@ fn follows_numbered_law(text: Str, start: Size) -> Bool {
   words = unicode
     .split_where(text[..start].last_bytes(2 * longest_word), char => char.is_space())
     .map(word => word.trim_chars(punctuation).lower_ascii())
-    .filter(word => word is not "" | "no")
+    .filter(word => word != "" and after_marks(word) != "no")
 
-  words is [.., law, _] and law_words.has(law)
+  words is [.., law, _] and law_words.has(after_marks(law))
 }
 
 const punctuation = ascii_set("(),.")
