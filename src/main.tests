@@ -1632,3 +1632,31 @@ test "a square bracket doesn't hide the ordinance that made a section" {
     expect office.questions() == [("Sec. 7", "other_law", "[]")]
   })
 }
+
+// Two ordinances each insert 6.06, and b's becomes 6.07. Only b's has a subsection, and the text.
+fn with_renumbered_chapter(text: Str, scene: fn(Office)) {
+  with_fixed_code("", office => {
+    chapter = `{"subsections": [{"number": "6.06.010"}], "text": ` + json.quote(text) + "}"
+    _ = office.upload("a", insert_as("6.06"))
+    _ = office.upload("b", insert_as("6.06", chapter))
+    expect office.rule(`{"instruction": "a#1"}, ` + keep_as("b#1", "6.07")).status() == 201
+    scene(office)
+  })
+}
+
+test "a doubtful reference goes to a clerk if a ruling renumbers its own section" {
+  with_renumbered_chapter("See section 6.06.010 of this chapter.", office => {
+    expect office.questions() == [("section 6.06.010", "other_law", "[]")]
+    office.answer_first("section 6.07.010")
+    expect office.committed_text(7) == "See section 6.07.010 of this chapter."
+  })
+}
+
+test "a doubtful reference runs on to an own number" {
+  words = "sections 6.04.010, Dogs, and 6.06.010"
+  with_renumbered_chapter("See {words}, Hives.", office => {
+    expect office.questions() == [(words, "runs_on", "[]")]
+    office.answer_first("sections 6.04.010, Dogs, and 6.07.010")
+    expect office.committed_text(7) == "See sections 6.04.010, Dogs, and 6.07.010, Hives."
+  })
+}
