@@ -78,6 +78,17 @@ pub spec fn OwnNumbers.mean_the_same(
     )
 }
 
+// Whether each own number in the citation is still the number of the section that it was given to.
+pub spec fn OwnNumbers.still_hold_in(self, change: Renumbering, citation: Citation) -> Bool {
+  every item in citation.items {
+    @still_holds(change, item.first) and @still_holds(change, item.last_number())
+  }
+}
+
+spec fn OwnNumbers.still_holds(self, change: Renumbering, number: Str) -> Bool {
+  if @sections.get(number) is some(added) { change.after.numbers.get(added.position) == number } else { true }
+}
+
 // The harm that must never happen: an own number is written as the number of some other section.
 pub proof fn an_own_number_becomes_its_sections(
   change: Renumbering,

@@ -480,11 +480,7 @@ fn Model.meant_by(self, line: Str, own: Map<Text, Given>, after: [Section]) -> M
     if from.id != to.id or wholes(to.number) < wholes(from.number) { return none }
     if @touches_repeal(member, after) { return none }
 
-    [first, last] = [from, to].filter_map(end => {
-      after.first_where(section => section.heading == end.heading)?.number
-    }) else panic("an added section is lost")
-
-    meant.added.push(Cited { ..member, first, last })
+    meant.added.push(Cited { ..member, first: number_in(after, from), last: number_in(after, to) })
   }
 
   meant
@@ -505,6 +501,12 @@ fn Model.check_choice(self, old_line: Str, new_line: Str, own: Map<Text, Given>,
   for index, member in was {
     if not own.has(member.first) { @check_same_provisions([member], [now[index]], after) }
   }
+}
+
+// Returns the number that an inserted section ends up with.
+fn number_in(after: [Section], given: Given) -> Text {
+  after.first_where(section => section.heading == given.heading)?.number
+    else panic("an added section is lost")
 }
 
 // Where a question's reference is in the new code.
@@ -543,6 +545,11 @@ fn Model.check_draft(self, draft: Draft) -> List<Asked> {
         asked.push(Asked { position, line: index })
       } else if meant is none and is_doubtful(old_line) {
         expect new_line == old_line
+        for member in members_of(old_line) {
+          for given in [member.first, member.last].filter_map(end => own.get(end)) {
+            expect number_in(after, given) == given.number
+          }
+        }
       } else {
         @check_meaning(meant else panic("no clerk was asked about {old_line}"), new_line, after)
         if is_choice(old_line) { @check_choice(old_line, new_line, own, after) }
@@ -1061,5 +1068,70 @@ test "so does a numbered part for every single move or insertion" {
   meeting = Meeting { a: [each(Order.add(at), :shift(each(0..7), at))], b: [] }
   for setting in part_settings {
     for cited in town[1..3] { check_numbered_part(town, meeting, cited, setting) }
+  }
+}
+
+// Each is a way to cite the number # that isn't plain. 9 is an old section's.
+const doubtful_forms: List<Text> = [
+  "section # of this chapter",
+  "chapter #",
+  "subsection # of the Act",
+  "section # et seq.",
+  "section # days",
+  "section#",
+  "sections # on",
+  "between section 9 and section #",
+  "section 9, #",
+  "section 9 to #",
+  "section #, Dogs, and 9",
+  "section 9, Dogs, and #",
+  "sections 9, Dogs, and #",
+  "sections 9, Dogs, #, Hens, and 9",
+  "section 9 of this chapter or #",
+  "section 9 of this chapter, through # et seq.",
+]
+
+// Ordinance a's first instruction is an insertion, and each section that it writes has the words.
+fn check_own_number(meeting: Meeting, pick: Size, form: Str) {
+  // These are sections 1, 1.01, 1.03, 3, 4, 6, 7 and 9.
+  town = town_of([1, 1, 0, 0, 0, 0, 0], [], is_fixed: true)
+  var model = Model(town, meeting, "March")
+  given = model.given[pick]
+  words = form.replace("#", given.number)
+  for edit act in model.acts {
+    act.wording.text = if act.ordinance == "a" { words } else { "" }
+  }
+
+  before = code_of(town, is_fixed: true)
+  draft = drafts.build(before, model.settle(before, meeting), Map(), Exemptions([]))
+  after = draft.code.sections()
+  for Section { number, heading, text } in after {
+    if text.is_empty() or not model.own_numbers_in(heading).has(given.number) { continue }
+
+    expect text == words
+    if number_in(after, given) != given.number {
+      expect draft.questions.any(it => it.section == number and it.words.contains(given.number))
+    }
+  }
+}
+
+test "a doubtful reference goes to a clerk if its own number's section ends up with another" (
+  at: Where,
+  more: Orders,
+  b: Orders,
+  decisions: List<Decision>,
+) {
+  meeting = Meeting { a: [Order.add_pair(at)] + more.first_items(3), b, decisions, is_fixed: true }
+  pick = each(0, 1)
+  for form in doubtful_forms { check_own_number(meeting, pick, form) }
+}
+
+test "it does so whether a ruling or a parent's move is the cause, and whoever had the number" {
+  at: Where = each(Where.before(1), :after(1), :before(4), :end)
+  b: Orders = [each(Order.add(at), :shift(0, :after(7)), :amend(3))]
+  (a, pick): (Orders, Size) = ([:add_pair(at), :amend(6)], each(0, 1))
+  decisions: List<Decision> = [[(0, some(:into(5))), (1, none)]]
+  for form in doubtful_forms {
+    check_own_number(Meeting { a, b, decisions, is_fixed: true }, pick, form)
   }
 }

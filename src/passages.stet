@@ -103,6 +103,7 @@ pub spec fn is_safe(
   match verdict {
     :ask(_) => true
     :ignore => (every part in parts { verdicts.is_unharmed(change, part.citation) })
+      and (every part in parts { own.still_hold_in(change, part.citation) })
       and (parts.size == 1 or not verdicts.spans_a_repeal(change, parts))
       and not is_plain(change, parts)
       and not (parts.size == 1 and parts[0].doubt is none and own.are_cited_by(parts[0].citation))
