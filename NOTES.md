@@ -25,6 +25,8 @@
 10. One ordinance's own numbers never settle a reference in another's wording, or in old wording.
 11. Without a clerk, no rewrite changes which groups of sections an "or" chooses between.
 12. The words of an exempt phrase never change without a clerk.
+13. A reference with an own number is rewritten, or goes to a clerk, whenever that section ends up with
+    another number.
 
 ## Other rules
 - One meeting is open at a time. The code can be loaded again only while there are no meetings.

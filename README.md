@@ -116,8 +116,16 @@ just as it was given, means that inserted section. It does so even if an old sec
 - A range between own numbers is taken in the same way, if it runs forward and one instruction inserts
   both ends. Any other range with an own number at an end gets a question.
 - An own number still gets a question if, in the old numbering, it names, covers or lies under a
-  repealed section. So does a plain reference that runs on to one that no section had, as in "section
+  repealed section. So does any reference that runs on to one that no section had, as in "section
   6.06.010, Dogs, and 6.06.020".
+- A reference that's doubtful or runs on gets a question if it has an own number whose section ends up
+  with another, as "section 6.06.010 of this chapter" does when a ruling makes 6.06 into 6.07. It has the
+  reason that it would have for any other change, here `other_law`.
+
+That last rule still misses an own number that's spelled another way ("section 6.6.10 of this chapter"),
+a number under one ("section 6.06.010.1 of this chapter"), and one that a reference doesn't run on to
+("sections 6.04.010, Dogs, 6.06.010, Hives"). It asks needlessly about another law's section that has
+the same number, as in "section 6.06.010 of the County Code".
 
 Own numbers settle nothing in a doubtful reference, in `section ___`, in old wording or in a sequential
 code. Nor is a number an ordinance's own if it's given only by a move or by another ordinance, if the
@@ -217,8 +225,8 @@ Ordinance") or after an abbreviation ("section 7, Gov. Code"). Those are rewritt
 
 **A reference runs on** if, later in its sentence, either:
 - before any further reference, "and", "or", "through" or "thru" comes directly ahead of a number
-  that a section had before the meeting, as in "sections 4 and 7, Dogs, and 9, Cats" (after a plain
-  reference, an own number counts too); or
+  that a section had before the meeting, as in "sections 4 and 7, Dogs, and 9, Cats" (an own number
+  counts too); or
 - "through", "thru", "up to" or "and including" comes directly ahead of the next reference, which
   then joins it, as in "section 4, Dogs, through section 9".
 

@@ -86,7 +86,20 @@ pub spec fn OwnNumbers.still_hold_in(self, change: Renumbering, citation: Citati
 }
 
 spec fn OwnNumbers.still_holds(self, change: Renumbering, number: Str) -> Bool {
-  if @sections.get(number) is some(added) { change.after.numbers.get(added.position) == number } else { true }
+  if @sections.get(number) is some(added) {
+    change.after.numbers.get(added.position) == number
+  } else {
+    true
+  }
+}
+
+// Returns whether the citation has an own number whose section ends up with another.
+pub fn OwnNumbers.are_outdated_in(self, change: Renumbering, citation: Citation) -> Bool {
+  claim result == not @still_hold_in(change, citation)
+
+  citation.items.any(item => [item.first[..], item.last_number()].any(number => {
+    @sections.get(number) is some(added) and change.after.numbers[added.position] != number
+  }))
 }
 
 // The harm that must never happen: an own number is written as the number of some other section.

@@ -198,16 +198,25 @@ fn fit_of(outline: Outline, parts: [Reading]) -> Fit {
 fn verdict_on(change: Renumbering, stretch: Stretch, context: Context, own: OwnNumbers) -> Verdict {
   claim is_safe(change, own, stretch.parts, result)
 
-  if not stretch.runs_on() {
-    Reading { citation, doubt } = stretch.parts[0]
-    if doubt is none and own.are_cited_by(citation) {
-      return judge_own(change, citation, context, own)
-    }
-
-    return judge(change, stretch.parts[0], context)
+  parts = stretch.parts
+  if parts is [Reading { citation, doubt: none }] and own.are_cited_by(citation) {
+    return judge_own(change, citation, context, own)
   }
 
-  if judge_run_on(change, stretch.parts, context) is some(query) { :ask(query) } else { :ignore }
+  verdict: Verdict = if not stretch.runs_on() {
+    judge(change, parts[0], context)
+  } else if judge_run_on(change, parts, context) is some(query) {
+    :ask(query)
+  } else {
+    :ignore
+  }
+
+  // That was in the old numbering, which says nothing of what becomes of an added section.
+  if verdict is :ignore and parts.any(part => own.are_outdated_in(change, part.citation)) {
+    return :ask(Query { reason: verdicts.reason_to_doubt(parts) })
+  }
+
+  verdict
 }
 
 // Returns the text's citations, apart from those in an exempt phrase.

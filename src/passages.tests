@@ -378,12 +378,24 @@ test "a plain reference that runs on to an own number goes to a clerk whole" {
   expect adopted(text, added, [move_as("6", "7")]) == "<runs_on>"
 }
 
-test "a doubtful one doesn't run on to one, and none runs on to another ordinance's" {
-  expect adopted("chapter 6.06, Dogs, and 6.06.020", [new_chapter()])
-    == "<other_law>, Dogs, and 6.06.020"
+test "so does a doubtful one, and none runs on to another ordinance's" {
+  expect adopted("chapter 6.06, Dogs, and 6.06.020", [new_chapter()]) == "<other_law>"
 
   text = "section 6.04.010, Dogs, or 6.06.020"
   expect adopted(text, [], [new_chapter()]) == text
+}
+
+test "a doubtful reference with an outdated own number keeps the reason for its doubt" {
+  (text, expected) = each(
+    ("section 6.04.025 of this chapter", "<other_law> of this chapter"),
+    ("section 6.04.025 et seq.", "<implied_range> et seq."),
+    ("section 6.04.025 days", "<unclear_number> days"),
+  )
+
+  before = helpers.fixed_outline_of(helpers.fixed_numbers)
+  var steps = steps_of("a", [insert_as("6.04.025"), reword("9", text)], before)
+  steps[0].action.put_at(:numbered(none, "10"))
+  expect repaired_by(renumbering.renumber(before, steps), steps, text, "9") == expected
 }
 
 test "each end of \"between\" is relative, or not, by its own opening word" {

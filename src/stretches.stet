@@ -60,10 +60,8 @@ pub fn group(
         and has_citation(readings, parts[0].citation)
         and lie_within(parts, parts[0].citation.start, readings[index].citation.start))
 
-    // A plain citation runs on to own numbers too, or it could be rewritten without them.
-    added = if reading.doubt is none { own } else { no_own_numbers }
     next_citation = readings.get(index + 1)?.citation.start
-    gap = read_gap(text, reading.citation.end(), next_citation, outline, added)
+    gap = read_gap(text, reading.citation.end(), next_citation, outline, own)
     runs_on = not parts.is_empty() or not gap.numbers.is_empty() or gap.joins_next
     parts.push(if runs_on { as_part(reading) } else { reading })
     parts.extend(gap.numbers)

@@ -127,12 +127,7 @@ pub fn judge_run_on(change: Renumbering, parts: [Reading], context: Context) -> 
   claim if spans_a_repeal(change, parts) { result is not none }
   claim result is not none or every part in parts { is_unharmed(change, part.citation) }
 
-  reason: Reason = if parts.any(part => part.doubt is some(:other_law)) {
-    :other_law
-  } else {
-    :runs_on
-  }
-
+  reason = reason_to_doubt(parts)
   over = renumbered_over(change, parts)
   named = sections_named(change.before, parts)
   if provisions.span_over(change.before, named) is some(span)
@@ -224,6 +219,12 @@ fn asks_of_more(change: Renumbering, part: Reading, context: Context) -> Bool {
   } else {
     may_reach_change(change, part, context)
   }
+}
+
+// The parts are those of a reference that's doubtful or runs on.
+pub fn reason_to_doubt(parts: [Reading]) -> Reason {
+  if parts is [Reading { doubt: some(doubt), .. }] { return reason_for(doubt) }
+  if parts.any(part => part.doubt is some(:other_law)) { :other_law } else { :runs_on }
 }
 
 table reason_for(doubt: Doubt) -> Reason {
