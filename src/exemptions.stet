@@ -39,20 +39,18 @@ data Match { start: Size, end: Size, is_whole: Bool }
 // A passage's matches, in order of their starts.
 pub type Matches { found: List<Match> }
 
+const number_starts = ascii_set("0123456789_")
+
 // A phrase has to match exactly, including its case. "Section 8" doesn't match in "Section 8.1".
 pub fn Exemptions.matches_in(self, text: Str) -> Matches {
+  if @by_number.is_empty() { return Matches { found: [] } }
+
   var found = List<Match>(), at = 0
-  while at < text.size and not @by_number.is_empty() {
-    end = citations.number_end(text, at) else {
-      at += 1
-      continue
-    }
-
-    if @by_number.get(text[at..end]) is some(candidates) {
-      found.append(candidates.filter_map(around => match_around(text, at, end, around)))
-    }
-
-    at = end
+  while text.bytes[at..].find_in(number_starts) is some(offset) {
+    start = at + offset
+    at = citations.number_end(text, start) else start + 1
+    candidates = @by_number.get(text[start..at]) else continue
+    found.append(candidates.filter_map(around => match_around(text, start, at, around)))
   }
 
   found.sort_by(it => it.start)
