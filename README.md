@@ -167,17 +167,19 @@ reason is `unclear_number`. The units are %, percent, dollars, cents, minutes, h
 months, years, business, calendar, working, inches, feet, miles, acres, square and "or more".
 
 This still misses any other unit ("this section 1 year after" or "a section 8 meters long"), a count
-("under this section 3 copies are filed"), a label with no mark behind it, and "sec7.html". Those
-are rewritten with no question. It asks needlessly about "section 7
-business licenses", "section 7-related", and a "section 7." whose line happens to break ahead of the 7.
+("under this section 3 copies are filed"), a label with no mark behind it, and "sec7.html". Those are
+rewritten with no question. It asks needlessly about "section 7 business licenses", "section 7-related",
+and a "section 7." whose line happens to break ahead of the 7.
 
 **A reference is exempt** if its opening word and all of its section numbers lie in an exempt phrase,
 whatever brackets follow, as in "federal Section 8 (housing vouchers)". One that's only partly in a
-phrase, as in "apply section 7 to Section 8 housing", is doubtful, with the reason `unclear_number`.
+phrase, as in "apply section 7 to Section 8 housing", is doubtful, with the reason `unclear_number`
+unless it's in doubt anyway.
 
 A phrase has to match exactly, so this still misses "Section 8 Housing", or "Section 8 housing" with a
-line break in it, and those are rewritten. So is "federal Section 8.1", which has another number. It asks
-needlessly about "section 7 to Section 8 housing", where the 7 alone could have been rewritten.
+line break in it, and those are rewritten. Nor does "federal Section 8" protect "federal Section 8.1",
+which has another number. It asks needlessly about "section 7 to Section 8 housing", where the 7 alone
+could have been rewritten.
 
 **A list with "or", "nor" or "and/or" is a choice** between groups of sections. It goes to a clerk, with
 the reason `no_exact_words`, if a range in it would have to be broken up, as in "sections 2 through 3 or
@@ -283,12 +285,16 @@ Proved of every draft:
 - A plain reference to old sections that gets no question covers the same provisions as before. That's
   proved of the reference as a whole. The order of its numbers is only tested, and so are its other
   words, such as "and", or which number has the "(a)".
+- A plain choice that gets no question keeps each of its items and the words that join them, and each
+  item to old sections covers, by itself, the same provisions as before. Telling that a list is a choice
+  is only tested.
 - In a plain reference that gets no question, each own number is written as the number of an added
   section, and the rest of its list covers the same provisions as before. That section is one that
   the same ordinance inserts, at or under the insertion's final place. That it's the right subsection
   of the insertion is only tested.
 - Any other reference that gets no question is left as it is. Either it still covers the same
-  provisions, or each section that it names, or has a number under, keeps its number.
+  provisions, or each section that it names, or has a number under, keeps its number. Any own
+  number in it is still the number of the section that it was given to.
 - An ordinance's own numbers count only in the sections that it inserts or replaces.
 - No two sections share a number, and each number is its parent's with one more part. In a sequential
   code, siblings' last parts count up from 1. That each section is in the right place is only tested.
@@ -313,7 +319,7 @@ that a clerk is only asked when there's a need.
 Checked on every call:
 - A rewritten reference covers just the old sections that it did before, and no new ones but their
   subsections and those that its own numbers mean. Otherwise it goes to a clerk. It's proved that no
-  rewrite escapes this check.
+  rewrite escapes this check. Each group of a choice is checked in the same way, by itself.
 - In a fixed code, each insertion's place holds as many new sections as it gave numbers to, and no old
   one. It's proved that no own number escapes this check.
 - Each rewritten passage is read back, and has to yield the references that were meant.
@@ -327,7 +333,10 @@ Checked on every call:
 
 Only tested:
 - Reading prose. Generated passages try spans of parts, titles inside lists and ranges, the names of
-  other laws, the labels and amounts that follow a list, and each kind of dash and white space.
+  other laws, the labels and amounts that follow a list or an opening word, "between", the marks ahead
+  of a word, and each kind of dash and white space.
+- That the words of an exempt phrase stay as they are. It's proved that a reference which is found to
+  overlap one isn't plain. Generated passages put references, joining words and brackets around one.
 - Which section a number lies under, and a question's reason and `old_sections`.
 - That `rewrites` lists every change that's made without a clerk.
 - Which numbers an ordinance gives just once, and which ranges between own numbers get a question.
