@@ -3,35 +3,14 @@ import json
 import tasks
 import server/access_test { Customer }
 import server/request_search
-import server/scenarios { Reply, TestClient, anonymous, as_user, kill, start }
+import server/scenarios { anonymous, kill, start }
+import ./scenes/office {
+  changes_in, code_of, fixed_code, flat_code, hire, last_line, log_in, nested_code, numbers_in,
+  Office, outcome_in, ruling, town_code, with_meeting, with_ordinance, with_server,
+}
 import ./helpers { fixed_numbers }
 
 with scenarios
-
-const chief_settings: List<Text> = ["CHIEF_NAME=chief", "CHIEF_PASSWORD=chief password"]
-
-fn with_server(scene: fn()) { scenarios.run(main, settings: chief_settings, scene) }
-
-fn log_in(name: Str) -> TestClient {
-  as_user(name)
-    .with_login(anonymous().post("/login", "name={name}&password={name}+password", :form))
-}
-
-fn hire(chief: TestClient, name: Str) -> TestClient {
-  expect chief.post("/clerks", "name={name}&password={name}+password", :form).status() == 201
-  log_in(name)
-}
-
-const town_code = `
-  {"sections": [
-    {"number": "1", "heading": "Definitions", "text": "Words have their usual meanings."},
-    {"number": "2", "heading": "Dogs"},
-    {"number": "2.1", "heading": "Leashes", "text": "Dogs are kept on a leash."},
-    {"number": "3", "heading": "Cats", "text": "Cats wear a bell."},
-    {"number": "4", "heading": "Hens", "text": "Six hens at most."},
-    {"number": "5", "heading": "Fines", "text": "Breaking sections 2 through 4 costs $50."}
-  ]}
-  `
 
 test "the chief clerk loads a code, which outlasts a crash" {
   with_server(() => {
@@ -92,28 +71,11 @@ test "a clerk changes their password" {
   })
 }
 
-// The town's code with a meeting open on it, and the two people who work on that.
-type Office { chief: TestClient, ann: TestClient, meeting: Text }
-
-fn with_meeting(scene: fn(Office)) {
-  with_server(() => {
-    chief = log_in("chief")
-    ann = hire(chief, "ann")
-    expect chief.post("/editions", town_code).status() == 201
-    id = ann.post("/meetings", `{"title": "March"}`).text_at("id")
-    scene(Office { chief, ann, meeting: "/meetings/{id}" })
-  })
-}
-
-fn Office.upload(self, name: Str, instructions: Str) -> Reply {
-  @ann.put("{@meeting}/ordinances/{name}", `{"instructions": [` + instructions + "]}")
-}
-
 const add_bees = `{"do": "insert", "at": {"after": "3"}, "section": {"heading": "Bees"}}`
 const repeal_cats = `{"do": "repeal", "section": "3"}`
 
 test "a clerk uploads, corrects and withdraws an ordinance" {
-  with_meeting(office => {
+  with_meeting(town_code, office => {
     expect office.upload("27-1", add_bees).int_at("revision") == 1
     expect office.upload("27-1", repeal_cats).int_at("revision") == 2
     kill()
@@ -129,7 +91,7 @@ test "a clerk uploads, corrects and withdraws an ordinance" {
 }
 
 test "an ordinance has to cite the numbering in force, and fit in the meeting" {
-  with_meeting(office => {
+  with_meeting(town_code, office => {
     reply = office.upload("a", add_bees + `, {"do": "move", "section": "6", "to": "end"}`)
     expect reply.status() == 400 and reply.text_at("field") == "instructions[1]"
     expect office.upload("a%23b", add_bees).status() == 400
@@ -139,7 +101,7 @@ test "an ordinance has to cite the numbering in force, and fit in the meeting" {
 }
 
 test "an insertion may nest 20 levels" {
-  with_meeting(office => {
+  with_meeting(town_code, office => {
     for levels in [20, 21, 5_000] {
       section = `{"subsections": [`.repeat(levels) + "]}".repeat(levels)
       reply = office.upload("a", `{"do": "insert", "at": "end", "section": ` + section + "}")
@@ -153,7 +115,7 @@ test "an insertion may nest 20 levels" {
 }
 
 test "one meeting is open at a time, and the code isn't reloaded under it" {
-  with_meeting(office => {
+  with_meeting(town_code, office => {
     expect office.upload("a", add_bees).status() == 200
     expect office.ann.post("/meetings", `{"title": "April"}`).text_at("error") == "meeting_open"
     expect office.chief.post("/editions", town_code).text_at("error") == "has_meetings"
@@ -165,23 +127,10 @@ test "one meeting is open at a time, and the code isn't reloaded under it" {
   })
 }
 
-fn Office.draft(self) -> Reply { @ann.get("{@meeting}/draft") }
-
-fn Office.revision(self) -> Int { @ann.get(@meeting).int_at("revision") }
-
-fn ruling(revision: Int, keep: Str) -> Text {
-  `{"clash": 1, "keep": [` + keep + "], \"revision\": {revision}}"
-}
-
-// Rules on the first clash of the current draft.
-fn Office.rule(self, keep: Str) -> Reply {
-  @chief.post("{@meeting}/rulings", ruling(@revision(), keep))
-}
-
 const amend_cats = `{"do": "replace", "section": "3", "heading": "Cats", "text": "Cats roam."}`
 
 test "the draft shows how each reference is rewritten" {
-  with_meeting(office => {
+  with_meeting(town_code, office => {
     _ = office.upload("a", add_bees)
     draft = office.draft()
     expect draft.json_at("is_ready") == "true"
@@ -191,7 +140,7 @@ test "the draft shows how each reference is rewritten" {
 }
 
 test "the chief clerk rules on a clash, and may take the ruling back" {
-  with_meeting(office => {
+  with_meeting(town_code, office => {
     _ = office.upload("a", amend_cats)
     _ = office.upload("b", repeal_cats)
     expect office.draft().json_at("is_ready") == "false"
@@ -215,7 +164,7 @@ test "the chief clerk rules on a clash, and may take the ruling back" {
 }
 
 test "a ruling doesn't carry over to an ordinance that's uploaded again" {
-  with_meeting(office => {
+  with_meeting(town_code, office => {
     _ = office.upload("a", amend_cats)
     _ = office.upload("b", amend_cats)
     expect office.rule(`{"instruction": "a#1"}`).status() == 201
@@ -227,7 +176,7 @@ test "a ruling doesn't carry over to an ordinance that's uploaded again" {
 }
 
 test "withdrawing an ordinance drops the rulings on it, and none on one with a longer name" {
-  with_meeting(office => {
+  with_meeting(town_code, office => {
     _ = office.upload("27-10", amend_cats)
     _ = office.upload("27-11", amend_cats)
     _ = office.rule(`{"instruction": "27-10#1"}`)
@@ -241,7 +190,7 @@ test "withdrawing an ordinance drops the rulings on it, and none on one with a l
 }
 
 test "a ruling can put a section in another place" {
-  with_meeting(office => {
+  with_meeting(town_code, office => {
     _ = office.upload("a", add_bees)
     _ = office.upload("b", `{"do": "move", "section": "3", "to": {"before": "2"}}`)
     keep = `{"instruction": "b#1"}, {"instruction": "a#1", "place": {"after": "5"}}`
@@ -252,13 +201,8 @@ test "a ruling can put a section in another place" {
   })
 }
 
-fn Office.answer(self, question: Str, words: Str) -> Reply {
-  answer = json.object().put("question", question).put("words", words).finish()
-  @ann.post("{@meeting}/answers", `{"answers": [` + answer + "]}")
-}
-
 test "a clerk answers for a reference to a repealed section" {
-  with_meeting(office => {
+  with_meeting(town_code, office => {
     _ = office.upload("a", repeal_cats)
     draft = office.draft()
     expect draft.json_at("is_ready") == "false"
@@ -285,15 +229,11 @@ test "a clerk answers for a reference to a repealed section" {
   })
 }
 
-fn Office.commit(self, revision: Int) -> Reply {
-  @chief.post("{@meeting}/commit", json.object().put("revision", revision).finish())
-}
-
 test "a commit gives the new text and the table of numbers, and the next meeting starts there" {
-  with_meeting(office => {
+  with_meeting(town_code, office => {
     _ = office.upload("a", add_bees)
     _ = office.upload("b", `{"do": "repeal", "section": "1"}`)
-    preview = office.ann.get("{office.meeting}/preview")
+    preview = office.preview()
     expect office.ann.get("/code").int_at("edition") == 1
 
     done = office.commit(2)
@@ -323,8 +263,7 @@ test "a commit gives the new text and the table of numbers, and the next meeting
     expect done.json_at("table.6") == `{"old":null,"new":"3","heading":"Bees"}`
     expect office.ann.get("/editions/2/text").body == done.text_at("text")
 
-    id = office.ann.post("/meetings", `{"title": "April"}`).text_at("id")
-    april = Office { ..office, meeting: "/meetings/{id}" }
+    april = office.open_next("April")
     _ = april.upload("a", `{"do": "move", "section": "4", "to": "end"}`)
     expect april.commit(1).contains("4 Fines\nBreaking sections 1, 2 and 5 costs $50.\n\n5 Hens")
     expect office.ann.get("{office.meeting}/result").body == done.body
@@ -333,13 +272,13 @@ test "a commit gives the new text and the table of numbers, and the next meeting
 }
 
 test "only the chief clerk commits, and only a finished draft that they've seen" {
-  with_meeting(office => {
+  with_meeting(town_code, office => {
     _ = office.upload("a", amend_cats)
     _ = office.upload("b", repeal_cats)
     expect office.commit(2).text_at("error") == "has_clashes"
     _ = office.rule(`{"instruction": "b#1"}`)
     expect office.commit(3).text_at("error") == "has_questions"
-    _ = office.answer(office.draft().text_at("questions.0.id"), "sections 2 and 3")
+    office.answer_first("sections 2 and 3")
     expect office.commit(3).text_at("error") == "stale_revision"
     expect office.ann.post("{office.meeting}/commit", `{"revision": 4}`).status() == 403
     expect office.ann.get("{office.meeting}/result").text_at("error") == "not_committed"
@@ -348,9 +287,9 @@ test "only the chief clerk commits, and only a finished draft that they've seen"
 }
 
 test "a committed meeting is closed, and its record has only what took effect" {
-  with_meeting(office => {
+  with_meeting(town_code, office => {
     _ = office.upload("a", repeal_cats)
-    _ = office.answer(office.draft().text_at("questions.0.id"), "section 2")
+    office.answer_first("section 2")
     _ = office.upload("a", amend_cats)
     done = office.commit(3)
     expect office.commit(3).body == done.body and office.ann.get("/code").int_at("edition") == 2
@@ -362,7 +301,7 @@ test "a committed meeting is closed, and its record has only what took effect" {
 }
 
 test "its record keeps the rulings and answers that did take effect" {
-  with_meeting(office => {
+  with_meeting(town_code, office => {
     _ = office.upload("a", amend_cats)
     _ = office.upload("b", repeal_cats)
     _ = office.upload("c", amend_cats)
@@ -372,7 +311,7 @@ test "its record keeps the rulings and answers that did take effect" {
     // The second ruling's clash only arose from the first.
     _ = office.chief.delete("{office.meeting}/rulings/{first}")
     kept = [0, 1].map(_ => office.rule(`{"instruction": "b#1"}`).int_at("ruling"))
-    _ = office.answer(office.draft().text_at("questions.0.id"), "section 2")
+    office.answer_first("section 2")
     expect office.ann.get(office.meeting).int_at("rulings.size") == 3
     expect office.commit(office.revision()).status() == 200
 
@@ -383,16 +322,16 @@ test "its record keeps the rulings and answers that did take effect" {
 }
 
 test "the table gives a replaced section its new heading" {
-  with_meeting(office => {
+  with_meeting(town_code, office => {
     _ = office.upload("a", amend_cats.replace(`"Cats"`, `"Pets"`))
     expect office.commit(1).json_at("table.3") == `{"old":"3","new":"3","heading":"Pets"}`
   })
 }
 
 test "the chief clerk lists phrases that aren't references" {
-  with_meeting(office => {
+  with_meeting(town_code, office => {
     _ = office.upload("a", add_bees.replace("Bees", "Section 4 grants"))
-    expect office.ann.get("{office.meeting}/preview").contains("Section 5 grants")
+    expect office.preview().contains("Section 5 grants")
 
     phrases = `{"phrases": ["Section 4 grants"]}`
     expect office.ann.put("/exemptions", phrases).status() == 403
@@ -409,7 +348,7 @@ test "the chief clerk lists phrases that aren't references" {
 }
 
 test "a new list of phrases replaces the old one" {
-  with_meeting(office => {
+  with_meeting(town_code, office => {
     _ = office.chief.put("/exemptions", `{"phrases": ["Section 4 grants"]}`)
     _ = office.chief.put("/exemptions", `{"phrases": ["Section 8 aid"]}`)
     expect office.ann.get("/exemptions").json_at("phrases") == `["Section 8 aid"]`
@@ -419,7 +358,7 @@ test "a new list of phrases replaces the old one" {
 // `simulate` runs its steps many times. With `only: []` just the order of the server's tasks
 // changes.
 test "an upload that races with a commit is either refused or stops the commit" {
-  with_meeting(office => {
+  with_meeting(town_code, office => {
     _ = office.upload("a", add_bees)
     statuses = simulate(only: [], () => tasks.map_index(3, turn => {
       if turn == 0 { office.upload("b", amend_cats).status() } else { office.commit(1).status() }
@@ -432,14 +371,14 @@ test "an upload that races with a commit is either refused or stops the commit" 
 
 test "whatever races with a commit, only the draft that the chief clerk saw is committed" {
   rival = each(0..5)
-  with_meeting(office => {
+  with_meeting(town_code, office => {
     _ = office.upload("a", repeal_cats + "," + add_bees.replace("Bees", "Section 4 grants"))
     _ = office.upload("b", amend_cats)
     ruled = office.rule(`{"instruction": "a#1"}`).int_at("ruling")
     _ = office.upload("c", insert_after("5"))
-    question = office.draft().text_at("questions.0.id")
+    question = office.first_question()
     _ = office.answer(question, "section 2")
-    seen = office.ann.get("{office.meeting}/preview").text_at("text")
+    seen = office.preview().text_at("text")
 
     statuses = simulate(only: [], () => tasks.map_index(2, turn => {
       if turn == 0 { return office.commit(5).status() }
@@ -464,9 +403,9 @@ test "whatever races with a commit, only the draft that the chief clerk saw is c
 }
 
 test "an answer that races with a renumbering is never used in the new numbering" {
-  with_meeting(office => {
+  with_meeting(town_code, office => {
     _ = office.upload("a", repeal_cats)
-    question = office.draft().text_at("questions.0.id")
+    question = office.first_question()
     statuses = simulate(only: [], () => tasks.map_index(2, turn => {
       if turn == 0 { return office.upload("b", insert_after("1")).status() }
       office.answer(question, "section 2").status()
@@ -478,7 +417,7 @@ test "an answer that races with a renumbering is never used in the new numbering
 }
 
 test "of two rulings on one draft, only one is taken" {
-  with_meeting(office => {
+  with_meeting(town_code, office => {
     _ = office.upload("a", amend_cats)
     _ = office.upload("b", amend_cats)
     keeps = [`{"instruction": "a#1"}`, `{"instruction": "b#1"}`]
@@ -492,7 +431,7 @@ test "of two rulings on one draft, only one is taken" {
 }
 
 test "clerks upload side by side, and nothing is lost" {
-  with_meeting(office => {
+  with_meeting(town_code, office => {
     _ = simulate(only: [], () => tasks.map_index(3, turn => office.upload("{turn}", repeal_cats)))
     expect office.ann.get(office.meeting).int_at("ordinances.size") == 3 and office.revision() == 3
   })
@@ -500,9 +439,9 @@ test "clerks upload side by side, and nothing is lost" {
 
 // Each run has a different fault: a crash, a power loss, a full disk or a failed sync.
 test "whatever fails, a meeting is applied whole, and only once" {
-  with_meeting(office => {
+  with_meeting(town_code, office => {
     _ = office.upload("a", add_bees)
-    expected = office.ann.get("{office.meeting}/preview").text_at("text")
+    expected = office.preview().text_at("text")
     first_try = simulate(() => office.commit(1))
 
     edition = office.ann.get("/code").int_at("edition")
@@ -550,7 +489,7 @@ type Witness {
 }
 
 fn Witness.look(edit self) {
-  (revision, preview) = (@office.revision(), @office.ann.get("{@office.meeting}/preview"))
+  (revision, preview) = (@office.revision(), @office.preview())
   shown = if preview.status() == 200 { outcome_in(preview) } else { preview.text_at("error") }
   expect @previews.get_or_insert(revision, shown) == shown
   expect @previews.all((earlier, _) => earlier <= revision)
@@ -566,10 +505,8 @@ fn Witness.look(edit self) {
   }
 }
 
-fn outcome_in(reply: Reply) -> Text { reply.text_at("text") + reply.json_at("table") }
-
 fn Witness.open_next(edit self) {
-  @office.meeting = "/meetings/{@office.ann.post("/meetings", `{"title": "Next"}`).text_at("id")}"
+  @office = @office.open_next("Next")
   @previews.clear()
 }
 
@@ -641,7 +578,7 @@ test "a revision has one draft, a commit is of that draft, and no edition change
   actions: Actions,
 ) {
   set_time_limit(120s)
-  with_meeting(office => {
+  with_meeting(town_code, office => {
     var witness = Witness { office, editions: [office.ann.get("/editions/1/text").body] }
     witness.look()
     for action in actions + [:commit(0)] {
@@ -661,7 +598,7 @@ const chief_routes: List<Text> = [
   "POST /meetings/:id/commit",
 ]
 
-fn with_open_meeting(scene: fn()) { with_meeting(_ => scene()) }
+fn with_open_meeting(scene: fn()) { with_meeting(town_code, _ => scene()) }
 
 // Discards the open meeting, takes another all the way and leaves a third open, so that the tests
 // below have a working request to copy for each route.
@@ -672,12 +609,11 @@ fn set_up_office(name: Str) -> Customer {
   listed = clerk.get("/meetings")
   _ = chief.delete("/meetings/{listed.text_at("meetings.{listed.int_at("meetings.size") - 1}.id")}")
   for is_committed in [true, false] {
-    id = clerk.post("/meetings", json.object().put("title", name).finish()).text_at("id")
-    office = Office { chief, ann: clerk, meeting: "/meetings/{id}" }
+    office = Office(chief, clerk, name)
     _ = office.upload("a", add_bees)
     _ = office.upload("b", repeal_cats)
     _ = office.rule(`{"instruction": "a#1"}, {"instruction": "b#1"}`)
-    _ = office.answer(office.draft().text_at("questions.0.id"), "sections 2 through 4")
+    office.answer_first("sections 2 through 4")
     if is_committed { expect office.commit(4).status() == 200 }
   }
 
@@ -696,43 +632,13 @@ test "no sequence of requests breaks a rule" (seed: request_search.Seed) {
   request_search.run(with_open_meeting, seed, set_up_office)
 }
 
-// Opens a meeting of one instruction on sections 1 to 13, the last of which has this text.
-fn with_passage(text: Str, instruction: Str, scene: fn(Office)) {
-  with_sections("1 2 3 4 5 6 7 8 9 10 11 12 13", text, instruction, scene)
-}
-
-// The same, but section 5 has three subsections.
-fn with_subsections(text: Str, instruction: Str, scene: fn(Office)) {
-  with_sections("1 2 3 4 5 5.1 5.2 5.3 6 7 8 9 10 11 12 13", text, instruction, scene)
-}
-
-fn with_sections(numbers: Str, text: Str, instruction: Str, scene: fn(Office), holder: Str = "13") {
-  with_server(() => {
-    chief = log_in("chief")
-    sections = numbers.words().map(number => {
-      json.object()
-        .put("number", number)
-        .put("text", if number == holder { text } else { "" })
-        .finish()
-    })
-
-    expect chief.post("/editions", `{"sections": [` + sections.join(",") + "]}").status() == 201
-    id = chief.post("/meetings", `{"title": "March"}`).text_at("id")
-    office = Office { chief, ann: hire(chief, "ann"), meeting: "/meetings/{id}" }
-    expect office.upload("a", instruction).status() == 200
-    scene(office)
-  })
-}
-
 fn insert_after(number: Str) -> Text { add_bees.replace("3", number) }
 
 fn repeal_of(number: Str) -> Text { repeal_cats.replace("3", number) }
 
-fn last_line(outcome: Reply) -> Text { outcome.text_at("text").trim_end().cut_last('\n').1 else "" }
-
 test "wording outlasts loading, a commit and a crash, byte for byte" {
   (ahead, behind) = (" \t\"Café\" e\u{301}\\ <b>\r\n\n§\u{a0}", "\u{0}\u{1f415}  \n")
-  with_passage("{ahead}9{behind}", insert_after("5"), office => {
+  with_ordinance(flat_code("{ahead}9{behind}"), insert_after("5"), office => {
     expect office.commit(1).status() == 200
     kill()
     start([])
@@ -742,31 +648,31 @@ test "wording outlasts loading, a commit and a crash, byte for byte" {
 }
 
 test "a list is rewritten past a span of parts" {
-  with_passage("See sections 4, 7(a)-(c) and 9.", insert_after("5"), office => {
+  with_ordinance(flat_code("See sections 4, 7(a)-(c) and 9."), insert_after("5"), office => {
     expect office.draft().json_at("questions") == "[]"
     expect last_line(office.commit(1)) == "See sections 4, 8(a)-(c) and 10."
   })
 }
 
 test "a repealed section after a span of parts goes to a clerk" {
-  with_passage("See §§ 2, 4(a) through (c) and 9.", repeal_of("9"), office => {
+  with_ordinance(flat_code("See §§ 2, 4(a) through (c) and 9."), repeal_of("9"), office => {
     draft = office.draft()
     expect draft.int_at("questions.size") == 1 and draft.text_at("questions.0.reason") == "repealed"
     expect draft.text_at("questions.0.words") == "§§ 2, 4(a) through (c) and 9"
     expect office.commit(1).text_at("error") == "has_questions"
-    _ = office.answer(draft.text_at("questions.0.id"), "§§ 2 and 4(a) through (c)")
+    office.answer_first("§§ 2 and 4(a) through (c)")
     expect last_line(office.commit(2)) == "See §§ 2 and 4(a) through (c)."
   })
 }
 
 test "a list that runs on is one question, and the answer replaces all of it" {
   text = "See sections 4 and 7, Dogs, and 9, Cats."
-  with_passage(text, insert_after("5"), office => {
+  with_ordinance(flat_code(text), insert_after("5"), office => {
     draft = office.draft()
     expect draft.int_at("questions.size") == 1
     expect draft.text_at("questions.0.words") == "sections 4 and 7, Dogs, and 9"
-    expect last_line(office.ann.get("{office.meeting}/preview")) == text
-    _ = office.answer(draft.text_at("questions.0.id"), "sections 4 and 8, Dogs, and 10")
+    expect last_line(office.preview()) == text
+    office.answer_first("sections 4 and 8, Dogs, and 10")
     expect last_line(office.commit(2)) == "See sections 4 and 8, Dogs, and 10, Cats."
   })
 }
@@ -774,7 +680,7 @@ test "a list that runs on is one question, and the answer replaces all of it" {
 const titled_range = "See section 4, Dogs, through section 9, Cats."
 
 test "a range that runs on over a repealed section goes to a clerk" {
-  with_passage(titled_range, repeal_of("6"), office => {
+  with_ordinance(flat_code(titled_range), repeal_of("6"), office => {
     draft = office.draft()
     expect draft.int_at("questions.size") == 1 and draft.json_at("rewrites") == "[]"
     expect draft.text_at("questions.0.words") == "section 4, Dogs, through section 9"
@@ -783,22 +689,26 @@ test "a range that runs on over a repealed section goes to a clerk" {
 }
 
 test "a range that runs on is left alone by a change outside it" {
-  with_passage(titled_range, insert_after("11"), office => {
+  with_ordinance(flat_code(titled_range), insert_after("11"), office => {
     expect office.draft().json_at("questions") == "[]"
     expect last_line(office.commit(1)) == titled_range
   })
 }
 
 test "a list that runs on to a repealed section goes to a clerk" {
-  with_passage("See sections 2, 4 (Class 2 dogs) and 9 (Cats).", repeal_of("9"), office => {
-    expect office.draft().int_at("questions.size") == 1
-    expect office.draft().text_at("questions.0.words") == "sections 2, 4 (Class 2 dogs) and 9"
-  })
+  with_ordinance(
+    flat_code("See sections 2, 4 (Class 2 dogs) and 9 (Cats)."),
+    repeal_of("9"),
+    office => {
+      expect office.draft().int_at("questions.size") == 1
+      expect office.draft().text_at("questions.0.words") == "sections 2, 4 (Class 2 dogs) and 9"
+    },
+  )
 }
 
 test "nothing runs on into other numbers, or into the next sentence" {
   text = "Section 7 of this Code applies to section 9 for 10 days. Fees are 2 and 3 dollars."
-  with_passage(text, insert_after("5"), office => {
+  with_ordinance(flat_code(text), insert_after("5"), office => {
     expect office.draft().json_at("questions") == "[]"
     expect last_line(office.commit(1))
       == "Section 8 of this Code applies to section 10 for 10 days. Fees are 2 and 3 dollars."
@@ -807,41 +717,48 @@ test "nothing runs on into other numbers, or into the next sentence" {
 
 test "an answer has room for a long stretch, and no more than it needs" {
   dogs = "Dogs, ".repeat(2_000)
-  with_passage("See section 9. See sections 4, {dogs}and 10.", repeal_of("9"), office => {
-    (short, long) =
-      (office.draft().text_at("questions.0.id"), office.draft().text_at("questions.1.id"))
-    refusal = office.answer(short, "x".repeat(10_001))
-    expect refusal.status() == 400 and refusal.text_at("field") == "answers[0].words"
-    expect office.answer(short, "x".repeat(10_000)).status() == 200
-    expect office.answer(long, dogs.repeat(3)).status() == 400
-    expect office.answer(long, "sections 4, {dogs}and 9").status() == 200
-    expect last_line(office.commit(3)).ends_with("x. See sections 4, {dogs}and 9.")
-  })
+  with_ordinance(
+    flat_code("See section 9. See sections 4, {dogs}and 10."),
+    repeal_of("9"),
+    office => {
+      (short, long) = (office.first_question(), office.draft().text_at("questions.1.id"))
+      refusal = office.answer(short, "x".repeat(10_001))
+      expect refusal.status() == 400 and refusal.text_at("field") == "answers[0].words"
+      expect office.answer(short, "x".repeat(10_000)).status() == 200
+      expect office.answer(long, dogs.repeat(3)).status() == 400
+      expect office.answer(long, "sections 4, {dogs}and 9").status() == 200
+      expect last_line(office.commit(3)).ends_with("x. See sections 4, {dogs}and 9.")
+    },
+  )
 }
 
 test "an answer can keep an exempt phrase that's inside its stretch" {
-  with_passage("See sections 4, Section 404 permits, and 9.", insert_after("5"), office => {
-    _ = office.chief.put("/exemptions", `{"phrases": ["Section 404 permits"]}`)
-    question = office.draft().text_at("questions.0.id")
-    expect office.answer(question, "sections 4, Section 405 permits, and 10").status() == 400
-    expect office.answer(question, "sections 4, Section 404 permits, and 10").status() == 200
-    expect last_line(office.commit(3)) == "See sections 4, Section 404 permits, and 10."
-  })
+  with_ordinance(
+    flat_code("See sections 4, Section 404 permits, and 9."),
+    insert_after("5"),
+    office => {
+      _ = office.chief.put("/exemptions", `{"phrases": ["Section 404 permits"]}`)
+      question = office.first_question()
+      expect office.answer(question, "sections 4, Section 405 permits, and 10").status() == 400
+      expect office.answer(question, "sections 4, Section 404 permits, and 10").status() == 200
+      expect last_line(office.commit(3)) == "See sections 4, Section 404 permits, and 10."
+    },
+  )
 }
 
 test "a number from another law or a land survey goes to a clerk" {
   text = "See section 7, Government Code. It lies in Section 7, Township 4 North."
-  with_passage(text, insert_after("5"), office => {
+  with_ordinance(flat_code(text), insert_after("5"), office => {
     draft = office.draft()
     expect draft.int_at("questions.size") == 2 and draft.json_at("rewrites") == "[]"
     expect draft.text_at("questions.0.reason") == "other_law"
     expect draft.text_at("questions.1.reason") == "other_law"
-    expect last_line(office.ann.get("{office.meeting}/preview")) == text
+    expect last_line(office.preview()) == text
   })
 }
 
 test "a reference with a thin space in it is followed, or goes to a clerk" {
-  with_passage("See §\u{2009}9 and §\u{202f}10.", repeal_of("9"), office => {
+  with_ordinance(flat_code("See §\u{2009}9 and §\u{202f}10."), repeal_of("9"), office => {
     draft = office.draft()
     expect draft.int_at("questions.size") == 1 and draft.text_at("questions.0.reason") == "repealed"
     expect draft.text_at("rewrites.0.now") == "§\u{202f}9"
@@ -849,21 +766,29 @@ test "a reference with a thin space in it is followed, or goes to a clerk" {
 }
 
 test "a range that's written with a double hyphen isn't half rewritten" {
-  with_passage("See sections 2 and 4--9.", repeal_of("3") + "," + repeal_of("9"), office => {
-    draft = office.draft()
-    expect draft.json_at("rewrites") == "[]" and draft.int_at("questions.size") == 1
-    expect draft.text_at("questions.0.words") == "sections 2 and 4--9"
-  })
+  with_ordinance(
+    flat_code("See sections 2 and 4--9."),
+    repeal_of("3") + "," + repeal_of("9"),
+    office => {
+      draft = office.draft()
+      expect draft.json_at("rewrites") == "[]" and draft.int_at("questions.size") == 1
+      expect draft.text_at("questions.0.words") == "sections 2 and 4--9"
+    },
+  )
 }
 
 test "an answer can keep a number that isn't a section's" {
-  with_passage("Under sections 7 through 9, 30 days are allowed.", insert_after("5"), office => {
-    question = office.draft().text_at("questions.0.id")
-    expect office.draft().text_at("questions.0.words") == "sections 7 through 9, 30"
-    expect office.answer(question, "sections 8 through 10, 31").status() == 400
-    expect office.answer(question, "sections 8 through 10, 30").status() == 200
-    expect last_line(office.commit(2)) == "Under sections 8 through 10, 30 days are allowed."
-  })
+  with_ordinance(
+    flat_code("Under sections 7 through 9, 30 days are allowed."),
+    insert_after("5"),
+    office => {
+      question = office.first_question()
+      expect office.draft().text_at("questions.0.words") == "sections 7 through 9, 30"
+      expect office.answer(question, "sections 8 through 10, 31").status() == 400
+      expect office.answer(question, "sections 8 through 10, 30").status() == 200
+      expect last_line(office.commit(2)) == "Under sections 8 through 10, 30 days are allowed."
+    },
+  )
 }
 
 // Each has a # for section 9, and a number that's to stay as it is.
@@ -880,8 +805,8 @@ const mixed_references: List<(Text, Text)> = [
 
 test "an answer that corrects just the sections' numbers is taken, and a new stray number isn't" {
   (words, rest) = each(mixed_references)
-  with_passage("See {words.replace("#", "9")}{rest}.", repeal_of("5"), office => {
-    question = office.draft().text_at("questions.0.id")
+  with_ordinance(flat_code("See {words.replace("#", "9")}{rest}."), repeal_of("5"), office => {
+    question = office.first_question()
     expect office.answer(question, words.replace("#", "14")).text_at("error") == "no_such_section"
     expect office.answer(question, words.replace("#", "8")).status() == 200
     expect last_line(office.commit(2)) == "See {words.replace("#", "8")}{rest}."
@@ -890,11 +815,11 @@ test "an answer that corrects just the sections' numbers is taken, and a new str
 
 test "an answer can't keep a blank, or the number of a section that's gone, among new ones" {
   (was, now) = each(("sections 9 and ___", "sections 8 and ___"), ("§§ 9 and 13", "§§ 8 and 13"))
-  with_passage(
-    "",
+  with_ordinance(
+    flat_code(),
     [repeal_of("5"), repeal_of("13"), amend_cats.replace("Cats roam", was)].join(","),
     office => {
-      refusal = office.answer(office.draft().text_at("questions.0.id"), now)
+      refusal = office.answer(office.first_question(), now)
       expect refusal.text_at("error") == "no_such_section"
     },
   )
@@ -902,7 +827,7 @@ test "an answer can't keep a blank, or the number of a section that's gone, amon
 
 test "a paragraph's label or a count that follows a list isn't renumbered" {
   text = "1. Breaking sections 3 through 5;\n2. Keeping, under sections 4 and 5, 2 or 3 dogs."
-  with_passage(text, insert_after("1"), office => {
+  with_ordinance(flat_code(text), insert_after("1"), office => {
     expect office.draft().json_at("rewrites") == "[]"
     expect office.draft().int_at("questions.size") == 2
   })
@@ -910,14 +835,14 @@ test "a paragraph's label or a count that follows a list isn't renumbered" {
 
 test "two references with \"to\" between them aren't made into a list" {
   text = "A reference in section 4 to section 9 includes its notes."
-  with_passage(text, insert_after("6"), office => {
-    expect last_line(office.ann.get("{office.meeting}/preview")) == text
+  with_ordinance(flat_code(text), insert_after("6"), office => {
+    expect last_line(office.preview()) == text
     expect office.draft().text_at("questions.0.words") == "section 4 to section 9"
   })
 }
 
 test "an exempt phrase doesn't hide a reference whose next word only starts the same" {
-  with_passage("Section 8 aids the poor.", repeal_of("8"), office => {
+  with_ordinance(flat_code("Section 8 aids the poor."), repeal_of("8"), office => {
     expect office.chief.put("/exemptions", `{"phrases": ["Section 8 aid"]}`).status() == 204
     expect office.draft().int_at("questions.size") == 1
   })
@@ -925,48 +850,35 @@ test "an exempt phrase doesn't hide a reference whose next word only starts the 
 
 test "a note of the ordinance that made a section isn't rewritten" {
   text = "Six hens at most. (Ord. No. 12, Sec. 7)"
-  with_passage(text, insert_after("5"), office => {
-    expect last_line(office.ann.get("{office.meeting}/preview")) == text
+  with_ordinance(flat_code(text), insert_after("5"), office => {
+    expect last_line(office.preview()) == text
     expect office.draft().text_at("questions.0.reason") == "other_law"
   })
 }
 
 test "a repeal under \"et seq.\" goes to a clerk, however that's punctuated" {
-  with_passage(
-    each("See section 4 (et seq.).", "See section 4 et. seq."),
+  with_ordinance(
+    flat_code(each("See section 4 (et seq.).", "See section 4 et. seq.")),
     repeal_of("9"),
     office => { expect office.draft().int_at("questions.size") == 1 },
   )
 }
 
-// Returns each question's words, reason and old sections.
-fn Office.questions(self) -> List<(Text, Text, Text)> {
-  draft = @draft()
-  List.filled_by(
-    draft.int_at("questions.size"),
-    index => (
-      draft.text_at("questions.{index}.words"),
-      draft.text_at("questions.{index}.reason"),
-      draft.json_at("questions.{index}.old_sections"),
-    ),
-  )
-}
-
 test "a number under a repealed section goes to a clerk" {
-  with_subsections("See section 9.2.", repeal_of("9"), office => {
+  with_ordinance(nested_code("See section 9.2."), repeal_of("9"), office => {
     expect office.questions() == [("section 9.2", "no_such_section", `["9"]`)]
     expect office.commit(1).text_at("error") == "has_questions"
-    _ = office.answer(office.draft().text_at("questions.0.id"), "former section 9.2")
+    office.answer_first("former section 9.2")
     expect last_line(office.commit(2)) == "See former section 9.2."
   })
 }
 
 test "so does one under a renumbered section, and its answer may be a number under a new one" {
-  with_subsections("See sections 2 and 9.2.", insert_after("7"), office => {
+  with_ordinance(nested_code("See sections 2 and 9.2."), insert_after("7"), office => {
     expect office.questions() == [("sections 2 and 9.2", "no_such_section", `["9"]`)]
     expect office.draft().json_at("rewrites") == "[]"
 
-    question = office.draft().text_at("questions.0.id")
+    question = office.first_question()
     expect office.answer(question, "sections 2 and 99.2").status() == 400
     expect office.answer(question, "sections 2 and 10.2").status() == 200
     expect last_line(office.commit(2)) == "See sections 2 and 10.2."
@@ -977,7 +889,7 @@ test "a number lies under the section that matches the most of its leading parts
   (instruction, words, sections) =
     each((repeal_of("5.2"), "section 5.2.4", `["5.2"]`), (insert_after("7"), "section 09", `["9"]`))
 
-  with_subsections("See section 5.2.4. See section 09.", instruction, office => {
+  with_ordinance(nested_code("See section 5.2.4. See section 09."), instruction, office => {
     expect office.questions() == [(words, "no_such_section", sections)]
   })
 }
@@ -985,15 +897,15 @@ test "a number lies under the section that matches the most of its leading parts
 test "it's left alone if that section keeps its number, or if there's none" {
   text = "See section 9.2. See section 5.9. See section 99.1."
   instructions = [amend_cats.replace("3", "9"), repeal_of("5.2"), insert_after("11")].join(",")
-  with_subsections(text, instructions, office => {
+  with_ordinance(nested_code(text), instructions, office => {
     expect office.questions().is_empty() and last_line(office.commit(1)) == text
   })
 }
 
 test "such an answer may have any number under a section, but no range that runs backward" {
   text = each("See section 9.2.", "See section 9.2 of the Act.", "See section 9.2, Dogs, and 4.")
-  with_subsections(text, insert_after("7"), office => {
-    question = office.draft().text_at("questions.0.id")
+  with_ordinance(nested_code(text), insert_after("7"), office => {
+    question = office.first_question()
     for numbers in ["010", "5.2.4", "5.2 through 5.9", "4 through 10.2", "9.2 and 14.1"] {
       expect office.answer(question, "sections {numbers}, 1").status() == 200
     }
@@ -1012,15 +924,15 @@ test "no other answer may have a number under a section" {
     "See sections 4, Section 8.1 aid, and 9.",
   )
 
-  with_subsections(text, repeal_of("9"), office => {
+  with_ordinance(nested_code(text), repeal_of("9"), office => {
     _ = office.chief.put("/exemptions", `{"phrases": ["Section 8.1 aid"]}`)
-    refusal = office.answer(office.draft().text_at("questions.0.id"), "section 10.2")
+    refusal = office.answer(office.first_question(), "section 10.2")
     expect refusal.text_at("error") == "no_such_section"
   })
 }
 
 test "an exempt phrase with a number under a section is mere wording" {
-  with_subsections("See Section 9.2 aid.", repeal_of("9"), office => {
+  with_ordinance(nested_code("See Section 9.2 aid."), repeal_of("9"), office => {
     _ = office.chief.put("/exemptions", `{"phrases": ["Section 9.2 aid"]}`)
     expect last_line(office.commit(2)) == "See Section 9.2 aid."
   })
@@ -1032,16 +944,16 @@ fn move_before(section: Str, next: Str) -> Text {
 
 test "a number in brackets goes to a clerk if its section's subsections change their order" {
   instruction = each(insert_after("5.1").replace("after", "before"), move_before("5.3", "5.1"))
-  with_subsections("See section 5(2). See section 5(b).", instruction, office => {
+  with_ordinance(nested_code("See section 5(2). See section 5(b)."), instruction, office => {
     expect office.questions() == [("section 5(2)", "relative", "[]")]
-    expect office.answer(office.draft().text_at("questions.0.id"), "section 5(3)").status() == 200
+    expect office.answer(office.first_question(), "section 5(3)").status() == 200
     expect last_line(office.commit(2)) == "See section 5(3). See section 5(b)."
   })
 }
 
 test "it's still rewritten if they keep their order" {
   instructions = insert_after("2") + "," + insert_after("5").replace("after", "into")
-  with_subsections("See section 5(2). See section 9(2).", instructions, office => {
+  with_ordinance(nested_code("See section 5(2). See section 9(2)."), instructions, office => {
     expect office.questions().is_empty()
     expect last_line(office.commit(1)) == "See section 6(2). See section 10(2)."
   })
@@ -1049,24 +961,17 @@ test "it's still rewritten if they keep their order" {
 
 test "an answer about a number in brackets has to match the draft, as for any plain reference" {
   instructions = move_before("5.3", "5.1") + "," + repeal_of("1")
-  with_subsections("See sections 5(2) and 13.", instructions, office => {
+  with_ordinance(nested_code("See sections 5(2) and 13."), instructions, office => {
     expect office.questions() == [("sections 5(2) and 13", "relative", "[]")]
-    question = office.draft().text_at("questions.0.id")
+    question = office.first_question()
     expect office.answer(question, "sections 4(3) and {each("13", "12.1")}").status() == 400
     expect office.answer(question, "sections 4(3) and 12").status() == 200
   })
 }
 
-fn Office.preview(self) -> Reply { @ann.get("{@meeting}/preview") }
-
-fn Office.commit_seen(self, revision: Int, digest: Str) -> Reply {
-  approval = json.object().put("revision", revision).put("digest", digest).finish()
-  @chief.post("{@meeting}/commit", approval)
-}
-
 test "a commit that names a digest saves just what was previewed with it" {
-  with_subsections("See section 9.", repeal_of("9"), office => {
-    question = office.draft().text_at("questions.0.id")
+  with_ordinance(nested_code("See section 9."), repeal_of("9"), office => {
+    question = office.first_question()
     _ = office.answer(question, "former section 9")
     first = office.preview().text_at("digest")
     _ = office.answer(question, "old section 9")
@@ -1106,7 +1011,7 @@ test "a digest depends on all of the text and the table, and on nothing else" {
     amend_cats.replace("3", "13").replace("roam.", "roam!"),
   ]
 
-  with_passage("", blank, office => {
+  with_ordinance(flat_code(), blank, office => {
     var seen = List<(Text, Text)>()
     for instruction in instructions {
       expect office.upload("a", instruction).status() == 200
@@ -1121,7 +1026,7 @@ test "a digest depends on all of the text and the table, and on nothing else" {
 }
 
 test "a wrong digest is stale whatever is left to resolve, and a right one resolves nothing" {
-  with_meeting(office => {
+  with_meeting(town_code, office => {
     _ = office.upload("a", repeal_cats)
     digest = office.preview().text_at("digest")
     expect office.commit_seen(1, digest).text_at("error") == "has_questions"
@@ -1133,7 +1038,7 @@ test "a wrong digest is stale whatever is left to resolve, and a right one resol
 }
 
 test "of commits that race, only those with the right digest and revision succeed" {
-  with_meeting(office => {
+  with_meeting(town_code, office => {
     earlier = office.preview().text_at("digest")
     _ = office.upload("a", add_bees)
     digest = office.preview().text_at("digest")
@@ -1144,40 +1049,6 @@ test "of commits that race, only those with the right digest and revision succee
 
     expect statuses == [409, 200, 409, 200] and office.ann.get("/code").int_at("edition") == 2
   })
-}
-
-// Writes a code whose section 9 has this text.
-fn code_json(numbers: Str, numbering: Str, text: Str = "") -> Text {
-  sections = numbers.words().map(number => {
-    json.object().put("number", number).put("text", if number == "9" { text } else { "" }).finish()
-  })
-
-  `{"numbering": ` + json.quote(numbering) + `, "sections": [` + sections.join(",") + "]}"
-}
-
-fn with_fixed_code(text: Str, scene: fn(Office)) {
-  with_server(() => {
-    chief = log_in("chief")
-    expect chief.post("/editions", code_json(fixed_numbers, "fixed", text)).status() == 201
-    id = chief.post("/meetings", `{"title": "March"}`).text_at("id")
-    scene(Office { chief, ann: hire(chief, "ann"), meeting: "/meetings/{id}" })
-  })
-}
-
-fn numbers_in(edition: Reply) -> Text {
-  List
-    .filled_by(edition.int_at("sections.size"), at => edition.text_at("sections.{at}.number"))
-    .join(" ")
-}
-
-// Lists the table's rows, apart from those of sections that keep their numbers.
-fn changes_in(outcome: Reply) -> List<Text> {
-  List
-    .filled_by(outcome.int_at("table.size"), at => {
-      (outcome.json_at("table.{at}.old"), outcome.json_at("table.{at}.new"))
-    })
-    .filter(((was, now)) => was != now)
-    .map(((was, now)) => "{was}>{now}".replace(`"`, ""))
 }
 
 fn insert_as(number: Str, section: Str = `{"heading": "New"}`) -> Text {
@@ -1192,20 +1063,12 @@ fn keep_as(instruction: Str, number: Str) -> Text {
   `{"instruction": "` + instruction + `", "place": {"as": "` + number + `"}}`
 }
 
-// Returns each clash's kind and instructions.
-fn Office.clashes(self) -> List<Text> {
-  draft = @draft()
-  List.filled_by(draft.int_at("clashes.size"), at => {
-    draft.text_at("clashes.{at}.kind") + " " + draft.json_at("clashes.{at}.instructions")
-  })
-}
-
 test "a fixed code is loaded with its own numbers, and each edition gives its numbering" {
   with_server(() => {
     chief = log_in("chief")
     expect chief.post("/editions", town_code).status() == 201
-    expect chief.post("/editions", code_json("1 1.1", "sequential")).status() == 201
-    expect chief.post("/editions", code_json(fixed_numbers, "fixed")).status() == 201
+    expect chief.post("/editions", code_of("1 1.1", "sequential")).status() == 201
+    expect chief.post("/editions", fixed_code()).status() == 201
     kill()
     start([])
     expect numbers_in(chief.get("/code")) == fixed_numbers
@@ -1217,9 +1080,9 @@ test "a fixed code is loaded with its own numbers, and each edition gives its nu
 test "a fixed code is refused at its first bad number" {
   with_server(() => {
     chief = log_in("chief")
-    unmarked = code_json(fixed_numbers, "fixed").replace(`"numbering": "fixed", `, "")
+    unmarked = fixed_code().replace(`"numbering": "fixed", `, "")
     expect chief.post("/editions", unmarked).status() == 400
-    expect chief.post("/editions", code_json("1", "loose")).status() == 400
+    expect chief.post("/editions", code_of("1", "loose")).status() == 400
     for (good, bad, position) in [
       ("6.04 ", "", 1),
       ("6.04.020", "6.04.10", 3),
@@ -1227,43 +1090,50 @@ test "a fixed code is refused at its first bad number" {
       ("6.04.020", "6.4.020", 3),
       ("9", "12-3", 8),
     ] {
-      reply = chief.post("/editions", code_json(fixed_numbers.replace(good, bad), "fixed"))
+      reply = chief.post("/editions", code_of(fixed_numbers.replace(good, bad), "fixed"))
       expect reply.status() == 400 and reply.text_at("field") == "sections[{position}].number"
     }
   })
 }
 
 test "an insertion in a gap renumbers nothing, and isn't taken into a range" {
-  with_fixed_code("See sections 6.04.010 through 6.04.040. See section 6.04.030.", office => {
-    _ = office.upload("a", insert_as("6.04.025"))
-    expect office.ann.get(office.meeting).text_at("ordinances.0.instructions.0.at.as") == "6.04.025"
-    expect office.questions().is_empty()
+  with_meeting(
+    fixed_code("See sections 6.04.010 through 6.04.040. See section 6.04.030."),
+    office => {
+      _ = office.upload("a", insert_as("6.04.025"))
+      expect office.ann.get(office.meeting).text_at("ordinances.0.instructions.0.at.as")
+        == "6.04.025"
+      expect office.questions().is_empty()
 
-    done = office.commit(1)
-    expect last_line(done)
-      == "See sections 6.04.010, 6.04.020, 6.04.030 and 6.04.040. See section 6.04.030."
-    expect done.int_at("table.size") == 10 and changes_in(done) == ["null>6.04.025"]
-  })
+      done = office.commit(1)
+      expect last_line(done)
+        == "See sections 6.04.010, 6.04.020, 6.04.030 and 6.04.040. See section 6.04.030."
+      expect done.int_at("table.size") == 10 and changes_in(done) == ["null>6.04.025"]
+    },
+  )
 }
 
 test "references follow their sections, whoever takes over the numbers" {
-  with_fixed_code("See section 6.04.030. See sections 6.04.020 through 6.04.040.", office => {
-    moves = [move_as("6.04.030", "6.04.040"), move_as("6.04.040", "6.04.050")].join(",")
-    _ = office.upload("a", moves + "," + insert_as("6.04.030"))
-    expect office.clashes().is_empty() and office.questions().is_empty()
-    expect last_line(office.commit(1))
-      == "See section 6.04.040. See sections 6.04.020, 6.04.040 and 6.04.050."
-  })
+  with_meeting(
+    fixed_code("See section 6.04.030. See sections 6.04.020 through 6.04.040."),
+    office => {
+      moves = [move_as("6.04.030", "6.04.040"), move_as("6.04.040", "6.04.050")].join(",")
+      _ = office.upload("a", moves + "," + insert_as("6.04.030"))
+      expect office.clashes().is_empty() and office.questions().is_empty()
+      expect last_line(office.commit(1))
+        == "See section 6.04.040. See sections 6.04.020, 6.04.040 and 6.04.050."
+    },
+  )
 }
 
 test "a reference to a repealed section goes to a clerk, though another takes its number" {
   text = "See section 6.04.020. See section 6.04.030."
-  with_fixed_code(text, office => {
+  with_meeting(fixed_code(text), office => {
     _ = office.upload("a", repeal_of("6.04.020"))
     _ = office.upload("b", insert_as("6.04.020"))
     expect office.clashes().is_empty()
     expect office.questions() == [("section 6.04.020", "repealed", `["6.04.020"]`)]
-    _ = office.answer(office.draft().text_at("questions.0.id"), "section 6.04.020")
+    office.answer_first("section 6.04.020")
 
     done = office.commit(3)
     expect last_line(done) == text and changes_in(done) == ["6.04.020>null", "null>6.04.020"]
@@ -1271,7 +1141,7 @@ test "a reference to a repealed section goes to a clerk, though another takes it
 }
 
 test "an insertion goes along with its parent's move, and clashes with its repeal" {
-  with_fixed_code("See section 6.04.030.", office => {
+  with_meeting(fixed_code("See section 6.04.030."), office => {
     _ = office.upload("a", repeal_of("6.04"))
     _ = office.upload("b", insert_as("6.04.025"))
     expect office.clashes() == [`inside_repealed ["a#1","b#1"]`]
@@ -1284,7 +1154,7 @@ test "an insertion goes along with its parent's move, and clashes with its repea
 }
 
 test "the chief clerk rules on sections that would share a number" {
-  with_fixed_code("", office => {
+  with_meeting(fixed_code(), office => {
     _ = office.upload("a", insert_as("6.04.025", `{"heading": "Bees"}`))
     _ = office.upload("b", insert_as("6.04.25", `{"heading": "Hens"}`))
     expect office.clashes() == [`same_number ["a#1","b#1"]`]
@@ -1301,7 +1171,7 @@ test "the chief clerk rules on sections that would share a number" {
 }
 
 test "a ruling's place has to suit a fixed code, and takes an insertion's subsections along" {
-  with_fixed_code("", office => {
+  with_meeting(fixed_code(), office => {
     _ = office.upload("a", insert_as("6.08", `{"subsections": [{"number": "6.08.05"}]}`))
     expect office.rule(`{"instruction": "a#1", "place": "end"}`).status() == 400
     expect office.rule(keep_as("a#1", "9.x")).status() == 400
@@ -1314,7 +1184,7 @@ test "a ruling's place has to suit a fixed code, and takes an insertion's subsec
 }
 
 test "a sequential code takes no place or subsection by number" {
-  with_meeting(office => {
+  with_meeting(town_code, office => {
     numbered = add_bees.replace(`"heading": "Bees"`, `"subsections": [{"number": "4.1"}]`)
     for instruction in [insert_as("6"), move_as("3", "2.2"), numbered] {
       expect office.upload("a", instruction).status() == 400
@@ -1327,7 +1197,7 @@ test "a sequential code takes no place or subsection by number" {
 }
 
 test "a number in a gap is one that no section had, even in another ordinance's wording" {
-  with_fixed_code("See section 6.04.025. See section 6.4.30.", office => {
+  with_meeting(fixed_code("See section 6.04.025. See section 6.4.30."), office => {
     _ = office.upload("a", insert_as("6.04.025"))
     expect office.questions() == [("section 6.04.025", "no_such_section", "[]")]
     _ = office.upload("a", insert_as("6.04.026"))
@@ -1337,10 +1207,10 @@ test "a number in a gap is one that no section had, even in another ordinance's 
 }
 
 test "a number that's spelled another way lies under its section, and its answer can lapse" {
-  with_fixed_code("See section 6.04.025. See section 6.4.30.", office => {
+  with_meeting(fixed_code("See section 6.04.025. See section 6.4.30."), office => {
     _ = office.upload("a", move_as("6.04.030", "6.08.020"))
     expect office.questions() == [("section 6.4.30", "no_such_section", `["6.04.030"]`)]
-    _ = office.answer(office.draft().text_at("questions.0.id"), "section 6.08.020")
+    office.answer_first("section 6.08.020")
     expect office.draft().json_at("is_ready") == "true"
 
     _ = office.upload("a", move_as("6.04.030", "6.08.030"))
@@ -1349,7 +1219,7 @@ test "a number that's spelled another way lies under its section, and its answer
 }
 
 test "an insertion numbers its subsections, and the next meeting leaves every number alone" {
-  with_fixed_code("", office => {
+  with_meeting(fixed_code(), office => {
     with_one = `{"subsections": [{"number": "6.07.010"}]}`
     for instruction in [
       insert_after("6.04"),
@@ -1368,8 +1238,7 @@ test "an insertion numbers its subsections, and the next meeting leaves every nu
     kill()
     start([])
 
-    id = office.ann.post("/meetings", `{"title": "April"}`).text_at("id")
-    april = Office { ..office, meeting: "/meetings/{id}" }
+    april = office.open_next("April")
     _ = april.upload("a", repeal_of("6.06.010"))
     expect changes_in(april.commit(1)) == ["6.06.010>null"]
 
@@ -1380,7 +1249,7 @@ test "an insertion numbers its subsections, and the next meeting leaves every nu
 }
 
 test "clerks who ask for one number at the same time get a clash" {
-  with_fixed_code("", office => {
+  with_meeting(fixed_code(), office => {
     _ = simulate(
       only: [],
       () => tasks.map_index(2, turn => office.upload("{turn}", insert_as("7"))),
@@ -1394,7 +1263,7 @@ fn reword_9(text: Str) -> Text {
 }
 
 test "a new chapter cites its own sections with no question" {
-  with_fixed_code("", office => {
+  with_meeting(fixed_code(), office => {
     text = "See section 6.06.010. See sections 6.06.010 through 6.06.030."
     last = json.object().put("number", "6.06.030").put("text", text).finish()
     chapter = `{"subsections": [{"number": "6.06.010"}, {"number": "6.06.020"}, ` + last + "]}"
@@ -1405,7 +1274,7 @@ test "a new chapter cites its own sections with no question" {
 }
 
 test "a list mixes an own number with an old section's" {
-  with_fixed_code("", office => {
+  with_meeting(fixed_code(), office => {
     instructions = [
       insert_as("6.04.025"),
       move_as("6.04.030", "6.08.020"),
@@ -1419,7 +1288,7 @@ test "a list mixes an own number with an old section's" {
 }
 
 test "an own number is rewritten when another ordinance moves its parent" {
-  with_fixed_code("", office => {
+  with_meeting(fixed_code(), office => {
     _ = office.upload("a", insert_as("6.04.025") + "," + reword_9("See section 6.04.025."))
     _ = office.upload("b", move_as("6.04", "6.12"))
     expect office.questions().is_empty() and office.draft().int_at("rewrites.size") == 1
@@ -1428,7 +1297,7 @@ test "an own number is rewritten when another ordinance moves its parent" {
 }
 
 test "two ordinances that give one number each mean their own section" {
-  with_fixed_code("", office => {
+  with_meeting(fixed_code(), office => {
     for name in ["a", "b"] {
       _ = office.upload(name, insert_as("6.04.025", `{"text": "See section 6.04.025."}`))
     }
@@ -1442,7 +1311,7 @@ test "two ordinances that give one number each mean their own section" {
 }
 
 test "a number whose insertion is set aside gets a question" {
-  with_fixed_code("", office => {
+  with_meeting(fixed_code(), office => {
     _ = office.upload("a", insert_as("6.04.025"))
     _ = office.upload("b", insert_as("6.04.025") + "," + reword_9("See section 6.04.025."))
     expect office.rule(`{"instruction": "a#1"}`).status() == 201
@@ -1451,7 +1320,7 @@ test "a number whose insertion is set aside gets a question" {
 }
 
 test "so does a number that its ordinance gives twice, though a ruling keeps just one" {
-  with_fixed_code("", office => {
+  with_meeting(fixed_code(), office => {
     added = insert_as("6.04.025")
     _ = office.upload("a", "{added},{added},{reword_9("See section 6.04.025.")}")
     expect office.rule(`{"instruction": "a#1"}`).status() == 201
@@ -1468,7 +1337,7 @@ test "so does an own number in old wording, in another's, respelled or in a rang
   )
 
   (text, added) = ("See {words}.", insert_as("6.04.025"))
-  with_fixed_code(if writer == "nobody" { text[..] } else { "" }, office => {
+  with_meeting(fixed_code(if writer == "nobody" { text[..] } else { "" }), office => {
     _ = office.upload("a", if writer == "a" { "{added},{reword_9(text)}" } else { added })
     if writer == "b" { _ = office.upload("b", reword_9(text)) }
     expect office.questions() == [(words, "no_such_section", "[]")]
@@ -1476,7 +1345,7 @@ test "so does an own number in old wording, in another's, respelled or in a rang
 }
 
 test "so does a number that's given only by a move" {
-  with_fixed_code("", office => {
+  with_meeting(fixed_code(), office => {
     _ = office.upload(
       "a",
       move_as("6.04.030", "6.04.035") + "," + reword_9("See section 6.04.035."),
@@ -1485,24 +1354,9 @@ test "so does a number that's given only by a move" {
   })
 }
 
-// The code has sections 1 to 12, and the passage is the text of section 1.
-fn with_first_passage(text: Str, instruction: Str, scene: fn(Office)) {
-  with_sections("1 2 3 4 5 6 7 8 9 10 11 12", text, instruction, scene, holder: "1")
-}
-
-// Commits the meeting, and returns the text of the section at this position.
-fn Office.committed_text(self, position: Int = 0) -> Text {
-  expect @commit(@revision()).status() == 200
-  @ann.get("/code").text_at("sections.{position}.text")
-}
-
-fn Office.answer_first(self, words: Str) {
-  expect @answer(@draft().text_at("questions.0.id"), words).status() == 200
-}
-
 test "a choice goes to a clerk if one of its ranges would be broken up" {
   words = "sections 2 through 3 or 5 through 7"
-  with_first_passage("A kennel must meet either {words}.", insert_after("5"), office => {
+  with_ordinance(flat_code("A kennel must meet either {words}."), insert_after("5"), office => {
     expect office.questions() == [(words, "no_exact_words", "[]")]
     office.answer_first("sections 2 through 3 or 5, 7 and 8")
     expect office.committed_text()
@@ -1512,7 +1366,7 @@ test "a choice goes to a clerk if one of its ranges would be broken up" {
 
 test "so does a choice by any of its words, and no regrouping is suggested" {
   words = "sections 4 through 6{each(" or", ", nor", " AND/OR")} 9"
-  with_first_passage("Meet all of {words}.", insert_after("5"), office => {
+  with_ordinance(flat_code("Meet all of {words}."), insert_after("5"), office => {
     expect office.questions() == [(words, "no_exact_words", "[]")]
     expect not office.draft().contains("suggestion")
   })
@@ -1520,16 +1374,22 @@ test "so does a choice by any of its words, and no regrouping is suggested" {
 
 test "a choice goes to a clerk if a section moves from one of its groups to another" {
   words = "sections 2 through 3 or 5 through 7"
-  with_first_passage("Meet {words}.", move_before("7", "3").replace("before", "into"), office => {
-    expect office.questions() == [(words, "no_exact_words", "[]")]
-  })
+  with_ordinance(
+    flat_code("Meet {words}."),
+    move_before("7", "3").replace("before", "into"),
+    office => {
+      expect office.questions() == [(words, "no_exact_words", "[]")]
+    },
+  )
 }
 
 test "it does so even if the ranges stay whole" {
   words = "sections 2 through 3 or 5 through 7"
-  with_subsections("Meet {words}.", move_before("5.1", "3").replace("before", "into"), office => {
-    expect office.questions() == [(words, "moved", `["5.1"]`)]
-  })
+  with_ordinance(
+    nested_code("Meet {words}."),
+    move_before("5.1", "3").replace("before", "into"),
+    office => { expect office.questions() == [(words, "moved", `["5.1"]`)] },
+  )
 }
 
 test "a choice whose ranges stay whole is rewritten, and so is a list that's no choice" {
@@ -1539,12 +1399,14 @@ test "a choice whose ranges stay whole is rewritten, and so is a list that's no 
     ("See sections 2 and 5 through 7.", "See sections 2, 5, 7 and 8."),
   )
 
-  with_first_passage(was, insert_after("5"), office => { expect office.committed_text() == now })
+  with_ordinance(flat_code(was), insert_after("5"), office => {
+    expect office.committed_text() == now
+  })
 }
 
 test "a deadline after the word \"section\" goes to a clerk, who can leave it as it is" {
   text = "Give the notice required by this section 10 days before the hearing."
-  with_first_passage(text, insert_after("5"), office => {
+  with_ordinance(flat_code(text), insert_after("5"), office => {
     expect office.questions() == [("section 10", "unclear_number", "[]")]
     office.answer_first("section 10")
     expect office.committed_text() == text
@@ -1559,7 +1421,7 @@ test "so does a size, a hyphenated word, a paragraph's label or a web address" {
     ("As used in this section\n7. Dog means dog.", "section\n7"),
   )
 
-  with_first_passage(text, insert_after("5"), office => {
+  with_ordinance(flat_code(text), insert_after("5"), office => {
     expect office.questions() == [(words, "unclear_number", "[]")]
   })
 }
@@ -1572,11 +1434,13 @@ test "a deadline that the meeting leaves alone needs no clerk, and nor does a pl
     ("See section 7. Days run from the notice.", "See section 8. Days run from the notice."),
   )
 
-  with_first_passage(was, insert_after("5"), office => { expect office.committed_text() == now })
+  with_ordinance(flat_code(was), insert_after("5"), office => {
+    expect office.committed_text() == now
+  })
 }
 
 fn with_housing_exempt(text: Str, scene: fn(Office)) {
-  with_first_passage(text, insert_after("5"), office => {
+  with_ordinance(flat_code(text), insert_after("5"), office => {
     phrases = `{"phrases": ["federal Section 8", "Section 8 housing"]}`
     expect office.chief.put("/exemptions", phrases).status() == 204
     scene(office)
@@ -1606,7 +1470,7 @@ test "a repeal under \"between\" goes to a clerk, with a second \"section\" or a
     ("The rules—between sections 4 and 9—apply.", "sections 4 and 9"),
   )
 
-  with_first_passage(text, repeal_of("6"), office => {
+  with_ordinance(flat_code(text), repeal_of("6"), office => {
     expect office.questions() == [(words, "implied_range", "[]")]
     office.answer_first(words.replace("9", "8"))
     expect office.committed_text() == text.replace("9", "8")
@@ -1614,28 +1478,28 @@ test "a repeal under \"between\" goes to a clerk, with a second \"section\" or a
 }
 
 test "with no \"between\", those are two plain references" {
-  with_first_passage("See section 4 and section 9.", repeal_of("6"), office => {
+  with_ordinance(flat_code("See section 4 and section 9."), repeal_of("6"), office => {
     expect office.committed_text() == "See section 4 and section 8."
   })
 }
 
 test "in a fixed code, a repeal or an insertion between two references goes to a clerk" {
   words = "section 6.04.010 and section 6.04.040"
-  with_fixed_code("The rules between {words} apply.", office => {
+  with_meeting(fixed_code("The rules between {words} apply."), office => {
     _ = office.upload("a", each(repeal_of("6.04.020"), insert_as("6.04.025")))
     expect office.questions() == [(words, "implied_range", "[]")]
   })
 }
 
 test "a square bracket doesn't hide the ordinance that made a section" {
-  with_first_passage("Six hens at most. [Ord. 12, Sec. 7]", insert_after("5"), office => {
+  with_ordinance(flat_code("Six hens at most. [Ord. 12, Sec. 7]"), insert_after("5"), office => {
     expect office.questions() == [("Sec. 7", "other_law", "[]")]
   })
 }
 
 // Two ordinances each insert 6.06, and b's becomes 6.07. Only b's has a subsection, and the text.
 fn with_renumbered_chapter(text: Str, scene: fn(Office)) {
-  with_fixed_code("", office => {
+  with_meeting(fixed_code(), office => {
     chapter = `{"subsections": [{"number": "6.06.010"}], "text": ` + json.quote(text) + "}"
     _ = office.upload("a", insert_as("6.06"))
     _ = office.upload("b", insert_as("6.06", chapter))
@@ -1648,7 +1512,7 @@ test "a doubtful reference goes to a clerk if a ruling renumbers its own section
   with_renumbered_chapter("See section 6.06.010 of this chapter.", office => {
     expect office.questions() == [("section 6.06.010", "other_law", "[]")]
     office.answer_first("section 6.07.010")
-    expect office.committed_text(7) == "See section 6.07.010 of this chapter."
+    expect office.committed_text("6.07") == "See section 6.07.010 of this chapter."
   })
 }
 
@@ -1657,6 +1521,6 @@ test "a doubtful reference runs on to an own number" {
   with_renumbered_chapter("See {words}, Hives.", office => {
     expect office.questions() == [(words, "runs_on", "[]")]
     office.answer_first("sections 6.04.010, Dogs, and 6.07.010")
-    expect office.committed_text(7) == "See sections 6.04.010, Dogs, and 6.07.010, Hives."
+    expect office.committed_text("6.07") == "See sections 6.04.010, Dogs, and 6.07.010, Hives."
   })
 }
