@@ -1,14 +1,17 @@
 // These tests run the real server on a simulated network, disk and clock.
-import json
 import tasks
 import server/access_test { Customer }
 import server/request_search
 import server/scenarios { anonymous, kill, start }
 import ./scenes/office {
   changes_in, code_of, fixed_code, flat_code, hire, last_line, log_in, nested_code, numbers_in,
-  Office, outcome_in, ruling, town_code, with_meeting, with_ordinance, with_server,
+  Office, outcome_in, town_code, with_meeting, with_server,
 }
 import ./helpers { fixed_numbers }
+import ./scenes/papers {
+  add_bees, after, amend_cats, at_end, before, insert, into, keep, keep_at, move, numbered, repeal,
+  repeal_cats, reword, ruling, section,
+}
 
 with scenarios
 
@@ -71,13 +74,10 @@ test "a clerk changes their password" {
   })
 }
 
-const add_bees = `{"do": "insert", "at": {"after": "3"}, "section": {"heading": "Bees"}}`
-const repeal_cats = `{"do": "repeal", "section": "3"}`
-
 test "a clerk uploads, corrects and withdraws an ordinance" {
   with_meeting(town_code, office => {
-    expect office.upload("27-1", add_bees).int_at("revision") == 1
-    expect office.upload("27-1", repeal_cats).int_at("revision") == 2
+    expect office.upload("27-1", [add_bees]).int_at("revision") == 1
+    expect office.upload("27-1", [repeal_cats]).int_at("revision") == 2
     kill()
     start([])
     record = office.ann.get(office.meeting)
@@ -92,19 +92,19 @@ test "a clerk uploads, corrects and withdraws an ordinance" {
 
 test "an ordinance has to cite the numbering in force, and fit in the meeting" {
   with_meeting(town_code, office => {
-    reply = office.upload("a", add_bees + `, {"do": "move", "section": "6", "to": "end"}`)
+    reply = office.upload("a", [add_bees, move("6", at_end)])
     expect reply.status() == 400 and reply.text_at("field") == "instructions[1]"
-    expect office.upload("a%23b", add_bees).status() == 400
-    expect office.upload("a", List.filled(2_000, repeal_cats).join(",")).status() == 200
-    expect office.upload("b", add_bees).text_at("error") == "meeting_full"
+    expect office.upload("a%23b", [add_bees]).status() == 400
+    expect office.upload("a", List<Text>.filled(2_000, repeal_cats)).status() == 200
+    expect office.upload("b", [add_bees]).text_at("error") == "meeting_full"
   })
 }
 
 test "an insertion may nest 20 levels" {
   with_meeting(town_code, office => {
     for levels in [20, 21, 5_000] {
-      section = `{"subsections": [`.repeat(levels) + "]}".repeat(levels)
-      reply = office.upload("a", `{"do": "insert", "at": "end", "section": ` + section + "}")
+      nested = `{"subsections": [`.repeat(levels) + "]}".repeat(levels)
+      reply = office.upload("a", [insert(at_end, nested)])
       expect reply.status() == if levels == 20 { 200 } else { 400 }
     }
 
@@ -116,22 +116,20 @@ test "an insertion may nest 20 levels" {
 
 test "one meeting is open at a time, and the code isn't reloaded under it" {
   with_meeting(town_code, office => {
-    expect office.upload("a", add_bees).status() == 200
+    expect office.upload("a", [add_bees]).status() == 200
     expect office.ann.post("/meetings", `{"title": "April"}`).text_at("error") == "meeting_open"
     expect office.chief.post("/editions", town_code).text_at("error") == "has_meetings"
     expect office.ann.delete(office.meeting).status() == 403
     expect office.chief.delete(office.meeting).status() == 204
-    expect office.upload("a", add_bees).status() == 404
+    expect office.upload("a", [add_bees]).status() == 404
     expect office.ann.post("/meetings", `{"title": "April"}`).status() == 201
     expect office.ann.get("/meetings").text_at("meetings.0.title") == "April"
   })
 }
 
-const amend_cats = `{"do": "replace", "section": "3", "heading": "Cats", "text": "Cats roam."}`
-
 test "the draft shows how each reference is rewritten" {
   with_meeting(town_code, office => {
-    _ = office.upload("a", add_bees)
+    office.adopt("a", [add_bees])
     draft = office.draft()
     expect draft.json_at("is_ready") == "true"
     expect draft.json_at("rewrites")
@@ -141,16 +139,16 @@ test "the draft shows how each reference is rewritten" {
 
 test "the chief clerk rules on a clash, and may take the ruling back" {
   with_meeting(town_code, office => {
-    _ = office.upload("a", amend_cats)
-    _ = office.upload("b", repeal_cats)
+    office.adopt("a", [amend_cats])
+    office.adopt("b", [repeal_cats])
     expect office.draft().json_at("is_ready") == "false"
     expect office.draft().text_at("clashes.0.section") == "3"
     expect office.draft().json_at("clashes.0.instructions") == `["b#1","a#1"]`
 
-    keep_a = `{"instruction": "a#1"}`
+    keep_a: List<Text> = [keep("a#1")]
     expect office.ann.post("{office.meeting}/rulings", ruling(2, keep_a)).status() == 403
     expect office.chief.post("{office.meeting}/rulings", ruling(1, keep_a)).status() == 409
-    expect office.rule(keep_a + `, {"instruction": "b#1"}`).status() == 400
+    expect office.rule([keep("a#1"), keep("b#1")]).status() == 400
 
     number = office.rule(keep_a).int_at("ruling")
     expect office.draft().json_at("set_aside") == `["b#1"]`
@@ -165,22 +163,22 @@ test "the chief clerk rules on a clash, and may take the ruling back" {
 
 test "a ruling doesn't carry over to an ordinance that's uploaded again" {
   with_meeting(town_code, office => {
-    _ = office.upload("a", amend_cats)
-    _ = office.upload("b", amend_cats)
-    expect office.rule(`{"instruction": "a#1"}`).status() == 201
-    _ = office.upload("c", add_bees)
+    office.adopt("a", [amend_cats])
+    office.adopt("b", [amend_cats])
+    expect office.rule([keep("a#1")]).status() == 201
+    office.adopt("c", [add_bees])
     expect office.draft().int_at("clashes.size") == 0
-    _ = office.upload("b", amend_cats.replace("roam", "sleep"))
+    office.adopt("b", [reword("3", "Cats sleep.", heading: "Cats")])
     expect office.draft().int_at("clashes.size") == 1
   })
 }
 
 test "withdrawing an ordinance drops the rulings on it, and none on one with a longer name" {
   with_meeting(town_code, office => {
-    _ = office.upload("27-10", amend_cats)
-    _ = office.upload("27-11", amend_cats)
-    _ = office.rule(`{"instruction": "27-10#1"}`)
-    _ = office.upload("27-1", add_bees)
+    office.adopt("27-10", [amend_cats])
+    office.adopt("27-11", [amend_cats])
+    _ = office.rule([keep("27-10#1")])
+    office.adopt("27-1", [add_bees])
     _ = office.ann.delete("{office.meeting}/ordinances/27-1")
     expect office.draft().json_at("set_aside") == `["27-11#1"]`
 
@@ -191,11 +189,10 @@ test "withdrawing an ordinance drops the rulings on it, and none on one with a l
 
 test "a ruling can put a section in another place" {
   with_meeting(town_code, office => {
-    _ = office.upload("a", add_bees)
-    _ = office.upload("b", `{"do": "move", "section": "3", "to": {"before": "2"}}`)
-    keep = `{"instruction": "b#1"}, {"instruction": "a#1", "place": {"after": "5"}}`
-    expect office.rule(keep.replace("5", "6")).status() == 400
-    expect office.rule(keep).status() == 201
+    office.adopt("a", [add_bees])
+    office.adopt("b", [move("3", before("2"))])
+    expect office.rule([keep("b#1"), keep_at("a#1", after("6"))]).status() == 400
+    expect office.rule([keep("b#1"), keep_at("a#1", after("5"))]).status() == 201
     expect office.draft().json_at("is_ready") == "true"
       and office.draft().json_at("rewrites") == "[]"
   })
@@ -203,7 +200,7 @@ test "a ruling can put a section in another place" {
 
 test "a clerk answers for a reference to a repealed section" {
   with_meeting(town_code, office => {
-    _ = office.upload("a", repeal_cats)
+    office.adopt("a", [repeal_cats])
     draft = office.draft()
     expect draft.json_at("is_ready") == "false"
     expect draft.text_at("questions.0.reason") == "repealed"
@@ -220,10 +217,7 @@ test "a clerk answers for a reference to a repealed section" {
     expect office.ann.get(office.meeting).text_at("answers.0.was") == "sections 2 through 4"
 
     // "section 2" would now be the new section.
-    _ = office.upload(
-      "b",
-      `{"do": "insert", "at": {"before": "2"}, "section": {"heading": "Bees"}}`,
-    )
+    office.adopt("b", [insert(before("2"))])
     expect office.draft().json_at("is_ready") == "false"
     expect office.answer(question, "section 2").text_at("error") == "no_such_question"
   })
@@ -231,8 +225,8 @@ test "a clerk answers for a reference to a repealed section" {
 
 test "a commit gives the new text and the table of numbers, and the next meeting starts there" {
   with_meeting(town_code, office => {
-    _ = office.upload("a", add_bees)
-    _ = office.upload("b", `{"do": "repeal", "section": "1"}`)
+    office.adopt("a", [add_bees])
+    office.adopt("b", [repeal("1")])
     preview = office.preview()
     expect office.ann.get("/code").int_at("edition") == 1
 
@@ -264,7 +258,7 @@ test "a commit gives the new text and the table of numbers, and the next meeting
     expect office.ann.get("/editions/2/text").body == done.text_at("text")
 
     april = office.open_next("April")
-    _ = april.upload("a", `{"do": "move", "section": "4", "to": "end"}`)
+    april.adopt("a", [move("4", at_end)])
     expect april.commit(1).contains("4 Fines\nBreaking sections 1, 2 and 5 costs $50.\n\n5 Hens")
     expect office.ann.get("{office.meeting}/result").body == done.body
     expect office.ann.get("/editions/1/text").contains("5 Fines\nBreaking sections 2 through 4")
@@ -273,10 +267,10 @@ test "a commit gives the new text and the table of numbers, and the next meeting
 
 test "only the chief clerk commits, and only a finished draft that they've seen" {
   with_meeting(town_code, office => {
-    _ = office.upload("a", amend_cats)
-    _ = office.upload("b", repeal_cats)
+    office.adopt("a", [amend_cats])
+    office.adopt("b", [repeal_cats])
     expect office.commit(2).text_at("error") == "has_clashes"
-    _ = office.rule(`{"instruction": "b#1"}`)
+    _ = office.rule([keep("b#1")])
     expect office.commit(3).text_at("error") == "has_questions"
     office.answer_first("sections 2 and 3")
     expect office.commit(3).text_at("error") == "stale_revision"
@@ -288,12 +282,12 @@ test "only the chief clerk commits, and only a finished draft that they've seen"
 
 test "a committed meeting is closed, and its record has only what took effect" {
   with_meeting(town_code, office => {
-    _ = office.upload("a", repeal_cats)
+    office.adopt("a", [repeal_cats])
     office.answer_first("section 2")
-    _ = office.upload("a", amend_cats)
+    office.adopt("a", [amend_cats])
     done = office.commit(3)
     expect office.commit(3).body == done.body and office.ann.get("/code").int_at("edition") == 2
-    expect office.upload("b", add_bees).text_at("error") == "committed"
+    expect office.upload("b", [add_bees]).text_at("error") == "committed"
     expect office.chief.delete(office.meeting).text_at("error") == "committed"
     expect office.ann.get(office.meeting).json_at("answers") == "[]"
     expect office.ann.get(office.meeting).int_at("commit.edition") == 2
@@ -302,15 +296,15 @@ test "a committed meeting is closed, and its record has only what took effect" {
 
 test "its record keeps the rulings and answers that did take effect" {
   with_meeting(town_code, office => {
-    _ = office.upload("a", amend_cats)
-    _ = office.upload("b", repeal_cats)
-    _ = office.upload("c", amend_cats)
-    first = office.rule(`{"instruction": "a#1"}`).int_at("ruling")
-    _ = office.rule(`{"instruction": "c#1"}`)
+    office.adopt("a", [amend_cats])
+    office.adopt("b", [repeal_cats])
+    office.adopt("c", [amend_cats])
+    first = office.rule([keep("a#1")]).int_at("ruling")
+    _ = office.rule([keep("c#1")])
 
     // The second ruling's clash only arose from the first.
     _ = office.chief.delete("{office.meeting}/rulings/{first}")
-    kept = [0, 1].map(_ => office.rule(`{"instruction": "b#1"}`).int_at("ruling"))
+    kept = [0, 1].map(_ => office.rule([keep("b#1")]).int_at("ruling"))
     office.answer_first("section 2")
     expect office.ann.get(office.meeting).int_at("rulings.size") == 3
     expect office.commit(office.revision()).status() == 200
@@ -323,24 +317,22 @@ test "its record keeps the rulings and answers that did take effect" {
 
 test "the table gives a replaced section its new heading" {
   with_meeting(town_code, office => {
-    _ = office.upload("a", amend_cats.replace(`"Cats"`, `"Pets"`))
+    office.adopt("a", [reword("3", "Cats roam.", heading: "Pets")])
     expect office.commit(1).json_at("table.3") == `{"old":"3","new":"3","heading":"Pets"}`
   })
 }
 
 test "the chief clerk lists phrases that aren't references" {
   with_meeting(town_code, office => {
-    _ = office.upload("a", add_bees.replace("Bees", "Section 4 grants"))
+    office.adopt("a", [insert(after("3"), section("Section 4 grants"))])
     expect office.preview().contains("Section 5 grants")
 
-    phrases = `{"phrases": ["Section 4 grants"]}`
-    expect office.ann.put("/exemptions", phrases).status() == 403
+    expect office.ann.put("/exemptions", `{"phrases": ["Section 4 grants"]}`).status() == 403
     for unusable in ["Section 4", "Section 4.", "grants"] {
-      expect office.chief.put("/exemptions", phrases.replace("Section 4 grants", unusable)).status()
-        == 400
+      expect office.exempt([unusable]).status() == 400
     }
 
-    expect office.chief.put("/exemptions", phrases).status() == 204
+    expect office.exempt(["Section 4 grants"]).status() == 204
     expect office.ann.get("/exemptions").text_at("phrases.0") == "Section 4 grants"
     expect office.commit(1).text_at("error") == "stale_revision"
     expect office.commit(2).contains("4 Section 4 grants")
@@ -349,8 +341,8 @@ test "the chief clerk lists phrases that aren't references" {
 
 test "a new list of phrases replaces the old one" {
   with_meeting(town_code, office => {
-    _ = office.chief.put("/exemptions", `{"phrases": ["Section 4 grants"]}`)
-    _ = office.chief.put("/exemptions", `{"phrases": ["Section 8 aid"]}`)
+    _ = office.exempt(["Section 4 grants"])
+    _ = office.exempt(["Section 8 aid"])
     expect office.ann.get("/exemptions").json_at("phrases") == `["Section 8 aid"]`
   })
 }
@@ -359,9 +351,9 @@ test "a new list of phrases replaces the old one" {
 // changes.
 test "an upload that races with a commit is either refused or stops the commit" {
   with_meeting(town_code, office => {
-    _ = office.upload("a", add_bees)
+    office.adopt("a", [add_bees])
     statuses = simulate(only: [], () => tasks.map_index(3, turn => {
-      if turn == 0 { office.upload("b", amend_cats).status() } else { office.commit(1).status() }
+      if turn == 0 { office.upload("b", [amend_cats]).status() } else { office.commit(1).status() }
     }))
 
     expect statuses == [200, 409, 409] or statuses == [409, 200, 200]
@@ -372,10 +364,10 @@ test "an upload that races with a commit is either refused or stops the commit" 
 test "whatever races with a commit, only the draft that the chief clerk saw is committed" {
   rival = each(0..5)
   with_meeting(town_code, office => {
-    _ = office.upload("a", repeal_cats + "," + add_bees.replace("Bees", "Section 4 grants"))
-    _ = office.upload("b", amend_cats)
-    ruled = office.rule(`{"instruction": "a#1"}`).int_at("ruling")
-    _ = office.upload("c", insert_after("5"))
+    office.adopt("a", [repeal_cats, insert(after("3"), section("Section 4 grants"))])
+    office.adopt("b", [amend_cats])
+    ruled = office.rule([keep("a#1")]).int_at("ruling")
+    office.adopt("c", [insert(after("5"))])
     question = office.first_question()
     _ = office.answer(question, "section 2")
     seen = office.preview().text_at("text")
@@ -387,7 +379,7 @@ test "whatever races with a commit, only the draft that the chief clerk saw is c
         1 => office.ann.delete("{office.meeting}/ordinances/c").status()
         2 => office.chief.delete("{office.meeting}/rulings/{ruled}").status()
         3 => office.chief.delete(office.meeting).status()
-        else => office.chief.put("/exemptions", `{"phrases": ["Section 4 grants"]}`).status()
+        else => office.exempt(["Section 4 grants"]).status()
       }
     }))
 
@@ -404,10 +396,10 @@ test "whatever races with a commit, only the draft that the chief clerk saw is c
 
 test "an answer that races with a renumbering is never used in the new numbering" {
   with_meeting(town_code, office => {
-    _ = office.upload("a", repeal_cats)
+    office.adopt("a", [repeal_cats])
     question = office.first_question()
     statuses = simulate(only: [], () => tasks.map_index(2, turn => {
-      if turn == 0 { return office.upload("b", insert_after("1")).status() }
+      if turn == 0 { return office.upload("b", [insert(after("1"))]).status() }
       office.answer(question, "section 2").status()
     }))
 
@@ -418,11 +410,11 @@ test "an answer that races with a renumbering is never used in the new numbering
 
 test "of two rulings on one draft, only one is taken" {
   with_meeting(town_code, office => {
-    _ = office.upload("a", amend_cats)
-    _ = office.upload("b", amend_cats)
-    keeps = [`{"instruction": "a#1"}`, `{"instruction": "b#1"}`]
+    office.adopt("a", [amend_cats])
+    office.adopt("b", [amend_cats])
+    ids = ["a#1", "b#1"]
     statuses = simulate(only: [], () => tasks.map_index(2, turn => {
-      office.chief.post("{office.meeting}/rulings", ruling(2, keeps[turn])).status()
+      office.chief.post("{office.meeting}/rulings", ruling(2, [keep(ids[turn])])).status()
     }))
 
     expect statuses.sorted() == [201, 409]
@@ -432,7 +424,7 @@ test "of two rulings on one draft, only one is taken" {
 
 test "clerks upload side by side, and nothing is lost" {
   with_meeting(town_code, office => {
-    _ = simulate(only: [], () => tasks.map_index(3, turn => office.upload("{turn}", repeal_cats)))
+    _ = simulate(only: [], () => tasks.map_index(3, turn => office.upload("{turn}", [repeal_cats])))
     expect office.ann.get(office.meeting).int_at("ordinances.size") == 3 and office.revision() == 3
   })
 }
@@ -440,7 +432,7 @@ test "clerks upload side by side, and nothing is lost" {
 // Each run has a different fault: a crash, a power loss, a full disk or a failed sync.
 test "whatever fails, a meeting is applied whole, and only once" {
   with_meeting(town_code, office => {
-    _ = office.upload("a", add_bees)
+    office.adopt("a", [add_bees])
     expected = office.preview().text_at("text")
     first_try = simulate(() => office.commit(1))
 
@@ -457,9 +449,9 @@ test "whatever fails, a meeting is applied whole, and only once" {
 const stock_instructions: List<Text> = [
   repeal_cats,
   amend_cats,
-  `{"do": "insert", "at": {"before": "1"}, "section": {"heading": "Section 2 grants"}}`,
-  `{"do": "move", "section": "1", "to": "end"}`,
-  `{"do": "insert", "at": "end", "section": {"text": "See section ___."}}`,
+  insert(before("1"), section("Section 2 grants")),
+  move("1", at_end),
+  insert(at_end, section(text: "See section ___.")),
 ]
 
 type Paper = a | b | c
@@ -540,12 +532,13 @@ fn Witness.act(edit self, action: Action) {
       instruction = stock_instructions[Int(draw) % stock_instructions.size]
       number = if instruction.contains(`"3"`) { "3" } else { "1" }
       is_in_force = ann.get("/code").body.contains(`"number":"` + number + `"`)
-      expect @office.upload(paper.name, instruction).status() == if is_in_force { 200 } else { 400 }
+      expect @office.upload(paper.name, [instruction]).status()
+        == if is_in_force { 200 } else { 400 }
     }
     :withdraw(paper) => _ = ann.delete("{meeting}/ordinances/{paper.name}")
     :rule(is_for_first) => if @office.draft().int_at("clashes.size") > 0 {
       id = @office.draft().text_at("clashes.0.instructions.{if is_for_first { 0 } else { 1 }}")
-      expect @office.rule(json.object().put("instruction", id).finish()).status() == 201
+      expect @office.rule([keep(id)]).status() == 201
     }
     :take_back => if ann.get(meeting).int_at("rulings.size") > 0 {
       number = ann.get(meeting).int_at("rulings.0.ruling")
@@ -558,8 +551,7 @@ fn Witness.act(edit self, action: Action) {
     }
     :exempt(is_listed) => {
       phrases: List<Text> = if is_listed { ["Section 2 grants"] } else { [] }
-      expect chief.put("/exemptions", json.object().put("phrases", phrases).finish()).status()
-        == 204
+      expect @office.exempt(phrases).status() == 204
     }
     :commit(draw) => @commit(if draw % 4 == 3 { 1 } else { 0 })
     :commit_seen(draw) => @commit(0, @by_digest.keys().reversed()[Int(draw) % @by_digest.size])
@@ -610,9 +602,9 @@ fn set_up_office(name: Str) -> Customer {
   _ = chief.delete("/meetings/{listed.text_at("meetings.{listed.int_at("meetings.size") - 1}.id")}")
   for is_committed in [true, false] {
     office = Office(chief, clerk, name)
-    _ = office.upload("a", add_bees)
-    _ = office.upload("b", repeal_cats)
-    _ = office.rule(`{"instruction": "a#1"}, {"instruction": "b#1"}`)
+    office.adopt("a", [add_bees])
+    office.adopt("b", [repeal_cats])
+    _ = office.rule([keep("a#1"), keep("b#1")])
     office.answer_first("sections 2 through 4")
     if is_committed { expect office.commit(4).status() == 200 }
   }
@@ -632,13 +624,10 @@ test "no sequence of requests breaks a rule" (seed: request_search.Seed) {
   request_search.run(with_open_meeting, seed, set_up_office)
 }
 
-fn insert_after(number: Str) -> Text { add_bees.replace("3", number) }
-
-fn repeal_of(number: Str) -> Text { repeal_cats.replace("3", number) }
-
 test "wording outlasts loading, a commit and a crash, byte for byte" {
   (ahead, behind) = (" \t\"Café\" e\u{301}\\ <b>\r\n\n§\u{a0}", "\u{0}\u{1f415}  \n")
-  with_ordinance(flat_code("{ahead}9{behind}"), insert_after("5"), office => {
+  with_meeting(flat_code("{ahead}9{behind}"), office => {
+    office.adopt("a", [insert(after("5"))])
     expect office.commit(1).status() == 200
     kill()
     start([])
@@ -648,14 +637,16 @@ test "wording outlasts loading, a commit and a crash, byte for byte" {
 }
 
 test "a list is rewritten past a span of parts" {
-  with_ordinance(flat_code("See sections 4, 7(a)-(c) and 9."), insert_after("5"), office => {
+  with_meeting(flat_code("See sections 4, 7(a)-(c) and 9."), office => {
+    office.adopt("a", [insert(after("5"))])
     expect office.draft().json_at("questions") == "[]"
     expect last_line(office.commit(1)) == "See sections 4, 8(a)-(c) and 10."
   })
 }
 
 test "a repealed section after a span of parts goes to a clerk" {
-  with_ordinance(flat_code("See §§ 2, 4(a) through (c) and 9."), repeal_of("9"), office => {
+  with_meeting(flat_code("See §§ 2, 4(a) through (c) and 9."), office => {
+    office.adopt("a", [repeal("9")])
     draft = office.draft()
     expect draft.int_at("questions.size") == 1 and draft.text_at("questions.0.reason") == "repealed"
     expect draft.text_at("questions.0.words") == "§§ 2, 4(a) through (c) and 9"
@@ -667,7 +658,8 @@ test "a repealed section after a span of parts goes to a clerk" {
 
 test "a list that runs on is one question, and the answer replaces all of it" {
   text = "See sections 4 and 7, Dogs, and 9, Cats."
-  with_ordinance(flat_code(text), insert_after("5"), office => {
+  with_meeting(flat_code(text), office => {
+    office.adopt("a", [insert(after("5"))])
     draft = office.draft()
     expect draft.int_at("questions.size") == 1
     expect draft.text_at("questions.0.words") == "sections 4 and 7, Dogs, and 9"
@@ -680,7 +672,8 @@ test "a list that runs on is one question, and the answer replaces all of it" {
 const titled_range = "See section 4, Dogs, through section 9, Cats."
 
 test "a range that runs on over a repealed section goes to a clerk" {
-  with_ordinance(flat_code(titled_range), repeal_of("6"), office => {
+  with_meeting(flat_code(titled_range), office => {
+    office.adopt("a", [repeal("6")])
     draft = office.draft()
     expect draft.int_at("questions.size") == 1 and draft.json_at("rewrites") == "[]"
     expect draft.text_at("questions.0.words") == "section 4, Dogs, through section 9"
@@ -689,26 +682,25 @@ test "a range that runs on over a repealed section goes to a clerk" {
 }
 
 test "a range that runs on is left alone by a change outside it" {
-  with_ordinance(flat_code(titled_range), insert_after("11"), office => {
+  with_meeting(flat_code(titled_range), office => {
+    office.adopt("a", [insert(after("11"))])
     expect office.draft().json_at("questions") == "[]"
     expect last_line(office.commit(1)) == titled_range
   })
 }
 
 test "a list that runs on to a repealed section goes to a clerk" {
-  with_ordinance(
-    flat_code("See sections 2, 4 (Class 2 dogs) and 9 (Cats)."),
-    repeal_of("9"),
-    office => {
-      expect office.draft().int_at("questions.size") == 1
-      expect office.draft().text_at("questions.0.words") == "sections 2, 4 (Class 2 dogs) and 9"
-    },
-  )
+  with_meeting(flat_code("See sections 2, 4 (Class 2 dogs) and 9 (Cats)."), office => {
+    office.adopt("a", [repeal("9")])
+    expect office.draft().int_at("questions.size") == 1
+    expect office.draft().text_at("questions.0.words") == "sections 2, 4 (Class 2 dogs) and 9"
+  })
 }
 
 test "nothing runs on into other numbers, or into the next sentence" {
   text = "Section 7 of this Code applies to section 9 for 10 days. Fees are 2 and 3 dollars."
-  with_ordinance(flat_code(text), insert_after("5"), office => {
+  with_meeting(flat_code(text), office => {
+    office.adopt("a", [insert(after("5"))])
     expect office.draft().json_at("questions") == "[]"
     expect last_line(office.commit(1))
       == "Section 8 of this Code applies to section 10 for 10 days. Fees are 2 and 3 dollars."
@@ -717,38 +709,33 @@ test "nothing runs on into other numbers, or into the next sentence" {
 
 test "an answer has room for a long stretch, and no more than it needs" {
   dogs = "Dogs, ".repeat(2_000)
-  with_ordinance(
-    flat_code("See section 9. See sections 4, {dogs}and 10."),
-    repeal_of("9"),
-    office => {
-      (short, long) = (office.first_question(), office.draft().text_at("questions.1.id"))
-      refusal = office.answer(short, "x".repeat(10_001))
-      expect refusal.status() == 400 and refusal.text_at("field") == "answers[0].words"
-      expect office.answer(short, "x".repeat(10_000)).status() == 200
-      expect office.answer(long, dogs.repeat(3)).status() == 400
-      expect office.answer(long, "sections 4, {dogs}and 9").status() == 200
-      expect last_line(office.commit(3)).ends_with("x. See sections 4, {dogs}and 9.")
-    },
-  )
+  with_meeting(flat_code("See section 9. See sections 4, {dogs}and 10."), office => {
+    office.adopt("a", [repeal("9")])
+    (short, long) = (office.first_question(), office.draft().text_at("questions.1.id"))
+    refusal = office.answer(short, "x".repeat(10_001))
+    expect refusal.status() == 400 and refusal.text_at("field") == "answers[0].words"
+    expect office.answer(short, "x".repeat(10_000)).status() == 200
+    expect office.answer(long, dogs.repeat(3)).status() == 400
+    expect office.answer(long, "sections 4, {dogs}and 9").status() == 200
+    expect last_line(office.commit(3)).ends_with("x. See sections 4, {dogs}and 9.")
+  })
 }
 
 test "an answer can keep an exempt phrase that's inside its stretch" {
-  with_ordinance(
-    flat_code("See sections 4, Section 404 permits, and 9."),
-    insert_after("5"),
-    office => {
-      _ = office.chief.put("/exemptions", `{"phrases": ["Section 404 permits"]}`)
-      question = office.first_question()
-      expect office.answer(question, "sections 4, Section 405 permits, and 10").status() == 400
-      expect office.answer(question, "sections 4, Section 404 permits, and 10").status() == 200
-      expect last_line(office.commit(3)) == "See sections 4, Section 404 permits, and 10."
-    },
-  )
+  with_meeting(flat_code("See sections 4, Section 404 permits, and 9."), office => {
+    office.adopt("a", [insert(after("5"))])
+    _ = office.exempt(["Section 404 permits"])
+    question = office.first_question()
+    expect office.answer(question, "sections 4, Section 405 permits, and 10").status() == 400
+    expect office.answer(question, "sections 4, Section 404 permits, and 10").status() == 200
+    expect last_line(office.commit(3)) == "See sections 4, Section 404 permits, and 10."
+  })
 }
 
 test "a number from another law or a land survey goes to a clerk" {
   text = "See section 7, Government Code. It lies in Section 7, Township 4 North."
-  with_ordinance(flat_code(text), insert_after("5"), office => {
+  with_meeting(flat_code(text), office => {
+    office.adopt("a", [insert(after("5"))])
     draft = office.draft()
     expect draft.int_at("questions.size") == 2 and draft.json_at("rewrites") == "[]"
     expect draft.text_at("questions.0.reason") == "other_law"
@@ -758,7 +745,8 @@ test "a number from another law or a land survey goes to a clerk" {
 }
 
 test "a reference with a thin space in it is followed, or goes to a clerk" {
-  with_ordinance(flat_code("See §\u{2009}9 and §\u{202f}10."), repeal_of("9"), office => {
+  with_meeting(flat_code("See §\u{2009}9 and §\u{202f}10."), office => {
+    office.adopt("a", [repeal("9")])
     draft = office.draft()
     expect draft.int_at("questions.size") == 1 and draft.text_at("questions.0.reason") == "repealed"
     expect draft.text_at("rewrites.0.now") == "§\u{202f}9"
@@ -766,29 +754,23 @@ test "a reference with a thin space in it is followed, or goes to a clerk" {
 }
 
 test "a range that's written with a double hyphen isn't half rewritten" {
-  with_ordinance(
-    flat_code("See sections 2 and 4--9."),
-    repeal_of("3") + "," + repeal_of("9"),
-    office => {
-      draft = office.draft()
-      expect draft.json_at("rewrites") == "[]" and draft.int_at("questions.size") == 1
-      expect draft.text_at("questions.0.words") == "sections 2 and 4--9"
-    },
-  )
+  with_meeting(flat_code("See sections 2 and 4--9."), office => {
+    office.adopt("a", [repeal("3"), repeal("9")])
+    draft = office.draft()
+    expect draft.json_at("rewrites") == "[]" and draft.int_at("questions.size") == 1
+    expect draft.text_at("questions.0.words") == "sections 2 and 4--9"
+  })
 }
 
 test "an answer can keep a number that isn't a section's" {
-  with_ordinance(
-    flat_code("Under sections 7 through 9, 30 days are allowed."),
-    insert_after("5"),
-    office => {
-      question = office.first_question()
-      expect office.draft().text_at("questions.0.words") == "sections 7 through 9, 30"
-      expect office.answer(question, "sections 8 through 10, 31").status() == 400
-      expect office.answer(question, "sections 8 through 10, 30").status() == 200
-      expect last_line(office.commit(2)) == "Under sections 8 through 10, 30 days are allowed."
-    },
-  )
+  with_meeting(flat_code("Under sections 7 through 9, 30 days are allowed."), office => {
+    office.adopt("a", [insert(after("5"))])
+    question = office.first_question()
+    expect office.draft().text_at("questions.0.words") == "sections 7 through 9, 30"
+    expect office.answer(question, "sections 8 through 10, 31").status() == 400
+    expect office.answer(question, "sections 8 through 10, 30").status() == 200
+    expect last_line(office.commit(2)) == "Under sections 8 through 10, 30 days are allowed."
+  })
 }
 
 // Each has a # for section 9, and a number that's to stay as it is.
@@ -805,7 +787,8 @@ const mixed_references: List<(Text, Text)> = [
 
 test "an answer that corrects just the sections' numbers is taken, and a new stray number isn't" {
   (words, rest) = each(mixed_references)
-  with_ordinance(flat_code("See {words.replace("#", "9")}{rest}."), repeal_of("5"), office => {
+  with_meeting(flat_code("See {words.replace("#", "9")}{rest}."), office => {
+    office.adopt("a", [repeal("5")])
     question = office.first_question()
     expect office.answer(question, words.replace("#", "14")).text_at("error") == "no_such_section"
     expect office.answer(question, words.replace("#", "8")).status() == 200
@@ -815,19 +798,17 @@ test "an answer that corrects just the sections' numbers is taken, and a new str
 
 test "an answer can't keep a blank, or the number of a section that's gone, among new ones" {
   (was, now) = each(("sections 9 and ___", "sections 8 and ___"), ("§§ 9 and 13", "§§ 8 and 13"))
-  with_ordinance(
-    flat_code(),
-    [repeal_of("5"), repeal_of("13"), amend_cats.replace("Cats roam", was)].join(","),
-    office => {
-      refusal = office.answer(office.first_question(), now)
-      expect refusal.text_at("error") == "no_such_section"
-    },
-  )
+  with_meeting(flat_code(), office => {
+    office.adopt("a", [repeal("5"), repeal("13"), reword("3", "{was}.", heading: "Cats")])
+    refusal = office.answer(office.first_question(), now)
+    expect refusal.text_at("error") == "no_such_section"
+  })
 }
 
 test "a paragraph's label or a count that follows a list isn't renumbered" {
   text = "1. Breaking sections 3 through 5;\n2. Keeping, under sections 4 and 5, 2 or 3 dogs."
-  with_ordinance(flat_code(text), insert_after("1"), office => {
+  with_meeting(flat_code(text), office => {
+    office.adopt("a", [insert(after("1"))])
     expect office.draft().json_at("rewrites") == "[]"
     expect office.draft().int_at("questions.size") == 2
   })
@@ -835,37 +816,40 @@ test "a paragraph's label or a count that follows a list isn't renumbered" {
 
 test "two references with \"to\" between them aren't made into a list" {
   text = "A reference in section 4 to section 9 includes its notes."
-  with_ordinance(flat_code(text), insert_after("6"), office => {
+  with_meeting(flat_code(text), office => {
+    office.adopt("a", [insert(after("6"))])
     expect last_line(office.preview()) == text
     expect office.draft().text_at("questions.0.words") == "section 4 to section 9"
   })
 }
 
 test "an exempt phrase doesn't hide a reference whose next word only starts the same" {
-  with_ordinance(flat_code("Section 8 aids the poor."), repeal_of("8"), office => {
-    expect office.chief.put("/exemptions", `{"phrases": ["Section 8 aid"]}`).status() == 204
+  with_meeting(flat_code("Section 8 aids the poor."), office => {
+    office.adopt("a", [repeal("8")])
+    expect office.exempt(["Section 8 aid"]).status() == 204
     expect office.draft().int_at("questions.size") == 1
   })
 }
 
 test "a note of the ordinance that made a section isn't rewritten" {
   text = "Six hens at most. (Ord. No. 12, Sec. 7)"
-  with_ordinance(flat_code(text), insert_after("5"), office => {
+  with_meeting(flat_code(text), office => {
+    office.adopt("a", [insert(after("5"))])
     expect last_line(office.preview()) == text
     expect office.draft().text_at("questions.0.reason") == "other_law"
   })
 }
 
 test "a repeal under \"et seq.\" goes to a clerk, however that's punctuated" {
-  with_ordinance(
-    flat_code(each("See section 4 (et seq.).", "See section 4 et. seq.")),
-    repeal_of("9"),
-    office => { expect office.draft().int_at("questions.size") == 1 },
-  )
+  with_meeting(flat_code(each("See section 4 (et seq.).", "See section 4 et. seq.")), office => {
+    office.adopt("a", [repeal("9")])
+    expect office.draft().int_at("questions.size") == 1
+  })
 }
 
 test "a number under a repealed section goes to a clerk" {
-  with_ordinance(nested_code("See section 9.2."), repeal_of("9"), office => {
+  with_meeting(nested_code("See section 9.2."), office => {
+    office.adopt("a", [repeal("9")])
     expect office.questions() == [("section 9.2", "no_such_section", `["9"]`)]
     expect office.commit(1).text_at("error") == "has_questions"
     office.answer_first("former section 9.2")
@@ -874,7 +858,8 @@ test "a number under a repealed section goes to a clerk" {
 }
 
 test "so does one under a renumbered section, and its answer may be a number under a new one" {
-  with_ordinance(nested_code("See sections 2 and 9.2."), insert_after("7"), office => {
+  with_meeting(nested_code("See sections 2 and 9.2."), office => {
+    office.adopt("a", [insert(after("7"))])
     expect office.questions() == [("sections 2 and 9.2", "no_such_section", `["9"]`)]
     expect office.draft().json_at("rewrites") == "[]"
 
@@ -887,24 +872,27 @@ test "so does one under a renumbered section, and its answer may be a number und
 
 test "a number lies under the section that matches the most of its leading parts" {
   (instruction, words, sections) =
-    each((repeal_of("5.2"), "section 5.2.4", `["5.2"]`), (insert_after("7"), "section 09", `["9"]`))
+    each((repeal("5.2"), "section 5.2.4", `["5.2"]`), (insert(after("7")), "section 09", `["9"]`))
 
-  with_ordinance(nested_code("See section 5.2.4. See section 09."), instruction, office => {
+  with_meeting(nested_code("See section 5.2.4. See section 09."), office => {
+    office.adopt("a", [instruction])
     expect office.questions() == [(words, "no_such_section", sections)]
   })
 }
 
 test "it's left alone if that section keeps its number, or if there's none" {
   text = "See section 9.2. See section 5.9. See section 99.1."
-  instructions = [amend_cats.replace("3", "9"), repeal_of("5.2"), insert_after("11")].join(",")
-  with_ordinance(nested_code(text), instructions, office => {
+  instructions = [reword("9", "Cats roam.", heading: "Cats"), repeal("5.2"), insert(after("11"))]
+  with_meeting(nested_code(text), office => {
+    office.adopt("a", instructions)
     expect office.questions().is_empty() and last_line(office.commit(1)) == text
   })
 }
 
 test "such an answer may have any number under a section, but no range that runs backward" {
   text = each("See section 9.2.", "See section 9.2 of the Act.", "See section 9.2, Dogs, and 4.")
-  with_ordinance(nested_code(text), insert_after("7"), office => {
+  with_meeting(nested_code(text), office => {
+    office.adopt("a", [insert(after("7"))])
     question = office.first_question()
     for numbers in ["010", "5.2.4", "5.2 through 5.9", "4 through 10.2", "9.2 and 14.1"] {
       expect office.answer(question, "sections {numbers}, 1").status() == 200
@@ -924,27 +912,26 @@ test "no other answer may have a number under a section" {
     "See sections 4, Section 8.1 aid, and 9.",
   )
 
-  with_ordinance(nested_code(text), repeal_of("9"), office => {
-    _ = office.chief.put("/exemptions", `{"phrases": ["Section 8.1 aid"]}`)
+  with_meeting(nested_code(text), office => {
+    office.adopt("a", [repeal("9")])
+    _ = office.exempt(["Section 8.1 aid"])
     refusal = office.answer(office.first_question(), "section 10.2")
     expect refusal.text_at("error") == "no_such_section"
   })
 }
 
 test "an exempt phrase with a number under a section is mere wording" {
-  with_ordinance(nested_code("See Section 9.2 aid."), repeal_of("9"), office => {
-    _ = office.chief.put("/exemptions", `{"phrases": ["Section 9.2 aid"]}`)
+  with_meeting(nested_code("See Section 9.2 aid."), office => {
+    office.adopt("a", [repeal("9")])
+    _ = office.exempt(["Section 9.2 aid"])
     expect last_line(office.commit(2)) == "See Section 9.2 aid."
   })
 }
 
-fn move_before(section: Str, next: Str) -> Text {
-  `{"do": "move", "section": "#", "to": {"before": "@"}}`.replace("#", section).replace("@", next)
-}
-
 test "a number in brackets goes to a clerk if its section's subsections change their order" {
-  instruction = each(insert_after("5.1").replace("after", "before"), move_before("5.3", "5.1"))
-  with_ordinance(nested_code("See section 5(2). See section 5(b)."), instruction, office => {
+  instruction = each(insert(before("5.1")), move("5.3", before("5.1")))
+  with_meeting(nested_code("See section 5(2). See section 5(b)."), office => {
+    office.adopt("a", [instruction])
     expect office.questions() == [("section 5(2)", "relative", "[]")]
     expect office.answer(office.first_question(), "section 5(3)").status() == 200
     expect last_line(office.commit(2)) == "See section 5(3). See section 5(b)."
@@ -952,16 +939,18 @@ test "a number in brackets goes to a clerk if its section's subsections change t
 }
 
 test "it's still rewritten if they keep their order" {
-  instructions = insert_after("2") + "," + insert_after("5").replace("after", "into")
-  with_ordinance(nested_code("See section 5(2). See section 9(2)."), instructions, office => {
+  instructions = [insert(after("2")), insert(into("5"))]
+  with_meeting(nested_code("See section 5(2). See section 9(2)."), office => {
+    office.adopt("a", instructions)
     expect office.questions().is_empty()
     expect last_line(office.commit(1)) == "See section 6(2). See section 10(2)."
   })
 }
 
 test "an answer about a number in brackets has to match the draft, as for any plain reference" {
-  instructions = move_before("5.3", "5.1") + "," + repeal_of("1")
-  with_ordinance(nested_code("See sections 5(2) and 13."), instructions, office => {
+  instructions = [move("5.3", before("5.1")), repeal("1")]
+  with_meeting(nested_code("See sections 5(2) and 13."), office => {
+    office.adopt("a", instructions)
     expect office.questions() == [("sections 5(2) and 13", "relative", "[]")]
     question = office.first_question()
     expect office.answer(question, "sections 4(3) and {each("13", "12.1")}").status() == 400
@@ -970,7 +959,8 @@ test "an answer about a number in brackets has to match the draft, as for any pl
 }
 
 test "a commit that names a digest saves just what was previewed with it" {
-  with_ordinance(nested_code("See section 9."), repeal_of("9"), office => {
+  with_meeting(nested_code("See section 9."), office => {
+    office.adopt("a", [repeal("9")])
     question = office.first_question()
     _ = office.answer(question, "former section 9")
     first = office.preview().text_at("digest")
@@ -996,43 +986,42 @@ test "a commit that names a digest saves just what was previewed with it" {
 
 test "a digest depends on all of the text and the table, and on nothing else" {
   // The sections have no wording, so several of these differ only in their tables.
-  blank = `{"do": "insert", "at": {"after": "3"}, "section": {}}`
-  instructions: List<Text> = [
-    move_before("2", "1"),
-    move_before("1", "3"),
-    move_before("12", "11"),
-    blank,
-    blank.replace("3", "4"),
-    blank + "," + repeal_cats,
-    blank.replace("3", "4") + "," + repeal_of("4"),
-    amend_cats,
-    amend_cats.replace("roam", "Roam"),
-    amend_cats.replace("3", "13"),
-    amend_cats.replace("3", "13").replace("roam.", "roam!"),
+  ordinances: List<List<Text>> = [
+    [move("2", before("1"))],
+    [move("1", before("3"))],
+    [move("12", before("11"))],
+    [insert(after("3"), section())],
+    [insert(after("4"), section())],
+    [insert(after("3"), section()), repeal("3")],
+    [insert(after("4"), section()), repeal("4")],
+    [reword("3", "Cats roam.", heading: "Cats")],
+    [reword("3", "Cats Roam.", heading: "Cats")],
+    [reword("13", "Cats roam.", heading: "Cats")],
+    [reword("13", "Cats roam!", heading: "Cats")],
   ]
 
-  with_ordinance(flat_code(), blank, office => {
+  with_meeting(flat_code(), office => {
     var seen = List<(Text, Text)>()
-    for instruction in instructions {
-      expect office.upload("a", instruction).status() == 200
+    for instructions in ordinances {
+      office.adopt("a", instructions)
       preview = office.preview()
       (digest, shown) = (preview.text_at("digest"), outcome_in(preview))
       expect seen.all(((other, outcome)) => (other == digest) == (outcome == shown))
       seen.push((digest, shown))
     }
 
-    expect Set.of(seen).size == instructions.size - 1  // The first two come to the same.
+    expect Set.of(seen).size == ordinances.size - 1  // The first two come to the same.
   })
 }
 
 test "a wrong digest is stale whatever is left to resolve, and a right one resolves nothing" {
   with_meeting(town_code, office => {
-    _ = office.upload("a", repeal_cats)
+    office.adopt("a", [repeal_cats])
     digest = office.preview().text_at("digest")
     expect office.commit_seen(1, digest).text_at("error") == "has_questions"
     expect office.commit_seen(1, each("", digest[1..])).text_at("error") == "stale_revision"
 
-    _ = office.upload("b", amend_cats)
+    office.adopt("b", [amend_cats])
     expect office.commit_seen(2, digest).text_at("error") == "stale_revision"
   })
 }
@@ -1040,7 +1029,7 @@ test "a wrong digest is stale whatever is left to resolve, and a right one resol
 test "of commits that race, only those with the right digest and revision succeed" {
   with_meeting(town_code, office => {
     earlier = office.preview().text_at("digest")
-    _ = office.upload("a", add_bees)
+    office.adopt("a", [add_bees])
     digest = office.preview().text_at("digest")
     approvals = [(1, earlier), (1, digest), (0, digest), (1, digest)]
     statuses = simulate(only: [], () => tasks.map_index(approvals.size, turn => {
@@ -1049,18 +1038,6 @@ test "of commits that race, only those with the right digest and revision succee
 
     expect statuses == [409, 200, 409, 200] and office.ann.get("/code").int_at("edition") == 2
   })
-}
-
-fn insert_as(number: Str, section: Str = `{"heading": "New"}`) -> Text {
-  `{"do": "insert", "at": {"as": "` + number + `"}, "section": ` + section + "}"
-}
-
-fn move_as(section: Str, number: Str) -> Text {
-  move_before(section, number).replace("before", "as")
-}
-
-fn keep_as(instruction: Str, number: Str) -> Text {
-  `{"instruction": "` + instruction + `", "place": {"as": "` + number + `"}}`
 }
 
 test "a fixed code is loaded with its own numbers, and each edition gives its numbering" {
@@ -1080,7 +1057,7 @@ test "a fixed code is loaded with its own numbers, and each edition gives its nu
 test "a fixed code is refused at its first bad number" {
   with_server(() => {
     chief = log_in("chief")
-    unmarked = fixed_code().replace(`"numbering": "fixed", `, "")
+    unmarked = fixed_code().replace(`"numbering":"fixed",`, "")
     expect chief.post("/editions", unmarked).status() == 400
     expect chief.post("/editions", code_of("1", "loose")).status() == 400
     for (good, bad, position) in [
@@ -1100,7 +1077,7 @@ test "an insertion in a gap renumbers nothing, and isn't taken into a range" {
   with_meeting(
     fixed_code("See sections 6.04.010 through 6.04.040. See section 6.04.030."),
     office => {
-      _ = office.upload("a", insert_as("6.04.025"))
+      office.adopt("a", [insert(numbered("6.04.025"))])
       expect office.ann.get(office.meeting).text_at("ordinances.0.instructions.0.at.as")
         == "6.04.025"
       expect office.questions().is_empty()
@@ -1117,8 +1094,11 @@ test "references follow their sections, whoever takes over the numbers" {
   with_meeting(
     fixed_code("See section 6.04.030. See sections 6.04.020 through 6.04.040."),
     office => {
-      moves = [move_as("6.04.030", "6.04.040"), move_as("6.04.040", "6.04.050")].join(",")
-      _ = office.upload("a", moves + "," + insert_as("6.04.030"))
+      office.adopt("a", [
+        move("6.04.030", numbered("6.04.040")),
+        move("6.04.040", numbered("6.04.050")),
+        insert(numbered("6.04.030")),
+      ])
       expect office.clashes().is_empty() and office.questions().is_empty()
       expect last_line(office.commit(1))
         == "See section 6.04.040. See sections 6.04.020, 6.04.040 and 6.04.050."
@@ -1129,8 +1109,8 @@ test "references follow their sections, whoever takes over the numbers" {
 test "a reference to a repealed section goes to a clerk, though another takes its number" {
   text = "See section 6.04.020. See section 6.04.030."
   with_meeting(fixed_code(text), office => {
-    _ = office.upload("a", repeal_of("6.04.020"))
-    _ = office.upload("b", insert_as("6.04.020"))
+    office.adopt("a", [repeal("6.04.020")])
+    office.adopt("b", [insert(numbered("6.04.020"))])
     expect office.clashes().is_empty()
     expect office.questions() == [("section 6.04.020", "repealed", `["6.04.020"]`)]
     office.answer_first("section 6.04.020")
@@ -1142,11 +1122,11 @@ test "a reference to a repealed section goes to a clerk, though another takes it
 
 test "an insertion goes along with its parent's move, and clashes with its repeal" {
   with_meeting(fixed_code("See section 6.04.030."), office => {
-    _ = office.upload("a", repeal_of("6.04"))
-    _ = office.upload("b", insert_as("6.04.025"))
+    office.adopt("a", [repeal("6.04")])
+    office.adopt("b", [insert(numbered("6.04.025"))])
     expect office.clashes() == [`inside_repealed ["a#1","b#1"]`]
 
-    _ = office.upload("a", move_as("6.04", "6.12"))
+    office.adopt("a", [move("6.04", numbered("6.12"))])
     expect office.clashes().is_empty() and last_line(office.commit(3)) == "See section 6.12.030."
     expect numbers_in(office.ann.get("/code"))
       == "6 6.08 6.08.010 6.12 6.12.010 6.12.020 6.12.025 6.12.030 6.12.040 9"
@@ -1155,91 +1135,92 @@ test "an insertion goes along with its parent's move, and clashes with its repea
 
 test "the chief clerk rules on sections that would share a number" {
   with_meeting(fixed_code(), office => {
-    _ = office.upload("a", insert_as("6.04.025", `{"heading": "Bees"}`))
-    _ = office.upload("b", insert_as("6.04.25", `{"heading": "Hens"}`))
+    office.adopt("a", [insert(numbered("6.04.025"), section("Bees"))])
+    office.adopt("b", [insert(numbered("6.04.25"), section("Hens"))])
     expect office.clashes() == [`same_number ["a#1","b#1"]`]
 
-    keep_a = `{"instruction": "a#1"}, `
-    expect office.rule(keep_a + `{"instruction": "b#1"}`).status() == 400
-    expect office.rule(keep_a + keep_as("b#1", "6.04.030")).status() == 201
+    expect office.rule([keep("a#1"), keep("b#1")]).status() == 400
+    expect office.rule([keep("a#1"), keep_at("b#1", numbered("6.04.030"))]).status() == 201
     kill()
     start([])
     expect office.clashes() == [`same_number ["b#1"]`]
-    expect office.rule(keep_as("b#1", "6.04.027")).status() == 201
+    expect office.rule([keep_at("b#1", numbered("6.04.027"))]).status() == 201
     expect office.commit(4).contains("6.04.020\n\n6.04.025 Bees\n\n6.04.027 Hens\n\n6.04.030\n")
   })
 }
 
 test "a ruling's place has to suit a fixed code, and takes an insertion's subsections along" {
   with_meeting(fixed_code(), office => {
-    _ = office.upload("a", insert_as("6.08", `{"subsections": [{"number": "6.08.05"}]}`))
-    expect office.rule(`{"instruction": "a#1", "place": "end"}`).status() == 400
-    expect office.rule(keep_as("a#1", "9.x")).status() == 400
+    office.adopt("a", [
+      insert(numbered("6.08"), section(subsections: [section(number: "6.08.05")])),
+    ])
+    expect office.rule([keep_at("a#1", at_end)]).status() == 400
+    expect office.rule([keep_at("a#1", numbered("9.x"))]).status() == 400
 
-    refusal = office.rule(keep_as("a#1", "7.1"))
+    refusal = office.rule([keep_at("a#1", numbered("7.1"))])
     expect refusal.status() == 400 and refusal.text_at("error") == "no_such_section"
-    expect office.rule(keep_as("a#1", "9.1")).status() == 201
+    expect office.rule([keep_at("a#1", numbered("9.1"))]).status() == 201
     expect changes_in(office.commit(2)) == ["null>9.1", "null>9.1.05"]
   })
 }
 
 test "a sequential code takes no place or subsection by number" {
   with_meeting(town_code, office => {
-    numbered = add_bees.replace(`"heading": "Bees"`, `"subsections": [{"number": "4.1"}]`)
-    for instruction in [insert_as("6"), move_as("3", "2.2"), numbered] {
-      expect office.upload("a", instruction).status() == 400
+    with_number = insert(after("3"), section(subsections: [section(number: "4.1")]))
+    for instruction in [insert(numbered("6")), move("3", numbered("2.2")), with_number] {
+      expect office.upload("a", [instruction]).status() == 400
     }
 
-    _ = office.upload("a", add_bees)
-    _ = office.upload("b", add_bees)
-    expect office.rule(keep_as("a#1", "6")).status() == 400
+    office.adopt("a", [add_bees])
+    office.adopt("b", [add_bees])
+    expect office.rule([keep_at("a#1", numbered("6"))]).status() == 400
   })
 }
 
 test "a number in a gap is one that no section had, even in another ordinance's wording" {
   with_meeting(fixed_code("See section 6.04.025. See section 6.4.30."), office => {
-    _ = office.upload("a", insert_as("6.04.025"))
+    office.adopt("a", [insert(numbered("6.04.025"))])
     expect office.questions() == [("section 6.04.025", "no_such_section", "[]")]
-    _ = office.upload("a", insert_as("6.04.026"))
-    _ = office.upload("b", insert_as("7", `{"text": "See section 6.04.026."}`))
+    office.adopt("a", [insert(numbered("6.04.026"))])
+    office.adopt("b", [insert(numbered("7"), section(text: "See section 6.04.026."))])
     expect office.questions() == [("section 6.04.026", "no_such_section", "[]")]
   })
 }
 
 test "a number that's spelled another way lies under its section, and its answer can lapse" {
   with_meeting(fixed_code("See section 6.04.025. See section 6.4.30."), office => {
-    _ = office.upload("a", move_as("6.04.030", "6.08.020"))
+    office.adopt("a", [move("6.04.030", numbered("6.08.020"))])
     expect office.questions() == [("section 6.4.30", "no_such_section", `["6.04.030"]`)]
     office.answer_first("section 6.08.020")
     expect office.draft().json_at("is_ready") == "true"
 
-    _ = office.upload("a", move_as("6.04.030", "6.08.030"))
+    office.adopt("a", [move("6.04.030", numbered("6.08.030"))])
     expect office.commit(3).text_at("error") == "has_questions"
   })
 }
 
 test "an insertion numbers its subsections, and the next meeting leaves every number alone" {
   with_meeting(fixed_code(), office => {
-    with_one = `{"subsections": [{"number": "6.07.010"}]}`
+    with_one = section(subsections: [section(number: "6.07.010")])
     for instruction in [
-      insert_after("6.04"),
-      insert_as("6.06", with_one),
-      insert_as("6.06", `{"subsections": [{}]}`),
+      insert(after("6.04")),
+      insert(numbered("6.06"), with_one),
+      insert(numbered("6.06"), section(subsections: [section()])),
     ] {
-      expect office.upload("a", instruction).status() == 400
+      expect office.upload("a", [instruction]).status() == 400
     }
 
-    refusal = office.upload("a", insert_as("7.04.010"))
+    refusal = office.upload("a", [insert(numbered("7.04.010"))])
     expect refusal.status() == 400 and refusal.text_at("error") == "no_such_section"
 
-    with_two = `{"subsections": [{"number": "6.06.010"}, {"number": "6.06.020"}]}`
-    expect office.upload("a", insert_as("6.06", with_two)).status() == 200
+    with_two = section(subsections: [section(number: "6.06.010"), section(number: "6.06.020")])
+    expect office.upload("a", [insert(numbered("6.06"), with_two)]).status() == 200
     expect office.commit(1).status() == 200
     kill()
     start([])
 
     april = office.open_next("April")
-    _ = april.upload("a", repeal_of("6.06.010"))
+    april.adopt("a", [repeal("6.06.010")])
     expect changes_in(april.commit(1)) == ["6.06.010>null"]
 
     code = office.ann.get("/code")
@@ -1250,24 +1231,22 @@ test "an insertion numbers its subsections, and the next meeting leaves every nu
 
 test "clerks who ask for one number at the same time get a clash" {
   with_meeting(fixed_code(), office => {
-    _ = simulate(
-      only: [],
-      () => tasks.map_index(2, turn => office.upload("{turn}", insert_as("7"))),
-    )
+    _ = simulate(only: [], () => tasks.map_index(2, turn => office.upload("{turn}", [
+      insert(numbered("7")),
+    ])))
     expect office.clashes() == [`same_number ["0#1","1#1"]`]
   })
-}
-
-fn reword_9(text: Str) -> Text {
-  `{"do": "replace", "section": "9", "heading": "", "text": ` + json.quote(text) + "}"
 }
 
 test "a new chapter cites its own sections with no question" {
   with_meeting(fixed_code(), office => {
     text = "See section 6.06.010. See sections 6.06.010 through 6.06.030."
-    last = json.object().put("number", "6.06.030").put("text", text).finish()
-    chapter = `{"subsections": [{"number": "6.06.010"}, {"number": "6.06.020"}, ` + last + "]}"
-    _ = office.upload("a", insert_as("6.06", chapter))
+    chapter = section(subsections: [
+      section(number: "6.06.010"),
+      section(number: "6.06.020"),
+      section(text: text, number: "6.06.030"),
+    ])
+    office.adopt("a", [insert(numbered("6.06"), chapter)])
     expect office.questions().is_empty() and office.draft().int_at("rewrites.size") == 0
     expect office.commit(1).text_at("text").contains("\n6.06.030\n{text}\n")
   })
@@ -1276,12 +1255,12 @@ test "a new chapter cites its own sections with no question" {
 test "a list mixes an own number with an old section's" {
   with_meeting(fixed_code(), office => {
     instructions = [
-      insert_as("6.04.025"),
-      move_as("6.04.030", "6.08.020"),
-      reword_9("See sections 6.04.025(a) and 6.04.030."),
+      insert(numbered("6.04.025")),
+      move("6.04.030", numbered("6.08.020")),
+      reword("9", "See sections 6.04.025(a) and 6.04.030."),
     ]
 
-    _ = office.upload("a", instructions.join(","))
+    office.adopt("a", instructions)
     expect office.questions().is_empty()
     expect last_line(office.commit(1)) == "See sections 6.04.025(a) and 6.08.020."
   })
@@ -1289,8 +1268,8 @@ test "a list mixes an own number with an old section's" {
 
 test "an own number is rewritten when another ordinance moves its parent" {
   with_meeting(fixed_code(), office => {
-    _ = office.upload("a", insert_as("6.04.025") + "," + reword_9("See section 6.04.025."))
-    _ = office.upload("b", move_as("6.04", "6.12"))
+    office.adopt("a", [insert(numbered("6.04.025")), reword("9", "See section 6.04.025.")])
+    office.adopt("b", [move("6.04", numbered("6.12"))])
     expect office.questions().is_empty() and office.draft().int_at("rewrites.size") == 1
     expect last_line(office.commit(2)) == "See section 6.12.025."
   })
@@ -1299,10 +1278,10 @@ test "an own number is rewritten when another ordinance moves its parent" {
 test "two ordinances that give one number each mean their own section" {
   with_meeting(fixed_code(), office => {
     for name in ["a", "b"] {
-      _ = office.upload(name, insert_as("6.04.025", `{"text": "See section 6.04.025."}`))
+      office.adopt(name, [insert(numbered("6.04.025"), section(text: "See section 6.04.025."))])
     }
 
-    expect office.rule(`{"instruction": "a#1"}, ` + keep_as("b#1", "6.04.027")).status() == 201
+    expect office.rule([keep("a#1"), keep_at("b#1", numbered("6.04.027"))]).status() == 201
     expect office.questions().is_empty()
     expect office.commit(3)
       .text_at("text")
@@ -1312,18 +1291,18 @@ test "two ordinances that give one number each mean their own section" {
 
 test "a number whose insertion is set aside gets a question" {
   with_meeting(fixed_code(), office => {
-    _ = office.upload("a", insert_as("6.04.025"))
-    _ = office.upload("b", insert_as("6.04.025") + "," + reword_9("See section 6.04.025."))
-    expect office.rule(`{"instruction": "a#1"}`).status() == 201
+    office.adopt("a", [insert(numbered("6.04.025"))])
+    office.adopt("b", [insert(numbered("6.04.025")), reword("9", "See section 6.04.025.")])
+    expect office.rule([keep("a#1")]).status() == 201
     expect office.questions() == [("section 6.04.025", "no_such_section", "[]")]
   })
 }
 
 test "so does a number that its ordinance gives twice, though a ruling keeps just one" {
   with_meeting(fixed_code(), office => {
-    added = insert_as("6.04.025")
-    _ = office.upload("a", "{added},{added},{reword_9("See section 6.04.025.")}")
-    expect office.rule(`{"instruction": "a#1"}`).status() == 201
+    added = insert(numbered("6.04.025"))
+    office.adopt("a", [added, added, reword("9", "See section 6.04.025.")])
+    expect office.rule([keep("a#1")]).status() == 201
     expect office.questions() == [("section 6.04.025", "no_such_section", "[]")]
   })
 }
@@ -1336,27 +1315,29 @@ test "so does an own number in old wording, in another's, respelled or in a rang
     ("a", "sections 6.04.010 through 6.04.025"),
   )
 
-  (text, added) = ("See {words}.", insert_as("6.04.025"))
+  (text, added) = ("See {words}.", insert(numbered("6.04.025")))
   with_meeting(fixed_code(if writer == "nobody" { text[..] } else { "" }), office => {
-    _ = office.upload("a", if writer == "a" { "{added},{reword_9(text)}" } else { added })
-    if writer == "b" { _ = office.upload("b", reword_9(text)) }
+    instructions: List<Text> = if writer == "a" { [added, reword("9", text)] } else { [added] }
+    office.adopt("a", instructions)
+    if writer == "b" { office.adopt("b", [reword("9", text)]) }
     expect office.questions() == [(words, "no_such_section", "[]")]
   })
 }
 
 test "so does a number that's given only by a move" {
   with_meeting(fixed_code(), office => {
-    _ = office.upload(
-      "a",
-      move_as("6.04.030", "6.04.035") + "," + reword_9("See section 6.04.035."),
-    )
+    office.adopt("a", [
+      move("6.04.030", numbered("6.04.035")),
+      reword("9", "See section 6.04.035."),
+    ])
     expect office.questions() == [("section 6.04.035", "no_such_section", "[]")]
   })
 }
 
 test "a choice goes to a clerk if one of its ranges would be broken up" {
   words = "sections 2 through 3 or 5 through 7"
-  with_ordinance(flat_code("A kennel must meet either {words}."), insert_after("5"), office => {
+  with_meeting(flat_code("A kennel must meet either {words}."), office => {
+    office.adopt("a", [insert(after("5"))])
     expect office.questions() == [(words, "no_exact_words", "[]")]
     office.answer_first("sections 2 through 3 or 5, 7 and 8")
     expect office.committed_text()
@@ -1366,7 +1347,8 @@ test "a choice goes to a clerk if one of its ranges would be broken up" {
 
 test "so does a choice by any of its words, and no regrouping is suggested" {
   words = "sections 4 through 6{each(" or", ", nor", " AND/OR")} 9"
-  with_ordinance(flat_code("Meet all of {words}."), insert_after("5"), office => {
+  with_meeting(flat_code("Meet all of {words}."), office => {
+    office.adopt("a", [insert(after("5"))])
     expect office.questions() == [(words, "no_exact_words", "[]")]
     expect not office.draft().contains("suggestion")
   })
@@ -1374,22 +1356,18 @@ test "so does a choice by any of its words, and no regrouping is suggested" {
 
 test "a choice goes to a clerk if a section moves from one of its groups to another" {
   words = "sections 2 through 3 or 5 through 7"
-  with_ordinance(
-    flat_code("Meet {words}."),
-    move_before("7", "3").replace("before", "into"),
-    office => {
-      expect office.questions() == [(words, "no_exact_words", "[]")]
-    },
-  )
+  with_meeting(flat_code("Meet {words}."), office => {
+    office.adopt("a", [move("7", into("3"))])
+    expect office.questions() == [(words, "no_exact_words", "[]")]
+  })
 }
 
 test "it does so even if the ranges stay whole" {
   words = "sections 2 through 3 or 5 through 7"
-  with_ordinance(
-    nested_code("Meet {words}."),
-    move_before("5.1", "3").replace("before", "into"),
-    office => { expect office.questions() == [(words, "moved", `["5.1"]`)] },
-  )
+  with_meeting(nested_code("Meet {words}."), office => {
+    office.adopt("a", [move("5.1", into("3"))])
+    expect office.questions() == [(words, "moved", `["5.1"]`)]
+  })
 }
 
 test "a choice whose ranges stay whole is rewritten, and so is a list that's no choice" {
@@ -1399,14 +1377,16 @@ test "a choice whose ranges stay whole is rewritten, and so is a list that's no 
     ("See sections 2 and 5 through 7.", "See sections 2, 5, 7 and 8."),
   )
 
-  with_ordinance(flat_code(was), insert_after("5"), office => {
+  with_meeting(flat_code(was), office => {
+    office.adopt("a", [insert(after("5"))])
     expect office.committed_text() == now
   })
 }
 
 test "a deadline after the word \"section\" goes to a clerk, who can leave it as it is" {
   text = "Give the notice required by this section 10 days before the hearing."
-  with_ordinance(flat_code(text), insert_after("5"), office => {
+  with_meeting(flat_code(text), office => {
+    office.adopt("a", [insert(after("5"))])
     expect office.questions() == [("section 10", "unclear_number", "[]")]
     office.answer_first("section 10")
     expect office.committed_text() == text
@@ -1421,7 +1401,8 @@ test "so does a size, a hyphenated word, a paragraph's label or a web address" {
     ("As used in this section\n7. Dog means dog.", "section\n7"),
   )
 
-  with_ordinance(flat_code(text), insert_after("5"), office => {
+  with_meeting(flat_code(text), office => {
+    office.adopt("a", [insert(after("5"))])
     expect office.questions() == [(words, "unclear_number", "[]")]
   })
 }
@@ -1434,15 +1415,16 @@ test "a deadline that the meeting leaves alone needs no clerk, and nor does a pl
     ("See section 7. Days run from the notice.", "See section 8. Days run from the notice."),
   )
 
-  with_ordinance(flat_code(was), insert_after("5"), office => {
+  with_meeting(flat_code(was), office => {
+    office.adopt("a", [insert(after("5"))])
     expect office.committed_text() == now
   })
 }
 
 fn with_housing_exempt(text: Str, scene: fn(Office)) {
-  with_ordinance(flat_code(text), insert_after("5"), office => {
-    phrases = `{"phrases": ["federal Section 8", "Section 8 housing"]}`
-    expect office.chief.put("/exemptions", phrases).status() == 204
+  with_meeting(flat_code(text), office => {
+    office.adopt("a", [insert(after("5"))])
+    expect office.exempt(["federal Section 8", "Section 8 housing"]).status() == 204
     scene(office)
   })
 }
@@ -1470,7 +1452,8 @@ test "a repeal under \"between\" goes to a clerk, with a second \"section\" or a
     ("The rules—between sections 4 and 9—apply.", "sections 4 and 9"),
   )
 
-  with_ordinance(flat_code(text), repeal_of("6"), office => {
+  with_meeting(flat_code(text), office => {
+    office.adopt("a", [repeal("6")])
     expect office.questions() == [(words, "implied_range", "[]")]
     office.answer_first(words.replace("9", "8"))
     expect office.committed_text() == text.replace("9", "8")
@@ -1478,7 +1461,8 @@ test "a repeal under \"between\" goes to a clerk, with a second \"section\" or a
 }
 
 test "with no \"between\", those are two plain references" {
-  with_ordinance(flat_code("See section 4 and section 9."), repeal_of("6"), office => {
+  with_meeting(flat_code("See section 4 and section 9."), office => {
+    office.adopt("a", [repeal("6")])
     expect office.committed_text() == "See section 4 and section 8."
   })
 }
@@ -1486,13 +1470,14 @@ test "with no \"between\", those are two plain references" {
 test "in a fixed code, a repeal or an insertion between two references goes to a clerk" {
   words = "section 6.04.010 and section 6.04.040"
   with_meeting(fixed_code("The rules between {words} apply."), office => {
-    _ = office.upload("a", each(repeal_of("6.04.020"), insert_as("6.04.025")))
+    office.adopt("a", [each(repeal("6.04.020"), insert(numbered("6.04.025")))])
     expect office.questions() == [(words, "implied_range", "[]")]
   })
 }
 
 test "a square bracket doesn't hide the ordinance that made a section" {
-  with_ordinance(flat_code("Six hens at most. [Ord. 12, Sec. 7]"), insert_after("5"), office => {
+  with_meeting(flat_code("Six hens at most. [Ord. 12, Sec. 7]"), office => {
+    office.adopt("a", [insert(after("5"))])
     expect office.questions() == [("Sec. 7", "other_law", "[]")]
   })
 }
@@ -1500,10 +1485,10 @@ test "a square bracket doesn't hide the ordinance that made a section" {
 // Two ordinances each insert 6.06, and b's becomes 6.07. Only b's has a subsection, and the text.
 fn with_renumbered_chapter(text: Str, scene: fn(Office)) {
   with_meeting(fixed_code(), office => {
-    chapter = `{"subsections": [{"number": "6.06.010"}], "text": ` + json.quote(text) + "}"
-    _ = office.upload("a", insert_as("6.06"))
-    _ = office.upload("b", insert_as("6.06", chapter))
-    expect office.rule(`{"instruction": "a#1"}, ` + keep_as("b#1", "6.07")).status() == 201
+    chapter = section(text: text, subsections: [section(number: "6.06.010")])
+    office.adopt("a", [insert(numbered("6.06"))])
+    office.adopt("b", [insert(numbered("6.06"), chapter)])
+    expect office.rule([keep("a#1"), keep_at("b#1", numbered("6.07"))]).status() == 201
     scene(office)
   })
 }

@@ -4,6 +4,7 @@ import json
 import server/scenarios { anonymous, as_user, Reply, TestClient }
 import ../helpers { fixed_numbers }
 import ../main
+import ./papers { ruling }
 
 const chief_settings: List<Text> = ["CHIEF_NAME=chief", "CHIEF_PASSWORD=chief password"]
 
@@ -16,14 +17,6 @@ pub fn with_meeting(code: Str, scene: fn(Office)) {
     ann = hire(chief, "ann")
     expect chief.post("/editions", code).status() == 201
     scene(Office(chief, ann, "March"))
-  })
-}
-
-// The meeting starts with these instructions as its ordinance "a", and so at revision 1.
-pub fn with_ordinance(code: Str, instructions: Str, scene: fn(Office)) {
-  with_meeting(code, office => {
-    expect office.upload("a", instructions).status() == 200
-    scene(office)
   })
 }
 
@@ -56,7 +49,7 @@ pub fn code_of(numbers: Str, numbering: Str = "sequential", text: Str = "") -> T
     json.object().put("number", number).put("text", if number == last { text } else { "" }).finish()
   })
 
-  `{"numbering": ` + json.quote(numbering) + `, "sections": [` + sections.join(",") + "]}"
+  json.object().put("numbering", numbering).raw_list("sections", sections).finish()
 }
 
 pub fn flat_code(text: Str = "") -> Text { code_of("1 2 3 4 5 6 7 8 9 10 11 12 13", text: text) }
@@ -80,8 +73,20 @@ pub fn Office.open_next(self, title: Str) -> Office { Office(@chief, @ann, title
 
 pub fn Office.revision(self) -> Int { @ann.get(@meeting).int_at("revision") }
 
-pub fn Office.upload(self, name: Str, instructions: Str) -> Reply {
-  @ann.put("{@meeting}/ordinances/{name}", `{"instructions": [` + instructions + "]}")
+pub fn Office.upload(self, name: Str, instructions: [Text]) -> Reply {
+  @ann.put(
+    "{@meeting}/ordinances/{name}",
+    json.object().raw_list("instructions", instructions).finish(),
+  )
+}
+
+// Uploads an ordinance that has to be taken.
+pub fn Office.adopt(self, name: Str, instructions: [Text]) {
+  expect @upload(name, instructions).status() == 200
+}
+
+pub fn Office.exempt(self, phrases: [Text]) -> Reply {
+  @chief.put("/exemptions", json.object().texts("phrases", phrases).finish())
 }
 
 pub fn Office.draft(self) -> Reply { @ann.get("{@meeting}/draft") }
@@ -94,13 +99,9 @@ pub fn Office.clashes(self) -> List<Text> {
   })
 }
 
-pub fn ruling(revision: Int, keep: Str) -> Text {
-  `{"clash": 1, "keep": [` + keep + "], \"revision\": {revision}}"
-}
-
 // Rules on the first clash of the current draft.
-pub fn Office.rule(self, keep: Str) -> Reply {
-  @chief.post("{@meeting}/rulings", ruling(@revision(), keep))
+pub fn Office.rule(self, kept: [Text]) -> Reply {
+  @chief.post("{@meeting}/rulings", ruling(@revision(), kept))
 }
 
 // Returns each question's words, reason and old sections.
@@ -120,7 +121,7 @@ pub fn Office.first_question(self) -> Text { @draft().text_at("questions.0.id") 
 
 pub fn Office.answer(self, question: Str, words: Str) -> Reply {
   answer = json.object().put("question", question).put("words", words).finish()
-  @ann.post("{@meeting}/answers", `{"answers": [` + answer + "]}")
+  @ann.post("{@meeting}/answers", json.object().raw_list("answers", [answer]).finish())
 }
 
 pub fn Office.answer_first(self, words: Str) {
