@@ -34,7 +34,7 @@ test "own numbers hold in just the sections that their ordinance inserts or repl
   expect own_in(each("6", "6.04.035", "6.08.010"), steps) == ""
 }
 
-test "they follow their sections at any depth, through a parent's move or to a new place" {
+test "own numbers follow their sections at any depth, through a parent's move or to a new place" {
   nested = json.decode<Instruction>(`
     {"do": "insert", "at": {"as": "6.04.5"}, "section": {"subsections": [
       {"number": "6.04.5.1", "subsections": [{"number": "6.04.5.1.09"}]}, {"number": "6.04.5.2"}]}}
@@ -54,7 +54,7 @@ test "a number that an ordinance gives twice isn't its own, whatever becomes of 
   expect own_in("6.06", steps) == "6.06.020>6.06.020"
 }
 
-test "a subsection's number can be the one that's given twice" {
+test "a subsection's number isn't an own number if its ordinance gives it twice" {
   steps =
     steps_for([move_as("6.04", "6.12"), insert_as("6.04.025"), insert_with("6.04", ["6.04.025"])])
 

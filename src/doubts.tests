@@ -71,7 +71,7 @@ test "a number ahead of a citation isn't a law's unless one is named in that sen
   expect doubts_in(text) == [none]
 }
 
-test "citations in one list share that doubt" {
+test "citations in one list share the doubt that they're to another law" {
   expect doubts_in("section 4 and section 5 of the Act") == [:other_law, :other_law]
   expect doubts_in("Penal Code § 4 or § 5") == [:other_law, :other_law]
   expect doubts_in("section 3, section 4, section 5 or section 6, Penal Code")

@@ -112,7 +112,7 @@ test "a question about a reference that runs on lists the first of the repeals t
     == [List.filled_by(20, at => "{at + 2}")]
 }
 
-test "it also lists a section that one of its numbers lies under, however late that comes" {
+test "a question about a reference that runs on lists each lost section that it has a number under" {
   wording = Wording { heading: "", text: "Sections 30 and 29.1 allow 1 or 2 dogs." }
   before = Code { outline: outline.Outline(List.filled(30, 0)), wordings: List.filled(30, wording) }
   steps = steps_of("a", List.filled_by(29, at => repeal("{at + 1}")), before.outline)

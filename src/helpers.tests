@@ -8,8 +8,9 @@ pub fn outline_of(numbers: Str) -> Outline {
   Outline(outline.depths_of(numbers.words().map(number => copy number)))
 }
 
+// Each single space ends a number, so a test can give an empty one.
 pub fn fixed_outline_of(numbers: Str) -> Outline {
-  (depths, parts) = outline.read_fixed(numbers.words().map(number => copy number))
+  (depths, parts) = outline.read_fixed(numbers.split(' ').map(number => copy number))
   Outline(depths, parts)
 }
 

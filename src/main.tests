@@ -294,7 +294,7 @@ test "a committed meeting is closed, and its record has only what took effect" {
   })
 }
 
-test "its record keeps the rulings and answers that did take effect" {
+test "a committed meeting's record keeps the rulings and answers that took effect" {
   with_meeting(town_code, office => {
     office.adopt("a", [amend_cats])
     office.adopt("b", [repeal_cats])
@@ -857,7 +857,7 @@ test "a number under a repealed section goes to a clerk" {
   })
 }
 
-test "so does one under a renumbered section, and its answer may be a number under a new one" {
+test "a number under a renumbered section goes to a clerk, who may give one under a new section" {
   with_meeting(nested_code("See sections 2 and 9.2."), office => {
     office.adopt("a", [insert(after("7"))])
     expect office.questions() == [("sections 2 and 9.2", "no_such_section", `["9"]`)]
@@ -880,7 +880,7 @@ test "a number lies under the section that matches the most of its leading parts
   })
 }
 
-test "it's left alone if that section keeps its number, or if there's none" {
+test "a number is left alone if it lies under a section that keeps its number, or under none" {
   text = "See section 9.2. See section 5.9. See section 99.1."
   instructions = [reword("9", "Cats roam.", heading: "Cats"), repeal("5.2"), insert(after("11"))]
   with_meeting(nested_code(text), office => {
@@ -889,7 +889,7 @@ test "it's left alone if that section keeps its number, or if there's none" {
   })
 }
 
-test "such an answer may have any number under a section, but no range that runs backward" {
+test "an answer about a number under a section may have any such number, but no backward range" {
   text = each("See section 9.2.", "See section 9.2 of the Act.", "See section 9.2, Dogs, and 4.")
   with_meeting(nested_code(text), office => {
     office.adopt("a", [insert(after("7"))])
@@ -904,7 +904,7 @@ test "such an answer may have any number under a section, but no range that runs
   })
 }
 
-test "no other answer may have a number under a section" {
+test "an answer may have a number under a section only if its reference had one" {
   text = each(
     "See section 9.",
     "See section 9 of the Act.",
@@ -938,7 +938,7 @@ test "a number in brackets goes to a clerk if its section's subsections change t
   })
 }
 
-test "it's still rewritten if they keep their order" {
+test "a number in brackets needs no clerk if its section's subsections keep their order" {
   instructions = [insert(after("2")), insert(into("5"))]
   with_meeting(nested_code("See section 5(2). See section 9(2)."), office => {
     office.adopt("a", instructions)
@@ -1298,7 +1298,7 @@ test "a number whose insertion is set aside gets a question" {
   })
 }
 
-test "so does a number that its ordinance gives twice, though a ruling keeps just one" {
+test "a number that its ordinance gives twice gets a question, though a ruling keeps just one" {
   with_meeting(fixed_code(), office => {
     added = insert(numbered("6.04.025"))
     office.adopt("a", [added, added, reword("9", "See section 6.04.025.")])
@@ -1307,7 +1307,7 @@ test "so does a number that its ordinance gives twice, though a ruling keeps jus
   })
 }
 
-test "so does an own number in old wording, in another's, respelled or in a range from an old one" {
+test "an own number gets a question in other wording, respelled, or in a range from an old one" {
   (writer, words) = each(
     ("nobody", "section 6.04.025"),
     ("b", "section 6.04.025"),
@@ -1324,7 +1324,7 @@ test "so does an own number in old wording, in another's, respelled or in a rang
   })
 }
 
-test "so does a number that's given only by a move" {
+test "a number that's given only by a move gets a question" {
   with_meeting(fixed_code(), office => {
     office.adopt("a", [
       move("6.04.030", numbered("6.04.035")),
@@ -1345,7 +1345,7 @@ test "a choice goes to a clerk if one of its ranges would be broken up" {
   })
 }
 
-test "so does a choice by any of its words, and no regrouping is suggested" {
+test "a choice goes to a clerk whichever word joins it, and no regrouping is suggested" {
   words = "sections 4 through 6{each(" or", ", nor", " AND/OR")} 9"
   with_meeting(flat_code("Meet all of {words}."), office => {
     office.adopt("a", [insert(after("5"))])
@@ -1362,7 +1362,7 @@ test "a choice goes to a clerk if a section moves from one of its groups to anot
   })
 }
 
-test "it does so even if the ranges stay whole" {
+test "a choice whose ranges stay whole goes to a clerk if a subsection changes groups" {
   words = "sections 2 through 3 or 5 through 7"
   with_meeting(nested_code("Meet {words}."), office => {
     office.adopt("a", [move("5.1", into("3"))])
@@ -1393,7 +1393,7 @@ test "a deadline after the word \"section\" goes to a clerk, who can leave it as
   })
 }
 
-test "so does a size, a hyphenated word, a paragraph's label or a web address" {
+test "a size, a hyphenated word, a label or a web address after \"section\" goes to a clerk" {
   (text, words) = each(
     ("No fence may have a section 8 feet high.", "section 8"),
     ("Give this section 10-day notice.", "section 10"),
@@ -1460,7 +1460,7 @@ test "a repeal under \"between\" goes to a clerk, with a second \"section\" or a
   })
 }
 
-test "with no \"between\", those are two plain references" {
+test "with no \"between\", \"section 4 and section 9\" is two plain references" {
   with_meeting(flat_code("See section 4 and section 9."), office => {
     office.adopt("a", [repeal("6")])
     expect office.committed_text() == "See section 4 and section 8."

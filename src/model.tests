@@ -837,7 +837,7 @@ test "a meeting's draft agrees with the model" (drawn: Meeting) {
   _ = check_meeting(town_with_every_range(meeting.is_fixed), meeting)
 }
 
-test "it does so for any outline and form of reference, and in the meeting after" (
+test "two meetings in a row agree with the model, for any outline and form of reference" (
   shape: Shape,
   references: References,
   march: Meeting,
@@ -859,7 +859,7 @@ test "every single move or insertion agrees with the model" {
   _ = check_meeting(town, Meeting { a: [:add(at)], b: [:drop(pick)], is_fixed })
 }
 
-test "so does each one for a choice between ranges" {
+test "every single move or insertion agrees with the model on a choice between ranges" {
   // These are sections 1, 2, 2.1, 2.2, 3, 4 and 5, if they're sequential.
   choices: References = [
     Reference { style: 4, members: [:range(0, 1), :range(4, 6)] },
@@ -871,7 +871,7 @@ test "so does each one for a choice between ranges" {
   _ = check_meeting(town_of([0, 1, 1, 0, 0, 0], choices, meeting.is_fixed), meeting)
 }
 
-test "so does each one beside any two repeals, whichever ordinance comes first" {
+test "a move or an insertion beside any two repeals agrees with the model, in either order" {
   // These are sections 1, 1.1, 1.1.1, 1.2 and 2.
   (town, pick) = (town_of([1, 2, 1, 0], []), each(0..5))
   order: Order = each(Order.shift(pick, :end), :add(:after(pick)))
@@ -879,7 +879,7 @@ test "so does each one beside any two repeals, whichever ordinance comes first" 
   _ = check_meeting(town, each(Meeting { a: own, b: other }, Meeting { a: other, b: own }))
 }
 
-test "so does each pair of rulings that sends a section on from a shared place" {
+test "each pair of rulings that sends a section on from a shared place agrees with the model" {
   places: List<Where> = [:before(0), :after(0), :end]
   (a, b): (Orders, Orders) = ([:add(:after(0)), :add(each(places))], [:add(:after(0))])
   first: Decision = [(u8(each(0..3)), each(places)), (u8(each(0..3)), none)]
@@ -887,7 +887,7 @@ test "so does each pair of rulings that sends a section on from a shared place" 
   _ = check_meeting(town_of([], []), Meeting { a, b, decisions: [first, second] })
 }
 
-test "so does each citation of a given number, wherever a section is inserted" {
+test "each citation of a given number agrees with the model, wherever a section is inserted" {
   // These are sections 1, 1.01, 1.03 and 3.
   town = town_of([1, 1, 0], [], is_fixed: true)
   at: Where = each(Where.before(each(0..4)), :after(1), :into(3))
@@ -1061,7 +1061,7 @@ test "a numbered part goes to a clerk just if a section inside gets another last
   }
 }
 
-test "so does a numbered part for every single move or insertion" {
+test "every single move or insertion sends a numbered part to a clerk just if it should" {
   // These are sections 1, 2, 2.1, 2.1.1, 2.1.2, 2.2 and 3.
   town = town_of([0, 1, 2, 2, 1, 0], [])
   at: Where = each(Where.before(each(0..7)), :into(each(0..7)))
@@ -1126,7 +1126,7 @@ test "a doubtful reference goes to a clerk if its own number's section ends up w
   for form in doubtful_forms { check_own_number(meeting, pick, form) }
 }
 
-test "it does so whether a ruling or a parent's move is the cause, and whoever had the number" {
+test "an outdated own number goes to a clerk after a ruling or a parent's move, whoever had it" {
   at: Where = each(Where.before(1), :after(1), :before(4), :end)
   b: Orders = [each(Order.add(at), :shift(0, :after(7)), :amend(3))]
   (a, pick): (Orders, Size) = ([:add_pair(at), :amend(6)], each(0, 1))

@@ -1,3 +1,5 @@
+import ./helpers { fixed_outline_of }
+
 test "sections are numbered by where they stand" {
   outline = Outline([0, 1, 1, 2, 0, 1])
   expect outline.numbers == ["1", "1.1", "1.2", "1.2.1", "2", "2.1"]
@@ -68,25 +70,20 @@ test "a number that no section has lies under the one that matches most of its l
   expect outline.section_over(number).map(section => outline.numbers[section]) == expected
 }
 
-fn fixed(numbers: Str) -> Outline {
-  (depths, parts) = read_fixed(numbers.split(' ').map(number => copy number))
-  Outline(depths, parts)
-}
-
 test "fixed numbers are kept as they're written" {
   numbers = "0 6 6.04 6.04.000 6.04.9 6.04.010 6.8 6.8.999999999 000000009"
-  outline = fixed(numbers)
+  outline = fixed_outline_of(numbers)
   expect outline.numbers.join(" ") == numbers and outline.depths == [0, 0, 1, 2, 2, 2, 1, 2, 0]
   expect outline.position_of("6.04.010") == 5 and outline.position_of("6.4.10") is none
 }
 
 test "a fixed number is parts of one to nine digits" {
   bad = each("", "6.", ".6", "6..1", "6.1234567890", "6.4A", "12-3", "6.+4", "6.-4", "6.٤", "6.1_0")
-  expect fixed("6 {bad} 6.x") fails OutOfSequence { position: 1 }
-  expect fixed("{bad} 6") fails OutOfSequence { position: 0 }
+  expect fixed_outline_of("6 {bad} 6.x") fails OutOfSequence { position: 1 }
+  expect fixed_outline_of("{bad} 6") fails OutOfSequence { position: 0 }
 }
 
-test "it's inside the open section with its leading parts, and rises from its siblings" {
+test "a fixed number is inside the open section with its leading parts, and rises from its siblings" {
   bad = each(
     "6.04.020",
     "6.04.20",
@@ -98,7 +95,7 @@ test "it's inside the open section with its leading parts, and rises from its si
     "06",
     "7.1",
   )
-  expect fixed("6 6.02 6.04 6.04.020 {bad}") fails OutOfSequence { position: 4 }
+  expect fixed_outline_of("6 6.02 6.04 6.04.020 {bad}") fails OutOfSequence { position: 4 }
 }
 
 test "a fixed outline is read back from its numbers, whatever the gaps and zeros" (
@@ -115,7 +112,7 @@ test "a fixed outline is read back from its numbers, whatever the gaps and zeros
 }
 
 test "a number lies under a fixed section by whole numbers, however either is written" {
-  outline = fixed("6 6.04 6.04.000 6.04.030 09")
+  outline = fixed_outline_of("6 6.04 6.04.000 6.04.030 09")
   (number, expected): (Text, Text?) = each(
     ("6.4.30", some("6.04.030")),
     ("6.04.025", "6.04"),

@@ -58,7 +58,7 @@ test "a relative citation goes to a clerk when subsections nearby are renumbered
   expect repaired("subsection 2", shuffle, "2.1") == "subsection 2"
 }
 
-test "further off, it goes to a clerk only if what it names changes" {
+test "a relative citation goes to a clerk for a change further off only if what it names changes" {
   text = "subsection 2 of section 5"
   expect repaired(text, [move("9", :into("5.2"))]).starts_with("<relative>")
   expect repaired(text, [insert(:into("5.2"))]) == text
@@ -90,14 +90,14 @@ test "a reference that runs on goes to a clerk for any change from its earliest 
   expect repaired(text, [inside]) == "<runs_on>"
 }
 
-test "it's left alone by a change outside them, or by a replacement" {
+test "a reference that runs on is left alone by a change outside it, or by a replacement" {
   text = "sections 5, Dogs, and 2.2"
   outside =
     each(insert(:after("5")), insert(:into("1")), insert(:into("2.1")), repeal("6"), reword("3"))
   expect repaired(text, [outside]) == text
 }
 
-test "it names each section in its list, and not a number among its other words" {
+test "a reference that runs on names each section in its list, and no number among its other words" {
   expect repaired("sections 3, Dogs, 9, Hens, and 4", [repeal("9")]) == "<runs_on>"
   expect repaired("sections 3, Dogs, and 4 to 9", [repeal("7")]) == "<runs_on>"
   expect repaired("sections 5, Dogs, and 5.1", [repeal("5.2")]) == "<runs_on>"
@@ -107,7 +107,7 @@ test "it names each section in its list, and not a number among its other words"
   expect repaired(text, [repeal("9")]) == text
 }
 
-test "a number under a section counts in its list too, but doesn't make it run on" {
+test "a number under a section counts in a list that runs on, but doesn't make one run on" {
   expect repaired("sections 3, Dogs, 9.2, Hens, and 4", [repeal("9")]) == "<runs_on>"
   expect repaired("section 1, Dogs, 9.2, through section 4.9", [insert(:into("3"))]) == "<runs_on>"
 
@@ -274,7 +274,7 @@ test "a list has no inside, and \"between\" stops at its last number" {
   expect in_fixed(between, [insert_as("6.04.035")]) == between
 }
 
-test "\"et seq.\" still takes in what's inserted, and reaches to the end of a fixed code" {
+test "\"et seq.\" takes in what's inserted, and reaches to the end of a fixed code" {
   text = "section 6.04.010 et seq."
   expect in_fixed(text, [insert_as(each("6.04.025", "6.04.050"))]) == text
   expect in_fixed(text, [each(repeal("6.04.040"), move_as("6.08", "6.04.025"))])
@@ -301,7 +301,7 @@ test "an own number or a range of them follows its sections, in any plain form" 
   expect adopted(text, [new_chapter()], [move_as("6", "7")]) == form.replace("#", "7")
 }
 
-test "any other range with an own number at an end goes to a clerk" {
+test "a range with an own number goes to a clerk unless it runs forward within one insertion" {
   ends = each(
     "6.06.030 through 6.06.010",
     "6.06.010 through 6.06",
@@ -330,7 +330,7 @@ test "an own number settles no doubtful reference, and no other number in its li
   }
 }
 
-test "the old sections in a list are judged as they would be alone" {
+test "the old sections in a list with an own number are judged as they would be alone" {
   (text, added) = ("sections 6.04.025 and 6.04.020 through 6.04.040", insert_as("6.04.025"))
   expect adopted(text, [added]) == "sections 6.04.025, 6.04.020, 6.04.030 and 6.04.040"
   expect adopted(text, [added], [repeal("6.04.030")]) == "<repealed>"
@@ -349,7 +349,7 @@ test "an own number means the added section, though a section that's moved away 
   expect adopted("section 6.04(2)", shuffled) == "section 6.04(2)"
 }
 
-test "it goes to a clerk if a repealed section had it, or it lies under one" {
+test "an own number goes to a clerk if a repealed section had it, or it lies under one" {
   renewal = insert_with("6.04", ["6.04.010", "6.04.015"])
   for (text, expected) in [
     ("section 6.04", "<repealed>"),
@@ -378,7 +378,7 @@ test "a plain reference that runs on to an own number goes to a clerk whole" {
   expect adopted(text, added, [move_as("6", "7")]) == "<runs_on>"
 }
 
-test "so does a doubtful one, and none runs on to another ordinance's" {
+test "a doubtful reference runs on to an own number, and no reference runs on to another ordinance's" {
   expect adopted("chapter 6.06, Dogs, and 6.06.020", [new_chapter()]) == "<other_law>"
 
   text = "section 6.04.010, Dogs, or 6.06.020"

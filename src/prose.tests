@@ -247,13 +247,16 @@ test "an amount or a label is never changed, whether it's a reference's first nu
   }
 }
 
-test "nor is a number that's joined to the word \"section\"" (number: Number, order: Order) {
+test "a number that's joined to the word \"section\" is never changed" (
+  number: Number,
+  order: Order,
+) {
   for name in ["example.org/section#.html", "the file Section#", "SECTION#_form", "?section#=1"] {
     check_non_reference("See {name.replace("#", "{number}")} now.", number, order)
   }
 }
 
-test "a first number with none of those signs is followed" {
+test "a first number with no sign of an amount, a label or a name is followed" {
   words = each(
     "§#",
     "Sec.#",
@@ -393,7 +396,7 @@ test "a number is only changed without a clerk if no other law is named in the n
   check_mention(mention, order)
 }
 
-test "each kind of word counts as one of the six" {
+test "each kind of word counts as one of the six in which another law's name is seen" {
   words = List.filled(each(5, 6), u8(each(0..fillers.size)))
   law = u8(each(0..other_laws.size))
   check_mention(Mention { words, space: law, law, is_new_sentence: false }, :add_after(5))
@@ -525,7 +528,7 @@ test "the words of an exempt phrase never change, whatever is around them" (
   }
 }
 
-test "nor do they beside any one reference, with any word between" {
+test "the words of an exempt phrase never change beside one reference, with any word between" {
   (phrase, word) = (each(phrases).replace("#", "8"), each(neighbors + [""]))
   for reference in neighbors[..3] {
     check_phrase("{reference}{word}", phrase, "", :add_after(5))
@@ -539,7 +542,7 @@ test "a phrase that holds a reference's numbers needs no clerk, whatever parts f
   expect outcome.text == text and outcome.questions.is_empty()
 }
 
-test "a phrase protects no other words or numbers" {
+test "an exempt phrase protects no other words or numbers" {
   words = each("Federal Section #", "federal section #", "federal  Section #", "federal Section #0")
   outcome = outcome_of(words.replace("#", "1"), :to_end(1), ["federal Section 1"])
   expect outcome.text == words.replace("#0", "9").replace("#", "13")
@@ -572,7 +575,7 @@ test "\"between\" gets the same question, or none, if its opening word is repeat
   }
 }
 
-test "it takes in just one more reference, and only after \"and\"" {
+test "\"between\" takes in just one more reference, and only after \"and\"" {
   was = each(
     "between section 2 and section 3, section # applies",
     "between sections 2 and 3 and section #",

@@ -77,7 +77,7 @@ test "in a fixed code, a section goes in order among its siblings, and nothing c
   expect fixed_change_of([repeal("6"), repeal("9")]).after.is_fixed()
 }
 
-test "its place is inside the section that had the parent's number, wherever that goes" {
+test "a numbered place is inside the section that had the parent's number, wherever that goes" {
   swap_chapters = [move_as("6.04", "6.08"), move_as("6.08", "6.04"), insert_as("6.08.005")]
   expect fixed_moves(swap_chapters + [repeal("6.04.020"), repeal("6.04.030"), repeal("6.04.040")])
     == "6 6.08>6.04 new>6.04.005 6.08.010>6.04.010 6.04>6.08 6.04.010>6.08.010 9"
@@ -125,7 +125,7 @@ test "an inserted section's subsections carry on from its number" {
   expect fixed_moves([inserting(`{"as": "7"}`, `{"number": "7"}`)]) fails Misfit.own_number
 }
 
-test "in a sequential code they have no numbers" {
+test "in a sequential code, an inserted section's subsections have no numbers" {
   section = each(nested, `{"subsections": [{"subsections": [{"number": "4.1.1"}]}]}`)
   expect moves([inserting(`"end"`, section)]) fails Misfit.not_fixed
 }

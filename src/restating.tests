@@ -7,7 +7,7 @@ fn restated(words: Str, instructions: [Instruction]) -> Text? {
   (try restate(change, citation, spans)).words()
 }
 
-test "only the numbers change, where that's enough" {
+test "only a citation's numbers change, where that's enough" {
   shift = [insert(:before("1"))]
   expect restated("Section 5.1(a)", shift) == "Section 6.1(a)"
   expect restated("§§ 4–9, inclusive, or 2", shift) == "§§ 5–10, inclusive, or 3"
@@ -48,7 +48,7 @@ test "a range across levels becomes a list too" {
     == "sections 2.2, 2.3, 3, 5 and 6 through 6.1"
 }
 
-test "repealed sections are left out" {
+test "repealed sections are left out of a citation's new words" {
   expect restated("sections 4 through 9", [repeal("4")]) == "sections 4 through 8"
   expect restated("sections 3, 4 and 6", [repeal("6")]) == "sections 3 and 4"
   expect restated("sections 3 and 4", [repeal("3")]) == "section 3"
@@ -60,7 +60,7 @@ test "a range between parts of sections isn't broken up" {
   expect restated(words, [insert(:after("6"))]) is none
 }
 
-test "nor is a range in a choice, though it may shrink" {
+test "a range in a choice isn't broken up, though it may shrink" {
   expect restated(each("sections 1 or 6 to 7", "sections 6 to 7, 1 or 9"), [insert(:after("6"))])
     is none
   expect restated("sections 1 or 4 through 7", [move("4", :end)]) is none

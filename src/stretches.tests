@@ -6,7 +6,7 @@ fn references_in(text: Str) -> List<Text> {
     .map(stretch => copy text[stretch.start..stretch.end])
 }
 
-test "a reference runs on to the last such number" {
+test "a reference runs on to the last section's number that a list or range word leads to" {
   words = each(
     "section 4 covers dogs or 2.1",
     "sections 4, Dogs, and 7, Hens, or 9",

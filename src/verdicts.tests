@@ -26,7 +26,7 @@ test "a reference to a repealed section goes to a clerk" {
   expect verdict("section 3 of the Act", [repeal("3")]) == "other_law(3) -"
 }
 
-test "it does so even if a new section takes the same number" {
+test "a reference to a repealed section goes to a clerk even if a new section takes its number" {
   renewal = [repeal("6"), insert(:after("6"))]
   expect verdict("section 6", renewal) == "repealed(6) -"
   expect verdict("sections 4 through 9", renewal) == "repealed(6) sections 4, 5 and 7 through 9"
@@ -38,7 +38,7 @@ test "a move across the edge of what's cited goes to a clerk" {
   expect verdict("sections 4 through 9", [move("5.1", :into("6"))]) == "sections 4 through 9"
 }
 
-test "so does a move from one group of a choice to another, or one that leaves no words for a group" {
+test "a choice goes to a clerk for a move between its groups, or one that leaves no words for a group" {
   expect verdict("sections 4 and 5", [move("5.1", :into("4"))]) == "sections 4 and 5"
   expect verdict("sections 4 or 5", [move("5.1", :into("4"))]) == "moved(5.1) sections 4 or 5"
   expect verdict("sections 5 through 5.1 or 7", [move("5.1", :before("5"))]) == "moved(5) section 8"
@@ -101,7 +101,7 @@ test "a range with an end that no section had still takes in the sections that f
   expect verdict(text, [each(insert(:into("1")), reword("4"))]) == "ignored"
 }
 
-test "it doesn't take in the sections outside it" {
+test "a range with an end that no section had doesn't take in the sections outside it" {
   text = each("sections 2.2 through 4.9", "sections 2.9 through 4.9", "sections 50 through 99")
   expect verdict(text, [each(repeal("5.1"), insert(:after("4")), insert(:end))]) == "ignored"
 }
