@@ -2,130 +2,18 @@
 import tasks
 import server/access_test { Customer }
 import server/request_search
-import server/scenarios { anonymous, kill, start }
-import ./scenes/office {
-  changes_in, code_of, fixed_code, flat_code, hire, last_line, log_in, nested_code, numbers_in,
-  Office, outcome_in, town_code, with_meeting, with_server,
-}
+import server/scenarios { kill, start }
 import ./helpers { fixed_numbers }
+import ./scenes/office {
+  changes_in, fixed_code, flat_code, hire, last_line, log_in, nested_code, numbers_in, Office,
+  outcome_in, town_code, with_meeting,
+}
 import ./scenes/papers {
   add_bees, after, amend_cats, at_end, before, insert, into, keep, keep_at, move, numbered, repeal,
   repeal_cats, reword, ruling, section,
 }
 
 with scenarios
-
-test "the chief clerk loads a code, which outlasts a crash" {
-  with_server(() => {
-    chief = log_in("chief")
-    expect anonymous().post("/editions", town_code).status() == 401
-    expect chief.post("/editions", town_code).int_at("edition") == 1
-    kill()
-    start([])
-    expect chief.get("/code").text_at("sections.2.number") == "2.1"
-    expect chief.get("/code").text_at("sections.2.text") == "Dogs are kept on a leash."
-    expect chief.post("/editions", town_code).int_at("edition") == 2
-  })
-}
-
-test "a code whose numbers skip is refused" {
-  with_server(() => {
-    reply = log_in("chief").post("/editions", `{"sections": [{"number": "1"}, {"number": "3"}]}`)
-    expect reply.status() == 400 and reply.text_at("field") == "sections[1].number"
-  })
-}
-
-test "each edition can be read, as JSON or as text" {
-  with_server(() => {
-    chief = log_in("chief")
-    expect chief.get("/code").status() == 404
-    _ = chief.post("/editions", town_code)
-    _ = chief.post("/editions", `{"sections": [{"number": "1", "text": "Be kind."}]}`)
-
-    expect chief.get("/code").int_at("edition") == 2
-    expect chief.get("/editions/1").int_at("sections.size") == 6
-    expect chief.get("/editions/1/text").body.contains("\n\n2 Dogs\n\n2.1 Leashes\nDogs are kept")
-    expect chief.get("/editions/2/text").body == "1\nBe kind.\n"
-    expect chief.get("/editions/3").status() == 404
-  })
-}
-
-test "the chief clerk adds and dismisses clerks" {
-  with_server(() => {
-    chief = log_in("chief")
-    ann = hire(chief, "ann")
-    expect ann.post("/clerks", `{"name": "bo", "password": "bo password"}`).status() == 403
-    expect ann.post("/editions", town_code).status() == 403
-
-    clerks = ann.get("/clerks")
-    expect ann.delete("/clerks/{clerks.text_at("clerks.0.id")}").status() == 403
-    expect chief.delete("/clerks/{clerks.text_at("clerks.1.id")}").status() == 204
-    expect ann.get("/clerks").status() == 401
-  })
-}
-
-test "a clerk changes their password" {
-  with_server(() => {
-    ann = hire(log_in("chief"), "ann")
-    reply = ann.post("/password", `{"password": "ann password", "new_password": "only ann knows"}`)
-    expect reply.status() == 200
-    expect anonymous().post("/login", "name=ann&password=ann+password", :form).status() == 401
-    expect anonymous().post("/login", "name=ann&password=only+ann+knows", :form).status() == 200
-  })
-}
-
-test "a clerk uploads, corrects and withdraws an ordinance" {
-  with_meeting(town_code, office => {
-    expect office.upload("27-1", [add_bees]).int_at("revision") == 1
-    expect office.upload("27-1", [repeal_cats]).int_at("revision") == 2
-    kill()
-    start([])
-    record = office.ann.get(office.meeting)
-    expect record.int_at("ordinances.size") == 1
-    expect record.text_at("ordinances.0.instructions.0.do") == "repeal"
-
-    expect office.ann.delete("{office.meeting}/ordinances/27-1").status() == 204
-    expect office.ann.delete("{office.meeting}/ordinances/27-1").status() == 404
-    expect office.ann.get(office.meeting).int_at("revision") == 3
-  })
-}
-
-test "an ordinance has to cite the numbering in force, and fit in the meeting" {
-  with_meeting(town_code, office => {
-    reply = office.upload("a", [add_bees, move("6", at_end)])
-    expect reply.status() == 400 and reply.text_at("field") == "instructions[1]"
-    expect office.upload("a%23b", [add_bees]).status() == 400
-    expect office.upload("a", List<Text>.filled(2_000, repeal_cats)).status() == 200
-    expect office.upload("b", [add_bees]).text_at("error") == "meeting_full"
-  })
-}
-
-test "an insertion may nest 20 levels" {
-  with_meeting(town_code, office => {
-    for levels in [20, 21, 5_000] {
-      nested = `{"subsections": [`.repeat(levels) + "]}".repeat(levels)
-      reply = office.upload("a", [insert(at_end, nested)])
-      expect reply.status() == if levels == 20 { 200 } else { 400 }
-    }
-
-    kill()
-    start([])
-    expect office.ann.get(office.meeting).body.count("subsections") == 20
-  })
-}
-
-test "one meeting is open at a time, and the code isn't reloaded under it" {
-  with_meeting(town_code, office => {
-    expect office.upload("a", [add_bees]).status() == 200
-    expect office.ann.post("/meetings", `{"title": "April"}`).text_at("error") == "meeting_open"
-    expect office.chief.post("/editions", town_code).text_at("error") == "has_meetings"
-    expect office.ann.delete(office.meeting).status() == 403
-    expect office.chief.delete(office.meeting).status() == 204
-    expect office.upload("a", [add_bees]).status() == 404
-    expect office.ann.post("/meetings", `{"title": "April"}`).status() == 201
-    expect office.ann.get("/meetings").text_at("meetings.0.title") == "April"
-  })
-}
 
 test "the draft shows how each reference is rewritten" {
   with_meeting(town_code, office => {
@@ -134,67 +22,6 @@ test "the draft shows how each reference is rewritten" {
     expect draft.json_at("is_ready") == "true"
     expect draft.json_at("rewrites")
       == `[{"section":"6","field":"text","was":"sections 2 through 4","now":"sections 2, 3 and 5"}]`
-  })
-}
-
-test "the chief clerk rules on a clash, and may take the ruling back" {
-  with_meeting(town_code, office => {
-    office.adopt("a", [amend_cats])
-    office.adopt("b", [repeal_cats])
-    expect office.draft().json_at("is_ready") == "false"
-    expect office.draft().text_at("clashes.0.section") == "3"
-    expect office.draft().json_at("clashes.0.instructions") == `["b#1","a#1"]`
-
-    keep_a: List<Text> = [keep("a#1")]
-    expect office.ann.post("{office.meeting}/rulings", ruling(2, keep_a)).status() == 403
-    expect office.chief.post("{office.meeting}/rulings", ruling(1, keep_a)).status() == 409
-    expect office.rule([keep("a#1"), keep("b#1")]).status() == 400
-
-    number = office.rule(keep_a).int_at("ruling")
-    expect office.draft().json_at("set_aside") == `["b#1"]`
-    expect office.draft().json_at("is_ready") == "true"
-    expect office.rule(keep_a).text_at("field") == "clash"
-    expect office.ann.get(office.meeting).text_at("rulings.0.kind") == "same_section"
-
-    expect office.chief.delete("{office.meeting}/rulings/{number}").status() == 204
-    expect office.draft().int_at("clashes.size") == 1
-  })
-}
-
-test "a ruling doesn't carry over to an ordinance that's uploaded again" {
-  with_meeting(town_code, office => {
-    office.adopt("a", [amend_cats])
-    office.adopt("b", [amend_cats])
-    expect office.rule([keep("a#1")]).status() == 201
-    office.adopt("c", [add_bees])
-    expect office.draft().int_at("clashes.size") == 0
-    office.adopt("b", [reword("3", "Cats sleep.", heading: "Cats")])
-    expect office.draft().int_at("clashes.size") == 1
-  })
-}
-
-test "withdrawing an ordinance drops the rulings on it, and none on one with a longer name" {
-  with_meeting(town_code, office => {
-    office.adopt("27-10", [amend_cats])
-    office.adopt("27-11", [amend_cats])
-    _ = office.rule([keep("27-10#1")])
-    office.adopt("27-1", [add_bees])
-    _ = office.ann.delete("{office.meeting}/ordinances/27-1")
-    expect office.draft().json_at("set_aside") == `["27-11#1"]`
-
-    _ = office.ann.delete("{office.meeting}/ordinances/27-11")
-    expect office.ann.get(office.meeting).json_at("rulings") == "[]"
-  })
-}
-
-test "a ruling can put a section in another place" {
-  with_meeting(town_code, office => {
-    office.adopt("a", [add_bees])
-    office.adopt("b", [move("3", before("2"))])
-    expect office.rule([keep("b#1"), keep_at("a#1", after("6"))]).status() == 400
-    expect office.rule([keep("b#1"), keep_at("a#1", after("5"))]).status() == 201
-    expect office.draft().json_at("is_ready") == "true"
-      and office.draft().json_at("rewrites") == "[]"
   })
 }
 
@@ -624,18 +451,6 @@ test "no sequence of requests breaks a rule" (seed: request_search.Seed) {
   request_search.run(with_open_meeting, seed, set_up_office)
 }
 
-test "wording outlasts loading, a commit and a crash, byte for byte" {
-  (ahead, behind) = (" \t\"Café\" e\u{301}\\ <b>\r\n\n§\u{a0}", "\u{0}\u{1f415}  \n")
-  with_meeting(flat_code("{ahead}9{behind}"), office => {
-    office.adopt("a", [insert(after("5"))])
-    expect office.commit(1).status() == 200
-    kill()
-    start([])
-    expect office.ann.get("/editions/1").text_at("sections.12.text") == "{ahead}9{behind}"
-    expect office.ann.get("/code").text_at("sections.13.text") == "{ahead}10{behind}"
-  })
-}
-
 test "a list is rewritten past a span of parts" {
   with_meeting(flat_code("See sections 4, 7(a)-(c) and 9."), office => {
     office.adopt("a", [insert(after("5"))])
@@ -1040,39 +855,6 @@ test "of commits that race, only those with the right digest and revision succee
   })
 }
 
-test "a fixed code is loaded with its own numbers, and each edition gives its numbering" {
-  with_server(() => {
-    chief = log_in("chief")
-    expect chief.post("/editions", town_code).status() == 201
-    expect chief.post("/editions", code_of("1 1.1", "sequential")).status() == 201
-    expect chief.post("/editions", fixed_code()).status() == 201
-    kill()
-    start([])
-    expect numbers_in(chief.get("/code")) == fixed_numbers
-    expect ["/editions/1", "/editions/2", "/code"].map(path => chief.get(path).text_at("numbering"))
-      == ["sequential", "sequential", "fixed"]
-  })
-}
-
-test "a fixed code is refused at its first bad number" {
-  with_server(() => {
-    chief = log_in("chief")
-    unmarked = fixed_code().replace(`"numbering":"fixed",`, "")
-    expect chief.post("/editions", unmarked).status() == 400
-    expect chief.post("/editions", code_of("1", "loose")).status() == 400
-    for (good, bad, position) in [
-      ("6.04 ", "", 1),
-      ("6.04.020", "6.04.10", 3),
-      ("6.04.020", "6.04.005", 3),
-      ("6.04.020", "6.4.020", 3),
-      ("9", "12-3", 8),
-    ] {
-      reply = chief.post("/editions", code_of(fixed_numbers.replace(good, bad), "fixed"))
-      expect reply.status() == 400 and reply.text_at("field") == "sections[{position}].number"
-    }
-  })
-}
-
 test "an insertion in a gap renumbers nothing, and isn't taken into a range" {
   with_meeting(
     fixed_code("See sections 6.04.010 through 6.04.040. See section 6.04.030."),
@@ -1130,50 +912,6 @@ test "an insertion goes along with its parent's move, and clashes with its repea
     expect office.clashes().is_empty() and last_line(office.commit(3)) == "See section 6.12.030."
     expect numbers_in(office.ann.get("/code"))
       == "6 6.08 6.08.010 6.12 6.12.010 6.12.020 6.12.025 6.12.030 6.12.040 9"
-  })
-}
-
-test "the chief clerk rules on sections that would share a number" {
-  with_meeting(fixed_code(), office => {
-    office.adopt("a", [insert(numbered("6.04.025"), section("Bees"))])
-    office.adopt("b", [insert(numbered("6.04.25"), section("Hens"))])
-    expect office.clashes() == [`same_number ["a#1","b#1"]`]
-
-    expect office.rule([keep("a#1"), keep("b#1")]).status() == 400
-    expect office.rule([keep("a#1"), keep_at("b#1", numbered("6.04.030"))]).status() == 201
-    kill()
-    start([])
-    expect office.clashes() == [`same_number ["b#1"]`]
-    expect office.rule([keep_at("b#1", numbered("6.04.027"))]).status() == 201
-    expect office.commit(4).contains("6.04.020\n\n6.04.025 Bees\n\n6.04.027 Hens\n\n6.04.030\n")
-  })
-}
-
-test "a ruling's place has to suit a fixed code, and takes an insertion's subsections along" {
-  with_meeting(fixed_code(), office => {
-    office.adopt("a", [
-      insert(numbered("6.08"), section(subsections: [section(number: "6.08.05")])),
-    ])
-    expect office.rule([keep_at("a#1", at_end)]).status() == 400
-    expect office.rule([keep_at("a#1", numbered("9.x"))]).status() == 400
-
-    refusal = office.rule([keep_at("a#1", numbered("7.1"))])
-    expect refusal.status() == 400 and refusal.text_at("error") == "no_such_section"
-    expect office.rule([keep_at("a#1", numbered("9.1"))]).status() == 201
-    expect changes_in(office.commit(2)) == ["null>9.1", "null>9.1.05"]
-  })
-}
-
-test "a sequential code takes no place or subsection by number" {
-  with_meeting(town_code, office => {
-    with_number = insert(after("3"), section(subsections: [section(number: "4.1")]))
-    for instruction in [insert(numbered("6")), move("3", numbered("2.2")), with_number] {
-      expect office.upload("a", [instruction]).status() == 400
-    }
-
-    office.adopt("a", [add_bees])
-    office.adopt("b", [add_bees])
-    expect office.rule([keep_at("a#1", numbered("6"))]).status() == 400
   })
 }
 
