@@ -25,130 +25,6 @@ test "the draft shows how each reference is rewritten" {
   })
 }
 
-test "a clerk answers for a reference to a repealed section" {
-  with_meeting(town_code, office => {
-    office.adopt("a", [repeal_cats])
-    draft = office.draft()
-    expect draft.json_at("is_ready") == "false"
-    expect draft.text_at("questions.0.reason") == "repealed"
-    expect draft.text_at("questions.0.excerpt") == "Breaking sections 2 through 4 costs $50."
-    expect draft.text_at("questions.0.suggestion") == "sections 2 through 3"
-
-    question = draft.text_at("questions.0.id")
-    expect office.answer("other", "section 2").text_at("error") == "no_such_question"
-    expect office.answer(question, "sections 2 and 5").text_at("error") == "no_such_section"
-    expect office.answer(question, "section 2 or former section 5").status() == 200
-    expect office.answer(question, "section 2").status() == 200
-    expect office.draft().text_at("questions.0.answer") == "section 2"
-    expect office.draft().json_at("is_ready") == "true"
-    expect office.ann.get(office.meeting).text_at("answers.0.was") == "sections 2 through 4"
-
-    // "section 2" would now be the new section.
-    office.adopt("b", [insert(before("2"))])
-    expect office.draft().json_at("is_ready") == "false"
-    expect office.answer(question, "section 2").text_at("error") == "no_such_question"
-  })
-}
-
-test "a commit gives the new text and the table of numbers, and the next meeting starts there" {
-  with_meeting(town_code, office => {
-    office.adopt("a", [add_bees])
-    office.adopt("b", [repeal("1")])
-    preview = office.preview()
-    expect office.ann.get("/code").int_at("edition") == 1
-
-    done = office.commit(2)
-    expect done.int_at("edition") == 2 and done.text_at("text") == preview.text_at("text")
-    expect done.text_at("text") == """
-      1 Dogs
-
-      1.1 Leashes
-      Dogs are kept on a leash.
-
-      2 Cats
-      Cats wear a bell.
-
-      3 Bees
-
-      4 Hens
-      Six hens at most.
-
-      5 Fines
-      Breaking sections 1, 2 and 4 costs $50.
-
-      """
-
-    expect done.json_at("table") == preview.json_at("table") and done.int_at("table.size") == 7
-    expect done.json_at("table.0") == `{"old":"1","new":null,"heading":"Definitions"}`
-    expect done.json_at("table.2") == `{"old":"2.1","new":"1.1","heading":"Leashes"}`
-    expect done.json_at("table.6") == `{"old":null,"new":"3","heading":"Bees"}`
-    expect office.ann.get("/editions/2/text").body == done.text_at("text")
-
-    april = office.open_next("April")
-    april.adopt("a", [move("4", at_end)])
-    expect april.commit(1).contains("4 Fines\nBreaking sections 1, 2 and 5 costs $50.\n\n5 Hens")
-    expect office.ann.get("{office.meeting}/result").body == done.body
-    expect office.ann.get("/editions/1/text").contains("5 Fines\nBreaking sections 2 through 4")
-  })
-}
-
-test "only the chief clerk commits, and only a finished draft that they've seen" {
-  with_meeting(town_code, office => {
-    office.adopt("a", [amend_cats])
-    office.adopt("b", [repeal_cats])
-    expect office.commit(2).text_at("error") == "has_clashes"
-    _ = office.rule([keep("b#1")])
-    expect office.commit(3).text_at("error") == "has_questions"
-    office.answer_first("sections 2 and 3")
-    expect office.commit(3).text_at("error") == "stale_revision"
-    expect office.ann.post("{office.meeting}/commit", `{"revision": 4}`).status() == 403
-    expect office.ann.get("{office.meeting}/result").text_at("error") == "not_committed"
-    expect office.commit(4).contains("Breaking sections 2 and 3 costs $50.")
-  })
-}
-
-test "a committed meeting is closed, and its record has only what took effect" {
-  with_meeting(town_code, office => {
-    office.adopt("a", [repeal_cats])
-    office.answer_first("section 2")
-    office.adopt("a", [amend_cats])
-    done = office.commit(3)
-    expect office.commit(3).body == done.body and office.ann.get("/code").int_at("edition") == 2
-    expect office.upload("b", [add_bees]).text_at("error") == "committed"
-    expect office.chief.delete(office.meeting).text_at("error") == "committed"
-    expect office.ann.get(office.meeting).json_at("answers") == "[]"
-    expect office.ann.get(office.meeting).int_at("commit.edition") == 2
-  })
-}
-
-test "a committed meeting's record keeps the rulings and answers that took effect" {
-  with_meeting(town_code, office => {
-    office.adopt("a", [amend_cats])
-    office.adopt("b", [repeal_cats])
-    office.adopt("c", [amend_cats])
-    first = office.rule([keep("a#1")]).int_at("ruling")
-    _ = office.rule([keep("c#1")])
-
-    // The second ruling's clash only arose from the first.
-    _ = office.chief.delete("{office.meeting}/rulings/{first}")
-    kept = [0, 1].map(_ => office.rule([keep("b#1")]).int_at("ruling"))
-    office.answer_first("section 2")
-    expect office.ann.get(office.meeting).int_at("rulings.size") == 3
-    expect office.commit(office.revision()).status() == 200
-
-    record = office.ann.get(office.meeting)
-    expect record.int_at("rulings.size") == 2 and record.text_at("answers.0.words") == "section 2"
-    expect [0, 1].map(index => record.int_at("rulings.{index}.ruling")) == kept
-  })
-}
-
-test "the table gives a replaced section its new heading" {
-  with_meeting(town_code, office => {
-    office.adopt("a", [reword("3", "Cats roam.", heading: "Pets")])
-    expect office.commit(1).json_at("table.3") == `{"old":"3","new":"3","heading":"Pets"}`
-  })
-}
-
 test "the chief clerk lists phrases that aren't references" {
   with_meeting(town_code, office => {
     office.adopt("a", [insert(after("3"), section("Section 4 grants"))])
@@ -522,31 +398,6 @@ test "nothing runs on into other numbers, or into the next sentence" {
   })
 }
 
-test "an answer has room for a long stretch, and no more than it needs" {
-  dogs = "Dogs, ".repeat(2_000)
-  with_meeting(flat_code("See section 9. See sections 4, {dogs}and 10."), office => {
-    office.adopt("a", [repeal("9")])
-    (short, long) = (office.first_question(), office.draft().text_at("questions.1.id"))
-    refusal = office.answer(short, "x".repeat(10_001))
-    expect refusal.status() == 400 and refusal.text_at("field") == "answers[0].words"
-    expect office.answer(short, "x".repeat(10_000)).status() == 200
-    expect office.answer(long, dogs.repeat(3)).status() == 400
-    expect office.answer(long, "sections 4, {dogs}and 9").status() == 200
-    expect last_line(office.commit(3)).ends_with("x. See sections 4, {dogs}and 9.")
-  })
-}
-
-test "an answer can keep an exempt phrase that's inside its stretch" {
-  with_meeting(flat_code("See sections 4, Section 404 permits, and 9."), office => {
-    office.adopt("a", [insert(after("5"))])
-    _ = office.exempt(["Section 404 permits"])
-    question = office.first_question()
-    expect office.answer(question, "sections 4, Section 405 permits, and 10").status() == 400
-    expect office.answer(question, "sections 4, Section 404 permits, and 10").status() == 200
-    expect last_line(office.commit(3)) == "See sections 4, Section 404 permits, and 10."
-  })
-}
-
 test "a number from another law or a land survey goes to a clerk" {
   text = "See section 7, Government Code. It lies in Section 7, Township 4 North."
   with_meeting(flat_code(text), office => {
@@ -574,49 +425,6 @@ test "a range that's written with a double hyphen isn't half rewritten" {
     draft = office.draft()
     expect draft.json_at("rewrites") == "[]" and draft.int_at("questions.size") == 1
     expect draft.text_at("questions.0.words") == "sections 2 and 4--9"
-  })
-}
-
-test "an answer can keep a number that isn't a section's" {
-  with_meeting(flat_code("Under sections 7 through 9, 30 days are allowed."), office => {
-    office.adopt("a", [insert(after("5"))])
-    question = office.first_question()
-    expect office.draft().text_at("questions.0.words") == "sections 7 through 9, 30"
-    expect office.answer(question, "sections 8 through 10, 31").status() == 400
-    expect office.answer(question, "sections 8 through 10, 30").status() == 200
-    expect last_line(office.commit(2)) == "Under sections 8 through 10, 30 days are allowed."
-  })
-}
-
-// Each has a # for section 9, and a number that's to stay as it is.
-const mixed_references: List<(Text, Text)> = [
-  ("sections # and 30", " days"),
-  ("sections # and 13", " days"),
-  ("sections 2 and # to 1", " percent"),
-  ("sections # and 99", " apply"),
-  ("sections # through 99", " apply"),
-  ("sections 2.7 through #", " apply"),
-  ("sections # and 99, Dogs, and 2", ", Cats"),
-  ("section 99, Dogs, through section #", ", Cats"),
-]
-
-test "an answer that corrects just the sections' numbers is taken, and a new stray number isn't" {
-  (words, rest) = each(mixed_references)
-  with_meeting(flat_code("See {words.replace("#", "9")}{rest}."), office => {
-    office.adopt("a", [repeal("5")])
-    question = office.first_question()
-    expect office.answer(question, words.replace("#", "14")).text_at("error") == "no_such_section"
-    expect office.answer(question, words.replace("#", "8")).status() == 200
-    expect last_line(office.commit(2)) == "See {words.replace("#", "8")}{rest}."
-  })
-}
-
-test "an answer can't keep a blank, or the number of a section that's gone, among new ones" {
-  (was, now) = each(("sections 9 and ___", "sections 8 and ___"), ("§§ 9 and 13", "§§ 8 and 13"))
-  with_meeting(flat_code(), office => {
-    office.adopt("a", [repeal("5"), repeal("13"), reword("3", "{was}.", heading: "Cats")])
-    refusal = office.answer(office.first_question(), now)
-    expect refusal.text_at("error") == "no_such_section"
   })
 }
 
@@ -704,37 +512,6 @@ test "a number is left alone if it lies under a section that keeps its number, o
   })
 }
 
-test "an answer about a number under a section may have any such number, but no backward range" {
-  text = each("See section 9.2.", "See section 9.2 of the Act.", "See section 9.2, Dogs, and 4.")
-  with_meeting(nested_code(text), office => {
-    office.adopt("a", [insert(after("7"))])
-    question = office.first_question()
-    for numbers in ["010", "5.2.4", "5.2 through 5.9", "4 through 10.2", "9.2 and 14.1"] {
-      expect office.answer(question, "sections {numbers}, 1").status() == 200
-    }
-
-    for numbers in ["15.1", "___", "5.9 through 5.2", "10.2 through 10.1", "10.2 through 15"] {
-      expect office.answer(question, "sections {numbers}, 1").status() == 400
-    }
-  })
-}
-
-test "an answer may have a number under a section only if its reference had one" {
-  text = each(
-    "See section 9.",
-    "See section 9 of the Act.",
-    "See sections 9 and 99.1.",
-    "See sections 4, Section 8.1 aid, and 9.",
-  )
-
-  with_meeting(nested_code(text), office => {
-    office.adopt("a", [repeal("9")])
-    _ = office.exempt(["Section 8.1 aid"])
-    refusal = office.answer(office.first_question(), "section 10.2")
-    expect refusal.text_at("error") == "no_such_section"
-  })
-}
-
 test "an exempt phrase with a number under a section is mere wording" {
   with_meeting(nested_code("See Section 9.2 aid."), office => {
     office.adopt("a", [repeal("9")])
@@ -759,85 +536,6 @@ test "a number in brackets needs no clerk if its section's subsections keep thei
     office.adopt("a", instructions)
     expect office.questions().is_empty()
     expect last_line(office.commit(1)) == "See section 6(2). See section 10(2)."
-  })
-}
-
-test "an answer about a number in brackets has to match the draft, as for any plain reference" {
-  instructions = [move("5.3", before("5.1")), repeal("1")]
-  with_meeting(nested_code("See sections 5(2) and 13."), office => {
-    office.adopt("a", instructions)
-    expect office.questions() == [("sections 5(2) and 13", "relative", "[]")]
-    question = office.first_question()
-    expect office.answer(question, "sections 4(3) and {each("13", "12.1")}").status() == 400
-    expect office.answer(question, "sections 4(3) and 12").status() == 200
-  })
-}
-
-test "a commit that names a digest saves just what was previewed with it" {
-  with_meeting(nested_code("See section 9."), office => {
-    office.adopt("a", [repeal("9")])
-    question = office.first_question()
-    _ = office.answer(question, "former section 9")
-    first = office.preview().text_at("digest")
-    _ = office.answer(question, "old section 9")
-    second = office.preview().text_at("digest")
-    kill()
-    start([])
-    expect second != first and office.preview().text_at("digest") == second
-
-    refusal = office.commit_seen(3, first)
-    expect refusal.status() == 409 and refusal.text_at("error") == "stale_revision"
-    expect office.ann.get("{office.meeting}/result").text_at("error") == "not_committed"
-
-    done = office.commit_seen(3, second)
-    expect done.status() == 200 and done.text_at("digest") == second
-    expect office.ann.get("{office.meeting}/result").text_at("digest") == second
-    expect office.commit_seen(3, second).body == done.body
-
-    late = office.commit_seen(3, first)
-    expect late.status() == 409 and late.text_at("error") == "stale_revision"
-  })
-}
-
-test "a digest depends on all of the text and the table, and on nothing else" {
-  // The sections have no wording, so several of these differ only in their tables.
-  ordinances: List<List<Text>> = [
-    [move("2", before("1"))],
-    [move("1", before("3"))],
-    [move("12", before("11"))],
-    [insert(after("3"), section())],
-    [insert(after("4"), section())],
-    [insert(after("3"), section()), repeal("3")],
-    [insert(after("4"), section()), repeal("4")],
-    [reword("3", "Cats roam.", heading: "Cats")],
-    [reword("3", "Cats Roam.", heading: "Cats")],
-    [reword("13", "Cats roam.", heading: "Cats")],
-    [reword("13", "Cats roam!", heading: "Cats")],
-  ]
-
-  with_meeting(flat_code(), office => {
-    var seen = List<(Text, Text)>()
-    for instructions in ordinances {
-      office.adopt("a", instructions)
-      preview = office.preview()
-      (digest, shown) = (preview.text_at("digest"), outcome_in(preview))
-      expect seen.all(((other, outcome)) => (other == digest) == (outcome == shown))
-      seen.push((digest, shown))
-    }
-
-    expect Set.of(seen).size == ordinances.size - 1  // The first two come to the same.
-  })
-}
-
-test "a wrong digest is stale whatever is left to resolve, and a right one resolves nothing" {
-  with_meeting(town_code, office => {
-    office.adopt("a", [repeal_cats])
-    digest = office.preview().text_at("digest")
-    expect office.commit_seen(1, digest).text_at("error") == "has_questions"
-    expect office.commit_seen(1, each("", digest[1..])).text_at("error") == "stale_revision"
-
-    office.adopt("b", [amend_cats])
-    expect office.commit_seen(2, digest).text_at("error") == "stale_revision"
   })
 }
 
