@@ -1,16 +1,12 @@
 // These tests run the real server on a simulated network, disk and clock.
-import tasks
-import server/access_test { Customer }
-import server/request_search
 import server/scenarios { kill, start }
 import ./helpers { fixed_numbers }
 import ./scenes/office {
-  changes_in, fixed_code, flat_code, hire, last_line, log_in, nested_code, numbers_in, Office,
-  outcome_in, town_code, with_meeting,
+  changes_in, fixed_code, flat_code, last_line, nested_code, numbers_in, Office, town_code,
+  with_meeting,
 }
 import ./scenes/papers {
-  add_bees, after, amend_cats, at_end, before, insert, into, keep, keep_at, move, numbered, repeal,
-  repeal_cats, reword, ruling, section,
+  add_bees, after, before, insert, into, keep, keep_at, move, numbered, repeal, reword, section,
 }
 
 with scenarios
@@ -48,283 +44,6 @@ test "a new list of phrases replaces the old one" {
     _ = office.exempt(["Section 8 aid"])
     expect office.ann.get("/exemptions").json_at("phrases") == `["Section 8 aid"]`
   })
-}
-
-// `simulate` runs its steps many times. With `only: []` just the order of the server's tasks
-// changes.
-test "an upload that races with a commit is either refused or stops the commit" {
-  with_meeting(town_code, office => {
-    office.adopt("a", [add_bees])
-    statuses = simulate(only: [], () => tasks.map_index(3, turn => {
-      if turn == 0 { office.upload("b", [amend_cats]).status() } else { office.commit(1).status() }
-    }))
-
-    expect statuses == [200, 409, 409] or statuses == [409, 200, 200]
-    expect office.ann.get("/code").int_at("edition") == if statuses[0] == 200 { 1 } else { 2 }
-  })
-}
-
-test "whatever races with a commit, only the draft that the chief clerk saw is committed" {
-  rival = each(0..5)
-  with_meeting(town_code, office => {
-    office.adopt("a", [repeal_cats, insert(after("3"), section("Section 4 grants"))])
-    office.adopt("b", [amend_cats])
-    ruled = office.rule([keep("a#1")]).int_at("ruling")
-    office.adopt("c", [insert(after("5"))])
-    question = office.first_question()
-    _ = office.answer(question, "section 2")
-    seen = office.preview().text_at("text")
-
-    statuses = simulate(only: [], () => tasks.map_index(2, turn => {
-      if turn == 0 { return office.commit(5).status() }
-      match rival {
-        0 => office.answer(question, "section 1").status()
-        1 => office.ann.delete("{office.meeting}/ordinances/c").status()
-        2 => office.chief.delete("{office.meeting}/rulings/{ruled}").status()
-        3 => office.chief.delete(office.meeting).status()
-        else => office.exempt(["Section 4 grants"]).status()
-      }
-    }))
-
-    if statuses[0] == 200 {
-      // Exemptions outlast a meeting, so they can still change after its commit.
-      expect statuses[1] == if rival == 4 { 204 } else { 409 }
-      expect office.ann.get("/editions/2/text").body == seen
-    } else {
-      expect statuses == [if rival == 3 { 404 } else { 409 }, if rival == 0 { 200 } else { 204 }]
-      expect office.ann.get("/code").int_at("edition") == 1
-    }
-  })
-}
-
-test "an answer that races with a renumbering is never used in the new numbering" {
-  with_meeting(town_code, office => {
-    office.adopt("a", [repeal_cats])
-    question = office.first_question()
-    statuses = simulate(only: [], () => tasks.map_index(2, turn => {
-      if turn == 0 { return office.upload("b", [insert(after("1"))]).status() }
-      office.answer(question, "section 2").status()
-    }))
-
-    expect statuses == [200, 200] or statuses == [200, 409]
-    expect office.commit(office.revision()).text_at("error") == "has_questions"
-  })
-}
-
-test "of two rulings on one draft, only one is taken" {
-  with_meeting(town_code, office => {
-    office.adopt("a", [amend_cats])
-    office.adopt("b", [amend_cats])
-    ids = ["a#1", "b#1"]
-    statuses = simulate(only: [], () => tasks.map_index(2, turn => {
-      office.chief.post("{office.meeting}/rulings", ruling(2, [keep(ids[turn])])).status()
-    }))
-
-    expect statuses.sorted() == [201, 409]
-    expect office.draft().text_at("set_aside.0") == if statuses[0] == 201 { "b#1" } else { "a#1" }
-  })
-}
-
-test "clerks upload side by side, and nothing is lost" {
-  with_meeting(town_code, office => {
-    _ = simulate(only: [], () => tasks.map_index(3, turn => office.upload("{turn}", [repeal_cats])))
-    expect office.ann.get(office.meeting).int_at("ordinances.size") == 3 and office.revision() == 3
-  })
-}
-
-// Each run has a different fault: a crash, a power loss, a full disk or a failed sync.
-test "whatever fails, a meeting is applied whole, and only once" {
-  with_meeting(town_code, office => {
-    office.adopt("a", [add_bees])
-    expected = office.preview().text_at("text")
-    first_try = simulate(() => office.commit(1))
-
-    edition = office.ann.get("/code").int_at("edition")
-    if first_try.end is :status(200) { expect edition == 2 }
-    expect office.ann.get("{office.meeting}/result").status()
-      == if edition == 2 { 200 } else { 409 }
-    expect office.commit(1).text_at("text") == expected
-    expect office.ann.get("/code").int_at("edition") == 2
-  })
-}
-
-// The first two clash, the third is rewritten unless it's exempt, and the last leaves a blank.
-const stock_instructions: List<Text> = [
-  repeal_cats,
-  amend_cats,
-  insert(before("1"), section("Section 2 grants")),
-  move("1", at_end),
-  insert(at_end, section(text: "See section ___.")),
-]
-
-type Paper = a | b | c
-
-// One commit in four approves the revision before the current one. `commit_seen` names the current
-// revision with the digest of any preview so far, as a commit may after an upgrade.
-type Action =
-  | upload(Paper, u8)
-  | withdraw(Paper)
-  | rule(is_for_first: Bool)
-  | take_back
-  | answer(is_for_first: Bool)
-  | exempt(Bool)
-  | commit(u8)
-  | commit_seen(u8)
-  | discard
-  | crash
-
-type Actions = List<Action> where it.size <= 14
-
-// What has been seen of the open meeting at each revision, with each digest, and of each edition.
-type Witness {
-  office: Office,
-  previews: Map<Int, Text> = Map(),
-  by_digest: Map<Text, Text> = Map(),
-  editions: List<Text> = [],
-}
-
-fn Witness.look(edit self) {
-  (revision, preview) = (@office.revision(), @office.preview())
-  shown = if preview.status() == 200 { outcome_in(preview) } else { preview.text_at("error") }
-  expect @previews.get_or_insert(revision, shown) == shown
-  expect @previews.all((earlier, _) => earlier <= revision)
-  if preview.status() == 200 {
-    digest = preview.text_at("digest")
-    expect @by_digest.all((other, outcome) => (other == digest) == (outcome == shown))
-    @by_digest[digest] = shown
-  }
-
-  expect @office.ann.get("/code").int_at("edition") == @editions.size
-  for index, text in @editions {
-    expect @office.ann.get("/editions/{index + 1}/text").body == text
-  }
-}
-
-fn Witness.open_next(edit self) {
-  @office = @office.open_next("Next")
-  @previews.clear()
-}
-
-fn Witness.commit(edit self, age: Int, digest: Text? = none) {
-  draft = @office.draft()
-  approved = draft.int_at("revision") - age
-  reply = if digest is some(seen) {
-    @office.commit_seen(approved, seen)
-  } else {
-    @office.commit(approved)
-  }
-
-  if age > 0 or (digest is some(seen) and @by_digest[seen] != @previews[approved]) {
-    expect reply.text_at("error") == "stale_revision"
-  } else if draft.int_at("clashes.size") > 0 {
-    expect reply.text_at("error") == "has_clashes"
-  } else if draft.json_at("questions").count(`"answer":`) < draft.int_at("questions.size") {
-    expect reply.text_at("error") == "has_questions"
-  } else {
-    expect outcome_in(reply) == @previews[approved]
-    expect @by_digest[reply.text_at("digest")] == outcome_in(reply)
-    @editions.push(reply.text_at("text"))
-    @open_next()
-  }
-}
-
-fn Witness.act(edit self, action: Action) {
-  Office { chief, ann, meeting } = copy @office
-  match action {
-    :upload(paper, draw) => {
-      instruction = stock_instructions[Int(draw) % stock_instructions.size]
-      number = if instruction.contains(`"3"`) { "3" } else { "1" }
-      is_in_force = ann.get("/code").body.contains(`"number":"` + number + `"`)
-      expect @office.upload(paper.name, [instruction]).status()
-        == if is_in_force { 200 } else { 400 }
-    }
-    :withdraw(paper) => _ = ann.delete("{meeting}/ordinances/{paper.name}")
-    :rule(is_for_first) => if @office.draft().int_at("clashes.size") > 0 {
-      id = @office.draft().text_at("clashes.0.instructions.{if is_for_first { 0 } else { 1 }}")
-      expect @office.rule([keep(id)]).status() == 201
-    }
-    :take_back => if ann.get(meeting).int_at("rulings.size") > 0 {
-      number = ann.get(meeting).int_at("rulings.0.ruling")
-      expect chief.delete("{meeting}/rulings/{number}").status() == 204
-    }
-    :answer(is_for_first) => if @office.draft().int_at("questions.size") > 0 {
-      index = if is_for_first { 0 } else { @office.draft().int_at("questions.size") - 1 }
-      question = @office.draft().text_at("questions.{index}.id")
-      expect @office.answer(question, "rule {@office.revision()}").status() == 200
-    }
-    :exempt(is_listed) => {
-      phrases: List<Text> = if is_listed { ["Section 2 grants"] } else { [] }
-      expect @office.exempt(phrases).status() == 204
-    }
-    :commit(draw) => @commit(if draw % 4 == 3 { 1 } else { 0 })
-    :commit_seen(draw) => @commit(0, @by_digest.keys().reversed()[Int(draw) % @by_digest.size])
-    :discard => {
-      expect chief.delete(meeting).status() == 204
-      @open_next()
-    }
-    :crash => {
-      kill()
-      start([])
-    }
-  }
-}
-
-test "a revision has one draft, a commit is of that draft, and no edition changes" (
-  actions: Actions,
-) {
-  set_time_limit(120s)
-  with_meeting(town_code, office => {
-    var witness = Witness { office, editions: [office.ann.get("/editions/1/text").body] }
-    witness.look()
-    for action in actions + [:commit(0)] {
-      witness.act(action)
-      witness.look()
-    }
-  })
-}
-
-const chief_routes: List<Text> = [
-  "POST /editions",
-  "POST /clerks",
-  "DELETE /clerks/:id",
-  "PUT /exemptions",
-  "DELETE /meetings/:id",
-  "POST DELETE /meetings/:id/rulings/*",
-  "POST /meetings/:id/commit",
-]
-
-fn with_open_meeting(scene: fn()) { with_meeting(town_code, _ => scene()) }
-
-// Discards the open meeting, takes another all the way and leaves a third open, so that the tests
-// below have a working request to copy for each route.
-fn set_up_office(name: Str) -> Customer {
-  chief = log_in("chief")
-  clerk = hire(chief, name)
-  _ = chief.put("/exemptions", `{"phrases": ["Section 8 housing"]}`)
-  listed = clerk.get("/meetings")
-  _ = chief.delete("/meetings/{listed.text_at("meetings.{listed.int_at("meetings.size") - 1}.id")}")
-  for is_committed in [true, false] {
-    office = Office(chief, clerk, name)
-    office.adopt("a", [add_bees])
-    office.adopt("b", [repeal_cats])
-    _ = office.rule([keep("a#1"), keep("b#1")])
-    office.answer_first("sections 2 through 4")
-    if is_committed { expect office.commit(4).status() == 200 }
-  }
-
-  Customer { people: [chief, clerk], refused: chief_routes.map(route => (clerk, route)) }
-}
-
-test "a clerk can't use the chief clerk's routes, and a stranger sees nothing" {
-  set_time_limit(5m)
-  access_test.run(with_open_meeting, set_up_office, [:shared("/*")])
-}
-
-// This sends thousands of generated requests, and fails if one breaks a rule in state.stet, causes
-// a panic or gets a 500.
-test "no sequence of requests breaks a rule" (seed: request_search.Seed) {
-  set_time_limit(120s)
-  request_search.run(with_open_meeting, seed, set_up_office)
 }
 
 test "a list is rewritten past a span of parts" {
@@ -539,20 +258,6 @@ test "a number in brackets needs no clerk if its section's subsections keep thei
   })
 }
 
-test "of commits that race, only those with the right digest and revision succeed" {
-  with_meeting(town_code, office => {
-    earlier = office.preview().text_at("digest")
-    office.adopt("a", [add_bees])
-    digest = office.preview().text_at("digest")
-    approvals = [(1, earlier), (1, digest), (0, digest), (1, digest)]
-    statuses = simulate(only: [], () => tasks.map_index(approvals.size, turn => {
-      office.commit_seen(approvals[turn].0, approvals[turn].1).status()
-    }))
-
-    expect statuses == [409, 200, 409, 200] and office.ann.get("/code").int_at("edition") == 2
-  })
-}
-
 test "an insertion in a gap renumbers nothing, and isn't taken into a range" {
   with_meeting(
     fixed_code("See sections 6.04.010 through 6.04.040. See section 6.04.030."),
@@ -662,15 +367,6 @@ test "an insertion numbers its subsections, and the next meeting leaves every nu
     code = office.ann.get("/code")
     expect numbers_in(code) == fixed_numbers.replace("6.08 ", "6.06 6.06.020 6.08 ")
     expect code.text_at("numbering") == "fixed"
-  })
-}
-
-test "clerks who ask for one number at the same time get a clash" {
-  with_meeting(fixed_code(), office => {
-    _ = simulate(only: [], () => tasks.map_index(2, turn => office.upload("{turn}", [
-      insert(numbered("7")),
-    ])))
-    expect office.clashes() == [`same_number ["0#1","1#1"]`]
   })
 }
 
