@@ -68,3 +68,15 @@ test "a range in a choice isn't broken up, though it may shrink" {
     == "sections 1 or 4 through 6"
   expect restated("sections 1 or 3 through 4", [move("4", :into("3"))]) == "sections 1 or 3"
 }
+
+test "a range that may be two references isn't broken up, unless it says that it's inclusive" {
+  split = [insert(:after("6"))]
+  expect restated(each("§ 6 to § 7", "Sec. 6 TO subsection 7"), split) is none
+  expect restated(each("§ 6 - § 7", "§ 6 thru § 7", "§ 6 to 7"), split) == "§§ 6 and 8"
+}
+
+test "a word that's joined to a range's number counts as one of the range's own" {
+  split = [insert(:after("6"))]
+  expect restated(each("§ 6 through § 7to", "§§ 6 to 7sec"), split) is none
+  expect restated("§ 6 to § 7{each("inclusive", "included")}", split) == "§§ 6 and 8"
+}

@@ -27,3 +27,12 @@ test "a clerk changes their password" {
     expect anonymous().post("/login", "name=ann&password=only+ann+knows", :form).status() == 200
   })
 }
+
+test "a token is no good after its clerk logs out" {
+  with_server(() => {
+    chief = log_in("chief")
+    expect chief.get("/meetings").status() == 200
+    _ = chief.post("/logout", "")
+    expect chief.get("/meetings").status() == 401
+  })
+}

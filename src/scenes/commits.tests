@@ -1,6 +1,6 @@
 // Previews, commits and their digests, and what a committed meeting keeps.
 import server/scenarios { kill, start }
-import ./office { flat_code, nested_code, outcome_in, town_code, with_meeting }
+import ./office { changes_in, code_of, flat_code, nested_code, outcome_in, town_code, with_meeting }
 import ./papers {
   add_bees, after, amend_cats, at_end, before, insert, keep, move, repeal, repeal_cats, reword,
   section,
@@ -172,5 +172,29 @@ test "a wrong digest is stale whatever is left to resolve, and a right one resol
 
     office.adopt("b", [amend_cats])
     expect office.commit_seen(2, digest).text_at("error") == "stale_revision"
+  })
+}
+
+test "a meeting may repeal the whole code, and the next may start it again" {
+  numbers = "1 2 3 4 5 6 7 8 9 10 11 12"
+  with_meeting(code_of(numbers), office => {
+    office.adopt("a", numbers.words().map(number => repeal(number)))
+    done = office.commit(1)
+    expect done.text_at("text") == "" and done.int_at("table.size") == 12
+    expect changes_in(done) == numbers.words().map(number => "{number}>null")
+
+    april = office.open_next("April")
+    april.adopt("a", [insert(at_end, section("Dogs"))])
+    expect april.commit(1).text_at("text") == "1 Dogs\n"
+  })
+}
+
+// A saved answer is found by its question's id, and a preview may come before an upgrade.
+test "a question's id and a preview's digest are the ones that earlier versions gave" {
+  with_meeting(town_code, office => {
+    office.adopt("a", [repeal_cats, insert(at_end)])
+    expect office.first_question() == "31feef405d4269b7812686af"
+    expect office.preview().text_at("digest")
+      == "755ceac8965a5eaca6ffa15006b8dd9590da96e66e42381583d2a9e92130bdc0"
   })
 }

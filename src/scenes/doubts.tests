@@ -116,3 +116,27 @@ test "in a fixed code, a repeal or an insertion between two references goes to a
     expect office.questions() == [(words, "implied_range", "[]")]
   })
 }
+
+test "where there are two doubts about a reference, the same one always gives the reason" {
+  (text, reason) = each(
+    ("See these sections 10 days", "implied_range"),
+    ("See chapter 7 et seq.", "implied_range"),
+    ("See between sections 7 and 9 of the Vehicle Code", "implied_range"),
+    ("See subsection 7 et seq.", "relative"),
+    ("See sections 7 of the Vehicle Code", "other_law"),
+    ("See section 7 business licenses, City Charter", "other_law"),
+  )
+
+  with_meeting(flat_code(text), office => {
+    office.adopt("a", [insert(after("5"))])
+    expect office.questions().map(question => question.1) == [reason]
+  })
+}
+
+test "\"ff\" is a lettered part in brackets, and otherwise takes in the sections that follow" {
+  with_meeting(flat_code("See section 7(ff). See section 7 ff."), office => {
+    office.adopt("a", [insert(after("5"))])
+    expect office.questions() == [("section 7", "implied_range", "[]")]
+    expect last_line(office.preview()) == "See section 8(ff). See section 7 ff."
+  })
+}

@@ -69,3 +69,15 @@ test "an exempt phrase doesn't hide a reference whose next word only starts the 
     expect office.draft().int_at("questions.size") == 1
   })
 }
+
+test "a reference in the brackets after an exempt phrase is rewritten" {
+  with_housing_exempt("Rent under federal Section 8 (see section 9) is income.", office => {
+    expect office.committed_text() == "Rent under federal Section 8 (see section 10) is income."
+  })
+}
+
+test "a doubtful reference that's partly in an exempt phrase keeps the reason for its doubt" {
+  with_housing_exempt("Choose between section 7 and Section 8 housing.", office => {
+    expect office.questions() == [("section 7 and Section 8", "implied_range", "[]")]
+  })
+}

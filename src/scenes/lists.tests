@@ -161,3 +161,11 @@ test "nothing runs on into other numbers, or into the next sentence" {
       == "Section 8 of this Code applies to section 10 for 10 days. Fees are 2 and 3 dollars."
   })
 }
+
+test "a repeal is the reason to ask about a choice, even if a range in it would be broken up" {
+  with_meeting(flat_code("Meet sections 4 through 7 or 9."), office => {
+    office.adopt("a", [insert(after("5")), repeal("7")])
+    expect office.questions() == [("sections 4 through 7 or 9", "repealed", `["7"]`)]
+    expect not office.draft().contains("suggestion")
+  })
+}

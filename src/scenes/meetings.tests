@@ -1,6 +1,6 @@
 // Opening a meeting, and uploading its ordinances.
 import server/scenarios { kill, start }
-import ./office { town_code, with_meeting }
+import ./office { log_in, town_code, with_meeting, with_server }
 import ./papers { add_bees, after, at_end, insert, keep_at, move, numbered, repeal_cats, section }
 
 with scenarios
@@ -68,5 +68,12 @@ test "a sequential code takes no place or subsection by number" {
     office.adopt("a", [add_bees])
     office.adopt("b", [add_bees])
     expect office.rule([keep_at("a#1", numbered("6"))]).status() == 400
+  })
+}
+
+test "no meeting opens before a code is loaded" {
+  with_server(() => {
+    refusal = log_in("chief").post("/meetings", `{"title": "March"}`)
+    expect refusal.status() == 409 and refusal.text_at("error") == "no_code"
   })
 }

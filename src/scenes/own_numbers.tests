@@ -128,3 +128,15 @@ test "a doubtful reference runs on to an own number" {
     expect office.committed_text("6.07") == "See sections 6.04.010, Dogs, and 6.07.010, Hives."
   })
 }
+
+test "an outdated own number gives the reason to ask, ahead of a number in brackets" {
+  words = "sections 6.04(20) and 6.06.010"
+  chapter =
+    section(text: "See {words} of this chapter.", subsections: [section(number: "6.06.010")])
+  with_meeting(fixed_code(), office => {
+    office.adopt("a", [insert(numbered("6.06")), move("6.04.020", numbered("6.04.025"))])
+    office.adopt("b", [insert(numbered("6.06"), chapter)])
+    expect office.rule([keep("a#1"), keep_at("b#1", numbered("6.07"))]).status() == 201
+    expect office.questions() == [(words, "other_law", "[]")]
+  })
+}

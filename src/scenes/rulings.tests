@@ -1,6 +1,6 @@
 // Clashes, and the chief clerk's rulings on them.
 import server/scenarios { kill, start }
-import ./office { changes_in, fixed_code, town_code, with_meeting }
+import ./office { changes_in, fixed_code, flat_code, town_code, with_meeting }
 import ./papers {
   add_bees, after, amend_cats, at_end, before, insert, keep, keep_at, move, numbered, repeal_cats,
   reword, ruling, section,
@@ -97,5 +97,19 @@ test "a ruling's place has to suit a fixed code, and takes an insertion's subsec
     expect refusal.status() == 400 and refusal.text_at("error") == "no_such_section"
     expect office.rule([keep_at("a#1", numbered("9.1"))]).status() == 201
     expect changes_in(office.commit(2)) == ["null>9.1", "null>9.1.05"]
+  })
+}
+
+test "in a sequential code, a place beside no section has one error in a ruling and another in an upload" {
+  with_meeting(flat_code(), office => {
+    for name in ["a", "b"] { office.adopt(name, [insert(after("5"))]) }
+
+    ruled = office.rule([keep_at("a#1", after("99"))])
+    expect ruled.status() == 400 and ruled.text_at("error") == "bad_request"
+    expect ruled.text_at("field") == "keep"
+
+    uploaded = office.upload("c", [insert(after("99"))])
+    expect uploaded.status() == 400 and uploaded.text_at("error") == "no_such_section"
+    expect uploaded.text_at("field") == "instructions[0]"
   })
 }

@@ -1,7 +1,7 @@
 // Numbers that may be a subsection's, as in "section 9.2" when there's none, or "section 5(2)".
 import server/scenarios
-import ./office { last_line, nested_code, with_meeting }
-import ./papers { after, before, insert, into, move, repeal, reword }
+import ./office { fixed_code, last_line, nested_code, with_meeting }
+import ./papers { after, before, insert, into, move, numbered, repeal, reword }
 
 with scenarios
 
@@ -63,5 +63,12 @@ test "a number in brackets needs no clerk if its section's subsections keep thei
     office.adopt("a", instructions)
     expect office.questions().is_empty()
     expect last_line(office.commit(1)) == "See section 6(2). See section 10(2)."
+  })
+}
+
+test "a number in brackets goes to a clerk even if a doubtful reference would be left alone" {
+  with_meeting(fixed_code("See section 6.04(20) of this chapter."), office => {
+    office.adopt("a", [move("6.04.020", numbered("6.04.025"))])
+    expect office.questions() == [("section 6.04(20)", "relative", "[]")]
   })
 }
