@@ -1,5 +1,9 @@
-// Finds the citations in a passage of prose, such as "sections 4 through 9 and 12(a)".
-import unicode
+// Finds the citations in a passage of prose, such as "sections 4 through 9 and 12(a)". As in
+// scanning.stet, each function named `…_end` says where something that begins at `at` ends.
+import ./scanning {
+  after_marks, any_word_end, comma_end, is_digit_at, letters, spaced_word_end, spaces_end,
+  word_before, word_end,
+}
 
 // One section or one range in a citation. Its parts, in this order, are exactly its words.
 pub data Item {
@@ -179,26 +183,6 @@ pub fn follows_between(text: Str, start: Size) -> Bool {
   after_marks(word_before(text, start)).equals_no_case_ascii("between")
 }
 
-pub const longest_word = 40
-
-// Returns all that's between white space and `start`, apart from any white space at its end.
-pub fn word_before(text: Str, start: Size) -> Str {
-  nearby = unicode.trim(text[..start].last_bytes(longest_word))
-  unicode.split_suffix_where(nearby, char => not char.is_space()).1
-}
-
-// Returns what follows the last mark, such as the "between" of "(between" or "rules—between".
-pub fn after_marks(word: Str) -> Str {
-  unicode.split_suffix_where(word, char => not is_mark(char)).1
-}
-
-// A bracket, a quotation mark or a dash.
-fn is_mark(char: Char) -> Bool {
-  char is '"' | '\'' | '`' | '<' | '>' | '\u{2212}'
-    or unicode.category(char) is :open_punctuation | :close_punctuation | :initial_punctuation
-      | :final_punctuation | :dash_punctuation
-}
-
 fn Item.size(self) -> Size {
   @joiner.size + @first.size + @link.size + @last.size + @tail.size
 }
@@ -231,13 +215,6 @@ pub fn next_number_start(text: Str, at: Size) -> Size? {
   link_end(text, end, span_words) else joiner_end(text, inclusive_end(text, end))
 }
 
-// Returns whether there's a full stop at `at`, with white space after it.
-pub fn ends_sentence(text: Str, at: Size) -> Bool {
-  text[at] == '.' and spaces_end(text, at + 1) > at + 1
-}
-
-// Each function from here on says where something that begins at `at` ends.
-
 // A blank, as in "section ___", counts as a number that no section has.
 pub fn number_end(text: Str, at: Size) -> Size? {
   claim if result is some(end) { at <= end }
@@ -249,10 +226,6 @@ pub fn number_end(text: Str, at: Size) -> Size? {
   while is_digit_at(text, end) or (text.get(end) == '.' and is_digit_at(text, end + 1)) { end += 1 }
   end
 }
-
-pub fn is_digit_at(text: Str, at: Size) -> Bool { text.get(at) is some(byte) and byte.is_digit() }
-
-pub const letters = ascii_set_where(byte => byte.is_letter())
 
 // What follows a number and belongs to it, as in "4A", "4(a)(1)", "4(a) and (b)", "4(a)-(c)" or
 // "4 (Permits)".
@@ -306,55 +279,8 @@ fn link_end(text: Str, at: Size, links: [Text]) -> Size? {
   spaces_end(text, any_word_end(text, end, keywords) else end)
 }
 
-// One of the words, with any spaces on either side of it.
-pub fn spaced_word_end(text: Str, at: Size, words: [Text]) -> Size? {
-  spaces_end(text, try any_word_end(text, spaces_end(text, at), words))
-}
-
 pub fn joiner_end(text: Str, at: Size) -> Size? {
   start = comma_end(text, at)
   if any_word_end(text, start, list_words) is some(end) { return spaces_end(text, end) }
   if text.get(at) is some(',' | ';') { start } else { none }
-}
-
-// Passes over a comma or a semicolon, if there is one, and any spaces.
-pub fn comma_end(text: Str, at: Size) -> Size {
-  spaces_end(text, if text.get(at) is some(',' | ';') { at + 1 } else { at })
-}
-
-// The same, and then any marks that are just ahead of the next word.
-pub fn punctuation_end(text: Str, at: Size) -> Size {
-  start = comma_end(text, at)
-  start + unicode.split_prefix_where(text[start..], char => is_mark(char)).0.size
-}
-
-pub fn spaces_end(text: Str, at: Size) -> Size {
-  var end = at
-  while text.bytes.decode_char(end) is some((char, size)) and char.is_space() { end += size }
-  end
-}
-
-pub fn any_word_end(text: Str, at: Size, words: [Text]) -> Size? {
-  for word in words {
-    if word_end(text, at, word) is some(end) { return end }
-  }
-
-  none
-}
-
-// Case is ignored, and a space in `words` stands for any spaces.
-pub fn word_end(text: Str, at: Size, words: Str) -> Size? {
-  var end = at
-  for byte in words.bytes {
-    if byte == ' ' {
-      end = spaces_end(text, end)
-    } else if text.get(end) is some(found) and found.lower_ascii() == byte {
-      end += 1
-    } else {
-      return none
-    }
-  }
-
-  runs_on = text[end - 1].is_letter() and text.get(end) is some(next) and next.is_letter()
-  if runs_on { none } else { end }
 }

@@ -2,11 +2,12 @@
 // "section 4 of the Vehicle Code" would change the law's wording, and passing over a real reference
 // would break it, so a doubtful citation is never rewritten without a clerk.
 import unicode
-import ./citations {
-  after_marks, any_word_end, Citation, is_digit_at, Item, longest_word, punctuation_end, spaces_end,
-  word_before,
-}
+import ./citations { Citation, Item }
 import ./law_names { LawNames }
+import ./scanning {
+  after_marks, any_word_end, is_capitals, is_digit_at, is_letter_at, longest_word, punctuation_end,
+  spaces_end, word_before,
+}
 
 pub type Doubt =
   | relative        // "subsection 2", which doesn't say of what
@@ -144,10 +145,6 @@ fn follows_numbered_law(text: Str, start: Size) -> Bool {
 
 const punctuation = ascii_set("(),.")
 
-pub fn is_capitals(word: Str) -> Bool {
-  word.bytes.any(byte => byte.is_letter()) and word == word.upper_ascii()
-}
-
 const of_this_code: List<Text> = law_names.this_code.map(name => "of {name}")
 
 const belonging_words: List<Text> = ["of", "thereof"]
@@ -215,8 +212,6 @@ fn may_end_in_amount(text: Str, citation: Citation) -> Bool {
   any_word_end(text, next, units) is not none
     or (is_letter_at(text, next) and unicode.trim(last.joiner) is "," | ";")
 }
-
-fn is_letter_at(text: Str, at: Size) -> Bool { text.get(at) is some(byte) and byte.is_letter() }
 
 // The last number starts a line, and may be the next paragraph's, as in "2. Littering".
 fn may_end_in_label(text: Str, citation: Citation) -> Bool {

@@ -1,6 +1,7 @@
 // Finds the words that suggest that a citation shortly before them isn't to this code, as in
 // "section 7, Government Code" or "Section 7, Township 4 North".
-import ./citations { any_word_end, Citation, ends_sentence, spaces_end }
+import ./citations { Citation }
+import ./scanning { any_word_end, ends_sentence, letters, spaces_end }
 
 const names: List<Text> = ["act", "code", "charter", "constitution", "statutes", "township"]
 
@@ -43,7 +44,7 @@ pub fn LawNames.new(text: Str) -> LawNames {
       mentions.push(Mention { reach, start: at })
     }
 
-    at = max(text.bytes.skip(at, citations.letters), at + 1)
+    at = max(text.bytes.skip(at, letters), at + 1)
   }
 
   LawNames { mentions }

@@ -7,6 +7,7 @@ import ./outline { Outline }
 import ./provisions { Span }
 import ./renumbering { Renumbering }
 import ./choices
+import ./scanning
 
 // `spans` has what each item without an own number meant before the meeting. Repealed sections are
 // left out. Returns none if nothing is left, or if a range such as "4(b) through 9(a)" or "4 to
@@ -140,7 +141,7 @@ fn relist(item: Item, outline: Outline, pieces: [Span]) -> List<Item>? {
 }
 
 fn in_case_of(sample: Str, words: Str) -> Text {
-  if doubts.is_capitals(sample) { words.upper_ascii() } else { words }
+  if scanning.is_capitals(sample) { words.upper_ascii() } else { words }
 }
 
 fn in_number(keyword: Str, is_several: Bool) -> Text {

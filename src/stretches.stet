@@ -1,10 +1,10 @@
 // Finds where each reference really ends. One may run on through words that aren't understood, as
 // "sections 4 and 7, Dogs, and 9" does, and then only a clerk may rewrite any of it.
-import unicode
 import ./authors { no_own_numbers, OwnNumbers }
-import ./citations { Citation, ends_sentence, is_digit_at, Item, spaced_word_end }
+import ./citations { Citation, Item }
 import ./doubts { is_open_ended, Reading }
 import ./outline { Outline }
+import ./scanning { comes_after_any, ends_sentence, is_digit_at, spaced_word_end }
 
 // A whole reference. Its parts are citations, and bare numbers, which have no keyword.
 pub data Stretch { start: Size, end: Size, parts: List<Reading> }
@@ -164,30 +164,4 @@ fn is_section(text: Str, start: Size, end: Size, outline: Outline, own: OwnNumbe
 
   number = text[start..end]
   not has_thousands and (outline.position_of(number) is not none or own.has(number))
-}
-
-// Returns whether one of the phrases comes directly ahead of `at`.
-fn comes_after_any(text: Str, at: Size, phrases: [Text]) -> Bool {
-  end = spaces_start(text, at)
-  phrases.any(phrase => ends_at(text, end, phrase))
-}
-
-// Case is ignored, and a space in `phrase` stands for any spaces.
-fn ends_at(text: Str, end: Size, phrase: Str) -> Bool {
-  var start = end
-  for byte in reverse phrase.bytes {
-    if byte == ' ' {
-      start = spaces_start(text, start)
-    } else if start > 0 and text[start - 1].lower_ascii() == byte {
-      start -= 1
-    } else {
-      return false
-    }
-  }
-
-  not (start > 0 and text[start - 1].is_letter() and text[start].is_letter())
-}
-
-fn spaces_start(text: Str, end: Size) -> Size {
-  unicode.split_suffix_where(text[..end], char => char.is_space()).0.size
 }
