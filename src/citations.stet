@@ -78,11 +78,13 @@ pub fn Citation.end(self) -> Size {
   @start + @words().size
 }
 
-// A longer word comes before any that it starts with.
-const keywords: List<Text> = [
+// The opening words. In each list here, a longer word comes before any that it starts with.
+pub const section_words: List<Text> = [
   "sections", "section", "subsections", "subsection", "secs.", "sec.", "secs", "sec", "§§", "§",
-  "chapters", "chapter", "articles", "article",
 ]
+
+pub const chapter_words: List<Text> = ["chapters", "chapter", "articles", "article"]
+const keywords: List<Text> = section_words + chapter_words
 
 pub const range_words: List<Text> = [
   "through and including",
@@ -113,10 +115,11 @@ pub const list_words: List<Text> = [
   "and/or", "and", "or", "nor", "&", "except", "but not", "as well as",
 ]
 
-// After a citation, these take in the sections that follow it.
-pub const open_ends: List<Text> = [
-  "et seq", "et. seq", "ff", "and following", "and after", "onward", "onwards",
-]
+// After a citation, these take in the sections that follow it, even from inside its own brackets.
+const sure_open_ends: List<Text> = ["et seq", "et. seq", "and following"]
+
+// The others only do so outside brackets, where they can't be a part or a title, as in "7(ff)".
+pub const open_ends: List<Text> = sure_open_ends + ["ff", "and after", "onward", "onwards"]
 
 pub fn find(text: Str) -> List<Citation> {
   claim every citation in result { citation.is_in(text.bytes) }
@@ -250,7 +253,6 @@ fn inclusive_end(text: Str, at: Size) -> Size {
 }
 
 const longest_bracket = 120
-const bracketed_open_ends: List<Text> = ["(et seq", "(et. seq", "(and following"]
 
 // Brackets that hold a blank, or both words and digits, may have a citation of their own, so they
 // don't count. Nor does "(et seq.)".
@@ -258,9 +260,7 @@ fn brackets_end(text: Str, at: Size) -> Size? {
   if text.get(at) != '(' { return none }
   size = try text.bytes[at..].first_items(longest_bracket).find(')')
   inside = text.bytes[at + 1..at + size]
-  if inside.contains("__") or any_word_end(text, at, bracketed_open_ends) is not none {
-    return none
-  }
+  if inside.contains("__") or any_word_end(text, at + 1, sure_open_ends) is not none { return none }
 
   is_mixed = inside.any(byte => byte.is_digit()) and not inside.all(byte => byte.is_digit())
   if is_mixed and numbered_span_end(text, at) != at + size { return none }

@@ -5,8 +5,7 @@ import unicode
 import ./citations { Citation, Item }
 import ./law_names { LawNames }
 import ./scanning {
-  after_marks, any_word_end, is_capitals, is_digit_at, is_letter_at, longest_word, punctuation_end,
-  spaces_end, word_before,
+  any_word_end, is_digit_at, is_letter_at, punctuation_end, spaces_end, word_before,
 }
 
 pub type Doubt =
@@ -54,29 +53,31 @@ fn share_doubt(text: Str, edit readings: List<Reading>, from: Size, to: Size) {
   if joiner_end == readings[max(from, to)].citation.start { readings[to].doubt = :other_law }
 }
 
+// The first sign that's there gives the doubt, and so a question's reason. Those that may take in
+// more sections come first, since only they have the meeting checked beyond the sections that are
+// named. A plural with one number is the weakest of them, and gives way to a law that's right
+// beside the citation, as in "sections 7 of the Vehicle Code".
 fn doubt_about(text: Str, citation: Citation, laws: LawNames) -> Doubt? {
-  keyword = citation.keyword.lower_ascii()
-  before = word_before(text, citation.start)
-  next = punctuation_end(text, citation.end())
-  if is_relative(before, citation) { return :relative }
-  if is_open_ended(text, citation.end()) { return :open_ended }
-  if is_between(text, citation) { return :implied_range }
-  if keyword.starts_with("chapter") or keyword.starts_with("article") { return :other_law }
-  if names_law(before, citation.keyword) or names_law(after_marks(before), citation.keyword) {
-    return :other_law
+  (before, end) = (word_before(text, citation.start), citation.end())
+  if is_relative(before, citation) {
+    :relative
+  } else if is_open_ended(text, end) {
+    :open_ended
+  } else if is_between(text, citation) {
+    :implied_range
+  } else if is_to_chapter(citation)
+      or law_names.is_just_ahead(text, before, citation)
+      or law_names.is_just_behind(text, end) {
+    :other_law
+  } else if is_lone_plural(citation) {
+    :implied_range
+  } else if laws.has_one_after(citation) {
+    :other_law
+  } else if has_unclear_number(text, citation) {
+    :unclear_number
+  } else {
+    none
   }
-
-  if is_of_other_law(text, next) or follows_numbered_law(text, citation.start) { return :other_law }
-
-  if is_lone_plural(citation) { return :implied_range }
-  if laws.has_one_after(citation) { return :other_law }
-  if has_unclear_number(citation) or goes_on_when_closed(citation) { return :unclear_number }
-  if is_joined_to_word(citation) { return :unclear_number }
-  if may_end_in_amount(text, citation) or may_end_in_label(text, citation) {
-    return :unclear_number
-  }
-
-  none
 }
 
 // Returns whether a number with one part has "subsection" as its latest opening word.
@@ -111,54 +112,23 @@ pub fn is_open_ended(text: Str, end: Size) -> Bool {
   any_word_end(text, punctuation_end(text, end), citations.open_ends) is not none
 }
 
-const law_words: List<Text> = [
-  "act", "charter", "code", "constitution", "former", "formerly", "law", "laws", "ord", "ordinance",
-  "regulation", "regulations", "resolution", "rules", "stat", "statute", "statutes", "ann",
-]
-
-// As in "Vehicle Code section 4", "42 U.S.C. § 4", "Article I, Section 8" or "Ord. 12, § 3".
-fn names_law(before: Str, keyword: Str) -> Bool {
-  is_abbreviation = before.count(".") > 1 or before.lower_ascii() is "ord." | "stat." | "ann."
-  starts_sentence = keyword[0] is 'A'..='Z' and before.ends_with(".") and not is_abbreviation
-  is_label = before.starts_with("(") and before.ends_with(")") and before.size <= 4
-  if starts_sentence or is_label or before == "A" { return false }
-  if before.ends_with("-") { return true }
-
-  word = before.trim_chars(punctuation)
-  is_in_capitals = is_capitals(word) and (is_abbreviation or not is_capitals(keyword))
-  is_numbered_law = keyword.starts_with("§") and word.bytes.last() is some(end) and end.is_digit()
-  law_words.has(word.lower_ascii()) or is_in_capitals or is_numbered_law
-}
-
-// As in "Ord. 12, Sec. 3" or "Resolution No. 27-1, section 3".
-fn follows_numbered_law(text: Str, start: Size) -> Bool {
-  number = word_before(text, start).trim_suffix(",")
-  if not is_digit_at(number, max(number.size - 1, 0)) { return false }
-
-  words = unicode
-    .split_where(text[..start].last_bytes(2 * longest_word), char => char.is_space())
-    .map(word => word.trim_chars(punctuation).lower_ascii())
-    .filter(word => word != "" and after_marks(word) != "no")
-
-  words is [.., law, _] and law_words.has(after_marks(law))
-}
-
-const punctuation = ascii_set("(),.")
-
-const of_this_code: List<Text> = law_names.this_code.map(name => "of {name}")
-
-const belonging_words: List<Text> = ["of", "thereof"]
-
-fn is_of_other_law(text: Str, next: Size) -> Bool {
-  any_word_end(text, next, belonging_words) is not none
-    and any_word_end(text, next, of_this_code) is none
+fn is_to_chapter(citation: Citation) -> Bool {
+  citations.chapter_words.any(word => citation.keyword.equals_no_case_ascii(word))
 }
 
 pub fn is_plural(keyword: Str) -> Bool {
   keyword == "§§" or keyword.lower_ascii().trim_suffix(".").ends_with("s")
 }
 
-fn has_unclear_number(citation: Citation) -> Bool {
+fn has_unclear_number(text: Str, citation: Citation) -> Bool {
+  has_odd_item(citation)
+    or goes_on_when_closed(citation)
+    or is_joined_to_word(citation)
+    or may_end_in_amount(text, citation)
+    or may_end_in_label(text, citation)
+}
+
+fn has_odd_item(citation: Citation) -> Bool {
   is_singular = not is_plural(citation.keyword)
   if is_singular and citation.items.size > 1 { return true }
   citation.items.any(
