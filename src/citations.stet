@@ -86,16 +86,8 @@ pub const section_words: List<Text> = [
 pub const chapter_words: List<Text> = ["chapters", "chapter", "articles", "article"]
 const keywords: List<Text> = section_words + chapter_words
 
-pub const range_words: List<Text> = [
-  "through and including",
-  "to and including",
-  "through",
-  "thru",
-  "to",
-  "-",
-  "–",
-  "—",
-]
+pub const through_words: List<Text> = ["through and including", "through", "thru"]
+pub const range_words: List<Text> = through_words + ["to and including", "to", "-", "–", "—"]
 
 // Between two numbers, as in "4--9" or "4 up to 9", these only may make a range.
 pub const loose_range_words: List<Text> = [

@@ -4,6 +4,7 @@
 import unicode
 import ./citations { Citation, Item }
 import ./law_names { LawNames }
+import ./links { Link }
 import ./scanning {
   any_word_end, is_digit_at, is_letter_at, punctuation_end, spaces_end, word_before,
 }
@@ -146,11 +147,10 @@ fn has_odd_part(item: Item) -> Bool {
 
 // "section 4-9" may be one number in another scheme, and "sections 2.1-3" may be short for 2.1-2.3.
 fn is_odd_range(item: Item, is_singular: Bool) -> Bool {
-  // A span of parts, as in "4(a) through (c) to 10", has a range word of its own.
-  link = (item.link.cut_last(')').1 else item.link).lower_ascii()
-  if link.contains("chapter") or link.contains("article") { return true }
-  if link.contains("thr") or link.contains("sec") or link.contains("§") { return false }
-  is_singular or item.first.count(".") != item.last.count(".")
+  link = Link(item)
+  if link.leads_to_chapter() { return true }
+  if not is_singular and item.first.count(".") == item.last.count(".") { return false }
+  not link.says_through() and not link.repeats_section()
 }
 
 // As in "sections 4 and 5, 2 or 3 dogs", where the list seems to be over at the 5.

@@ -3,6 +3,7 @@
 import ./authors { no_own_numbers, OwnNumbers }
 import ./citations { Citation, Item }
 import ./doubts { is_plural }
+import ./links { Link }
 import ./outline { Outline }
 import ./provisions { Span }
 import ./renumbering { Renumbering }
@@ -112,16 +113,14 @@ fn relist(item: Item, outline: Outline, pieces: [Span]) -> List<Item>? {
   if pieces.is_empty() { return some([]) }
   if item.link.contains("(") or item.tail.contains("(") { return none }
 
-  // "A reference in section 4 to section 9" is no range at all.
-  lowered = (item.link + item.tail).lower_ascii()
-  repeats_keyword = lowered.contains("§") or lowered.contains("sec")
-  if repeats_keyword and lowered.contains("to") and not lowered.contains("inclu") { return none }
+  written = Link(item)
+  if written.may_join_two_references() { return none }
 
   if pieces is [only] and only.first != only.last {
     return some([with_numbers(item, outline, only)])
   }
 
-  link = if repeats_keyword { in_case_of(item.link, " through ") } else { item.link }
+  link = if written.repeats_section() { in_case_of(item.link, " through ") } else { item.link }
   var items = List<Item>()
   for piece in pieces {
     (first, last) = (outline.numbers[piece.first], outline.numbers[piece.last])
