@@ -3,7 +3,8 @@ import ./authors { Authors, no_own_numbers, OwnNumbers }
 import ./doubts { Reading }
 import ./exemptions { Exemptions, Matches }
 import ./ordinances { Step }
-import ./outline { last_part, Outline }
+import ./outline { Outline }
+import ./relatives { Shuffle }
 import ./renumbering { Renumbering }
 import ./splicing { Edit, splice }
 import ./stretches { Stretch }
@@ -11,7 +12,6 @@ import ./verdicts { Context, judge, judge_own, judge_run_on, Query, Verdict }
 import ./choices
 import ./citations
 import ./provisions
-import ./relatives
 
 // How a reference fits the numbering from before the meeting. An answer is checked to suit.
 pub type Fit =
@@ -37,8 +37,7 @@ pub type Reviewer {
   pub readonly change: read Renumbering,
   pub readonly exemptions: read Exemptions,
   pub readonly authors: Authors,
-  shuffled: Set<Size>,  // old sections with a subsection that has left or changed its last digit
-  has_new_last_part: List<Bool>,  // by old position
+  shuffle: Shuffle,
 }
 
 // `steps` are the ones that made the change.
@@ -46,24 +45,7 @@ pub fn Reviewer.new(change: Renumbering, steps: [Step], exemptions: Exemptions) 
   claim identical(result.change, change) and identical(result.exemptions, exemptions)
   claim identical(result.authors, Authors(change, steps))
 
-  var shuffled = Set<Size>()
-  for section, parent in change.before.parents {
-    if parent is some(above) and not keeps_its_rank(change, section, above) { shuffled.add(above) }
-  }
-
-  has_new_last_part = List.filled_by(change.before.size(), section => {
-    change.new_number(section) is some(number)
-      and last_part(number) != last_part(change.before.numbers[section])
-  })
-
-  Reviewer { change, exemptions, authors: Authors(change, steps), shuffled, has_new_last_part }
-}
-
-fn keeps_its_rank(change: Renumbering, section: Size, parent: Size) -> Bool {
-  position = change.destinations[section] else return false
-  change.destinations[parent] is some(new_parent)
-    and change.after.parents[position] == some(new_parent)
-    and last_part(change.after.numbers[position]) == last_part(change.before.numbers[section])
+  Reviewer { change, exemptions, authors: Authors(change, steps), shuffle: Shuffle(change) }
 }
 
 // Whether there's a finding for each whole reference, so that they hold all of the text's citations
@@ -137,7 +119,7 @@ pub fn Reviewer.review(self, text: Str, position: Size) -> List<Finding> {
   grouped = stretches.group(text, readings, @change.before, own)
   context = Context {
     is_adopted: @change.adopted.has(position),
-    is_near_shuffle: @is_near_shuffle(position, text, readings, grouped),
+    affects_relatives: @shuffle.affects_relatives(position, text, readings, grouped),
   }
 
   var findings = grouped.map(stretch => finding_for(@change, text, stretch, context, own))
@@ -146,24 +128,13 @@ pub fn Reviewer.review(self, text: Str, position: Size) -> List<Finding> {
   // This comes last, so that any other reason to ask stands.
   for index, stretch in grouped {
     settled = if findings[index].verdict is :follows(_) { own } else { no_own_numbers }
-    if findings[index].verdict is not :ask(_) and @cites_reordered_part(stretch.parts, settled) {
+    if findings[index].verdict is not :ask(_)
+        and @shuffle.affects_numbered_parts(stretch.parts, settled) {
       findings[index].verdict = :ask(Query { reason: :relative })
     }
   }
 
   findings
-}
-
-// "Section 5(2)" may be subsection 5.2 or a paragraph of 5's own text, so it's in doubt if any
-// section inside 5 gets another last part to its number. None does inside an added section, which
-// is what a `settled` number means.
-fn Reviewer.cites_reordered_part(self, parts: [Reading], settled: OwnNumbers) -> Bool {
-  before = @change.before
-  parts.any(part => part.citation.items.any(item => item.with_numbered_parts().any(number => {
-    not settled.has(number)
-      and before.position_of(number) is some(section)
-      and @has_new_last_part[section + 1..before.ends[section]].has(true)
-  })))
 }
 
 fn finding_for(
@@ -256,30 +227,6 @@ fn doubted_if_partly_exempt(matches: Matches, reading: Reading) -> Reading {
     ..reading,
     doubt: if matches.may_cover(reading.citation) { :other_law } else { :unclear_number },
   }
-}
-
-// "subsection 2" may be part of the passage's own section, of its parent, or of one that it cites,
-// so any renumbering of their subsections counts. Further off, only what it names does.
-fn Reviewer.is_near_shuffle(
-  self,
-  position: Size,
-  text: Str,
-  readings: [Reading],
-  grouped: [Stretch],
-) -> Bool {
-  if not readings.any(reading => reading.doubt is some(:relative)) { return false }
-
-  before = @change.before
-  var nearby: List<Size?> = [@change.origins[position]]
-  if @change.origins[position] is some(section) { nearby.push(before.parents[section]) }
-  if @change.after.parents[position] is some(parent) { nearby.push(@change.origins[parent]) }
-  for reading in readings {
-    for item in reading.citation.items { nearby.push(before.position_of(item.first)) }
-  }
-
-  nearby.any(near => near is some(section) and @shuffled.has(section))
-    or relatives.change_meaning(@change, position, readings)
-    or (before.is_fixed() and relatives.disturb_gaps(@change, position, text, readings, grouped))
 }
 
 // Reads the rewritten passage as the next meeting will. A citation that wouldn't be read as it was

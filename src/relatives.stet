@@ -1,35 +1,106 @@
-// Follows a relative citation, such as "subsection 2", under each section that it may be part of.
+// Says whether a meeting could affect a number that may count a section's subsections. That's the 2
+// of "subsection 2", which doesn't say of what, or of "section 5(2)".
+import ./authors { no_own_numbers, OwnNumbers }
 import ./citations { Item }
 import ./doubts { Reading }
-import ./outline { Outline }
+import ./outline { last_part, Outline }
 import ./provisions { Span }
 import ./renumbering { Renumbering }
 import ./stretches { Stretch }
 
-// Returns whether one of a passage's relative citations points to other provisions after the
-// meeting, if it's read as part of the passage's own section, of any that it's inside, or of one
-// that it cites. `position` is where the passage's section is in the new code.
-pub fn change_meaning(change: Renumbering, position: Size, readings: [Reading]) -> Bool {
-  before = change.before
-  holders = holders_of(change, position)
-  left = line_of(before, change.origins[position]).filter(above => not holders.has(above))
-  bases = holders.union(cited_by(before, readings))
-  relative = readings.filter(reading => reading.doubt is some(:relative))
-  Set.of(relative.flat_map(reading => reading.citation.items)).any(item => {
-    left.any(base => span_under(before, base, item) is not none)
-      or bases.any(base => not stays_under(change, base, item))
-  })
+// What a meeting does to the subsections of each old section.
+pub type Shuffle {
+  change: read Renumbering,
+  shuffled: Set<Size>,  // those with a subsection that's repealed, leaves or gets another last part
+  has_new_last_part: List<Bool>,  // by old position
 }
 
-// In a fixed code a newcomer renumbers nothing, and a range may start or end in a gap. This reads
-// the passage in the same ways, for the ranges that `change_meaning` can't follow.
-pub fn disturb_gaps(
-  change: Renumbering,
+pub fn Shuffle.new(change: Renumbering) -> Shuffle {
+  has_new_last_part = List.filled_by(change.before.size(), section => {
+    change.new_number(section) is some(number)
+      and last_part(number) != last_part(change.before.numbers[section])
+  })
+
+  var shuffled = Set<Size>()
+  for section, parent in change.before.parents {
+    above = parent else continue
+    if has_new_last_part[section] or not stays_in(change, section, above) { shuffled.add(above) }
+  }
+
+  Shuffle { change, shuffled, has_new_last_part }
+}
+
+fn stays_in(change: Renumbering, section: Size, parent: Size) -> Bool {
+  change.destinations[section] is some(position)
+    and change.destinations[parent] is some(new_parent)
+    and change.after.parents[position] == some(new_parent)
+}
+
+// "Section 5(2)" may be subsection 5.2 or a paragraph of 5's own text, so it's affected if any
+// section inside 5 gets another last part. `except` has the numbers that mean added sections.
+pub fn Shuffle.affects_numbered_parts(
+  self,
+  parts: [Reading],
+  except: OwnNumbers = no_own_numbers,
+) -> Bool {
+  before = @change.before
+  parts.any(part => part.citation.items.any(item => item.with_numbered_parts().any(number => {
+    not except.has(number)
+      and before.position_of(number) is some(section)
+      and @has_new_last_part[section + 1..before.ends[section]].has(true)
+  })))
+}
+
+// Returns whether a passage's relative citations, such as "subsection 2", may have come to mean
+// something else. Close to the passage, any shuffle counts. Further off, only a change to what they
+// name does. `position` is where the passage's section is in the new code.
+pub fn Shuffle.affects_relatives(
+  self,
   position: Size,
   text: Str,
   readings: [Reading],
   grouped: [Stretch],
 ) -> Bool {
+  if not readings.any(reading => reading.doubt is some(:relative)) { return false }
+
+  cited = cited_by(@change.before, readings)
+  holders = holders_of(@change, position)
+  bases = holders.union(cited)
+  @is_close_to(position, cited)
+    or changes_meaning(@change, position, holders, bases, readings)
+    or (@change.before.is_fixed() and disturb_gaps(@change, bases, text, grouped))
+}
+
+// Looks at the passage's own section, its parent before and after the meeting, and those it cites.
+fn Shuffle.is_close_to(self, position: Size, cited: Set<Size>) -> Bool {
+  Renumbering { before, after, origins, .. } = @change
+  var nearby: List<Size?> = [origins[position]]
+  if origins[position] is some(section) { nearby.push(before.parents[section]) }
+  if after.parents[position] is some(parent) { nearby.push(origins[parent]) }
+  nearby.any(near => near is some(section) and @shuffled.has(section))
+    or cited.any(section => @shuffled.has(section))
+}
+
+// Returns whether a relative citation points to other provisions after the meeting, if it's read
+// under one of the `bases`, or under a section that the passage has been moved out of.
+fn changes_meaning(
+  change: Renumbering,
+  position: Size,
+  holders: Set<Size>,
+  bases: Set<Size>,
+  readings: [Reading],
+) -> Bool {
+  left = line_of(change.before, change.origins[position]).filter(above => not holders.has(above))
+  relative = readings.filter(reading => reading.doubt is some(:relative))
+  Set.of(relative.flat_map(reading => reading.citation.items)).any(item => {
+    left.any(base => span_under(change.before, base, item) is not none)
+      or bases.any(base => not stays_under(change, base, item))
+  })
+}
+
+// In a fixed code a newcomer renumbers nothing, and a range may start or end in a gap. This reads
+// the passage in the same ways, for the ranges that `changes_meaning` can't follow.
+fn disturb_gaps(change: Renumbering, bases: Set<Size>, text: Str, grouped: [Stretch]) -> Bool {
   var implied = Set<List<Text>>(), written = Set<List<Text>>()
   for Stretch { parts, .. } in grouped {
     if not parts.any(part => part.doubt is some(:relative)) { continue }
@@ -43,7 +114,6 @@ pub fn disturb_gaps(
   }
 
   before = change.before
-  bases = holders_of(change, position).union(cited_by(before, readings))
   bases.filter(base => change.disturbs(base, base)).any(base => {
     implied.any(numbers => disturbs_under(change, base, numbers)) or written.any(ends => {
       ends.any(end => before.matching(base, end) is none) and disturbs_under(change, base, ends)

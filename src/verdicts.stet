@@ -31,8 +31,8 @@ pub data Verdict = follows(Citation) | ask(Query) | ignore
 
 // What's known of the passage that a citation is in.
 pub data Context {
-  is_adopted: Bool = false,       // whether this meeting wrote it
-  is_near_shuffle: Bool = false,  // whether "subsection 2" may have come to mean something else
+  is_adopted: Bool = false,         // whether this meeting wrote it
+  affects_relatives: Bool = false,  // whether this meeting may change what "subsection 2" means
 }
 
 // Whether the citation can stay as it is, with no clerk to see it. It takes in nothing that's
@@ -351,7 +351,7 @@ fn comes_to_exist(change: Renumbering, number: Str) -> Bool {
 // Returns whether the meeting changes something that the citation may mean but doesn't name.
 fn may_reach_change(change: Renumbering, reading: Reading, context: Context) -> Bool {
   match reading.doubt {
-    some(:relative) => context.is_near_shuffle
+    some(:relative) => context.affects_relatives
     some(:open_ended | :implied_range) => changes_any_from(
       change,
       reading.citation.items.map(item => item.first),

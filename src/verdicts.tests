@@ -50,7 +50,7 @@ test "a doubtful citation goes to a clerk only if it would change" {
   expect verdict("section 3 et seq.", [repeal("9")]) == "implied_range() section 3"
   expect verdict("between sections 3 and 9", [move("6", :after("7"))]).starts_with("implied_range")
   expect verdict("subsection 2", []) == "ignored"
-  expect verdict("subsection 2", [], Context { is_near_shuffle: true }) == "relative() -"
+  expect verdict("subsection 2", [], Context { affects_relatives: true }) == "relative() -"
 }
 
 test "an implied range goes to a clerk for a section that's moved into it" {
