@@ -1,5 +1,5 @@
 // Goes through the references of one heading or text.
-import ./authors { Authors, no_own_numbers, OwnNumbers }
+import ./authors { Authors, OwnNumbers }
 import ./doubts { Reading }
 import ./exemptions { Exemptions, Matches }
 import ./ordinances { Step }
@@ -31,6 +31,9 @@ pub data Finding {
 pub fn Finding.end(self) -> Size { @start + @words.size }
 
 pub fn Finding.edit_to(self, words: Str) -> Edit { Edit { start: @start, end: @end(), words } }
+
+// Returns the edit that needs no clerk, if there is one.
+pub fn Finding.rewrite(self) -> Edit? { @edit_to(try @verdict.rewording(@words)) }
 
 // What a meeting does to the code, in the form that judging its passages needs.
 pub type Reviewer {
@@ -122,35 +125,109 @@ pub fn Reviewer.review(self, text: Str, position: Size) -> List<Finding> {
     affects_relatives: @shuffle.affects_relatives(position, text, readings, grouped),
   }
 
-  var findings = grouped.map(stretch => finding_for(@change, text, stretch, context, own))
-  @query_misreadings(text, edit findings)
-
-  // This comes last, so that any other reason to ask stands.
-  for index, stretch in grouped {
-    settled = if findings[index].verdict is :follows(_) { own } else { no_own_numbers }
-    if findings[index].verdict is not :ask(_)
-        and @shuffle.affects_numbered_parts(stretch.parts, settled) {
-      findings[index].verdict = :ask(Query { reason: :relative })
-    }
+  proposals = grouped.map(stretch => propose(@change, stretch, context, own))
+  misread = @misread_among(text, grouped, proposals)
+  var findings = List<Finding>()
+  for index, proposal in take proposals {
+    Stretch { start, end, parts } = grouped[index]
+    findings.push(Finding {
+      start,
+      words: text[start..end],
+      fit: fit_of(@change.before, parts),
+      verdict: @verdict_on(parts, own, proposal, is_misread: misread.has(index)),
+      parts: proof_only(parts),
+    })
   }
 
   findings
 }
 
-fn finding_for(
-  change: Renumbering,
-  text: Str,
-  stretch: Stretch,
-  context: Context,
+// Gives a reference its verdict. If there are several reasons to ask a clerk, the first here wins.
+fn Reviewer.verdict_on(
+  self,
+  parts: [Reading],
   own: OwnNumbers,
-) -> Finding {
-  Finding {
-    start: stretch.start,
-    words: text[stretch.start..stretch.end],
-    fit: fit_of(change.before, stretch.parts),
-    verdict: verdict_on(change, stretch, context, own),
-    parts: proof_only(stretch.parts),
+  take proposal: Verdict,
+  is_misread: Bool,
+) -> Verdict {
+  claim if is_safe_or_outdated(@change, own, parts, proposal) {
+    is_safe(@change, own, parts, result)
   }
+
+  match proposal {
+    // The meeting affects the sections that it names or may take in.
+    :ask(_) => proposal
+
+    // It has an own number whose section ends up with another.
+    :ignore if parts.any(part => own.are_outdated_in(@change, part.citation)) =>
+      :ask(Query { reason: verdicts.reason_to_doubt(parts) })
+
+    // The next meeting wouldn't read its new words as they're meant.
+    :follows(restated) if is_misread =>
+      :ask(Query { reason: :no_exact_words, suggestion: restated.words() })
+
+    // The (2) of "section 5(2)" may have changed. Only a plain reference, which is one that follows
+    // its sections, takes its own numbers to mean added ones.
+    :follows(_) if @shuffle.affects_numbered_parts(parts, except: own) =>
+      :ask(Query { reason: :relative })
+    :ignore if @shuffle.affects_numbered_parts(parts) => :ask(Query { reason: :relative })
+
+    :follows(_) | :ignore => proposal
+  }
+}
+
+// Judges a reference by the sections that it names or may take in. One that's doubtful or runs on
+// is read in the old numbering, which says nothing of what becomes of an added section.
+fn propose(change: Renumbering, stretch: Stretch, context: Context, own: OwnNumbers) -> Verdict {
+  claim is_safe_or_outdated(change, own, stretch.parts, result)
+
+  parts = stretch.parts
+  if parts is [Reading { citation, doubt: none }] and own.are_cited_by(citation) {
+    judge_own(change, citation, context, own)
+  } else if not stretch.runs_on() {
+    judge(change, parts[0], context)
+  } else if judge_run_on(change, parts, context) is some(query) {
+    :ask(query)
+  } else {
+    :ignore
+  }
+}
+
+spec fn is_safe_or_outdated(
+  change: Renumbering,
+  own: OwnNumbers,
+  parts: [Reading],
+  proposal: Verdict,
+) -> Bool {
+  is_safe(change, own, parts, proposal)
+    or (proposal is :ignore and any part in parts { not own.still_hold_in(change, part.citation) })
+}
+
+// Makes all of the proposed rewrites, and reads the passage as the next meeting will. Returns the
+// index of each that isn't read as it was meant, as when "subsection 4.2" becomes "subsection 5".
+// Whether one will run on is for that meeting to find, since that depends on the new numbering.
+fn Reviewer.misread_among(self, text: Str, grouped: [Stretch], proposals: [Verdict]) -> Set<Size> {
+  var edits = List<Edit>(), new_starts = List<(Size, Size)>(), growth = 0
+  for index, Stretch { start, end, .. } in grouped {
+    words = proposals[index].rewording(text[start..end]) else continue
+    new_starts.push((index, start + growth))
+    growth += words.size - (end - start)
+    edits.push(Edit { start, end, words })
+  }
+
+  var misread = Set<Size>()
+  if edits.is_empty() { return misread }
+
+  reread = Map.of(@readings_of(splice(text, edits)), reading => (reading.citation.start, reading))
+  for (index, start) in new_starts {
+    reads_back = reread.get(start) is some(Reading { citation, doubt: none })
+      and proposals[index] is :follows(restated)
+      and citation.items == restated.items
+
+    if not reads_back { misread.add(index) }
+  }
+
+  misread
 }
 
 fn fit_of(outline: Outline, parts: [Reading]) -> Fit {
@@ -164,30 +241,6 @@ fn fit_of(outline: Outline, parts: [Reading]) -> Fit {
   })
 
   if has_number_under { :under } else { :loose }
-}
-
-fn verdict_on(change: Renumbering, stretch: Stretch, context: Context, own: OwnNumbers) -> Verdict {
-  claim is_safe(change, own, stretch.parts, result)
-
-  parts = stretch.parts
-  if parts is [Reading { citation, doubt: none }] and own.are_cited_by(citation) {
-    return judge_own(change, citation, context, own)
-  }
-
-  verdict: Verdict = if not stretch.runs_on() {
-    judge(change, parts[0], context)
-  } else if judge_run_on(change, parts, context) is some(query) {
-    :ask(query)
-  } else {
-    :ignore
-  }
-
-  // That was in the old numbering, which says nothing of what becomes of an added section.
-  if verdict is :ignore and parts.any(part => own.are_outdated_in(change, part.citation)) {
-    return :ask(Query { reason: verdicts.reason_to_doubt(parts) })
-  }
-
-  verdict
 }
 
 // Returns the text's citations, apart from those in an exempt phrase.
@@ -227,42 +280,4 @@ fn doubted_if_partly_exempt(matches: Matches, reading: Reading) -> Reading {
     ..reading,
     doubt: if matches.may_cover(reading.citation) { :other_law } else { :unclear_number },
   }
-}
-
-// Reads the rewritten passage as the next meeting will. A citation that wouldn't be read as it was
-// meant, as when "subsection 4.2" becomes "subsection 5", goes to a clerk instead. Whether it will
-// run on is for that meeting to find, since that depends on the new numbering.
-fn Reviewer.query_misreadings(self, text: Str, edit findings: List<Finding>) {
-  // It only turns verdicts into questions.
-  claim findings.size == old findings.size
-  claim every index, finding in findings {
-    was = (old findings)[index]
-    (finding.start, finding.words) == (was.start, was.words)
-      and finding.parts == was.parts
-      and (finding.verdict == was.verdict or finding.verdict is :ask(_))
-  }
-
-  edits = findings.filter_map(finding => finding.rewrite())
-  if edits.is_empty() { return }
-
-  reread = Map.of(@readings_of(splice(text, edits)), reading => (reading.citation.start, reading))
-  var growth = 0
-  for edit finding in findings {
-    Edit { start, end, words } = finding.rewrite() else continue
-    reads_back = reread.get(start + growth) is some(Reading { citation, doubt: none })
-      and finding.verdict is :follows(restated)
-      and citation.items == restated.items
-
-    growth += words.size - (end - start)
-    if not reads_back {
-      finding.verdict = :ask(Query { reason: :no_exact_words, suggestion: words })
-    }
-  }
-}
-
-// Returns the edit that needs no clerk, if there is one.
-pub fn Finding.rewrite(self) -> Edit? {
-  :follows(restated) = @verdict else return none
-  words = restated.words()
-  if words == @words { none } else { @edit_to(words) }
 }

@@ -29,6 +29,13 @@ pub data Query { reason: Reason, sections: List<Size> = [], suggestion: Text? = 
 // A citation whose numbers stay the same still `follows` its provisions, with the same words.
 pub data Verdict = follows(Citation) | ask(Query) | ignore
 
+// Returns the new words for a reference that has these now, if they change with no clerk.
+pub fn Verdict.rewording(self, words: Str) -> Text? {
+  :follows(restated) = self else return none
+  new_words = restated.words()
+  if new_words == words { none } else { new_words }
+}
+
 // What's known of the passage that a citation is in.
 pub data Context {
   is_adopted: Bool = false,         // whether this meeting wrote it
