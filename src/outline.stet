@@ -8,6 +8,9 @@ pub type Depth = Size
 // A section's number, as it comes in a request.
 pub type Number = Text where it.size <= 200
 
+// The numbers from one to another. Neither need be a section's.
+pub data Range { first: Text, last: Text }
+
 // One part of a fixed number as it's written, such as the 020 of 6.04.020.
 pub type Part = Text where 1 <= it.size <= 9 and it.bytes.all(byte => byte.is_digit())
 
@@ -243,7 +246,7 @@ pub fn Outline.subsection_numbered(self, parent: Size?, ordinal: Int) -> Size? {
 }
 
 // Returns the section that a number leads to from inside `base`, with its parts as whole numbers.
-pub fn Outline.matching(self, base: Size?, number: Str) -> Size? {
+fn Outline.matching(self, base: Size?, number: Str) -> Size? {
   var found = base
   for part in number.split('.') { found = try @subsection_numbered(found, try part.to_int()) }
   found
@@ -262,6 +265,17 @@ pub fn Outline.section_over(self, number: Str) -> Size? {
   }
 
   over
+}
+
+// Returns the section that a number may be meant for, from inside `base`. A fixed number may be
+// spelled another way, as 6.4.25 is for 6.04.025.
+pub fn Outline.section_meant_by(self, base: Size?, number: Str) -> Size? {
+  if @is_fixed() { return @matching(base, number) }
+  if base is some(above) {
+    @position_of("{@numbers[above]}.{number}")
+  } else {
+    @position_of(number)
+  }
 }
 
 // Returns the start and the end of the sections whose numbers fall within a range, whether or not

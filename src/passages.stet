@@ -2,13 +2,14 @@
 import ./authors { Authors, OwnNumbers }
 import ./doubts { Reading }
 import ./exemptions { Exemptions, Matches }
+import ./impact { Context }
 import ./ordinances { Step }
 import ./outline { Outline }
 import ./relatives { Shuffle }
 import ./renumbering { Renumbering }
 import ./splicing { Edit, splice }
 import ./stretches { Stretch }
-import ./verdicts { Context, judge, judge_own, judge_run_on, Query, Verdict }
+import ./verdicts { judge, judge_own, judge_run_on, Query, Verdict }
 import ./choices
 import ./citations
 import ./provisions

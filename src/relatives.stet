@@ -3,10 +3,11 @@
 import ./authors { no_own_numbers, OwnNumbers }
 import ./citations { Item }
 import ./doubts { Reading }
-import ./outline { last_part, Outline }
+import ./outline { last_part, Outline, Range }
 import ./provisions { Span }
 import ./renumbering { Renumbering }
 import ./stretches { Stretch }
+import ./ranges
 
 // What a meeting does to the subsections of each old section.
 pub type Shuffle {
@@ -67,8 +68,8 @@ pub fn Shuffle.affects_relatives(
   holders = holders_of(@change, position)
   bases = holders.union(cited)
   @is_close_to(position, cited)
-    or changes_meaning(@change, position, holders, bases, readings)
-    or (@change.before.is_fixed() and disturb_gaps(@change, bases, text, grouped))
+    or affects_named_subsections(@change, position, holders, bases, readings)
+    or affects_fixed_ranges(@change, bases, text, grouped)
 }
 
 // Looks at the passage's own section, its parent before and after the meeting, and those it cites.
@@ -83,7 +84,7 @@ fn Shuffle.is_close_to(self, position: Size, cited: Set<Size>) -> Bool {
 
 // Returns whether a relative citation points to other provisions after the meeting, if it's read
 // under one of the `bases`, or under a section that the passage has been moved out of.
-fn changes_meaning(
+fn affects_named_subsections(
   change: Renumbering,
   position: Size,
   holders: Set<Size>,
@@ -98,9 +99,17 @@ fn changes_meaning(
   })
 }
 
-// In a fixed code a newcomer renumbers nothing, and a range may start or end in a gap. This reads
-// the passage in the same ways, for the ranges that `changes_meaning` can't follow.
-fn disturb_gaps(change: Renumbering, bases: Set<Size>, text: Str, grouped: [Stretch]) -> Bool {
+// As in ranges.stet, a fixed code has ranges that have to be checked by their numbers. This reads
+// the relative ones under each of the `bases`.
+fn affects_fixed_ranges(
+  change: Renumbering,
+  bases: Set<Size>,
+  text: Str,
+  grouped: [Stretch],
+) -> Bool {
+  before = change.before
+  if not before.is_fixed() { return false }
+
   var implied = Set<List<Text>>(), written = Set<List<Text>>()
   for Stretch { parts, .. } in grouped {
     if not parts.any(part => part.doubt is some(:relative)) { continue }
@@ -113,16 +122,17 @@ fn disturb_gaps(change: Renumbering, bases: Set<Size>, text: Str, grouped: [Stre
     }
   }
 
-  before = change.before
-  bases.filter(base => change.disturbs(base, base)).any(base => {
-    implied.any(numbers => disturbs_under(change, base, numbers)) or written.any(ends => {
-      ends.any(end => before.matching(base, end) is none) and disturbs_under(change, base, ends)
-    })
+  bases.filter(base => change.disturbs_sections(base, base)).any(base => {
+    implied.any(numbers => change.disturbs_range(range_under(before, base, numbers)))
+      or written.any(ends => {
+        ends.any(end => before.section_meant_by(base, end) is none)
+          and change.disturbs_range(range_under(before, base, ends))
+      })
   })
 }
 
-fn disturbs_under(change: Renumbering, base: Size, numbers: [Text]) -> Bool {
-  change.disturbs_among(numbers.map(number => "{change.before.numbers[base]}.{number}"))
+fn range_under(outline: Outline, base: Size, numbers: [Text]) -> Range {
+  ranges.implied_by(numbers.map(number => "{outline.numbers[base]}.{number}"))
 }
 
 // Returns the old sections that the new one is, or is inside.
@@ -155,15 +165,7 @@ fn stays_under(change: Renumbering, base: Size, item: Item) -> Bool {
 }
 
 fn span_under(outline: Outline, base: Size, item: Item) -> Span? {
-  if outline.is_fixed() {
-    first = try outline.matching(base, item.first)
-    last = try outline.matching(base, item.last_number())
-    return if first <= last { Span { first, last } } else { none }
-  }
-
-  number = outline.numbers[base]
-  provisions.span_of(outline, Item {
-    first: "{number}.{item.first}",
-    last: "{number}.{item.last_number()}",
-  })
+  first = try outline.section_meant_by(base, item.first)
+  last = try outline.section_meant_by(base, item.last_number())
+  if first <= last { Span { first, last } } else { none }
 }

@@ -2,7 +2,7 @@
 // numbering.
 import ./code { Wording }
 import ./ordinances { NewSection, Spot, Step }
-import ./outline { Depth, last_part, ordinal_of, ordinals_in, Outline, Part }
+import ./outline { Depth, last_part, ordinal_of, Outline, Part, Range }
 
 pub type Renumbering {
   pub readonly before: Outline,
@@ -54,7 +54,8 @@ pub fn Renumbering.new_number(self, section: Size) -> Str? {
   @after.numbers[try @destinations[section]]
 }
 
-// Returns whether any old section from `start` up to `end` loses its number.
+// Returns whether any old section from `start` up to `end` loses its number, by getting another or
+// by a repeal.
 pub fn Renumbering.renumbers_any(self, start: Size, end: Size) -> Bool {
   claim result or every section in start..end { @keeps_number(section) }
 
@@ -67,9 +68,9 @@ pub fn Renumbering.renumbers_any(self, start: Size, end: Size) -> Bool {
   false
 }
 
-// Returns whether any section is inserted, moved, renumbered or repealed, from the old section
-// `first` to the end of `last`.
-pub fn Renumbering.disturbs(self, first: Size, last: Size) -> Bool {
+// A meeting disturbs a stretch of the code if it inserts, moves, renumbers or repeals a section
+// there. This looks from the old section `first` to the end of `last`.
+pub fn Renumbering.disturbs_sections(self, first: Size, last: Size) -> Bool {
   claim result or every section in first..(@before.ends.get(last) else 0) { @keeps_number(section) }
 
   end = @before.ends[last]
@@ -78,24 +79,11 @@ pub fn Renumbering.disturbs(self, first: Size, last: Size) -> Bool {
   @next_disturbed[first] < end or @after.ends[new_last] - new_first != end - first
 }
 
-// Returns whether any section is inserted, moved, renumbered or repealed between two numbers, which
-// needn't be any section's.
-pub fn Renumbering.disturbs_within(self, first: Str, last: Str) -> Bool {
-  (start, end) = @before.falling_within(first, last)
-  (new_start, new_end) = @after.falling_within(first, last)
+// The same for the sections whose numbers fall within a range, before or after the meeting.
+pub fn Renumbering.disturbs_range(self, range: Range) -> Bool {
+  (start, end) = @before.falling_within(range.first, range.last)
+  (new_start, new_end) = @after.falling_within(range.first, range.last)
   new_end - new_start != end - start or (start < end and @next_disturbed[start] < end)
-}
-
-// The same from the earliest of some numbers to the latest, or if there's just one, to the end of
-// the section that it's part of.
-pub fn Renumbering.disturbs_among(self, numbers: [Text]) -> Bool {
-  in_order = numbers.sorted_by(number => ordinals_in(number))
-  if in_order.size > 1 {
-    return @disturbs_within(in_order[0], in_order[in_order.size - 1])
-  }
-
-  (parent, rest) = in_order[0].cut_last('.')
-  @disturbs_within(in_order[0], if rest is none { "{Int.max_value()}" } else { copy parent })
 }
 
 pub type Fate = stays | moved | repealed

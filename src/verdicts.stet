@@ -1,8 +1,9 @@
 // Decides what happens to one reference: it's left alone, it's rewritten, or it goes to a clerk.
 import json { Json }
 import ./authors { no_own_numbers, OwnNumbers }
-import ./citations { Citation, Item }
+import ./citations { Citation }
 import ./doubts { Doubt, Reading }
+import ./impact { Context }
 import ./outline { Outline }
 import ./provisions { Span, spans_of }
 import ./renumbering { Renumbering }
@@ -34,12 +35,6 @@ pub fn Verdict.rewording(self, words: Str) -> Text? {
   :follows(restated) = self else return none
   new_words = restated.words()
   if new_words == words { none } else { new_words }
-}
-
-// What's known of the passage that a citation is in.
-pub data Context {
-  is_adopted: Bool = false,         // whether this meeting wrote it
-  affects_relatives: Bool = false,  // whether this meeting may change what "subsection 2" means
 }
 
 // Whether the citation can stay as it is, with no clerk to see it. It takes in nothing that's
@@ -81,7 +76,10 @@ pub fn judge(change: Renumbering, reading: Reading, context: Context) -> Verdict
   var query = Query { reason: reason_for(unsure) }
   if verdict is :ask(Query { sections, .. }) { query.sections = sections }
   if verdict is :follows(restated) {
-    if restated == citation and not may_reach_change(change, reading, context) { return :ignore }
+    if restated == citation and not impact.affects_unnamed(change, [reading], context) {
+      return :ignore
+    }
+
     if unsure is not :relative { query.suggestion = restated.words() }
   }
 
@@ -135,10 +133,10 @@ pub fn judge_run_on(change: Renumbering, parts: [Reading], context: Context) -> 
   claim result is not none or every part in parts { is_unharmed(change, part.citation) }
 
   reason = reason_to_doubt(parts)
-  over = renumbered_over(change, parts)
+  over = impact.renumbered_over(change, parts)
   named = sections_named(change.before, parts)
   if provisions.span_over(change.before, named) is some(span)
-      and change.disturbs(span.first, span.last) {
+      and change.disturbs_sections(span.first, span.last) {
     repealed = outermost(change.before, provisions.repealed_in(change, [span]))
     return Query { reason, sections: in_order(repealed.first_items(most_repeals_shown) + over) }
   }
@@ -163,31 +161,11 @@ pub fn judge_run_on(change: Renumbering, parts: [Reading], context: Context) -> 
     }
   }
 
-  needs_clerk =
-    parts.any(part => asks_of_more(change, part, context)) or disturbs_joins(change, parts)
-  if needs_clerk { Query { reason } } else { none }
-}
-
-// Only a range word joins a citation to the part before it, as in "section 4, Dogs, through section
-// 99". That takes in the sections on the way, even if there's no section 99.
-fn disturbs_joins(change: Renumbering, parts: [Reading]) -> Bool {
-  // A bare number that no section had may be an amount, so the range starts ahead of it.
-  cited = parts.map(part => part.citation).filter(citation => {
-    not citation.keyword.is_empty() or spans_of(change.before, citation) is not none
+  needs_clerk = impact.affects_unnamed(change, parts, context) or parts.any(part => {
+    spans_of(change.before, part.citation) is none and mismatch_matters(change, part, context)
   })
 
-  for next in 1..cited.size {
-    (earlier, later) = (cited[next - 1], cited[next])
-
-    // In a fixed code, a change on the way to a bare number doesn't renumber that section.
-    if later.keyword.is_empty() and not change.before.is_fixed() { continue }
-
-    (from, to) = (earlier.items[earlier.items.size - 1].last_number(), later.items[0].first)
-    has_both = [from, to].all(number => change.before.position_of(number) is not none)
-    if not has_both and change.disturbs_within(from, to) { return true }
-  }
-
-  false
+  if needs_clerk { Query { reason } } else { none }
 }
 
 // Whether a repealed section is anywhere from one that the parts name to the end of another.
@@ -217,15 +195,6 @@ fn sections_named(outline: Outline, parts: [Reading]) -> List<Size> {
     .flat_map(part => part.citation.items)
     .flat_map(item => [item.first, item.last])
     .filter_map(number => outline.position_of(number))
-}
-
-// Returns whether a part needs a clerk for something other than the sections that it names.
-fn asks_of_more(change: Renumbering, part: Reading, context: Context) -> Bool {
-  if spans_of(change.before, part.citation) is none {
-    judge_unmatched(change, part, context) is :ask(_)
-  } else {
-    may_reach_change(change, part, context)
-  }
 }
 
 // The parts are those of a reference that's doubtful or runs on.
@@ -296,102 +265,25 @@ fn outermost(outline: Outline, sections: [Size]) -> List<Size> {
 
 fn in_order(sections: [Size]) -> List<Size> { Set.of(sections).keys().sorted() }
 
-// Returns each section that's repealed or renumbered, and that one of the numbers lies under.
-fn renumbered_over(change: Renumbering, readings: [Reading]) -> List<Size> {
-  claim if result.is_empty() {
-    every reading in readings {
-      every item in reading.citation.items { provisions.keeps_sections_over(change, item) }
-    }
-  }
-
-  readings
-    .flat_map(reading => reading.citation.items)
-    .flat_map(item => provisions.sections_over(change.before, item))
-    .filter(section => change.renumbers_any(section, section + 1))
-}
-
-// The citation has a number that no section had, or a range that runs backward. In a newly adopted
-// passage that's a slip, or a blank for a clerk to fill. In an old one it's no business of this
-// meeting's, unless the meeting changes what it could be taken to mean.
+// The citation has a number that no section had, or a range that runs backward.
 fn judge_unmatched(change: Renumbering, reading: Reading, context: Context) -> Verdict {
   claim result is :ask(_) or (result is :ignore and is_unharmed(change, reading.citation))
 
-  Reading { citation, doubt } = reading
-  over = renumbered_over(change, [reading])
+  parts = [reading]
+  over = impact.renumbered_over(change, parts)
   needs_clerk = not over.is_empty()
-    or (context.is_adopted and (doubt is none or citation.words().contains("__")))
-    or citation.items.any(item => may_touch_change(change, item))
-    or may_reach_change(change, reading, context)
+    or mismatch_matters(change, reading, context)
+    or impact.affects_unnamed(change, parts, context)
 
   if not needs_clerk { return :ignore }
-  reason: Reason = if doubt is some(unsure) { reason_for(unsure) } else { :no_such_section }
+  reason: Reason = if reading.doubt is some(doubt) { reason_for(doubt) } else { :no_such_section }
   :ask(Query { reason, sections: in_order(over) })
 }
 
-fn may_touch_change(change: Renumbering, item: Item) -> Bool {
-  claim if not result and provisions.keeps_sections_over(change, item) {
-    provisions.keeps_numbers(change, item) and not provisions.reaches_repeal(change, item)
-  }
-
-  if provisions.span_of(change.before, item) is some(span) {
-    return change.renumbers_any(span.first, change.before.ends[span.last])
-      or not (provisions.span_of(change.after, item) is some(now)
-        and provisions.are_same(change, [span], [now]))
-  }
-
-  numbers = [item.first, item.last]
-  numbers.any(number => comes_to_exist(change, number))
-    or changes_any_from(change, numbers)
-    or (item.is_range() and change.disturbs_within(item.first, item.last))
-}
-
-// In a fixed code, 6.4.25 may be meant for a new 6.04.025.
-fn comes_to_exist(change: Renumbering, number: Str) -> Bool {
-  Renumbering { before, after, .. } = change
-  if before.is_fixed() {
-    before.matching(none, number) is none and after.matching(none, number) is not none
-  } else {
-    before.position_of(number) is none and after.position_of(number) is not none
-  }
-}
-
-// Returns whether the meeting changes something that the citation may mean but doesn't name.
-fn may_reach_change(change: Renumbering, reading: Reading, context: Context) -> Bool {
-  match reading.doubt {
-    some(:relative) => context.affects_relatives
-    some(:open_ended | :implied_range) => changes_any_from(
-      change,
-      reading.citation.items.map(item => item.first),
-    ) or (change.before.is_fixed() and disturbs_gaps(change, reading))
-    some(:other_law | :unclear_number) | none => false
-  }
-}
-
-// In a fixed code a newcomer renumbers nothing, and an implied range may start or end in a gap.
-// "Et seq." is meant to take in what's inserted, so from a section's own number it needs no more.
-fn disturbs_gaps(change: Renumbering, reading: Reading) -> Bool {
-  numbers = reading.citation.numbers()
-  if reading.doubt is some(:implied_range) { return change.disturbs_among(numbers) }
-  numbers.any(
-    number => change.before.position_of(number) is none and change.disturbs_among([number])
-  )
-}
-
-// Looks from the earliest of these sections to the end of the section that the latest is part of.
-fn changes_any_from(change: Renumbering, numbers: [Text]) -> Bool {
-  claim result or every number in numbers {
-    if change.before.position_of(number) is some(section) { change.keeps_number(section) }
-  }
-
-  sections = numbers.filter_map(number => change.before.position_of(number))
-  (earliest, latest) = (sections.min() else return false, sections.max() else return false)
-  end = change.before.end_of_subsections(change.before.parents[latest])
-  if change.renumbers_any(earliest, end) { return true }
-
-  // A section that's moved in behind the others, or into one of them, renumbers none.
-  start = change.destinations[earliest] else panic("it kept its number")
-  last = change.destinations[latest] else panic("it kept its number")
-  change.origins[start..change.after.end_of_subsections(change.after.parents[last])].any(
-    origin => origin is some(section) and not (earliest <= section < end)
-  )
+// In a newly adopted passage, a mismatch is a slip, or a blank for a clerk to fill. In an old one
+// it's no business of this meeting's, unless the meeting changes what it could be taken to mean.
+fn mismatch_matters(change: Renumbering, reading: Reading, context: Context) -> Bool {
+  Reading { citation, doubt } = reading
+  (context.is_adopted and (doubt is none or citation.words().contains("__")))
+    or citation.items.any(item => impact.affects_unmatched_item(change, item))
 }
