@@ -97,7 +97,7 @@ pub fn build(before: Code, steps: [Step], answers: Answers, exemptions: Exemptio
   change = renumber(before.outline, steps)
   var drafter = Drafter {
     reviewer: Reviewer(change, steps, exemptions),
-    numbering: digest_of(change),
+    numbering: hash_of_numbering(change),
     answers,
   }
 
@@ -131,7 +131,7 @@ pub fn build(before: Code, steps: [Step], answers: Answers, exemptions: Exemptio
 }
 
 // Sums up which section has each new number. An inserted one is known only by its wording.
-fn digest_of(change: Renumbering) -> [u8; 32] {
+fn hash_of_numbering(change: Renumbering) -> [u8; 32] {
   var hash = Sha256()
   for position, number in change.after.numbers {
     if change.origins[position] is some(section) {

@@ -7,7 +7,7 @@ import server/verbs { Verbs }
 import ./editions { whole_code }
 import ./ordinances { Instruction, Misfit, NoSuchSection }
 import ./outline { Outline }
-import ./state { Answer, Choice, Commit, database, Meeting, Ordinance, State }
+import ./state { Answer, KeptInstruction, Commit, database, Meeting, Ordinance, State }
 
 pub fn add_routes(edit router: http.Router<Text>) {
   router.write("POST /meetings", open)
@@ -61,7 +61,7 @@ data RulingView {
   ruling: Int,
   kind: Text,
   instructions: List<Text>,
-  keep: List<Choice>,
+  keep: List<KeptInstruction>,
   ruled_by: Text,
 }
 

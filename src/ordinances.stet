@@ -49,12 +49,12 @@ pub data Step { id: Text, ordinance: Text, action: Action, own_numbers: List<Tex
 pub data NoSuchSection { number: Text }
 
 // How an instruction or a place doesn't suit the code's numbering.
-pub table Misfit  | explanation: Literal {
-  needs_as        | "has to give its place by `as`, since the code's numbers are fixed"
-  not_fixed       | "can't give a number to a section, since the code's numbering is sequential"
-  malformed       | "has an `as` number that isn't parts of one to nine digits, joined by dots"
-  own_number      | "can only give a `number` to the inserted section's subsections"
-  out_of_sequence | "has to give each subsection a `number` that's inside its parent's, in rising order"
+pub table Misfit     | explanation: Literal {
+  needs_as           | "has to give its place by `as`, since the code's numbers are fixed"
+  not_fixed          | "can't give a number to a section, since the code's numbering is sequential"
+  malformed          | "has an `as` number that isn't parts of one to nine digits, joined by dots"
+  outermost_numbered | "can only give a `number` to the inserted section's subsections"
+  out_of_sequence    | "has to give each subsection a `number` that's inside its parent's, in rising order"
 }
 
 fn look_up(outline: Outline, number: Str) -> Size {
@@ -97,7 +97,7 @@ pub fn Instruction.action_in(self, outline: Outline) -> Action {
   match self {
     :insert(Insert { at, section }) => {
       spot = at.spot_in(outline)
-      if section.number is not none { fail Misfit.own_number }
+      if section.number is not none { fail Misfit.outermost_numbered }
       section.check_subsections(if at is :numbered(number) { number[..] } else { none })
       :insert(section, spot)
     }

@@ -6,7 +6,7 @@ import ./exemptions { Exemptions }
 import ./ordinances { Step }
 import ./outline { Outline }
 import ./rulings { Agenda, Kept, Ruling }
-import ./state { Choice, Meeting, State }
+import ./state { KeptInstruction, Meeting, State }
 
 pub fn agenda_of(state: State, id: Str, outline: Outline) -> Agenda {
   var steps = List<Step>(), made = List<Ruling>()
@@ -25,9 +25,9 @@ pub fn agenda_of(state: State, id: Str, outline: Outline) -> Agenda {
   rulings.settle(outline, steps, made)
 }
 
-pub fn kept_by(choices: [Choice], outline: Outline) -> List<Kept> {
+pub fn kept_by(keep: [KeptInstruction], outline: Outline) -> List<Kept> {
   var kept = List<Kept>()
-  for Choice { instruction, place } in choices {
+  for KeptInstruction { instruction, place } in keep {
     spot = if place is some(new_place) { new_place.spot_in(outline) } else { none }
     kept.push(Kept { step_id: instruction, spot })
   }

@@ -122,7 +122,7 @@ test "an inserted section's subsections carry on from its number" {
     ]) fails Misfit.out_of_sequence
   }
 
-  expect fixed_moves([inserting(`{"as": "7"}`, `{"number": "7"}`)]) fails Misfit.own_number
+  expect fixed_moves([inserting(`{"as": "7"}`, `{"number": "7"}`)]) fails Misfit.outermost_numbered
 }
 
 test "in a sequential code, an inserted section's subsections have no numbers" {

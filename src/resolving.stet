@@ -12,7 +12,7 @@ import ./ordinances { Misfit, NoSuchSection }
 import ./outline { Outline }
 import ./progress { agenda_of, progress_of }
 import ./rulings { Ruling }
-import ./state { Answer, Choice, database, SavedRuling, State }
+import ./state { Answer, KeptInstruction, database, SavedRuling, State }
 
 pub fn add_routes(edit router: http.Router<Text>) {
   router.write("DELETE /meetings/:id/rulings/:number", take_back_ruling)
@@ -76,7 +76,7 @@ fn show_draft(_: SignedIn<Text>, request: Request, id: Str) -> Response {
 }
 
 // `clash` is the clash's number in the draft of that revision.
-data NewRuling is Json { revision: Int, clash: Int, keep: List<Choice> }
+data NewRuling is Json { revision: Int, clash: Int, keep: List<KeptInstruction> }
 data Ruled is Json { ruling: Int, revision: Int }
 
 const max_rulings = 2_000

@@ -33,9 +33,9 @@ pub data Commit { edition: Int, committed_by: Text, committed_at: Moment }
 pub data Ordinance { instructions: List<Instruction>, size: Size, uploaded_by: Text }
 
 // An instruction that a ruling keeps, such as "2027-04#1", and any new place that it gives it.
-pub data Choice { instruction: Text, place: Place? = none }
+pub data KeptInstruction { instruction: Text, place: Place? = none }
 
-pub data SavedRuling { clash: Clash, keep: List<Choice>, ruled_by: Text }
+pub data SavedRuling { clash: Clash, keep: List<KeptInstruction>, ruled_by: Text }
 
 // A clerk's words for a citation that `was` in the section with this new number.
 pub data Answer { section: Text, was: Text, words: Text, answered_by: Text }
