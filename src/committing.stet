@@ -9,11 +9,11 @@ import server/verbs { Verbs }
 import ./code { Code, Wording }
 import ./concordance
 import ./drafts { Draft }
-import ./editions { whole_code }
 import ./outline { Depth, Part }
 import ./progress { Progress, progress_of }
-import ./resolving { has_clashes, stale }
+import ./route_options { whole_code }
 import ./state { Commit, database, Edition, Entry, Meeting, State }
+import ./refusals
 
 pub fn add_routes(edit router: http.Router<Text>) {
   router.with(whole_code, group => {
@@ -59,7 +59,7 @@ fn preview_of(meeting: Meeting, so_far: Progress) -> Outcome? {
 fn preview(_: SignedIn<Text>, request: Request, id: Str) -> Response {
   database.read(request, state => {
     meeting = state.meeting_in_progress(id)
-    outcome = preview_of(meeting, progress_of(state, id, meeting)) else fail has_clashes()
+    outcome = preview_of(meeting, progress_of(state, id, meeting)) else fail refusals.has_clashes()
     http.json_of(200, outcome)
   })
 }
@@ -70,7 +70,7 @@ fn show_result(_: SignedIn<Text>, request: Request, id: Str) -> Response {
 
 fn result_of(state: State, id: Str) -> Outcome {
   meeting = error.found(state.meetings.get(id))
-  done = meeting.commit else fail error.conflict("the meeting is still open", code: "not_committed")
+  done = meeting.commit else fail refusals.not_committed()
   edition = state.editions.get(done.edition) else panic("an edition is never removed")
   before = state.code_of(state.edition_cited_by(meeting))
   origins = edition.entries.map(entry => entry.origin)
@@ -80,10 +80,6 @@ fn result_of(state: State, id: Str) -> Outcome {
 // A new version of this program may make another draft at the same revision, so only a digest is
 // sure to stand for what the chief clerk saw.
 data Approval is Json { revision: Int, digest: Text? }
-
-fn other_digest() -> error.Error {
-  error.conflict("that isn't the digest of the meeting's text and table", code: "stale_revision")
-}
 
 // The new code is built before the change, so that other writers needn't wait for that. Sending the
 // same commit again changes nothing, and gets the same result.
@@ -108,7 +104,7 @@ fn commit(chief: Staff<Text>, request: Request, id: Str, approval: Approval) -> 
   database.read(request, state => {
     // An earlier request may have made the commit, and named no digest or another one.
     saved = result_of(state, id)
-    if approval.digest is some(seen) and seen != saved.digest { fail other_digest() }
+    if approval.digest is some(seen) and seen != saved.digest { fail refusals.stale_digest() }
     http.json_of(200, saved)
   })
 }
@@ -116,7 +112,7 @@ fn commit(chief: Staff<Text>, request: Request, id: Str, approval: Approval) -> 
 // Fails unless the meeting is at the revision that the chief clerk approved.
 fn is_committed(state: State, id: Str, approval: Approval) -> Bool {
   meeting = error.found(state.meetings.get(id))
-  if meeting.revision != approval.revision { fail stale() }
+  if meeting.revision != approval.revision { fail refusals.stale_revision() }
   meeting.commit is not none
 }
 
@@ -183,7 +179,9 @@ fn prepare(state: State, id: Str, digest: Text?) -> Enactment {
 
   meeting = state.meeting_in_progress(id)
   so_far = progress_of(state, id, meeting)
-  if digest is not none and digest != preview_of(meeting, so_far)?.digest { fail other_digest() }
+  if digest is not none and digest != preview_of(meeting, so_far)?.digest {
+    fail refusals.stale_digest()
+  }
 
   draft = finished_draft(so_far)
   old_entries = state.edition_cited_by(meeting).entries
@@ -214,11 +212,8 @@ fn finished_draft(so_far: Progress) -> read Draft {
     == (so_far.draft is some(built)
       and every question in built.questions { question.answer is not none })
 
-  draft = so_far.draft else fail has_clashes()
-  if not draft.is_complete() {
-    fail error.conflict("a clerk has to answer the draft's questions first", code: "has_questions")
-  }
-
+  draft = so_far.draft else fail refusals.has_clashes()
+  if not draft.is_complete() { fail refusals.has_questions() }
   draft
 }
 
@@ -237,7 +232,9 @@ fn enact(edit state: State, id: Str, enactment: Enactment, tx: Tx) {
   }
 
   var meeting = state.meeting_in_progress(id), entries = List<Entry>()
-  if enactment.meeting != id or enactment.revision != meeting.revision { fail stale() }
+  if enactment.meeting != id or enactment.revision != meeting.revision {
+    fail refusals.stale_revision()
+  }
 
   for done, Line { depth, source, origin } in enactment.lines {
     invariant are_saved(state, enactment.lines[..done], entries)

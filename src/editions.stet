@@ -5,10 +5,9 @@ import server/http { Created, Reply, Request, Response, SignedIn, Staff }
 import server/verbs { Verbs }
 import ./code { Body, Heading, Section, Wording }
 import ./outline { Depth, Number, Part }
+import ./route_options { whole_code }
 import ./state { database, Edition, Entry, State }
-
-// For a route that works through the whole code.
-pub const whole_code = http.Options { cpu: 20s, memory: 1 << 30, time_limit: 120s }
+import ./refusals
 
 pub fn add_routes(edit router: http.Router<Text>) {
   router.with(whole_code, group => {
@@ -46,12 +45,7 @@ fn load(chief: Staff<Text>, request: Request, loaded: LoadedCode) -> Response {
   }
 
   database.write(request, chief, (state, _) => {
-    if state.meetings.size() > 0 {
-      fail error.conflict(
-        "once there's a meeting, only meetings change the code",
-        code: "has_meetings",
-      )
-    }
+    if state.meetings.size() > 0 { fail refusals.has_meetings() }
 
     var entries = List<Entry>()
     for position, section in loaded.sections {

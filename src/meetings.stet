@@ -4,10 +4,11 @@ import format
 import json { Json }
 import server/http { Created, Reply, Request, Response, SignedIn, Staff }
 import server/verbs { Verbs }
-import ./editions { whole_code }
-import ./ordinances { Instruction, Misfit, NoSuchSection }
+import ./ordinances { Instruction }
 import ./outline { Outline }
+import ./route_options { whole_code }
 import ./state { Answer, KeptInstruction, Commit, database, Meeting, Ordinance, State }
+import ./refusals
 
 pub fn add_routes(edit router: http.Router<Text>) {
   router.write("POST /meetings", open)
@@ -33,10 +34,8 @@ fn summary_of(id: Str, meeting: Meeting) -> Summary {
 // Only one meeting is open at a time, since the next one cites the numbering that this one makes.
 fn open(clerk: SignedIn<Text>, request: Request, new: NewMeeting) -> Response {
   database.write(request, clerk, (state, tx) => {
-    if state.current_edition() == 0 { fail error.conflict("load the code first", code: "no_code") }
-    if state.open_meeting is not none {
-      fail error.conflict("commit or discard the open meeting first", code: "meeting_open")
-    }
+    if state.current_edition() == 0 { fail refusals.no_code() }
+    if state.open_meeting is not none { fail refusals.meeting_open() }
 
     id = tx.new_id()
     meeting = Meeting { title: new.title, edition: state.current_edition() }
@@ -153,22 +152,10 @@ fn check_instructions(instructions: [Instruction], outline: Outline) {
       fail error.with_field(refusal, "instructions[{index}]")
     }
 
-    _ = instruction.action_in(outline) catch e {
-      refusal = match e {
-        NoSuchSection(_) => no_such_section()
-        Misfit(misfit) => error.bad_request("{misfit.explanation}")
-      }
-
-      fail error.with_field(refusal, "instructions[{index}]")
+    _ = instruction.action_in(outline) catch misfit {
+      fail error.with_field(refusals.misfit_instruction(misfit), "instructions[{index}]")
     }
   }
-}
-
-pub fn no_such_section() -> error.Error {
-  error.bad_request(
-    "cites a number that no section had before the meeting",
-    code: "no_such_section",
-  )
 }
 
 fn check_room(state: State, id: Str) {
@@ -179,10 +166,7 @@ fn check_room(state: State, id: Str) {
   }
 
   if count > max_instructions or size > max_meeting_bytes {
-    fail error.conflict(
-      "a meeting has at most {max_instructions} instructions, in 16 MiB",
-      code: "meeting_full",
-    )
+    fail refusals.too_many_instructions(max_instructions)
   }
 }
 

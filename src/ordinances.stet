@@ -46,19 +46,17 @@ pub data Action =
 // reading order, whatever a ruling does later. One that the ordinance gives twice is none.
 pub data Step { id: Text, ordinance: Text, action: Action, own_numbers: List<Text?> }
 
-pub data NoSuchSection { number: Text }
-
-// How an instruction or a place doesn't suit the code's numbering.
-pub table Misfit     | explanation: Literal {
-  needs_as           | "has to give its place by `as`, since the code's numbers are fixed"
-  not_fixed          | "can't give a number to a section, since the code's numbering is sequential"
-  malformed          | "has an `as` number that isn't parts of one to nine digits, joined by dots"
-  outermost_numbered | "can only give a `number` to the inserted section's subsections"
-  out_of_sequence    | "has to give each subsection a `number` that's inside its parent's, in rising order"
-}
+// How an instruction or a place doesn't suit the code's numbering. refusals.stet explains each.
+pub data Misfit =
+  | no_such_section(Text)
+  | needs_as
+  | not_fixed
+  | malformed
+  | outermost_numbered
+  | out_of_sequence
 
 fn look_up(outline: Outline, number: Str) -> Size {
-  outline.position_of(number) else fail NoSuchSection { number }
+  outline.position_of(number) else fail Misfit.no_such_section(number)
 }
 
 pub fn Place.spot_in(self, outline: Outline) -> Spot {

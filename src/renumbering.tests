@@ -1,6 +1,6 @@
 import json
 import ./helpers { fixed_change_of, insert, insert_as, move, move_as, outline_of, repeal, reword }
-import ./ordinances { Instruction, Misfit, NoSuchSection, Place, steps_of }
+import ./ordinances { Instruction, Misfit, Place, steps_of }
 
 fn renumbered(instructions: [Instruction]) -> Renumbering {
   before = outline_of("1 2 2.1 2.2 3")
@@ -54,7 +54,7 @@ test "an inserted section may have subsections" {
 }
 
 test "an instruction has to cite a section that exists" {
-  expect moves([each(repeal("4"), move("1", :into("4")))]) fails NoSuchSection { number: "4" }
+  expect moves([each(repeal("4"), move("1", :into("4")))]) fails Misfit.no_such_section("4")
 }
 
 // Lists the new sections of a fixed code. One that had another number, or none, has that ahead.
@@ -91,8 +91,8 @@ test "a place has to suit the numbering, and its parent has to exist as it's wri
     expect fixed_moves([insert_as(number)]) fails Misfit.malformed
   }
 
-  expect fixed_moves([insert_as("6.4.025")]) fails NoSuchSection { number: "6.4" }
-  expect fixed_moves([insert_as("7"), insert_as("7.1")]) fails NoSuchSection { number: "7" }
+  expect fixed_moves([insert_as("6.4.025")]) fails Misfit.no_such_section("6.4")
+  expect fixed_moves([insert_as("7"), insert_as("7.1")]) fails Misfit.no_such_section("7")
 }
 
 fn inserting(place: Str, section: Str) -> Instruction {

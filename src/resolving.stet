@@ -5,14 +5,13 @@ import server/http { Created, Reply, Request, Response, SignedIn, Staff }
 import server/verbs { Verbs }
 import ./clashes { Clash }
 import ./drafts { Question, Rewrite }
-import ./editions { whole_code }
 import ./exemptions { Exemptions }
-import ./meetings
-import ./ordinances { Misfit, NoSuchSection }
 import ./outline { Outline }
 import ./progress { agenda_of, progress_of }
+import ./route_options { whole_code }
 import ./rulings { Ruling }
 import ./state { Answer, KeptInstruction, database, SavedRuling, State }
+import ./refusals
 
 pub fn add_routes(edit router: http.Router<Text>) {
   router.write("DELETE /meetings/:id/rulings/:number", take_back_ruling)
@@ -90,22 +89,14 @@ fn rule(chief: Staff<Text>, request: Request, id: Str, sent: NewRuling) -> Respo
 
   database.write(request, chief, (state, tx) => {
     revision = state.revise(id).revision
-    if revision - 1 != sent.revision { fail stale() }
-    if state.rulings.count_under(id) >= max_rulings {
-      fail error.conflict("a meeting has at most {max_rulings} rulings", code: "meeting_full")
-    }
+    if revision - 1 != sent.revision { fail refusals.stale_revision() }
+    if state.rulings.count_under(id) >= max_rulings { fail refusals.too_many_rulings(max_rulings) }
 
-    ruling = SavedRuling { clash: clash else fail stale(), keep: sent.keep, ruled_by: tx.user_id }
+    ruled_on = clash else fail refusals.stale_revision()
+    ruling = SavedRuling { clash: ruled_on, keep: sent.keep, ruled_by: tx.user_id }
     state.rulings.insert((id, revision), ruling)
     Created(Ruled { ruling: revision, revision }).respond()
   })
-}
-
-pub fn stale() -> error.Error {
-  error.conflict(
-    "the meeting isn't at that revision, so read its draft again",
-    code: "stale_revision",
-  )
 }
 
 // Fails unless the ruling is a valid one for its clash.
@@ -117,14 +108,8 @@ fn clash_ruled_on(state: State, id: Str, sent: NewRuling) -> Clash {
   }
 
   clash = agenda.clashes[sent.clash - 1]
-  kept = progress.kept_by(sent.keep, outline) catch e {
-    refusal = match e {
-      NoSuchSection(_) if outline.is_fixed() => meetings.no_such_section()
-      NoSuchSection(_) => error.bad_request("cites a number that no section had before the meeting")
-      Misfit(misfit) => error.bad_request("{misfit.explanation}")
-    }
-
-    fail error.with_field(refusal, "keep")
+  kept = progress.kept_by(sent.keep, outline) catch misfit {
+    fail error.with_field(refusals.misfit_ruling(misfit, outline), "keep")
   }
 
   if agenda.fault_in(outline, Ruling { clash, kept }) is some(fault) {
@@ -163,15 +148,14 @@ fn answer(clerk: SignedIn<Text>, request: Request, id: Str, sent: NewAnswers) ->
 }
 
 fn checked_answers(state: State, id: Str, sent: [NewAnswer]) -> List<(Text, Answer)> {
-  draft = progress_of(state, id, state.meeting_in_progress(id)).draft else fail has_clashes()
+  draft =
+    progress_of(state, id, state.meeting_in_progress(id)).draft else fail refusals.has_clashes()
   questions = Map.of(draft.questions, question => (question.id, question))
   exemptions = Exemptions(state.exemptions.all().keys())
   var checked = List<(Text, Answer)>()
   for index, NewAnswer { question, words } in sent {
-    asked = questions.get(question) else {
-      refusal = error.conflict("isn't one of the draft's questions", code: "no_such_question")
-      fail error.with_field(refusal, "answers[{index}].question")
-    }
+    asked = questions.get(question)
+      else fail error.with_field(refusals.no_such_question(), "answers[{index}].question")
 
     // A reference can run on for a whole passage, and its answer has to hold all of that wording.
     longest = max(10_000, 2 * asked.words.size)
@@ -181,8 +165,7 @@ fn checked_answers(state: State, id: Str, sent: [NewAnswer]) -> List<(Text, Answ
     }
 
     if words != asked.words and not draft.can_take(asked, words, exemptions) {
-      refusal = error.bad_request("doesn't match the draft's numbering", code: "no_such_section")
-      fail error.with_field(refusal, "answers[{index}].words")
+      fail error.with_field(refusals.misfit_answer(), "answers[{index}].words")
     }
 
     checked.push(
@@ -191,8 +174,4 @@ fn checked_answers(state: State, id: Str, sent: [NewAnswer]) -> List<(Text, Answ
   }
 
   checked
-}
-
-pub fn has_clashes() -> error.Error {
-  error.conflict("the chief clerk has to rule on the clashes first", code: "has_clashes")
 }

@@ -7,6 +7,7 @@ import ./clashes { Clash }
 import ./code { Code, Wording }
 import ./ordinances { Instruction, Place }
 import ./outline { Depth, Outline, Part }
+import ./refusals
 
 // A clerk's role is 0.
 pub const chief_role = 1
@@ -96,10 +97,7 @@ pub fn State.edition_cited_by(self, meeting: Meeting) -> Edition {
 // Fails with 404 if there's no such meeting, or with 409 if it has been committed.
 pub fn State.meeting_in_progress(self, id: Str) -> Meeting {
   meeting = error.found(@meetings.get(id))
-  if meeting.commit is not none {
-    fail error.conflict("the meeting has been committed", code: "committed")
-  }
-
+  if meeting.commit is not none { fail refusals.committed() }
   meeting
 }
 
