@@ -91,8 +91,9 @@
   (`relative`); "et seq." or "between" (`implied_range`); "chapter", "article", a law's name just ahead or
   an "of" just behind (`other_law`); a plural with one number (`implied_range`); a law's name in the next
   six words (`other_law`); and a number that may not be a section's (`unclear_number`).
-- For a plain reference to old sections, `repealed` comes before `moved` and `no_exact_words`, even in a
-  choice or beside an own number. The `relative` of "section 5(2)" comes after every other reason.
+- For a plain reference, `repealed` comes before `moved` and `no_exact_words`, even in a choice. The old
+  sections in a list with an own number give the reason that they would alone. The `relative` of "section
+  5(2)" comes after every other reason.
 - The question about a reference that runs on lists only the first 20 repealed sections that it spans,
   and each repealed or renumbered one that it has a number under.
 
